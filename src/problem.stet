@@ -1,0 +1,13 @@
+// Why the package refused something. A call that fails changes nothing.
+pub type Problem =
+  | bad_picture_size(width: Int, height: Int)
+  | wrong_byte_count(expected: Int, found: Int)
+
+pub Problem is Shown {
+  fn text(self) -> Text {
+    match self {
+      :bad_picture_size(width, height) => "a picture can't be {width} by {height} pixels"
+      :wrong_byte_count(expected, found) => "the picture needs {expected} bytes, and has {found}"
+    }
+  }
+}
