@@ -4,8 +4,10 @@ pub module
 
 import ./src/picture
 import ./src/problem
+import ./src/swatch
 
 pub type Color = picture.Color
 pub type Picture = picture.Picture
 pub type Problem = problem.Problem
 pub type Side = picture.Side
+pub type Swatch = swatch.Swatch

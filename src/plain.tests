@@ -1,0 +1,80 @@
+// The slow, obvious version of the ladder, which the fast one is tested against. It works in F64
+// light, and calls none of the package's color or filter code.
+import random
+import vectors { Vec3, vec3 }
+import ./picture { Color, Picture, Side }
+
+pub type Light = Vec3<F64>
+
+pub fn light_of(color: Color) -> Light {
+  vec3(F64(color / 65_536), F64(color / 256 % 256), F64(color % 256)).map(channel => {
+    level = channel / 255.0
+    if level <= 0.04045 { level / 12.92 } else { ((level + 0.055) / 1.055).pow(2.4) }
+  })
+}
+
+// How many sRGB steps apart a color and an exact light are, in the channel where they differ most.
+pub fn steps_apart(color: Color, light: Light) -> F64 {
+  exact = light.map(amount => {
+    255.0
+      * if amount <= 0.0031308 {
+        amount * 12.92
+      } else {
+        1.055 * min(amount, 1.0).pow(1.0 / 2.4) - 0.055
+      }
+  })
+
+  (vec3(F64(color / 65_536), F64(color / 256 % 256), F64(color % 256)) - exact).max_abs_component()
+}
+
+pub data Rung { width: Int, height: Int, lights: List<Light> }
+
+// The cloth repeats forever, so any x and y will do.
+pub fn Rung.at(self, x: Int, y: Int) -> Light {
+  @lights[y.floor_mod(@height) * @width + x.floor_mod(@width)]
+}
+
+// The mean of the texels around a point, each weighted by a tent that reaches `wide` and `high`
+// texels from it. The point is measured in repeats.
+pub fn Rung.around(self, u: F64, v: F64, wide: F64, high: F64) -> Light {
+  (x, y) = (u * F64(@width), v * F64(@height))
+  (column, row) = (x.to_int() else panic("not finite"), y.to_int() else panic("not finite"))
+  var sum = vec3(0.0, 0.0, 0.0), total = 0.0
+  for j in row - 4..=row + 4 {
+    weight_down = high - (F64(j) + 0.5 - y).abs()
+    if weight_down <= 0.0 { continue }
+    for i in column - 4..=column + 4 {
+      weight = weight_down * max(wide - (F64(i) + 0.5 - x).abs(), 0.0)
+      sum = sum + @at(i, j).scale(weight)
+      total += weight
+    }
+  }
+
+  sum.scale(1.0 / total)
+}
+
+pub fn ladder(repeat: Picture) -> List<Rung> {
+  var rungs: List<Rung> = [
+    Rung { width: repeat.width, height: repeat.height, lights: repeat.pixels.map(light_of) },
+  ]
+  while rungs.last() is some(above) and above.lights.size > 1 {
+    (width, height) = (max(above.width / 2, 1), max(above.height / 2, 1))
+    lights = List.filled_by(width * height, i => {
+      above.around(
+        (F64(i % width) + 0.5) / F64(width),
+        (F64(i / width) + 0.5) / F64(height),
+        F64(above.width) / F64(width),
+        F64(above.height) / F64(height),
+      )
+    })
+
+    rungs.push(Rung { width, height, lights })
+  }
+
+  rungs
+}
+
+pub fn noise(width: Side, height: Side, seed: u32) -> Picture {
+  var rng = random.new(seed)
+  Picture.filled_by(width, height, (_, _) => u32(rng.below(1 << 24)))
+}
