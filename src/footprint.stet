@@ -1,0 +1,44 @@
+// The piece of cloth that one pixel covers, and where the filter should sample it.
+import vectors { Vec2, vec2 }
+
+// Each sample is this much wider than the pixel's narrow side. That holds back the weave that's
+// just too fine to show, and lets cloth that nearly faces the camera make do with one sample.
+const softness = 1.25
+
+// A pixel takes fewer than twice this many samples. Cloth that slants away more steeply gets wider
+// samples instead, so it blurs a little and never shimmers.
+pub const max_reach = 8
+
+// Lengths are in millimeters of cloth. None of this depends on the swatch.
+pub data Footprint {
+  center: Vec2<F32>,
+  slant: Vec2<F32>,  // The direction in which the pixel covers the most cloth, as a unit vector.
+  length: F32,       // How much it covers in that direction.
+  blur: F32,         // How wide each sample should be.
+}
+
+// `right` and `down` are how far the cloth moves for a step of one pixel. They stretch a round
+// pixel into an ellipse, and this finds its axes. Its longest isn't always either step, since the
+// cloth may slant away diagonally.
+pub fn Footprint.of(center: Vec2<F64>, right: Vec2<F64>, down: Vec2<F64>) -> Footprint {
+  // The axes are the eigenvectors of this symmetric matrix.
+  xx = right.x * right.x + down.x * down.x
+  yy = right.y * right.y + down.y * down.y
+  xy = right.x * right.y + down.x * down.y
+  lean = (xx - yy) / 2.0
+  spread = (lean * lean + xy * xy).sqrt()
+  length = ((xx + yy) / 2.0 + spread).sqrt()
+  breadth = if length > 0.0 { right.cross(down).abs() / length } else { 0.0 }
+
+  // Both forms give the long axis, and the one that's chosen has no cancellation. A circle has no
+  // long axis, so any direction will do.
+  axis = if lean >= 0.0 { vec2(lean + spread, xy) } else { vec2(xy, spread - lean) }
+  slant = axis.normalize() else vec2(1.0, 0.0)
+
+  Footprint {
+    center: center.to_f32(),
+    slant: slant.to_f32(),
+    length: F32(length),
+    blur: F32(max(breadth * softness, length / F64(max_reach))),
+  }
+}
