@@ -1,10 +1,6 @@
 // The piece of cloth that one pixel covers, and where the filter should sample it.
 import vectors { Vec2, vec2 }
 
-// Each sample is this much wider than the pixel's narrow side. That holds back the weave that's
-// just too fine to show, and lets cloth that nearly faces the camera make do with one sample.
-const softness = 1.25
-
 // A pixel takes fewer than twice this many samples. Cloth that slants away more steeply gets wider
 // samples instead, so it blurs a little and never shimmers.
 pub const max_reach = 8
@@ -14,7 +10,7 @@ pub data Footprint {
   center: Vec2<F32>,
   slant: Vec2<F32>,  // The direction in which the pixel covers the most cloth, as a unit vector.
   length: F32,       // How much it covers in that direction.
-  blur: F32,         // How wide each sample should be.
+  breadth: F32,      // How much it covers across that, but at least length / max_reach.
 }
 
 // `right` and `down` are how far the cloth moves for a step of one pixel. They stretch a round
@@ -39,6 +35,6 @@ pub fn Footprint.of(center: Vec2<F64>, right: Vec2<F64>, down: Vec2<F64>) -> Foo
     center: center.to_f32(),
     slant: slant.to_f32(),
     length: F32(length),
-    blur: F32(max(breadth * softness, length / F64(max_reach))),
+    breadth: F32(max(breadth, length / F64(max_reach))),
   }
 }

@@ -15,15 +15,15 @@ test "the axes are found however the cloth and the screen are turned" {
   )
 
   expect found.center == vec2(7.0, 9.0)
-  expect found.length.is_near(12.0, 1e-5) and found.blur.is_near(5.0, 1e-5)
+  expect found.length.is_near(12.0, 1e-5) and found.breadth.is_near(4.0, 1e-5)
   expect found.slant.to_f64().dot(turned(1.0, 0.0, cloth_turn)).abs().is_near(1.0, 1e-6)
 }
 
 test "cloth that's seen nearly edge on gets wider samples" {
-  expect Footprint.of(vec2(0.0, 0.0), vec2(1.0, 0.0), vec2(0.0, 800.0)).blur == 100.0
+  expect Footprint.of(vec2(0.0, 0.0), vec2(1.0, 0.0), vec2(0.0, 800.0)).breadth == 100.0
 }
 
 test "a pixel that covers no cloth is a point" {
   found = Footprint.of(vec2(1.0, 2.0), vec2(0.0, 0.0), vec2(0.0, 0.0))
-  expect found.length == 0.0 and found.blur == 0.0 and found.slant.is_finite()
+  expect found.length == 0.0 and found.breadth == 0.0 and found.slant.is_finite()
 }

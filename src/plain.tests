@@ -1,7 +1,9 @@
-// The slow, obvious version of the ladder, which the fast one is tested against. It works in F64
-// light, and calls none of the package's color or filter code.
+// The slow, obvious version of the ladder and the filter, which the fast one is tested against. It
+// works in F64 light, and calls none of the package's color or filter code.
 import random
-import vectors { Vec3, vec3 }
+import vectors { Vec3, vec2, vec3 }
+import ./footprint { Footprint }
+import ./filter { Placement }
 import ./picture { Color, Picture, Side }
 
 pub type Light = Vec3<F64>
@@ -72,6 +74,33 @@ pub fn ladder(repeat: Picture) -> List<Rung> {
   }
 
   rungs
+}
+
+// The light from the cloth under one pixel, before it's shaded.
+pub fn filtered(rungs: [Rung], width_mm: F64, placement: Placement, covered: Footprint) -> Light {
+  texel_mm = width_mm / F64(rungs[0].width)
+  height_mm = texel_mm * F64(rungs[0].height)
+  gap_mm = max(F64(covered.breadth), texel_mm)
+  sample_mm = max(1.25 * F64(covered.breadth), texel_mm)
+  var level = 0, level_mm = texel_mm
+  while 2.0 * level_mm <= sample_mm { (level, level_mm) = (level + 1, 2.0 * level_mm) }
+  (fine, coarse) = (rungs[min(level, rungs.size - 1)], rungs[min(level + 1, rungs.size - 1)])
+
+  angle = -F64(placement.degrees).to_radians()
+  var sum = vec3(0.0, 0.0, 0.0), total = 0.0
+  for i in -10..=10 {
+    weight = max(F64(covered.length), gap_mm) - F64(i.abs()) * gap_mm
+    if weight <= 0.0 { continue }
+    on_cloth = covered.center.to_f64() + covered.slant.to_f64().scale(F64(i) * gap_mm)
+    on_swatch = (on_cloth - placement.origin_mm.to_f64()).rotate(vec2(angle.cos(), angle.sin()))
+    (u, v) = (on_swatch.x / width_mm, on_swatch.y / height_mm)
+    light =
+      fine.around(u, v, 1.0, 1.0).mix(coarse.around(u, v, 1.0, 1.0), sample_mm / level_mm - 1.0)
+    sum = sum + light.scale(weight)
+    total += weight
+  }
+
+  sum.scale(1.0 / total)
 }
 
 pub fn noise(width: Side, height: Side, seed: u32) -> Picture {

@@ -1,0 +1,124 @@
+import random
+import ./picture { Picture }
+import ./plain
+
+type SmallSide = Int where 1 <= it <= 24
+
+fn filtered(
+  footprints: [Footprint],
+  shade: F32,
+  cloth: Swatch,
+  placement: Placement = Placement {},
+) -> List<Color> {
+  var blocks = List.filled(footprints.size.ceil_div(lanes), Block {})
+  for i, covered in footprints { blocks[i / lanes].set(i % lanes, covered, shade) }
+  copy colors(blocks, cloth, placement)[..footprints.size]
+}
+
+// Pixels that cover from a hundredth of a millimeter to a hundred, at any slant.
+fn any_footprints(count: Size, seed: u32) -> List<Footprint> {
+  var rng = random.new(seed)
+  List.filled_by(count, _ => {
+    size = 10.0.pow(4.0 * rng.float() - 2.0)
+    center = vec2(rng.float() - 0.5, rng.float() - 0.5).scale(400.0)
+    right = vec2(rng.float() - 0.5, rng.float() - 0.5).scale(size)
+    Footprint.of(center, right, vec2(rng.float() - 0.5, rng.float() - 0.5).scale(size))
+  })
+}
+
+// A column of 64 pixels, each of which covers `wide` by `high` millimeters.
+fn column(wide: F64, high: F64) -> List<Footprint> {
+  List.filled_by(64, i => Footprint.of(vec2(0.3, F64(i) * high), vec2(wide, 0.0), vec2(0.0, high)))
+}
+
+// The difference between the lightest and the darkest of some grays.
+fn contrast(grays: [Color]) -> Int {
+  Int((grays.max() else panic("empty")) & 255) - Int((grays.min() else panic("empty")) & 255)
+}
+
+// One black stripe and one white, which run across the cloth.
+fn stripes(texels: picture.Side, period_mm: F32) -> Swatch {
+  Swatch.new(
+    Picture.filled_by(texels, texels, (_, y) => if 2 * y < texels { 0 } else { 0xffffff }),
+    period_mm,
+  )
+}
+
+test "the filter matches the plain one" (
+  width: SmallSide,
+  height: SmallSide,
+  seed: u32,
+  turn: i16,
+  shift: i8,
+  dimming: u8,
+) {
+  repeat = plain.noise(width, height, seed)
+  rungs = plain.ladder(repeat)
+  placement = Placement { degrees: F32(turn), origin_mm: vec2(F32(shift), 3.0) }
+  shade = 1.25 - F32(dimming) / 256.0
+  footprints = any_footprints(50, seed)
+  for i, color in filtered(footprints, shade, Swatch.new(repeat, 30.0), placement) {
+    light = plain.filtered(rungs, 30.0, placement, footprints[i])
+    expect plain.steps_apart(color, light.scale(F64(shade))) < 1.0
+  }
+}
+
+test "a pixel's color doesn't depend on the block or the batch that it's in" {
+  cloth = Swatch.new(plain.noise(16, 16, 1), 30.0)
+  footprints = any_footprints(batch_blocks * lanes + 21, 2)
+  expect filtered(footprints.reversed(), 0.8, cloth) == filtered(footprints, 0.8, cloth).reversed()
+}
+
+test "every value of every channel comes through a plain swatch exactly" {
+  for value in 0..256 {
+    color = picture.rgb(u8(value), u8(255 - value), u8((value + 100) % 256))
+    cloth = Swatch.new(Picture.filled(1 + value % 13, 1 + value % 7, color), 20.0)
+    expect filtered(any_footprints(48, u32(value)), 1.0, cloth).all(found => found == color)
+  }
+}
+
+test "a plain swatch is exact at any size, in any place" (
+  color: Color,
+  x: F32,
+  right: F32,
+  down: F32,
+  width_mm: F32,
+) {
+  cloth = Swatch.new(Picture.filled(5, 3, color), width_mm) catch _ { return }
+  covered = Footprint.of(vec2(F64(x), -1e-9), vec2(F64(right), 0.0), vec2(F64(right), F64(down)))
+  expect filtered([covered], 1.0, cloth) == [color]
+}
+
+test "a plain swatch is exact at the ends of F32's range" {
+  cloth = Swatch.new(Picture.filled(5, 3, 0x01fe80), each(F32(1e-45), 1.0, F32.max_value()))
+  (x, step) = (each(0.0, -1e-30, 3e38), each(0.0, 1e-40, 3e38, 1e60))
+  expect filtered([Footprint.of(vec2(x, x), vec2(step, 0.0), vec2(0.0, 1.0))], 1.0, cloth)
+    == [0x01fe80]
+}
+
+test "stripes that are too fine to see don't shimmer" {
+  // A pixel covers from one period to seventeen. Sampling just its center would give 255.
+  // Stripes of a single texel are the worst case, since no level has softened them, and the weights
+  // alone let a ninth of them through.
+  (texels, most) = each((2, 24), (6, 12), (16, 12), (50, 12))
+  cloth = stripes(texels, 1.0)
+  slant = each(1.0, 1.5, 2.0, 5.0, 30.0)
+  for step in 0..30 {
+    high = 1.01 * 1.1.powi(step)
+    expect contrast(filtered(column(high / slant, high), 1.0, cloth)) <= most
+  }
+}
+
+test "a weave that's too fine to see has its mean light" {
+  checks = Picture.filled_by(2, 2, (x, y) => if x == y { 0 } else { 0xffffff })
+  for color in filtered(column(9.0, 20.0), 1.0, Swatch.new(checks, 1.0)) {
+    expect plain.steps_apart(color, vectors.vec3(0.5, 0.5, 0.5)) < 1.0
+  }
+}
+
+test "stripes that run away from the camera stay sharp" {
+  // The stripes are 4 pixels wide, and each pixel covers a whole period along them.
+  footprints =
+    List.filled_by(64, i => Footprint.of(vec2(0.3, F64(i)), vec2(8.0, 0.0), vec2(0.0, 1.0)))
+  expect contrast(filtered(footprints, 1.0, stripes(64, 8.0))) >= 170
+}
