@@ -1,0 +1,97 @@
+// Finds the nearest triangle at each pixel, for the camera and for each lamp.
+//
+// It works before the division by distance (Olano and Greer, 1997), so a triangle that reaches
+// behind the eye needs no clipping, and there's no near or far limit.
+import vectors { Vec3 }
+import ./picture { Side }
+
+// Each edge is moved out by this many pixels, which is far more than rounding moves it. So a pixel
+// on a shared edge or corner is never missed, and if two triangles get it, the nearer one wins.
+const slack = 1e-6
+
+// A corner is at pixel (x / z, y / z), and is behind the eye if z is negative.
+pub type Corner = Vec3<F64>
+
+// For each corner, its weight at a pixel is `Vec3(x, y, 1).dot(weights)`. The three add up to one
+// over the distance, and none is negative inside the triangle.
+pub type Triangle { pub readonly weights: [Vec3<F64>; 3], top: F64, bottom: F64 }
+
+// Returns none for a triangle that's behind the eye, or thinner than the slack. Its weights would
+// be mostly rounding error, and its neighbors' slack covers the gap that it leaves.
+pub fn Triangle.of(a: Corner, b: Corner, c: Corner) -> Triangle? {
+  if a.z <= 0.0 and b.z <= 0.0 and c.z <= 0.0 { return none }
+
+  // Taking differences first keeps small triangles precise.
+  (across_a, across_b, across_c) = (b.cross(c - b), c.cross(a - c), a.cross(b - a))
+  volume = (c - a).dot(across_c)
+  bulk = max(
+    steepness(across_a) * a.z.abs(),
+    max(steepness(across_b) * b.z.abs(), steepness(across_c) * c.z.abs()),
+  )
+  if not (volume.abs() > slack * bulk) { return none }
+
+  scale = 1.0 / volume
+  weights = [across_a.scale(scale), across_b.scale(scale), across_c.scale(scale)]
+  if a.z <= 0.0 or b.z <= 0.0 or c.z <= 0.0 {
+    return Triangle { weights, top: -F64.infinity(), bottom: F64.infinity() }
+  }
+
+  (ya, yb, yc) = (a.y / a.z, b.y / b.z, c.y / c.z)
+  Triangle { weights, top: min(ya, min(yb, yc)), bottom: max(ya, max(yb, yc)) }
+}
+
+fn steepness(weight: Vec3<F64>) -> F64 { weight.x.abs() + weight.y.abs() }
+
+// The pixels from `low` to `high` are those whose centers are in that range. They're cut to the
+// picture's side, and returned as a start and an end.
+inline fn centers_between(low: F64, high: F64, side: Side) -> (Size, Size) {
+  ((low - 0.5).ceil().to_int_clamped(0, side), (high + 0.5).to_int_clamped(0, side))
+}
+
+// The part of a row that's inside the triangle.
+inline fn Triangle.span(self, y: F64, width: Side) -> (Size, Size) {
+  var left = 0.0, right = F64(width)
+  for weight in @weights {
+    at_zero = weight.y * y + weight.z + slack * steepness(weight)
+    if weight.x > 0.0 {
+      left = max(left, -at_zero / weight.x)
+    } else if weight.x < 0.0 {
+      right = min(right, -at_zero / weight.x)
+    } else if at_zero < 0.0 {
+      return (0, 0)
+    }
+  }
+
+  centers_between(left, right, width)
+}
+
+// How near the nearest thing is at each pixel, or 0 if nothing is there.
+pub type Depths {
+  pub readonly width: Side,
+  pub readonly height: Side,
+  pub readonly nearness: List<F32>,
+} where nearness.size == width * height
+
+pub fn Depths.new(width: Side, height: Side) -> Depths {
+  Depths { width, height, nearness: List.filled(width * height, 0.0) }
+}
+
+// Calls `on_win` with each pixel at which the triangle is now the nearest. Its nearness there is
+// the weighted sum of `corners`, so with 1 for each, it's one over the distance.
+pub inline fn Depths.draw(edit self, triangle: Triangle, corners: [F64; 3], on_win: fn(Size)) {
+  [a, b, c] = triangle.weights
+  slope = a.scale(corners[0]) + b.scale(corners[1]) + c.scale(corners[2])
+  (top, bottom) = centers_between(triangle.top - slack, triangle.bottom + slack, @height)
+  for y in top..bottom {
+    (left, right) = triangle.span(F64(y) + 0.5, @width)
+    at_zero = slope.y * (F64(y) + 0.5) + slope.z
+    for x in left..right {
+      pixel = y * @width + x
+      nearness = F32(slope.x * (F64(x) + 0.5) + at_zero)
+      if nearness > @nearness[pixel] {
+        @nearness[pixel] = nearness
+        on_win(pixel)
+      }
+    }
+  }
+}
