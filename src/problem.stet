@@ -3,6 +3,9 @@ pub type Problem =
   | bad_picture_size(width: Int, height: Int)
   | wrong_byte_count(expected: Int, found: Int)
   | bad_repeat_width
+  | bad_vertex(panel: Int, vertex: Int)
+  | bad_triangle(panel: Int, triangle: Int)
+  | bad_camera
 
 pub Problem is Shown {
   fn text(self) -> Text {
@@ -10,6 +13,12 @@ pub Problem is Shown {
       :bad_picture_size(width, height) => "a picture can't be {width} by {height} pixels"
       :wrong_byte_count(expected, found) => "the picture needs {expected} bytes, and has {found}"
       :bad_repeat_width => "a swatch's real width has to be a finite number above 0"
+      :bad_vertex(panel, vertex) =>
+        "vertex {vertex} of panel {panel} has a number that isn't finite"
+      :bad_triangle(panel, triangle) =>
+        "triangle {triangle} of panel {panel} names a missing vertex"
+      :bad_camera =>
+        "the camera needs a direction, an up that's not along it, and a view under 180 degrees"
     }
   }
 }

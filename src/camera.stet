@@ -1,0 +1,40 @@
+import vectors { Vec3, vec3 }
+import ./picture { Side }
+import ./problem { Problem }
+import ./raster { Corner }
+
+// The axes are right-handed: with y up and the camera looking along -z, x is to the right.
+pub data Camera {
+  width: Side,
+  height: Side,
+  eye: Vec3<F32>,
+  target: Vec3<F32>,
+  up: Vec3<F32> = vec3(0.0, 1.0, 0.0),
+
+  // The angle from the top of the picture to its bottom.
+  degrees: F32 = 30.0,
+}
+
+// Takes a point in the model to a corner in the picture.
+pub type Lens { pub readonly eye: Vec3<F64>, to_x: Vec3<F64>, to_y: Vec3<F64>, ahead: Vec3<F64> }
+
+pub fn Lens.of(camera: Camera) -> Lens fails Problem {
+  if not (0.0 < camera.degrees < 180.0) { fail :bad_camera }
+  eye = camera.eye.to_f64()
+  sight = camera.target.to_f64() - eye
+  ahead = sight.normalize() else fail :bad_camera
+  right = sight.cross(camera.up.to_f64()).normalize() else fail :bad_camera
+  (middle_x, middle_y) = (F64(camera.width) / 2.0, F64(camera.height) / 2.0)
+  focal_length = middle_y / (F64(camera.degrees) / 2.0).to_radians().tan()
+  Lens {
+    eye,
+    to_x: right.scale(focal_length) + ahead.scale(middle_x),
+    to_y: ahead.cross(right).scale(focal_length) + ahead.scale(middle_y),
+    ahead,
+  }
+}
+
+pub fn Lens.project(self, position: Vec3<F32>) -> Corner {
+  offset = position.to_f64() - @eye
+  vec3(offset.dot(@to_x), offset.dot(@to_y), offset.dot(@ahead))
+}

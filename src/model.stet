@@ -1,0 +1,33 @@
+// The piece of furniture, as panels of triangles.
+import vectors { Vec2, Vec3 }
+import ./problem { Problem }
+
+pub data Vertex {
+  position: Vec3<F32>,
+
+  // It needn't be a unit vector. If it's zero, the triangle is shaded flat.
+  normal: Vec3<F32>,
+
+  // Where this point was on the flat cloth, with x to the right and y down, as in a swatch.
+  cloth_mm: Vec2<F32>,
+}
+
+// A part that's covered in one fabric. Its triangles are positions in `vertices`, in either winding
+// order, and are seen from both sides.
+pub data Panel { vertices: List<Vertex>, triangles: List<[u32; 3]> }
+
+pub fn check(panels: [Panel]) fails Problem {
+  for number, panel in panels {
+    for i, vertex in panel.vertices {
+      if not (vertex.position.is_finite()
+          and vertex.normal.is_finite()
+          and vertex.cloth_mm.is_finite()) {
+        fail :bad_vertex(number, i)
+      }
+    }
+
+    for i, corners in panel.triangles {
+      if corners.any(corner => corner >= panel.vertices.size) { fail :bad_triangle(number, i) }
+    }
+  }
+}
