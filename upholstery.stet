@@ -1,13 +1,23 @@
-// Draws a chair once, and then redraws it in any cloth.
+// Draws a chair once, and then redraws it in any cloth. Make a View of the model and a Swatch of
+// each fabric, and then call `View.dress` for each panel.
 
 pub module
 
+import ./src/camera
+import ./src/filter
+import ./src/model
 import ./src/picture
 import ./src/problem
 import ./src/swatch
+import ./src/view
 
+pub type Camera = camera.Camera
 pub type Color = picture.Color
+pub type Panel = model.Panel
 pub type Picture = picture.Picture
+pub type Placement = filter.Placement
 pub type Problem = problem.Problem
 pub type Side = picture.Side
 pub type Swatch = swatch.Swatch
+pub type Vertex = model.Vertex
+pub type View = view.View

@@ -26,7 +26,7 @@ const zeros: Row = [0.0; lanes]
 
 // Sixteen pixels, stored field by field so that each field is a vector. Lanes that aren't set are
 // black points.
-pub type Block {
+pub data Block {
   x: Row = zeros,
   y: Row = zeros,
   slant_x: Row = zeros,

@@ -6,6 +6,9 @@ pub type Problem =
   | bad_vertex(panel: Int, vertex: Int)
   | bad_triangle(panel: Int, triangle: Int)
   | bad_camera
+  | no_such_panel(Int)
+  | wrong_picture_size
+  | bad_placement
 
 pub Problem is Shown {
   fn text(self) -> Text {
@@ -19,6 +22,9 @@ pub Problem is Shown {
         "triangle {triangle} of panel {panel} names a missing vertex"
       :bad_camera =>
         "the camera needs a direction, an up that's not along it, and a view under 180 degrees"
+      :no_such_panel(panel) => "the model has no panel {panel}"
+      :wrong_picture_size => "the picture isn't the size of the view"
+      :bad_placement => "the pattern's angle and origin have to be finite"
     }
   }
 }

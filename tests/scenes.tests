@@ -1,0 +1,49 @@
+// Small models that the tests share. Their unit is the millimeter.
+import upholstery { Camera, Color, Panel, Picture, Swatch, Vertex, View }
+import vectors { Vec2, Vec3, vec2, vec3 }
+
+// A flat piece of cloth, with its top left corner at `corner`.
+pub fn sheet(corner: Vec3<F32>, right: Vec3<F32>, down: Vec3<F32>) -> Panel {
+  corners: [Vec2<F32>; 4] = [vec2(0.0, 0.0), vec2(1.0, 0.0), vec2(1.0, 1.0), vec2(0.0, 1.0)]
+  vertices = corners.map(at => Vertex {
+    position: corner + right.scale(at.x) + down.scale(at.y),
+    normal: Vec3.zero(),
+    cloth_mm: vec2(right.length() * at.x, down.length() * at.y),
+  })
+
+  Panel { vertices, triangles: [[0, 1, 2], [0, 2, 3]] }
+}
+
+// A sheet at z = 0, whose top left corner is at the top left of `facing(20.0)`.
+pub fn wall() -> Panel {
+  sheet(vec3(-20.0, 20.0, 0.0), vec3(400.0, 0.0, 0.0), vec3(0.0, -400.0, 0.0))
+}
+
+// Looks at the origin. At z = 0, a pixel is a twentieth of the distance.
+pub fn facing(distance: F32) -> Camera {
+  Camera {
+    width: 40,
+    height: 40,
+    eye: vec3(0.0, 0.0, distance),
+    target: Vec3.zero(),
+    degrees: 90.0,
+  }
+}
+
+// A black stripe and then a white one, which run down the cloth.
+pub fn stripes(texels: Int, period_mm: F32) -> Swatch {
+  Swatch.new(
+    Picture.filled_by(texels, 3, (x, _) => if 2 * x < texels { 0 } else { 0xffffff }),
+    period_mm,
+  )
+}
+
+// Every panel in one fabric, on blue.
+pub fn dressed(view: View, cloth: Swatch) -> Picture {
+  var picture = view.blank(0x0000ff)
+  for panel in 0..view.panel_count() { view.dress(edit picture, panel, cloth) }
+  picture
+}
+
+// Whether a gray has over half of white's light.
+pub fn is_light(gray: Color) -> Bool { gray >= 0xbcbcbc }

@@ -1,0 +1,140 @@
+import random
+import upholstery { Camera, Color, Panel, Picture, Placement, Swatch, View }
+import vectors { Vec3, vec2, vec3 }
+import ./scenes { dressed, facing, is_light, sheet, stripes, wall }
+
+// Three sheets that may overlap, cross, or reach behind the eye of `facing(20.0)`.
+fn jumble(seed: u32) -> List<Panel> {
+  var rng = random.new(seed)
+  points = List.filled_by(
+    9,
+    _ => vec3(rng.float() - 0.5, rng.float() - 0.5, rng.float() - 0.5).scale(50.0).to_f32(),
+  )
+  points.chunks(3).map(three => sheet(three[0].scale(0.5), three[1], three[2]))
+}
+
+type PanelNumber = Int where 0 <= it < 3
+type Change { panel: PanelNumber, color: Color, is_striped: Bool }
+type Changes = List<Change> where it.size <= 6
+
+test "each pixel shows the last fabric of its own panel" (seed: u32, changes: Changes) {
+  view = View.new(jumble(seed), facing(20.0))
+  all_striped = dressed(view, stripes(6, 5.0))
+  var picture = view.blank(0x123456), latest = Map<Int, Change>()
+  for change in changes {
+    cloth = if change.is_striped { stripes(6, 5.0) } else { Swatch.plain(change.color) }
+    view.dress(edit picture, change.panel, cloth)
+    latest[change.panel] = change
+  }
+
+  expect picture == Picture.filled_by(40, 40, (x, y) => {
+    change = latest.get(view.panel_at(x, y) else return 0x123456) else return 0x123456
+    if change.is_striped { all_striped.at(x, y) } else { change.color }
+  })
+}
+
+// The plain version of the rasterizer: how far along a ray a sheet is, if the ray passes within
+// `margin` of it.
+fn distance_to(panel: Panel, eye: Vec3<F64>, ray: Vec3<F64>, margin: F64) -> F64? {
+  corner = panel.vertices[0].position.to_f64()
+  (right, down) =
+    (panel.vertices[1].position.to_f64() - corner, panel.vertices[3].position.to_f64() - corner)
+  normal = right.cross(down)
+  distance = (corner - eye).dot(normal) / ray.dot(normal)
+  offset = eye + ray.scale(distance) - corner
+  u = offset.cross(down).dot(normal) / normal.dot(normal)
+  v = right.cross(offset).dot(normal) / normal.dot(normal)
+  if distance > 0.0 and -margin <= u <= 1.0 + margin and -margin <= v <= 1.0 + margin {
+    distance
+  } else {
+    none
+  }
+}
+
+test "each pixel shows the panel that a ray through it meets first" (seed: u32) {
+  panels = jumble(seed)
+  view = View.new(panels, facing(20.0))
+  eye = vec3(0.0, 0.0, 20.0)
+  for i in 0..1600 {
+    (x, y) = (i % 40, i / 40)
+    ray = vec3(F64(x) - 19.5, 19.5 - F64(y), -20.0)
+
+    // The margins are for a sheet's fourth corner, which was rounded to an F32.
+    surely_hit = panels.filter_map(panel => distance_to(panel, eye, ray, -1e-4)).min()
+    if view.panel_at(x, y) is some(shown) {
+      distance = distance_to(panels[shown], eye, ray, 1e-4) else panic("the ray misses it")
+      expect distance <= 1.001 * (surely_hit else distance)
+    } else {
+      expect surely_hit is none
+    }
+  }
+}
+
+test "a stripe keeps its real size, at any distance and however finely it was scanned" {
+  distance = each(F32(10), 20.0, 40.0, 80.0)
+  view = View.new(
+    [sheet(vec3(-320.0, 320.0, 0.0), vec3(640.0, 0.0, 0.0), vec3(0.0, -640.0, 0.0))],
+    facing(distance),
+  )
+  picture = dressed(view, stripes(each(4, 22, 64, 1000), 32.0))
+  for x in 0..40 {
+    across_mm = (F32(x) - 19.5) * distance / 20.0
+    expect is_light(picture.at(x, 7)) == (across_mm.floor_mod(32.0) > 16.0)
+  }
+}
+
+test "on a floor, stripes shrink with distance and then fade to their mean" {
+  floor = sheet(vec3(-8000.0, -10.0, -8000.0), vec3(16_000.0, 0.0, 0.0), vec3(0.0, 0.0, 16_000.0))
+  picture = dressed(View.new([floor], facing(20.0)), stripes(64, 8.0))
+  for y in 0..40 {
+    pixel_mm = 10.0 / (F64(y) - 19.5)
+    for x in 0..40 {
+      within_mm = ((F64(x) - 19.5) * pixel_mm).floor_mod(8.0)
+      if y < 20 {
+        expect picture.at(x, y) == 0x0000ff
+      } else if pixel_mm > 6.0 {
+        expect 0xb8b8b8 <= picture.at(x, y) <= 0xbfbfbf
+      } else if pixel_mm < 1.0 and 0.5 < within_mm.floor_mod(4.0) < 3.5 {
+        expect is_light(picture.at(x, y)) == (within_mm > 4.0)
+      }
+    }
+  }
+}
+
+test "a pattern is the right way round, and can be turned and moved" {
+  (red, green, blue, white) = (Color(0xff0000), Color(0x00ff00), Color(0x0000ff), Color(0xffffff))
+  quarters = Picture.filled_by(16, 16, (x, y) => [red, green, blue, white][y / 8 * 2 + x / 8])
+  (placement, expected) = each(
+    (Placement {}, [red, green, blue, white]),
+    (Placement { degrees: 90.0 }, [blue, red, white, green]),
+    (Placement { origin_mm: vec2(10.0, 10.0) }, [blue, white, red, green]),
+  )
+
+  view = View.new([wall()], facing(20.0))
+  var picture = view.blank(0)
+  view.dress(edit picture, 0, Swatch.new(quarters, 40.0), placement)
+  expect [picture.at(15, 5), picture.at(35, 5), picture.at(15, 25), picture.at(35, 25)] == expected
+}
+
+test "a change that's refused leaves the picture as it was" {
+  view = View.new([wall()], facing(20.0))
+  var picture = view.blank(7), narrow = Picture.filled(20, 80, 7)
+  red = Swatch.plain(0xff0000)
+  expect view.dress(edit picture, 1, red) fails :no_such_panel(1)
+  expect view.dress(edit picture, -1, red) fails :no_such_panel(-1)
+  expect view.dress(edit picture, 0, red, Placement { degrees: F32.nan() }) fails :bad_placement
+  expect view.dress(edit narrow, 0, red) fails :wrong_picture_size
+  expect picture == view.blank(7) and narrow == Picture.filled(20, 80, 7)
+}
+
+test "empty and hidden panels draw nothing" {
+  behind = sheet(vec3(0.0, 0.0, -5.0), vec3(9.0, 0.0, 0.0), vec3(0.0, 9.0, 0.0))
+  view = View.new([Panel { vertices: [], triangles: [] }, behind, wall()], facing(20.0))
+  var picture = view.blank(7)
+  view.dress(edit picture, each(0, 1), Swatch.plain(0xff0000))
+  expect picture == view.blank(7)
+  expect view.panel_at(39, 39) == 2
+    and view.panel_at(40, 0) is none
+    and view.panel_at(0, -1) is none
+  expect View.new([], facing(20.0)).panel_count() == 0
+}
