@@ -5,6 +5,7 @@ pub module
 
 import ./src/camera
 import ./src/filter
+import ./src/lighting
 import ./src/model
 import ./src/picture
 import ./src/problem
@@ -13,6 +14,8 @@ import ./src/view
 
 pub type Camera = camera.Camera
 pub type Color = picture.Color
+pub type Lamp = lighting.Lamp
+pub type Lighting = lighting.Lighting
 pub type Panel = model.Panel
 pub type Picture = picture.Picture
 pub type Placement = filter.Placement

@@ -14,7 +14,13 @@ pub data Vertex {
 
 // A part that's covered in one fabric. Its triangles are positions in `vertices`, in either winding
 // order, and are seen from both sides.
-pub data Panel { vertices: List<Vertex>, triangles: List<[u32; 3]> }
+pub data Panel {
+  vertices: List<Vertex>,
+  triangles: List<[u32; 3]>,
+
+  // Turn this off for a floor, or the shadows' detail is spread over all of it.
+  casts_shadow: Bool = true,
+}
 
 pub fn check(panels: [Panel]) fails Problem {
   for number, panel in panels {

@@ -6,6 +6,7 @@ pub type Problem =
   | bad_vertex(panel: Int, vertex: Int)
   | bad_triangle(panel: Int, triangle: Int)
   | bad_camera
+  | bad_lighting
   | no_such_panel(Int)
   | wrong_picture_size
   | bad_placement
@@ -22,6 +23,8 @@ pub Problem is Shown {
         "triangle {triangle} of panel {panel} names a missing vertex"
       :bad_camera =>
         "the camera needs a direction, an up that's not along it, and a view under 180 degrees"
+      :bad_lighting =>
+        "each lamp needs a direction, and each brightness has to be finite and not negative"
       :no_such_panel(panel) => "the model has no panel {panel}"
       :wrong_picture_size => "the picture isn't the size of the view"
       :bad_placement => "the pattern's angle and origin have to be finite"

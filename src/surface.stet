@@ -30,29 +30,57 @@ pub fn find_nearest(panels: [Panel], lens: Lens, width: Side, height: Side) -> N
 }
 
 // A triangle that won a pixel, made ready to say what's there.
-pub type Face { triangle: Triangle, cloth: [Vec2<F64>; 3] }
+pub type Face {
+  triangle: Triangle,
+  cloth: [Vec2<F64>; 3],
+  positions: [Vec3<F64>; 3],
+  normals: [Vec3<F64>; 3],
+
+  // The triangle's own normal, on the side that the camera sees.
+  front: Vec3<F64>,
+}
 
 pub fn Face.of(panel: Panel, number: u32, lens: Lens) -> Face {
   vertices = arrays.map(panel.triangles[number], at => panel.vertices[at])
   [a, b, c] = arrays.map(vertices, vertex => lens.project(vertex.position))
+  positions = arrays.map(vertices, vertex => vertex.position.to_f64())
+  across = (positions[1] - positions[0]).cross(positions[2] - positions[0]).normalize_or_zero()
+  front = turned_toward(across, lens.eye - positions[0])
   Face {
     triangle: Triangle.of(a, b, c) else panic("a triangle that won a pixel can be drawn"),
     cloth: arrays.map(vertices, vertex => vertex.cloth_mm.to_f64()),
+    positions,
+    normals: arrays.map(vertices, vertex => vertex.normal.to_f64().normalize_or_zero()),
+    front,
   }
 }
 
-// The stretch is the exact slope of this triangle's cloth. Comparing neighboring pixels would blur
-// every seam and outline, where the neighbor is on another piece of cloth.
-pub fn Face.footprint(self, x: Int, y: Int) -> Footprint {
+fn turned_toward(normal: Vec3<F64>, side: Vec3<F64>) -> Vec3<F64> {
+  if normal.dot(side) < 0.0 { -normal } else { normal }
+}
+
+// What one pixel shows. Its normal is a unit vector, on the side that the camera sees.
+pub data Spot { covered: Footprint, position: Vec3<F64>, normal: Vec3<F64> }
+
+pub fn Face.spot(self, x: Int, y: Int) -> Spot {
   [a, b, c] = @triangle.weights
   pixel = vec3(F64(x) + 0.5, F64(y) + 0.5, 1.0)
   distance = 1.0 / pixel.dot(a + b + c)
   shares = vec3(pixel.dot(a), pixel.dot(b), pixel.dot(c)).scale(distance)
   center = @cloth[0].scale(shares.x) + @cloth[1].scale(shares.y) + @cloth[2].scale(shares.z)
+
+  // The stretch is the exact slope of this triangle's cloth. Comparing neighboring pixels would
+  // blur every seam and outline, where the neighbor is on another piece of cloth.
   [to_a, to_b, to_c] = arrays.map(@cloth, corner => (corner - center).scale(distance))
-  Footprint.of(
-    center,
-    to_a.scale(a.x) + to_b.scale(b.x) + to_c.scale(c.x),
-    to_a.scale(a.y) + to_b.scale(b.y) + to_c.scale(c.y),
-  )
+  right = to_a.scale(a.x) + to_b.scale(b.x) + to_c.scale(c.x)
+  down = to_a.scale(a.y) + to_b.scale(b.y) + to_c.scale(c.y)
+  Spot {
+    covered: Footprint.of(center, right, down),
+    position: blend(@positions, shares),
+    normal: turned_toward(blend(@normals, shares).normalize() else @front, @front),
+  }
+}
+
+fn blend(corners: [Vec3<F64>; 3], shares: Vec3<F64>) -> Vec3<F64> {
+  corners[0].scale(shares.x) + corners[1].scale(shares.y) + corners[2].scale(shares.z)
 }

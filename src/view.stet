@@ -3,6 +3,7 @@ import parallel
 import ./camera { Camera, Lens }
 import ./filter { Block, Placement, lanes }
 import ./layout { Layout }
+import ./lighting { Lighting, Rig }
 import ./model { Panel }
 import ./picture { Color, Picture, Side }
 import ./problem { Problem }
@@ -20,16 +21,18 @@ pub type View {
 } where layout.owners.size == width * height and blocks.size == layout.runs.size
 
 // Draws the model. From here on, a panel is known by its position in `panels`.
-pub fn View.new(panels: [Panel], seen_by: Camera) -> View fails Problem {
+pub fn View.new(panels: [Panel], seen_by: Camera, lit_by: Lighting = Lighting.studio()) -> View
+    fails Problem {
   model.check(panels)
   lens = Lens.of(seen_by)
+  rig = Rig.new(lit_by, panels)
   Camera { width, height, .. } = seen_by
   surface.Nearest { owners, triangles } = surface.find_nearest(panels, lens, width, height)
   runs = Layout.new(owners, panels.size)
   blocks = List.filled_by(panels.size, number => {
     pixels = runs.pixels_of(number)
     parallel.filled_by(pixels.size.ceil_div(lanes), at => {
-      record(panels[number], pixels.chunk_up_to(at, lanes), triangles, width, lens)
+      record(panels[number], pixels.chunk_up_to(at, lanes), triangles, width, lens, rig)
     })
   })
 
@@ -37,7 +40,14 @@ pub fn View.new(panels: [Panel], seen_by: Camera) -> View fails Problem {
 }
 
 // Records up to a block of one panel's pixels.
-fn record(panel: Panel, pixels: [Size], triangles: [u32], width: Side, lens: Lens) -> Block {
+fn record(
+  panel: Panel,
+  pixels: [Size],
+  triangles: [u32],
+  width: Side,
+  lens: Lens,
+  rig: Rig,
+) -> Block {
   var block = Block {}, number = triangles[pixels[0]], face = Face.of(panel, number, lens)
   for lane, pixel in pixels {
     if triangles[pixel] != number {
@@ -45,7 +55,8 @@ fn record(panel: Panel, pixels: [Size], triangles: [u32], width: Side, lens: Len
       face = Face.of(panel, number, lens)
     }
 
-    block.set(lane, face.footprint(pixel % width, pixel / width), 1.0)
+    spot = face.spot(pixel % width, pixel / width)
+    block.set(lane, spot.covered, rig.shade(spot.position, spot.normal))
   }
 
   block

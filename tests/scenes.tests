@@ -1,5 +1,5 @@
 // Small models that the tests share. Their unit is the millimeter.
-import upholstery { Camera, Color, Panel, Picture, Swatch, Vertex, View }
+import upholstery { Camera, Color, Lighting, Panel, Picture, Swatch, Vertex, View }
 import vectors { Vec2, Vec3, vec2, vec3 }
 
 // A flat piece of cloth, with its top left corner at `corner`.
@@ -36,6 +36,10 @@ pub fn stripes(texels: Int, period_mm: F32) -> Swatch {
     Picture.filled_by(texels, 3, (x, _) => if 2 * x < texels { 0 } else { 0xffffff }),
     period_mm,
   )
+}
+
+pub fn evenly_lit(panels: [Panel], camera: Camera) -> View {
+  View.new(panels, camera, Lighting.even())
 }
 
 // Every panel in one fabric, on blue.

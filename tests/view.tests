@@ -1,7 +1,7 @@
 import random
-import upholstery { Camera, Color, Panel, Picture, Placement, Swatch, View }
+import upholstery { Camera, Color, Panel, Picture, Placement, Swatch }
 import vectors { Vec3, vec2, vec3 }
-import ./scenes { dressed, facing, is_light, sheet, stripes, wall }
+import ./scenes { dressed, evenly_lit, facing, is_light, sheet, stripes, wall }
 
 // Three sheets that may overlap, cross, or reach behind the eye of `facing(20.0)`.
 fn jumble(seed: u32) -> List<Panel> {
@@ -18,7 +18,7 @@ type Change { panel: PanelNumber, color: Color, is_striped: Bool }
 type Changes = List<Change> where it.size <= 6
 
 test "each pixel shows the last fabric of its own panel" (seed: u32, changes: Changes) {
-  view = View.new(jumble(seed), facing(20.0))
+  view = evenly_lit(jumble(seed), facing(20.0))
   all_striped = dressed(view, stripes(6, 5.0))
   var picture = view.blank(0x123456), latest = Map<Int, Change>()
   for change in changes {
@@ -53,7 +53,7 @@ fn distance_to(panel: Panel, eye: Vec3<F64>, ray: Vec3<F64>, margin: F64) -> F64
 
 test "each pixel shows the panel that a ray through it meets first" (seed: u32) {
   panels = jumble(seed)
-  view = View.new(panels, facing(20.0))
+  view = evenly_lit(panels, facing(20.0))
   eye = vec3(0.0, 0.0, 20.0)
   for i in 0..1600 {
     (x, y) = (i % 40, i / 40)
@@ -72,7 +72,7 @@ test "each pixel shows the panel that a ray through it meets first" (seed: u32) 
 
 test "a stripe keeps its real size, at any distance and however finely it was scanned" {
   distance = each(F32(10), 20.0, 40.0, 80.0)
-  view = View.new(
+  view = evenly_lit(
     [sheet(vec3(-320.0, 320.0, 0.0), vec3(640.0, 0.0, 0.0), vec3(0.0, -640.0, 0.0))],
     facing(distance),
   )
@@ -85,7 +85,7 @@ test "a stripe keeps its real size, at any distance and however finely it was sc
 
 test "on a floor, stripes shrink with distance and then fade to their mean" {
   floor = sheet(vec3(-8000.0, -10.0, -8000.0), vec3(16_000.0, 0.0, 0.0), vec3(0.0, 0.0, 16_000.0))
-  picture = dressed(View.new([floor], facing(20.0)), stripes(64, 8.0))
+  picture = dressed(evenly_lit([floor], facing(20.0)), stripes(64, 8.0))
   for y in 0..40 {
     pixel_mm = 10.0 / (F64(y) - 19.5)
     for x in 0..40 {
@@ -110,14 +110,14 @@ test "a pattern is the right way round, and can be turned and moved" {
     (Placement { origin_mm: vec2(10.0, 10.0) }, [blue, white, red, green]),
   )
 
-  view = View.new([wall()], facing(20.0))
+  view = evenly_lit([wall()], facing(20.0))
   var picture = view.blank(0)
   view.dress(edit picture, 0, Swatch.new(quarters, 40.0), placement)
   expect [picture.at(15, 5), picture.at(35, 5), picture.at(15, 25), picture.at(35, 25)] == expected
 }
 
 test "a change that's refused leaves the picture as it was" {
-  view = View.new([wall()], facing(20.0))
+  view = evenly_lit([wall()], facing(20.0))
   var picture = view.blank(7), narrow = Picture.filled(20, 80, 7)
   red = Swatch.plain(0xff0000)
   expect view.dress(edit picture, 1, red) fails :no_such_panel(1)
@@ -129,12 +129,12 @@ test "a change that's refused leaves the picture as it was" {
 
 test "empty and hidden panels draw nothing" {
   behind = sheet(vec3(0.0, 0.0, -5.0), vec3(9.0, 0.0, 0.0), vec3(0.0, 9.0, 0.0))
-  view = View.new([Panel { vertices: [], triangles: [] }, behind, wall()], facing(20.0))
+  view = evenly_lit([Panel { vertices: [], triangles: [] }, behind, wall()], facing(20.0))
   var picture = view.blank(7)
   view.dress(edit picture, each(0, 1), Swatch.plain(0xff0000))
   expect picture == view.blank(7)
   expect view.panel_at(39, 39) == 2
     and view.panel_at(40, 0) is none
     and view.panel_at(0, -1) is none
-  expect View.new([], facing(20.0)).panel_count() == 0
+  expect evenly_lit([], facing(20.0)).panel_count() == 0
 }

@@ -1,0 +1,64 @@
+import upholstery { Color, Lamp, Lighting, Panel, Picture, Swatch, View }
+import vectors { Vec3, vec3 }
+import ./scenes { dressed, facing, sheet, wall }
+
+// White cloth in a quarter and in three quarters of full light.
+const quarter: Color = 0x898989
+const three_quarters: Color = 0xe1e1e1
+
+fn in_white(panels: [Panel], lighting: Lighting) -> Picture {
+  dressed(View.new(panels, facing(20.0), lighting), Swatch.plain(0xffffff))
+}
+
+// The lamp is 60 degrees from the wall's normal, so it adds half of full light.
+fn from_the_left() -> Lighting {
+  Lighting {
+    ambient: 0.25,
+    lamps: [Lamp { toward: vec3(-F32(3).sqrt(), 0.0, 1.0), brightness: 1.0 }],
+  }
+}
+
+fn with_normal(take panel: Panel, normal: Vec3<F32>) -> Panel {
+  Panel { ..panel, vertices: panel.vertices.map(vertex => upholstery.Vertex { ..vertex, normal }) }
+}
+
+test "a wall is lit by its angle to the lamp from either side, and doesn't shadow itself" {
+  var panel = with_normal(wall(), vec3(0.0, 0.0, each(F32(0), 1.0, -5.0)))
+  if each(false, true) { panel.triangles = [[2, 1, 0], [3, 2, 0]] }
+  expect in_white([panel], from_the_left()) == Picture.filled(40, 40, three_quarters)
+}
+
+test "cloth whose normals lean away from the lamp gets only the ambient light" {
+  leaning = with_normal(wall(), vec3(1.0, 0.0, 1.0))
+  expect in_white([leaning], from_the_left()) == Picture.filled(40, 40, quarter)
+}
+
+test "a shadow falls where it should" {
+  // The card is out of sight, and its shadow is 17.3 to the right of it: columns 7 to 26.
+  casts_shadow = each(true, false)
+  card = sheet(vec3(-30.32, 10.0, 10.0), vec3(20.0, 0.0, 0.0), vec3(0.0, -15.0, 0.0))
+  panels = [Panel { ..wall(), casts_shadow: false }, Panel { ..card, casts_shadow }]
+  expect in_white(panels, from_the_left()) == Picture.filled_by(40, 40, (x, y) => {
+    if casts_shadow and 7 <= x < 27 and 10 <= y < 25 { quarter } else { three_quarters }
+  })
+}
+
+test "the studio shows cloth that faces its key light in about its own color" {
+  lighting = Lighting { ..Lighting.studio(vec3(0.0, 0.6, 0.8)), shadow_detail: 16 }
+  tilted = sheet(vec3(-20.0, 16.0, -12.0), vec3(40.0, 0.0, 0.0), vec3(0.0, -32.0, 24.0))
+  picture = dressed(View.new([tilted], facing(20.0), lighting), Swatch.plain(0x808080))
+  expect 0x7c7c7c <= picture.at(20, 20) <= 0x848484
+}
+
+test "lighting that makes no sense is refused" {
+  up: Vec3<F32> = vec3(0.0, 1.0, 0.0)
+  bad = each(
+    Lighting { ambient: -0.1 },
+    Lighting { ambient: F32.nan() },
+    Lighting { ambient: 0.0, lamps: [Lamp { toward: up, brightness: F32.infinity() }] },
+    Lighting { ambient: 0.0, lamps: [Lamp { toward: Vec3.zero(), brightness: 1.0 }] },
+    Lighting { ..Lighting.studio(Vec3.zero()), shadow_detail: 1 },
+  )
+
+  expect View.new([wall()], facing(20.0), bad) fails :bad_lighting
+}
