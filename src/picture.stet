@@ -1,4 +1,5 @@
 import ./problem { Problem }
+import ./texel
 
 // An sRGB color, written as 0xRRGGBB.
 pub type Color = u32 where it <= 0xff_ffff
@@ -60,4 +61,32 @@ pub fn Picture.at(self, x: Int, y: Int) -> Color {
   require 0 <= x < @width, 0 <= y < @height
 
   @pixels[y * @width + x]
+}
+
+// Averages the light of each two by two pixels. For smooth outlines and seams, make the View twice
+// as wide and high as you want, and show this. An odd last row or column is averaged with itself.
+pub fn Picture.halved(self) -> Picture {
+  var small = Picture.filled(@width.ceil_div(2), @height.ceil_div(2), 0)
+  width = small.width
+  small.pixels.parallel_chunks(width, (start, edit row) => {
+    y = 2 * (start / width)
+    (upper, lower) = (@pixels.chunk(y, @width), @pixels.chunk(min(y + 1, @height - 1), @width))
+    for x in 0..width {
+      right = min(2 * x + 1, @width - 1)
+      row[x] = mean([upper[2 * x], upper[right], lower[2 * x], lower[right]])
+    }
+  })
+
+  small
+}
+
+inline fn mean(colors: [Color; 4]) -> Color {
+  var red = F32(0), green = F32(0), blue = F32(0)
+  for color in colors {
+    roots = texel.of_color(color)
+    (r, g, b) = (texel.red(roots), texel.green(roots), texel.blue(roots))
+    (red, green, blue) = (red + r * r, green + g * g, blue + b * b)
+  }
+
+  texel.to_color(texel.of_light(red / 4.0, green / 4.0, blue / 4.0))
 }

@@ -16,3 +16,17 @@ test "a size that doesn't fit the bytes is refused" {
   expect Picture.from_rgb(-1, -1, [1, 2, 3]) fails :bad_picture_size(-1, -1)
   expect Picture.from_rgb(1, max_side + 1, []) fails :bad_picture_size(1, 32_769)
 }
+
+test "halving averages light, and keeps an odd last row and column" {
+  picture = Picture {
+    width: 3,
+    height: 3,
+    pixels: [0xff0000, 0x00ff00, 5, 0, 0x0000ff, 5, 6, 6, 7],
+  }
+
+  expect picture.halved() == Picture { width: 2, height: 2, pixels: [0x898989, 5, 6, 7] }
+}
+
+test "halving keeps a plain color exactly" (color: Color) {
+  expect Picture.filled(4, 1, color).halved() == Picture.filled(2, 1, color)
+}
