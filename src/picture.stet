@@ -1,5 +1,5 @@
 import ./problem { Problem }
-import ./texel
+import ./texel { Texel }
 
 // An sRGB color, written as 0xRRGGBB.
 pub type Color = u32 where it <= 0xff_ffff
@@ -70,23 +70,39 @@ pub fn Picture.halved(self) -> Picture {
   width = small.width
   small.pixels.parallel_chunks(width, (start, edit row) => {
     y = 2 * (start / width)
-    (upper, lower) = (@pixels.chunk(y, @width), @pixels.chunk(min(y + 1, @height - 1), @width))
-    for x in 0..width {
-      right = min(2 * x + 1, @width - 1)
-      row[x] = mean([upper[2 * x], upper[right], lower[2 * x], lower[right]])
-    }
+    upper = @even_row(y)
+    lower = @even_row(min(y + 1, @height - 1))
+    texel.to_colors(means(upper, lower), edit row)
   })
 
   small
 }
 
-inline fn mean(colors: [Color; 4]) -> Color {
-  var red = F32(0), green = F32(0), blue = F32(0)
-  for color in colors {
-    roots = texel.of_color(color)
-    (r, g, b) = (texel.red(roots), texel.green(roots), texel.blue(roots))
-    (red, green, blue) = (red + r * r, green + g * g, blue + b * b)
+// A row as texels, with its last one repeated if their number is odd.
+fn Picture.even_row(self, y: Int) -> List<Texel> {
+  var row = List<Texel>.filled(@width.round_up(2), 0)
+  texel.of_colors(@pixels.chunk(y, @width), edit row[..@width])
+  row[row.size - 1] = row[@width - 1]
+  row
+}
+
+simd fn means(upper: [Texel], lower: [Texel]) -> List<Texel> {
+  require upper.size == lower.size
+
+  var row = List<Texel>.filled(upper.size / 2, 0)
+  for x in 0..upper.size / 2 {
+    four = [upper[2 * x], upper[2 * x + 1], lower[2 * x], lower[2 * x + 1]]
+    row[x] = texel.of_light(
+      mean_square(four, texel.red),
+      mean_square(four, texel.green),
+      mean_square(four, texel.blue),
+    )
   }
 
-  texel.to_color(texel.of_light(red / 4.0, green / 4.0, blue / 4.0))
+  row
+}
+
+inline fn mean_square(four: [Texel; 4], root: fn(Texel) -> F32) -> F32 {
+  (a, b, c, d) = (root(four[0]), root(four[1]), root(four[2]), root(four[3]))
+  (a * a + b * b + c * c + d * d) / 4.0
 }

@@ -28,5 +28,5 @@ test "halving averages light, and keeps an odd last row and column" {
 }
 
 test "halving keeps a plain color exactly" (color: Color) {
-  expect Picture.filled(4, 1, color).halved() == Picture.filled(2, 1, color)
+  expect Picture.filled(41, 1, color).halved() == Picture.filled(21, 1, color)
 }

@@ -1,6 +1,5 @@
 // A fabric's repeat, and its ladder of smaller copies.
 import arrays
-import cpu/simd
 import ./picture { Color, Picture, Side }
 import ./problem { Problem }
 import ./texel { Texel }
@@ -84,13 +83,13 @@ inline fn fill_level(
   level.copy_items(stride, (height + 1) * stride, stride)
 }
 
-simd fn convert_rows(repeat: Picture, first_row: Int, edit rows: [Texel]) {
-  simd.enable_gathers()
+fn convert_rows(repeat: Picture, first_row: Int, edit rows: [Texel]) {
   width = repeat.width
   for y in 0..rows.size / (width + 2) {
-    colors = repeat.pixels.chunk(first_row + y, width)
-    edit row = rows.chunk(y, width + 2)[1..]
-    for x in 0..width { row[x] = texel.of_color(colors[x]) }
+    texel.of_colors(
+      repeat.pixels.chunk(first_row + y, width),
+      edit rows.chunk(y, width + 2)[1..=width],
+    )
   }
 }
 

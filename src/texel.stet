@@ -3,6 +3,8 @@
 // Colors have to be averaged as amounts of light, or a fine black and white weave would come out
 // too dark. Amounts of light need 12 bits each to tell the dark sRGB values apart, but their square
 // roots need only 10. So a texel holds three roots in one word, and a multiply turns each to light.
+import cpu/simd
+import cpu/simd512
 import ./picture { Color }
 
 pub const max_root = 1023
@@ -51,6 +53,25 @@ pub inline fn to_color(texel: Texel) -> Color {
   (channel_of_root[Int((texel >> 20) & max_root)] << 16)
     | (channel_of_root[Int((texel >> 10) & max_root)] << 8)
     | channel_of_root[Int(texel & max_root)]
+}
+
+pub fn of_colors(colors: [Color], edit texels: [Texel]) { look_up(colors, edit texels, of_color) }
+pub fn to_colors(texels: [Texel], edit colors: [Color]) { look_up(texels, edit colors, to_color) }
+
+// A loop's lookups only become gathers if it works on a small array.
+simd fn look_up<From: Plain, To: Plain>(from: [From], edit to: [To], convert: pure fn(From) -> To) {
+  require from.size == to.size
+
+  simd.enable_gathers()
+  simd512.enable()
+  for at in 0..from.size / 16 {
+    source = from.chunk(at, 16)
+    var row = [convert(source[0]); 16]
+    for k in 0..16 { row[k] = convert(source[k]) }
+    to.chunk(at, 16).copy_from(row)
+  }
+
+  for i in from.size / 16 * 16..from.size { to[i] = convert(from[i]) }
 }
 
 // A texel's roots, each left at its place in the word, which saves a shift in the filter's inner

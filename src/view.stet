@@ -28,6 +28,8 @@ pub fn View.new(panels: [Panel], seen_by: Camera, lit_by: Lighting = Lighting.st
   rig = Rig.new(lit_by, panels)
   Camera { width, height, .. } = seen_by
   surface.Nearest { owners, triangles } = surface.find_nearest(panels, lens, width, height)
+
+  // allow(slow-guard): it's one more pass over pixels that have just been rasterized.
   runs = Layout.new(owners, panels.size)
   blocks = List.filled_by(panels.size, number => {
     pixels = runs.pixels_of(number)
