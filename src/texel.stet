@@ -55,6 +55,9 @@ pub inline fn to_color(texel: Texel) -> Color {
     | channel_of_root[Int(texel & max_root)]
 }
 
+// Storing a color as a texel loses nothing.
+claim every color: Color { to_color(of_color(color)) == color }
+
 pub fn of_colors(colors: [Color], edit texels: [Texel]) { look_up(colors, edit texels, of_color) }
 pub fn to_colors(texels: [Texel], edit colors: [Color]) { look_up(texels, edit colors, to_color) }
 

@@ -86,6 +86,21 @@ pub fn View.dress(
   cloth: Swatch,
   placement: Placement = Placement {},
 ) fails Problem {
+  // Every pixel of another panel or of the background stays as it was.
+  claim canvas.width == old canvas.width and canvas.height == old canvas.height
+  claim every y in 0..canvas.height {
+    every x in 0..canvas.width {
+      if fails or @panel_at(x, y) != panel { canvas.at(x, y) == (old canvas).at(x, y) }
+    }
+  }
+
+  claim succeeds
+    == (0 <= panel < @panel_count()
+      and canvas.width == @width
+      and canvas.height == @height
+      and placement.degrees.is_finite()
+      and placement.origin_mm.is_finite())
+
   if not (0 <= panel < @panel_count()) { fail :no_such_panel(panel) }
   if canvas.width != @width or canvas.height != @height { fail :wrong_picture_size }
   if not (placement.degrees.is_finite() and placement.origin_mm.is_finite()) { fail :bad_placement }
