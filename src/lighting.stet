@@ -1,5 +1,4 @@
 // How much light reaches each point of the cloth. It's all white, so that a fabric keeps its hue.
-import arrays
 import parallel
 import vectors { Vec2, Vec3, vec2, vec3 }
 import ./model { Panel }
@@ -90,7 +89,7 @@ fn ShadowMap.new(panels: [Panel], frame: Frame, side: Side) -> ShadowMap {
       vertex => (frame.locate(vertex.position.to_f64()) - origin).scale(pixels_per_unit)
     )
     for corners in panel.triangles {
-      [a, b, c] = arrays.map(corners, corner => points[corner])
+      (a, b, c) = (points[corners[0]], points[corners[1]], points[corners[2]])
       triangle =
         Triangle.of(vec3(a.x, a.y, 1.0), vec3(b.x, b.y, 1.0), vec3(c.x, c.y, 1.0)) else continue
       depths.draw(triangle, [a.z, b.z, c.z], _ => {})

@@ -1,5 +1,4 @@
 // What the camera sees at each pixel.
-import arrays
 import vectors { Vec2, Vec3, vec3 }
 import ./camera { Lens }
 import ./footprint { Footprint }
@@ -41,16 +40,16 @@ pub type Face {
 }
 
 pub fn Face.of(panel: Panel, number: u32, lens: Lens) -> Face {
-  vertices = arrays.map(panel.triangles[number], at => panel.vertices[at])
-  [a, b, c] = arrays.map(vertices, vertex => lens.project(vertex.position))
-  positions = arrays.map(vertices, vertex => vertex.position.to_f64())
+  vertices = per_corner(panel.triangles[number], at => panel.vertices[at])
+  [a, b, c] = per_corner(vertices, vertex => lens.project(vertex.position))
+  positions = per_corner(vertices, vertex => vertex.position.to_f64())
   across = (positions[1] - positions[0]).cross(positions[2] - positions[0]).normalize_or_zero()
   front = turned_toward(across, lens.eye - positions[0])
   Face {
     triangle: Triangle.of(a, b, c) else panic("a triangle that won a pixel can be drawn"),
-    cloth: arrays.map(vertices, vertex => vertex.cloth_mm.to_f64()),
+    cloth: per_corner(vertices, vertex => vertex.cloth_mm.to_f64()),
     positions,
-    normals: arrays.map(vertices, vertex => vertex.normal.to_f64().normalize_or_zero()),
+    normals: per_corner(vertices, vertex => vertex.normal.to_f64().normalize_or_zero()),
     front,
   }
 }
@@ -71,7 +70,7 @@ pub fn Face.spot(self, x: Int, y: Int) -> Spot {
 
   // The stretch is the exact slope of this triangle's cloth. Comparing neighboring pixels would
   // blur every seam and outline, where the neighbor is on another piece of cloth.
-  [to_a, to_b, to_c] = arrays.map(@cloth, corner => (corner - center).scale(distance))
+  [to_a, to_b, to_c] = per_corner(@cloth, corner => (corner - center).scale(distance))
   right = to_a.scale(a.x) + to_b.scale(b.x) + to_c.scale(c.x)
   down = to_a.scale(a.y) + to_b.scale(b.y) + to_c.scale(c.y)
   Spot {
@@ -83,4 +82,11 @@ pub fn Face.spot(self, x: Int, y: Int) -> Spot {
 
 fn blend(corners: [Vec3<F64>; 3], shares: Vec3<F64>) -> Vec3<F64> {
   corners[0].scale(shares.x) + corners[1].scale(shares.y) + corners[2].scale(shares.z)
+}
+
+inline fn per_corner<From: Plain, To: Plain>(
+  corners: [From; 3],
+  convert: fn(From) -> To,
+) -> [To; 3] {
+  [convert(corners[0]), convert(corners[1]), convert(corners[2])]
 }

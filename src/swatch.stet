@@ -1,5 +1,4 @@
 // A fabric's repeat, and its ladder of smaller copies.
-import arrays
 import ./picture { Color, Picture, Side }
 import ./problem { Problem }
 import ./texel { Texel }
@@ -111,12 +110,14 @@ fn shrink(above: [Texel], width: Side, height: Side, edit below: [Texel]) {
 fn tent(at: Int, side: Side) -> [F32; 5] {
   radius = F64(side) / F64(side_at(side, 1))
   center = (F64(at) + 0.5) * radius
-  heights = arrays.map([-0.5, 0.5, 1.5, 2.5, 3.5], offset => {
-    max(radius - (F64(2 * at) + offset - center).abs(), 0.0)
-  })
+  var heights = [0.0; 5], weights = [F32(0); 5]
+  for tap in 0..5 {
+    heights[tap] = max(radius - (F64(2 * at + tap) - 0.5 - center).abs(), 0.0)
+  }
 
   total = heights.sum()
-  arrays.map(heights, height => F32(height / total))
+  for tap in 0..5 { weights[tap] = F32(heights[tap] / total) }
+  weights
 }
 
 simd fn shrink_rows(
