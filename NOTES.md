@@ -11,3 +11,11 @@
 4. A weave that's too fine to see shows as its average color and doesn't shimmer, while stripes that run away from the camera stay sharp.
 5. A plain swatch comes through filtering with exactly its original color.
 6. Each pixel shows the nearest panel, and there are no pinholes between triangles.
+
+## Other rules
+- Colors are averaged and shaded as amounts of light, so a fine black and white weave looks like sRGB 188 and not 128.
+- Lamps are white and cloth is matte. Light beyond white is cut off in each channel.
+- Triangles are seen and lit from both sides. Where two panels lie in the same plane, rounding decides which one shows.
+- A pixel takes at most 15 samples. Cloth that's foreshortened more than 8 to 1 blurs across its slant, rather than shimmer.
+- A swatch repeats forever in both directions, and its pixels are square. When it's magnified, they blend smoothly.
+- A picture or a swatch is from 1 to 32,768 pixels a side, because the filter's indexes have 32 bits.
