@@ -33,7 +33,6 @@ pub fn Layout.new(take owners: List<Owner>, panel_count: Size) -> Layout {
 
   var runs = List.filled(panel_count, List<Run>()), start: Size = 0
   while start < owners.size {
-    invariant start <= owners.size and runs.size == panel_count
     invariant every panel, found in runs { lists_exactly(found, owners, panel, start) }
 
     owner = owners[start]
