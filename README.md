@@ -72,7 +72,7 @@ These are proved for calls that return. That no call panics is only tested.
 
 ## What's only tested
 - A plain swatch comes through the filter exactly, for every value of each channel, at many sizes and slants.
-- A stripe keeps its real size, stripes that run away from the camera stay sharp, and a weave that's too fine to see fades to its mean. Black and white stripes with a period of a pixel or less vary by at most 12 sRGB steps of 255, or 24 if each stripe is a single pixel of the swatch.
+- A stripe keeps its real size, stripes that run away from the camera stay sharp, and a weave that's too fine to see fades to its mean. A trace is left: where a pixel covers a period or more of black and white stripes, they vary by up to 12 sRGB steps of 255 if each is at least 3 of the swatch's pixels wide, and up to 24 if it's just one.
 - The ladder and the vector filter are within one sRGB step of slow, plain versions (src/plain.tests).
 - Each pixel shows the panel that a ray through it meets first, with no pinholes between triangles.
 - Shading and shadows, on a few scenes that were worked out by hand.

@@ -1,5 +1,5 @@
 import random
-import upholstery { Camera, Color, Panel, Picture, Placement, Swatch }
+import upholstery { Camera, Color, Lamp, Lighting, Panel, Picture, Placement, Swatch, Vertex, View }
 import vectors { Vec3, vec2, vec3 }
 import ./scenes { dressed, evenly_lit, facing, is_light, sheet, stripes, wall }
 
@@ -137,4 +137,24 @@ test "empty and hidden panels draw nothing" {
     and view.panel_at(40, 0) is none
     and view.panel_at(0, -1) is none
   expect evenly_lit([], facing(20.0)).panel_count() == 0
+}
+
+// An exponent and a sign, which between them reach both ends of F32's range.
+type Extreme { exponent: i8, is_negative: Bool }
+
+test "a model at any scale can be drawn, and a plain swatch on it is exact" (
+  numbers: [Extreme; 15],
+) {
+  values = numbers.map(n => F32(if n.is_negative { -1.5 } else { 1.5 }).ldexp(n.exponent))
+  vertices = values.chunks(5).map(five => Vertex {
+    position: vec3(five[0], five[1], five[2]),
+    normal: vec3(five[4], five[3], five[0]),
+    cloth_mm: vec2(five[3], five[4]),
+  })
+
+  lamp = Lamp { toward: vertices[0].normal, brightness: 0.0 }
+  lighting = Lighting { ambient: 1.0, lamps: [lamp], shadow_detail: 8 }
+  view = View.new([Panel { vertices, triangles: [[0, 1, 2]] }], facing(3.0), lighting)
+  picture = dressed(view, Swatch.new(Picture.filled(5, 3, 0x01fe80), 7.0))
+  expect picture.pixels.all(color => color == 0x01fe80 or color == 0x0000ff)
 }
