@@ -8,6 +8,9 @@ pub type Color = u32 where it <= 0xff_ffff
 // whole ladder can be indexed that way.
 pub const max_side = 32_768
 
+// How many rows one thread halves at a time.
+const band_rows = 8
+
 // A picture's width or height, in pixels.
 pub type Side = Int where 1 <= it <= max_side
 
@@ -63,46 +66,64 @@ pub fn Picture.at(self, x: Int, y: Int) -> Color {
   @pixels[y * @width + x]
 }
 
-// Averages the light of each two by two pixels. For smooth outlines and seams, make the View twice
-// as wide and high as you want, and show this. An odd last row or column is averaged with itself.
+// For smooth outlines and seams, make the View twice as wide and high as you want, and show this.
+// An odd side is rounded up.
+//
+// Each pixel blends the light of four by four, weighted 1, 3, 3, 1 each way as in a swatch's
+// ladder. A plain mean of two by two would bring back the shimmer that the filter took out.
 pub fn Picture.halved(self) -> Picture {
   var small = Picture.filled(@width.ceil_div(2), @height.ceil_div(2), 0)
   width = small.width
-  small.pixels.parallel_chunks(width, (start, edit row) => {
-    y = 2 * (start / width)
-    upper = @even_row(y)
-    lower = @even_row(min(y + 1, @height - 1))
-    texel.to_colors(means(upper, lower), edit row)
+  small.pixels.parallel_chunks(band_rows * width, (start, edit band) => {
+    top = 2 * (start / width)
+    rows = List.filled_by(2 * (band.size / width) + 2, i => @padded_row(top - 1 + i))
+    for y in 0..band.size / width {
+      texel.to_colors(blend_rows(rows[2 * y..2 * y + 4], width), edit band.chunk(y, width))
+    }
   })
 
   small
 }
 
-// A row as texels, with its last one repeated if their number is odd.
-fn Picture.even_row(self, y: Int) -> List<Texel> {
-  var row = List<Texel>.filled(@width.round_up(2), 0)
-  texel.of_colors(@pixels.chunk(y, @width), edit row[..@width])
-  row[row.size - 1] = row[@width - 1]
+// A row as texels, with one more on its left and two on its right. Beyond the picture, its edge
+// carries on.
+fn Picture.padded_row(self, y: Int) -> List<Texel> {
+  colors = @pixels.chunk(y.clamp(0, @height - 1), @width)
+  var row = List.filled(@width + 3, texel.of_color(colors[@width - 1]))
+  texel.of_colors(colors, edit row[1..=@width])
+  row[0] = row[1]
   row
 }
 
-simd fn means(upper: [Texel], lower: [Texel]) -> List<Texel> {
-  require upper.size == lower.size
+// Blends four padded rows into `width` texels.
+simd fn blend_rows(rows: [List<Texel>], width: Side) -> List<Texel> {
+  n = 2 * width + 2
+  (a, b, c, d) = (rows[0][..n], rows[1][..n], rows[2][..n], rows[3][..n])
+  var red = List.filled(n, F32(0)), green = copy red, blue = copy red
+  for x in 0..n {
+    column = [a[x], b[x], c[x], d[x]]
+    red[x] = blend_down(column, texel.red)
+    green[x] = blend_down(column, texel.green)
+    blue[x] = blend_down(column, texel.blue)
+  }
 
-  var row = List<Texel>.filled(upper.size / 2, 0)
-  for x in 0..upper.size / 2 {
-    four = [upper[2 * x], upper[2 * x + 1], lower[2 * x], lower[2 * x + 1]]
+  var row = List<Texel>.filled(width, 0)
+  for x in 0..width {
     row[x] = texel.of_light(
-      mean_square(four, texel.red),
-      mean_square(four, texel.green),
-      mean_square(four, texel.blue),
+      blend_across(red, 2 * x),
+      blend_across(green, 2 * x),
+      blend_across(blue, 2 * x),
     )
   }
 
   row
 }
 
-inline fn mean_square(four: [Texel; 4], root: fn(Texel) -> F32) -> F32 {
-  (a, b, c, d) = (root(four[0]), root(four[1]), root(four[2]), root(four[3]))
-  (a * a + b * b + c * c + d * d) / 4.0
+inline fn blend_down(column: [Texel; 4], root: fn(Texel) -> F32) -> F32 {
+  (a, b, c, d) = (root(column[0]), root(column[1]), root(column[2]), root(column[3]))
+  (a * a + d * d + 3.0 * (b * b + c * c)) / 8.0
+}
+
+inline fn blend_across(light: [F32], at: Int) -> F32 {
+  (light[at] + light[at + 3] + 3.0 * (light[at + 1] + light[at + 2])) / 8.0
 }

@@ -1,3 +1,5 @@
+import ./plain
+
 test "bytes are read as red, green and blue, row by row" {
   picture = Picture.from_rgb(2, 2, [1, 2, 3, 4, 5, 6, 7, 8, 9, 255, 0, 128])
   expect picture.pixels == [0x010203, 0x040506, 0x070809, 0xff0080]
@@ -17,14 +19,30 @@ test "a size that doesn't fit the bytes is refused" {
   expect Picture.from_rgb(1, max_side + 1, []) fails :bad_picture_size(1, 32_769)
 }
 
-test "halving averages light, and keeps an odd last row and column" {
-  picture = Picture {
-    width: 3,
-    height: 3,
-    pixels: [0xff0000, 0x00ff00, 5, 0, 0x0000ff, 5, 6, 6, 7],
-  }
+// Up to three bands of rows.
+type SmallSide = Int where 1 <= it <= 40
 
-  expect picture.halved() == Picture { width: 2, height: 2, pixels: [0x898989, 5, 6, 7] }
+test "halving matches a plain blend of the light" (width: SmallSide, height: SmallSide, seed: u32) {
+  picture = plain.noise(width, height, seed)
+  small = picture.halved()
+  expect small.width == (width + 1) / 2 and small.height == (height + 1) / 2
+  weights = [0.125, 0.375, 0.375, 0.125]
+  for i, color in small.pixels {
+    var light = plain.light_of(0)
+    for tap in 0..16 {
+      x = (2 * (i % small.width) - 1 + tap % 4).clamp(0, width - 1)
+      y = (2 * (i / small.width) - 1 + tap / 4).clamp(0, height - 1)
+      light = light + plain.light_of(picture.at(x, y)).scale(weights[tap % 4] * weights[tap / 4])
+    }
+
+    expect plain.steps_apart(color, light) < 1.0
+  }
+}
+
+test "halving leaves little of a stripe that's too fine for the smaller picture" {
+  // A mean of two would range from 0 to 188.
+  small = Picture.filled_by(60, 1, (x, _) => if x % 3 == 0 { 0xffffff } else { 0 }).halved()
+  expect small.pixels[1..29].all(color => 0x888888 <= color <= 0xa5a5a5)
 }
 
 test "halving keeps a plain color exactly" (color: Color) {
