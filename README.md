@@ -62,7 +62,7 @@ For the demo's chair (117,000 triangles) at 1024 by 1024, in 300 fabrics that ar
 
 A view keeps about 32 bytes for each pixel, and a swatch 5.3 for each of its own. To time it yourself:
 
-    stet build bench/main.stet -o tmp/bench && tmp/bench 1024 1024 300
+    stet build bench/main.stet -o tmp/bench && tmp/bench 2048 300
 
 ## What's proved
 These are proved for calls that return. That no call panics is only tested.

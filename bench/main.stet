@@ -1,56 +1,89 @@
-// Times the demo's chair in hundreds of scanned fabrics.
+// Times a catalog run: one chair in hundreds of fabrics, and then a designer's changes to it.
+import crc
 import io
-import upholstery { Picture, Side, Swatch, View }
+import random { Rng }
+import upholstery { Picture, Placement, Side, Swatch, View }
+import vectors { vec2 }
 import ../demo/chair { Part }
+import ../demo/fabrics
+import ./scans { Scan }
+
+const upholstered = [Part.frame, :arms, :seat, :back, :pillow, :piping]
+
+// How many swatches the designer chooses among.
+const shortlist_size = 12
+
+// The time spent in each of the package's calls. Making up the fabrics isn't counted.
+type Stopwatch { spent: Map<Text, Duration> = Map() }
+
+fn Stopwatch.time<T, E>(edit self, name: Str, call: fn() -> T fails E) -> T fails E {
+  start = Clock.monotonic()
+  answer = call()
+  @spent.get_or_insert(name, 0s) += Clock.monotonic() - start
+  answer
+}
 
 fn main() -> u8 {
   numbers = Env.args().map(arg => Side.of(try arg.to_int()))
-  [some(side), some(scan_side), some(count)] =
-    numbers else return io.report(2, "usage: bench PICTURE_SIDE SCAN_SIDE FABRICS")
+  [some(side), some(count)] = numbers else return io.report(2, "usage: bench PICTURE_SIDE FABRICS")
 
+  var watch = Stopwatch {}, rng = random.new(1)
   panels = chair.panels()
-  start = Clock.monotonic()
-  view = View.new(panels, chair.camera(side, side))
-  Console.print(
-    "drawing {panels.sum(panel => panel.triangles.size)} triangles once: {ms(Clock.monotonic() - start)}"
-  )
+  view = watch.time("view", () => View.new(panels, chair.camera(side, side)))
+  var picture = watch.time("floor and legs", () => view.blank(0xffffff))
+  watch.time("floor and legs", () => {
+    view.dress(edit picture, Int(Part.floor), Swatch.plain(0xe4e0da))
+    view.dress(edit picture, Int(Part.legs), fabrics.walnut())
+  })
 
-  scan = Picture.filled_by(
-    scan_side,
-    scan_side,
-    (x, y) => u32.wrap((x * 40_503 + y) * 2_654_435_761) >> 8,
-  )
-  var picture = view.blank(0xffffff)
-  var ladders = 0s
-  var chairs = 0s
-  var seats = 0s
-  var halvings = 0s
-  var checksum = 0
-  for fabric in 0..count {
-    began = Clock.monotonic()
-    cloth = Swatch.new(scan, 100.0 + F32(fabric))
-    built = Clock.monotonic()
-    view.dress(edit picture, Int(Part.seat), cloth)
-    seated = Clock.monotonic()
-    for part in [Part.frame, :arms, :back, :pillow, :piping] {
-      view.dress(edit picture, Int(part), cloth)
-    }
+  var shortlist = List<Swatch>(), checksum: u32 = 0
+  for _ in 0..count {
+    cloth = swatch_of(scans.any_scan(edit rng), edit watch)
+    placement = any_placement(edit rng)
+    watch.time("whole chairs", () => {
+      for part in upholstered { view.dress(edit picture, Int(part), cloth, placement) }
+    })
 
-    dressed = Clock.monotonic()
-    small = picture.halved()
-    halvings += Clock.monotonic() - dressed
-    ladders += built - began
-    seats += seated - built
-    chairs += dressed - built
-    checksum += small.at(small.width / 2, small.height / 2)
+    checksum = crc.crc32(checksum, shown(picture, edit watch))
+    if shortlist.size < shortlist_size { shortlist.push(cloth) }
   }
 
-  Console.print("each ladder: {ms(ladders / count)}")
-  Console.print("each chair: {ms(chairs / count)}")
-  Console.print("just its seat: {ms(seats / count)}")
-  Console.print("each halving: {ms(halvings / count)}")
-  Console.print("checksum: {checksum}")
+  for _ in 0..count {
+    (part, choice) = (upholstered[rng.below(upholstered.size)], rng.below(shortlist.size))
+    watch.time("single panels", () => view.dress(edit picture, Int(part), shortlist[choice]))
+    checksum = crc.crc32(checksum, shown(picture, edit watch))
+  }
+
+  var total = 0s
+  for name, spent in watch.spent {
+    report(name, spent)
+    total += spent
+  }
+
+  report("total", total)
+  Console.print("checksum of every picture: {checksum.hex(8)}")
   0
 }
 
-fn ms(time: Duration) -> Text { "{(1000.0 * time.float_seconds()).to_fixed(2)} ms" }
+fn swatch_of(scan: Scan, edit watch: Stopwatch) -> Swatch {
+  repeat = watch.time("from_rgb", () => Picture.from_rgb(scan.width, scan.height, scan.bytes))
+  watch.time("ladders", () => Swatch.new(repeat, scan.width_mm))
+}
+
+fn shown(picture: Picture, edit watch: Stopwatch) -> List<u8> {
+  small = watch.time("halved", () => picture.halved())
+  watch.time("to_rgb", () => small.to_rgb())
+}
+
+// A quarter of the fabrics are turned or moved.
+fn any_placement(edit rng: Rng) -> Placement {
+  match rng.below(8) {
+    0 => Placement { degrees: F32(rng.below(360)) }
+    1 => Placement { origin_mm: vec2(F32(rng.below(500)), F32(rng.below(500))) }
+    else => Placement {}
+  }
+}
+
+fn report(name: Str, spent: Duration) {
+  Console.print("{name.pad_end(16)}{(1000.0 * spent.float_seconds()).to_fixed(1).pad_start(9)} ms")
+}
