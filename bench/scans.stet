@@ -35,7 +35,8 @@ fn checked(edit rng: Rng, width: Int, height: Int, width_mm: F32) -> Scan {
 // Red, green and blue for each thread, at under half of their full strength.
 fn bands(edit rng: Rng, threads: Int) -> List<u8> {
   var bytes = List<u8>()
-  while bytes.size < 3 * threads {
+  for _ in 0..threads {
+    if bytes.size >= 3 * threads { break }
     color = List.filled_by(3, _ => u8(rng.below(112)))
     bytes.extend(color.repeat(1 + rng.below(1 + threads / 6)))
   }

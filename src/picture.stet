@@ -1,3 +1,4 @@
+import cpu/simd512
 import ./problem { Problem }
 import ./texel { Texel }
 
@@ -10,6 +11,9 @@ pub const max_side = 32_768
 
 // How many rows one thread halves at a time.
 const band_rows = 8
+
+// How many pixels one thread converts to or from bytes at a time.
+const batch_pixels = 16_384
 
 // A picture's width or height, in pixels.
 pub type Side = Int where 1 <= it <= max_side
@@ -49,15 +53,43 @@ pub fn Picture.from_rgb(width: Int, height: Int, bytes: [u8]) -> Picture fails P
 
   count = width * height
   if bytes.size != 3 * count { fail :wrong_byte_count(3 * count, bytes.size) }
-  pixels = List.filled_by(count, i => rgb(bytes[3 * i], bytes[3 * i + 1], bytes[3 * i + 2]))
+  var pixels = List<Color>.filled(count, 0)
+  pixels.parallel_chunks(batch_pixels, (start, edit batch) => {
+    read_rgb(bytes[3 * start..3 * (start + batch.size)], edit batch)
+  })
+
   Picture { width, height, pixels }
+}
+
+simd fn read_rgb(bytes: [u8], edit colors: [Color]) {
+  require bytes.size == 3 * colors.size
+
+  simd512.enable()
+  for i in 0..colors.size {
+    colors[i] = rgb(bytes[3 * i], bytes[3 * i + 1], bytes[3 * i + 2])
+  }
 }
 
 // Returns three bytes for each pixel, as image encoders take them.
 pub fn Picture.to_rgb(self) -> List<u8> {
-  var bytes = List<u8>()
-  for color in @pixels { bytes.extend(channels(color)) }
+  var bytes = List<u8>.filled(3 * @pixels.size, 0)
+  bytes.parallel_chunks(3 * batch_pixels, (start, edit batch) => {
+    write_rgb(@pixels[start / 3..(start + batch.size) / 3], edit batch)
+  })
+
   bytes
+}
+
+simd fn write_rgb(colors: [Color], edit bytes: [u8]) {
+  require bytes.size == 3 * colors.size
+
+  simd512.enable()
+  for i, color in colors {
+    [red, green, blue] = channels(color)
+    bytes[3 * i] = red
+    bytes[3 * i + 1] = green
+    bytes[3 * i + 2] = blue
+  }
 }
 
 pub fn Picture.at(self, x: Int, y: Int) -> Color {

@@ -12,6 +12,13 @@ test "a picture survives being written as bytes" (colors: [Color; 6]) {
   expect Picture.from_rgb(3, 2, picture.to_rgb()) == picture
 }
 
+test "a picture of several batches is read and written in order" {
+  picture = plain.noise(batch_pixels / 8 + 3, 17, 1)
+  bytes = picture.pixels.flat_map(color => channels(color).list())
+  expect picture.to_rgb() == bytes
+  expect Picture.from_rgb(picture.width, picture.height, bytes) == picture
+}
+
 test "a size that doesn't fit the bytes is refused" {
   expect Picture.from_rgb(2, 1, [1, 2, 3]) fails :wrong_byte_count(6, 3)
   expect Picture.from_rgb(0, 1, []) fails :bad_picture_size(0, 1)
