@@ -1,6 +1,6 @@
 import cpu/simd512
+import ./halving
 import ./problem { Problem }
-import ./texel { Texel }
 
 // An sRGB color, written as 0xRRGGBB.
 pub type Color = u32 where it <= 0xff_ffff
@@ -10,7 +10,7 @@ pub type Color = u32 where it <= 0xff_ffff
 pub const max_side = 32_768
 
 // How many rows one thread halves at a time.
-const band_rows = 8
+const band_rows = 16
 
 // How many pixels one thread converts to or from bytes at a time.
 const batch_pixels = 16_384
@@ -107,55 +107,8 @@ pub fn Picture.halved(self) -> Picture {
   var small = Picture.filled(@width.ceil_div(2), @height.ceil_div(2), 0)
   width = small.width
   small.pixels.parallel_chunks(band_rows * width, (start, edit band) => {
-    top = 2 * (start / width)
-    rows = List.filled_by(2 * (band.size / width) + 2, i => @padded_row(top - 1 + i))
-    for y in 0..band.size / width {
-      texel.to_colors(blend_rows(rows[2 * y..2 * y + 4], width), edit band.chunk(y, width))
-    }
+    halving.halve_rows(self, start / width, edit band)
   })
 
   small
-}
-
-// A row as texels, with one more on its left and two on its right. Beyond the picture, its edge
-// carries on.
-fn Picture.padded_row(self, y: Int) -> List<Texel> {
-  colors = @pixels.chunk(y.clamp(0, @height - 1), @width)
-  var row = List.filled(@width + 3, texel.of_color(colors[@width - 1]))
-  texel.of_colors(colors, edit row[1..=@width])
-  row[0] = row[1]
-  row
-}
-
-// Blends four padded rows into `width` texels.
-simd fn blend_rows(rows: [List<Texel>], width: Side) -> List<Texel> {
-  n = 2 * width + 2
-  (a, b, c, d) = (rows[0][..n], rows[1][..n], rows[2][..n], rows[3][..n])
-  var red = List.filled(n, F32(0)), green = copy red, blue = copy red
-  for x in 0..n {
-    column = [a[x], b[x], c[x], d[x]]
-    red[x] = blend_down(column, texel.red)
-    green[x] = blend_down(column, texel.green)
-    blue[x] = blend_down(column, texel.blue)
-  }
-
-  var row = List<Texel>.filled(width, 0)
-  for x in 0..width {
-    row[x] = texel.of_light(
-      blend_across(red, 2 * x),
-      blend_across(green, 2 * x),
-      blend_across(blue, 2 * x),
-    )
-  }
-
-  row
-}
-
-inline fn blend_down(column: [Texel; 4], root: fn(Texel) -> F32) -> F32 {
-  (a, b, c, d) = (root(column[0]), root(column[1]), root(column[2]), root(column[3]))
-  (a * a + d * d + 3.0 * (b * b + c * c)) / 8.0
-}
-
-inline fn blend_across(light: [F32], at: Int) -> F32 {
-  (light[at] + light[at + 3] + 3.0 * (light[at + 1] + light[at + 2])) / 8.0
 }

@@ -18,8 +18,31 @@ pub type Texel = u32
 // An sRGB channel, as wide as a gather instruction needs it to be.
 type Channel = u32 where it <= 255
 
+// The vector code works on this many pixels at a time.
+pub const lanes = 16
+
+pub type Row = [F32; lanes]
+
+pub const zeros: Row = [0.0; lanes]
+
+// Red, green and blue for each lane.
+pub type Lights = [Row; 3]
+
 const root_of_channel: [Root; 256] = roots()
 const channel_of_root: [Channel; 1024] = channels()
+
+// A root is close to four times its channel, so the difference fits in a byte. A vector can look up
+// all of its bytes at once in a table of up to 64, so this one is in quarters.
+const offsets: [[u8; 64]; 4] = offsets_by_quarter()
+
+fn offsets_by_quarter() -> [[u8; 64]; 4] {
+  var found = [[u8(0); 64]; 4]
+  for channel, root in roots() {
+    found[channel / 64][channel % 64] = u8.wrap(i8(Int(root) - 4 * channel))
+  }
+
+  found
+}
 
 fn roots() -> [Root; 256] {
   var found: [Root; 256] = [0; 256]
@@ -59,7 +82,6 @@ pub inline fn to_color(texel: Texel) -> Color {
 claim every color: Color { to_color(of_color(color)) == color }
 
 pub fn of_colors(colors: [Color], edit texels: [Texel]) { look_up(colors, edit texels, of_color) }
-pub fn to_colors(texels: [Texel], edit colors: [Color]) { look_up(texels, edit colors, to_color) }
 
 // A loop's lookups only become gathers if it works on a small array.
 simd fn look_up<From: Plain, To: Plain>(from: [From], edit to: [To], convert: pure fn(From) -> To) {
@@ -93,5 +115,64 @@ pub inline fn of_light(red_light: F32, green_light: F32, blue_light: F32) -> Tex
 // Rounding here is what keeps a plain swatch exact: a mean of equal amounts would have to be off by
 // a part in a thousand to reach another root, and an F32 sum is off by a few parts in a million.
 inline fn nearest_root(light: F32, scale: F32) -> Root {
-  u32((light.sqrt() * scale + 0.5).to_int_clamped(0, max_root))
+  u32(light.sqrt().mul_add(scale, 0.5).to_int_clamped(0, max_root))
+}
+
+// Each color's red, green and blue roots.
+inline fn roots_of(colors: [Color; lanes]) -> [[u32; lanes]; 3] {
+  var bytes = [u8(0); 4 * lanes], offset = [u8(0); 4 * lanes]
+  for k in 0..lanes { bytes.store_le32(4 * k, colors[k]) }
+  for k, byte in bytes {
+    at = Int(byte & 63)
+    low = if byte < 64 { offsets[0][at] } else { offsets[1][at] }
+    high = if byte < 192 { offsets[2][at] } else { offsets[3][at] }
+    offset[k] = if byte < 128 { low } else { high }
+  }
+
+  // Blue and red are the even bytes. Green and a zero are the odd ones.
+  var even = [u16(0); 2 * lanes], odd = [u16(0); 2 * lanes]
+  for k in 0..2 * lanes {
+    (pair, offset_pair) = (bytes.load_le16(2 * k), i16.wrap(offset.load_le16(2 * k)))
+    even[k] = ((pair & 255) << 2) +% u16.wrap((offset_pair <<% 8) >> 8)
+    odd[k] = ((pair >> 8) << 2) +% u16.wrap(offset_pair >> 8)
+  }
+
+  var found = [[u32(0); lanes]; 3]
+  for k in 0..lanes {
+    found[0][k] = u32(even[2 * k + 1])
+    found[1][k] = u32(odd[2 * k])
+    found[2][k] = u32(even[2 * k])
+  }
+
+  found
+}
+
+// The squares of each color's roots.
+pub inline fn light_of(colors: [Color; lanes]) -> Lights {
+  found = roots_of(colors)
+  var light = [zeros; 3]
+  for channel in 0..3 {
+    for k in 0..lanes {
+      root = F32(i32.wrap(found[channel][k]))
+      light[channel][k] = root * root
+    }
+  }
+
+  light
+}
+
+// The nearest colors to amounts of light, whose roots are multiplied by `scale`.
+pub inline fn colors_of(light: Lights, scale: F32) -> [Color; lanes] {
+  var found = [[Channel(0); lanes]; 3], colors = [Color(0); lanes]
+  for channel in 0..3 {
+    var root = [Root(0); lanes]
+    for k in 0..lanes { root[k] = nearest_root(light[channel][k], scale) }
+    for k in 0..lanes { found[channel][k] = channel_of_root[Int(root[k])] }
+  }
+
+  for k in 0..lanes {
+    colors[k] = (found[0][k] << 16) | (found[1][k] << 8) | found[2][k]
+  }
+
+  colors
 }
