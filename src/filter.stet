@@ -9,20 +9,11 @@ import cpu/simd512
 import ./footprint { Footprint, max_reach }
 import ./picture { Color, max_side }
 import ./swatch { Swatch, max_levels }
-import ./texel { Texel }
-
-pub const lanes = 16
+import ./texel { Row, Texel, lanes, zeros }
 
 // Each sample is this much wider than the gap between them. With no overlap, a weave that's close
 // to that gap would beat against the samples.
 const overlap = 1.25
-
-// How many blocks one thread filters at a time.
-const batch_blocks = 128
-
-type Row = [F32; lanes]
-
-const zeros: Row = [0.0; lanes]
 
 // Sixteen pixels, stored field by field so that each field is a vector. Lanes that aren't set are
 // black points.
@@ -47,14 +38,29 @@ pub fn Block.set(edit self, lane: Int, covered: Footprint, shade: F32) {
   @shade[lane] = shade
 }
 
+pub inline fn Block.copy_lane(edit self, lane: Int, from: Block, its_lane: Int) {
+  @x[lane] = from.x[its_lane]
+  @y[lane] = from.y[its_lane]
+  @slant_x[lane] = from.slant_x[its_lane]
+  @slant_y[lane] = from.slant_y[its_lane]
+  @length[lane] = from.length[its_lane]
+  @breadth[lane] = from.breadth[its_lane]
+  @shade[lane] = from.shade[its_lane]
+}
+
+// The most samples that a lane takes on each side of its center, in any swatch.
+pub inline fn Block.steepness(self, lane: Int) -> Int {
+  ((@length[lane] / @breadth[lane]).ceil() - 1.0).to_int_clamped(0, max_reach - 1)
+}
+
 // How a pattern is laid on a panel: first turned clockwise about its top left corner, and then
 // moved so that the corner is at `origin_mm` on the cloth.
 pub data Placement { degrees: F32 = 0.0, origin_mm: Vec2<F32> = vec2(0.0, 0.0) }
 
 // Takes millimeters on the cloth to repeats of the swatch.
-data Mapping { origin: Vec2<F32>, to_u: Vec2<F32>, to_v: Vec2<F32>, texels_per_mm: F32 }
+pub type Mapping { origin: Vec2<F32>, to_u: Vec2<F32>, to_v: Vec2<F32>, texels_per_mm: F32 }
 
-fn Mapping.of(cloth: Swatch, placement: Placement) -> Mapping {
+pub fn Mapping.of(cloth: Swatch, placement: Placement) -> Mapping {
   angle = F64(placement.degrees).to_radians()
   texels_per_mm = F64(cloth.width) / F64(cloth.width_mm)
   Mapping {
@@ -66,13 +72,9 @@ fn Mapping.of(cloth: Swatch, placement: Placement) -> Mapping {
 }
 
 // Returns a color for each lane of each block.
-pub fn colors(blocks: [Block], cloth: Swatch, placement: Placement) -> List<Color> {
-  mapping = Mapping.of(cloth, placement)
+pub fn colors(blocks: [Block], cloth: Swatch, mapping: Mapping) -> List<Color> {
   var out = List<Color>.filled(blocks.size * lanes, 0)
-  out.parallel_chunks(batch_blocks * lanes, (start, edit batch) => {
-    filter_blocks(blocks[start / lanes..(start + batch.size) / lanes], cloth, mapping, edit batch)
-  })
-
+  filter_blocks(blocks, cloth, mapping, edit out)
   out
 }
 

@@ -12,7 +12,7 @@ fn filtered(
 ) -> List<Color> {
   var blocks = List.filled(footprints.size.ceil_div(lanes), Block {})
   for i, covered in footprints { blocks[i / lanes].set(i % lanes, covered, shade) }
-  copy colors(blocks, cloth, placement)[..footprints.size]
+  copy colors(blocks, cloth, Mapping.of(cloth, placement))[..footprints.size]
 }
 
 // Pixels that cover from a hundredth of a millimeter to a hundred, at any slant.
@@ -63,9 +63,9 @@ test "the filter matches the plain one" (
   }
 }
 
-test "a pixel's color doesn't depend on the block or the batch that it's in" {
+test "a pixel's color doesn't depend on the block that it's in" {
   cloth = Swatch.new(plain.noise(16, 16, 1), 30.0)
-  footprints = any_footprints(batch_blocks * lanes + 21, 2)
+  footprints = any_footprints(2069, 2)
   expect filtered(footprints.reversed(), 0.8, cloth) == filtered(footprints, 0.8, cloth).reversed()
 }
 

@@ -1,17 +1,22 @@
-// Which panel owns each pixel, and each panel's pixels as runs. All painting goes through here.
+// Which panel owns each pixel of a band of rows, as runs. All painting goes through here.
+import cpu/simd
+import cpu/simd512
 import ./picture { Color }
+import ./texel { lanes }
 
 // A panel's position in the model, or `nobody` for the background.
 pub type Owner = i32
 
 pub const nobody: Owner = -1
 
-// The pixels from `start` up to `end`. A run can carry on from one row to the next.
-pub data Run { start: Size, end: Size }
+// A band has at most this many pixels, so that a u16 can name each of them.
+pub const max_band_pixels = 65_536
 
-pub type Layout { pub readonly owners: List<Owner>, pub readonly runs: List<List<Run>> }
-  // A panel's runs hold its own pixels, all of them, and no others.
-  claim every panel, runs in @runs { lists_exactly(runs, @owners, panel, @owners.size) }
+// The pixels from `start` up to `end`. A run can carry on from one row to the next.
+pub data Run { start: u32, end: u32 }
+
+// One panel's pixels in a band, in order.
+pub data Strip { panel: Owner, runs: List<Run> }
 
 spec fn is_in(runs: [Run], pixel: Int) -> Bool {
   any run in runs { run.start <= pixel < run.end }
@@ -27,53 +32,67 @@ spec fn lists_exactly(runs: [Run], owners: [Owner], panel: Int, count: Int) -> B
     }
 }
 
-pub fn Layout.new(take owners: List<Owner>, panel_count: Size) -> Layout {
-  require every owner in owners { owner < panel_count }
-  claim result.owners == old owners and result.runs.size == panel_count
+// Returns a strip for each panel that owns a pixel, in the panels' order.
+pub fn strips_of(owners: [Owner]) -> List<Strip> {
+  require owners.size <= max_band_pixels
 
-  var runs = List.filled(panel_count, List<Run>()), start: Size = 0
+  // A panel's runs hold its own pixels, all of them, and no others.
+  tested claim every strip in result { lists_exactly(strip.runs, owners, strip.panel, owners.size) }
+  tested claim every owner in owners {
+    owner == nobody or any strip in result { strip.panel == owner }
+  }
+
+  var strips = List<Strip>(), start: Size = 0
   while start < owners.size {
-    invariant every panel, found in runs { lists_exactly(found, owners, panel, start) }
-
-    owner = owners[start]
+    panel = owners[start]
     var end = start + 1
-    while end < owners.size and owners[end] == owner { end += 1 }
-    if owner >= 0 { runs[owner].push(Run { start, end }) }
+    while end < owners.size and owners[end] == panel { end += 1 }
+    if panel != nobody {
+      at = strips.partition_point(strip => strip.panel < panel)
+      if strips.get(at)?.panel != panel { strips.insert(at, Strip { panel, runs: [] }) }
+      strips[at].runs.push(Run { start: u32(start), end: u32(end) })
+    }
+
     start = end
   }
 
-  Layout { owners, runs }
+  strips
 }
 
-// Lists a panel's pixels, in the order that `paint` takes their colors.
-pub fn Layout.pixels_of(self, panel: Size) -> List<Size> {
-  var pixels = List<Size>()
-  for run in @runs[panel] {
-    for pixel in run.start..run.end { pixels.push(pixel) }
-  }
-
-  pixels
+pub fn Strip.has(self, pixel: Int) -> Bool {
+  @runs.get(@runs.partition_point(run => run.end <= pixel)) is some(run) and run.start <= pixel
 }
 
-// Copies the colors to the panel's pixels, in order. Any colors that are left over are ignored.
-pub fn Layout.paint(self, panel: Size, colors: [Color], edit pixels: [Color]) {
-  require panel < @runs.size, pixels.size == @owners.size
-  claim every i in 0..pixels.size {
-    if @owners[i] != panel { pixels[i] == (old pixels)[i] }
+// Gives the strip's pixels their colors. The nth pixel's is `colors[places[n]]`.
+pub simd fn Strip.paint(self, places: [u16], colors: [Color], edit pixels: [Color]) {
+  tested claim every i in 0..pixels.size {
+    if is_in(@runs, i) { colors.has(pixels[i]) } else { pixels[i] == (old pixels)[i] }
   }
 
-  claim every i in 0..pixels.size {
-    if @owners[i] == panel { colors.has(pixels[i]) }
-  }
-
+  simd.enable_gathers()
+  simd512.enable()
   var used: Size = 0
-  for at, run in @runs[panel] {
-    invariant every done in @runs[panel][..at] {
-      every i in done.start..done.end { colors.has(pixels[i]) }
-    }
-
+  for run in @runs {
     size = run.end - run.start
-    pixels[run.start..run.end].copy_from(colors[used..used + size])
+    pick(places[used..used + size], colors, edit pixels[run.start..run.end])
     used += size
+  }
+}
+
+inline fn pick(places: [u16], colors: [Color], edit pixels: [Color]) {
+  require places.size == pixels.size
+
+  if pixels.size < lanes {
+    for i, place in places { pixels[i] = colors[place] }
+    return
+  }
+
+  // The last step overlaps the one before it.
+  for step in 0..pixels.size.ceil_div(lanes) {
+    at = min(step * lanes, pixels.size - lanes)
+    var wanted = [u32(0); lanes], row = [Color(0); lanes]
+    for k in 0..lanes { wanted[k] = places[at + k] }
+    for k in 0..lanes { row[k] = colors[wanted[k]] }
+    for k in 0..lanes { pixels[at + k] = row[k] }
   }
 }

@@ -1,20 +1,25 @@
 type FewOwners = Owner where -1 <= it <= 2
 
 test "neighbors of one panel share a run" {
-  layout = Layout.new([nobody, 1, 1, 0, nobody, 1], 3)
-  expect layout.runs[0] == [Run { start: 3, end: 4 }]
-  expect layout.runs[1] == [Run { start: 1, end: 3 }, Run { start: 5, end: 6 }]
-  expect layout.runs[2].is_empty()
+  expect strips_of([nobody, 3, 3, 0, nobody, 3]) == [
+    Strip { panel: 0, runs: [Run { start: 3, end: 4 }] },
+    Strip { panel: 3, runs: [Run { start: 1, end: 3 }, Run { start: 5, end: 6 }] },
+  ]
 }
 
+type RunSize = Int where 1 <= it <= 40
+
 test "each of a panel's pixels gets its own color, and the rest are kept" (
-  owners: List<FewOwners>,
+  runs: List<(FewOwners, RunSize)>,
 ) {
-  panel = each(0..3)
-  layout = Layout.new(owners.map(owner => i32(owner)), 3)
-  var pixels = List<Color>.filled(owners.size, 0xffffff)
-  layout.paint(panel, layout.pixels_of(panel).map(pixel => Color(pixel)), edit pixels)
-  for i, owner in owners {
-    expect pixels[i] == if owner == panel { i } else { 0xffffff }
+  owners = runs.flat_map(((owner, size)) => List.filled(size, i32(owner)))
+  for strip in strips_of(owners) {
+    // Each pixel's color is its position, and the colors are in reverse order.
+    colors = List.filled_by(owners.size, i => Color(i)).filter(i => strip.has(i)).reversed()
+    var pixels = List<Color>.filled(owners.size, 0xffffff)
+    strip.paint(List.filled_by(colors.size, n => u16(colors.size - 1 - n)), colors, edit pixels)
+    for i, owner in owners {
+      expect pixels[i] == if owner == strip.panel { i } else { 0xffffff }
+    }
   }
 }

@@ -1,24 +1,27 @@
 // A model that has been drawn once, and can be redrawn in any cloth.
 import parallel
+import ./band { Band }
 import ./camera { Camera, Lens }
-import ./filter { Block, Placement, lanes }
-import ./layout { Layout }
+import ./filter { Block, Mapping, Placement }
+import ./layout { Owner }
 import ./lighting { Lighting, Rig }
 import ./model { Panel }
 import ./picture { Color, Picture, Side }
 import ./problem { Problem }
 import ./surface { Face }
 import ./swatch { Swatch }
+import ./texel { lanes }
+
+// The bands from `first` up to `end`, outside which a panel has no pixels.
+data Extent { first: Size = 0, end: Size = 0 }
 
 // A View never changes, so any number of pictures and threads can share one.
 pub type View {
   pub readonly width: Side,
   pub readonly height: Side,
-  layout: Layout,
-
-  // Each panel's pixels, in the order of its runs.
-  blocks: List<List<Block>>,
-} where layout.owners.size == width * height and blocks.size == layout.runs.size
+  bands: List<Band>,
+  extents: List<Extent>,
+}
 
 // Draws the model. From here on, a panel is known by its position in `panels`.
 pub fn View.new(panels: [Panel], seen_by: Camera, lit_by: Lighting = Lighting.studio()) -> View
@@ -28,49 +31,59 @@ pub fn View.new(panels: [Panel], seen_by: Camera, lit_by: Lighting = Lighting.st
   rig = Rig.new(lit_by, panels)
   Camera { width, height, .. } = seen_by
   surface.Nearest { owners, triangles } = surface.find_nearest(panels, lens, width, height)
-
-  // allow(slow-guard): it's one more pass over pixels that have just been rasterized.
-  runs = Layout.new(owners, panels.size)
-  blocks = List.filled_by(panels.size, number => {
-    pixels = runs.pixels_of(number)
-    parallel.filled_by(pixels.size.ceil_div(lanes), at => {
-      record(panels[number], pixels.chunk_up_to(at, lanes), triangles, width, lens, rig)
-    })
+  rows = band.rows_per_band(width)
+  bands = parallel.filled_by(height.ceil_div(rows), at => {
+    (shown, numbers) =
+      (owners.chunk_up_to(at, rows * width), triangles.chunk_up_to(at, rows * width))
+    Band.new(shown, record(panels, shown, numbers, at * rows, width, lens, rig), width)
   })
 
-  View { width, height, layout: runs, blocks }
+  View { width, height, bands, extents: extents_of(bands, panels.size) }
 }
 
-// Records up to a block of one panel's pixels.
+// Records the pixels of the band that starts at row `top`.
 fn record(
-  panel: Panel,
-  pixels: [Size],
+  panels: [Panel],
+  owners: [Owner],
   triangles: [u32],
+  top: Int,
   width: Side,
   lens: Lens,
   rig: Rig,
-) -> Block {
-  var block = Block {}, number = triangles[pixels[0]], face = Face.of(panel, number, lens)
-  for lane, pixel in pixels {
-    if triangles[pixel] != number {
-      number = triangles[pixel]
-      face = Face.of(panel, number, lens)
-    }
-
-    spot = face.spot(pixel % width, pixel / width)
-    block.set(lane, spot.covered, rig.shade(spot.position, spot.normal))
+) -> List<Block> {
+  height = owners.size / width
+  var rows = List.filled(width.ceil_div(lanes) * height, Block {})
+  for pixel, owner in owners {
+    if owner == layout.nobody { continue }
+    (x, y) = (pixel % width, pixel / width)
+    spot = Face.of(panels[owner], triangles[pixel], lens).spot(x, top + y)
+    rows[x / lanes * height + y].set(x % lanes, spot.covered, rig.shade(spot.position, spot.normal))
   }
 
-  block
+  rows
 }
 
-pub fn View.panel_count(self) -> Size { @layout.runs.size }
+fn extents_of(bands: [Band], panel_count: Size) -> List<Extent> {
+  var extents = List.filled(panel_count, Extent {})
+  for at, drawn in bands {
+    for strip in drawn.strips {
+      edit extent = extents[strip.panel]
+      if extent.end == 0 { extent.first = at }
+      extent.end = at + 1
+    }
+  }
+
+  extents
+}
+
+pub fn View.panel_count(self) -> Size { @extents.size }
 
 // Returns the panel that a pixel shows, or none if it shows the background or is out of the
 // picture.
 pub fn View.panel_at(self, x: Int, y: Int) -> Size? {
   if not (0 <= x < @width and 0 <= y < @height) { return none }
-  Size.of(@layout.owners[y * @width + x])
+  rows = band.rows_per_band(@width)
+  @bands[y / rows].panel_at(y % rows * @width + x)
 }
 
 // Returns a picture of this view's size, to dress the panels in.
@@ -87,14 +100,14 @@ pub fn View.dress(
   placement: Placement = Placement {},
 ) fails Problem {
   // Every pixel of another panel or of the background stays as it was.
-  claim canvas.width == old canvas.width and canvas.height == old canvas.height
-  claim every y in 0..canvas.height {
+  tested claim canvas.width == old canvas.width and canvas.height == old canvas.height
+  tested claim every y in 0..canvas.height {
     every x in 0..canvas.width {
       if fails or @panel_at(x, y) != panel { canvas.at(x, y) == (old canvas).at(x, y) }
     }
   }
 
-  claim succeeds
+  tested claim succeeds
     == (0 <= panel < @panel_count()
       and canvas.width == @width
       and canvas.height == @height
@@ -104,5 +117,11 @@ pub fn View.dress(
   if not (0 <= panel < @panel_count()) { fail :no_such_panel(panel) }
   if canvas.width != @width or canvas.height != @height { fail :wrong_picture_size }
   if not (placement.degrees.is_finite() and placement.origin_mm.is_finite()) { fail :bad_placement }
-  @layout.paint(panel, filter.colors(@blocks[panel], cloth, placement), edit canvas.pixels[..])
+  mapping = Mapping.of(cloth, placement)
+  Extent { first, end } = @extents[panel]
+  size = band.rows_per_band(@width) * @width
+  edit rows = canvas.pixels[first * size..min(end * size, canvas.pixels.size)]
+  rows.parallel_chunks(size, (start, edit pixels) => {
+    @bands[first + start / size].dress(panel, cloth, mapping, edit pixels)
+  })
 }
