@@ -1,5 +1,6 @@
 // What a View keeps of a band of rows. One thread records a band, and one redraws it.
-import ./filter { Block, Mapping }
+import ./block { Block }
+import ./filter { Mapping }
 import ./footprint { max_reach }
 import ./layout { Owner, Strip }
 import ./picture { Color, Side }

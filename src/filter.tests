@@ -1,4 +1,5 @@
 import random
+import ./footprint { Footprint }
 import ./picture { Picture }
 import ./plain
 
@@ -13,6 +14,47 @@ fn filtered(
   var blocks = List.filled(footprints.size.ceil_div(lanes), Block {})
   for i, covered in footprints { blocks[i / lanes].set(i % lanes, covered, shade) }
   copy colors(blocks, cloth, Mapping.of(cloth, placement))[..footprints.size]
+}
+
+// One pixel at a time, with every rounding that the vector code has.
+fn scalar_color(covered: Footprint, shade: F32, cloth: Swatch, placement: Placement) -> Color {
+  Mapping { origin, to_u, to_v, texels_per_mm, .. } = Mapping.of(cloth, placement)
+  step = at_least(covered.breadth, 1.0 / texels_per_mm)
+  reach = at_most(at_least(covered.length / step, 1.0), 8.0)
+  bits = at_least(covered.breadth * texels_per_mm * 1.25, 1.0).bits()
+  (level, blend) = (Int(bits >> 23) - 127, F32(bits & 0x7f_ffff) / 8_388_608.0)
+  var light = [F32(0); 3], total = F32(0)
+  for i in -7..=7 {
+    weight = at_least(reach - F32(i.abs()), 0.0)
+    place = [to_u, to_v].map(axis => {
+      repeats =
+        (covered.slant.dot(axis) * step).mul_add(F32(i), (covered.center - origin).dot(axis))
+      at_least(repeats - repeats.floor(), 0.0)
+    })
+
+    total += weight
+    add_scalar_sample(cloth, min(level, cloth.top), place, weight - weight * blend, edit light)
+    add_scalar_sample(cloth, min(level + 1, cloth.top), place, weight * blend, edit light)
+  }
+
+  gain = shade / total
+  texel.to_color(texel.of_light(light[0] * gain, light[1] * gain, light[2] * gain))
+}
+
+fn add_scalar_sample(cloth: Swatch, level: Int, place: [F32], weight: F32, edit light: [F32; 3]) {
+  (width, height) = (swatch.side_at(cloth.width, level), swatch.side_at(cloth.height, level))
+  (x, y) = (place[0].mul_add(F32(width), 0.5), place[1].mul_add(F32(height), 0.5))
+  (column, row) = (x.to_int() else panic("not finite"), y.to_int() else panic("not finite"))
+  lower = weight * (y - F32(row))
+  for down, row_share in [weight - lower, lower] {
+    right_share = row_share * (x - F32(column))
+    for across, share in [row_share - right_share, right_share] {
+      found = cloth.texels[cloth.starts[level] + (row + down) * (width + 2) + column + across]
+      for channel, root in [texel.red(found), texel.green(found), texel.blue(found)] {
+        light[channel] = (root * share).mul_add(root, light[channel])
+      }
+    }
+  }
 }
 
 // Pixels that cover from a hundredth of a millimeter to a hundred, at any slant.
@@ -61,6 +103,34 @@ test "the filter matches the plain one" (
     light = plain.filtered(rungs, 30.0, placement, footprints[i])
     expect plain.steps_apart(color, light.scale(F64(shade))) < 1.0
   }
+}
+
+test "the filter gives exactly the scalar version's colors" (
+  width: SmallSide,
+  height: SmallSide,
+  seed: u32,
+  turn: i16,
+  dimming: u8,
+) {
+  cloth = Swatch.new(plain.noise(width, height, seed), 30.0)
+  placement = Placement { degrees: F32(turn), origin_mm: vec2(-7.0, 3.0) }
+  shade = 1.25 - F32(dimming) / 256.0
+
+  // In order of length, blocks differ in how many samples and levels they need.
+  sorted = any_footprints(80, seed).sorted_by(covered => covered.length)
+  footprints = sorted + sorted.reversed()
+  expect filtered(footprints, shade, cloth, placement)
+    == footprints.map(covered => scalar_color(covered, shade, cloth, placement))
+}
+
+test "it does so on texels' centers and edges, and at the ends of F32's range" {
+  cloth = Swatch.new(plain.noise(8, 4, 1), each(F32(1e-45), 8.0, F32.max_value()))
+  step = each(0.0, 1e-40, 1.0, 2.0, 3e38, 1e60)
+  footprints = [-1e-30, 0.0, 0.5, 1.0, 1.5, 2.5, 7.5, 8.0, 1e9, 3e38].map(
+    x => Footprint.of(vec2(x, x), vec2(step, 0.0), vec2(0.0, 1.0))
+  )
+  expect filtered(footprints, 0.9, cloth)
+    == footprints.map(covered => scalar_color(covered, 0.9, cloth, Placement {}))
 }
 
 test "a pixel's color doesn't depend on the block that it's in" {

@@ -118,7 +118,7 @@ inline fn blend_across(left: Columns, here: Columns) -> [Color; lanes] {
   }
 
   // The weights add up to 64.
-  texel.colors_of(light, 1.0 / 8.0)
+  texel.colors_of(light, [1.0 / 8.0; 3])
 }
 
 // Each lane's neighbor on the left.

@@ -105,11 +105,14 @@ pub inline fn red(texel: Texel) -> F32 { F32(i32(texel & (max_root << 20))) }
 pub inline fn green(texel: Texel) -> F32 { F32(i32(texel & (max_root << 10))) }
 pub inline fn blue(texel: Texel) -> F32 { F32(i32(texel & max_root)) }
 
+// What takes each of those roots out of its place.
+pub const unplacing: [F32; 3] = [1.0 / 1_048_576.0, 1.0 / 1024.0, 1.0]
+
 // Returns the nearest texel. Light that's brighter than white is cut off there, as a screen would.
 pub inline fn of_light(red_light: F32, green_light: F32, blue_light: F32) -> Texel {
-  (nearest_root(red_light, 1.0 / 1_048_576.0) << 20)
-    | (nearest_root(green_light, 1.0 / 1024.0) << 10)
-    | nearest_root(blue_light, 1.0)
+  (nearest_root(red_light, unplacing[0]) << 20)
+    | (nearest_root(green_light, unplacing[1]) << 10)
+    | nearest_root(blue_light, unplacing[2])
 }
 
 // Rounding here is what keeps a plain swatch exact: a mean of equal amounts would have to be off by
@@ -161,12 +164,15 @@ pub inline fn light_of(colors: [Color; lanes]) -> Lights {
   light
 }
 
-// The nearest colors to amounts of light, whose roots are multiplied by `scale`.
-pub inline fn colors_of(light: Lights, scale: F32) -> [Color; lanes] {
+// The nearest colors to amounts of light, whose roots are multiplied by `scales`.
+pub inline fn colors_of(light: Lights, scales: [F32; 3]) -> [Color; lanes] {
   var found = [[Channel(0); lanes]; 3], colors = [Color(0); lanes]
   for channel in 0..3 {
-    var root = [Root(0); lanes]
-    for k in 0..lanes { root[k] = nearest_root(light[channel][k], scale) }
+    var root = [i32(0); lanes]
+    for k in 0..lanes {
+      root[k] = i32(nearest_root(light[channel][k], scales[channel]))
+    }
+
     for k in 0..lanes { found[channel][k] = channel_of_root[Int(root[k])] }
   }
 

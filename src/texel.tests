@@ -26,7 +26,7 @@ test "a vector of colors has the light of their texels" {
   for value in 0..256 {
     var colors = [Color(0); lanes]
     colors[value % lanes] = picture.rgb(u8(value), u8(255 - value), u8((value + 100) % 256))
-    expect colors_of(light_of(colors), 1.0) == colors
+    expect colors_of(light_of(colors), [1.0; 3]) == colors
     for channel, light in light_of(colors) {
       root = (of_color(colors[value % lanes]) >> (20 - 10 * channel)) & max_root
       expect light[value % lanes] == F32(root * root)

@@ -2,7 +2,8 @@
 import parallel
 import ./band { Band }
 import ./camera { Camera, Lens }
-import ./filter { Block, Mapping, Placement }
+import ./block { Block }
+import ./filter { Mapping, Placement }
 import ./layout { Owner }
 import ./lighting { Lighting, Rig }
 import ./model { Panel }

@@ -1,0 +1,52 @@
+// How a View stores its pixels.
+import ./footprint { Footprint, max_reach }
+import ./texel { Row, zeros }
+
+// Sixteen pixels, stored field by field so that each field is a vector. Lanes that aren't set are
+// black points.
+pub data Block {
+  x: Row = zeros,
+  y: Row = zeros,
+  slant_x: Row = zeros,
+  slant_y: Row = zeros,
+  length: Row = zeros,
+  breadth: Row = zeros,
+  shade: Row = zeros,
+}
+
+// `shade` multiplies the cloth's light, so 1 leaves its color as it is.
+pub fn Block.set(edit self, lane: Int, covered: Footprint, shade: F32) {
+  @x[lane] = covered.center.x
+  @y[lane] = covered.center.y
+  @slant_x[lane] = covered.slant.x
+  @slant_y[lane] = covered.slant.y
+  @length[lane] = covered.length
+  @breadth[lane] = covered.breadth
+  @shade[lane] = shade
+}
+
+pub inline fn Block.copy_lane(edit self, lane: Int, from: Block, its_lane: Int) {
+  @x[lane] = from.x[its_lane]
+  @y[lane] = from.y[its_lane]
+  @slant_x[lane] = from.slant_x[its_lane]
+  @slant_y[lane] = from.slant_y[its_lane]
+  @length[lane] = from.length[its_lane]
+  @breadth[lane] = from.breadth[its_lane]
+  @shade[lane] = from.shade[its_lane]
+}
+
+// The most samples that a lane takes on each side of its center, in any swatch.
+pub inline fn Block.steepness(self, lane: Int) -> Int {
+  ((@length[lane] / @breadth[lane]).ceil() - 1.0).to_int_clamped(0, max_reach - 1)
+}
+
+// Starts to bring the block into the cache.
+pub inline fn Block.prefetch(self) {
+  @x.prefetch(0)
+  @y.prefetch(0)
+  @slant_x.prefetch(0)
+  @slant_y.prefetch(0)
+  @length.prefetch(0)
+  @breadth.prefetch(0)
+  @shade.prefetch(0)
+}
