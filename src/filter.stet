@@ -33,6 +33,10 @@ fn sample_positions() -> [(F32, F32); max_samples + middle] {
 // From here up to twice this, an F32 is a whole number, which its low bits count.
 const whole: F32 = 8_388_608.0
 
+// A pixel's light has been rounded at most 145 times, each by a part in 2^24, and its root has half
+// of that error. This leaves room for a few more roundings.
+const max_root_error: F32 = 80.0 / 16_777_216.0
+
 // How many blocks ahead the filter asks for its input.
 const prefetch_blocks = 3
 
@@ -107,8 +111,45 @@ pub fn Mapping.of(cloth: Swatch, placement: Placement) -> Mapping {
 // Returns a color for each lane of each block.
 pub fn colors(blocks: [Block], cloth: Swatch, mapping: Mapping) -> List<Color> {
   var out = List<Color>.filled(blocks.size * lanes, 0)
-  if not blocks.is_empty() { filter_blocks(blocks, cloth.texels, mapping, edit out) }
+  if cloth.is_plain {
+    doubtful = shade_plain(blocks, cloth.texels[0], edit out)
+    var redone = List<Color>.filled(doubtful.size * lanes, 0)
+    filter_blocks(doubtful.map(at => blocks[at]), cloth.texels, mapping, edit redone)
+    for i, at in doubtful { out.chunk(at, lanes).copy_from(redone.chunk(i, lanes)) }
+  } else {
+    filter_blocks(blocks, cloth.texels, mapping, edit out)
+  }
+
   out
+}
+
+// A plain swatch needs no samples, since their mean is its own light, apart from rounding. This
+// returns the blocks in which that rounding could decide a color, for the filter to do.
+simd fn shade_plain(blocks: [Block], only: Texel, edit out: [Color]) -> List<Size> {
+  require out.size == blocks.size * lanes
+
+  simd.enable_gathers()
+  simd512.enable()
+  roots = [texel.red(only), texel.green(only), texel.blue(only)]
+  var doubtful = List<Size>()
+  for at, pixels in blocks {
+    if at + 4 * prefetch_blocks < blocks.size { blocks[at + 4 * prefetch_blocks].shade.prefetch(0) }
+    var low = [zeros; 3], high = [zeros; 3]
+    for k in 0..lanes {
+      gain = pixels.shade[k].sqrt()
+      for channel in 0..3 {
+        low[channel][k] = gain * (roots[channel] * (1.0 - max_root_error))
+        high[channel][k] = gain * (roots[channel] * (1.0 + max_root_error))
+      }
+    }
+
+    darkest = texel.colors_of_roots(low, texel.unplacing)
+    lightest = texel.colors_of_roots(high, texel.unplacing)
+    out.chunk(at, lanes).copy_from(darkest)
+    if masks.bitmask_x16(k => darkest[k] != lightest[k]) != 0 { doubtful.push(at) }
+  }
+
+  doubtful
 }
 
 // Where each lane's samples are, in repeats. Sample i is at `u + i * step_u`, with a weight of
@@ -130,10 +171,11 @@ data Tap { above: Indexes = [0; lanes], below: Indexes = [0; lanes], shares: [Ro
 // Each pass aims one block's taps while it reads those of the block before. So a gather never waits
 // for its indexes, and there's arithmetic to do while it runs.
 simd fn filter_blocks(blocks: [Block], texels: [Texel], mapping: Mapping, edit out: [Color]) {
-  require blocks.size > 0, out.size == blocks.size * lanes, 0 < texels.size < 1 << 31
+  require out.size == blocks.size * lanes, 0 < texels.size < 1 << 31
 
   simd.enable_gathers()
   simd512.enable()
+  if blocks.is_empty() { return }
   (lefts, rights) = (texels[..texels.size - 1], texels[1..])
   var fine_taps = [Tap {}; max_samples], coarse_taps = [Tap {}; max_samples]
   var ready = 0, has_coarse_ready = false, gain = zeros

@@ -13,7 +13,17 @@ fn filtered(
 ) -> List<Color> {
   var blocks = List.filled(footprints.size.ceil_div(lanes), Block {})
   for i, covered in footprints { blocks[i / lanes].set(i % lanes, covered, shade) }
-  copy colors(blocks, cloth, Mapping.of(cloth, placement))[..footprints.size]
+  mapping = Mapping.of(cloth, placement)
+  found = colors(blocks, cloth, mapping)
+
+  // A plain swatch skips the filter where it can, so put it through that too.
+  if cloth.is_plain {
+    var unskipped = List<Color>.filled(found.size, 0)
+    filter_blocks(blocks, cloth.texels, mapping, edit unskipped)
+    expect found == unskipped
+  }
+
+  copy found[..footprints.size]
 }
 
 // One pixel at a time, with every rounding that the vector code has.
@@ -131,6 +141,21 @@ test "it does so on texels' centers and edges, and at the ends of F32's range" {
   )
   expect filtered(footprints, 0.9, cloth)
     == footprints.map(covered => scalar_color(covered, 0.9, cloth, Placement {}))
+}
+
+test "so does a plain swatch, even in a shade that's on the edge between two colors" (
+  color: Color,
+  seed: u32,
+  edge: u8,
+) {
+  cloth = Swatch.new(Picture.filled(5, 3, color), 7.0)
+  root = max(texel.blue(texel.of_color(color)), 1.0)
+  footprints = any_footprints(32, seed)
+  for above in 0..4 {
+    shade = ((4.0 * F32(edge) + F32(above) + 0.5) / root).powi(2)
+    expect filtered(footprints, shade, cloth)
+      == footprints.map(covered => scalar_color(covered, shade, cloth, Placement {}))
+  }
 }
 
 test "a pixel's color doesn't depend on the block that it's in" {

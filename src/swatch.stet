@@ -23,6 +23,9 @@ pub type Swatch {
   internal readonly top: Level,
   internal readonly starts: [i32; max_levels],
   internal readonly texels: List<Texel>,
+
+  // Whether every texel is the same.
+  internal readonly is_plain: Bool,
 }
 
 // `repeat` is one repeat of the pattern, and `width_mm` is how wide that is on the real cloth. Its
@@ -58,7 +61,8 @@ fn build(repeat: Picture, width_mm: F32) -> Swatch {
     shrink(texels[above..start], above_width, above_height, edit texels[start..])
   }
 
-  Swatch { width, height, width_mm, top, starts, texels }
+  is_plain = repeat.pixels.all(color => color == repeat.pixels[0])
+  Swatch { width, height, width_mm, top, starts, texels, is_plain }
 }
 
 // Builds the level at the start of `level`. `fill` writes each band of rows, and this adds the

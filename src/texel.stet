@@ -110,15 +110,15 @@ pub const unplacing: [F32; 3] = [1.0 / 1_048_576.0, 1.0 / 1024.0, 1.0]
 
 // Returns the nearest texel. Light that's brighter than white is cut off there, as a screen would.
 pub inline fn of_light(red_light: F32, green_light: F32, blue_light: F32) -> Texel {
-  (nearest_root(red_light, unplacing[0]) << 20)
-    | (nearest_root(green_light, unplacing[1]) << 10)
-    | nearest_root(blue_light, unplacing[2])
+  (nearest_root(red_light.sqrt(), unplacing[0]) << 20)
+    | (nearest_root(green_light.sqrt(), unplacing[1]) << 10)
+    | nearest_root(blue_light.sqrt(), unplacing[2])
 }
 
 // Rounding here is what keeps a plain swatch exact: a mean of equal amounts would have to be off by
 // a part in a thousand to reach another root, and an F32 sum is off by a few parts in a million.
-inline fn nearest_root(light: F32, scale: F32) -> Root {
-  u32(light.sqrt().mul_add(scale, 0.5).to_int_clamped(0, max_root))
+inline fn nearest_root(exact: F32, scale: F32) -> Root {
+  u32(exact.mul_add(scale, 0.5).to_int_clamped(0, max_root))
 }
 
 // Each color's red, green and blue roots.
@@ -166,11 +166,20 @@ pub inline fn light_of(colors: [Color; lanes]) -> Lights {
 
 // The nearest colors to amounts of light, whose roots are multiplied by `scales`.
 pub inline fn colors_of(light: Lights, scales: [F32; 3]) -> [Color; lanes] {
+  var found = [zeros; 3]
+  for channel in 0..3 {
+    for k in 0..lanes { found[channel][k] = light[channel][k].sqrt() }
+  }
+
+  colors_of_roots(found, scales)
+}
+
+pub inline fn colors_of_roots(exact: [Row; 3], scales: [F32; 3]) -> [Color; lanes] {
   var found = [[Channel(0); lanes]; 3], colors = [Color(0); lanes]
   for channel in 0..3 {
     var root = [i32(0); lanes]
     for k in 0..lanes {
-      root[k] = i32(nearest_root(light[channel][k], scales[channel]))
+      root[k] = i32(nearest_root(exact[channel][k], scales[channel]))
     }
 
     for k in 0..lanes { found[channel][k] = channel_of_root[Int(root[k])] }
