@@ -1,7 +1,8 @@
 // A fabric's repeat, and its ladder of smaller copies.
+import cpu/simd512
 import ./picture { Color, Picture, Side }
 import ./problem { Problem }
-import ./texel { Texel }
+import ./texel { Row, Texel, lanes, zeros }
 
 // Enough rungs to halve the largest picture down to one texel.
 pub const max_levels = 16
@@ -86,7 +87,8 @@ inline fn fill_level(
   level.copy_items(stride, (height + 1) * stride, stride)
 }
 
-fn convert_rows(repeat: Picture, first_row: Int, edit rows: [Texel]) {
+simd fn convert_rows(repeat: Picture, first_row: Int, edit rows: [Texel]) {
+  simd512.enable()
   width = repeat.width
   for y in 0..rows.size / (width + 2) {
     texel.of_colors(
@@ -98,20 +100,29 @@ fn convert_rows(repeat: Picture, first_row: Int, edit rows: [Texel]) {
 
 // Builds the level below `above` at the start of `below`.
 fn shrink(above: [Texel], width: Side, height: Side, edit below: [Texel]) {
-  var across = [List<F32>(), List<F32>(), List<F32>(), List<F32>(), List<F32>()]
-  for x in 0..side_at(width, 1) {
-    for tap, weight in tent(x, width) { across[tap].push(weight) }
-  }
-
+  across = tents(width)
   fill_level(edit below, side_at(width, 1), side_at(height, 1), (first_row, edit rows) => {
     shrink_rows(above, width, height, across, first_row, edit rows)
+  })
+}
+
+// The tents of a line's texels, sixteen at a time.
+simd fn tents(side: Side) -> List<[Row; 5]> {
+  simd512.enable()
+  List.filled_by(side_at(side, 1).ceil_div(lanes), step => {
+    var weights = [zeros; 5]
+    for k in 0..lanes {
+      for tap, weight in tent(step * lanes + k, side) { weights[tap][k] = weight }
+    }
+
+    weights
   })
 }
 
 // Returns how much the texels from `2 * at - 1` to `2 * at + 3`, in a line of `side`, give to texel
 // `at` of the smaller copy. For an even side that's 1, 3, 3, 1 and 0 eighths. A plain mean of two
 // would let through several times as much of the weave that the copy is too small to hold.
-fn tent(at: Int, side: Side) -> [F32; 5] {
+inline fn tent(at: Int, side: Side) -> [F32; 5] {
   radius = F64(side) / F64(side_at(side, 1))
   center = (F64(at) + 0.5) * radius
   var heights = [0.0; 5], weights = [F32(0); 5]
@@ -128,59 +139,86 @@ simd fn shrink_rows(
   above: [Texel],
   width: Side,
   height: Side,
-  across: [List<F32>; 5],
+  across: [[Row; 5]],
   first_row: Int,
   edit rows: [Texel],
 ) {
+  simd512.enable()
   half = side_at(width, 1)
   stride = width + 2
 
-  // One row's light, blended down the columns. The last texel's fifth tap can be past the border,
-  // where its weight is 0.
-  var red = List.filled(width + 4, F32(0)), green = copy red, blue = copy red
+  // One row's light, blended down the columns. Taps that are past the border have a weight of 0.
+  size = (across.size + 1) * 2 * lanes
+  var reds = List.filled(size, F32(0)), greens = copy reds, blues = copy reds
+  var line = List<Texel>.filled(across.size * lanes, 0)
   for y in 0..rows.size / (half + 2) {
-    red.fill(0.0)
-    green.fill(0.0)
-    blue.fill(0.0)
-    for tap, weight in tent(first_row + y, height) {
-      if weight == 0.0 { continue }
-      source = above.chunk(2 * (first_row + y) + tap, stride)
-      for x in 0..stride {
-        (r, g, b) = (texel.red(source[x]), texel.green(source[x]), texel.blue(source[x]))
-        red[x] += r * r * weight
-        green[x] += g * g * weight
-        blue[x] += b * b * weight
-      }
+    down = tent(first_row + y, height)
+    source = above[2 * (first_row + y) * stride..]
+    if down[4] > 0.0 {
+      blend_down<5>(source, stride, down, edit reds, edit greens, edit blues)
+    } else if down[3] > 0.0 {
+      blend_down<4>(source, stride, down, edit reds, edit greens, edit blues)
+    } else {
+      blend_down<3>(source, stride, down, edit reds, edit greens, edit blues)
     }
 
-    blend_across(red, green, blue, across, edit rows.chunk(y, half + 2)[1..=half])
+    for step, weights in across {
+      at = 2 * lanes * step
+      (r, g, b) = (
+        blend_across(reds[at..at + 3 * lanes], weights),
+        blend_across(greens[at..at + 3 * lanes], weights),
+        blend_across(blues[at..at + 3 * lanes], weights),
+      )
+
+      edit out = line.chunk(step, lanes)
+      for k in 0..lanes { out[k] = texel.of_light(r[k], g[k], b[k]) }
+    }
+
+    rows.chunk(y, half + 2)[1..=half].copy_from(line[..half])
   }
 }
 
-inline fn blend_across(
-  red: [F32],
-  green: [F32],
-  blue: [F32],
-  across: [List<F32>; 5],
-  edit row: [Texel],
+inline fn blend_down<taps>(
+  source: [Texel],
+  stride: Size,
+  weights: [F32; 5],
+  edit reds: [F32],
+  edit greens: [F32],
+  edit blues: [F32],
 ) {
-  n = row.size
-  (a, b, c, d, e) = (across[0][..n], across[1][..n], across[2][..n], across[3][..n], across[4][..n])
-  (reds, greens, blues) = (red[..2 * n + 3], green[..2 * n + 3], blue[..2 * n + 3])
-  for x in 0..n {
-    weights = [a[x], b[x], c[x], d[x], e[x]]
-    row[x] = texel.of_light(
-      blend(reds, 2 * x, weights),
-      blend(greens, 2 * x, weights),
-      blend(blues, 2 * x, weights),
-    )
+  rows = [
+    source.chunk(0, stride),
+    source.chunk(1, stride),
+    source.chunk(2, stride),
+    source.chunk(min(3, taps - 1), stride),
+    source.chunk(min(4, taps - 1), stride),
+  ]
+
+  for x in 0..stride {
+    var red = F32(0), green = F32(0), blue = F32(0)
+    for tap in 0..taps {
+      one = rows[tap][x]
+      (r, g, b) = (texel.red(one), texel.green(one), texel.blue(one))
+      red += r * r * weights[tap]
+      green += g * g * weights[tap]
+      blue += b * b * weights[tap]
+    }
+
+    (reds[x], greens[x], blues[x]) = (red, green, blue)
   }
 }
 
-inline fn blend(light: [F32], at: Int, weights: [F32; 5]) -> F32 {
-  light[at] * weights[0]
-    + light[at + 1] * weights[1]
-    + light[at + 2] * weights[2]
-    + light[at + 3] * weights[3]
-    + light[at + 4] * weights[4]
+inline fn blend_across(light: [F32], weights: [Row; 5]) -> Row {
+  require light.size == 3 * lanes
+
+  var sum = zeros
+  for k in 0..lanes {
+    sum[k] = light[2 * k] * weights[0][k]
+      + light[2 * k + 1] * weights[1][k]
+      + light[2 * k + 2] * weights[2][k]
+      + light[2 * k + 3] * weights[3][k]
+      + light[2 * k + 4] * weights[4][k]
+  }
+
+  sum
 }

@@ -5,9 +5,13 @@ import ./plain
 type SmallSide = Int where 1 <= it <= 40
 
 // The border is at -1, and at the level's width or height.
-fn Swatch.color_at(self, level: Level, x: Int, y: Int) -> Color {
+fn Swatch.texel_at(self, level: Level, x: Int, y: Int) -> Texel {
   stride = side_at(@width, level) + 2
-  texel.to_color(@texels[@starts[level] + (y + 1) * stride + x + 1])
+  @texels[@starts[level] + (y + 1) * stride + x + 1]
+}
+
+fn Swatch.color_at(self, level: Level, x: Int, y: Int) -> Color {
+  texel.to_color(@texel_at(level, x, y))
 }
 
 test "each level and its border match the plain ladder" (
@@ -23,6 +27,54 @@ test "each level and its border match the plain ladder" (
     for y in -1..=rung.height {
       for x in -1..=rung.width {
         expect plain.steps_apart(swatch.color_at(level, x, y), rung.at(x, y)) < 1.0
+      }
+    }
+  }
+}
+
+// The texel below a level, with every rounding that the vector code has.
+fn Swatch.scalar_below(self, level: Level, x: Int, y: Int) -> Texel {
+  (width, height) = (side_at(@width, level), side_at(@height, level))
+  light = [texel.red, texel.green, texel.blue].map(root_of => {
+    var sum = F32(0)
+    for i, across in tent(x, width) {
+      var column = F32(0)
+      for j, down in tent(y, height) {
+        root = root_of(
+          @texel_at(level, (2 * x - 1 + i).floor_mod(width), (2 * y - 1 + j).floor_mod(height))
+        )
+        column += root * root * down
+      }
+
+      sum += column * across
+    }
+
+    sum
+  })
+
+  texel.of_light(light[0], light[1], light[2])
+}
+
+// Up to three vectors of the second level.
+type SmallWidth = Int where 1 <= it <= 80
+
+test "each texel is exactly what the scalar version gives" (
+  width: SmallWidth,
+  height: SmallSide,
+  seed: u32,
+) {
+  repeat = plain.noise(width, height, seed)
+  swatch = Swatch.new(repeat, 50.0)
+  for level in 0..=swatch.top {
+    for y in 0..side_at(height, level) {
+      for x in 0..side_at(width, level) {
+        expected = if level == 0 {
+          texel.of_color(repeat.at(x, y))
+        } else {
+          swatch.scalar_below(level - 1, x, y)
+        }
+
+        expect swatch.texel_at(level, x, y) == expected
       }
     }
   }

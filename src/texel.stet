@@ -3,8 +3,6 @@
 // Colors have to be averaged as amounts of light, or a fine black and white weave would come out
 // too dark. Amounts of light need 12 bits each to tell the dark sRGB values apart, but their square
 // roots need only 10. So a texel holds three roots in one word, and a multiply turns each to light.
-import cpu/simd
-import cpu/simd512
 import ./picture { Color }
 
 pub const max_root = 1023
@@ -81,22 +79,23 @@ pub inline fn to_color(texel: Texel) -> Color {
 // Storing a color as a texel loses nothing.
 claim every color: Color { to_color(of_color(color)) == color }
 
-pub fn of_colors(colors: [Color], edit texels: [Texel]) { look_up(colors, edit texels, of_color) }
+// Converts a row of colors.
+pub inline fn of_colors(colors: [Color], edit texels: [Texel]) {
+  require colors.size == texels.size
 
-// A loop's lookups only become gathers if it works on a small array.
-simd fn look_up<From: Plain, To: Plain>(from: [From], edit to: [To], convert: pure fn(From) -> To) {
-  require from.size == to.size
-
-  simd.enable_gathers()
-  simd512.enable()
-  for at in 0..from.size / 16 {
-    source = from.chunk(at, 16)
-    var row = [convert(source[0]); 16]
-    for k in 0..16 { row[k] = convert(source[k]) }
-    to.chunk(at, 16).copy_from(row)
+  if colors.size < lanes {
+    for i, color in colors { texels[i] = of_color(color) }
+    return
   }
 
-  for i in from.size / 16 * 16..from.size { to[i] = convert(from[i]) }
+  // The last step overlaps the one before it.
+  for step in 0..colors.size.ceil_div(lanes) {
+    at = min(step * lanes, colors.size - lanes)
+    var row = [Color(0); lanes]
+    for k in 0..lanes { row[k] = colors[at + k] }
+    [r, g, b] = roots_of(row)
+    for k in 0..lanes { texels[at + k] = (r[k] <<% 20) | (g[k] <<% 10) | b[k] }
+  }
 }
 
 // A texel's roots, each left at its place in the word, which saves a shift in the filter's inner
