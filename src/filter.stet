@@ -9,6 +9,7 @@ import cpu/simd
 import cpu/simd512
 import ./block { Block }
 import ./footprint { max_reach }
+import ./limits { at_least, at_most }
 import ./picture { Color }
 import ./swatch { Swatch, max_levels }
 import ./texel { Lights, Row, Texel, lanes, zeros }
@@ -319,13 +320,4 @@ inline fn Tap.add_light(self, lefts: [Texel], rights: [Texel], edit light: Light
       light[2][k] = (b * share).mul_add(b, light[2][k])
     }
   }
-}
-
-// Unlike max and min, these take one instruction, and give the limit for a NaN.
-inline fn at_least(x: F32, low: F32) -> F32 {
-  if x > low { x } else { low }
-}
-
-inline fn at_most(x: F32, high: F32) -> F32 {
-  if x < high { x } else { high }
 }

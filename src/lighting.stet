@@ -1,10 +1,10 @@
 // How much light reaches each point of the cloth. It's all white, so that a fabric keeps its hue.
 import parallel
-import vectors { Vec2, Vec3, vec2, vec3 }
+import vectors { Vec3, vec3 }
 import ./model { Panel }
 import ./picture { Side }
 import ./problem { Problem }
-import ./raster { Depths, Triangle }
+import ./shadow { Casters, Frame, ShadowMap }
 
 // A lamp that's far away. At a brightness of 1, it gives cloth that faces it the swatch's color.
 pub data Lamp { toward: Vec3<F32>, brightness: F32 }
@@ -47,87 +47,16 @@ pub fn Lighting.add_soft_lamp(edit self, lamp: Lamp, degrees: F32, count: Int) {
   }
 }
 
-// Unit axes, with z toward a lamp.
-data Frame { x: Vec3<F64>, y: Vec3<F64>, z: Vec3<F64> }
-
-fn Frame.around(toward: Vec3<F32>) -> Frame? {
-  z = try toward.to_f64().normalize()
-  x = try z.unit_perpendicular()
-  Frame { x, y: z.cross(x), z }
-}
-
-inline fn Frame.locate(self, point: Vec3<F64>) -> Vec3<F64> {
-  vec3(point.dot(@x), point.dot(@y), point.dot(@z))
-}
-
-// What one lamp sees of the panels that cast shadows. It's measured in the map's pixels, even in z.
-type ShadowMap { frame: Frame, origin: Vec3<F64>, pixels_per_unit: F64, depths: Depths }
-
-fn ShadowMap.new(panels: [Panel], frame: Frame, side: Side) -> ShadowMap {
-  far = vec3(1.0, 1.0, 1.0).scale(F64.infinity())
-  var low = far, high = -far
-  for panel in panels {
-    if not panel.casts_shadow { continue }
-    for vertex in panel.vertices {
-      at = frame.locate(vertex.position.to_f64())
-      (low, high) = (low.min(at), high.max(at))
-    }
-  }
-
-  extent = max(high.x - low.x, high.y - low.y)
-  if not (extent > 0.0) {
-    return ShadowMap { frame, origin: Vec3.zero(), pixels_per_unit: 1.0, depths: Depths.new(1, 1) }
-  }
-
-  // The origin is a pixel beyond the farthest corner, since a nearness of 0 means nothing's there.
-  pixels_per_unit = F64(side) / extent
-  origin = low - vec3(0.0, 0.0, 1.0 / pixels_per_unit)
-  var depths = Depths.new(side, side)
-  for panel in panels {
-    if not panel.casts_shadow { continue }
-    points = panel.vertices.map(
-      vertex => (frame.locate(vertex.position.to_f64()) - origin).scale(pixels_per_unit)
-    )
-    for corners in panel.triangles {
-      (a, b, c) = (points[corners[0]], points[corners[1]], points[corners[2]])
-      triangle =
-        Triangle.of(vec3(a.x, a.y, 1.0), vec3(b.x, b.y, 1.0), vec3(c.x, c.y, 1.0)) else continue
-      depths.draw(triangle, [a.z, b.z, c.z], _ => {})
-    }
-  }
-
-  ShadowMap { frame, origin, pixels_per_unit, depths }
-}
-
-// How much of the lamp a point can see, from 0 to 1. `normal` is in the lamp's frame.
-inline fn ShadowMap.exposure(self, position: Vec3<F64>, normal: Vec3<F64>) -> F64 {
-  // The four pixels that are read are within 1.5 of the point, so lifting it by 2 keeps a surface
-  // from shadowing itself.
-  at = (@frame.locate(position) - @origin).scale(@pixels_per_unit) + normal.scale(2.0)
-  (left, top) = ((at.x - 0.5).floor(), (at.y - 0.5).floor())
-  x = left.to_int(-1, @depths.width) else return 1.0
-  y = top.to_int(-1, @depths.height) else return 1.0
-  (rightward, downward) = (at.x - 0.5 - left, at.y - 0.5 - top)
-  upper = @lit(x, y, at.z) * (1.0 - rightward) + @lit(x + 1, y, at.z) * rightward
-  lower = @lit(x, y + 1, at.z) * (1.0 - rightward) + @lit(x + 1, y + 1, at.z) * rightward
-  upper * (1.0 - downward) + lower * downward
-}
-
-inline fn ShadowMap.lit(self, x: Int, y: Int, height: F64) -> F64 {
-  if not (0 <= x < @depths.width and 0 <= y < @depths.height) { return 1.0 }
-  nearest = F64(@depths.nearness[y * @depths.width + x])
-  if nearest > max(height, 0.0) { 0.0 } else { 1.0 }
-}
-
 // The lighting of one model, with its shadows worked out.
 pub type Rig { ambient: F64, lamps: List<(F64, ShadowMap)> }
 
 pub fn Rig.new(lighting: Lighting, panels: [Panel]) -> Rig fails Problem {
   if not is_brightness(lighting.ambient) { fail :bad_lighting }
+  casters = Casters.of(panels)
   lamps = parallel.map(lighting.lamps, lamp => {
     frame = Frame.around(lamp.toward) else fail Problem.bad_lighting
     if not is_brightness(lamp.brightness) { fail Problem.bad_lighting }
-    (F64(lamp.brightness), ShadowMap.new(panels, frame, lighting.shadow_detail))
+    (F64(lamp.brightness), ShadowMap.new(casters, frame, lighting.shadow_detail))
   })
 
   Rig { ambient: F64(lighting.ambient), lamps }

@@ -7,7 +7,7 @@ import ./picture { Side }
 
 // Each edge is moved out by this many pixels, which is far more than rounding moves it. So a pixel
 // on a shared edge or corner is never missed, and if two triangles get it, the nearer one wins.
-const slack = 1e-6
+pub const slack = 1e-6
 
 // A corner is at pixel (x / z, y / z), and is behind the eye if z is negative.
 pub type Corner = Vec3<F64>

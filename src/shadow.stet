@@ -1,0 +1,300 @@
+// What one lamp sees of the panels that cast shadows.
+import vectors { Vec3, vec3 }
+import cpu/simd
+import cpu/simd512
+import ./model { Panel }
+import ./picture { Side }
+import ./limits { at_least, at_most }
+import ./raster { slack }
+
+// Unit axes, with z toward a lamp.
+pub data Frame { x: Vec3<F64>, y: Vec3<F64>, z: Vec3<F64> }
+
+pub fn Frame.around(toward: Vec3<F32>) -> Frame? {
+  z = try toward.to_f64().normalize()
+  x = try z.unit_perpendicular()
+  Frame { x, y: z.cross(x), z }
+}
+
+pub inline fn Frame.locate(self, point: Vec3<F64>) -> Vec3<F64> {
+  vec3(point.dot(@x), point.dot(@y), point.dot(@z))
+}
+
+// Points, stored coordinate by coordinate.
+data Cloud { x: List<F64>, y: List<F64>, z: List<F64> }
+
+// How many triangles are drawn side by side, and how many pixels of a row.
+const batch = 8
+
+type Numbers = [F64; batch]
+
+// The panels that cast shadows as one mesh, which all the lamps share. Its last batch is filled up
+// with triangles that have no area.
+pub type Casters { points: Cloud, batches: List<[[u32; batch]; 3]> }
+
+pub fn Casters.of(panels: [Panel]) -> Casters {
+  var points = Cloud { x: [], y: [], z: [] }, batches = List<[[u32; batch]; 3]>(), count = 0
+  for panel in panels {
+    if not panel.casts_shadow { continue }
+    for corners in panel.triangles {
+      if count % batch == 0 { batches.push([[0; batch]; 3]) }
+      for i, corner in corners {
+        batches[count / batch][i][count % batch] = u32(points.x.size + corner)
+      }
+
+      count += 1
+    }
+
+    for vertex in panel.vertices {
+      points.x.push(F64(vertex.position.x))
+      points.y.push(F64(vertex.position.y))
+      points.z.push(F64(vertex.position.z))
+    }
+  }
+
+  Casters { points, batches }
+}
+
+// Empty pixels around a map, so that a point that's off it needs no test. On the right, there's
+// also room for a batch of pixels to overhang.
+pub const margin = 2
+
+// It's measured in the map's pixels, even in z. `nearness` is the highest z at each pixel, or 0 if
+// nothing is there.
+pub type ShadowMap {
+  pub readonly frame: Frame,
+  pub readonly origin: Vec3<F64>,
+  pub readonly pixels_per_unit: F64,
+  pub readonly side: Side,
+  pub readonly nearness: List<F32>,
+}
+
+pub inline fn stride_of(side: Side) -> Size { 2 * margin + side + batch }
+
+pub fn ShadowMap.new(casters: Casters, frame: Frame, side: Side) -> ShadowMap {
+  var points = located(casters.points, frame)
+  (xs, ys, zs) = (range_of(points.x), range_of(points.y), range_of(points.z))
+  extent = max(xs.1 - xs.0, ys.1 - ys.0)
+  if not (extent > 0.0) {
+    return ShadowMap {
+      frame,
+      origin: Vec3.zero(),
+      pixels_per_unit: 1.0,
+      side: 1,
+      nearness: empty(1),
+    }
+  }
+
+  // The origin is a pixel beyond the farthest corner, since a nearness of 0 means nothing's there.
+  pixels_per_unit = F64(side) / extent
+  origin = vec3(xs.0, ys.0, zs.0 - 1.0 / pixels_per_unit)
+  rescale(edit points.x, origin.x, pixels_per_unit)
+  rescale(edit points.y, origin.y, pixels_per_unit)
+  rescale(edit points.z, origin.z, pixels_per_unit)
+  var nearness = empty(side)
+  draw(casters.batches, points, side, edit nearness)
+  ShadowMap { frame, origin, pixels_per_unit, side, nearness }
+}
+
+fn empty(side: Side) -> List<F32> { List.filled(stride_of(side) * (side + 2 * margin), 0.0) }
+
+simd fn located(points: Cloud, frame: Frame) -> Cloud {
+  Cloud { x: along(points, frame.x), y: along(points, frame.y), z: along(points, frame.z) }
+}
+
+inline fn along(points: Cloud, axis: Vec3<F64>) -> List<F64> {
+  n = points.x.size
+  (x, y, z) = (points.x[..n], points.y[..n], points.z[..n])
+  List.filled_by(n, i => vec3(x[i], y[i], z[i]).dot(axis))
+}
+
+// The lowest and the highest of some finite numbers.
+simd fn range_of(numbers: [F64]) -> (F64, F64) {
+  var low = F64.infinity(), high = -F64.infinity()
+  for number in numbers { (low, high) = (min(low, number), max(high, number)) }
+  (low, high)
+}
+
+simd fn rescale(edit numbers: [F64], origin: F64, scale: F64) {
+  for edit number in numbers { number = (number - origin) * scale }
+}
+
+// A function of a pixel's x and y for each lane, which is `x * per_x + y * per_y + base`.
+data Planes {
+  per_x: Numbers = [0.0; batch],
+  per_y: Numbers = [0.0; batch],
+  base: Numbers = [0.0; batch],
+}
+
+// A batch of triangles, with the numbers that `raster.Triangle.of` gives for corners whose distance
+// is 1. Each covers the rows from `top` up to `bottom`.
+data Triangles {
+  weights: [Planes; 3] = [Planes {}; 3],
+  slacks: [Numbers; 3] = [[0.0; batch]; 3],
+  nearness: Planes = Planes {},
+  top: Numbers = [0.0; batch],
+  bottom: Numbers = [0.0; batch],
+}
+
+// One row of each triangle: `size` pixels from `start`, the first of which has its center at `x`.
+data Spans {
+  start: [i32; batch] = [0; batch],
+  size: [i32; batch] = [0; batch],
+  x: Numbers = [0.0; batch],
+  at_zero: Numbers = [0.0; batch],
+}
+
+// How many rows of a batch are worked out before they're filled.
+const span_rows = 16
+
+// A lamp's triangles cover a few pixels each, so it draws a batch of them side by side. It gets
+// just what `raster.Depths.draw` would.
+simd fn draw(batches: [[[u32; batch]; 3]], points: Cloud, side: Side, edit nearness: [F32]) {
+  simd.enable_gathers()
+  simd512.enable()
+  var spans = [Spans {}; span_rows]
+  for corners in batches {
+    triangles = Triangles.of(corners, points, F64(side))
+    var heights = [i32(0); batch], tallest = i32(0)
+    for k in 0..batch {
+      heights[k] = i32((triangles.bottom[k] - triangles.top[k]).to_int_clamped(0, picture.max_side))
+      tallest = max(tallest, heights[k])
+    }
+
+    for first in 0..Int(tallest) by span_rows {
+      count = min(tallest - first, span_rows)
+      for row in 0..count { spans[row].find(triangles, F64(first + row), side) }
+      for k in 0..batch {
+        per_x = triangles.nearness.per_x[k]
+        for found in spans[..count] {
+          fill(found.start[k], found.size[k], found.x[k], per_x, found.at_zero[k], edit nearness)
+        }
+      }
+    }
+  }
+}
+
+inline fn Triangles.of(corners: [[u32; batch]; 3], points: Cloud, side: F64) -> Triangles {
+  var x = [[0.0; batch]; 3], y = [[0.0; batch]; 3], z = [[0.0; batch]; 3]
+  for i in 0..3 {
+    for k in 0..batch { x[i][k] = points.x[Int(corners[i][k])] }
+    for k in 0..batch { y[i][k] = points.y[Int(corners[i][k])] }
+    for k in 0..batch { z[i][k] = points.z[Int(corners[i][k])] }
+  }
+
+  // Each edge is 0 along the side that's opposite its corner.
+  var edges = [Planes {}; 3], bulk = [0.0; batch]
+  for i in 0..3 {
+    (from, to) = ((i + 1) % 3, (i + 2) % 3)
+    for k in 0..batch {
+      (right, down) = (x[to][k] - x[from][k], y[to][k] - y[from][k])
+      edges[i].per_x[k] = -down
+      edges[i].per_y[k] = right
+      edges[i].base[k] = x[from][k] * down - y[from][k] * right
+      bulk[k] = at_least(down.abs() + right.abs(), bulk[k])
+    }
+  }
+
+  var found = Triangles {}, volume = [0.0; batch], scale = [0.0; batch]
+  for k in 0..batch {
+    volume[k] = (x[2][k] - x[0][k]) * edges[2].per_x[k] + (y[2][k] - y[0][k]) * edges[2].per_y[k]
+    scale[k] = 1.0 / volume[k]
+  }
+
+  for k in 0..batch {
+    top = at_most(y[0][k], at_most(y[1][k], y[2][k])) - slack
+    bottom = at_least(y[0][k], at_least(y[1][k], y[2][k])) + slack
+    is_drawn = volume[k].abs() > slack * bulk[k]
+    found.top[k] = within((top - 0.5).ceil(), side)
+    found.bottom[k] = if is_drawn { within((bottom + 0.5).floor(), side) } else { 0.0 }
+  }
+
+  for i in 0..3 {
+    for k in 0..batch {
+      found.weights[i].per_x[k] = edges[i].per_x[k] * scale[k]
+      found.weights[i].per_y[k] = edges[i].per_y[k] * scale[k]
+      found.weights[i].base[k] = edges[i].base[k] * scale[k]
+    }
+
+    Planes { per_x, per_y, base } = found.weights[i]
+    for k in 0..batch {
+      found.slacks[i][k] = slack * (per_x[k].abs() + per_y[k].abs())
+      found.nearness.per_x[k] += per_x[k] * z[i][k]
+      found.nearness.per_y[k] += per_y[k] * z[i][k]
+      found.nearness.base[k] += base[k] * z[i][k]
+    }
+  }
+
+  found
+}
+
+inline fn within(place: F64, side: F64) -> F64 { at_most(at_least(place, 0.0), side) }
+
+// Finds each triangle's span, `row` rows below its top.
+inline fn Spans.find(edit self, triangles: Triangles, row: F64, side: Side) {
+  (width, stride) = (F64(side), F64(stride_of(side)))
+  var start = [i32(0); batch], size = [i32(0); batch], x = [0.0; batch], at_zero = [0.0; batch]
+  for k in 0..batch {
+    top = triangles.top[k] + row
+    y = top + 0.5
+    var left = 0.0, right = if top < triangles.bottom[k] { width } else { -1.0 }
+    for i in 0..3 {
+      Planes { per_x, per_y, base } = triangles.weights[i]
+      weight = per_y[k] * y + base[k] + triangles.slacks[i][k]
+      edge = -weight / per_x[k]
+      left = if per_x[k] > 0.0 { at_least(edge, left) } else { left }
+      right = if per_x[k] < 0.0 { at_most(edge, right) } else { right }
+      right = if (per_x[k] == 0.0) & (weight < 0.0) { -1.0 } else { right }
+    }
+
+    first = at_most((left - 0.5).ceil(), width)
+    size[k] = i32(((right + 0.5).floor() - first).to_int_clamped(0, picture.max_side))
+    start[k] = i32(
+      ((at_most(top, width) + F64(margin)).mul_add(stride, first) + F64(margin)).to_int_clamped(
+        0,
+        i32.max_value(),
+      )
+    )
+    x[k] = first + 0.5
+    at_zero[k] = triangles.nearness.per_y[k] * y + triangles.nearness.base[k]
+  }
+
+  for k in 0..batch { @start[k] = start[k] }
+  for k in 0..batch { @size[k] = size[k] }
+  for k in 0..batch { @x[k] = x[k] }
+  for k in 0..batch { @at_zero[k] = at_zero[k] }
+}
+
+inline fn fill(start: i32, size: i32, x: F64, per_x: F64, at_zero: F64, edit nearness: [F32]) {
+  var done = 0, first_x = x
+  loop {
+    edit pixels = nearness[start + done..start + done + batch]
+    var found = [F32(0); batch]
+    for k in 0..batch { found[k] = F32(per_x * (first_x + F64(k)) + at_zero) }
+    rest = i32.wrap(size - done)
+    for k in 0..batch {
+      pixels[k] = if i32(k) < rest { at_least(found[k], pixels[k]) } else { pixels[k] }
+    }
+
+    done += batch
+    if done >= size { break }
+    first_x += F64(batch)
+  }
+}
+
+// How much of the lamp a point can see, from 0 to 1. `normal` is in the lamp's frame.
+pub inline fn ShadowMap.exposure(self, position: Vec3<F64>, normal: Vec3<F64>) -> F64 {
+  at = (@frame.locate(position) - @origin).scale(@pixels_per_unit) + normal.scale(2.0)
+  (left, top) = ((at.x - 0.5).floor(), (at.y - 0.5).floor())
+  x = left.to_int(-1, @side) else return 1.0
+  y = top.to_int(-1, @side) else return 1.0
+  (rightward, downward) = (at.x - 0.5 - left, at.y - 0.5 - top)
+  upper = @lit(x, y, at.z) * (1.0 - rightward) + @lit(x + 1, y, at.z) * rightward
+  lower = @lit(x, y + 1, at.z) * (1.0 - rightward) + @lit(x + 1, y + 1, at.z) * rightward
+  upper * (1.0 - downward) + lower * downward
+}
+
+inline fn ShadowMap.lit(self, x: Int, y: Int, height: F64) -> F64 {
+  nearest = F64(@nearness[(y + margin) * stride_of(@side) + x + margin])
+  if nearest > max(height, 0.0) { 0.0 } else { 1.0 }
+}
