@@ -11,18 +11,18 @@ pub data Block {
   slant_y: Row = zeros,
   length: Row = zeros,
   breadth: Row = zeros,
+
+  // This multiplies the cloth's light, so 1 leaves its color as it is.
   shade: Row = zeros,
 }
 
-// `shade` multiplies the cloth's light, so 1 leaves its color as it is.
-pub fn Block.set(edit self, lane: Int, covered: Footprint, shade: F32) {
+pub inline fn Block.set(edit self, lane: Int, covered: Footprint) {
   @x[lane] = covered.center.x
   @y[lane] = covered.center.y
   @slant_x[lane] = covered.slant.x
   @slant_y[lane] = covered.slant.y
   @length[lane] = covered.length
   @breadth[lane] = covered.breadth
-  @shade[lane] = shade
 }
 
 pub inline fn Block.copy_lane(edit self, lane: Int, from: Block, its_lane: Int) {

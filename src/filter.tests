@@ -12,7 +12,11 @@ fn filtered(
   placement: Placement = Placement {},
 ) -> List<Color> {
   var blocks = List.filled(footprints.size.ceil_div(lanes), Block {})
-  for i, covered in footprints { blocks[i / lanes].set(i % lanes, covered, shade) }
+  for i, covered in footprints {
+    blocks[i / lanes].set(i % lanes, covered)
+    blocks[i / lanes].shade[i % lanes] = shade
+  }
+
   mapping = Mapping.of(cloth, placement)
   found = colors(blocks, cloth, mapping)
 

@@ -16,7 +16,7 @@ pub data Footprint {
 // `right` and `down` are how far the cloth moves for a step of one pixel. They stretch a round
 // pixel into an ellipse, and this finds its axes. Its longest isn't always either step, since the
 // cloth may slant away diagonally.
-pub fn Footprint.of(center: Vec2<F64>, right: Vec2<F64>, down: Vec2<F64>) -> Footprint {
+pub inline fn Footprint.of(center: Vec2<F64>, right: Vec2<F64>, down: Vec2<F64>) -> Footprint {
   // The axes are the eigenvectors of this symmetric matrix.
   xx = right.x * right.x + down.x * down.x
   yy = right.y * right.y + down.y * down.y
@@ -28,12 +28,16 @@ pub fn Footprint.of(center: Vec2<F64>, right: Vec2<F64>, down: Vec2<F64>) -> Foo
 
   // Both forms give the long axis, and the one that's chosen has no cancellation. A circle has no
   // long axis, so any direction will do.
-  axis = if lean >= 0.0 { vec2(lean + spread, xy) } else { vec2(xy, spread - lean) }
-  slant = axis.normalize() else vec2(1.0, 0.0)
+  axis_x = if lean >= 0.0 { lean + spread } else { xy }
+  axis_y = if lean >= 0.0 { xy } else { spread - lean }
+  size = vec2(axis_x, axis_y).length()
+  has_axis = (size > 0.0) & (size < F64.infinity())
+  slant_x = if has_axis { axis_x * (1.0 / size) } else { 1.0 }
+  slant_y = if has_axis { axis_y * (1.0 / size) } else { 0.0 }
 
   Footprint {
     center: center.to_f32(),
-    slant: slant.to_f32(),
+    slant: vec2(slant_x, slant_y).to_f32(),
     length: F32(length),
     breadth: F32(max(breadth, length / F64(max_reach))),
   }

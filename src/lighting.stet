@@ -1,10 +1,13 @@
 // How much light reaches each point of the cloth. It's all white, so that a fabric keeps its hue.
 import parallel
 import vectors { Vec3, vec3 }
+import ./block { Block }
 import ./model { Panel }
 import ./picture { Side }
 import ./problem { Problem }
 import ./shadow { Casters, Frame, ShadowMap }
+import ./surface { Spots }
+import ./texel { lanes }
 
 // A lamp that's far away. At a brightness of 1, it gives cloth that faces it the swatch's color.
 pub data Lamp { toward: Vec3<F32>, brightness: F32 }
@@ -64,8 +67,19 @@ pub fn Rig.new(lighting: Lighting, panels: [Panel]) -> Rig fails Problem {
 
 fn is_brightness(amount: F32) -> Bool { amount.is_finite() and amount >= 0.0 }
 
+// Works out the shade of a tile's pixels.
+pub fn Rig.shade(self, spots: [Spots], edit blocks: [Block]) {
+  for y, row in spots {
+    for k in 0..lanes {
+      position = vec3(row.position[0][k], row.position[1][k], row.position[2][k])
+      blocks[y].shade[k] =
+        @shade_at(position, vec3(row.normal[0][k], row.normal[1][k], row.normal[2][k]))
+    }
+  }
+}
+
 // What to multiply the cloth's light by. `normal` is a unit vector.
-pub fn Rig.shade(self, position: Vec3<F64>, normal: Vec3<F64>) -> F32 {
+fn Rig.shade_at(self, position: Vec3<F64>, normal: Vec3<F64>) -> F32 {
   var total = @ambient
   for (brightness, map) in @lamps {
     facing = map.frame.locate(normal)

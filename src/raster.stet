@@ -1,8 +1,9 @@
-// Finds the nearest triangle at each pixel, for the camera and for each lamp.
+// Finds the nearest triangle at each pixel.
 //
 // It works before the division by distance (Olano and Greer, 1997), so a triangle that reaches
 // behind the eye needs no clipping, and there's no near or far limit.
 import vectors { Vec3 }
+import ./limits { at_least }
 import ./picture { Side }
 
 // Each edge is moved out by this many pixels, which is far more than rounding moves it. So a pixel
@@ -65,33 +66,52 @@ inline fn Triangle.span(self, y: F64, width: Side) -> (Size, Size) {
   centers_between(left, right, width)
 }
 
-// How near the nearest thing is at each pixel, or 0 if nothing is there.
-pub type Depths {
-  pub readonly width: Side,
-  pub readonly height: Side,
-  pub readonly nearness: List<F32>,
-} where nearness.size == width * height
-
-pub fn Depths.new(width: Side, height: Side) -> Depths {
-  Depths { width, height, nearness: List.filled(width * height, 0.0) }
+// The rows that a triangle may have pixels in, as a start and an end.
+pub inline fn Triangle.rows(self, height: Side) -> (Size, Size) {
+  centers_between(@top - slack, @bottom + slack, height)
 }
 
-// Calls `on_win` with each pixel at which the triangle is now the nearest. Its nearness there is
-// the weighted sum of `corners`, so with 1 for each, it's one over the distance.
-pub inline fn Depths.draw(edit self, triangle: Triangle, corners: [F64; 3], on_win: fn(Size)) {
+// The mark of a pixel that no triangle has won.
+pub const unmarked = u32.max_value()
+
+// The rows from `top` of a picture. For each pixel, it has how near the nearest thing is, or 0 if
+// nothing is there, and that triangle's mark.
+pub type Depths {
+  pub readonly width: Side,
+  pub readonly top: Size,
+  pub readonly height: Side,
+  pub readonly nearness: List<F32>,
+  pub readonly marks: List<u32>,
+} where nearness.size == width * height and marks.size == nearness.size
+
+pub fn Depths.new(width: Side, top: Size, height: Side) -> Depths {
+  size = width * height
+  Depths {
+    width,
+    top,
+    height,
+    nearness: List.filled(size, 0.0),
+    marks: List.filled(size, unmarked),
+  }
+}
+
+// Marks each pixel at which the triangle is now the nearest. Its nearness there is the weighted sum
+// of `corners`, so with 1 for each, it's one over the distance.
+pub simd fn Depths.draw(edit self, triangle: Triangle, corners: [F64; 3], mark: u32) {
   [a, b, c] = triangle.weights
   slope = a.scale(corners[0]) + b.scale(corners[1]) + c.scale(corners[2])
-  (top, bottom) = centers_between(triangle.top - slack, triangle.bottom + slack, @height)
-  for y in top..bottom {
+  (first, end) = triangle.rows(picture.max_side)
+  for y in max(first, @top)..min(end, @top + @height) {
     (left, right) = triangle.span(F64(y) + 0.5, @width)
+    if left >= right { continue }
     at_zero = slope.y * (F64(y) + 0.5) + slope.z
-    for x in left..right {
-      pixel = y * @width + x
-      nearness = F32(slope.x * (F64(x) + 0.5) + at_zero)
-      if nearness > @nearness[pixel] {
-        @nearness[pixel] = nearness
-        on_win(pixel)
-      }
+    (start, size) = ((y - @top) * @width + left, right - left)
+    edit nearest = @nearness[start..start + size]
+    edit marks = @marks[start..start + size]
+    for i in 0..size {
+      nearness = F32(slope.x * (F64(i32(left + i)) + 0.5) + at_zero)
+      marks[i] = if nearness > nearest[i] { mark } else { marks[i] }
+      nearest[i] = at_least(nearness, nearest[i])
     }
   }
 }

@@ -5,12 +5,13 @@ fn corner(x: F64, y: F64, distance: F64) -> Corner { vec3(x * distance, y * dist
 
 // Draws triangles a, b and so on, and returns the rows with spaces between them.
 fn drawn(width: Side, height: Side, triangles: [[Corner; 3]]) -> Text {
-  var depths = Depths.new(width, height), letters = List.filled(width * height, u8('.'))
+  var depths = Depths.new(width, 0, height)
   for i, corners in triangles {
     triangle = Triangle.of(corners[0], corners[1], corners[2]) else continue
-    depths.draw(triangle, [1.0, 1.0, 1.0], pixel => { letters[pixel] = 'a' + u8(i % 26) })
+    depths.draw(triangle, [1.0, 1.0, 1.0], u32(i))
   }
 
+  letters = depths.marks.map(mark => if mark == unmarked { u8('.') } else { 'a' + u8(mark % 26) })
   letters.chunks(width).map(row => row.utf8_lossy()).join(" ")
 }
 

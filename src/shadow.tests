@@ -27,7 +27,7 @@ test "a map has just what the camera's rasterizer would draw, and an empty margi
   panels = [any_panel(seed, is_on_grid), any_panel(seed / 2, is_on_grid)]
   frame = Frame.around(if is_on_grid { vec3(0, 0, 1) } else { vec3(1, 2, 3) }) else panic("not 0")
   map = ShadowMap.new(Casters.of(panels), frame, side)
-  var depths = Depths.new(side, side)
+  var depths = Depths.new(side, 0, side)
   for panel in panels {
     points = panel.vertices.map(
       vertex => (frame.locate(vertex.position.to_f64()) - map.origin).scale(map.pixels_per_unit)
@@ -36,7 +36,7 @@ test "a map has just what the camera's rasterizer would draw, and an empty margi
       (a, b, c) = (points[corners[0]], points[corners[1]], points[corners[2]])
       triangle =
         Triangle.of(vec3(a.x, a.y, 1.0), vec3(b.x, b.y, 1.0), vec3(c.x, c.y, 1.0)) else continue
-      depths.draw(triangle, [a.z, b.z, c.z], _ => {})
+      depths.draw(triangle, [a.z, b.z, c.z], 0)
     }
   }
 

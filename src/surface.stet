@@ -1,31 +1,69 @@
 // What the camera sees at each pixel.
-import vectors { Vec2, Vec3, vec3 }
+import masks
+import parallel
+import vectors { Vec2, Vec3, vec2, vec3 }
+import cpu/simd512
+import ./block { Block }
 import ./camera { Lens }
 import ./footprint { Footprint }
 import ./layout { Owner }
 import ./model { Panel }
 import ./picture { Side }
-import ./raster { Corner, Depths, Triangle }
+import ./raster { Depths, Triangle, unmarked }
+import ./texel { lanes }
 
-// For each pixel, the nearest panel, and which of that panel's triangles it is.
-pub data Nearest { owners: List<Owner>, triangles: List<u32> }
+// A triangle, by its panel's position in the model and its own in the panel.
+pub data Name { panel: u32, number: u32 }
 
-pub fn find_nearest(panels: [Panel], lens: Lens, width: Side, height: Side) -> Nearest {
-  var depths = Depths.new(width, height)
-  var owners = List.filled(width * height, layout.nobody)
-  var triangles = List.filled(width * height, u32(0))
+// Lists the triangles that may reach each band of `rows` rows, in the model's order.
+pub fn sort_into_bands(panels: [Panel], lens: Lens, height: Side, rows: Side) -> List<List<Name>> {
+  var bands = List.filled(height.ceil_div(rows), List<Name>())
   for owner, panel in panels {
-    corners = panel.vertices.map(vertex => lens.project(vertex.position))
-    for number, [a, b, c] in panel.triangles {
-      triangle = Triangle.of(corners[a], corners[b], corners[c]) else continue
-      depths.draw(triangle, [1.0, 1.0, 1.0], pixel => {
-        owners[pixel] = i32(owner)
-        triangles[pixel] = u32(number)
-      })
+    reached = parallel.map(panel.triangles, corners => {
+      (top, bottom) = (seen(panel, corners, lens) else return (0, 0)).rows(height)
+      if top < bottom { (top / rows, bottom.ceil_div(rows)) } else { (0, 0) }
+    })
+
+    for number, (first, end) in reached {
+      for edit names in bands[first..end] {
+        names.push(Name { panel: u32(owner), number: u32(number) })
+      }
     }
   }
 
-  Nearest { owners, triangles }
+  bands
+}
+
+fn seen(panel: Panel, corners: [u32; 3], lens: Lens) -> Triangle? {
+  [a, b, c] = per_corner(corners, at => lens.project(panel.vertices[at].position))
+  Triangle.of(a, b, c)
+}
+
+// What's nearest at each pixel of a band: its panel, and its position in `faces`.
+pub data Nearest { owners: List<Owner>, marks: List<u32>, faces: List<Face> }
+
+pub fn find_nearest(panels: [Panel], names: [Name], lens: Lens, take depths: Depths) -> Nearest {
+  for mark, name in names {
+    panel = panels[name.panel]
+    triangle = seen(panel, panel.triangles[name.number], lens) else panic("it was seen before")
+    depths.draw(triangle, [1.0, 1.0, 1.0], u32(mark))
+  }
+
+  var owners = List.filled(depths.marks.size, layout.nobody), marks = copy depths.marks
+  var faces = List<Face>(), face_of = List.filled(names.size, unmarked)
+  for pixel, edit mark in marks {
+    if mark == unmarked { continue }
+    name = names[mark]
+    if face_of[mark] == unmarked {
+      face_of[mark] = u32(faces.size)
+      faces.push(Face.of(panels[name.panel], name.number, lens))
+    }
+
+    owners[pixel] = i32(name.panel)
+    mark = face_of[mark]
+  }
+
+  Nearest { owners, marks, faces }
 }
 
 // A triangle that won a pixel, made ready to say what's there.
@@ -41,12 +79,12 @@ pub type Face {
 
 pub fn Face.of(panel: Panel, number: u32, lens: Lens) -> Face {
   vertices = per_corner(panel.triangles[number], at => panel.vertices[at])
-  [a, b, c] = per_corner(vertices, vertex => lens.project(vertex.position))
   positions = per_corner(vertices, vertex => vertex.position.to_f64())
   across = (positions[1] - positions[0]).cross(positions[2] - positions[0]).normalize_or_zero()
   front = turned_toward(across, lens.eye - positions[0])
   Face {
-    triangle: Triangle.of(a, b, c) else panic("a triangle that won a pixel can be drawn"),
+    triangle: seen(panel, panel.triangles[number], lens)
+      else panic("a triangle that won a pixel can be drawn"),
     cloth: per_corner(vertices, vertex => vertex.cloth_mm.to_f64()),
     positions,
     normals: per_corner(vertices, vertex => vertex.normal.to_f64().normalize_or_zero()),
@@ -58,31 +96,120 @@ fn turned_toward(normal: Vec3<F64>, side: Vec3<F64>) -> Vec3<F64> {
   if normal.dot(side) < 0.0 { -normal } else { normal }
 }
 
-// What one pixel shows. Its normal is a unit vector, on the side that the camera sees.
-pub data Spot { covered: Footprint, position: Vec3<F64>, normal: Vec3<F64> }
+// A number for each lane.
+pub type Wide = [F64; lanes]
 
-pub fn Face.spot(self, x: Int, y: Int) -> Spot {
+// Where each lane's pixel is on the model. Its normal is a unit vector, on the side that the camera
+// sees, or zero if the pixel shows nothing.
+pub data Spots { position: [Wide; 3] = [[0.0; lanes]; 3], normal: [Wide; 3] = [[0.0; lanes]; 3] }
+
+// What a face says about each lane's pixel. `right` and `down` are how far the cloth moves for a
+// step of one pixel.
+data Blends {
+  center: [Wide; 2] = [[0.0; lanes]; 2],
+  right: [Wide; 2] = [[0.0; lanes]; 2],
+  down: [Wide; 2] = [[0.0; lanes]; 2],
+  position: [Wide; 3] = [[0.0; lanes]; 3],
+  normal: [Wide; 3] = [[0.0; lanes]; 3],
+  front: [Wide; 3] = [[0.0; lanes]; 3],
+}
+
+// Looks at up to sixteen pixels from x and y, whose faces are given by `marks`.
+pub simd fn look(
+  faces: [Face],
+  marks: [u32],
+  x: Int,
+  y: Int,
+  edit pixels: Block,
+  edit spots: Spots,
+) {
+  require marks.size <= lanes
+
+  simd512.enable()
+  var row = [unmarked; lanes], blends = Blends {}
+  row[..marks.size].copy_from(marks)
+  var waiting = masks.bitmask_x16(k => row[k] != unmarked)
+  while waiting != 0 {
+    mark = row[waiting.trailing_zeros()]
+    faces[mark].blend(x, y, row, mark, edit blends)
+    waiting &= masks.bitmask_x16(k => row[k] != mark)
+  }
+
+  Blends { center, right, down, position, normal, front } = blends
+  for k in 0..lanes {
+    pixels.set(
+      k,
+      Footprint.of(
+        vec2(center[0][k], center[1][k]),
+        vec2(right[0][k], right[1][k]),
+        vec2(down[0][k], down[1][k]),
+      ),
+    )
+  }
+
+  var unit = [[0.0; lanes]; 3]
+  for k in 0..lanes {
+    size = vec3(normal[0][k], normal[1][k], normal[2][k]).length()
+    has_normal = (size > 0.0) & (size < F64.infinity())
+    for i in 0..3 {
+      unit[i][k] = if has_normal { normal[i][k] * (1.0 / size) } else { front[i][k] }
+    }
+  }
+
+  for k in 0..lanes {
+    facing = unit[0][k] * front[0][k] + unit[1][k] * front[1][k] + unit[2][k] * front[2][k]
+    for i in 0..3 {
+      spots.normal[i][k] = if facing < 0.0 { -unit[i][k] } else { unit[i][k] }
+    }
+  }
+
+  spots.position = position
+}
+
+// Fills in the lanes that have this face's mark.
+inline fn Face.blend(self, x: Int, y: Int, marks: [u32; lanes], mark: u32, edit blends: Blends) {
   [a, b, c] = @triangle.weights
-  pixel = vec3(F64(x) + 0.5, F64(y) + 0.5, 1.0)
-  distance = 1.0 / pixel.dot(a + b + c)
-  shares = vec3(pixel.dot(a), pixel.dot(b), pixel.dot(c)).scale(distance)
-  center = @cloth[0].scale(shares.x) + @cloth[1].scale(shares.y) + @cloth[2].scale(shares.z)
+  (left, middle, sum) = (F64(x) + 0.5, F64(y) + 0.5, a + b + c)
+  var distance = [0.0; lanes], shares = [[0.0; lanes]; 3]
+  for k in 0..lanes {
+    pixel = vec3(left + F64(k), middle, 1.0)
+    distance[k] = 1.0 / pixel.dot(sum)
+    shares[0][k] = pixel.dot(a) * distance[k]
+    shares[1][k] = pixel.dot(b) * distance[k]
+    shares[2][k] = pixel.dot(c) * distance[k]
+  }
 
   // The stretch is the exact slope of this triangle's cloth. Comparing neighboring pixels would
   // blur every seam and outline, where the neighbor is on another piece of cloth.
-  [to_a, to_b, to_c] = per_corner(@cloth, corner => (corner - center).scale(distance))
-  right = to_a.scale(a.x) + to_b.scale(b.x) + to_c.scale(c.x)
-  down = to_a.scale(a.y) + to_b.scale(b.y) + to_c.scale(c.y)
-  Spot {
-    covered: Footprint.of(center, right, down),
-    position: blend(@positions, shares),
-    normal: turned_toward(blend(@normals, shares).normalize() else @front, @front),
+  for i in 0..2 {
+    [at_a, at_b, at_c] = per_corner(@cloth, corner => [corner.x, corner.y][i])
+    for k in 0..lanes {
+      center = at_a * shares[0][k] + at_b * shares[1][k] + at_c * shares[2][k]
+      to = vec3(at_a - center, at_b - center, at_c - center).scale(distance[k])
+      (right, down) = (to.dot(vec3(a.x, b.x, c.x)), to.dot(vec3(a.y, b.y, c.y)))
+      is_mine = marks[k] == mark
+      blends.center[i][k] = if is_mine { center } else { blends.center[i][k] }
+      blends.right[i][k] = if is_mine { right } else { blends.right[i][k] }
+      blends.down[i][k] = if is_mine { down } else { blends.down[i][k] }
+    }
+  }
+
+  for i in 0..3 {
+    positions = vec3(axis(@positions[0], i), axis(@positions[1], i), axis(@positions[2], i))
+    normals = vec3(axis(@normals[0], i), axis(@normals[1], i), axis(@normals[2], i))
+    front = axis(@front, i)
+    for k in 0..lanes {
+      share = vec3(shares[0][k], shares[1][k], shares[2][k])
+      (position, normal) = (positions.dot(share), normals.dot(share))
+      is_mine = marks[k] == mark
+      blends.position[i][k] = if is_mine { position } else { blends.position[i][k] }
+      blends.normal[i][k] = if is_mine { normal } else { blends.normal[i][k] }
+      blends.front[i][k] = if is_mine { front } else { blends.front[i][k] }
+    }
   }
 }
 
-fn blend(corners: [Vec3<F64>; 3], shares: Vec3<F64>) -> Vec3<F64> {
-  corners[0].scale(shares.x) + corners[1].scale(shares.y) + corners[2].scale(shares.z)
-}
+inline fn axis(vector: Vec3<F64>, i: Int) -> F64 { [vector.x, vector.y, vector.z][i] }
 
 inline fn per_corner<From: Plain, To: Plain>(
   corners: [From; 3],

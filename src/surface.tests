@@ -1,6 +1,70 @@
-import vectors { vec2 }
+import random
 import ./camera { Camera }
 import ./model { Vertex }
+
+data Spot { covered: Footprint, position: Vec3<F64>, normal: Vec3<F64> }
+
+// What `look` finds in one lane.
+fn spot_in(faces: [Face], marks: [u32], x: Int, y: Int, k: Int) -> Spot {
+  var pixels = Block {}, spots = Spots {}
+  look(faces, marks, x, y, edit pixels, edit spots)
+  Spot {
+    covered: Footprint {
+      center: vec2(pixels.x[k], pixels.y[k]),
+      slant: vec2(pixels.slant_x[k], pixels.slant_y[k]),
+      length: pixels.length[k],
+      breadth: pixels.breadth[k],
+    },
+    position: vec3(spots.position[0][k], spots.position[1][k], spots.position[2][k]),
+    normal: vec3(spots.normal[0][k], spots.normal[1][k], spots.normal[2][k]),
+  }
+}
+
+fn Face.spot(self, x: Int, y: Int) -> Spot { spot_in([self], [0], x, y, 0) }
+
+// One pixel at a time.
+fn Face.plain_spot(self, x: Int, y: Int) -> Spot {
+  [a, b, c] = @triangle.weights
+  pixel = vec3(F64(x) + 0.5, F64(y) + 0.5, 1.0)
+  distance = 1.0 / pixel.dot(a + b + c)
+  shares = vec3(pixel.dot(a), pixel.dot(b), pixel.dot(c)).scale(distance)
+  center = @cloth[0].scale(shares.x) + @cloth[1].scale(shares.y) + @cloth[2].scale(shares.z)
+  [to_a, to_b, to_c] = per_corner(@cloth, corner => (corner - center).scale(distance))
+  right = to_a.scale(a.x) + to_b.scale(b.x) + to_c.scale(c.x)
+  down = to_a.scale(a.y) + to_b.scale(b.y) + to_c.scale(c.y)
+  Spot {
+    covered: Footprint.of(center, right, down),
+    position: plain_blend(@positions, shares),
+    normal: turned_toward(plain_blend(@normals, shares).normalize() else @front, @front),
+  }
+}
+
+fn plain_blend(corners: [Vec3<F64>; 3], shares: Vec3<F64>) -> Vec3<F64> {
+  corners[0].scale(shares.x) + corners[1].scale(shares.y) + corners[2].scale(shares.z)
+}
+
+test "each lane has just what the plain version finds on its own face" (seed: u32, size: u8) {
+  var rng = random.new(seed)
+  points = List.filled_by(27, _ => vec3(rng.float(), rng.float(), rng.float()).to_f32())
+  vertices = points.chunks(3).map(three => Vertex {
+    position: three[0],
+    normal: if seed % 2 == 0 { three[1] } else { Vec3.zero() },
+    cloth_mm: three[2].xy(),
+  })
+
+  panel = Panel { vertices, triangles: [[0, 1, 2], [3, 4, 5], [6, 7, 8]] }
+  lens = Lens.of(Camera { width: 400, height: 400, eye: vec3(0.0, 0.0, 3.0), target: Vec3.zero() })
+  faces = List.filled_by(3, number => Face.of(panel, u32(number), lens))
+  marks = List.filled_by(1 + size % 16, _ => [0, 1, 2, unmarked][rng.below(4)])
+  for k, mark in marks {
+    found = spot_in(faces, marks, 300, 90, k)
+    if mark == unmarked {
+      expect found.normal == Vec3.zero()
+    } else {
+      expect found == faces[mark].plain_spot(300 + k, 90)
+    }
+  }
+}
 
 test "a pixel's stretch is the cloth between its neighbors" {
   vertices = [

@@ -4,12 +4,12 @@ import ./band { Band }
 import ./camera { Camera, Lens }
 import ./block { Block }
 import ./filter { Mapping, Placement }
-import ./layout { Owner }
 import ./lighting { Lighting, Rig }
 import ./model { Panel }
 import ./picture { Color, Picture, Side }
 import ./problem { Problem }
-import ./surface { Face }
+import ./raster { Depths }
+import ./surface { Nearest, Spots }
 import ./swatch { Swatch }
 import ./texel { lanes }
 
@@ -31,34 +31,31 @@ pub fn View.new(panels: [Panel], seen_by: Camera, lit_by: Lighting = Lighting.st
   lens = Lens.of(seen_by)
   rig = Rig.new(lit_by, panels)
   Camera { width, height, .. } = seen_by
-  surface.Nearest { owners, triangles } = surface.find_nearest(panels, lens, width, height)
   rows = band.rows_per_band(width)
-  bands = parallel.filled_by(height.ceil_div(rows), at => {
-    (shown, numbers) =
-      (owners.chunk_up_to(at, rows * width), triangles.chunk_up_to(at, rows * width))
-    Band.new(shown, record(panels, shown, numbers, at * rows, width, lens, rig), width)
+  names = surface.sort_into_bands(panels, lens, height, rows)
+  bands = parallel.filled_by(names.size, at => {
+    top = at * rows
+    nearest =
+      surface.find_nearest(panels, names[at], lens, Depths.new(width, top, min(rows, height - top)))
+    Band.new(nearest.owners, record(nearest, top, width, rig), width)
   })
 
   View { width, height, bands, extents: extents_of(bands, panels.size) }
 }
 
-// Records the pixels of the band that starts at row `top`.
-fn record(
-  panels: [Panel],
-  owners: [Owner],
-  triangles: [u32],
-  top: Int,
-  width: Side,
-  lens: Lens,
-  rig: Rig,
-) -> List<Block> {
-  height = owners.size / width
+// Records the pixels of the band that starts at row `top`, tile by tile.
+fn record(nearest: Nearest, top: Int, width: Side, rig: Rig) -> List<Block> {
+  height = nearest.marks.size / width
   var rows = List.filled(width.ceil_div(lanes) * height, Block {})
-  for pixel, owner in owners {
-    if owner == layout.nobody { continue }
-    (x, y) = (pixel % width, pixel / width)
-    spot = Face.of(panels[owner], triangles[pixel], lens).spot(x, top + y)
-    rows[x / lanes * height + y].set(x % lanes, spot.covered, rig.shade(spot.position, spot.normal))
+  var spots = List.filled(height, Spots {})
+  for tile in 0..width.ceil_div(lanes) {
+    edit blocks = rows.chunk(tile, height)
+    for y in 0..height {
+      marks = nearest.marks.chunk(y, width).chunk_up_to(tile, lanes)
+      surface.look(nearest.faces, marks, tile * lanes, top + y, edit blocks[y], edit spots[y])
+    }
+
+    rig.shade(spots, edit blocks)
   }
 
   rows
