@@ -1,12 +1,16 @@
 // How much light reaches each point of the cloth. It's all white, so that a fabric keeps its hue.
+import masks
 import parallel
 import vectors { Vec3, vec3 }
+import cpu/simd
+import cpu/simd512
+import ./band { tile_rows }
 import ./block { Block }
 import ./model { Panel }
 import ./picture { Side }
 import ./problem { Problem }
 import ./shadow { Casters, Frame, ShadowMap }
-import ./surface { Spots }
+import ./surface { Spots, Wide }
 import ./texel { lanes }
 
 // A lamp that's far away. At a brightness of 1, it gives cloth that faces it the swatch's color.
@@ -67,26 +71,73 @@ pub fn Rig.new(lighting: Lighting, panels: [Panel]) -> Rig fails Problem {
 
 fn is_brightness(amount: F32) -> Bool { amount.is_finite() and amount >= 0.0 }
 
-// Works out the shade of a tile's pixels.
-pub fn Rig.shade(self, spots: [Spots], edit blocks: [Block]) {
-  for y, row in spots {
-    for k in 0..lanes {
-      position = vec3(row.position[0][k], row.position[1][k], row.position[2][k])
-      blocks[y].shade[k] =
-        @shade_at(position, vec3(row.normal[0][k], row.normal[1][k], row.normal[2][k]))
+// Works out the shade of a tile's pixels. Most lamps light all of a tile or none of it.
+pub simd fn Rig.shade(self, spots: [Spots], edit blocks: [Block]) {
+  require blocks.size == spots.size <= tile_rows
+
+  simd.enable_gathers()
+  simd512.enable()
+  (center, half) = box_around(spots)
+  var totals = [[@ambient; lanes]; tile_rows]
+  for (brightness, map) in @lamps {
+    match map.exposure_of_box(center, half) {
+      :all_dark => {}
+      :all_lit => {
+        for y, row in spots {
+          add_lamp(
+            brightness,
+            shadow.along_axis(row.normal, map.frame.z),
+            [1.0; lanes],
+            edit totals[y],
+          )
+        }
+      }
+      :unknown => {
+        for y, row in spots {
+          facing = shadow.along_axis(row.normal, map.frame.z)
+          if masks.bitmask_x16(k => facing[k] > 0.0) == 0 { continue }
+          add_lamp(brightness, facing, map.exposures(row), edit totals[y])
+        }
+      }
     }
+  }
+
+  for y, edit pixels in blocks {
+    for k in 0..lanes { pixels.shade[k] = F32(totals[y][k]) }
   }
 }
 
-// What to multiply the cloth's light by. `normal` is a unit vector.
-fn Rig.shade_at(self, position: Vec3<F64>, normal: Vec3<F64>) -> F32 {
-  var total = @ambient
-  for (brightness, map) in @lamps {
-    facing = map.frame.locate(normal)
-    if facing.z > 0.0 {
-      total += brightness * facing.z * map.exposure(position, facing)
+inline fn add_lamp(brightness: F64, facing: Wide, exposure: Wide, edit total: Wide) {
+  var sum = [0.0; lanes]
+  for k in 0..lanes {
+    added = brightness * facing[k] * exposure[k]
+    sum[k] = total[k] + if facing[k] > 0.0 { added } else { 0.0 }
+  }
+
+  for k in 0..lanes { total[k] = sum[k] }
+}
+
+// The center of a box that holds the spots, and half its size. It leaves out those with no normal,
+// which no lamp can light.
+inline fn box_around(spots: [Spots]) -> (Vec3<F64>, Vec3<F64>) {
+  var lows = [[F64.infinity(); lanes]; 3], highs = [[-F64.infinity(); lanes]; 3]
+  for Spots { position, normal } in spots {
+    for i in 0..3 {
+      for k in 0..lanes {
+        is_shown = normal[0][k].abs() + normal[1][k].abs() + normal[2][k].abs() > 0.0
+        lows[i][k] = if is_shown { min(lows[i][k], position[i][k]) } else { lows[i][k] }
+        highs[i][k] = if is_shown { max(highs[i][k], position[i][k]) } else { highs[i][k] }
+      }
     }
   }
 
-  F32(total)
+  var low = [F64.infinity(); 3], high = [-F64.infinity(); 3]
+  for i in 0..3 {
+    for k in 0..lanes {
+      (low[i], high[i]) = (min(low[i], lows[i][k]), max(high[i], highs[i][k]))
+    }
+  }
+
+  (first, last) = (vec3(low[0], low[1], low[2]), vec3(high[0], high[1], high[2]))
+  ((first + last).scale(0.5), (last - first).scale(0.5))
 }

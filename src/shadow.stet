@@ -6,6 +6,8 @@ import ./model { Panel }
 import ./picture { Side }
 import ./limits { at_least, at_most }
 import ./raster { slack }
+import ./surface { Spots, Wide }
+import ./texel { lanes, zeros }
 
 // Unit axes, with z toward a lamp.
 pub data Frame { x: Vec3<F64>, y: Vec3<F64>, z: Vec3<F64> }
@@ -67,9 +69,16 @@ pub type ShadowMap {
   pub readonly pixels_per_unit: F64,
   pub readonly side: Side,
   pub readonly nearness: List<F32>,
+
+  // The lowest and the highest nearness in each square of `cell_side` pixels, margins included.
+  cells: List<(F32, F32)>,
 }
 
-pub inline fn stride_of(side: Side) -> Size { 2 * margin + side + batch }
+const cell_side = 8
+
+fn cells_per_side(side: Side) -> Size { (side + 2 * margin).ceil_div(cell_side) }
+
+pub inline fn stride_of(side: Side) -> Size { (cells_per_side(side) + 1) * cell_side }
 
 pub fn ShadowMap.new(casters: Casters, frame: Frame, side: Side) -> ShadowMap {
   var points = located(casters.points, frame)
@@ -82,6 +91,7 @@ pub fn ShadowMap.new(casters: Casters, frame: Frame, side: Side) -> ShadowMap {
       pixels_per_unit: 1.0,
       side: 1,
       nearness: empty(1),
+      cells: cells_of(empty(1), 1),
     }
   }
 
@@ -93,10 +103,34 @@ pub fn ShadowMap.new(casters: Casters, frame: Frame, side: Side) -> ShadowMap {
   rescale(edit points.z, origin.z, pixels_per_unit)
   var nearness = empty(side)
   draw(casters.batches, points, side, edit nearness)
-  ShadowMap { frame, origin, pixels_per_unit, side, nearness }
+  cells = cells_of(nearness, side)
+  ShadowMap { frame, origin, pixels_per_unit, side, nearness, cells }
 }
 
-fn empty(side: Side) -> List<F32> { List.filled(stride_of(side) * (side + 2 * margin), 0.0) }
+fn empty(side: Side) -> List<F32> {
+  List.filled(stride_of(side) * cells_per_side(side) * cell_side, 0.0)
+}
+
+simd fn cells_of(nearness: [F32], side: Side) -> List<(F32, F32)> {
+  (count, stride) = (cells_per_side(side), stride_of(side))
+  List.filled_by(count * count, cell => {
+    corner = (cell / count * stride + cell % count) * cell_side
+    var lows = [F32.infinity(); cell_side], highs = [F32(0); cell_side]
+    for y in 0..cell_side {
+      row = nearness[corner + y * stride..corner + y * stride + cell_side]
+      for k in 0..cell_side {
+        (lows[k], highs[k]) = (at_most(row[k], lows[k]), at_least(row[k], highs[k]))
+      }
+    }
+
+    var low = lows[0], high = highs[0]
+    for k in 1..cell_side {
+      (low, high) = (at_most(lows[k], low), at_least(highs[k], high))
+    }
+
+    (low, high)
+  })
+}
 
 simd fn located(points: Cloud, frame: Frame) -> Cloud {
   Cloud { x: along(points, frame.x), y: along(points, frame.y), z: along(points, frame.z) }
@@ -282,19 +316,95 @@ inline fn fill(start: i32, size: i32, x: F64, per_x: F64, at_zero: F64, edit nea
   }
 }
 
-// How much of the lamp a point can see, from 0 to 1. `normal` is in the lamp's frame.
-pub inline fn ShadowMap.exposure(self, position: Vec3<F64>, normal: Vec3<F64>) -> F64 {
-  at = (@frame.locate(position) - @origin).scale(@pixels_per_unit) + normal.scale(2.0)
-  (left, top) = ((at.x - 0.5).floor(), (at.y - 0.5).floor())
-  x = left.to_int(-1, @side) else return 1.0
-  y = top.to_int(-1, @side) else return 1.0
-  (rightward, downward) = (at.x - 0.5 - left, at.y - 0.5 - top)
-  upper = @lit(x, y, at.z) * (1.0 - rightward) + @lit(x + 1, y, at.z) * rightward
-  lower = @lit(x, y + 1, at.z) * (1.0 - rightward) + @lit(x + 1, y + 1, at.z) * rightward
-  upper * (1.0 - downward) + lower * downward
+// The four pixels that a point reads are within 1.5 of it, so lifting it by this much along its
+// normal keeps a surface from shadowing itself.
+const lift = 2.0
+
+pub type Exposure = all_lit | all_dark | unknown
+
+// Whether the lamp reaches every point in a box, or none of them, whatever their normals are.
+pub fn ShadowMap.exposure_of_box(self, center: Vec3<F64>, half: Vec3<F64>) -> Exposure {
+  at = (@frame.locate(center) - @origin).scale(@pixels_per_unit)
+  rounding = 1e-12 * (center.abs() + half + @origin.abs()).dot(vec3(1.0, 1.0, 1.0))
+  reach = vec3(half.dot(@frame.x.abs()), half.dot(@frame.y.abs()), half.dot(@frame.z.abs()))
+    .map(part => (part + rounding) * @pixels_per_unit + lift + 0.01)
+  if not (at.is_finite() and reach.is_finite()) { return :unknown }
+
+  var low = F32.infinity(), high = F32(0)
+  (left, right) = (@cell_at(at.x - reach.x - 0.5), @cell_at(at.x + reach.x + 0.5))
+  count = cells_per_side(@side)
+  for y in @cell_at(at.y - reach.y - 0.5)..=@cell_at(at.y + reach.y + 0.5) {
+    for cell in @cells.chunk(y, count)[left..=right] {
+      (low, high) = (at_most(cell.0, low), at_least(cell.1, high))
+    }
+  }
+
+  if F64(high) <= at_least(at.z - reach.z, 0.0) { return :all_lit }
+  if F64(low) > at_least(at.z + reach.z, 0.0) { :all_dark } else { :unknown }
 }
 
-inline fn ShadowMap.lit(self, x: Int, y: Int, height: F64) -> F64 {
-  nearest = F64(@nearness[(y + margin) * stride_of(@side) + x + margin])
-  if nearest > max(height, 0.0) { 0.0 } else { 1.0 }
+inline fn ShadowMap.cell_at(self, place: F64) -> Size {
+  (place + F64(margin)).to_int_clamped(0, @side + 2 * margin - 1) / cell_side
+}
+
+// How much of the lamp each point can see, from 0 to 1.
+pub inline fn ShadowMap.exposures(self, spots: Spots) -> Wide {
+  var at = [[0.0; lanes]; 3]
+  for i, axis in [@frame.x, @frame.y, @frame.z] {
+    (places, leans) = (along_axis(spots.position, axis), along_axis(spots.normal, axis))
+    origin = [@origin.x, @origin.y, @origin.z][i]
+    for k in 0..lanes {
+      at[i][k] = (places[k] - origin) * @pixels_per_unit + leans[k] * lift
+    }
+  }
+
+  // A point that's off the map reads its margin.
+  (stride, side) = (stride_of(@side), F64(@side))
+  var corner = [i32(0); lanes]
+  var rightward = [0.0; lanes]
+  var downward = [0.0; lanes]
+  var height = [0.0; lanes]
+  for k in 0..lanes {
+    x = at_most(at_least(at[0][k] - 0.5, -F64(margin)), side)
+    y = at_most(at_least(at[1][k] - 0.5, -F64(margin)), side)
+    (left, top) = (x.floor(), y.floor())
+    corner[k] = i32(
+      top.mul_add(F64(stride), left + F64(margin * (stride + 1))).to_int_clamped(0, i32.max_value())
+    )
+    (rightward[k], downward[k]) = (x - left, y - top)
+    height[k] = if at[2][k] < 0.0 { 0.0 } else { at[2][k] }
+  }
+
+  var rows = [[0.0; lanes]; 2]
+  size = @nearness.size - stride - 1
+  for i in 0..2 {
+    (lefts, rights) = (@nearness[i * stride..][..size], @nearness[i * stride + 1..][..size])
+    var left = zeros, right = zeros
+    for k in 0..lanes {
+      (left[k], right[k]) = (lefts[Int(corner[k])], rights[Int(corner[k])])
+    }
+
+    for k in 0..lanes {
+      from_left = if F64(left[k]) > height[k] { 0.0 } else { 1.0 - rightward[k] }
+      from_right = if F64(right[k]) > height[k] { 0.0 } else { rightward[k] }
+      rows[i][k] = from_left + from_right
+    }
+  }
+
+  var exposure = [0.0; lanes]
+  for k in 0..lanes {
+    exposure[k] = rows[0][k] * (1.0 - downward[k]) + rows[1][k] * downward[k]
+  }
+
+  exposure
+}
+
+// Each lane's dot product with an axis.
+pub inline fn along_axis(vectors: [Wide; 3], axis: Vec3<F64>) -> Wide {
+  var found = [0.0; lanes]
+  for k in 0..lanes {
+    found[k] = vec3(vectors[0][k], vectors[1][k], vectors[2][k]).dot(axis)
+  }
+
+  found
 }

@@ -8,7 +8,7 @@ import ./lighting { Lighting, Rig }
 import ./model { Panel }
 import ./picture { Color, Picture, Side }
 import ./problem { Problem }
-import ./raster { Depths }
+import ./raster { Depths, unmarked }
 import ./surface { Nearest, Spots }
 import ./swatch { Swatch }
 import ./texel { lanes }
@@ -50,12 +50,14 @@ fn record(nearest: Nearest, top: Int, width: Side, rig: Rig) -> List<Block> {
   var spots = List.filled(height, Spots {})
   for tile in 0..width.ceil_div(lanes) {
     edit blocks = rows.chunk(tile, height)
+    var is_empty = true
     for y in 0..height {
       marks = nearest.marks.chunk(y, width).chunk_up_to(tile, lanes)
+      is_empty = is_empty and marks.all(mark => mark == unmarked)
       surface.look(nearest.faces, marks, tile * lanes, top + y, edit blocks[y], edit spots[y])
     }
 
-    rig.shade(spots, edit blocks)
+    if not is_empty { rig.shade(spots, edit blocks) }
   }
 
   rows

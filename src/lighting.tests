@@ -1,0 +1,73 @@
+import random
+import vectors { Vec2 }
+import ./model { Vertex }
+
+type SmallSide = Int where 1 <= it <= 100
+
+// One point and one lamp at a time, with no shortcut for a tile.
+fn Rig.plain_shade(self, position: Vec3<F64>, normal: Vec3<F64>) -> F32 {
+  var total = @ambient
+  for (brightness, map) in @lamps {
+    facing = map.frame.locate(normal)
+    if facing.z > 0.0 {
+      total += brightness * facing.z * plain_exposure(map, position, facing)
+    }
+  }
+
+  F32(total)
+}
+
+fn plain_exposure(map: ShadowMap, position: Vec3<F64>, normal: Vec3<F64>) -> F64 {
+  at = (map.frame.locate(position) - map.origin).scale(map.pixels_per_unit) + normal.scale(2.0)
+  (left, top) = ((at.x - 0.5).floor(), (at.y - 0.5).floor())
+  x = left.to_int(-1, map.side) else return 1.0
+  y = top.to_int(-1, map.side) else return 1.0
+  (rightward, downward) = (at.x - 0.5 - left, at.y - 0.5 - top)
+  rows = [y, y + 1].map(
+    row => lit(map, x, row, at.z) * (1.0 - rightward) + lit(map, x + 1, row, at.z) * rightward
+  )
+  rows[0] * (1.0 - downward) + rows[1] * downward
+}
+
+fn lit(map: ShadowMap, x: Int, y: Int, height: F64) -> F64 {
+  if not (0 <= x < map.side and 0 <= y < map.side) { return 1.0 }
+  nearest = map.nearness[(y + shadow.margin) * shadow.stride_of(map.side) + x + shadow.margin]
+  if F64(nearest) > max(height, 0.0) { 0.0 } else { 1.0 }
+}
+
+fn any_point(edit rng: random.Rng) -> Vec3<F64> {
+  vec3(rng.float() - 0.5, rng.float() - 0.5, rng.float() - 0.5)
+}
+
+test "a tile is shaded exactly as its pixels would be one by one" (seed: u32, side: SmallSide) {
+  var rng = random.new(seed)
+  vertices = List.filled_by(9, _ => Vertex {
+    position: any_point(edit rng).to_f32(),
+    normal: Vec3.zero(),
+    cloth_mm: Vec2.zero(),
+  })
+
+  lamps = List.filled_by(3, _ => Lamp { toward: any_point(edit rng).to_f32(), brightness: 0.7 })
+  rig = Rig.new(Lighting { ambient: 0.1, lamps, shadow_detail: side }, [
+    Panel { vertices, triangles: [[0, 1, 2], [3, 4, 5], [6, 7, 8]] },
+  ])
+
+  // Small tiles are often all lit or all dark, and large ones reach off the map.
+  for size in [0.0, 0.001, 0.01, 0.03, 0.1, 3.0] {
+    center = any_point(edit rng).scale(0.7)
+    var spots = [Spots {}; 2], blocks = [Block {}; 2], expected = List<F32>()
+    for i in 0..2 * lanes {
+      position = center + any_point(edit rng).scale(size)
+      normal = if i % 7 == 0 { Vec3.zero() } else { any_point(edit rng).normalize_or_zero() }
+      for axis in 0..3 {
+        spots[i / lanes].position[axis][i % lanes] = [position.x, position.y, position.z][axis]
+        spots[i / lanes].normal[axis][i % lanes] = [normal.x, normal.y, normal.z][axis]
+      }
+
+      expected.push(rig.plain_shade(position, normal))
+    }
+
+    rig.shade(spots, edit blocks)
+    expect blocks[0].shade.list() + blocks[1].shade.list() == expected
+  }
+}
