@@ -4,6 +4,7 @@ import ./filter { Mapping }
 import ./footprint { max_reach }
 import ./layout { Owner, Strip }
 import ./picture { Color, Side }
+import ./smooth { Smooth }
 import ./swatch { Swatch }
 import ./texel { lanes }
 
@@ -12,9 +13,12 @@ pub const tile_rows = 16
 
 pub fn rows_per_band(width: Side) -> Int { min(tile_rows, layout.max_band_pixels / width) }
 
+// How many smooth blocks are made whole at a time, so that they stay in the cache.
+const batch_blocks = 256
+
 // A strip's pixels, in the order that suits the filter. The nth pixel of its runs is lane
-// `places[n]`, counting through the blocks.
-data Recording { blocks: List<Block>, places: List<u16> }
+// `places[n]`, counting through `blocks` and then `smooths`.
+data Recording { blocks: List<Block>, smooths: List<Smooth>, places: List<u16> }
 
 pub type Band { pub readonly strips: List<Strip>, recordings: List<Recording> }
   where strips.size == recordings.size
@@ -26,32 +30,76 @@ pub fn Band.new(owners: [Owner], rows: [Block], width: Side) -> Band {
   Band { strips, recordings: strips.map(strip => record(strip, rows, width, owners.size / width)) }
 }
 
-// A block takes as many samples as its steepest pixel needs, so pixels are sorted by that. Then
-// they go tile by tile, since neighbors share the texels that are in the cache.
-fn record(strip: Strip, rows: [Block], width: Side, height: Int) -> Recording {
-  tiles = width.ceil_div(lanes)
-  var sources = List<u32>(), keys = List<u16>(), starts = List.filled(max_reach * tiles + 1, 0)
+// The part of a run that's in one of `rows`. Its first pixel is the strip's `first`.
+data Piece { row: Size, start: Size, end: Size, first: Size }
+
+fn pieces_of(strip: Strip, width: Side, height: Size) -> List<Piece> {
+  var pieces = List<Piece>(), first: Size = 0
   for run in strip.runs {
-    for pixel in run.start..run.end {
-      (x, y) = (Int(pixel) % width, Int(pixel) / width)
-      (row, lane) = (x / lanes * height + y, x % lanes)
-      key = rows[row].steepness(lane) * tiles + x / lanes
-      sources.push(u32(row * lanes + lane))
-      keys.push(u16(key))
-      starts[key + 1] += 1
+    for y in run.start / width..Int(run.end).ceil_div(width) {
+      (left, right) = (max(run.start - y * width, 0), min(run.end - y * width, width))
+      for tile in left / lanes..right.ceil_div(lanes) {
+        (start, end) = (max(left - tile * lanes, 0), min(right - tile * lanes, lanes))
+        pieces.push(Piece { row: tile * height + y, start, end, first })
+        first += end - start
+      }
     }
   }
 
-  for key in 1..starts.size { starts[key] += starts[key - 1] }
-  var blocks = List.filled(sources.size.ceil_div(lanes), Block {})
-  places = List.filled_by(sources.size, n => {
-    place = starts[keys[n]]
-    starts[keys[n]] += 1
-    blocks[place / lanes].copy_lane(place % lanes, rows[sources[n] / lanes], sources[n] % lanes)
-    u16(place)
-  })
+  pieces
+}
 
-  Recording { blocks, places }
+// A block takes as many samples as its steepest pixel needs, so pixels are sorted by that. Then
+// they go tile by tile, since neighbors share the texels that are in the cache.
+fn record(strip: Strip, rows: [Block], width: Side, height: Size) -> Recording {
+  pieces = pieces_of(strip, width, height)
+  var places = List<u16>.filled(pieces.sum(piece => piece.end - piece.start), 0)
+  var rough = List<Piece>(), smooths = List<(Piece, Smooth)>()
+  for piece in pieces {
+    if piece.end - piece.start == lanes and Smooth.of(rows[piece.row]) is some(packed) {
+      smooths.push((piece, packed))
+    } else {
+      rough.push(piece)
+    }
+  }
+
+  // Keeping two kinds of block slows the filter a little, which only pays on a flat panel.
+  if 4 * smooths.size < 3 * pieces.size {
+    return Recording { blocks: sorted_blocks(pieces, rows, edit places), smooths: [], places }
+  }
+
+  blocks = sorted_blocks(rough, rows, edit places)
+  order = List.filled_by(smooths.size, i => i).sorted_by(i => smooths[i].0.row)
+  for at, i in order {
+    for k, edit place in places[smooths[i].0.first..][..lanes] {
+      place = u16((blocks.size + at) * lanes + k)
+    }
+  }
+
+  Recording { blocks, smooths: order.map(i => smooths[i].1), places }
+}
+
+// Sorts the pieces' pixels into blocks, and notes where each went.
+fn sorted_blocks(pieces: [Piece], rows: [Block], edit places: [u16]) -> List<Block> {
+  by_tile = pieces.sorted_by(piece => piece.row)
+  steepness = by_tile.map(piece => rows[piece.row].steepness())
+  var next = [0; max_reach + 1]
+  for i, piece in by_tile {
+    for k in piece.start..piece.end { next[steepness[i][k] + 1] += 1 }
+  }
+
+  for samples in 1..next.size { next[samples] += next[samples - 1] }
+  var blocks = List.filled(next[max_reach].ceil_div(lanes), Block {})
+  for i, piece in by_tile {
+    for k in piece.start..piece.end {
+      place = next[steepness[i][k]]
+      next[steepness[i][k]] += 1
+      blocks[place / lanes].copy_lane(place % lanes, rows[piece.row], k)
+      places[piece.first + k - piece.start] = u16(place)
+    }
+  }
+
+  blocks
 }
 
 pub fn Band.panel_at(self, pixel: Int) -> Size? {
@@ -61,6 +109,12 @@ pub fn Band.panel_at(self, pixel: Int) -> Size? {
 pub fn Band.dress(self, panel: Size, cloth: Swatch, mapping: Mapping, edit pixels: [Color]) {
   at = @strips.partition_point(strip => strip.panel < panel)
   if @strips.get(at)?.panel != panel { return }
-  Recording { blocks, places } = @recordings[at]
-  @strips[at].paint(places, filter.colors(blocks, cloth, mapping), edit pixels)
+  Recording { blocks, smooths, places } = @recordings[at]
+  var colors = filter.colors(blocks, cloth, mapping)
+  colors.reserve_exact(smooths.size * lanes)
+  for batch in smooths.chunks(batch_blocks) {
+    colors.extend(filter.colors(smooth.blocks_of(batch), cloth, mapping))
+  }
+
+  @strips[at].paint(places, colors, edit pixels)
 }

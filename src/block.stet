@@ -1,6 +1,6 @@
 // How a View stores its pixels.
 import ./footprint { Footprint, max_reach }
-import ./texel { Row, zeros }
+import ./texel { Row, lanes, zeros }
 
 // Sixteen pixels, stored field by field so that each field is a vector. Lanes that aren't set are
 // black points.
@@ -35,9 +35,14 @@ pub inline fn Block.copy_lane(edit self, lane: Int, from: Block, its_lane: Int) 
   @shade[lane] = from.shade[its_lane]
 }
 
-// The most samples that a lane takes on each side of its center, in any swatch.
-pub inline fn Block.steepness(self, lane: Int) -> Int {
-  ((@length[lane] / @breadth[lane]).ceil() - 1.0).to_int_clamped(0, max_reach - 1)
+// The most samples that each lane takes on each side of its center, in any swatch.
+pub simd fn Block.steepness(self) -> [u8; lanes] {
+  var found = [u8(0); lanes]
+  for k in 0..lanes {
+    found[k] = u8(((@length[k] / @breadth[k]).ceil() - 1.0).to_int_clamped(0, max_reach - 1))
+  }
+
+  found
 }
 
 // Starts to bring the block into the cache.
