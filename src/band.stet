@@ -2,7 +2,7 @@
 import ./block { Block }
 import ./filter { Mapping }
 import ./footprint { max_reach }
-import ./layout { Owner, Strip }
+import ./layout { Layout, Owner, Run }
 import ./picture { Color, Side }
 import ./smooth { Smooth }
 import ./swatch { Swatch }
@@ -20,22 +20,27 @@ const batch_blocks = 256
 // `places[n]`, counting through `blocks` and then `smooths`.
 data Recording { blocks: List<Block>, smooths: List<Smooth>, places: List<u16> }
 
-pub type Band { pub readonly strips: List<Strip>, recordings: List<Recording> }
-  where strips.size == recordings.size
+pub type Band { pub readonly layout: Layout, recordings: Map<Owner, Recording> }
 
 // `owners` has the band's pixels row by row. `rows` has them in blocks, tile by tile, so that its
 // first blocks are the left end of each row.
 pub fn Band.new(owners: [Owner], rows: [Block], width: Side) -> Band {
-  strips = layout.strips_of(owners)
-  Band { strips, recordings: strips.map(strip => record(strip, rows, width, owners.size / width)) }
+  drawn = Layout.new(owners)
+  var recordings = Map<Owner, Recording>()
+  for panel, strip in drawn.strips {
+    if panel == layout.nobody { continue }
+    recordings[panel] = record(strip.map(n => drawn.runs[n]), rows, width, owners.size / width)
+  }
+
+  Band { layout: drawn, recordings }
 }
 
 // The part of a run that's in one of `rows`. Its first pixel is the strip's `first`.
 data Piece { row: Size, start: Size, end: Size, first: Size }
 
-fn pieces_of(strip: Strip, width: Side, height: Size) -> List<Piece> {
+fn pieces_of(runs: [Run], width: Side, height: Size) -> List<Piece> {
   var pieces = List<Piece>(), first: Size = 0
-  for run in strip.runs {
+  for run in runs {
     for y in run.start / width..Int(run.end).ceil_div(width) {
       (left, right) = (max(run.start - y * width, 0), min(run.end - y * width, width))
       for tile in left / lanes..right.ceil_div(lanes) {
@@ -51,8 +56,8 @@ fn pieces_of(strip: Strip, width: Side, height: Size) -> List<Piece> {
 
 // A block takes as many samples as its steepest pixel needs, so pixels are sorted by that. Then
 // they go tile by tile, since neighbors share the texels that are in the cache.
-fn record(strip: Strip, rows: [Block], width: Side, height: Size) -> Recording {
-  pieces = pieces_of(strip, width, height)
+fn record(runs: [Run], rows: [Block], width: Side, height: Size) -> Recording {
+  pieces = pieces_of(runs, width, height)
   var places = List<u16>.filled(pieces.sum(piece => piece.end - piece.start), 0)
   var rough = List<Piece>(), smooths = List<(Piece, Smooth)>()
   for piece in pieces {
@@ -102,19 +107,17 @@ fn sorted_blocks(pieces: [Piece], rows: [Block], edit places: [u16]) -> List<Blo
   blocks
 }
 
-pub fn Band.panel_at(self, pixel: Int) -> Size? {
-  Size.of(try @strips.first_where(strip => strip.has(pixel))?.panel)
-}
-
 pub fn Band.dress(self, panel: Size, cloth: Swatch, mapping: Mapping, edit pixels: [Color]) {
-  at = @strips.partition_point(strip => strip.panel < panel)
-  if @strips.get(at)?.panel != panel { return }
-  Recording { blocks, smooths, places } = @recordings[at]
+  claim every i in 0..pixels.size {
+    if @layout.owner_at(i) != panel { pixels[i] == (old pixels)[i] }
+  }
+
+  Recording { blocks, smooths, places } = @recordings.get(i32(panel)) else return
   var colors = filter.colors(blocks, cloth, mapping)
   colors.reserve_exact(smooths.size * lanes)
   for batch in smooths.chunks(batch_blocks) {
     colors.extend(filter.colors(smooth.blocks_of(batch), cloth, mapping))
   }
 
-  @strips[at].paint(places, colors, edit pixels)
+  @layout.paint(i32(panel), places, colors, edit pixels)
 }

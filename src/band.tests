@@ -38,6 +38,6 @@ test "however a band sorts and packs its pixels, each gets its own color" (
     (x, y) = (pixel % width, pixel / width)
     own_color = unsorted[(x / lanes * height + y) * lanes + x % lanes]
     expect found[pixel] == if owner == 1 { own_color } else { 0x123456 }
-    expect drawn.panel_at(pixel) == Size.of(owner)
+    expect drawn.layout.owner_at(pixel) == owner
   }
 }

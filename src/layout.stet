@@ -13,74 +13,126 @@ pub const nobody: Owner = -1
 pub const max_band_pixels = 65_536
 
 // The pixels from `start` up to `end`. A run can carry on from one row to the next.
-pub data Run { start: u32, end: u32 }
+pub data Run { start: u32, end: u32, owner: Owner }
 
-// One panel's pixels in a band, in order.
-pub data Strip { panel: Owner, runs: List<Run> }
+// `runs` go through the band in order, and `strips` has the positions there of each owner's.
+pub type Layout { pub readonly runs: List<Run>, pub readonly strips: Map<Owner, List<u32>> }
+  claim are_in_order(@runs)
 
-spec fn is_in(runs: [Run], pixel: Int) -> Bool {
-  any run in runs { run.start <= pixel < run.end }
+  // A panel's strip has its own runs, all of them, and no others.
+  claim are_listed(@runs, @strips, @runs.size)
+
+spec fn are_in_order(runs: [Run]) -> Bool {
+  every n, run in runs {
+    run.start < run.end and every before in 0..n { runs[before].end <= run.start }
+  }
 }
 
-// Whether the runs hold just those of the first `count` pixels that belong to the panel.
-spec fn lists_exactly(runs: [Run], owners: [Owner], panel: Int, count: Int) -> Bool {
-  (every run in runs {
-    run.start <= run.end <= count and every i in run.start..run.end { owners.get(i) == panel }
+// Whether the strips list just the first `count` runs, each under its owner.
+spec fn are_listed(runs: [Run], strips: Map<Owner, List<u32>>, count: Int) -> Bool {
+  (every owner, strip in strips {
+    every n in strip { n < count and runs[n].owner == owner }
   })
-    and every i in 0..count {
-      if owners.get(i) == panel { is_in(runs, i) }
+    and every n in 0..count {
+      strips.get(runs[n].owner) is some(strip) and strip.any(it => it == n)
     }
 }
 
-// Returns a strip for each panel that owns a pixel, in the panels' order.
-pub fn strips_of(owners: [Owner]) -> List<Strip> {
+pub fn Layout.new(owners: [Owner]) -> Layout {
   require owners.size <= max_band_pixels
+  claim every i, owner in owners { result.owner_at(i) == owner }
 
-  // A panel's runs hold its own pixels, all of them, and no others.
-  tested claim every strip in result { lists_exactly(strip.runs, owners, strip.panel, owners.size) }
-  tested claim every owner in owners {
-    owner == nobody or any strip in result { strip.panel == owner }
+  runs = runs_of(owners)
+  Layout { runs, strips: strips_of(runs) }
+}
+
+fn runs_of(owners: [Owner]) -> List<Run> {
+  require owners.size <= max_band_pixels
+  claim are_in_order(result) and are_true(result, owners, owners.size)
+
+  var runs = List<Run>(), start: Size = 0
+  while start < owners.size {
+    invariant are_in_order(runs) and are_true(runs, owners, start)
+
+    owner = owners[start]
+    var end = start + 1
+    while end < owners.size and owners[end] == owner { end += 1 }
+    runs.push(Run { start: u32(start), end: u32(end), owner })
+    start = end
   }
 
-  var strips = List<Strip>(), start: Size = 0
-  while start < owners.size {
-    panel = owners[start]
-    var end = start + 1
-    while end < owners.size and owners[end] == panel { end += 1 }
-    if panel != nobody {
-      at = strips.partition_point(strip => strip.panel < panel)
-      if strips.get(at)?.panel != panel { strips.insert(at, Strip { panel, runs: [] }) }
-      strips[at].runs.push(Run { start: u32(start), end: u32(end) })
-    }
+  runs
+}
 
-    start = end
+// Whether the runs hold just the first `count` pixels, each with its owner.
+spec fn are_true(runs: [Run], owners: [Owner], count: Int) -> Bool {
+  (every run in runs {
+    run.end <= count and every i in run.start..run.end { owners.get(i) == run.owner }
+  })
+    and every i in 0..count {
+      any run in runs { run.start <= i < run.end }
+    }
+}
+
+fn strips_of(runs: [Run]) -> Map<Owner, List<u32>> {
+  claim are_listed(runs, result, runs.size)
+
+  var strips = Map<Owner, List<u32>>()
+  for n, run in runs {
+    invariant are_listed(runs, strips, n)
+
+    strips.get_or_insert(run.owner, []).push(u32(n))
   }
 
   strips
 }
 
-pub fn Strip.has(self, pixel: Int) -> Bool {
-  @runs.get(@runs.partition_point(run => run.end <= pixel)) is some(run) and run.start <= pixel
+pub fn Layout.owner_at(self, pixel: Int) -> Owner {
+  claim every run in @runs {
+    if run.start <= pixel < run.end { result == run.owner }
+  }
+
+  claim result == nobody
+    or any run in @runs { run.start <= pixel < run.end and run.owner == result }
+
+  found = @runs.get(@runs.partition_point(run => run.end <= pixel)) else return nobody
+  if found.start <= pixel { found.owner } else { nobody }
 }
 
-// Gives the strip's pixels their colors. The nth pixel's is `colors[places[n]]`.
-pub simd fn Strip.paint(self, places: [u16], colors: [Color], edit pixels: [Color]) {
-  tested claim every i in 0..pixels.size {
-    if is_in(@runs, i) { colors.has(pixels[i]) } else { pixels[i] == (old pixels)[i] }
+// Gives a panel's pixels their colors. The nth pixel's is `colors[places[n]]`.
+pub simd fn Layout.paint(self, panel: Owner, places: [u16], colors: [Color], edit pixels: [Color]) {
+  require panel != nobody
+  claim every i in 0..pixels.size {
+    if @owner_at(i) != panel { pixels[i] == (old pixels)[i] }
+  }
+
+  claim every i in 0..pixels.size {
+    if @owner_at(i) == panel { colors.has(pixels[i]) }
   }
 
   simd.enable_gathers()
   simd512.enable()
+  strip = @strips.get(panel) else return
   var used: Size = 0
-  for run in @runs {
-    size = run.end - run.start
-    pick(places[used..used + size], colors, edit pixels[run.start..run.end])
+  for at, n in strip {
+    invariant every i in 0..pixels.size {
+      if @owner_at(i) != panel { pixels[i] == (old pixels)[i] }
+    }
+
+    invariant every done in strip[..at] {
+      every i in @runs[done].start..@runs[done].end { colors.has(pixels[i]) }
+    }
+
+    Run { start, end, .. } = @runs[n]
+    size = end - start
+    pick(places[used..used + size], colors, edit pixels[start..end])
     used += size
   }
 }
 
 inline fn pick(places: [u16], colors: [Color], edit pixels: [Color]) {
   require places.size == pixels.size
+  claim every i, place in places { colors.get(place) == pixels[i] }
 
   if pixels.size < lanes {
     for i, place in places { pixels[i] = colors[place] }
@@ -89,6 +141,8 @@ inline fn pick(places: [u16], colors: [Color], edit pixels: [Color]) {
 
   // The last step overlaps the one before it.
   for step in 0..pixels.size.ceil_div(lanes) {
+    invariant every i in 0..min(step * lanes, pixels.size) { colors.get(places[i]) == pixels[i] }
+
     at = min(step * lanes, pixels.size - lanes)
     var wanted = [u32(0); lanes], row = [Color(0); lanes]
     for k in 0..lanes { wanted[k] = places[at + k] }

@@ -4,6 +4,7 @@ import ./band { Band }
 import ./camera { Camera, Lens }
 import ./block { Block }
 import ./filter { Mapping, Placement }
+import ./layout { Owner }
 import ./lighting { Lighting, Rig }
 import ./model { Panel }
 import ./picture { Color, Picture, Side }
@@ -20,9 +21,12 @@ data Extent { first: Size = 0, end: Size = 0 }
 pub type View {
   pub readonly width: Side,
   pub readonly height: Side,
+
+  // How many pixels each band has, apart from the last.
+  band_size: Size,
   bands: List<Band>,
   extents: List<Extent>,
-}
+} where band_size > 0 and bands.size * band_size >= width * height
 
 // Draws the model. From here on, a panel is known by its position in `panels`.
 pub fn View.new(panels: [Panel], seen_by: Camera, lit_by: Lighting = Lighting.studio()) -> View
@@ -40,7 +44,7 @@ pub fn View.new(panels: [Panel], seen_by: Camera, lit_by: Lighting = Lighting.st
     Band.new(nearest.owners, record(nearest, top, width, rig), width)
   })
 
-  View { width, height, bands, extents: extents_of(bands, panels.size) }
+  View { width, height, band_size: rows * width, bands, extents: extents_of(bands, panels.size) }
 }
 
 // Records the pixels of the band that starts at row `top`, tile by tile.
@@ -66,8 +70,9 @@ fn record(nearest: Nearest, top: Int, width: Side, rig: Rig) -> List<Block> {
 fn extents_of(bands: [Band], panel_count: Size) -> List<Extent> {
   var extents = List.filled(panel_count, Extent {})
   for at, drawn in bands {
-    for strip in drawn.strips {
-      edit extent = extents[strip.panel]
+    for panel, _ in drawn.layout.strips {
+      if panel == layout.nobody { continue }
+      edit extent = extents[panel]
       if extent.end == 0 { extent.first = at }
       extent.end = at + 1
     }
@@ -82,8 +87,11 @@ pub fn View.panel_count(self) -> Size { @extents.size }
 // picture.
 pub fn View.panel_at(self, x: Int, y: Int) -> Size? {
   if not (0 <= x < @width and 0 <= y < @height) { return none }
-  rows = band.rows_per_band(@width)
-  @bands[y / rows].panel_at(y % rows * @width + x)
+  Size.of(@owner_at(y * @width + x))
+}
+
+fn View.owner_at(self, pixel: Size) -> Owner {
+  @bands[pixel / @band_size].layout.owner_at(pixel % @band_size)
 }
 
 // Returns a picture of this view's size, to dress the panels in.
@@ -100,14 +108,14 @@ pub fn View.dress(
   placement: Placement = Placement {},
 ) fails Problem {
   // Every pixel of another panel or of the background stays as it was.
-  tested claim canvas.width == old canvas.width and canvas.height == old canvas.height
-  tested claim every y in 0..canvas.height {
+  claim canvas.width == old canvas.width and canvas.height == old canvas.height
+  claim every y in 0..canvas.height {
     every x in 0..canvas.width {
       if fails or @panel_at(x, y) != panel { canvas.at(x, y) == (old canvas).at(x, y) }
     }
   }
 
-  tested claim succeeds
+  claim succeeds
     == (0 <= panel < @panel_count()
       and canvas.width == @width
       and canvas.height == @height
@@ -117,11 +125,18 @@ pub fn View.dress(
   if not (0 <= panel < @panel_count()) { fail :no_such_panel(panel) }
   if canvas.width != @width or canvas.height != @height { fail :wrong_picture_size }
   if not (placement.degrees.is_finite() and placement.origin_mm.is_finite()) { fail :bad_placement }
-  mapping = Mapping.of(cloth, placement)
+  @paint(panel, cloth, Mapping.of(cloth, placement), edit canvas.pixels[..])
+}
+
+fn View.paint(self, panel: Size, cloth: Swatch, mapping: Mapping, edit pixels: [Color]) {
+  require pixels.size == @width * @height
+  claim every i in 0..pixels.size {
+    if @owner_at(i) != panel { pixels[i] == (old pixels)[i] }
+  }
+
   Extent { first, end } = @extents[panel]
-  size = band.rows_per_band(@width) * @width
-  edit rows = canvas.pixels[first * size..min(end * size, canvas.pixels.size)]
-  rows.parallel_chunks(size, (start, edit pixels) => {
-    @bands[first + start / size].dress(panel, cloth, mapping, edit pixels)
+  edit rows = pixels[first * @band_size..min(end * @band_size, pixels.size)]
+  rows.parallel_chunks(@band_size, (start, edit own) => {
+    @bands[first + start / @band_size].dress(panel, cloth, mapping, edit own)
   })
 }
