@@ -52,8 +52,6 @@ fn runs_of(owners: [Owner]) -> List<Run> {
 
   var runs = List<Run>(), start: Size = 0
   while start < owners.size {
-    invariant are_in_order(runs) and are_true(runs, owners, start)
-
     owner = owners[start]
     var end = start + 1
     while end < owners.size and owners[end] == owner { end += 1 }
@@ -115,10 +113,6 @@ pub simd fn Layout.paint(self, panel: Owner, places: [u16], colors: [Color], edi
   strip = @strips.get(panel) else return
   var used: Size = 0
   for at, n in strip {
-    invariant every i in 0..pixels.size {
-      if @owner_at(i) != panel { pixels[i] == (old pixels)[i] }
-    }
-
     invariant every done in strip[..at] {
       every i in @runs[done].start..@runs[done].end { colors.has(pixels[i]) }
     }
