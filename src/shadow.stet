@@ -2,9 +2,9 @@
 import vectors { Vec3, vec3 }
 import cpu/simd
 import cpu/simd512
+import ./limits { at_least, at_most }
 import ./model { Panel }
 import ./picture { Side }
-import ./limits { at_least, at_most }
 import ./raster { slack }
 import ./surface { Spots, Wide }
 import ./texel { lanes, zeros }
@@ -283,12 +283,10 @@ inline fn Spans.find(edit self, triangles: Triangles, row: F64, side: Side) {
 
     first = at_most((left - 0.5).ceil(), width)
     size[k] = i32(((right + 0.5).floor() - first).to_int_clamped(0, picture.max_side))
-    start[k] = i32(
-      ((at_most(top, width) + F64(margin)).mul_add(stride, first) + F64(margin)).to_int_clamped(
-        0,
-        i32.max_value(),
-      )
-    )
+
+    // A triangle that has run out of rows still gets a place in the map, for its empty span.
+    pixel = (at_most(top, width) + F64(margin)).mul_add(stride, first + F64(margin))
+    start[k] = i32(pixel.to_int_clamped(0, i32.max_value()))
     x[k] = first + 0.5
     at_zero[k] = triangles.nearness.per_y[k] * y + triangles.nearness.base[k]
   }
@@ -299,13 +297,14 @@ inline fn Spans.find(edit self, triangles: Triangles, row: F64, side: Side) {
   for k in 0..batch { @at_zero[k] = at_zero[k] }
 }
 
+// Each step reads and writes a whole batch of pixels, and keeps those that are past the span's end.
 inline fn fill(start: i32, size: i32, x: F64, per_x: F64, at_zero: F64, edit nearness: [F32]) {
   var done = 0, first_x = x
   loop {
     edit pixels = nearness[start + done..start + done + batch]
     var found = [F32(0); batch]
     for k in 0..batch { found[k] = F32(per_x * (first_x + F64(k)) + at_zero) }
-    rest = i32.wrap(size - done)
+    rest = i32(size - done)
     for k in 0..batch {
       pixels[k] = if i32(k) < rest { at_least(found[k], pixels[k]) } else { pixels[k] }
     }
@@ -320,6 +319,9 @@ inline fn fill(start: i32, size: i32, x: F64, per_x: F64, at_zero: F64, edit nea
 // normal keeps a surface from shadowing itself.
 const lift = 2.0
 
+// Looking at more cells than this would take longer than looking at a tile's points.
+const max_box_cells = 256
+
 pub type Exposure = all_lit | all_dark | unknown
 
 // Whether the lamp reaches every point in a box, or none of them, whatever their normals are.
@@ -330,11 +332,18 @@ pub fn ShadowMap.exposure_of_box(self, center: Vec3<F64>, half: Vec3<F64>) -> Ex
     .map(part => (part + rounding) * @pixels_per_unit + lift + 0.01)
   if not (at.is_finite() and reach.is_finite()) { return :unknown }
 
+  // These take in the pixels that each point reads.
+  (left, right) = (at.x - reach.x - 0.5, at.x + reach.x + 0.5)
+  (top, bottom) = (at.y - reach.y - 0.5, at.y + reach.y + 0.5)
+  if right < 0.0 or bottom < 0.0 or left >= F64(@side) or top >= F64(@side) { return :all_lit }
+
+  (first_x, last_x) = (@cell_at(left), @cell_at(right))
+  (first_y, last_y) = (@cell_at(top), @cell_at(bottom))
+  if (last_x - first_x + 1) * (last_y - first_y + 1) > max_box_cells { return :unknown }
+
   var low = F32.infinity(), high = F32(0)
-  (left, right) = (@cell_at(at.x - reach.x - 0.5), @cell_at(at.x + reach.x + 0.5))
-  count = cells_per_side(@side)
-  for y in @cell_at(at.y - reach.y - 0.5)..=@cell_at(at.y + reach.y + 0.5) {
-    for cell in @cells.chunk(y, count)[left..=right] {
+  for y in first_y..=last_y {
+    for cell in @cells.chunk(y, cells_per_side(@side))[first_x..=last_x] {
       (low, high) = (at_most(cell.0, low), at_least(cell.1, high))
     }
   }

@@ -94,7 +94,7 @@ pub inline fn of_colors(colors: [Color], edit texels: [Texel]) {
     var row = [Color(0); lanes]
     for k in 0..lanes { row[k] = colors[at + k] }
     [r, g, b] = roots_of(row)
-    for k in 0..lanes { texels[at + k] = (r[k] <<% 20) | (g[k] <<% 10) | b[k] }
+    for k in 0..lanes { texels[at + k] = (r[k] << 20) | (g[k] << 10) | b[k] }
   }
 }
 
@@ -131,7 +131,8 @@ inline fn roots_of(colors: [Color; lanes]) -> [[u32; lanes]; 3] {
     offset[k] = if byte < 128 { low } else { high }
   }
 
-  // Blue and red are the even bytes. Green and a zero are the odd ones.
+  // Blue and red are the even bytes, and green and a zero are the odd ones. An offset may be
+  // negative, so it's widened with its sign, and adding it wraps around.
   var even = [u16(0); 2 * lanes], odd = [u16(0); 2 * lanes]
   for k in 0..2 * lanes {
     (pair, offset_pair) = (bytes.load_le16(2 * k), i16.wrap(offset.load_le16(2 * k)))
@@ -155,7 +156,7 @@ pub inline fn light_of(colors: [Color; lanes]) -> Lights {
   var light = [zeros; 3]
   for channel in 0..3 {
     for k in 0..lanes {
-      root = F32(i32.wrap(found[channel][k]))
+      root = F32(i32(found[channel][k]))
       light[channel][k] = root * root
     }
   }
@@ -173,6 +174,7 @@ pub inline fn colors_of(light: Lights, scales: [F32; 3]) -> [Color; lanes] {
   colors_of_roots(found, scales)
 }
 
+// The same, given the light's square roots.
 pub inline fn colors_of_roots(exact: [Row; 3], scales: [F32; 3]) -> [Color; lanes] {
   var found = [[Channel(0); lanes]; 3], colors = [Color(0); lanes]
   for channel in 0..3 {
