@@ -1,30 +1,44 @@
-// Checks that optimized code on real threads draws the very pictures that the package drew before
-// it was tuned. A change that's meant to alter them has to record new checksums.
+// Prints checksums of many pictures, for test/same_pictures.sh.
 import crc
 import random { Rng }
 import upholstery { Camera, Lamp, Lighting, Panel, Picture, Placement, Swatch, Vertex, View }
 import vectors { Vec3, vec3 }
-import ../bench/scans
+import ./scans
 import ../demo/chair
 
-fn main() -> u8 {
+const longest = 32_768
+
+fn main() {
   var rng = random.new(7)
   close_up = Camera { ..chair.camera(601, 333), eye: vec3(200, 700, 420), degrees: 100.0 }
   fine_shadows = Lighting { ..chair.lighting(), shadow_detail: 777 }
-  found = [
-    catalog(View.new(chair.panels(), chair.camera(1000, 900)), 12, edit rng),
-    catalog(View.new(chair.panels(), close_up, fine_shadows), 12, edit rng),
-    jumbles(150, edit rng),
-  ]
+  report("chair", catalog(View.new(chair.panels(), chair.camera(1000, 900)), 12, edit rng))
+  report("close-up", catalog(View.new(chair.panels(), close_up, fine_shadows), 12, edit rng))
+  report("jumbles", jumbles(150, edit rng))
 
-  if found == [0x66f7_6961, 0x71fe_cf36, 0x6713_4af1] { return 0 }
-  Console.print("the checksums are now {found.map(checksum => checksum.hex(8))}")
-  1
+  // The widest bands have as many pixels as a band can.
+  for (width, height) in [(longest, 5), (4096, 33), (1, longest)] {
+    camera = Camera {
+      ..chair.camera(width, height),
+      degrees: F32(min(20.0 * F64(height) / F64(width), 20.0)),
+    }
+
+    report("{width} by {height}", catalog(View.new(chair.panels(), camera), 3, edit rng))
+  }
+
+  view = View.new(chair.panels(), chair.camera(300, 300), Lighting.even())
+  for (width, height) in [(longest, 35), (35, longest)] {
+    repeat = Picture.filled_by(width, height, (_, _) => u32(rng.below(1 << 24)))
+    cloth = Swatch.new(repeat, F32(width))
+    report("swatch of {width} by {height}", dressed(view, cloth, Placement { degrees: 30.0 }, 0))
+  }
 }
 
-// The checksum of the view in several fabrics, at its full size and halved.
+fn report(name: Str, checksum: u32) { Console.print("{name}: {checksum.hex(8)}") }
+
+// The checksum of the view in several fabrics.
 fn catalog(view: View, count: Int, edit rng: Rng) -> u32 {
-  var picture = view.blank(0x123456), checksum: u32 = 0
+  var checksum: u32 = 0
   for _ in 0..count {
     scan = scans.any_scan(edit rng)
     cloth = Swatch.new(Picture.from_rgb(scan.width, scan.height, scan.bytes), scan.width_mm)
@@ -33,11 +47,17 @@ fn catalog(view: View, count: Int, edit rng: Rng) -> u32 {
       origin_mm: any_point(edit rng, 900.0).xy(),
     }
 
-    for panel in 0..view.panel_count() { view.dress(edit picture, panel, cloth, placement) }
-    checksum = crc.crc32(crc.crc32(checksum, picture.to_rgb()), picture.halved().to_rgb())
+    checksum = dressed(view, cloth, placement, checksum)
   }
 
   checksum
+}
+
+// Adds the picture to a checksum, at its full size and halved.
+fn dressed(view: View, cloth: Swatch, placement: Placement, checksum: u32) -> u32 {
+  var picture = view.blank(0x123456)
+  for panel in 0..view.panel_count() { view.dress(edit picture, panel, cloth, placement) }
+  crc.crc32(crc.crc32(checksum, picture.to_rgb()), picture.halved().to_rgb())
 }
 
 // Heaps of triangles of all sizes, which cross each other and reach behind the eye.
