@@ -1,4 +1,5 @@
 // A fabric's repeat, and its ladder of smaller copies.
+import cpu/simd
 import cpu/simd512
 import ./picture { Color, Picture, Side }
 import ./problem { Problem }
@@ -88,6 +89,7 @@ inline fn fill_level(
 }
 
 simd fn convert_rows(repeat: Picture, first_row: Int, edit rows: [Texel]) {
+  simd.enable_gathers()
   simd512.enable()
   width = repeat.width
   for y in 0..rows.size / (width + 2) {

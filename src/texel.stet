@@ -122,6 +122,26 @@ inline fn nearest_root(exact: F32, scale: F32) -> Root {
 
 // Each color's red, green and blue roots.
 inline fn roots_of(colors: [Color; lanes]) -> [[u32; lanes]; 3] {
+  claim same as gathered_roots
+  claim every k in 0..lanes {
+    result[0][k] == root_of_channel[Int(colors[k] >> 16)]
+      and result[1][k] == root_of_channel[Int((colors[k] >> 8) & 255)]
+      and result[2][k] == root_of_channel[Int(colors[k] & 255)]
+  }
+
+  if has_avx512() { shuffled_roots(colors) } else { gathered_roots(colors) }
+}
+
+// Before AVX-512, a shuffle only reads a table of 16 bytes, and gathers are quicker.
+inline fn gathered_roots(colors: [Color; lanes]) -> [[u32; lanes]; 3] {
+  var found = [[u32(0); lanes]; 3]
+  for k in 0..lanes { found[0][k] = root_of_channel[Int(colors[k] >> 16)] }
+  for k in 0..lanes { found[1][k] = root_of_channel[Int((colors[k] >> 8) & 255)] }
+  for k in 0..lanes { found[2][k] = root_of_channel[Int(colors[k] & 255)] }
+  found
+}
+
+inline fn shuffled_roots(colors: [Color; lanes]) -> [[u32; lanes]; 3] {
   var bytes = [u8(0); 4 * lanes], offset = [u8(0); 4 * lanes]
   for k in 0..lanes { bytes.store_le32(4 * k, colors[k]) }
   for k, byte in bytes {
