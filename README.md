@@ -51,28 +51,31 @@ The demo saves a club chair in twelve fabrics, and is a good program to start fr
 Each vertex says where it was on the flat cloth, in millimeters, so patterns come out at their real size. Positions can be in any unit. Give a floor `casts_shadow: false`, so that the shadows' detail is spent on the chair. Bad input fails with a `Problem`, and changes nothing.
 
 ## Speed
-For the demo's chair (117,000 triangles) at 1024 by 1024, in 300 fabrics that are each scanned at 1024 by 1024, on a Xeon with AVX-512:
+For the demo's chair (117,000 triangles) and its floor at 2048 by 2048, in 300 fabrics that are mostly scans of 600 to 2,000 pixels a side, on a shared Xeon:
 
-| | Four cores | One core |
-|-|-:|-:|
-| Drawing the view, once, with 64 lamps' shadows | 1 s | 3.5 s |
-| Building a swatch | 1.5 ms | 5 ms |
-| Redrawing the whole chair | 5 ms | 17 ms |
-| Redrawing its seat | 0.9 ms | 3 ms |
+| | Four cores | One core | Four, without AVX-512 |
+|-|-:|-:|-:|
+| Drawing the view, once, with 64 lamps' shadows | 0.4 s | 1.4 s | 0.45 s |
+| Making a swatch from bytes | 1.7 ms | 5 ms | 2 ms |
+| Redrawing the whole chair | 9 ms | 32 ms | 12 ms |
+| Redrawing one of its six upholstered panels | 1.5 ms | 5 ms | 2.2 ms |
+| Halving the picture, and taking out its bytes | 1.6 ms | 5.5 ms | 2.4 ms |
 
-A view keeps about 32 bytes for each pixel, and a swatch 5.3 for each of its own. To time it yourself:
+A view keeps about 30 bytes for each pixel of a curved panel and 15 for each of a large flat one, and a swatch 5.3 for each of its own. Each lamp takes 1 MB more while the view is drawn. To time it yourself:
 
     stet build bench/main.stet -o tmp/bench && tmp/bench 2048 300
 
 ## What's proved
 These are proved for calls that return. That no call panics is only tested.
 - Dressing a panel never alters a pixel that `panel_at` gives to another panel or to the background. It's refused exactly when the panel is missing, the picture is the wrong size or the placement isn't finite, and then it alters no pixel.
-- A panel's runs hold all of its pixels and no others, and painting replaces each of them with one of the new colors. That each gets the right one is only tested.
-- Every color comes back unchanged from the form that swatches store it in. The averaging between those two steps is only tested.
+- In each band of rows, a panel's runs hold all of its pixels and no others, and painting them replaces each with one of the new colors. That each gets the right one, and that dressing paints every band that the panel is in, are only tested.
+- The tables that take a color to the form that swatches store it in, and back, lose nothing, and the vector code's lookups on the way in give just what the table does. The rest of that vector code, and the averaging between the two steps, are only tested.
 
 ## What's only tested
 - A plain swatch comes through the filter exactly, for every value of each channel, at many sizes and slants.
 - A stripe keeps its real size, stripes that run away from the camera stay sharp, and a weave that's too fine to see fades to its mean. A trace is left: where a pixel covers a period or more of black and white stripes, they vary by up to 12 sRGB steps of 255 if each is at least 3 of the swatch's pixels wide, and up to 24 if it's just one.
 - The ladder and the vector filter are within one sRGB step of slow, plain versions (src/plain.tests).
+- The vector code for the filter, the ladder, halving, shadow maps, footprints and shading gives exactly what a scalar version does. Sorting and packing a view's pixels changes no color.
+- Optimized builds, with and without AVX-512, draw a few hundred recorded pictures exactly (test/same_pictures.sh).
 - Each pixel shows the panel that a ray through it meets first, with no pinholes between triangles.
 - Shading and shadows, on a few scenes that were worked out by hand.
