@@ -1,6 +1,7 @@
 # Notes
 
 ## Open questions
+- Rule 4 isn't fully met by stripes whose period is 1 to 2 pixels. They're too fine to show, but only fade gradually, so strong ones leave a moiré (README.md has the figures). Is less of that worth a softer picture? Widening each sample (`overlap` in src/filter.stet) from 1.25 to 2 pixels removes most of it on cloth that faces the camera, but takes stripes 4 pixels wide from about 195 sRGB steps of contrast to 125, and doesn't help along a slant, which would need more samples. Until that's decided the filter is as it was, and a caller can draw at twice the size and halve the picture.
 - The spec says that a plain swatch keeps exactly its color, and also that pixels are shaded. This is read as a rule about the filter: in even, full light the color is exact, and only the lighting can change it.
 - The spec gives each pixel one panel, so a pixel on a seam or an outline is never a mix of two. For smooth outlines, a caller draws at twice the size and halves the picture.
 

@@ -73,9 +73,16 @@ These are proved for calls that return. That no call panics is only tested.
 
 ## What's only tested
 - A plain swatch comes through the filter exactly, for every value of each channel, at many sizes and slants.
-- A stripe keeps its real size, stripes that run away from the camera stay sharp, and a weave that's too fine to see fades to its mean. A trace is left: where a pixel covers a period or more of black and white stripes, they vary by up to 12 sRGB steps of 255 if each is at least 3 of the swatch's pixels wide, and up to 24 if it's just one.
+- A stripe keeps its real size, stripes that run away from the camera stay sharp, and a weave that's too fine to see has its mean light. It fades only gradually, as the table below shows.
 - The ladder and the vector filter are within one sRGB step of slow, plain versions (src/plain.tests).
 - The vector code for the filter, the ladder, halving, shadow maps, footprints and shading gives exactly what a scalar version does. Sorting and packing a view's pixels changes no color.
-- Optimized builds, with and without AVX-512, draw a few hundred recorded pictures exactly (test/same_pictures.sh).
+- The tests pass on an optimized build too. Optimized builds, with and without AVX-512, draw a few hundred pictures exactly as a build without vectors does (test/vector_code.sh), and as they were recorded (test/same_pictures.sh).
 - Each pixel shows the panel that a ray through it meets first, with no pinholes between triangles.
 - Shading and shadows, on a few scenes that were worked out by hand.
+
+Stripes whose period is under two pixels are too fine to show, so ideally they'd be an even gray. This is the most that black and white ones were found to vary, in sRGB steps of 255, at any of the slants that were tried:
+
+| Their period, in pixels | 1.9 | 1.75 | 1.5 | 1.25 | 1 or less |
+|-|-:|-:|-:|-:|-:|
+| Each stripe is one of the swatch's pixels wide | 159 | 108 | 63 | 40 | 27 |
+| Each is wider | 83 | 66 | 42 | 22 | 16 |

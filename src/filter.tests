@@ -208,6 +208,53 @@ test "stripes that are too fine to see don't shimmer" {
   }
 }
 
+// The grays of pixels all across stripes whose period is 1 mm, and `period` pixels on the screen.
+// The cloth is foreshortened by `slant`, in a direction that's `degrees` from across the stripes.
+fn across_stripes(cloth: Swatch, period: F64, slant: F64, degrees: F64) -> List<Color> {
+  (sine, cosine) = (degrees.to_radians().sin(), degrees.to_radians().cos())
+  (right, down) = (vec2(cosine, sine).scale(1.0 / slant), vec2(-sine, cosine))
+  size = 1.0 / period / right.y.hypot(down.y)
+  footprints = List.filled_by(
+    240,
+    i => Footprint.of(vec2(0.3, F64(i) / 48.0), right.scale(size), down.scale(size)),
+  )
+  filtered(footprints, 1.0, cloth)
+}
+
+// Five black stripes and five white ones, so that the ladder's texels don't line up with them.
+fn five_stripes(texels_each: Int) -> Swatch {
+  side = 10 * texels_each
+  Swatch.new(
+    Picture.filled_by(side, side, (_, y) => if y / texels_each % 2 == 0 { 0 } else { 0xffffff }),
+    5.0,
+  )
+}
+
+test "stripes fade as their period falls from two pixels to one, and keep their mean light" {
+  // These are README.md's figures. They record what the filter does, which is short of what rule 4
+  // asks: see the open questions in NOTES.md.
+  (period, most_if_thin, most) = each(
+    (1.9, 159, 83),
+    (1.75, 108, 66),
+    (1.5, 63, 42),
+    (1.25, 40, 22),
+    (1.0, 27, 16),
+    (0.75, 27, 16),
+    (0.4, 27, 16),
+  )
+  for texels_each in [1, 2, 3, 7, 32] {
+    cloth = five_stripes(texels_each)
+    for slant in [1.0, 1.08, 1.27, 1.54, 2.03, 2.28, 3.8, 5.2, 8.0, 30.0] {
+      for degrees in [0.0, 45.0, 80.0, 90.0] {
+        grays = across_stripes(cloth, period, slant, degrees)
+        expect contrast(grays) <= if texels_each == 1 { most_if_thin } else { most }
+        mean = grays.map(gray => plain.light_of(gray).x).sum() / F64(grays.size)
+        expect mean.is_near(0.5, 0.01)
+      }
+    }
+  }
+}
+
 test "a weave that's too fine to see has its mean light" {
   checks = Picture.filled_by(2, 2, (x, y) => if x == y { 0 } else { 0xffffff })
   for color in filtered(column(9.0, 20.0), 1.0, Swatch.new(checks, 1.0)) {
