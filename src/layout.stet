@@ -1,4 +1,6 @@
 // Which panel owns each pixel of a band of rows, as runs. All painting goes through here.
+part proofs/layout
+
 import cpu/simd
 import cpu/simd512
 import ./picture { Color }
@@ -28,19 +30,61 @@ spec fn are_in_order(runs: [Run]) -> Bool {
   }
 }
 
-// Whether the strips list just the first `count` runs, each under its owner.
+// Whether the strips list just the first `count` runs, in order, each under its owner.
 spec fn are_listed(runs: [Run], strips: Map<Owner, List<u32>>, count: Int) -> Bool {
   (every owner, strip in strips {
-    every n in strip { n < count and runs[n].owner == owner }
+    every at, n in strip {
+      n < count and runs[n].owner == owner and every before in 0..at { strip[before] < n }
+    }
   })
     and every n in 0..count {
       strips.get(runs[n].owner) is some(strip) and strip.any(it => it == n)
     }
 }
 
+// The pixels in some runs, one after another.
+pub spec fn pixels_in(runs: [Run]) -> [Int] {
+  last = runs.last() else return []
+  pixels_in(runs[..runs.size - 1]) + range_list(last.start, last.end)
+}
+
+pub spec fn Layout.runs_in_strip(self, panel: Owner) -> [Run] {
+  strip = @strips.get(panel) else return []
+  strip.map(n => @runs[n])
+}
+
+// A panel's pixels, in the order of its runs.
+pub spec fn Layout.pixels_of(self, panel: Owner) -> [Int] { pixels_in(@runs_in_strip(panel)) }
+
+pub spec fn is_rising(pixels: [Int]) -> Bool {
+  every n in 0..pixels.size {
+    every before in 0..n { pixels[before] < pixels[n] }
+  }
+}
+
+// A panel's runs hold each of its pixels once, and no others.
+pub proof fn strip_is_exact(drawn: Layout, panel: Owner) {
+  require panel != nobody
+  claim is_rising(drawn.pixels_of(panel))
+  claim every pixel in drawn.pixels_of(panel) { drawn.owner_at(pixel) == panel }
+  claim every pixel: Int {
+    if drawn.owner_at(pixel) == panel { drawn.pixels_of(panel).has(pixel) }
+  }
+
+  runs = drawn.runs_in_strip(panel)
+  pixels_rise(runs)
+  pixels_are_in_runs(runs)
+  prove every at, run in runs {
+    every pixel in run.start..run.end { pixels_in(runs).has(pixel) }
+  } by {
+    run_is_in_pixels(runs, at, pixel)
+  }
+}
+
 pub fn Layout.new(owners: [Owner]) -> Layout {
   require owners.size <= max_band_pixels
   claim every i, owner in owners { result.owner_at(i) == owner }
+  claim every run in result.runs { run.end <= owners.size }
 
   runs = runs_of(owners)
   Layout { runs, strips: strips_of(runs) }
@@ -104,20 +148,22 @@ pub simd fn Layout.paint(self, panel: Owner, places: [u16], colors: [Color], edi
     if @owner_at(i) != panel { pixels[i] == (old pixels)[i] }
   }
 
-  claim every i in 0..pixels.size {
-    if @owner_at(i) == panel { colors.has(pixels[i]) }
-  }
+  claim every n, pixel in @pixels_of(panel) { pixels[pixel] == colors[places[n]] }
 
   simd.enable_gathers()
   simd512.enable()
   strip = @strips.get(panel) else return
+  spec own = @runs_in_strip(panel)
   var used: Size = 0
   for at, n in strip {
-    invariant every done in strip[..at] {
-      every i in @runs[done].start..@runs[done].end { colors.has(pixels[i]) }
+    invariant used == pixels_in(own[..at]).size <= places.size
+    invariant every i, pixel in pixels_in(own[..at]) {
+      0 <= pixel < pixels.size and colors.get(places[i]) == pixels[pixel]
     }
 
     Run { start, end, .. } = @runs[n]
+    prove every pixel in pixels_in(own[..at]) { pixel < start } by { pixels_are_in_runs(own[..at]) }
+    prove pixels_in(own[..at + 1]) == pixels_in(own[..at]) + range_list(start, end)
     size = end - start
     pick(places[used..used + size], colors, edit pixels[start..end])
     used += size
