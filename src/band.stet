@@ -1,8 +1,10 @@
 // What a View keeps of a band of rows. One thread records a band, and one redraws it.
-import ./block { Block }
+part proofs/band
+
+import ./block { Block, Lane, lane_at }
 import ./filter { Mapping }
 import ./footprint { max_reach }
-import ./layout { Layout, Owner, Run }
+import ./layout { Layout, Owner, Run, pixels_in }
 import ./picture { Color, Side }
 import ./smooth { Smooth }
 import ./swatch { Swatch }
@@ -20,31 +22,122 @@ const batch_blocks = 256
 // `places[n]`, counting through `blocks` and then `smooths`.
 data Recording { blocks: List<Block>, smooths: List<Smooth>, places: List<u16> }
 
-pub type Band { pub readonly layout: Layout, recordings: Map<Owner, Recording> }
+// Whether the nth pixel has a place, and this is what's stored there.
+spec fn Recording.has(self, n: Int, seen: Lane) -> Bool {
+  0 <= n < @places.size and is_at(@blocks, @smooths, @places[n], seen)
+}
+
+spec fn is_at(blocks: [Block], smooths: [Smooth], place: Int, seen: Lane) -> Bool {
+  0 <= place < (blocks.size + smooths.size) * lanes
+    and if place < blocks.size * lanes {
+      identical(lane_at(blocks, place), seen)
+    } else {
+      identical(smooths[place / lanes - blocks.size].lane(place % lanes), seen)
+    }
+}
+
+// How many lanes the filter is given.
+spec fn Recording.lane_count(self) -> Int { (@blocks.size + @smooths.size) * lanes }
+
+pub type Band {
+  pub readonly layout: Layout,
+  recordings: Map<Owner, Recording>,
+
+  // Each pixel's footprint and shade, row by row.
+  pub readonly seen: ProofOnly<List<Lane>>,
+}
+  claim every run in @layout.runs { run.end <= @seen.size }
+
+  // Each panel that's in the band has a recording, with each of its pixels' own footprint and
+  // shade.
+  claim every panel, _ in @layout.strips { panel == layout.nobody or @recordings.has(panel) }
+  claim every panel, recording in @recordings { recording.is_of(@layout.pixels_of(panel), @seen) }
+
+// Whether this has just these pixels, and less than a block to spare.
+spec fn Recording.is_of(self, pixels: [Int], seen: [Lane]) -> Bool {
+  @places.size == pixels.size
+    and @lane_count() < pixels.size + lanes
+    and every n, pixel in pixels { 0 <= pixel < seen.size and @has(n, seen[pixel]) }
+}
 
 // `owners` has the band's pixels row by row. `rows` has them in blocks, tile by tile, so that its
 // first blocks are the left end of each row.
 pub fn Band.new(owners: [Owner], rows: [Block], width: Side) -> Band {
+  proved require owners.size % width == 0
+    and rows.size == width.ceil_div(lanes) * (owners.size / width)
+  claim result.seen.size == owners.size
+  claim every pixel, owner in owners {
+    result.layout.owner_at(pixel) == owner
+      and identical(result.seen[pixel], seen_in(rows, width, owners.size / width, pixel))
+  }
+
+  spec seen =
+    range_list(0, owners.size).map(pixel => seen_in(rows, width, owners.size / width, pixel))
   drawn = Layout.new(owners)
   var recordings = Map<Owner, Recording>()
   for panel, strip in drawn.strips {
+    invariant every done, _ in drawn.strips {
+      done == layout.nobody or _rest.has(done) or recordings.has(done)
+    }
+
+    invariant every done, recording in recordings { recording.is_of(drawn.pixels_of(done), seen) }
+
     if panel == layout.nobody { continue }
-    recordings[panel] = record(strip.map(n => drawn.runs[n]), rows, width, owners.size / width)
+    runs = strip.map(n => drawn.runs[n])
+    prove runs == drawn.runs_in_strip(panel)
+    proof layout.pixels_are_in_runs(runs)
+    recordings[panel] = record(runs, rows, width, owners.size / width)
   }
 
-  Band { layout: drawn, recordings }
+  Band { layout: drawn, recordings, seen: proof_only(seen) }
+}
+
+// Which lane of a band's `rows` has a pixel.
+pub spec fn place_in_rows(pixel: Int, width: Side, height: Int) -> Int {
+  (x, y) = (pixel % width, pixel / width)
+  (x / lanes * height + y) * lanes + x % lanes
+}
+
+pub spec fn seen_in(rows: [Block], width: Side, height: Int, pixel: Int) -> Lane {
+  lane_at(rows, place_in_rows(pixel, width, height))
 }
 
 // The part of a run that's in one of `rows`. Its first pixel is the strip's `first`.
 data Piece { row: Size, start: Size, end: Size, first: Size }
 
 fn pieces_of(runs: [Run], width: Side, height: Size) -> List<Piece> {
+  proved require every run in runs { run.start < run.end <= width * height }
+  claim are_cut_from(result, pixels_in(runs), pixels_in(runs).size, width, height)
+
+  spec pixels = pixels_in(runs)
   var pieces = List<Piece>(), first: Size = 0
-  for run in runs {
+  for at, run in runs {
+    invariant first == pixels_in(runs[..at]).size
+    invariant are_cut_from(pieces, pixels, first, width, height)
+
+    spec offset = first - run.start
+    proof layout.earlier_runs_come_first(runs, at + 1)
+    prove pixels_in(runs[..at + 1]) == pixels_in(runs[..at]) + range_list(run.start, run.end)
+    prove offset + run.end <= pixels.size
+    prove every n in offset + run.start..offset + run.end { pixels[n] == n - offset }
     for y in run.start / width..Int(run.end).ceil_div(width) {
+      invariant first == offset + min(max(y * width, run.start), run.end)
+      invariant are_cut_from(pieces, pixels, first, width, height)
+
       (left, right) = (max(run.start - y * width, 0), min(run.end - y * width, width))
       for tile in left / lanes..right.ceil_div(lanes) {
+        invariant first == offset + y * width + min(max(tile * lanes, left), right)
+        invariant are_cut_from(pieces, pixels, first, width, height)
+
         (start, end) = (max(left - tile * lanes, 0), min(right - tile * lanes, lanes))
+        prove 0 <= y < height and 0 <= tile < width.ceil_div(lanes)
+        prove tile * height + y < width.ceil_div(lanes) * height
+        prove every k in start..end {
+          place_in_rows(pixels[first + k - start], width, height) == (tile * height + y) * lanes + k
+        } by {
+          is_in_tile(y, tile, k, width, height)
+        }
+
         pieces.push(Piece { row: tile * height + y, start, end, first })
         first += end - start
       }
@@ -57,10 +150,25 @@ fn pieces_of(runs: [Run], width: Side, height: Size) -> List<Piece> {
 // A block takes as many samples as its steepest pixel needs, so pixels are sorted by that. Then
 // they go tile by tile, since neighbors share the texels that are in the cache.
 fn record(runs: [Run], rows: [Block], width: Side, height: Size) -> Recording {
+  proved require rows.size == width.ceil_div(lanes) * height
+  proved require every run in runs { run.start < run.end <= width * height }
+  claim result.places.size == pixels_in(runs).size
+  claim every n, pixel in pixels_in(runs) { result.has(n, seen_in(rows, width, height, pixel)) }
+  claim result.lane_count() < pixels_in(runs).size + lanes
+
   pieces = pieces_of(runs, width, height)
+  spec wanted = pixels_in(runs).map(pixel => seen_in(rows, width, height, pixel))
+  prove every piece in pieces { piece.is_part_of(wanted, rows) }
   var places = List<u16>.filled(pieces.sum(piece => piece.end - piece.start), 0)
   var rough = List<Piece>(), smooths = List<(Piece, Smooth)>()
-  for piece in pieces {
+  for i, piece in pieces {
+    invariant size_of(rough) + lanes * smooths.size == size_of(pieces[..i])
+    invariant every one in rough { one.is_part_of(wanted, rows) }
+    invariant every one in smooths { is_packed(one.0, one.1, wanted) }
+    invariant every done in pieces[..i] {
+      rough.has(done) or any one in smooths { one.0 == done }
+    }
+
     if piece.end - piece.start == lanes and Smooth.of(rows[piece.row]) is some(packed) {
       smooths.push((piece, packed))
     } else {
@@ -70,34 +178,135 @@ fn record(runs: [Run], rows: [Block], width: Side, height: Size) -> Recording {
 
   // Keeping two kinds of block slows the filter a little, which only pays on a flat panel.
   if 4 * smooths.size < 3 * pieces.size {
-    return Recording { blocks: sorted_blocks(pieces, rows, edit places), smooths: [], places }
-  }
-
-  blocks = sorted_blocks(rough, rows, edit places)
-  order = List.filled_by(smooths.size, i => i).sorted_by(i => smooths[i].0.row)
-  for at, i in order {
-    for k, edit place in places[smooths[i].0.first..][..lanes] {
-      place = u16((blocks.size + at) * lanes + k)
+    return Recording {
+      blocks: sorted_blocks(pieces, rows, edit places, proof_only(wanted)),
+      smooths: [],
+      places,
     }
   }
 
-  Recording { blocks, smooths: order.map(i => smooths[i].1), places }
+  blocks = sorted_blocks(rough, rows, edit places, proof_only(wanted))
+  order = List.filled_by(smooths.size, i => i).sorted_by(i => smooths[i].0.row)
+  packs = order.map(i => smooths[i].1)
+  prove every i in 0..smooths.size { order.has(i) }
+  for at, i in order {
+    invariant places.size == wanted.size
+    invariant every piece in rough {
+      every n in piece.first..piece.after() { is_at(blocks, packs, places[n], wanted[n]) }
+    }
+
+    invariant every done in order[..at] {
+      every n in smooths[done].0.first..smooths[done].0.after() {
+        is_at(blocks, packs, places[n], wanted[n])
+      }
+    }
+
+    spec earlier = places
+    number_lanes(blocks.size + at, edit places[smooths[i].0.first..][..lanes])
+    prove every n in 0..places.size {
+      if smooths[i].0.first <= n < smooths[i].0.after() {
+        is_at(blocks, packs, places[n], wanted[n])
+      } else {
+        places[n] == earlier[n]
+      }
+    }
+  }
+
+  Recording { blocks, smooths: packs, places }
+}
+
+inline fn number_lanes(block_number: Int, edit places: [u16]) {
+  claim every k, place in places { place == block_number * lanes + k }
+
+  for k, edit place in places { place = u16(block_number * lanes + k) }
 }
 
 // Sorts the pieces' pixels into blocks, and notes where each went.
-fn sorted_blocks(pieces: [Piece], rows: [Block], edit places: [u16]) -> List<Block> {
+fn sorted_blocks(
+  pieces: [Piece],
+  rows: [Block],
+  edit places: [u16],
+  wanted: ProofOnly<List<Lane>>,
+) -> List<Block> {
+  proved require places.size == wanted.size
+    and every piece in pieces { piece.is_part_of(wanted, rows) }
+  claim result.size == size_of(pieces).ceil_div(lanes)
+  claim every piece in pieces {
+    every n in piece.first..piece.after() { has_lane(result, places[n], wanted[n]) }
+  }
+
   by_tile = pieces.sorted_by(piece => piece.row)
   steepness = by_tile.map(piece => rows[piece.row].steepness())
   var next = [0; max_reach + 1]
   for i, piece in by_tile {
-    for k in piece.start..piece.end { next[steepness[i][k] + 1] += 1 }
+    invariant next[0] == 0 and next.sum() == size_of(by_tile[..i])
+    invariant every s in 0..max_reach { next[s + 1] == count_before(by_tile, steepness, i, s) }
+
+    for k in piece.start..piece.end {
+      invariant next[0] == 0 and next.sum() == size_of(by_tile[..i]) + k - piece.start
+      invariant every s in 0..max_reach {
+        next[s + 1]
+          == count_before(by_tile, steepness, i, s) + count_in(steepness[i], piece.start, k, s)
+      }
+
+      next[steepness[i][k] + 1] += 1
+    }
   }
 
-  for samples in 1..next.size { next[samples] += next[samples - 1] }
+  spec counts = next
+  for samples in 1..next.size {
+    invariant next[0] == 0 and next[samples - 1] == counts[..samples].sum()
+    invariant every s in 1..samples { next[s] == next[s - 1] + counts[s] }
+    invariant every s in samples..next.size { next[s] == counts[s] }
+
+    next[samples] += next[samples - 1]
+  }
+
+  spec starts = next
+  prove starts[max_reach] == size_of(pieces)
+  prove every s in 0..max_reach {
+    starts[s + 1] == starts[s] + count_before(by_tile, steepness, by_tile.size, s)
+  }
+
+  prove every t in 0..=max_reach {
+    every s in 0..=t { 0 <= starts[s] <= starts[t] }
+  }
+
   var blocks = List.filled(next[max_reach].ceil_div(lanes), Block {})
   for i, piece in by_tile {
+    invariant every s in 0..max_reach {
+      next[s] == starts[s] + count_before(by_tile, steepness, i, s)
+    }
+
+    invariant every done in by_tile[..i] {
+      every n in done.first..done.after() {
+        has_lane(blocks, places[n], wanted[n]) and is_taken(places[n], next, starts)
+      }
+    }
+
     for k in piece.start..piece.end {
+      invariant every s in 0..max_reach {
+        next[s]
+          == starts[s]
+            + count_before(by_tile, steepness, i, s)
+            + count_in(steepness[i], piece.start, k, s)
+      }
+
+      invariant every done in by_tile[..i] {
+        every n in done.first..done.after() {
+          has_lane(blocks, places[n], wanted[n]) and is_taken(places[n], next, starts)
+        }
+      }
+
+      invariant every n in piece.first..piece.first + k - piece.start {
+        has_lane(blocks, places[n], wanted[n]) and is_taken(places[n], next, starts)
+      }
+
       place = next[steepness[i][k]]
+      prove starts[steepness[i][k]] <= place < starts[steepness[i][k] + 1] by {
+        is_counted(by_tile, steepness, i, k)
+      }
+
       next[steepness[i][k]] += 1
       blocks[place / lanes].copy_lane(place % lanes, rows[piece.row], k)
       places[piece.first + k - piece.start] = u16(place)

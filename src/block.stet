@@ -16,6 +16,35 @@ pub data Block {
   shade: Row = zeros,
 }
 
+// All that's stored of one pixel.
+pub spec data Lane {
+  x: F32,
+  y: F32,
+  slant_x: F32,
+  slant_y: F32,
+  length: F32,
+  breadth: F32,
+  shade: F32,
+}
+
+pub spec fn Block.lane(self, k: Int) -> Lane {
+  Lane {
+    x: @x[k],
+    y: @y[k],
+    slant_x: @slant_x[k],
+    slant_y: @slant_y[k],
+    length: @length[k],
+    breadth: @breadth[k],
+    shade: @shade[k],
+  }
+}
+
+// A lane, counting through some blocks.
+pub spec fn lane_at(blocks: [Block], place: Int) -> Lane {
+  pixels = blocks.get(place.floor_div(lanes)) else Block {}
+  pixels.lane(place.floor_mod(lanes))
+}
+
 pub inline fn Block.set(edit self, lane: Int, covered: Footprint) {
   @x[lane] = covered.center.x
   @y[lane] = covered.center.y
@@ -26,6 +55,10 @@ pub inline fn Block.set(edit self, lane: Int, covered: Footprint) {
 }
 
 pub inline fn Block.copy_lane(edit self, lane: Int, from: Block, its_lane: Int) {
+  claim every k in 0..lanes {
+    identical(@lane(k), if k == lane { from.lane(its_lane) } else { (old self).lane(k) })
+  }
+
   @x[lane] = from.x[its_lane]
   @y[lane] = from.y[its_lane]
   @slant_x[lane] = from.slant_x[its_lane]
@@ -37,6 +70,8 @@ pub inline fn Block.copy_lane(edit self, lane: Int, from: Block, its_lane: Int) 
 
 // The most samples that each lane takes on each side of its center, in any swatch.
 pub simd fn Block.steepness(self) -> [u8; lanes] {
+  claim every samples in result { samples < max_reach }
+
   var found = [u8(0); lanes]
   for k in 0..lanes {
     found[k] = u8(((@length[k] / @breadth[k]).ceil() - 1.0).to_int_clamped(0, max_reach - 1))

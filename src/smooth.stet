@@ -3,7 +3,7 @@
 // differences.
 import masks
 import cpu/simd512
-import ./block { Block }
+import ./block { Block, Lane }
 import ./texel { Row, lanes, zeros }
 
 const parts = 6
@@ -27,26 +27,35 @@ inline fn Parabola.through(row: Row) -> Parabola {
 }
 
 inline fn Parabola.bits_at(self, lane: Int) -> u32 {
+  require 0 <= lane < lanes
+  claim never panics
+
   t = F32(lane - middle)
   @bend.mul_add(t, @slope).mul_add(t, @height).bits()
 }
 
 pub type Smooth { shade: Row, differences: [u32; lanes], parabolas: [Parabola; parts] }
 
-// Whether unpacking this gives these pixels, bit for bit.
-pub spec fn Smooth.holds(self, pixels: Block) -> Bool {
-  every k in 0..lanes {
-    identical(pixels.x[k], @part_at(0, k))
-      and identical(pixels.y[k], @part_at(1, k))
-      and identical(pixels.slant_x[k], @part_at(2, k))
-      and identical(pixels.slant_y[k], @part_at(3, k))
-      and identical(pixels.length[k], @part_at(4, k))
-      and identical(pixels.breadth[k], @part_at(5, k))
-      and identical(pixels.shade[k], @shade[k])
+// What unpacking gives for one pixel.
+pub spec fn Smooth.lane(self, k: Int) -> Lane {
+  Lane {
+    x: @part_at(0, k),
+    y: @part_at(1, k),
+    slant_x: @part_at(2, k),
+    slant_y: @part_at(3, k),
+    length: @part_at(4, k),
+    breadth: @part_at(5, k),
+    shade: @shade[k],
   }
 }
 
-inline fn Smooth.part_at(self, part: Int, lane: Int) -> F32 {
+pub spec fn Smooth.holds(self, pixels: Block) -> Bool {
+  every k in 0..lanes { identical(@lane(k), pixels.lane(k)) }
+}
+
+spec fn Smooth.part_at(self, part: Int, lane: Int) -> F32 {
+  require 0 <= part < parts, 0 <= lane < lanes
+
   F32.from_bits(@parabolas[part].bits_at(lane) +% widened(@differences[lane], part))
 }
 
@@ -108,6 +117,9 @@ inline fn with_difference(differences: u32, part: Int, difference: u32) -> u32 {
 
 // One part's difference, with its sign carried up through the word.
 inline fn widened(differences: u32, part: Int) -> u32 {
+  require 0 <= part < parts
+  claim never panics
+
   u32.wrap(i32.wrap(differences <<% (32 - (part + 1) * difference_bits)) >> (32 - difference_bits))
 }
 

@@ -1,7 +1,7 @@
 // Lemmas about the pixels in a list of runs.
 part of layout
 
-proof fn pixels_are_in_runs(runs: [Run]) {
+pub proof fn pixels_are_in_runs(runs: [Run]) {
   claim every pixel in pixels_in(runs) {
     any run in runs { run.start <= pixel < run.end }
   }
