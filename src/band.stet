@@ -29,11 +29,12 @@ spec fn Recording.has(self, n: Int, seen: Lane) -> Bool {
 
 spec fn is_at(blocks: [Block], smooths: [Smooth], place: Int, seen: Lane) -> Bool {
   0 <= place < (blocks.size + smooths.size) * lanes
-    and if place < blocks.size * lanes {
-      identical(lane_at(blocks, place), seen)
-    } else {
-      identical(smooths[place / lanes - blocks.size].lane(place % lanes), seen)
-    }
+    and identical(stored_at(blocks, smooths, place), seen)
+}
+
+spec fn stored_at(blocks: [Block], smooths: [Smooth], place: Int) -> Lane {
+  packed = smooths.get(place.floor_div(lanes) - blocks.size) else return lane_at(blocks, place)
+  packed.lane(place.floor_mod(lanes))
 }
 
 // How many lanes the filter is given.
@@ -52,6 +53,10 @@ pub type Band {
   // shade.
   claim every panel, _ in @layout.strips { panel == layout.nobody or @recordings.has(panel) }
   claim every panel, recording in @recordings { recording.is_of(@layout.pixels_of(panel), @seen) }
+
+pub spec fn Band.shows(self, panel: Int) -> Bool {
+  0 <= panel <= Owner.max_value() and @layout.strips.has(i32(panel))
+}
 
 // Whether this has just these pixels, and less than a block to spare.
 spec fn Recording.is_of(self, pixels: [Int], seen: [Lane]) -> Bool {
@@ -317,16 +322,43 @@ fn sorted_blocks(
 }
 
 pub fn Band.dress(self, panel: Size, cloth: Swatch, mapping: Mapping, edit pixels: [Color]) {
+  proved require pixels.size == @seen.size and panel <= Owner.max_value()
   claim every i in 0..pixels.size {
     if @layout.owner_at(i) != panel { pixels[i] == (old pixels)[i] }
   }
 
-  Recording { blocks, smooths, places } = @recordings.get(i32(panel)) else return
-  var colors = filter.colors(blocks, cloth, mapping)
-  colors.reserve_exact(smooths.size * lanes)
-  for batch in smooths.chunks(batch_blocks) {
-    colors.extend(filter.colors(smooth.blocks_of(batch), cloth, mapping))
+  // Each of the panel's pixels gets the new cloth's color for its own footprint and shade.
+  claim every i in 0..pixels.size {
+    if @layout.owner_at(i) == panel { filter.gives(cloth, mapping, @seen[i], pixels[i]) }
   }
 
-  @layout.paint(i32(panel), places, colors, edit pixels)
+  proof layout.strip_is_exact(@layout, i32(panel))
+  recording = @recordings.get(i32(panel)) else return
+  @layout.paint(i32(panel), recording.places, recording.colors(cloth, mapping), edit pixels)
+}
+
+// Returns a color for each place.
+fn Recording.colors(self, cloth: Swatch, mapping: Mapping) -> List<Color> {
+  claim result.size == @lane_count()
+  claim every place, color in result {
+    filter.gives(cloth, mapping, stored_at(@blocks, @smooths, place), color)
+  }
+
+  var colors = filter.colors_for(@blocks, cloth, mapping)
+  colors.reserve_exact(@smooths.size * lanes)
+  for number in 0..@smooths.size.ceil_div(batch_blocks) {
+    invariant colors.size == (@blocks.size + min(number * batch_blocks, @smooths.size)) * lanes
+    invariant every place, color in colors {
+      filter.gives(cloth, mapping, stored_at(@blocks, @smooths, place), color)
+    }
+
+    batch = smooth.blocks_of(@smooths.chunk_up_to(number, batch_blocks))
+    prove every place in 0..batch.size * lanes {
+      identical(lane_at(batch, place), stored_at(@blocks, @smooths, colors.size + place))
+    }
+
+    colors.extend(filter.colors_for(batch, cloth, mapping))
+  }
+
+  colors
 }

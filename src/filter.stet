@@ -7,7 +7,7 @@ import masks
 import vectors { Vec2, vec2 }
 import cpu/simd
 import cpu/simd512
-import ./block { Block }
+import ./block { Block, Lane, lane_at }
 import ./footprint { max_reach }
 import ./limits { at_least, at_most }
 import ./picture { Color }
@@ -109,8 +109,30 @@ pub fn Mapping.of(cloth: Swatch, placement: Placement) -> Mapping {
   }
 }
 
+// Whether `colors` gives this color to a lane that has this footprint and shade. That the lanes
+// around it make no difference is only tested.
+pub spec fn gives(cloth: Swatch, mapping: Mapping, seen: Lane, color: Color) -> Bool {
+  opaque
+
+  any blocks: List<Block> {
+    colors(blocks, cloth, mapping) returns _ and any place, it in colors(blocks, cloth, mapping) {
+      it == color and identical(lane_at(blocks, place), seen)
+    }
+  }
+}
+
+// The same colors, with a claim that `colors` couldn't make of itself.
+pub inline fn colors_for(blocks: [Block], cloth: Swatch, mapping: Mapping) -> List<Color> {
+  claim result.size == blocks.size * lanes
+  claim every place, color in result { gives(cloth, mapping, lane_at(blocks, place), color) }
+
+  colors(blocks, cloth, mapping)
+}
+
 // Returns a color for each lane of each block.
 pub fn colors(blocks: [Block], cloth: Swatch, mapping: Mapping) -> List<Color> {
+  claim result.size == blocks.size * lanes
+
   var out = List<Color>.filled(blocks.size * lanes, 0)
   if cloth.is_plain {
     doubtful = shade_plain(blocks, cloth.texels[0], edit out)

@@ -17,6 +17,8 @@ pub data Name { panel: u32, number: u32 }
 
 // Lists the triangles that may reach each band of `rows` rows, in the model's order.
 pub fn sort_into_bands(panels: [Panel], lens: Lens, height: Side, rows: Side) -> List<List<Name>> {
+  claim result.size == height.ceil_div(rows)
+
   var bands = List.filled(height.ceil_div(rows), List<Name>())
   for owner, panel in panels {
     reached = parallel.map(panel.triangles, corners => {
@@ -43,6 +45,8 @@ fn seen(panel: Panel, corners: [u32; 3], lens: Lens) -> Triangle? {
 pub data Nearest { owners: List<Owner>, marks: List<u32>, faces: List<Face> }
 
 pub fn find_nearest(panels: [Panel], names: [Name], lens: Lens, take depths: Depths) -> Nearest {
+  claim result.owners.size == old depths.marks.size and result.marks.size == result.owners.size
+
   for mark, name in names {
     panel = panels[name.panel]
     triangle = seen(panel, panel.triangles[name.number], lens) else panic("it was seen before")

@@ -2,7 +2,7 @@
 import parallel
 import ./band { Band }
 import ./camera { Camera, Lens }
-import ./block { Block }
+import ./block { Block, Lane }
 import ./filter { Mapping, Placement }
 import ./layout { Owner }
 import ./lighting { Lighting, Rig }
@@ -27,10 +27,46 @@ pub type View {
   bands: List<Band>,
   extents: List<Extent>,
 } where band_size > 0 and bands.size * band_size >= width * height
+  claim are_stacked(@bands, @band_size, @width * @height)
+  claim are_extents(@extents, @bands, @bands.size)
+
+// Whether the bands have each of a picture's pixels once.
+spec fn are_stacked(bands: [Band], band_size: Int, pixel_count: Int) -> Bool {
+  every at, drawn in bands {
+    at * band_size < pixel_count and drawn.seen.size == min(band_size, pixel_count - at * band_size)
+  }
+}
+
+// Whether each panel in the first `count` bands has an extent, which reaches all of those that it's
+// in and no further.
+spec fn are_extents(extents: [Extent], bands: [Band], count: Int) -> Bool {
+  (every at in 0..count {
+    every panel, _ in bands[at].layout.strips { is_covered(extents, panel, at) }
+  }) and are_tight(extents, bands, count)
+}
+
+spec fn is_covered(extents: [Extent], panel: Owner, at: Int) -> Bool {
+  panel == layout.nobody or (extents.get(panel) is some(extent) and extent.first <= at < extent.end)
+}
+
+spec fn are_tight(extents: [Extent], bands: [Band], count: Int) -> Bool {
+  every panel, extent in extents {
+    (extent.first == 0 and extent.end == 0)
+      or (extent.first < extent.end <= count
+        and bands[extent.first].shows(panel)
+        and bands[extent.end - 1].shows(panel))
+  }
+}
 
 // Draws the model. From here on, a panel is known by its position in `panels`.
 pub fn View.new(panels: [Panel], seen_by: Camera, lit_by: Lighting = Lighting.studio()) -> View
     fails Problem {
+  claim if succeeds {
+    result.width == seen_by.width
+      and result.height == seen_by.height
+      and result.panel_count() == panels.size
+  }
+
   model.check(panels)
   lens = Lens.of(seen_by)
   rig = Rig.new(lit_by, panels)
@@ -49,6 +85,8 @@ pub fn View.new(panels: [Panel], seen_by: Camera, lit_by: Lighting = Lighting.st
 
 // Records the pixels of the band that starts at row `top`, tile by tile.
 fn record(nearest: Nearest, top: Int, width: Side, rig: Rig) -> List<Block> {
+  claim result.size == width.ceil_div(lanes) * (nearest.marks.size / width)
+
   height = nearest.marks.size / width
   var rows = List.filled(width.ceil_div(lanes) * height, Block {})
   var spots = List.filled(height, Spots {})
@@ -68,9 +106,22 @@ fn record(nearest: Nearest, top: Int, width: Side, rig: Rig) -> List<Block> {
 }
 
 fn extents_of(bands: [Band], panel_count: Size) -> List<Extent> {
+  claim result.size == panel_count and are_extents(result, bands, bands.size)
+
   var extents = List.filled(panel_count, Extent {})
   for at, drawn in bands {
+    invariant extents.size == panel_count and are_extents(extents, bands, at)
+
     for panel, _ in drawn.layout.strips {
+      invariant extents.size == panel_count and are_tight(extents, bands, at + 1)
+      invariant every before in 0..at {
+        every done, _ in bands[before].layout.strips { is_covered(extents, done, before) }
+      }
+
+      invariant every done, _ in drawn.layout.strips {
+        _rest.has(done) or is_covered(extents, done, at)
+      }
+
       if panel == layout.nobody { continue }
       edit extent = extents[panel]
       if extent.end == 0 { extent.first = at }
@@ -86,11 +137,32 @@ pub fn View.panel_count(self) -> Size { @extents.size }
 // Returns the panel that a pixel shows, or none if it shows the background or is out of the
 // picture.
 pub fn View.panel_at(self, x: Int, y: Int) -> Size? {
+  claim if result is some(panel) {
+    panel < @panel_count() and 0 <= x < @width and 0 <= y < @height
+  }
+
   if not (0 <= x < @width and 0 <= y < @height) { return none }
   Size.of(@owner_at(y * @width + x))
 }
 
+// The footprint and shade that were recorded for a pixel.
+spec fn View.seen_at(self, x: Int, y: Int) -> Lane {
+  require 0 <= x < @width, 0 <= y < @height
+
+  @seen(y * @width + x)
+}
+
+spec fn View.seen(self, pixel: Int) -> Lane {
+  require 0 <= pixel < @width * @height
+
+  @bands[pixel / @band_size].seen[pixel % @band_size]
+}
+
 fn View.owner_at(self, pixel: Size) -> Owner {
+  require pixel < @width * @height
+  claim never panics
+  claim layout.nobody <= result < @panel_count()
+
   @bands[pixel / @band_size].layout.owner_at(pixel % @band_size)
 }
 
@@ -115,6 +187,15 @@ pub fn View.dress(
     }
   }
 
+  // Every pixel of this panel gets the new cloth's color for its own footprint and shade.
+  claim every y in 0..@height {
+    every x in 0..@width {
+      if succeeds and @panel_at(x, y) == panel {
+        filter.gives(cloth, Mapping.of(cloth, placement), @seen_at(x, y), canvas.at(x, y))
+      }
+    }
+  }
+
   claim succeeds
     == (0 <= panel < @panel_count()
       and canvas.width == @width
@@ -132,6 +213,10 @@ fn View.paint(self, panel: Size, cloth: Swatch, mapping: Mapping, edit pixels: [
   require pixels.size == @width * @height
   claim every i in 0..pixels.size {
     if @owner_at(i) != panel { pixels[i] == (old pixels)[i] }
+  }
+
+  claim every i in 0..pixels.size {
+    if @owner_at(i) == panel { filter.gives(cloth, mapping, @seen(i), pixels[i]) }
   }
 
   Extent { first, end } = @extents[panel]
