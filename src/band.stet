@@ -1,6 +1,7 @@
 // What a View keeps of a band of rows. One thread records a band, and one redraws it.
 part proofs/band
 
+import cost
 import ./block { Block, Lane, lane_at }
 import ./filter { Mapping }
 import ./footprint { max_reach }
@@ -56,6 +57,10 @@ pub type Band {
 
 pub spec fn Band.shows(self, panel: Int) -> Bool {
   0 <= panel <= Owner.max_value() and @layout.strips.has(i32(panel))
+}
+
+spec fn Band.pixel_count(self, panel: Int) -> Int {
+  if @shows(panel) { @layout.pixels_of(i32(panel)).size } else { 0 }
 }
 
 // Whether this has just these pixels, and less than a block to spare.
@@ -332,14 +337,20 @@ pub fn Band.dress(self, panel: Size, cloth: Swatch, mapping: Mapping, edit pixel
     if @layout.owner_at(i) == panel { filter.gives(cloth, mapping, @seen[i], pixels[i]) }
   }
 
+  // It visits no other pixel: the work has a limit that only counts the panel's own.
+  claim cost.steps() <= 160 * @pixel_count(panel) + 8000
+  claim @pixel_count(panel) <= pixels.size
+
   proof layout.strip_is_exact(@layout, i32(panel))
   recording = @recordings.get(i32(panel)) else return
+  proof layout.rising_pixels_fit(@layout.pixels_of(i32(panel)), pixels.size)
   @layout.paint(i32(panel), recording.places, recording.colors(cloth, mapping), edit pixels)
 }
 
 // Returns a color for each place.
 fn Recording.colors(self, cloth: Swatch, mapping: Mapping) -> List<Color> {
   claim result.size == @lane_count()
+  claim cost.steps() <= 150 * @lane_count() + 5000
   claim every place, color in result {
     filter.gives(cloth, mapping, stored_at(@blocks, @smooths, place), color)
   }
@@ -347,6 +358,7 @@ fn Recording.colors(self, cloth: Swatch, mapping: Mapping) -> List<Color> {
   var colors = filter.colors_for(@blocks, cloth, mapping)
   colors.reserve_exact(@smooths.size * lanes)
   for number in 0..@smooths.size.ceil_div(batch_blocks) {
+    invariant cost.steps() <= 140 * colors.size + 2100 * number + 2100
     invariant colors.size == (@blocks.size + min(number * batch_blocks, @smooths.size)) * lanes
     invariant every place, color in colors {
       filter.gives(cloth, mapping, stored_at(@blocks, @smooths, place), color)

@@ -3,6 +3,7 @@
 // A pixel takes samples in a line along its slant, its own breadth apart, with weights that fall
 // off evenly to 0 at its length. So as cloth turns away, new samples fade in, and no seam shows
 // where their number changes. Each sample blends four texels on each of two levels.
+import cost
 import masks
 import vectors { Vec2, vec2 }
 import cpu/simd
@@ -124,6 +125,7 @@ pub spec fn gives(cloth: Swatch, mapping: Mapping, seen: Lane, color: Color) -> 
 // The same colors, with a claim that `colors` couldn't make of itself.
 pub inline fn colors_for(blocks: [Block], cloth: Swatch, mapping: Mapping) -> List<Color> {
   claim result.size == blocks.size * lanes
+  claim cost.steps() <= 2000 * (blocks.size + 1)
   claim every place, color in result { gives(cloth, mapping, lane_at(blocks, place), color) }
 
   colors(blocks, cloth, mapping)
@@ -132,6 +134,7 @@ pub inline fn colors_for(blocks: [Block], cloth: Swatch, mapping: Mapping) -> Li
 // Returns a color for each lane of each block.
 pub fn colors(blocks: [Block], cloth: Swatch, mapping: Mapping) -> List<Color> {
   claim result.size == blocks.size * lanes
+  claim cost.steps() <= 2000 * (blocks.size + 1)
 
   var out = List<Color>.filled(blocks.size * lanes, 0)
   if cloth.is_plain {
@@ -150,6 +153,7 @@ pub fn colors(blocks: [Block], cloth: Swatch, mapping: Mapping) -> List<Color> {
 // returns the blocks in which that rounding could decide a color, for the filter to do.
 simd fn shade_plain(blocks: [Block], only: Texel, edit out: [Color]) -> List<Size> {
   require out.size == blocks.size * lanes
+  claim cost.steps() <= 100 * (blocks.size + 1)
 
   simd.enable_gathers()
   simd512.enable()
@@ -195,6 +199,7 @@ data Tap { above: Indexes = [0; lanes], below: Indexes = [0; lanes], shares: [Ro
 // for its indexes, and there's arithmetic to do while it runs.
 simd fn filter_blocks(blocks: [Block], texels: [Texel], mapping: Mapping, edit out: [Color]) {
   require out.size == blocks.size * lanes, 0 < texels.size < 1 << 31
+  claim cost.steps() <= 1500 * (blocks.size + 1)
 
   simd.enable_gathers()
   simd512.enable()

@@ -1,6 +1,7 @@
 // Which panel owns each pixel of a band of rows, as runs. All painting goes through here.
 part proofs/layout
 
+import cost
 import cpu/simd
 import cpu/simd512
 import ./picture { Color }
@@ -144,6 +145,7 @@ pub fn Layout.owner_at(self, pixel: Int) -> Owner {
 // Gives a panel's pixels their colors. The nth pixel's is `colors[places[n]]`.
 pub simd fn Layout.paint(self, panel: Owner, places: [u16], colors: [Color], edit pixels: [Color]) {
   require panel != nobody
+  claim cost.steps() <= 10 * (@pixels_of(panel).size + 1)
   claim every i in 0..pixels.size {
     if @owner_at(i) != panel { pixels[i] == (old pixels)[i] }
   }
@@ -156,6 +158,7 @@ pub simd fn Layout.paint(self, panel: Owner, places: [u16], colors: [Color], edi
   spec own = @runs_in_strip(panel)
   var used: Size = 0
   for at, n in strip {
+    invariant cost.steps() <= 10 * (used + 1)
     invariant used == pixels_in(own[..at]).size <= places.size
     invariant every i, pixel in pixels_in(own[..at]) {
       0 <= pixel < pixels.size and colors.get(places[i]) == pixels[pixel]
@@ -172,6 +175,7 @@ pub simd fn Layout.paint(self, panel: Owner, places: [u16], colors: [Color], edi
 
 inline fn pick(places: [u16], colors: [Color], edit pixels: [Color]) {
   require places.size == pixels.size
+  claim cost.steps() <= 8 * pixels.size
   claim every i, place in places { colors.get(place) == pixels[i] }
 
   if pixels.size < lanes {

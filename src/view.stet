@@ -1,4 +1,5 @@
 // A model that has been drawn once, and can be redrawn in any cloth.
+import cost
 import parallel
 import ./band { Band }
 import ./camera { Camera, Lens }
@@ -166,6 +167,12 @@ fn View.owner_at(self, pixel: Size) -> Owner {
   @bands[pixel / @band_size].layout.owner_at(pixel % @band_size)
 }
 
+// How many bands there are from a panel's highest pixel to its lowest.
+spec fn View.band_count(self, panel: Int) -> Int {
+  Extent { first, end } = @extents.get(panel) else return 0
+  end - first
+}
+
 // Returns a picture of this view's size, to dress the panels in.
 pub fn View.blank(self, background: Color) -> Picture {
   Picture.filled(@width, @height, background)
@@ -196,6 +203,12 @@ pub fn View.dress(
     }
   }
 
+  // The work depends on the rows that the panel spans, and not on the picture's height.
+  // `Band.dress` says that within those rows, it depends on the panel's own pixels.
+  claim if succeeds {
+    cost.steps() <= (160 * @band_size + 8100) * @band_count(panel) + 1000
+  }
+
   claim succeeds
     == (0 <= panel < @panel_count()
       and canvas.width == @width
@@ -219,9 +232,30 @@ fn View.paint(self, panel: Size, cloth: Swatch, mapping: Mapping, edit pixels: [
     if @owner_at(i) == panel { filter.gives(cloth, mapping, @seen(i), pixels[i]) }
   }
 
+  claim if succeeds {
+    cost.steps() <= (160 * @band_size + 8100) * @band_count(panel) + 10
+  }
+
   Extent { first, end } = @extents[panel]
   edit rows = pixels[first * @band_size..min(end * @band_size, pixels.size)]
   rows.parallel_chunks(@band_size, (start, edit own) => {
-    @bands[first + start / @band_size].dress(panel, cloth, mapping, edit own)
+    @paint_band(first + start / @band_size, panel, cloth, mapping, edit own)
   })
+}
+
+// A parallel loop's cost is only known if its passes share one limit, so this gives them that.
+inline fn View.paint_band(
+  self,
+  at: Size,
+  panel: Size,
+  cloth: Swatch,
+  mapping: Mapping,
+  edit pixels: [Color],
+) {
+  proved require at < @bands.size
+    and pixels.size == @bands[at].seen.size
+    and panel <= Owner.max_value()
+  claim cost.steps() <= 160 * @band_size + 8000
+
+  @bands[at].dress(panel, cloth, mapping, edit pixels)
 }

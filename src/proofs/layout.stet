@@ -36,3 +36,10 @@ pub proof fn earlier_runs_come_first(runs: [Run], count: Int) {
 
   if count < runs.size { earlier_runs_come_first(runs[..runs.size - 1], count) }
 }
+
+pub proof fn rising_pixels_fit(pixels: [Int], size: Int) {
+  require size >= 0 and is_rising(pixels) and every pixel in pixels { 0 <= pixel < size }
+  claim pixels.size <= size
+
+  if pixels.last() is some(last) { rising_pixels_fit(pixels[..pixels.size - 1], last) }
+}
