@@ -30,6 +30,8 @@ pub fn rgb(red: u8, green: u8, blue: u8) -> Color {
 pub fn channels(color: Color) -> [u8; 3] { [u8(color >> 16), u8.wrap(color >> 8), u8.wrap(color)] }
 
 pub fn Picture.filled(width: Side, height: Side, color: Color) -> Picture {
+  claim never panics
+
   Picture { width, height, pixels: List.filled(width * height, color) }
 }
 
@@ -44,6 +46,7 @@ pub fn Picture.filled_by(width: Side, height: Side, color_at: fn(Int, Int) -> Co
 
 // Reads three bytes for each pixel, as image decoders give them.
 pub fn Picture.from_rgb(width: Int, height: Int, bytes: [u8]) -> Picture fails Problem {
+  claim never panics
   claim succeeds
     == (1 <= width <= max_side and 1 <= height <= max_side and bytes.size == 3 * width * height)
 
@@ -72,6 +75,8 @@ simd fn read_rgb(bytes: [u8], edit colors: [Color]) {
 
 // Returns three bytes for each pixel, as image encoders take them.
 pub fn Picture.to_rgb(self) -> List<u8> {
+  claim never panics
+
   var bytes = List<u8>.filled(3 * @pixels.size, 0)
   bytes.parallel_chunks(3 * batch_pixels, (start, edit batch) => {
     write_rgb(@pixels[start / 3..(start + batch.size) / 3], edit batch)
@@ -94,6 +99,7 @@ simd fn write_rgb(colors: [Color], edit bytes: [u8]) {
 
 pub fn Picture.at(self, x: Int, y: Int) -> Color {
   require 0 <= x < @width, 0 <= y < @height
+  claim never panics
 
   @pixels[y * @width + x]
 }
@@ -104,6 +110,8 @@ pub fn Picture.at(self, x: Int, y: Int) -> Color {
 // Each pixel blends the light of four by four, weighted 1, 3, 3, 1 each way as in a swatch's
 // ladder. A plain mean of two by two would bring back the shimmer that the filter took out.
 pub fn Picture.halved(self) -> Picture {
+  claim never panics
+
   var small = Picture.filled(@width.ceil_div(2), @height.ceil_div(2), 0)
   width = small.width
   small.pixels.parallel_chunks(band_rows * width, (start, edit band) => {

@@ -1,7 +1,9 @@
 // A fabric's repeat, and its ladder of smaller copies.
+part proofs/swatch
+
 import cpu/simd
 import cpu/simd512
-import ./picture { Color, Picture, Side }
+import ./picture { Color, Picture, Side, max_side }
 import ./problem { Problem }
 import ./texel { Row, Texel, lanes, zeros }
 
@@ -29,27 +31,53 @@ pub type Swatch {
   // Whether every texel is the same.
   internal readonly is_plain: Bool,
 }
+  claim 0 < @texels.size < 1 << 31
+  claim every level in 0..=@top {
+    0 <= @starts[level] and @starts[level] + area_at(@width, @height, level) <= @texels.size
+  }
+
+// How many texels a level has, with its border.
+pub spec fn area_at(width: Side, height: Side, level: Level) -> Int {
+  (side_at(width, level) + 2) * (side_at(height, level) + 2)
+}
 
 // `repeat` is one repeat of the pattern, and `width_mm` is how wide that is on the real cloth. Its
 // pixels are taken to be square.
 pub fn Swatch.new(repeat: Picture, width_mm: F32) -> Swatch fails Problem {
+  claim never panics
+
   if not (width_mm.is_finite() and width_mm > 0.0) { fail :bad_repeat_width }
   build(repeat, width_mm)
 }
 
 // A swatch of one color.
-pub fn Swatch.plain(color: Color) -> Swatch { build(Picture.filled(1, 1, color), 1.0) }
+pub fn Swatch.plain(color: Color) -> Swatch {
+  claim never panics
+
+  build(Picture.filled(1, 1, color), 1.0)
+}
 
 // A level's width or height, given level 0's.
 pub inline fn side_at(side: Side, level: Level) -> Side { max(side >> level, 1) }
 
 fn build(repeat: Picture, width_mm: F32) -> Swatch {
+  claim never panics
+
   Picture { width, height, .. } = repeat
   top = max(width, height).bit_width() - 1
   var starts = [i32(0); max_levels], size = 0
   for level in 0..=top {
+    invariant size == start_of(width, height, level)
+    invariant every done in 0..level { starts[done] == start_of(width, height, done) }
+
+    proof ladder_fits(width, height, level + 1)
     starts[level] = i32(size)
     size += (side_at(width, level) + 2) * (side_at(height, level) + 2)
+  }
+
+  proof ladder_fits(width, height, top + 1)
+  prove every level in 0..=top { starts[level] + area_at(width, height, level) <= size } by {
+    starts_rise(width, height, level + 1, top + 1)
   }
 
   var texels = List<Texel>.filled(size, 0)
@@ -60,9 +88,15 @@ fn build(repeat: Picture, width_mm: F32) -> Swatch {
   for level in 1..=top {
     (above, start) = (Int(starts[level - 1]), Int(starts[level]))
     (above_width, above_height) = (side_at(width, level - 1), side_at(height, level - 1))
+    prove side_at(width, level) == side_at(above_width, 1)
+        and side_at(height, level) == side_at(above_height, 1) by {
+      cases level
+    }
+
     shrink(texels[above..start], above_width, above_height, edit texels[start..])
   }
 
+  prove repeat.pixels.size >= height
   is_plain = repeat.pixels.all(color => color == repeat.pixels[0])
   Swatch { width, height, width_mm, top, starts, texels, is_plain }
 }
@@ -78,9 +112,9 @@ inline fn fill_level(
   stride = width + 2
   level[stride..(height + 1) * stride].parallel_chunks(band_rows * stride, (start, edit rows) => {
     fill(start / stride, edit rows)
-    for row in 0..rows.size by stride {
-      rows[row] = rows[row + width]
-      rows[row + width + 1] = rows[row + 1]
+    for y in 0..rows.size / stride {
+      edit row = rows.chunk(y, stride)
+      (row[0], row[width + 1]) = (row[width], row[1])
     }
   })
 
@@ -89,6 +123,9 @@ inline fn fill_level(
 }
 
 simd fn convert_rows(repeat: Picture, first_row: Int, edit rows: [Texel]) {
+  proved require 0 <= first_row and first_row + rows.size / (repeat.width + 2) <= repeat.height
+  claim never panics
+
   simd.enable_gathers()
   simd512.enable()
   width = repeat.width
@@ -102,6 +139,10 @@ simd fn convert_rows(repeat: Picture, first_row: Int, edit rows: [Texel]) {
 
 // Builds the level below `above` at the start of `below`.
 fn shrink(above: [Texel], width: Side, height: Side, edit below: [Texel]) {
+  proved require above.size == (width + 2) * (height + 2)
+  proved require below.size >= (side_at(width, 1) + 2) * (side_at(height, 1) + 2)
+  claim never panics
+
   across = tents(width)
   fill_level(edit below, side_at(width, 1), side_at(height, 1), (first_row, edit rows) => {
     shrink_rows(above, width, height, across, first_row, edit rows)
@@ -110,6 +151,9 @@ fn shrink(above: [Texel], width: Side, height: Side, edit below: [Texel]) {
 
 // The tents of a line's texels, sixteen at a time.
 simd fn tents(side: Side) -> List<[Row; 5]> {
+  claim never panics
+  claim result.size == side_at(side, 1).ceil_div(lanes)
+
   simd512.enable()
   List.filled_by(side_at(side, 1).ceil_div(lanes), step => {
     var weights = [zeros; 5]
@@ -145,6 +189,12 @@ simd fn shrink_rows(
   first_row: Int,
   edit rows: [Texel],
 ) {
+  proved require above.size == (width + 2) * (height + 2)
+  proved require across.size == side_at(width, 1).ceil_div(lanes)
+  proved require 0 <= first_row
+    and first_row + rows.size / (side_at(width, 1) + 2) <= side_at(height, 1)
+  claim never panics
+
   simd512.enable()
   half = side_at(width, 1)
   stride = width + 2
@@ -156,12 +206,13 @@ simd fn shrink_rows(
   for y in 0..rows.size / (half + 2) {
     down = tent(first_row + y, height)
     source = above[2 * (first_row + y) * stride..]
-    if down[4] > 0.0 {
-      blend_down<5>(source, stride, down, edit reds, edit greens, edit blues)
-    } else if down[3] > 0.0 {
-      blend_down<4>(source, stride, down, edit reds, edit greens, edit blues)
-    } else {
+    prove source.size == (height + 2 - 2 * (first_row + y)) * stride
+    if height == 1 {
       blend_down<3>(source, stride, down, edit reds, edit greens, edit blues)
+    } else if height % 2 == 1 and down[4] > 0.0 {
+      blend_down<5>(source, stride, down, edit reds, edit greens, edit blues)
+    } else {
+      blend_down<4>(source, stride, down, edit reds, edit greens, edit blues)
     }
 
     for step, weights in across {
