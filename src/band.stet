@@ -328,6 +328,7 @@ fn sorted_blocks(
 
 pub fn Band.dress(self, panel: Size, cloth: Swatch, mapping: Mapping, edit pixels: [Color]) {
   proved require pixels.size == @seen.size and panel <= Owner.max_value()
+  claim never panics except [filter.Tap.add_light]
   claim every i in 0..pixels.size {
     if @layout.owner_at(i) != panel { pixels[i] == (old pixels)[i] }
   }
@@ -349,6 +350,7 @@ pub fn Band.dress(self, panel: Size, cloth: Swatch, mapping: Mapping, edit pixel
 
 // Returns a color for each place.
 fn Recording.colors(self, cloth: Swatch, mapping: Mapping) -> List<Color> {
+  claim never panics except [filter.Tap.add_light]
   claim result.size == @lane_count()
   claim cost.steps() <= 150 * @lane_count() + 5000
   claim every place, color in result {

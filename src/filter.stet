@@ -34,6 +34,7 @@ fn sample_positions() -> [(F32, F32); max_samples + middle] {
 
 // From here up to twice this, an F32 is a whole number, which its low bits count.
 const whole: F32 = 8_388_608.0
+const whole_bits = Int(whole.bits())
 
 // A pixel's light has been rounded at most 145 times, each by a part in 2^24, and its root has half
 // of that error. This leaves room for a few more roundings.
@@ -62,17 +63,53 @@ data Levels {
 // Every level from `lowest` up. Above the ladder's top, a sample covers whole repeats, and the
 // top's one texel is their mean.
 fn Levels.of(cloth: Swatch, lowest: Int) -> Levels {
+  require 0 <= lowest <= 1
+  claim never panics
+  claim every k in 0..max_levels { result.has(k, cloth, min(lowest + k, cloth.top)) }
+
   var levels = Levels {}
   for k in 0..max_levels {
+    invariant every done in 0..k { levels.has(done, cloth, min(lowest + done, cloth.top)) }
+
     level = min(lowest + k, cloth.top)
     width = swatch.side_at(cloth.width, level)
     levels.stride[k] = i32(width + 2)
-    levels.origin[k] = i32.wrap(cloth.starts[level] - Int(whole.bits()) * (width + 3))
+    levels.origin[k] = i32.wrap(cloth.starts[level] - whole_bits * (width + 3))
     levels.width[k] = F32(width)
     levels.height[k] = F32(swatch.side_at(cloth.height, level))
   }
 
   levels
+}
+
+// Whether lane k has this level of a swatch.
+spec fn Levels.has(self, k: Int, cloth: Swatch, level: swatch.Level) -> Bool {
+  require 0 <= k < lanes
+
+  (width, height) = (swatch.side_at(cloth.width, level), swatch.side_at(cloth.height, level))
+  @stride[k] == width + 2
+    and (@origin[k] + whole_bits * (width + 3) - cloth.starts[level]) % (1 << 32) == 0
+    and identical(@width[k], F32(width))
+    and identical(@height[k], F32(height))
+}
+
+// Where a texel is in the ladder, given its row and column as the bits of `whole` plus each.
+inline fn Levels.index(self, k: Int, row_bits: u32, column_bits: u32) -> i32 {
+  @origin[k] +% i32.wrap(row_bits) *% @stride[k] +% i32.wrap(column_bits)
+}
+
+// Though the sum wraps around, it finds the right texel, and the three that are read with that one
+// are in the ladder too. That `split` gives such a row and column is only tested.
+pub proof fn taps_are_in_ladder(cloth: Swatch, lowest: Int, k: Int, row: Int, column: Int) {
+  spec level = min(lowest + k, cloth.top)
+  spec stride = swatch.side_at(cloth.width, level) + 2
+
+  require 0 <= lowest <= 1 and 0 <= k < max_levels
+  require 0 <= row <= swatch.side_at(cloth.height, level) and 0 <= column < stride - 1
+
+  claim Levels.of(cloth, lowest).index(k, u32(whole_bits + row), u32(whole_bits + column))
+    == cloth.starts[level] + row * stride + column
+  claim cloth.starts[level] + (row + 1) * stride + column + 1 < cloth.texels.size
 }
 
 inline fn Levels.pick(self, wanted: [Level; lanes]) -> Levels {
@@ -98,6 +135,8 @@ pub type Mapping {
 }
 
 pub fn Mapping.of(cloth: Swatch, placement: Placement) -> Mapping {
+  claim never panics
+
   angle = F64(placement.degrees).to_radians()
   texels_per_mm = F64(cloth.width) / F64(cloth.width_mm)
   Mapping {
@@ -133,6 +172,7 @@ pub inline fn colors_for(blocks: [Block], cloth: Swatch, mapping: Mapping) -> Li
 
 // Returns a color for each lane of each block.
 pub fn colors(blocks: [Block], cloth: Swatch, mapping: Mapping) -> List<Color> {
+  claim never panics except [Tap.add_light]
   claim result.size == blocks.size * lanes
   claim cost.steps() <= 2000 * (blocks.size + 1)
 
@@ -154,6 +194,7 @@ pub fn colors(blocks: [Block], cloth: Swatch, mapping: Mapping) -> List<Color> {
 simd fn shade_plain(blocks: [Block], only: Texel, edit out: [Color]) -> List<Size> {
   require out.size == blocks.size * lanes
   claim cost.steps() <= 100 * (blocks.size + 1)
+  claim result.size <= blocks.size and every at in result { at < blocks.size }
 
   simd.enable_gathers()
   simd512.enable()
@@ -296,6 +337,14 @@ inline fn Samples.point(self, sample: Int) -> Point {
   point
 }
 
+// Splits a place into the bits of `whole` plus a whole number, and the rest. That rounds down,
+// except that a whole number may give the one before it. That texel then has no share, so the light
+// is the same.
+inline fn split(place: F32) -> (u32, F32) {
+  rounded = place + (whole - 0.5)
+  (rounded.bits(), place - (rounded - whole))
+}
+
 inline fn Tap.aim(edit self, levels: Levels, point: Point, weight: Row) {
   var above = [i32(0); lanes], shares = [zeros; 4]
   for k in 0..lanes {
@@ -304,14 +353,11 @@ inline fn Tap.aim(edit self, levels: Levels, point: Point, weight: Row) {
     x = at_least(point.u[k].mul_add(levels.width[k], 0.5), 0.5)
     y = at_least(point.v[k].mul_add(levels.height[k], 0.5), 0.5)
 
-    // These round down, except that a whole number may give the one before it. That texel then has
-    // no share, so the light is the same.
-    (column, row) = (x + (whole - 0.5), y + (whole - 0.5))
-    above[k] =
-      levels.origin[k] +% i32.wrap(row.bits()) *% levels.stride[k] +% i32.wrap(column.bits())
+    (column, rightward) = split(x)
+    (row, downward) = split(y)
+    above[k] = levels.index(k, row, column)
 
-    rightward = x - (column - whole)
-    lower = weight[k] * (y - (row - whole))
+    lower = weight[k] * downward
     upper = weight[k] - lower
     shares[1][k] = upper * rightward
     shares[0][k] = upper - shares[1][k]

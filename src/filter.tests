@@ -268,3 +268,31 @@ test "stripes that run away from the camera stay sharp" {
     List.filled_by(64, i => Footprint.of(vec2(0.3, F64(i)), vec2(8.0, 0.0), vec2(0.0, 1.0)))
   expect contrast(filtered(footprints, 1.0, stripes(64, 8.0))) >= 170
 }
+
+// With `taps_are_in_ladder`, this is why the filter never reads outside a level.
+test "every F32 that a sample can be at is split exactly into a texel and a share of the next" {
+  set_time_limit(120s)
+  var right = 0
+  for bits in F32(0.5).bits()..=(F32(picture.max_side) + 0.5).bits() {
+    place = F32.from_bits(bits)
+    (rounded, rest) = split(place)
+    right += Int(0.0 <= rest <= 1.0 and F64(rounded - whole_bits) + F64(rest) == F64(place))
+  }
+
+  // That's sixteen doublings, and then 32,768 to 32,768.5.
+  expect right == (16 << 23) + 129
+}
+
+test "a sample at either end of a repeat, or one that overflowed, reads inside its level" {
+  (width, height) = each((1, 1), (5, 3), (picture.max_side, 2), (2, picture.max_side))
+  cloth = Swatch.new(Picture.filled(width, height, 0), 1.0)
+  levels = Levels.of(cloth, 0)
+  for place in [F32(0), -1e-30, 0.999_999_94, 3e38, -F32.infinity(), F32.nan()] {
+    var tap = Tap {}
+    tap.aim(levels, Samples { u: [place; lanes], v: [place; lanes] }.point(middle), zeros)
+    for level in 0..=cloth.top {
+      end = if level < cloth.top { Int(cloth.starts[level + 1]) } else { cloth.texels.size }
+      expect cloth.starts[level] <= tap.above[level] and tap.below[level] + 1 < end
+    }
+  }
+}

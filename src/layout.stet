@@ -145,6 +145,10 @@ pub fn Layout.owner_at(self, pixel: Int) -> Owner {
 // Gives a panel's pixels their colors. The nth pixel's is `colors[places[n]]`.
 pub simd fn Layout.paint(self, panel: Owner, places: [u16], colors: [Color], edit pixels: [Color]) {
   require panel != nobody
+  proved require places.size == @pixels_of(panel).size
+  proved require every place in places { place < colors.size }
+  proved require every run in @runs { run.end <= pixels.size }
+  claim never panics
   claim cost.steps() <= 10 * (@pixels_of(panel).size + 1)
   claim every i in 0..pixels.size {
     if @owner_at(i) != panel { pixels[i] == (old pixels)[i] }
@@ -167,6 +171,7 @@ pub simd fn Layout.paint(self, panel: Owner, places: [u16], colors: [Color], edi
     Run { start, end, .. } = @runs[n]
     prove every pixel in pixels_in(own[..at]) { pixel < start } by { pixels_are_in_runs(own[..at]) }
     prove pixels_in(own[..at + 1]) == pixels_in(own[..at]) + range_list(start, end)
+    proof earlier_runs_come_first(own, at + 1)
     size = end - start
     pick(places[used..used + size], colors, edit pixels[start..end])
     used += size

@@ -138,6 +138,7 @@ pub fn View.panel_count(self) -> Size { @extents.size }
 // Returns the panel that a pixel shows, or none if it shows the background or is out of the
 // picture.
 pub fn View.panel_at(self, x: Int, y: Int) -> Size? {
+  claim never panics
   claim if result is some(panel) {
     panel < @panel_count() and 0 <= x < @width and 0 <= y < @height
   }
@@ -175,6 +176,8 @@ spec fn View.band_count(self, panel: Int) -> Int {
 
 // Returns a picture of this view's size, to dress the panels in.
 pub fn View.blank(self, background: Color) -> Picture {
+  claim never panics
+
   Picture.filled(@width, @height, background)
 }
 
@@ -223,7 +226,7 @@ pub fn View.dress(
 }
 
 fn View.paint(self, panel: Size, cloth: Swatch, mapping: Mapping, edit pixels: [Color]) {
-  require pixels.size == @width * @height
+  require pixels.size == @width * @height, panel < @panel_count()
   claim every i in 0..pixels.size {
     if @owner_at(i) != panel { pixels[i] == (old pixels)[i] }
   }
@@ -237,6 +240,10 @@ fn View.paint(self, panel: Size, cloth: Swatch, mapping: Mapping, edit pixels: [
   }
 
   Extent { first, end } = @extents[panel]
+
+  // A claim can't allow `add_light`'s panic through a parallel loop, so this shows that the range
+  // is valid, and `paint_band` does the rest.
+  prove first * @band_size <= min(end * @band_size, pixels.size)
   edit rows = pixels[first * @band_size..min(end * @band_size, pixels.size)]
   rows.parallel_chunks(@band_size, (start, edit own) => {
     @paint_band(first + start / @band_size, panel, cloth, mapping, edit own)
@@ -255,6 +262,7 @@ inline fn View.paint_band(
   proved require at < @bands.size
     and pixels.size == @bands[at].seen.size
     and panel <= Owner.max_value()
+  claim never panics except [filter.Tap.add_light]
   claim cost.steps() <= 160 * @band_size + 8000
 
   @bands[at].dress(panel, cloth, mapping, edit pixels)
