@@ -75,7 +75,10 @@ spec fn Recording.is_of(self, pixels: [Int], seen: [Lane]) -> Bool {
 pub fn Band.new(owners: [Owner], rows: [Block], width: Side) -> Band {
   proved require owners.size % width == 0
     and rows.size == width.ceil_div(lanes) * (owners.size / width)
+  proved require owners.size <= layout.max_band_pixels
+  claim never panics
   claim result.seen.size == owners.size
+  claim every panel, _ in result.layout.strips { owners.has(panel) }
   claim every pixel, owner in owners {
     result.layout.owner_at(pixel) == owner
       and identical(result.seen[pixel], seen_in(rows, width, owners.size / width, pixel))
@@ -93,9 +96,12 @@ pub fn Band.new(owners: [Owner], rows: [Block], width: Side) -> Band {
     invariant every done, recording in recordings { recording.is_of(drawn.pixels_of(done), seen) }
 
     if panel == layout.nobody { continue }
+    prove every n in strip { n < drawn.runs.size }
     runs = strip.map(n => drawn.runs[n])
     prove runs == drawn.runs_in_strip(panel)
     proof layout.pixels_are_in_runs(runs)
+    proof layout.strip_is_exact(drawn, panel)
+    proof layout.rising_pixels_fit(pixels_in(runs), owners.size)
     recordings[panel] = record(runs, rows, width, owners.size / width)
   }
 
@@ -117,6 +123,9 @@ data Piece { row: Size, start: Size, end: Size, first: Size }
 
 fn pieces_of(runs: [Run], width: Side, height: Size) -> List<Piece> {
   proved require every run in runs { run.start < run.end <= width * height }
+  proved require width * height <= layout.max_band_pixels
+    and pixels_in(runs).size <= layout.max_band_pixels
+  claim never panics
   claim are_cut_from(result, pixels_in(runs), pixels_in(runs).size, width, height)
 
   spec pixels = pixels_in(runs)
@@ -162,6 +171,9 @@ fn pieces_of(runs: [Run], width: Side, height: Size) -> List<Piece> {
 fn record(runs: [Run], rows: [Block], width: Side, height: Size) -> Recording {
   proved require rows.size == width.ceil_div(lanes) * height
   proved require every run in runs { run.start < run.end <= width * height }
+  proved require width * height <= layout.max_band_pixels
+    and pixels_in(runs).size <= layout.max_band_pixels
+  claim never panics
   claim result.places.size == pixels_in(runs).size
   claim every n, pixel in pixels_in(runs) { result.has(n, seen_in(rows, width, height, pixel)) }
   claim result.lane_count() < pixels_in(runs).size + lanes
@@ -240,12 +252,16 @@ fn sorted_blocks(
 ) -> List<Block> {
   proved require places.size == wanted.size
     and every piece in pieces { piece.is_part_of(wanted, rows) }
+  proved require size_of(pieces) <= layout.max_band_pixels
+  claim never panics
   claim result.size == size_of(pieces).ceil_div(lanes)
   claim every piece in pieces {
     every n in piece.first..piece.after() { has_lane(result, places[n], wanted[n]) }
   }
 
   by_tile = pieces.sorted_by(piece => piece.row)
+  prove every piece in by_tile { piece.is_part_of(wanted, rows) }
+  prove size_of(by_tile) == size_of(pieces)
   steepness = by_tile.map(piece => rows[piece.row].steepness())
   var next = [0; max_reach + 1]
   for i, piece in by_tile {
@@ -259,6 +275,8 @@ fn sorted_blocks(
           == count_before(by_tile, steepness, i, s) + count_in(steepness[i], piece.start, k, s)
       }
 
+      prove every count in next { count >= 0 }
+      prove size_of(by_tile[..i + 1]) <= size_of(by_tile)
       next[steepness[i][k] + 1] += 1
     }
   }

@@ -34,7 +34,7 @@ spec fn are_in_order(runs: [Run]) -> Bool {
 // Whether the strips list just the first `count` runs, in order, each under its owner.
 spec fn are_listed(runs: [Run], strips: Map<Owner, List<u32>>, count: Int) -> Bool {
   (every owner, strip in strips {
-    every at, n in strip {
+    strip.size > 0 and every at, n in strip {
       n < count and runs[n].owner == owner and every before in 0..at { strip[before] < n }
     }
   })
@@ -85,6 +85,7 @@ pub proof fn strip_is_exact(drawn: Layout, panel: Owner) {
 pub fn Layout.new(owners: [Owner]) -> Layout {
   require owners.size <= max_band_pixels
   claim every i, owner in owners { result.owner_at(i) == owner }
+  claim every owner, _ in result.strips { owners.has(owner) }
   claim every run in result.runs { run.end <= owners.size }
 
   runs = runs_of(owners)

@@ -31,6 +31,8 @@ pub fn Lighting.even() -> Lighting { Lighting { ambient: 1.0 } }
 // A broad key light, and a dome of fill light around y, which darkens the creases. Cloth that faces
 // the key gets about the swatch's own color.
 pub fn Lighting.studio(toward_key: Vec3<F32> = vec3(-0.55, 0.75, 0.6)) -> Lighting {
+  claim never panics
+
   var lighting = Lighting { ambient: 0.06 }
   lighting.add_soft_lamp(Lamp { toward: toward_key, brightness: 0.6 }, 20.0, 24)
   lighting.add_soft_lamp(Lamp { toward: vec3(0.0, 1.0, 0.0), brightness: 0.85 }, 90.0, 40)
@@ -40,6 +42,7 @@ pub fn Lighting.studio(toward_key: Vec3<F32> = vec3(-0.55, 0.75, 0.6)) -> Lighti
 // Adds a lamp with soft shadows, as `count` small ones spread up to `degrees` from its direction.
 pub fn Lighting.add_soft_lamp(edit self, lamp: Lamp, degrees: F32, count: Int) {
   require count > 0
+  claim never panics
 
   // A lamp with no direction is kept as it is, for `View.new` to refuse.
   frame = Frame.around(lamp.toward) else return @lamps.push(lamp)
@@ -58,15 +61,21 @@ pub fn Lighting.add_soft_lamp(edit self, lamp: Lamp, degrees: F32, count: Int) {
 pub type Rig { ambient: F64, lamps: List<(F64, ShadowMap)> }
 
 pub fn Rig.new(lighting: Lighting, panels: [Panel]) -> Rig fails Problem {
+  proved require every panel in panels { panel.has_its_corners() }
+  claim never panics except [model.check_count]
+
   if not is_brightness(lighting.ambient) { fail :bad_lighting }
-  casters = Casters.of(panels)
-  lamps = parallel.map(lighting.lamps, lamp => {
+  Rig { ambient: F64(lighting.ambient), lamps: with_shadows(lighting, Casters.of(panels)) }
+}
+
+fn with_shadows(lighting: Lighting, casters: Casters) -> List<(F64, ShadowMap)> fails Problem {
+  claim never panics
+
+  parallel.map(lighting.lamps, lamp => {
     frame = Frame.around(lamp.toward) else fail Problem.bad_lighting
     if not is_brightness(lamp.brightness) { fail Problem.bad_lighting }
     (F64(lamp.brightness), ShadowMap.new(casters, frame, lighting.shadow_detail))
   })
-
-  Rig { ambient: F64(lighting.ambient), lamps }
 }
 
 fn is_brightness(amount: F32) -> Bool { amount.is_finite() and amount >= 0.0 }
@@ -74,6 +83,7 @@ fn is_brightness(amount: F32) -> Bool { amount.is_finite() and amount >= 0.0 }
 // Works out the shade of a tile's pixels. Most lamps light all of a tile or none of it.
 pub simd fn Rig.shade(self, spots: [Spots], edit blocks: [Block]) {
   require blocks.size == spots.size <= tile_rows
+  claim never panics
 
   simd.enable_gathers()
   simd512.enable()

@@ -22,7 +22,29 @@ pub data Panel {
   casts_shadow: Bool = true,
 }
 
+pub spec fn Panel.has_its_corners(self) -> Bool {
+  every corners in @triangles {
+    every corner in corners { corner < @vertices.size }
+  }
+}
+
+// Panels, triangles and vertices are numbered in 31 bits.
+pub const max_count = Int(i32.max_value())
+
+pub fn check_count(count: Int) {
+  claim count <= max_count
+
+  if count > max_count {
+    panic("the model has over two billion panels, triangles or vertices")
+  }
+}
+
 pub fn check(panels: [Panel]) fails Problem {
+  claim never panics
+  claim if succeeds {
+    every panel in panels { panel.has_its_corners() }
+  }
+
   for number, panel in panels {
     for i, vertex in panel.vertices {
       if not (vertex.position.is_finite()

@@ -98,6 +98,10 @@ pub fn Depths.new(width: Side, top: Size, height: Side) -> Depths {
 // Marks each pixel at which the triangle is now the nearest. Its nearness there is the weighted sum
 // of `corners`, so with 1 for each, it's one over the distance.
 pub simd fn Depths.draw(edit self, triangle: Triangle, corners: [F64; 3], mark: u32) {
+  claim never panics
+  claim @marks.size == old @marks.size
+  claim every i, it in @marks { it == mark or it == (old @marks)[i] }
+
   [a, b, c] = triangle.weights
   slope = a.scale(corners[0]) + b.scale(corners[1]) + c.scale(corners[2])
   (first, end) = triangle.rows(picture.max_side)

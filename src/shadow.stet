@@ -33,21 +33,48 @@ type Numbers = [F64; batch]
 // The panels that cast shadows as one mesh, which all the lamps share. Its last batch is filled up
 // with triangles that have no area.
 pub type Casters { points: Cloud, batches: List<[[u32; batch]; 3]> }
+  claim @points.has_size(@points.x.size) and are_corners(@batches, @points.x.size)
+
+spec fn Cloud.has_size(self, size: Int) -> Bool {
+  @x.size == size and @y.size == size and @z.size == size
+}
+
+spec fn are_corners(batches: [[[u32; batch]; 3]], point_count: Int) -> Bool {
+  every corners in batches {
+    every i in 0..3 {
+      every k in 0..batch { corners[i][k] < point_count }
+    }
+  }
+}
 
 pub fn Casters.of(panels: [Panel]) -> Casters {
+  proved require every panel in panels { panel.has_its_corners() }
+  claim never panics except [model.check_count]
+
   var points = Cloud { x: [], y: [], z: [] }, batches = List<[[u32; batch]; 3]>(), count = 0
   for panel in panels {
+    invariant batches.size == count.ceil_div(batch) and points.has_size(points.x.size)
+    invariant are_corners(batches, points.x.size)
+
     if not panel.casts_shadow { continue }
+    point_count = points.x.size + panel.vertices.size
+    model.check_count(point_count)
     for corners in panel.triangles {
+      invariant batches.size == count.ceil_div(batch) and are_corners(batches, point_count)
+
       if count % batch == 0 { batches.push([[0; batch]; 3]) }
       for i, corner in corners {
+        invariant batches.size == count / batch + 1 and are_corners(batches, point_count)
+
         batches[count / batch][i][count % batch] = u32(points.x.size + corner)
       }
 
       count += 1
     }
 
-    for vertex in panel.vertices {
+    for at, vertex in panel.vertices {
+      invariant points.has_size(point_count - panel.vertices.size + at)
+
       points.x.push(F64(vertex.position.x))
       points.y.push(F64(vertex.position.y))
       points.z.push(F64(vertex.position.z))
@@ -73,6 +100,10 @@ pub type ShadowMap {
   // The lowest and the highest nearness in each square of `cell_side` pixels, margins included.
   cells: List<(F32, F32)>,
 }
+  claim @nearness.size == area_of(@side)
+  claim @cells.size == cells_per_side(@side) * cells_per_side(@side)
+
+spec fn area_of(side: Side) -> Int { stride_of(side) * cells_per_side(side) * cell_side }
 
 const cell_side = 8
 
@@ -81,6 +112,8 @@ fn cells_per_side(side: Side) -> Size { (side + 2 * margin).ceil_div(cell_side) 
 pub inline fn stride_of(side: Side) -> Size { (cells_per_side(side) + 1) * cell_side }
 
 pub fn ShadowMap.new(casters: Casters, frame: Frame, side: Side) -> ShadowMap {
+  claim never panics
+
   var points = located(casters.points, frame)
   (xs, ys, zs) = (range_of(points.x), range_of(points.y), range_of(points.z))
   extent = max(xs.1 - xs.0, ys.1 - ys.0)
@@ -112,6 +145,10 @@ fn empty(side: Side) -> List<F32> {
 }
 
 simd fn cells_of(nearness: [F32], side: Side) -> List<(F32, F32)> {
+  proved require nearness.size == area_of(side)
+  claim never panics
+  claim result.size == cells_per_side(side) * cells_per_side(side)
+
   (count, stride) = (cells_per_side(side), stride_of(side))
   List.filled_by(count * count, cell => {
     corner = (cell / count * stride + cell % count) * cell_side
@@ -133,6 +170,10 @@ simd fn cells_of(nearness: [F32], side: Side) -> List<(F32, F32)> {
 }
 
 simd fn located(points: Cloud, frame: Frame) -> Cloud {
+  proved require points.has_size(points.x.size)
+  claim never panics
+  claim result.has_size(points.x.size)
+
   Cloud { x: along(points, frame.x), y: along(points, frame.y), z: along(points, frame.z) }
 }
 
@@ -178,12 +219,20 @@ data Spans {
   at_zero: Numbers = [0.0; batch],
 }
 
+spec fn Spans.are_in_map(self, side: Side) -> Bool {
+  every k in 0..batch { 0 <= @start[k] <= last_index(side) and 0 <= @size[k] <= side }
+}
+
 // How many rows of a batch are worked out before they're filled.
 const span_rows = 16
 
 // A lamp's triangles cover a few pixels each, so it draws a batch of them side by side. It gets
 // just what `raster.Depths.draw` would.
 simd fn draw(batches: [[[u32; batch]; 3]], points: Cloud, side: Side, edit nearness: [F32]) {
+  proved require nearness.size == area_of(side)
+  proved require points.has_size(points.x.size) and are_corners(batches, points.x.size)
+  claim never panics
+
   simd.enable_gathers()
   simd512.enable()
   var spans = [Spans {}; span_rows]
@@ -197,7 +246,13 @@ simd fn draw(batches: [[[u32; batch]; 3]], points: Cloud, side: Side, edit nearn
 
     for first in 0..Int(tallest) by span_rows {
       count = min(tallest - first, span_rows)
-      for row in 0..count { spans[row].find(triangles, F64(first + row), side) }
+      for row in 0..count {
+        invariant every done in 0..row { spans[done].are_in_map(side) }
+
+        spans[row].find(triangles, F64(first + row), side)
+      }
+
+      prove last_index(side) + side + batch <= nearness.size
       for k in 0..batch {
         per_x = triangles.nearness.per_x[k]
         for found in spans[..count] {
@@ -264,11 +319,29 @@ inline fn Triangles.of(corners: [[u32; batch]; 3], points: Cloud, side: F64) -> 
 
 inline fn within(place: F64, side: F64) -> F64 { at_most(at_least(place, 0.0), side) }
 
+// Where a pixel is in a map. The sum is exact, but the claim leaves a pixel's room for rounding.
+inline fn index_of(x: F64, y: F64, side: Side) -> i32 {
+  proved require -4.0 <= x <= F64(side) + 1.0 and -4.0 <= y <= F64(side)
+  claim 0 <= result <= last_index(side)
+
+  stride = stride_of(side)
+  index = y.mul_add(F64(stride), x + F64(margin * (stride + 1)))
+  i32(index.to_int_clamped(0, i32.max_value()))
+}
+
+spec fn last_index(side: Side) -> Int { (side + margin) * stride_of(side) + side + margin + 2 }
+
 // Finds each triangle's span, `row` rows below its top.
 inline fn Spans.find(edit self, triangles: Triangles, row: F64, side: Side) {
-  (width, stride) = (F64(side), F64(stride_of(side)))
+  claim @are_in_map(side)
+
+  width = F64(side)
   var start = [i32(0); batch], size = [i32(0); batch], x = [0.0; batch], at_zero = [0.0; batch]
   for k in 0..batch {
+    invariant every done in 0..k {
+      0 <= start[done] <= last_index(side) and 0 <= size[done] <= side
+    }
+
     top = triangles.top[k] + row
     y = top + 0.5
     var left = 0.0, right = if top < triangles.bottom[k] { width } else { -1.0 }
@@ -281,12 +354,11 @@ inline fn Spans.find(edit self, triangles: Triangles, row: F64, side: Side) {
       right = if (per_x[k] == 0.0) & (weight < 0.0) { -1.0 } else { right }
     }
 
-    first = at_most((left - 0.5).ceil(), width)
-    size[k] = i32(((right + 0.5).floor() - first).to_int_clamped(0, picture.max_side))
+    first = within((left - 0.5).ceil(), width)
+    size[k] = i32(((right + 0.5).floor() - first).to_int_clamped(0, side))
 
     // A triangle that has run out of rows still gets a place in the map, for its empty span.
-    pixel = (at_most(top, width) + F64(margin)).mul_add(stride, first + F64(margin))
-    start[k] = i32(pixel.to_int_clamped(0, i32.max_value()))
+    start[k] = index_of(first, within(top, width), side)
     x[k] = first + 0.5
     at_zero[k] = triangles.nearness.per_y[k] * y + triangles.nearness.base[k]
   }
@@ -326,6 +398,8 @@ pub type Exposure = all_lit | all_dark | unknown
 
 // Whether the lamp reaches every point in a box, or none of them, whatever their normals are.
 pub fn ShadowMap.exposure_of_box(self, center: Vec3<F64>, half: Vec3<F64>) -> Exposure {
+  claim never panics
+
   at = (@frame.locate(center) - @origin).scale(@pixels_per_unit)
   rounding = 1e-12 * (center.abs() + half + @origin.abs()).dot(vec3(1.0, 1.0, 1.0))
   reach = vec3(half.dot(@frame.x.abs()), half.dot(@frame.y.abs()), half.dot(@frame.z.abs()))
@@ -343,8 +417,9 @@ pub fn ShadowMap.exposure_of_box(self, center: Vec3<F64>, half: Vec3<F64>) -> Ex
 
   var low = F32.infinity(), high = F32(0)
   for y in first_y..=last_y {
-    for cell in @cells.chunk(y, cells_per_side(@side))[first_x..=last_x] {
-      (low, high) = (at_most(cell.0, low), at_least(cell.1, high))
+    row = @cells.chunk(y, cells_per_side(@side))
+    for x in first_x..=last_x {
+      (low, high) = (at_most(row[x].0, low), at_least(row[x].1, high))
     }
   }
 
@@ -358,6 +433,8 @@ inline fn ShadowMap.cell_at(self, place: F64) -> Size {
 
 // How much of the lamp each point can see, from 0 to 1.
 pub inline fn ShadowMap.exposures(self, spots: Spots) -> Wide {
+  claim never panics
+
   var at = [[0.0; lanes]; 3]
   for i, axis in [@frame.x, @frame.y, @frame.z] {
     (places, leans) = (along_axis(spots.position, axis), along_axis(spots.normal, axis))
@@ -374,12 +451,12 @@ pub inline fn ShadowMap.exposures(self, spots: Spots) -> Wide {
   var downward = [0.0; lanes]
   var height = [0.0; lanes]
   for k in 0..lanes {
+    invariant every done in 0..k { 0 <= corner[done] <= last_index(@side) }
+
     x = at_most(at_least(at[0][k] - 0.5, -F64(margin)), side)
     y = at_most(at_least(at[1][k] - 0.5, -F64(margin)), side)
     (left, top) = (x.floor(), y.floor())
-    corner[k] = i32(
-      top.mul_add(F64(stride), left + F64(margin * (stride + 1))).to_int_clamped(0, i32.max_value())
-    )
+    corner[k] = index_of(left, top, @side)
     (rightward[k], downward[k]) = (x - left, y - top)
     height[k] = if at[2][k] < 0.0 { 0.0 } else { at[2][k] }
   }

@@ -7,7 +7,7 @@ import ./block { Block }
 import ./camera { Lens }
 import ./footprint { Footprint }
 import ./layout { Owner }
-import ./model { Panel }
+import ./model { Panel, check_count, max_count }
 import ./picture { Side }
 import ./raster { Depths, Triangle, unmarked }
 import ./texel { lanes }
@@ -15,28 +15,71 @@ import ./texel { lanes }
 // A triangle, by its panel's position in the model and its own in the panel.
 pub data Name { panel: u32, number: u32 }
 
+// Whether these all name triangles that the camera can see.
+pub spec fn are_seen(names: [Name], panels: [Panel], lens: Lens) -> Bool {
+  every name in names { is_seen(name, panels, lens) }
+}
+
+spec fn is_seen(name: Name, panels: [Panel], lens: Lens) -> Bool {
+  name.panel <= max_count
+    and panels.get(name.panel) is some(panel)
+    and can_draw(panel, name.number, lens)
+}
+
+spec fn can_draw(panel: Panel, number: Int, lens: Lens) -> Bool {
+  panel.has_its_corners()
+    and panel.triangles.get(number) is some(corners)
+    and seen(panel, corners, lens) is not none
+}
+
 // Lists the triangles that may reach each band of `rows` rows, in the model's order.
 pub fn sort_into_bands(panels: [Panel], lens: Lens, height: Side, rows: Side) -> List<List<Name>> {
+  proved require every panel in panels { panel.has_its_corners() }
+  claim never panics except [check_count]
   claim result.size == height.ceil_div(rows)
+  claim every names in result { names.size <= max_count and are_seen(names, panels, lens) }
 
+  check_count(panels.size)
   var bands = List.filled(height.ceil_div(rows), List<Name>())
   for owner, panel in panels {
-    reached = parallel.map(panel.triangles, corners => {
-      (top, bottom) = (seen(panel, corners, lens) else return (0, 0)).rows(height)
-      if top < bottom { (top / rows, bottom.ceil_div(rows)) } else { (0, 0) }
-    })
+    invariant every names in bands { are_seen(names, panels, lens) }
 
-    for number, (first, end) in reached {
-      for edit names in bands[first..end] {
-        names.push(Name { panel: u32(owner), number: u32(number) })
+    check_count(panel.triangles.size)
+    for number, (first, end) in bands_reached(panel, lens, height, rows) {
+      invariant every names in bands { are_seen(names, panels, lens) }
+
+      for at in first..end {
+        invariant every names in bands { are_seen(names, panels, lens) }
+
+        bands[at].push(Name { panel: u32(owner), number: u32(number) })
       }
     }
   }
 
+  for names in bands { check_count(names.size) }
   bands
 }
 
+// The bands that each of a panel's triangles may reach, as a start and an end.
+fn bands_reached(panel: Panel, lens: Lens, height: Side, rows: Side) -> List<(Int, Int)> {
+  proved require panel.has_its_corners()
+  claim never panics
+  claim result.size == panel.triangles.size
+  claim every number, reached in result {
+    0 <= reached.0 <= reached.1 <= height.ceil_div(rows)
+      and (reached.1 == 0 or can_draw(panel, number, lens))
+  }
+
+  parallel.map(panel.triangles, corners => {
+    (top, bottom) = (seen(panel, corners, lens) else return (0, 0)).rows(height)
+    if top < bottom { (top / rows, bottom.ceil_div(rows)) } else { (0, 0) }
+  })
+}
+
 fn seen(panel: Panel, corners: [u32; 3], lens: Lens) -> Triangle? {
+  proved require every corner in corners { corner < panel.vertices.size }
+  claim never panics
+
   [a, b, c] = per_corner(corners, at => lens.project(panel.vertices[at].position))
   Triangle.of(a, b, c)
 }
@@ -45,9 +88,19 @@ fn seen(panel: Panel, corners: [u32; 3], lens: Lens) -> Triangle? {
 pub data Nearest { owners: List<Owner>, marks: List<u32>, faces: List<Face> }
 
 pub fn find_nearest(panels: [Panel], names: [Name], lens: Lens, take depths: Depths) -> Nearest {
+  proved require names.size <= max_count and are_seen(names, panels, lens)
+  proved require every mark in depths.marks { mark == unmarked }
+  claim never panics
+  claim every owner in result.owners { layout.nobody <= owner < panels.size }
+  claim every pixel, mark in result.marks {
+    if mark == unmarked { result.owners[pixel] == layout.nobody } else { mark < result.faces.size }
+  }
+
   claim result.owners.size == old depths.marks.size and result.marks.size == result.owners.size
 
   for mark, name in names {
+    invariant every it in depths.marks { it == unmarked or it < mark }
+
     panel = panels[name.panel]
     triangle = seen(panel, panel.triangles[name.number], lens) else panic("it was seen before")
     depths.draw(triangle, [1.0, 1.0, 1.0], u32(mark))
@@ -56,8 +109,21 @@ pub fn find_nearest(panels: [Panel], names: [Name], lens: Lens, take depths: Dep
   var owners = List.filled(depths.marks.size, layout.nobody), marks = copy depths.marks
   var faces = List<Face>(), face_of = List.filled(names.size, unmarked)
   for pixel, edit mark in marks {
+    invariant faces.size <= pixel
+    invariant owners.size == marks.size and face_of.size == names.size
+    invariant every face in face_of { face == unmarked or face < faces.size }
+    invariant every owner in owners { layout.nobody <= owner < panels.size }
+    invariant every i in pixel..marks.size {
+      marks[i] == depths.marks[i] and owners[i] == layout.nobody
+    }
+
+    invariant every i in 0..pixel {
+      if marks[i] == unmarked { owners[i] == layout.nobody } else { marks[i] < faces.size }
+    }
+
     if mark == unmarked { continue }
     name = names[mark]
+    prove is_seen(name, panels, lens)
     if face_of[mark] == unmarked {
       face_of[mark] = u32(faces.size)
       faces.push(Face.of(panels[name.panel], name.number, lens))
@@ -82,6 +148,9 @@ pub type Face {
 }
 
 pub fn Face.of(panel: Panel, number: u32, lens: Lens) -> Face {
+  proved require can_draw(panel, number, lens)
+  claim never panics
+
   vertices = per_corner(panel.triangles[number], at => panel.vertices[at])
   positions = per_corner(vertices, vertex => vertex.position.to_f64())
   across = (positions[1] - positions[0]).cross(positions[2] - positions[0]).normalize_or_zero()
@@ -128,12 +197,16 @@ pub simd fn look(
   edit spots: Spots,
 ) {
   require marks.size <= lanes
+  proved require every mark in marks { mark == unmarked or mark < faces.size }
+  claim never panics
 
   simd512.enable()
   var row = [unmarked; lanes], blends = Blends {}
   row[..marks.size].copy_from(marks)
   var waiting = masks.bitmask_x16(k => row[k] != unmarked)
   while waiting != 0 {
+    invariant every k in 0..lanes { not has_bit32(waiting, k) or row[k] < faces.size }
+
     mark = row[waiting.trailing_zeros()]
     faces[mark].blend(x, y, row, mark, edit blends)
     waiting &= masks.bitmask_x16(k => row[k] != mark)

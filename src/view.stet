@@ -11,7 +11,7 @@ import ./model { Panel }
 import ./picture { Color, Picture, Side }
 import ./problem { Problem }
 import ./raster { Depths, unmarked }
-import ./surface { Nearest, Spots }
+import ./surface { Name, Nearest, Spots }
 import ./swatch { Swatch }
 import ./texel { lanes }
 
@@ -68,24 +68,52 @@ pub fn View.new(panels: [Panel], seen_by: Camera, lit_by: Lighting = Lighting.st
       and result.panel_count() == panels.size
   }
 
+  claim never panics except [model.check_count]
+
   model.check(panels)
   lens = Lens.of(seen_by)
   rig = Rig.new(lit_by, panels)
   Camera { width, height, .. } = seen_by
   rows = band.rows_per_band(width)
   names = surface.sort_into_bands(panels, lens, height, rows)
-  bands = parallel.filled_by(names.size, at => {
+  bands = draw_bands(panels, names, lens, rig, width, height)
+  View { width, height, band_size: rows * width, bands, extents: extents_of(bands, panels.size) }
+}
+
+fn draw_bands(
+  panels: [Panel],
+  names: [List<Name>],
+  lens: Lens,
+  rig: Rig,
+  width: Side,
+  height: Side,
+) -> List<Band> {
+  proved require names.size == height.ceil_div(band.rows_per_band(width))
+  proved require every some_names in names {
+    some_names.size <= model.max_count and surface.are_seen(some_names, panels, lens)
+  }
+
+  claim never panics
+  claim result.size == names.size
+  claim are_stacked(result, band.rows_per_band(width) * width, width * height)
+  claim every drawn in result {
+    every panel, _ in drawn.layout.strips { layout.nobody <= panel < panels.size }
+  }
+
+  rows = band.rows_per_band(width)
+  parallel.filled_by(names.size, at => {
     top = at * rows
     nearest =
       surface.find_nearest(panels, names[at], lens, Depths.new(width, top, min(rows, height - top)))
     Band.new(nearest.owners, record(nearest, top, width, rig), width)
   })
-
-  View { width, height, band_size: rows * width, bands, extents: extents_of(bands, panels.size) }
 }
 
 // Records the pixels of the band that starts at row `top`, tile by tile.
 fn record(nearest: Nearest, top: Int, width: Side, rig: Rig) -> List<Block> {
+  proved require 0 <= top <= picture.max_side and nearest.marks.size / width <= band.tile_rows
+  proved require every mark in nearest.marks { mark == unmarked or mark < nearest.faces.size }
+  claim never panics
   claim result.size == width.ceil_div(lanes) * (nearest.marks.size / width)
 
   height = nearest.marks.size / width
@@ -107,6 +135,11 @@ fn record(nearest: Nearest, top: Int, width: Side, rig: Rig) -> List<Block> {
 }
 
 fn extents_of(bands: [Band], panel_count: Size) -> List<Extent> {
+  proved require every drawn in bands {
+    every panel, _ in drawn.layout.strips { layout.nobody <= panel < panel_count }
+  }
+
+  claim never panics
   claim result.size == panel_count and are_extents(result, bands, bands.size)
 
   var extents = List.filled(panel_count, Extent {})
