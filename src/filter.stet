@@ -176,12 +176,27 @@ pub fn colors(blocks: [Block], cloth: Swatch, mapping: Mapping) -> List<Color> {
   claim result.size == blocks.size * lanes
   claim cost.steps() <= 2000 * (blocks.size + 1)
 
+  // In full light a plain swatch keeps exactly its color, whatever the footprint is.
+  claim if cloth.only_color is some(only) {
+    every place, color in result {
+      if is_full(lane_at(blocks, place).shade) { color == only }
+    }
+  }
+
   var out = List<Color>.filled(blocks.size * lanes, 0)
-  if cloth.is_plain {
-    doubtful = shade_plain(blocks, cloth.texels[0], edit out)
+  if cloth.only_color is some(only) {
+    doubtful = shade_plain(blocks, only, edit out)
     var redone = List<Color>.filled(doubtful.size * lanes, 0)
-    filter_blocks(doubtful.map(at => blocks[at]), cloth.texels, mapping, edit redone)
-    for i, at in doubtful { out.chunk(at, lanes).copy_from(redone.chunk(i, lanes)) }
+    filter_blocks(doubtful.map(doubt => blocks[doubt.at]), cloth.texels, mapping, edit redone)
+    for i, doubt in doubtful {
+      invariant are_exact(out, blocks, blocks.size, only)
+
+      for k in 0..lanes {
+        invariant are_exact(out, blocks, blocks.size, only)
+
+        if doubt.has(k) { out[doubt.at * lanes + k] = redone[i * lanes + k] }
+      }
+    }
   } else {
     filter_blocks(blocks, cloth.texels, mapping, edit out)
   }
@@ -189,35 +204,100 @@ pub fn colors(blocks: [Block], cloth: Swatch, mapping: Mapping) -> List<Color> {
   out
 }
 
+// Whether a shade is 1, give or take some rounding.
+pub spec fn is_full(shade: F32) -> Bool { 0.9999 <= shade <= 1.0001 }
+
+// Whether each lane that's in full light, in the first `count` blocks, has this color.
+spec fn are_exact(found: [Color], blocks: [Block], count: Int, only: Color) -> Bool {
+  found.size == blocks.size * lanes and every place in 0..count * lanes {
+    if is_full(lane_at(blocks, place).shade) { found.get(place) == only }
+  }
+}
+
+// A block, and a bit for each of its lanes whose color isn't settled.
+data Doubt { at: Size, lane_bits: u16 }
+
+inline fn Doubt.has(self, k: Int) -> Bool {
+  require 0 <= k < lanes
+
+  (@lane_bits >> k) & 1 == 1
+}
+
+spec fn Doubt.spares_full_light(self, blocks: [Block]) -> Bool {
+  @at < blocks.size and every k in 0..lanes { not (@has(k) and is_full(blocks[@at].shade[k])) }
+}
+
 // A plain swatch needs no samples, since their mean is its own light, apart from rounding. This
-// returns the blocks in which that rounding could decide a color, for the filter to do.
-simd fn shade_plain(blocks: [Block], only: Texel, edit out: [Color]) -> List<Size> {
+// returns the lanes in which that rounding could decide a color, for the filter to do.
+simd fn shade_plain(blocks: [Block], only: Color, edit out: [Color]) -> List<Doubt> {
   require out.size == blocks.size * lanes
   claim cost.steps() <= 100 * (blocks.size + 1)
-  claim result.size <= blocks.size and every at in result { at < blocks.size }
+  claim result.size <= blocks.size and every doubt in result { doubt.spares_full_light(blocks) }
+  claim are_exact(out, blocks, blocks.size, only)
 
   simd.enable_gathers()
   simd512.enable()
-  roots = [texel.red(only), texel.green(only), texel.blue(only)]
-  var doubtful = List<Size>()
+  var doubtful = List<Doubt>()
   for at, pixels in blocks {
+    invariant are_exact(out, blocks, at, only)
+    invariant every doubt in doubtful { doubt.spares_full_light(blocks) }
+
     if at + 4 * prefetch_blocks < blocks.size { blocks[at + 4 * prefetch_blocks].shade.prefetch(0) }
-    var low = [zeros; 3], high = [zeros; 3]
-    for k in 0..lanes {
-      gain = pixels.shade[k].sqrt()
-      for channel in 0..3 {
-        low[channel][k] = gain * (roots[channel] * (1.0 - max_root_error))
-        high[channel][k] = gain * (roots[channel] * (1.0 + max_root_error))
-      }
+    var gains = zeros
+    for k in 0..lanes { gains[k] = pixels.shade[k].sqrt() }
+    prove every k in 0..lanes {
+      if is_full(pixels.shade[k]) { is_full(gains[k]) }
     }
 
-    darkest = texel.colors_of_roots(low, texel.unplacing)
-    lightest = texel.colors_of_roots(high, texel.unplacing)
+    darkest = shaded(only, gains, 1.0 - max_root_error)
+    lightest = shaded(only, gains, 1.0 + max_root_error)
     out.chunk(at, lanes).copy_from(darkest)
-    if masks.bitmask_x16(k => darkest[k] != lightest[k]) != 0 { doubtful.push(at) }
+    lane_bits = masks.bitmask_x16(k => darkest[k] != lightest[k])
+    if lane_bits != 0 { doubtful.push(Doubt { at, lane_bits }) }
   }
 
   doubtful
+}
+
+// A color whose roots are multiplied by `error`, and by each lane's gain.
+inline fn shaded(color: Color, gains: Row, error: F32) -> [Color; lanes] {
+  proved require is_full(error)
+  claim every k in 0..lanes {
+    if is_full(gains[k]) { result[k] == color }
+  }
+
+  stored = texel.of_color(color)
+  found = [
+    scaled(texel.red(stored), gains, error),
+    scaled(texel.green(stored), gains, error),
+    scaled(texel.blue(stored), gains, error),
+  ]
+
+  prove every k in 0..lanes {
+    if is_full(gains[k]) { texel.color_at(found, texel.unplacing, k) == color }
+  } by {
+    texel.near_roots_give_color(color, found, k)
+  }
+
+  texel.colors_of_roots(found, texel.unplacing)
+}
+
+inline fn scaled(root: F32, gains: Row, error: F32) -> Row {
+  proved require 0.0 <= root <= 2e9 and is_full(error)
+  claim every k in 0..lanes {
+    if is_full(gains[k]) { texel.is_near(result[k], root) }
+  }
+
+  var row = zeros
+  for k in 0..lanes {
+    invariant every done in 0..k {
+      if is_full(gains[done]) { texel.is_near(row[done], root) }
+    }
+
+    row[k] = gains[k] * (root * error)
+  }
+
+  row
 }
 
 // Where each lane's samples are, in repeats. Sample i is at `u + i * step_u`, with a weight of

@@ -21,7 +21,7 @@ fn filtered(
   found = colors(blocks, cloth, mapping)
 
   // A plain swatch skips the filter where it can, so put it through that too.
-  if cloth.is_plain {
+  if cloth.only_color is not none {
     var unskipped = List<Color>.filled(found.size, 0)
     filter_blocks(blocks, cloth.texels, mapping, edit unskipped)
     expect found == unskipped
@@ -193,6 +193,37 @@ test "a plain swatch is exact at the ends of F32's range" {
   (x, step) = (each(0.0, -1e-30, 3e38), each(0.0, 1e-40, 3e38, 1e60))
   expect filtered([Footprint.of(vec2(x, x), vec2(step, 0.0), vec2(0.0, 1.0))], 1.0, cloth)
     == [0x01fe80]
+}
+
+test "the sampler keeps the exact color of a wide, plain ground in a pattern" {
+  // The swatch is 200 mm wide, and its one spot is at least 60 mm from every footprint's center.
+  for value in 0..256 {
+    color = picture.rgb(u8(value), u8(255 - value), u8((value + 100) % 256))
+    repeat = Picture.filled_by(90 + value % 13, 90 + value % 7, (x, y) => {
+      if x < 2 and y < 2 { color ^ 0xff_ffff } else { color }
+    })
+
+    cloth = Swatch.new(repeat, 200.0)
+    expect cloth.only_color is none
+    footprints = any_footprints(160, u32(value))
+      .filter(covered => covered.length < 30.0 and covered.breadth < 8.0)
+      .map(covered => Footprint {
+        ..covered,
+        center: covered.center.scale(0.1) + vec2(F32(100), 100.0),
+      })
+
+    expect footprints.size > 100 and filtered(footprints, 1.0, cloth).all(found => found == color)
+  }
+}
+
+test "a plain color's neighbors in a block don't change it, even if their shades are doubtful" {
+  cloth = Swatch.plain(0x80_80ff)
+  var pixels = Block { shade: [1.0; lanes] }
+  pixels.shade[3] = (509.5 / F32(1023)).powi(2)
+  var shortcut = List<Color>.filled(lanes, 0)
+  expect shade_plain([pixels], 0x80_80ff, edit shortcut) == [Doubt { at: 0, lane_bits: 1 << 3 }]
+  found = colors([pixels], cloth, Mapping.of(cloth, Placement {}))
+  expect found.count(color => color == 0x80_80ff) == lanes - 1 and found[3] & 255 < 140
 }
 
 test "stripes that are too fine to see don't shimmer" {

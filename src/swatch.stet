@@ -28,8 +28,8 @@ pub type Swatch {
   internal readonly starts: [i32; max_levels],
   internal readonly texels: List<Texel>,
 
-  // Whether every texel is the same.
-  internal readonly is_plain: Bool,
+  // The color of every pixel, if it's plain.
+  internal readonly only_color: Color?,
 }
   claim 0 < @texels.size < 1 << 31
   claim every level in 0..=@top {
@@ -41,10 +41,18 @@ pub spec fn area_at(width: Side, height: Side, level: Level) -> Int {
   (side_at(width, level) + 2) * (side_at(height, level) + 2)
 }
 
+spec fn is_only_color(found: Color?, repeat: Picture) -> Bool {
+  every color: Color {
+    (found == color) == every pixel in repeat.pixels { pixel == color }
+  }
+}
+
 // `repeat` is one repeat of the pattern, and `width_mm` is how wide that is on the real cloth. Its
 // pixels are taken to be square.
 pub fn Swatch.new(repeat: Picture, width_mm: F32) -> Swatch fails Problem {
   claim never panics
+  claim succeeds == (width_mm.is_finite() and width_mm > 0.0)
+  claim if succeeds { is_only_color(result.only_color, repeat) }
 
   if not (width_mm.is_finite() and width_mm > 0.0) { fail :bad_repeat_width }
   build(repeat, width_mm)
@@ -53,6 +61,7 @@ pub fn Swatch.new(repeat: Picture, width_mm: F32) -> Swatch fails Problem {
 // A swatch of one color.
 pub fn Swatch.plain(color: Color) -> Swatch {
   claim never panics
+  claim result.only_color == color
 
   build(Picture.filled(1, 1, color), 1.0)
 }
@@ -62,6 +71,7 @@ pub inline fn side_at(side: Side, level: Level) -> Side { max(side >> level, 1) 
 
 fn build(repeat: Picture, width_mm: F32) -> Swatch {
   claim never panics
+  claim is_only_color(result.only_color, repeat)
 
   Picture { width, height, .. } = repeat
   top = max(width, height).bit_width() - 1
@@ -97,8 +107,9 @@ fn build(repeat: Picture, width_mm: F32) -> Swatch {
   }
 
   prove repeat.pixels.size >= height
-  is_plain = repeat.pixels.all(color => color == repeat.pixels[0])
-  Swatch { width, height, width_mm, top, starts, texels, is_plain }
+  first = repeat.pixels[0]
+  only_color = if repeat.pixels.all(color => color == first) { some(first) } else { none }
+  Swatch { width, height, width_mm, top, starts, texels, only_color }
 }
 
 // Builds the level at the start of `level`. `fill` writes each band of rows, and this adds the

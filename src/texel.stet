@@ -196,6 +196,8 @@ pub inline fn colors_of(light: Lights, scales: [F32; 3]) -> [Color; lanes] {
 
 // The same, given the light's square roots.
 pub inline fn colors_of_roots(exact: [Row; 3], scales: [F32; 3]) -> [Color; lanes] {
+  claim every k in 0..lanes { result[k] == color_at(exact, scales, k) }
+
   var found = [[Channel(0); lanes]; 3], colors = [Color(0); lanes]
   for channel in 0..3 {
     var root = [i32(0); lanes]
@@ -211,4 +213,33 @@ pub inline fn colors_of_roots(exact: [Row; 3], scales: [F32; 3]) -> [Color; lane
   }
 
   colors
+}
+
+pub spec fn color_at(exact: [Row; 3], scales: [F32; 3], k: Int) -> Int {
+  require 0 <= k < lanes
+
+  channel_of_root[nearest_root(exact[0][k], scales[0])] * 65_536
+    + channel_of_root[nearest_root(exact[1][k], scales[1])] * 256
+    + channel_of_root[nearest_root(exact[2][k], scales[2])]
+}
+
+pub spec fn is_near(found: F32, root: F32) -> Bool {
+  0.0 <= root <= 2e9 and (found - root).abs() <= root * 0.0003 + 1e-6
+}
+
+// Roots that are off by up to three parts in ten thousand still give the color that they came from.
+pub proof fn near_roots_give_color(color: Color, exact: [Row; 3], k: Int) {
+  require 0 <= k < lanes
+  require is_near(exact[0][k], red(of_color(color)))
+  require is_near(exact[1][k], green(of_color(color)))
+  require is_near(exact[2][k], blue(of_color(color)))
+  claim color_at(exact, unplacing, k) == color
+
+  texel = of_color(color)
+  prove texel & (max_root << 20) == ((texel >> 20) & max_root) * 1_048_576
+  prove texel & (max_root << 10) == ((texel >> 10) & max_root) * 1024
+  prove nearest_root(exact[0][k], unplacing[0]) == (texel >> 20) & max_root
+  prove nearest_root(exact[1][k], unplacing[1]) == (texel >> 10) & max_root
+  prove nearest_root(exact[2][k], unplacing[2]) == texel & max_root
+  prove to_color(texel) == color
 }
