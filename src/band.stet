@@ -2,7 +2,7 @@
 part proofs/band
 
 import cost
-import ./block { Block, Lane, lane_at }
+import ./block { Block, Lane, is_full, lane_at }
 import ./filter { Mapping }
 import ./footprint { max_reach }
 import ./layout { Layout, Owner, Run, pixels_in }
@@ -61,6 +61,13 @@ pub spec fn Band.shows(self, panel: Int) -> Bool {
 
 spec fn Band.pixel_count(self, panel: Int) -> Int {
   if @shows(panel) { @layout.pixels_of(i32(panel)).size } else { 0 }
+}
+
+// Whether every pixel that shows a panel is in full light.
+pub spec fn Band.is_in_full_light(self) -> Bool {
+  every pixel, it in @seen {
+    @layout.owner_at(pixel) == layout.nobody or is_full(it.shade)
+  }
 }
 
 // Whether this has just these pixels, and less than a block to spare.

@@ -45,6 +45,13 @@ pub spec fn lane_at(blocks: [Block], place: Int) -> Lane {
   pixels.lane(place.floor_mod(lanes))
 }
 
+// Whether a shade is 1, give or take some rounding.
+pub spec fn is_full(shade: F32) -> Bool { 0.9999 <= shade <= 1.0001 }
+
+pub spec fn Block.is_in_full_light(self) -> Bool {
+  every k in 0..lanes { is_full(@shade[k]) }
+}
+
 pub inline fn Block.set(edit self, lane: Int, covered: Footprint) {
   @x[lane] = covered.center.x
   @y[lane] = covered.center.y

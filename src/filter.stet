@@ -8,7 +8,7 @@ import masks
 import vectors { Vec2, vec2 }
 import cpu/simd
 import cpu/simd512
-import ./block { Block, Lane, lane_at }
+import ./block { Block, Lane, is_full, lane_at }
 import ./footprint { max_reach }
 import ./limits { at_least, at_most }
 import ./picture { Color }
@@ -161,6 +161,16 @@ pub spec fn gives(cloth: Swatch, mapping: Mapping, seen: Lane, color: Color) -> 
   }
 }
 
+// All that it gives for a plain swatch in full light is that swatch's color.
+pub proof fn plain_is_exact(cloth: Swatch, mapping: Mapping, seen: Lane, color: Color) {
+  about gives
+  claim if gives(cloth, mapping, seen, color)
+      and is_full(seen.shade)
+      and cloth.only_color is some(only) {
+    color == only
+  }
+}
+
 // The same colors, with a claim that `colors` couldn't make of itself.
 pub inline fn colors_for(blocks: [Block], cloth: Swatch, mapping: Mapping) -> List<Color> {
   claim result.size == blocks.size * lanes
@@ -203,9 +213,6 @@ pub fn colors(blocks: [Block], cloth: Swatch, mapping: Mapping) -> List<Color> {
 
   out
 }
-
-// Whether a shade is 1, give or take some rounding.
-pub spec fn is_full(shade: F32) -> Bool { 0.9999 <= shade <= 1.0001 }
 
 // Whether each lane that's in full light, in the first `count` blocks, has this color.
 spec fn are_exact(found: [Color], blocks: [Block], count: Int, only: Color) -> Bool {

@@ -28,6 +28,8 @@ pub data Lighting {
 // No shading at all, so every pixel has the cloth's own color.
 pub fn Lighting.even() -> Lighting { Lighting { ambient: 1.0 } }
 
+pub spec fn Lighting.is_even(self) -> Bool { @lamps.is_empty() and @ambient == 1.0 }
+
 // A broad key light, and a dome of fill light around y, which darkens the creases. Cloth that faces
 // the key gets about the swatch's own color.
 pub fn Lighting.studio(toward_key: Vec3<F32> = vec3(-0.55, 0.75, 0.6)) -> Lighting {
@@ -60,9 +62,13 @@ pub fn Lighting.add_soft_lamp(edit self, lamp: Lamp, degrees: F32, count: Int) {
 // The lighting of one model, with its shadows worked out.
 pub type Rig { ambient: F64, lamps: List<(F64, ShadowMap)> }
 
+// Whether it gives everything full light.
+pub spec fn Rig.is_even(self) -> Bool { @lamps.is_empty() and 0.99999 <= @ambient <= 1.00001 }
+
 pub fn Rig.new(lighting: Lighting, panels: [Panel]) -> Rig fails Problem {
   proved require every panel in panels { panel.has_its_corners() }
   claim never panics except [model.check_count]
+  claim if succeeds and lighting.is_even() { result.is_even() }
 
   if not is_brightness(lighting.ambient) { fail :bad_lighting }
   Rig { ambient: F64(lighting.ambient), lamps: with_shadows(lighting, Casters.of(panels)) }
@@ -70,6 +76,7 @@ pub fn Rig.new(lighting: Lighting, panels: [Panel]) -> Rig fails Problem {
 
 fn with_shadows(lighting: Lighting, casters: Casters) -> List<(F64, ShadowMap)> fails Problem {
   claim never panics
+  claim if succeeds { result.size == lighting.lamps.size }
 
   parallel.map(lighting.lamps, lamp => {
     frame = Frame.around(lamp.toward) else fail Problem.bad_lighting
@@ -84,12 +91,17 @@ fn is_brightness(amount: F32) -> Bool { amount.is_finite() and amount >= 0.0 }
 pub simd fn Rig.shade(self, spots: [Spots], edit blocks: [Block]) {
   require blocks.size == spots.size <= tile_rows
   claim never panics
+  claim if @is_even() {
+    every pixels in blocks { pixels.is_in_full_light() }
+  }
 
   simd.enable_gathers()
   simd512.enable()
   (center, half) = box_around(spots)
   var totals = [[@ambient; lanes]; tile_rows]
   for (brightness, map) in @lamps {
+    invariant if @lamps.is_empty() { identical(totals, [[@ambient; lanes]; tile_rows]) }
+
     match map.exposure_of_box(center, half) {
       :all_dark => {}
       :all_lit => {
@@ -113,6 +125,10 @@ pub simd fn Rig.shade(self, spots: [Spots], edit blocks: [Block]) {
   }
 
   for y, edit pixels in blocks {
+    invariant if @is_even() {
+      every done in blocks[..y] { done.is_in_full_light() }
+    }
+
     for k in 0..lanes { pixels.shade[k] = F32(totals[y][k]) }
   }
 }

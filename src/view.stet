@@ -1,9 +1,11 @@
 // A model that has been drawn once, and can be redrawn in any cloth.
+part proofs/view
+
 import cost
 import parallel
 import ./band { Band }
 import ./camera { Camera, Lens }
-import ./block { Block, Lane }
+import ./block { Block, Lane, is_full }
 import ./filter { Mapping, Placement }
 import ./layout { Owner }
 import ./lighting { Lighting, Rig }
@@ -68,6 +70,12 @@ pub fn View.new(panels: [Panel], seen_by: Camera, lit_by: Lighting = Lighting.st
       and result.panel_count() == panels.size
   }
 
+  claim if succeeds and lit_by.is_even() {
+    every pixel in 0..result.width * result.height {
+      result.owner_at(pixel) == layout.nobody or is_full(result.seen(pixel).shade)
+    }
+  }
+
   claim never panics except [model.check_count]
 
   model.check(panels)
@@ -95,6 +103,10 @@ fn draw_bands(
 
   claim never panics
   claim result.size == names.size
+  claim if rig.is_even() {
+    every drawn in result { drawn.is_in_full_light() }
+  }
+
   claim are_stacked(result, band.rows_per_band(width) * width, width * height)
   claim every drawn in result {
     every panel, _ in drawn.layout.strips { layout.nobody <= panel < panels.size }
@@ -115,20 +127,48 @@ fn record(nearest: Nearest, top: Int, width: Side, rig: Rig) -> List<Block> {
   proved require every mark in nearest.marks { mark == unmarked or mark < nearest.faces.size }
   claim never panics
   claim result.size == width.ceil_div(lanes) * (nearest.marks.size / width)
+  claim if rig.is_even() {
+    every pixel in 0..nearest.marks.size / width * width {
+      nearest.marks[pixel] == unmarked
+        or is_full(band.seen_in(result, width, nearest.marks.size / width, pixel).shade)
+    }
+  }
 
   height = nearest.marks.size / width
   var rows = List.filled(width.ceil_div(lanes) * height, Block {})
   var spots = List.filled(height, Spots {})
   for tile in 0..width.ceil_div(lanes) {
+    invariant if rig.is_even() {
+      every done in 0..tile { is_lit(rows, nearest.marks, width, height, done) }
+    }
+
+    spec earlier = rows
     edit blocks = rows.chunk(tile, height)
     var is_empty = true
     for y in 0..height {
+      invariant if is_empty { is_blank(nearest.marks, width, y, tile) }
+
       marks = nearest.marks.chunk(y, width).chunk_up_to(tile, lanes)
       is_empty = is_empty and marks.all(mark => mark == unmarked)
       surface.look(nearest.faces, marks, tile * lanes, top + y, edit blocks[y], edit spots[y])
     }
 
     if not is_empty { rig.shade(spots, edit blocks) }
+    prove every at in 0..tile * height { identical(rows[at], earlier[at]) }
+    prove if rig.is_even() { is_lit(rows, nearest.marks, width, height, tile) }
+    prove every done in 0..tile {
+      if rig.is_even() { is_lit(rows, nearest.marks, width, height, done) }
+    } by {
+      prove (done + 1) * height <= tile * height
+    }
+  }
+
+  prove every pixel in 0..height * width {
+    if rig.is_even() {
+      nearest.marks[pixel] == unmarked or is_full(band.seen_in(rows, width, height, pixel).shade)
+    }
+  } by {
+    pixel_is_lit(rows, nearest.marks, width, height, pixel)
   }
 
   rows
@@ -235,6 +275,18 @@ pub fn View.dress(
     every x in 0..@width {
       if succeeds and @panel_at(x, y) == panel {
         filter.gives(cloth, Mapping.of(cloth, placement), @seen_at(x, y), canvas.at(x, y))
+      }
+    }
+  }
+
+  // In full light, a plain swatch keeps exactly its color.
+  claim every y in 0..@height {
+    every x in 0..@width {
+      if succeeds
+          and @panel_at(x, y) == panel
+          and is_full(@seen_at(x, y).shade)
+          and cloth.only_color is some(only) {
+        canvas.at(x, y) == only
       }
     }
   }

@@ -1,0 +1,26 @@
+// The spec's rule about plain swatches, proved from a caller's side.
+import ./upholstery { Camera, Color, Lighting, Panel, Picture, Placement, Swatch, View }
+
+// In even light, a plain swatch gives every pixel of its panel exactly its own color, for any
+// model, camera, placement and size of swatch, and whatever the picture held before.
+pub fn plain_swatch_is_exact(
+  panels: [Panel],
+  camera: Camera,
+  take canvas: Picture,
+  panel: Int,
+  repeat: Picture,
+  width_mm: F32,
+  placement: Placement,
+  color: Color,
+) -> ProofOnly<Bool> {
+  require repeat.pixels.all(pixel => pixel == color)
+  claim if succeeds { result }
+
+  view = View.new(panels, camera, Lighting.even())
+  view.dress(edit canvas, panel, Swatch.new(repeat, width_mm), placement)
+  proof_only(
+    every y in 0..camera.height {
+      every x in 0..camera.width { view.panel_at(x, y) != panel or canvas.at(x, y) == color }
+    }
+  )
+}
