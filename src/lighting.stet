@@ -28,7 +28,15 @@ pub data Lighting {
 // No shading at all, so every pixel has the cloth's own color.
 pub fn Lighting.even() -> Lighting { Lighting { ambient: 1.0 } }
 
-pub spec fn Lighting.is_even(self) -> Bool { @lamps.is_empty() and @ambient == 1.0 }
+spec fn Lamp.is_sound(self) -> Bool {
+  Frame.around(@toward) is not none and @brightness.is_finite() and @brightness >= 0.0
+}
+
+internal spec fn Lighting.is_sound(self) -> Bool {
+  @ambient.is_finite() and @ambient >= 0.0 and every lamp in @lamps { lamp.is_sound() }
+}
+
+internal spec fn Lighting.is_even(self) -> Bool { @lamps.is_empty() and @ambient == 1.0 }
 
 // A broad key light, and a dome of fill light around y, which darkens the creases. Cloth that faces
 // the key gets about the swatch's own color.
@@ -68,6 +76,7 @@ pub spec fn Rig.is_even(self) -> Bool { @lamps.is_empty() and 0.99999 <= @ambien
 pub fn Rig.new(lighting: Lighting, panels: [Panel]) -> Rig fails Problem {
   proved require every panel in panels { panel.has_its_corners() }
   claim never panics except [model.check_count]
+  claim succeeds == lighting.is_sound()
   claim if succeeds and lighting.is_even() { result.is_even() }
 
   if not is_brightness(lighting.ambient) { fail :bad_lighting }
@@ -76,6 +85,7 @@ pub fn Rig.new(lighting: Lighting, panels: [Panel]) -> Rig fails Problem {
 
 fn with_shadows(lighting: Lighting, casters: Casters) -> List<(F64, ShadowMap)> fails Problem {
   claim never panics
+  claim succeeds == every lamp in lighting.lamps { lamp.is_sound() }
   claim if succeeds { result.size == lighting.lamps.size }
 
   parallel.map(lighting.lamps, lamp => {

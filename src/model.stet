@@ -22,9 +22,15 @@ pub data Panel {
   casts_shadow: Bool = true,
 }
 
-pub spec fn Panel.has_its_corners(self) -> Bool {
+internal spec fn Panel.has_its_corners(self) -> Bool {
   every corners in @triangles {
     every corner in corners { corner < @vertices.size }
+  }
+}
+
+internal spec fn Panel.is_sound(self) -> Bool {
+  @has_its_corners() and every vertex in @vertices {
+    vertex.position.is_finite() and vertex.normal.is_finite() and vertex.cloth_mm.is_finite()
   }
 }
 
@@ -41,9 +47,7 @@ pub fn check_count(count: Int) {
 
 pub fn check(panels: [Panel]) fails Problem {
   claim never panics
-  claim if succeeds {
-    every panel in panels { panel.has_its_corners() }
-  }
+  claim succeeds == every panel in panels { panel.is_sound() }
 
   for number, panel in panels {
     for i, vertex in panel.vertices {

@@ -64,6 +64,12 @@ spec fn are_tight(extents: [Extent], bands: [Band], count: Int) -> Bool {
 // Draws the model. From here on, a panel is known by its position in `panels`.
 pub fn View.new(panels: [Panel], seen_by: Camera, lit_by: Lighting = Lighting.studio()) -> View
     fails Problem {
+  // It only refuses a model, a camera or lighting that's unsound.
+  claim succeeds
+    == ((every panel in panels { panel.is_sound() })
+      and Lens.of(seen_by) succeeds
+      and lit_by.is_sound())
+
   claim if succeeds {
     result.width == seen_by.width
       and result.height == seen_by.height
