@@ -3,6 +3,8 @@
 // A pixel takes samples in a line along its slant, its own breadth apart, with weights that fall
 // off evenly to 0 at its length. So as cloth turns away, new samples fade in, and no seam shows
 // where their number changes. Each sample blends four texels on each of two levels.
+part proofs/rounding
+
 import cost
 import masks
 import vectors { Vec2, vec2 }
@@ -37,7 +39,7 @@ const whole: F32 = 8_388_608.0
 const whole_bits = Int(whole.bits())
 
 // A pixel's light has been rounded at most 145 times, each by a part in 2^24, and its root has half
-// of that error. This leaves room for a few more roundings.
+// of that error. This leaves room for a few more roundings. `plain_root` proves that it's enough.
 const max_root_error: F32 = 80.0 / 16_777_216.0
 
 // How many blocks ahead the filter asks for its input.
@@ -417,8 +419,7 @@ inline fn Samples.point(self, sample: Int) -> Point {
     point.u[k] = u - u.floor()
     point.v[k] = v - v.floor()
     point.weight[k] = at_least(@reach[k] - distance, 0.0)
-    point.coarse_weight[k] = point.weight[k] * @blend[k]
-    point.fine_weight[k] = point.weight[k] - point.coarse_weight[k]
+    (point.fine_weight[k], point.coarse_weight[k]) = divided(point.weight[k], @blend[k])
   }
 
   point
@@ -444,12 +445,9 @@ inline fn Tap.aim(edit self, levels: Levels, point: Point, weight: Row) {
     (row, downward) = split(y)
     above[k] = levels.index(k, row, column)
 
-    lower = weight[k] * downward
-    upper = weight[k] - lower
-    shares[1][k] = upper * rightward
-    shares[0][k] = upper - shares[1][k]
-    shares[3][k] = lower * rightward
-    shares[2][k] = lower - shares[3][k]
+    (upper, lower) = divided(weight[k], downward)
+    (shares[0][k], shares[1][k]) = divided(upper, rightward)
+    (shares[2][k], shares[3][k]) = divided(lower, rightward)
   }
 
   for k in 0..lanes { @above[k] = above[k] }
@@ -474,10 +472,20 @@ inline fn Tap.add_light(self, lefts: [Texel], rights: [Texel], edit light: Light
   for corner in 0..4 {
     for k in 0..lanes {
       (one, share) = (found[corner][k], shares[corner][k])
-      (r, g, b) = (texel.red(one), texel.green(one), texel.blue(one))
-      light[0][k] = (r * share).mul_add(r, light[0][k])
-      light[1][k] = (g * share).mul_add(g, light[1][k])
-      light[2][k] = (b * share).mul_add(b, light[2][k])
+      light[0][k] = with_light(light[0][k], texel.red(one), share)
+      light[1][k] = with_light(light[1][k], texel.green(one), share)
+      light[2][k] = with_light(light[2][k], texel.blue(one), share)
     }
   }
+}
+
+// Takes a part out of a weight, and returns what's left and what was taken.
+inline fn divided(weight: F32, part: F32) -> (F32, F32) {
+  taken = weight * part
+  (weight - taken, taken)
+}
+
+// Adds a share of a texel's light.
+inline fn with_light(light: F32, root: F32, share: F32) -> F32 {
+  (root * share).mul_add(root, light)
 }
