@@ -48,3 +48,9 @@ test "so is a backdrop with edges and specks" (width: SmallWidth, height: SmallH
 
   expect picture.halved() == plain_halved(picture)
 }
+
+test "so are the widest and the tallest pictures" {
+  (width, height) = each((32_768, 3), (3, 32_768))
+  picture = plain.noise(width, height, 1)
+  expect picture.halved() == plain_halved(picture)
+}

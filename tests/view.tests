@@ -83,6 +83,33 @@ test "a stripe keeps its real size, at any distance and however finely it was sc
   }
 }
 
+test "checks keep their size and the nearer panel shows, in the widest and tallest views" {
+  // A view that's over 4,096 wide has fewer rows in each band.
+  (width, height) = each((4099, 35), (32_768, 5), (19, 32_768))
+  (wide, high) = (F32(width), F32(height))
+
+  // At z = 0 a pixel is a millimeter. The card is half as far away, and hides the last three rows
+  // from column 10 on.
+  camera = Camera { ..facing(high / 2.0), width, height }
+  backdrop = sheet(vec3(-wide / 2.0, high / 2.0, 0.0), vec3(wide, 0.0, 0.0), vec3(0.0, -high, 0.0))
+  card_corner = vec3(10.0 - wide / 2.0, 3.0 - high / 2.0, high / 2.0).scale(0.5)
+  card = sheet(card_corner, vec3(wide, 0.0, 0.0), vec3(0.0, -9.0, 0.0))
+  view = evenly_lit([backdrop, card], camera)
+
+  checks = Picture.filled_by(28, 28, (x, y) => if x / 14 == y / 14 { 0xffffff } else { 0 })
+  var picture = view.blank(0x0000ff)
+  view.dress(edit picture, 1, Swatch.plain(0x802010))
+  view.dress(edit picture, 0, Swatch.new(checks, 14.0))
+  for i, color in picture.pixels {
+    (x, y) = (i % width, i / width)
+    if x >= 10 and y >= height - 3 {
+      expect view.panel_at(x, y) == 1 and color == 0x802010
+    } else {
+      expect view.panel_at(x, y) == 0 and is_light(color) == (x / 7 % 2 == y / 7 % 2)
+    }
+  }
+}
+
 test "on a floor, stripes shrink with distance and then fade to their mean" {
   floor = sheet(vec3(-8000.0, -10.0, -8000.0), vec3(16_000.0, 0.0, 0.0), vec3(0.0, 0.0, 16_000.0))
   picture = dressed(evenly_lit([floor], facing(20.0)), stripes(64, 8.0))
