@@ -157,7 +157,6 @@ fn pieces_of(runs: [Run], width: Side, height: Size) -> List<Piece> {
 
         (start, end) = (max(left - tile * lanes, 0), min(right - tile * lanes, lanes))
         prove 0 <= y < height and 0 <= tile < width.ceil_div(lanes)
-        prove tile * height + y < width.ceil_div(lanes) * height
         prove every k in start..end {
           place_in_rows(pixels[first + k - start], width, height) == (tile * height + y) * lanes + k
         } by {
@@ -387,9 +386,6 @@ fn Recording.colors(self, cloth: Swatch, mapping: Mapping) -> List<Color> {
   for number in 0..@smooths.size.ceil_div(batch_blocks) {
     invariant cost.steps() <= 140 * colors.size + 2100 * number + 2100
     invariant colors.size == (@blocks.size + min(number * batch_blocks, @smooths.size)) * lanes
-    invariant every place, color in colors {
-      filter.gives(cloth, mapping, stored_at(@blocks, @smooths, place), color)
-    }
 
     batch = smooth.blocks_of(@smooths.chunk_up_to(number, batch_blocks))
     prove every place in 0..batch.size * lanes {

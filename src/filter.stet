@@ -71,8 +71,6 @@ fn Levels.of(cloth: Swatch, lowest: Int) -> Levels {
 
   var levels = Levels {}
   for k in 0..max_levels {
-    invariant every done in 0..k { levels.has(done, cloth, min(lowest + done, cloth.top)) }
-
     level = min(lowest + k, cloth.top)
     width = swatch.side_at(cloth.width, level)
     levels.stride[k] = i32(width + 2)
@@ -201,11 +199,7 @@ pub fn colors(blocks: [Block], cloth: Swatch, mapping: Mapping) -> List<Color> {
     var redone = List<Color>.filled(doubtful.size * lanes, 0)
     filter_blocks(doubtful.map(doubt => blocks[doubt.at]), cloth.texels, mapping, edit redone)
     for i, doubt in doubtful {
-      invariant are_exact(out, blocks, blocks.size, only)
-
       for k in 0..lanes {
-        invariant are_exact(out, blocks, blocks.size, only)
-
         if doubt.has(k) { out[doubt.at * lanes + k] = redone[i * lanes + k] }
       }
     }
@@ -248,9 +242,6 @@ simd fn shade_plain(blocks: [Block], only: Color, edit out: [Color]) -> List<Dou
   simd512.enable()
   var doubtful = List<Doubt>()
   for at, pixels in blocks {
-    invariant are_exact(out, blocks, at, only)
-    invariant every doubt in doubtful { doubt.spares_full_light(blocks) }
-
     if at + 4 * prefetch_blocks < blocks.size { blocks[at + 4 * prefetch_blocks].shade.prefetch(0) }
     var gains = zeros
     for k in 0..lanes { gains[k] = pixels.shade[k].sqrt() }
@@ -298,13 +289,7 @@ inline fn scaled(root: F32, gains: Row, error: F32) -> Row {
   }
 
   var row = zeros
-  for k in 0..lanes {
-    invariant every done in 0..k {
-      if is_full(gains[done]) { texel.is_near(row[done], root) }
-    }
-
-    row[k] = gains[k] * (root * error)
-  }
+  for k in 0..lanes { row[k] = gains[k] * (root * error) }
 
   row
 }

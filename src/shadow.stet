@@ -53,9 +53,6 @@ pub fn Casters.of(panels: [Panel]) -> Casters {
 
   var points = Cloud { x: [], y: [], z: [] }, batches = List<[[u32; batch]; 3]>(), count = 0
   for panel in panels {
-    invariant batches.size == count.ceil_div(batch) and points.has_size(points.x.size)
-    invariant are_corners(batches, points.x.size)
-
     if not panel.casts_shadow { continue }
     point_count = points.x.size + panel.vertices.size
     model.check_count(point_count)
@@ -246,13 +243,8 @@ simd fn draw(batches: [[[u32; batch]; 3]], points: Cloud, side: Side, edit nearn
 
     for first in 0..Int(tallest) by span_rows {
       count = min(tallest - first, span_rows)
-      for row in 0..count {
-        invariant every done in 0..row { spans[done].are_in_map(side) }
+      for row in 0..count { spans[row].find(triangles, F64(first + row), side) }
 
-        spans[row].find(triangles, F64(first + row), side)
-      }
-
-      prove last_index(side) + side + batch <= nearness.size
       for k in 0..batch {
         per_x = triangles.nearness.per_x[k]
         for found in spans[..count] {

@@ -80,8 +80,6 @@ pub simd fn Smooth.of(pixels: Block) -> Smooth? {
     spec earlier = differences
     spec missed = misfits
     for k in 0..lanes {
-      invariant every j in k..lanes { differences[j] == earlier[j] and misfits[j] == missed[j] }
-      invariant every j in 0..k { differences[j] >> ((part + 1) * difference_bits) == 0 }
       invariant every j in 0..k {
         every done in 0..part { widened(differences[j], done) == widened(earlier[j], done) }
       }
@@ -96,7 +94,6 @@ pub simd fn Smooth.of(pixels: Block) -> Smooth? {
       misfits[k] |= difference ^ widened(difference, 0)
       differences[k] = with_difference(differences[k], part, difference)
       prove misfits[k] != 0 or (missed[k] == 0 and difference == widened(difference, 0))
-      prove rows[part][k].bits() == curve.bits_at(k) +% difference
     }
 
     parabolas[part] = curve

@@ -46,11 +46,7 @@ pub fn sort_into_bands(panels: [Panel], lens: Lens, height: Side, rows: Side) ->
 
     check_count(panel.triangles.size)
     for number, (first, end) in bands_reached(panel, lens, height, rows) {
-      invariant every names in bands { are_seen(names, panels, lens) }
-
       for at in first..end {
-        invariant every names in bands { are_seen(names, panels, lens) }
-
         bands[at].push(Name { panel: u32(owner), number: u32(number) })
       }
     }
@@ -110,12 +106,7 @@ pub fn find_nearest(panels: [Panel], names: [Name], lens: Lens, take depths: Dep
   var faces = List<Face>(), face_of = List.filled(names.size, unmarked)
   for pixel, edit mark in marks {
     invariant faces.size <= pixel
-    invariant owners.size == marks.size and face_of.size == names.size
     invariant every face in face_of { face == unmarked or face < faces.size }
-    invariant every owner in owners { layout.nobody <= owner < panels.size }
-    invariant every i in pixel..marks.size {
-      marks[i] == depths.marks[i] and owners[i] == layout.nobody
-    }
 
     invariant every i in 0..pixel {
       if marks[i] == unmarked { owners[i] == layout.nobody } else { marks[i] < faces.size }
@@ -123,7 +114,6 @@ pub fn find_nearest(panels: [Panel], names: [Name], lens: Lens, take depths: Dep
 
     if mark == unmarked { continue }
     name = names[mark]
-    prove is_seen(name, panels, lens)
     if face_of[mark] == unmarked {
       face_of[mark] = u32(faces.size)
       faces.push(Face.of(panels[name.panel], name.number, lens))

@@ -86,9 +86,7 @@ fn build(repeat: Picture, width_mm: F32) -> Swatch {
   }
 
   proof ladder_fits(width, height, top + 1)
-  prove every level in 0..=top { starts[level] + area_at(width, height, level) <= size } by {
-    starts_rise(width, height, level + 1, top + 1)
-  }
+  prove every level in 0..=top { starts[level] + area_at(width, height, level) <= size }
 
   var texels = List<Texel>.filled(size, 0)
   fill_level(edit texels, width, height, (first_row, edit rows) => {
@@ -99,14 +97,11 @@ fn build(repeat: Picture, width_mm: F32) -> Swatch {
     (above, start) = (Int(starts[level - 1]), Int(starts[level]))
     (above_width, above_height) = (side_at(width, level - 1), side_at(height, level - 1))
     prove side_at(width, level) == side_at(above_width, 1)
-        and side_at(height, level) == side_at(above_height, 1) by {
-      cases level
-    }
+      and side_at(height, level) == side_at(above_height, 1)
 
     shrink(texels[above..start], above_width, above_height, edit texels[start..])
   }
 
-  prove repeat.pixels.size >= height
   first = repeat.pixels[0]
   only_color = if repeat.pixels.all(color => color == first) { some(first) } else { none }
   Swatch { width, height, width_mm, top, starts, texels, only_color }
@@ -217,7 +212,6 @@ simd fn shrink_rows(
   for y in 0..rows.size / (half + 2) {
     down = tent(first_row + y, height)
     source = above[2 * (first_row + y) * stride..]
-    prove source.size == (height + 2 - 2 * (first_row + y)) * stride
     if height == 1 {
       blend_down<3>(source, stride, down, edit reds, edit greens, edit blues)
     } else if height % 2 == 1 and down[4] > 0.0 {

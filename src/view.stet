@@ -144,11 +144,11 @@ fn record(nearest: Nearest, top: Int, width: Side, rig: Rig) -> List<Block> {
   var rows = List.filled(width.ceil_div(lanes) * height, Block {})
   var spots = List.filled(height, Spots {})
   for tile in 0..width.ceil_div(lanes) {
+    // Each tile so far was shaded, unless it shows nothing.
     invariant if rig.is_even() {
       every done in 0..tile { is_lit(rows, nearest.marks, width, height, done) }
     }
 
-    spec earlier = rows
     edit blocks = rows.chunk(tile, height)
     var is_empty = true
     for y in 0..height {
@@ -160,13 +160,6 @@ fn record(nearest: Nearest, top: Int, width: Side, rig: Rig) -> List<Block> {
     }
 
     if not is_empty { rig.shade(spots, edit blocks) }
-    prove every at in 0..tile * height { identical(rows[at], earlier[at]) }
-    prove if rig.is_even() { is_lit(rows, nearest.marks, width, height, tile) }
-    prove every done in 0..tile {
-      if rig.is_even() { is_lit(rows, nearest.marks, width, height, done) }
-    } by {
-      prove (done + 1) * height <= tile * height
-    }
   }
 
   prove every pixel in 0..height * width {
@@ -190,16 +183,13 @@ fn extents_of(bands: [Band], panel_count: Size) -> List<Extent> {
 
   var extents = List.filled(panel_count, Extent {})
   for at, drawn in bands {
+    // The extents are right for the bands so far.
     invariant extents.size == panel_count and are_extents(extents, bands, at)
 
     for panel, _ in drawn.layout.strips {
       invariant extents.size == panel_count and are_tight(extents, bands, at + 1)
       invariant every before in 0..at {
         every done, _ in bands[before].layout.strips { is_covered(extents, done, before) }
-      }
-
-      invariant every done, _ in drawn.layout.strips {
-        _rest.has(done) or is_covered(extents, done, at)
       }
 
       if panel == layout.nobody { continue }

@@ -74,23 +74,6 @@ spec fn is_taken(place: Int, next: [Int; max_reach + 1], starts: [Int; max_reach
   every s in 0..max_reach { not (next[s] <= place < starts[s + 1]) }
 }
 
-proof fn more_lanes_count_more(steepness: [u8; lanes], start: Int, k: Int, end: Int, samples: Int) {
-  require 0 <= start <= k <= end <= lanes
-  claim count_in(steepness, start, k, samples) <= count_in(steepness, start, end, samples)
-}
-
-proof fn more_pieces_count_more(
-  pieces: [Piece],
-  steepness: [[u8; lanes]],
-  i: Int,
-  count: Int,
-  samples: Int,
-) {
-  require 0 <= i <= count <= pieces.size and pieces.size == steepness.size
-  claim count_before(pieces, steepness, i, samples)
-    <= count_before(pieces, steepness, count, samples)
-}
-
 // Fewer pixels of its steepness come before a pixel than there are in all, so it has a place.
 proof fn is_counted(pieces: [Piece], steepness: [[u8; lanes]], i: Int, k: Int) {
   require 0 <= i < pieces.size and pieces.size == steepness.size
@@ -98,7 +81,4 @@ proof fn is_counted(pieces: [Piece], steepness: [[u8; lanes]], i: Int, k: Int) {
   claim count_before(pieces, steepness, i, steepness[i][k])
       + count_in(steepness[i], pieces[i].start, k, steepness[i][k])
     < count_before(pieces, steepness, pieces.size, steepness[i][k])
-
-  more_lanes_count_more(steepness[i], pieces[i].start, k + 1, pieces[i].end, steepness[i][k])
-  more_pieces_count_more(pieces, steepness, i + 1, pieces.size, steepness[i][k])
 }

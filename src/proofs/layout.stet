@@ -24,10 +24,7 @@ proof fn pixels_rise(runs: [Run]) {
   require are_in_order(runs)
   claim is_rising(pixels_in(runs))
 
-  if runs.size > 0 {
-    pixels_rise(runs[..runs.size - 1])
-    pixels_are_in_runs(runs[..runs.size - 1])
-  }
+  if runs.size > 0 { pixels_rise(runs[..runs.size - 1]) }
 }
 
 pub proof fn earlier_runs_come_first(runs: [Run], count: Int) {

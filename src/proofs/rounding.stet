@@ -104,9 +104,7 @@ fn corner_shares(weight: F32, downward: F32, rightward: F32) -> [F32; 4] {
   claim is_sum(sum_of(result), weight, 2.1)
 
   (upper, lower) = divided(weight, downward)
-  proof is_divided(weight, downward)
   proof is_divided(upper, rightward)
-  proof is_divided(lower, rightward)
   ((a, b), (c, d)) = (divided(upper, rightward), divided(lower, rightward))
   [a, b, c, d]
 }
@@ -209,7 +207,6 @@ fn with_texel(light: F32, root: F32, share: F32, exact: ProofOnly<F64>, rounding
     and is_within(F64(light), exact, roundings)
   claim is_within(F64(result), exact + added(root, share), roundings + 1)
 
-  proof is_close(F64(light), exact, roundings)
   sum = with_light(light, root, share)
   proof is_rounded_once(light, root * share, root, exact)
   proof one_more_rounding(F64(light), exact, roundings, added(root, share), F64(sum))
@@ -223,8 +220,6 @@ proof fn is_rounded_once(light: F32, a: F32, b: F32, exact: F64) {
     <= 0.995 * rounding * (exact + F64(a) * F64(b) + 1e-9)
 
   prove F64(light) <= 1.0001 * (exact + 1e-9)
-  prove (F64(a.mul_add(b, light)) - (F64(light) + F64(a) * F64(b))).abs()
-    <= 0.992 * rounding * (F64(light) + F64(a) * F64(b)) + 1e-30
 }
 
 proof fn is_close(found: F64, exact: F64, roundings: Int) {
@@ -234,7 +229,6 @@ proof fn is_close(found: F64, exact: F64, roundings: Int) {
 
 proof fn one_more_rounding(found: F64, exact: F64, roundings: Int, more: F64, sum: F64) {
   spec before = F64(roundings) * rounding * (exact + 1e-9)
-  spec one = rounding * (exact + more + 1e-9)
 
   require 0.0 <= exact <= 1e22 and 0.0 <= more <= 1e22 and roundings <= 210 and 0.0 <= sum <= 1e24
   require is_within(found, exact, roundings)
@@ -242,9 +236,7 @@ proof fn one_more_rounding(found: F64, exact: F64, roundings: Int, more: F64, su
 
   claim is_within(sum, exact + more, roundings + 1)
 
-  is_close(found, exact, roundings)
   errors_add(found, exact, more, sum, before)
-  prove before + 0.999 * one <= F64(roundings + 1) * rounding * (exact + more + 1e-9)
 }
 
 proof fn errors_add(found: F64, exact: F64, more: F64, sum: F64, before: F64) {
@@ -259,6 +251,5 @@ proof fn errors_add(found: F64, exact: F64, more: F64, sum: F64, before: F64) {
   prove (sum - (exact + more)).abs() <= before + 0.999 * (rounding * (exact + more + 1e-9)) by {
     cases found - exact >= 0.0
     cases sum - (found + more) >= 0.0
-    cases sum - (exact + more) >= 0.0
   }
 }

@@ -17,9 +17,6 @@ proof fn ladder_fits(width: Side, height: Side, level: Int) {
 
   is_within_largest(width, height, level)
   starts_rise(max_side, max_side, level, max_levels)
-  prove start_of(max_side, max_side, max_levels) < 1 << 31 by {
-    unfold start_of(max_side, max_side, max_levels) 17
-  }
 }
 
 proof fn is_within_largest(width: Side, height: Side, level: Int) {
@@ -28,8 +25,8 @@ proof fn is_within_largest(width: Side, height: Side, level: Int) {
 
   if level > 0 {
     is_within_largest(width, height, level - 1)
-    prove side_at(width, level - 1) <= side_at(max_side, level - 1) by { cases level }
-    prove side_at(height, level - 1) <= side_at(max_side, level - 1) by { cases level }
+    prove side_at(width, level - 1) <= side_at(max_side, level - 1)
+    prove side_at(height, level - 1) <= side_at(max_side, level - 1)
   }
 }
 

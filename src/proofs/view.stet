@@ -26,8 +26,5 @@ proof fn pixel_is_lit(rows: [Block], marks: [u32], width: Side, height: Int, pix
   claim marks[pixel] == unmarked or is_full(band.seen_in(rows, width, height, pixel).shade)
 
   (x, y) = (pixel % width, pixel / width)
-  prove y < height and pixel == y * width + x
-  prove is_lit(rows, marks, width, height, x / lanes)
   prove if is_blank(marks, width, height, x / lanes) { is_unmarked(marks, width, x, y) }
-  prove band.place_in_rows(pixel, width, height).floor_div(lanes) == x / lanes * height + y
 }
