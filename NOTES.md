@@ -20,3 +20,4 @@
 - A pixel takes at most 15 samples. Cloth that's foreshortened more than 8 to 1 blurs across its slant, rather than shimmer.
 - A swatch repeats forever in both directions, and its pixels are square. When it's magnified, they blend smoothly.
 - A picture or a swatch is from 1 to 32,768 pixels a side, because the filter's indexes have 32 bits.
+- Panels, triangles and vertices are numbered in 31 bits, so a model with over two billion of any of them panics.

@@ -66,16 +66,23 @@ A view keeps about 30 bytes for each pixel of a curved panel and 15 for each of 
     stet build bench/main.stet -o tmp/bench && tmp/bench 2048 300
 
 ## What's proved
-These are proved for calls that return. That no call panics is only tested.
-- Dressing a panel never alters a pixel that `panel_at` gives to another panel or to the background. It's refused exactly when the panel is missing, the picture is the wrong size or the placement isn't finite, and then it alters no pixel.
-- In each band of rows, a panel's runs hold all of its pixels and no others, and painting them replaces each with one of the new colors. That each gets the right one, and that dressing paints every band that the panel is in, are only tested.
-- The tables that take a color to the form that swatches store it in, and back, lose nothing, and the vector code's lookups on the way in give just what the table does. The rest of that vector code, and the averaging between the two steps, are only tested.
+Apart from the two on panics, these are about calls that return. They rely on what Stet's own library claims.
+- **Dressing a panel alters no other pixel,** whether `panel_at` gives it to another panel or to the background. It's refused exactly when the panel is missing, the picture is the wrong size or the placement isn't finite, and then it alters no pixel at all.
+- **It redraws all of that panel.** Each of its pixels gets a color that the filter gave, in the new fabric, for the footprint and shade that were recorded for that very pixel. Sorting and packing the pixels loses no bit of those. That they were worked out rightly, that the filter's color is right, and that it doesn't depend on the pixels that are filtered beside it, are only tested.
+- **It visits only that panel's pixels.** It goes through the bands of up to 16 rows from the panel's top to its bottom, and in each, the work is limited by a constant and the number of the panel's own pixels there. That's by Stet's model of steps, and not by the clock. The limit on the whole call is looser: it's what those bands would take if the panel filled them.
+- **A plain swatch keeps exactly its color** in `Lighting.even()`, on every pixel of the panel, for any model, camera, placement and size of swatch (proved.stet). In other lighting, that's so wherever a pixel's shade is 1.
+- **`panel_at` only gives panels that exist.** `View.new` gives a view of the camera's size with as many panels as the model has, and only refuses a vertex that isn't finite, a triangle with a missing vertex, bad lighting, or a camera that `Lens.of` refuses. Which panel a pixel shows, and which cameras are refused, are only tested.
+- **Storing a color in a swatch's form, and taking it back, loses nothing,** and the vector code's lookups on the way in give just what the table does. The rest of that vector code is only tested.
+- **No call panics** in making a view, a swatch or lighting, in `panel_at` and `blank`, or in filling a picture with one color, converting it to or from bytes, or halving it. There are three exceptions: a call that breaks its own `require` or a parameter's range, running out of memory, and a model with over two billion panels, triangles or vertices, which is checked at run time.
+- **Dressing can only panic where the filter reads its texels.** Those indexes come from the bits of floats, which the prover can't follow, so they're checked at run time. Given a row and a column in a level, the index is proved to be right. Getting those from a place on the cloth is only tested, though its last step is tried on every F32. This is proved band by band, and the few lines that hand out the bands only have steps for their indexes.
+
+A plain swatch in shade skips the sampler unless rounding could decide its color. The bound on that rounding is proved for a model of one pixel, which shares the sampler's arithmetic (src/proofs/rounding.stet). That the sampler matches the model is only tested.
 
 ## What's only tested
-- A plain swatch comes through the filter exactly, for every value of each channel, at many sizes and slants.
+- The sampler keeps the exact color of a wide, plain ground in a pattern, for every value of each channel, at many sizes and slants.
 - A stripe keeps its real size, stripes that run away from the camera stay sharp, and a weave that's too fine to see has its mean light. It fades only gradually, as the table below shows.
 - The ladder and the vector filter are within one sRGB step of slow, plain versions (src/plain.tests).
-- The vector code for the filter, the ladder, halving, shadow maps, footprints and shading gives exactly what a scalar version does. Sorting and packing a view's pixels changes no color.
+- The vector code for the filter, the ladder, halving, shadow maps, footprints and shading gives exactly what a scalar version does.
 - The tests pass on an optimized build too. Optimized builds, with and without AVX-512, draw a few hundred pictures exactly as a build without vectors does (test/vector_code.sh), and as they were recorded (test/same_pictures.sh).
 - Each pixel shows the panel that a ray through it meets first, with no pinholes between triangles.
 - Shading and shadows, on a few scenes that were worked out by hand.
