@@ -69,7 +69,7 @@ A view keeps about 30 bytes for each pixel of a curved panel and 15 for each of 
 Apart from the two on panics, these are about calls that return. They rely on what Stet's own library claims.
 - **Dressing a panel alters no other pixel,** whether `panel_at` gives it to another panel or to the background. It's refused exactly when the panel is missing, the picture is the wrong size or the placement isn't finite, and then it alters no pixel at all.
 - **It redraws all of that panel.** Each of its pixels gets a color that the filter gave, in the new fabric, for the footprint and shade that were recorded for that very pixel. Sorting and packing the pixels loses no bit of those. That they were worked out rightly, that the filter's color is right, and that it doesn't depend on the pixels that are filtered beside it, are only tested.
-- **It visits only that panel's pixels.** It goes through the bands of up to 16 rows from the panel's top to its bottom, and in each, the work is limited by a constant and the number of the panel's own pixels there. That's by Stet's model of steps, and not by the clock. The limit on the whole call is looser: it's what those bands would take if the panel filled them.
+- **It only filters that panel's pixels.** It goes to the bands of up to 16 rows from the panel's top to its bottom, and no others. In each, it filters one recording, which has the panel's own pixels and under 16 of padding. That nothing else makes it slower in a larger picture is only tested (test/small_change.stet).
 - **A plain swatch keeps exactly its color** in `Lighting.even()`, on every pixel of the panel, for any model, camera, placement and size of swatch (proved.stet). In other lighting, that's so wherever a pixel's shade is 1.
 - **`panel_at` only gives panels that exist.** `View.new` gives a view of the camera's size with as many panels as the model has, and only refuses a vertex that isn't finite, a triangle with a missing vertex, bad lighting, or a camera that `Lens.of` refuses. Which panel a pixel shows, and which cameras are refused, are only tested.
 - **Storing a color in a swatch's form, and taking it back, loses nothing,** and the vector code's lookups on the way in give just what the table does. The rest of that vector code is only tested.

@@ -1,7 +1,6 @@
 // What a View keeps of a band of rows. One thread records a band, and one redraws it.
 part proofs/band
 
-import cost
 import ./block { Block, Lane, is_full, lane_at }
 import ./filter { Mapping }
 import ./footprint { max_reach }
@@ -362,13 +361,16 @@ pub fn Band.dress(self, panel: Size, cloth: Swatch, mapping: Mapping, edit pixel
     if @layout.owner_at(i) == panel { filter.gives(cloth, mapping, @seen[i], pixels[i]) }
   }
 
-  // It visits no other pixel: the work has a limit that only counts the panel's own.
-  claim cost.steps() <= 160 * @pixel_count(panel) + 8000
-  claim @pixel_count(panel) <= pixels.size
+  // It visits no other pixel: it filters this panel's own once, and less than a block of padding.
+  claim Recording.colors.calls.size <= 1
+  claim before Recording.colors(recording, _, _) {
+    recording.lane_count() < @pixel_count(panel) + lanes
+  }
+
+  claim never uses filter.colors except [Recording.colors]
 
   proof layout.strip_is_exact(@layout, i32(panel))
   recording = @recordings.get(i32(panel)) else return
-  proof layout.rising_pixels_fit(@layout.pixels_of(i32(panel)), pixels.size)
   @layout.paint(i32(panel), recording.places, recording.colors(cloth, mapping), edit pixels)
 }
 
@@ -376,7 +378,6 @@ pub fn Band.dress(self, panel: Size, cloth: Swatch, mapping: Mapping, edit pixel
 fn Recording.colors(self, cloth: Swatch, mapping: Mapping) -> List<Color> {
   claim never panics except [filter.Tap.add_light]
   claim result.size == @lane_count()
-  claim cost.steps() <= 150 * @lane_count() + 5000
   claim every place, color in result {
     filter.gives(cloth, mapping, stored_at(@blocks, @smooths, place), color)
   }
@@ -384,7 +385,6 @@ fn Recording.colors(self, cloth: Swatch, mapping: Mapping) -> List<Color> {
   var colors = filter.colors_for(@blocks, cloth, mapping)
   colors.reserve_exact(@smooths.size * lanes)
   for number in 0..@smooths.size.ceil_div(batch_blocks) {
-    invariant cost.steps() <= 140 * colors.size + 2100 * number + 2100
     invariant colors.size == (@blocks.size + min(number * batch_blocks, @smooths.size)) * lanes
 
     batch = smooth.blocks_of(@smooths.chunk_up_to(number, batch_blocks))

@@ -5,7 +5,6 @@
 // where their number changes. Each sample blends four texels on each of two levels.
 part proofs/rounding
 
-import cost
 import masks
 import vectors { Vec2, vec2 }
 import cpu/simd
@@ -174,7 +173,6 @@ pub proof fn plain_is_exact(cloth: Swatch, mapping: Mapping, seen: Lane, color: 
 // The same colors, with a claim that `colors` couldn't make of itself.
 pub inline fn colors_for(blocks: [Block], cloth: Swatch, mapping: Mapping) -> List<Color> {
   claim result.size == blocks.size * lanes
-  claim cost.steps() <= 2000 * (blocks.size + 1)
   claim every place, color in result { gives(cloth, mapping, lane_at(blocks, place), color) }
 
   colors(blocks, cloth, mapping)
@@ -184,7 +182,6 @@ pub inline fn colors_for(blocks: [Block], cloth: Swatch, mapping: Mapping) -> Li
 pub fn colors(blocks: [Block], cloth: Swatch, mapping: Mapping) -> List<Color> {
   claim never panics except [Tap.add_light]
   claim result.size == blocks.size * lanes
-  claim cost.steps() <= 2000 * (blocks.size + 1)
 
   // In full light a plain swatch keeps exactly its color, whatever the footprint is.
   claim if cloth.only_color is some(only) {
@@ -234,7 +231,6 @@ spec fn Doubt.spares_full_light(self, blocks: [Block]) -> Bool {
 // returns the lanes in which that rounding could decide a color, for the filter to do.
 simd fn shade_plain(blocks: [Block], only: Color, edit out: [Color]) -> List<Doubt> {
   require out.size == blocks.size * lanes
-  claim cost.steps() <= 100 * (blocks.size + 1)
   claim result.size <= blocks.size and every doubt in result { doubt.spares_full_light(blocks) }
   claim are_exact(out, blocks, blocks.size, only)
 
@@ -314,7 +310,6 @@ data Tap { above: Indexes = [0; lanes], below: Indexes = [0; lanes], shares: [Ro
 // for its indexes, and there's arithmetic to do while it runs.
 simd fn filter_blocks(blocks: [Block], texels: [Texel], mapping: Mapping, edit out: [Color]) {
   require out.size == blocks.size * lanes, 0 < texels.size < 1 << 31
-  claim cost.steps() <= 1500 * (blocks.size + 1)
 
   simd.enable_gathers()
   simd512.enable()

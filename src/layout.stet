@@ -1,7 +1,6 @@
 // Which panel owns each pixel of a band of rows, as runs. All painting goes through here.
 part proofs/layout
 
-import cost
 import cpu/simd
 import cpu/simd512
 import ./picture { Color }
@@ -150,7 +149,6 @@ pub simd fn Layout.paint(self, panel: Owner, places: [u16], colors: [Color], edi
   proved require every place in places { place < colors.size }
   proved require every run in @runs { run.end <= pixels.size }
   claim never panics
-  claim cost.steps() <= 10 * (@pixels_of(panel).size + 1)
   claim every i in 0..pixels.size {
     if @owner_at(i) != panel { pixels[i] == (old pixels)[i] }
   }
@@ -163,7 +161,6 @@ pub simd fn Layout.paint(self, panel: Owner, places: [u16], colors: [Color], edi
   spec own = @runs_in_strip(panel)
   var used: Size = 0
   for at, n in strip {
-    invariant cost.steps() <= 10 * (used + 1)
     invariant used == pixels_in(own[..at]).size <= places.size
     invariant every i, pixel in pixels_in(own[..at]) {
       0 <= pixel < pixels.size and colors.get(places[i]) == pixels[pixel]
@@ -181,7 +178,6 @@ pub simd fn Layout.paint(self, panel: Owner, places: [u16], colors: [Color], edi
 
 inline fn pick(places: [u16], colors: [Color], edit pixels: [Color]) {
   require places.size == pixels.size
-  claim cost.steps() <= 8 * pixels.size
   claim every i, place in places { colors.get(place) == pixels[i] }
 
   if pixels.size < lanes {

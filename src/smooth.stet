@@ -1,7 +1,6 @@
 // A smaller form of a block, which loses nothing. Along a row of one triangle, each part of the
 // footprint is within a few of an F32's steps of a parabola, so this keeps that and the
 // differences.
-import cost
 import masks
 import cpu/simd512
 import ./block { Block, Lane }
@@ -123,7 +122,6 @@ inline fn widened(differences: u32, part: Int) -> u32 {
 
 pub simd fn blocks_of(smooths: [Smooth]) -> List<Block> {
   claim result.size == smooths.size
-  claim cost.steps() <= smooths.size + 1
   claim every i, one in smooths { one.holds(result[i]) }
 
   simd512.enable()

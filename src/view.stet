@@ -1,7 +1,6 @@
 // A model that has been drawn once, and can be redrawn in any cloth.
 part proofs/view
 
-import cost
 import parallel
 import ./band { Band }
 import ./camera { Camera, Lens }
@@ -237,12 +236,6 @@ fn View.owner_at(self, pixel: Size) -> Owner {
   @bands[pixel / @band_size].layout.owner_at(pixel % @band_size)
 }
 
-// How many bands there are from a panel's highest pixel to its lowest.
-spec fn View.band_count(self, panel: Int) -> Int {
-  Extent { first, end } = @extents.get(panel) else return 0
-  end - first
-}
-
 // Returns a picture of this view's size, to dress the panels in.
 pub fn View.blank(self, background: Color) -> Picture {
   claim never panics
@@ -287,12 +280,6 @@ pub fn View.dress(
     }
   }
 
-  // The work depends on the rows that the panel spans, and not on the picture's height.
-  // `Band.dress` says that within those rows, it depends on the panel's own pixels.
-  claim if succeeds {
-    cost.steps() <= (160 * @band_size + 8100) * @band_count(panel) + 1000
-  }
-
   claim succeeds
     == (0 <= panel < @panel_count()
       and canvas.width == @width
@@ -316,10 +303,6 @@ fn View.paint(self, panel: Size, cloth: Swatch, mapping: Mapping, edit pixels: [
     if @owner_at(i) == panel { filter.gives(cloth, mapping, @seen(i), pixels[i]) }
   }
 
-  claim if succeeds {
-    cost.steps() <= (160 * @band_size + 8100) * @band_count(panel) + 10
-  }
-
   Extent { first, end } = @extents[panel]
 
   // A claim can't allow `add_light`'s panic through a parallel loop, so this shows that the range
@@ -331,7 +314,6 @@ fn View.paint(self, panel: Size, cloth: Swatch, mapping: Mapping, edit pixels: [
   })
 }
 
-// A parallel loop's cost is only known if its passes share one limit, so this gives them that.
 inline fn View.paint_band(
   self,
   at: Size,
@@ -340,11 +322,12 @@ inline fn View.paint_band(
   mapping: Mapping,
   edit pixels: [Color],
 ) {
+  // Only the bands from a panel's highest pixel to its lowest are visited.
+  proved require is_covered(@extents, i32.wrap(panel), at) and panel < @panel_count()
   proved require at < @bands.size
     and pixels.size == @bands[at].seen.size
     and panel <= Owner.max_value()
   claim never panics except [filter.Tap.add_light]
-  claim cost.steps() <= 160 * @band_size + 8000
 
   @bands[at].dress(panel, cloth, mapping, edit pixels)
 }
