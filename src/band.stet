@@ -78,7 +78,7 @@ spec fn Recording.is_of(self, pixels: [Int], seen: [Lane]) -> Bool {
 
 // `owners` has the band's pixels row by row. `rows` has them in blocks, tile by tile, so that its
 // first blocks are the left end of each row.
-pub fn Band.new(owners: [Owner], rows: [Block], width: Side) -> Band {
+internal fn Band.new(owners: [Owner], rows: [Block], width: Side) -> Band {
   proved require owners.size % width == 0
     and rows.size == width.ceil_div(lanes) * (owners.size / width)
   proved require owners.size <= layout.max_band_pixels
@@ -349,7 +349,7 @@ fn sorted_blocks(
   blocks
 }
 
-pub fn Band.dress(self, panel: Size, cloth: Swatch, mapping: Mapping, edit pixels: [Color]) {
+internal fn Band.dress(self, panel: Size, cloth: Swatch, mapping: Mapping, edit pixels: [Color]) {
   proved require pixels.size == @seen.size and panel <= Owner.max_value()
   claim never panics except [filter.Tap.add_light]
   claim every i in 0..pixels.size {

@@ -143,7 +143,13 @@ pub fn Layout.owner_at(self, pixel: Int) -> Owner {
 }
 
 // Gives a panel's pixels their colors. The nth pixel's is `colors[places[n]]`.
-pub simd fn Layout.paint(self, panel: Owner, places: [u16], colors: [Color], edit pixels: [Color]) {
+internal simd fn Layout.paint(
+  self,
+  panel: Owner,
+  places: [u16],
+  colors: [Color],
+  edit pixels: [Color],
+) {
   require panel != nobody
   proved require places.size == @pixels_of(panel).size
   proved require every place in places { place < colors.size }

@@ -73,7 +73,7 @@ pub type Rig { ambient: F64, lamps: List<(F64, ShadowMap)> }
 // Whether it gives everything full light.
 pub spec fn Rig.is_even(self) -> Bool { @lamps.is_empty() and 0.99999 <= @ambient <= 1.00001 }
 
-pub fn Rig.new(lighting: Lighting, panels: [Panel]) -> Rig fails Problem {
+internal fn Rig.new(lighting: Lighting, panels: [Panel]) -> Rig fails Problem {
   proved require every panel in panels { panel.has_its_corners() }
   claim never panics except [model.check_count]
   claim succeeds == lighting.is_sound()

@@ -47,7 +47,7 @@ spec fn are_corners(batches: [[[u32; batch]; 3]], point_count: Int) -> Bool {
   }
 }
 
-pub fn Casters.of(panels: [Panel]) -> Casters {
+internal fn Casters.of(panels: [Panel]) -> Casters {
   proved require every panel in panels { panel.has_its_corners() }
   claim never panics except [model.check_count]
 

@@ -33,7 +33,12 @@ spec fn can_draw(panel: Panel, number: Int, lens: Lens) -> Bool {
 }
 
 // Lists the triangles that may reach each band of `rows` rows, in the model's order.
-pub fn sort_into_bands(panels: [Panel], lens: Lens, height: Side, rows: Side) -> List<List<Name>> {
+internal fn sort_into_bands(
+  panels: [Panel],
+  lens: Lens,
+  height: Side,
+  rows: Side,
+) -> List<List<Name>> {
   proved require every panel in panels { panel.has_its_corners() }
   claim never panics except [check_count]
   claim result.size == height.ceil_div(rows)
@@ -83,7 +88,12 @@ fn seen(panel: Panel, corners: [u32; 3], lens: Lens) -> Triangle? {
 // What's nearest at each pixel of a band: its panel, and its position in `faces`.
 pub data Nearest { owners: List<Owner>, marks: List<u32>, faces: List<Face> }
 
-pub fn find_nearest(panels: [Panel], names: [Name], lens: Lens, take depths: Depths) -> Nearest {
+internal fn find_nearest(
+  panels: [Panel],
+  names: [Name],
+  lens: Lens,
+  take depths: Depths,
+) -> Nearest {
   proved require names.size <= max_count and are_seen(names, panels, lens)
   proved require every mark in depths.marks { mark == unmarked }
   claim never panics
@@ -137,7 +147,7 @@ pub type Face {
   front: Vec3<F64>,
 }
 
-pub fn Face.of(panel: Panel, number: u32, lens: Lens) -> Face {
+internal fn Face.of(panel: Panel, number: u32, lens: Lens) -> Face {
   proved require can_draw(panel, number, lens)
   claim never panics
 
@@ -178,7 +188,7 @@ data Blends {
 }
 
 // Looks at up to sixteen pixels from x and y, whose faces are given by `marks`.
-pub simd fn look(
+internal simd fn look(
   faces: [Face],
   marks: [u32],
   x: Int,
