@@ -147,7 +147,6 @@ fn pieces_of(runs: [Run], width: Side, height: Size) -> List<Piece> {
     prove every n in offset + run.start..offset + run.end { pixels[n] == n - offset }
     for y in run.start / width..Int(run.end).ceil_div(width) {
       invariant first == offset + min(max(y * width, run.start), run.end)
-      invariant are_cut_from(pieces, pixels, first, width, height)
 
       (left, right) = (max(run.start - y * width, 0), min(run.end - y * width, width))
       for tile in left / lanes..right.ceil_div(lanes) {

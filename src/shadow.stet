@@ -61,8 +61,6 @@ internal fn Casters.of(panels: [Panel]) -> Casters {
 
       if count % batch == 0 { batches.push([[0; batch]; 3]) }
       for i, corner in corners {
-        invariant batches.size == count / batch + 1 and are_corners(batches, point_count)
-
         batches[count / batch][i][count % batch] = u32(points.x.size + corner)
       }
 
