@@ -74,7 +74,7 @@ Apart from the two on panics, these are about calls that return. They rely on wh
 - **`panel_at` only gives panels that exist.** `View.new` gives a view of the camera's size with as many panels as the model has, and only refuses a vertex that isn't finite, a triangle with a missing vertex, bad lighting, or a camera that `Lens.of` refuses. Which panel a pixel shows, and which cameras are refused, are only tested.
 - **Storing a color in a swatch's form, and taking it back, loses nothing,** and the vector code's lookups on the way in give just what the table does. The rest of that vector code is only tested.
 - **No call panics** in making a view, a swatch or lighting, in `panel_at` and `blank`, or in filling a picture with one color, converting it to or from bytes, or halving it. There are three exceptions: a call that breaks its own `require` or a parameter's range, running out of memory, and a model with over two billion panels, triangles or vertices, which is checked at run time.
-- **Dressing can only panic where the filter reads its texels.** Those indexes come from the bits of floats, which the prover can't follow, so they're checked at run time. Given a row and a column in a level, the index is proved to be right. Getting those from a place on the cloth is only tested, though its last step is tried on every F32. This is proved band by band, and the few lines that hand out the bands only have steps for their indexes.
+- **Dressing can only panic where the filter reads its texels.** Those indexes come from the bits of floats, which the prover can't follow, so they're checked at run time. Given a row and a column in a level, the index is proved to be right. Picking the level, and getting the row and column from a place on the cloth, are only tested, though the last step of that is tried on every F32 that it can be given. This is proved band by band, and the few lines that hand out the bands only have steps for their indexes.
 
 A plain swatch in shade skips the sampler unless rounding could decide its color. The bound on that rounding is proved for a model of one pixel, which shares the sampler's arithmetic (src/proofs/rounding.stet). That the sampler matches the model is only tested.
 

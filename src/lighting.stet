@@ -26,7 +26,11 @@ pub data Lighting {
 }
 
 // No shading at all, so every pixel has the cloth's own color.
-pub fn Lighting.even() -> Lighting { Lighting { ambient: 1.0 } }
+pub fn Lighting.even() -> Lighting {
+  claim never panics
+
+  Lighting { ambient: 1.0 }
+}
 
 spec fn Lamp.is_sound(self) -> Bool {
   Frame.around(@toward) is not none and @brightness.is_finite() and @brightness >= 0.0
