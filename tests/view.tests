@@ -128,6 +128,15 @@ test "on a floor, stripes shrink with distance and then fade to their mean" {
   }
 }
 
+test "a pinstripe that's too fine to see has its mean color, wherever its repeat was cut" {
+  // Eighteen parts in 127 of white's light is sRGB 105.2.
+  view = evenly_lit([wall()], facing(20.0))
+  for cut in 0..127 {
+    repeat = Picture.filled_by(127, 1, (x, _) => if (x + cut) % 127 < 18 { 0xffffff } else { 0 })
+    expect dressed(view, Swatch.new(repeat, 0.2)).at(5, 5) == 0x696969
+  }
+}
+
 test "a pattern is the right way round, and can be turned and moved" {
   (red, green, blue, white) = (Color(0xff0000), Color(0x00ff00), Color(0x0000ff), Color(0xffffff))
   quarters = Picture.filled_by(16, 16, (x, y) => [red, green, blue, white][y / 8 * 2 + x / 8])
