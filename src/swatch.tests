@@ -80,6 +80,28 @@ test "each texel is exactly what the scalar version gives" (
   }
 }
 
+// The root of a level's mean light, in each channel.
+fn Swatch.mean_roots(self, level: Level) -> List<F64> {
+  (width, height) = (side_at(@width, level), side_at(@height, level))
+  texels = List.filled_by(width * height, i => @texel_at(level, i % width, i / width))
+  [20, 10, 0].map(shift => {
+    lights = texels.map(found => F64((found >> shift) & texel.max_root).powi(2))
+    (lights.sum() / F64(lights.size)).sqrt()
+  })
+}
+
+test "every level has the mean light of the one above, apart from rounding to whole roots" (
+  width: SmallWidth,
+  height: SmallSide,
+  seed: u32,
+) {
+  swatch = Swatch.new(plain.noise(width, height, seed), 50.0)
+  for level in 1..=swatch.top {
+    above = swatch.mean_roots(level - 1)
+    for channel, root in swatch.mean_roots(level) { expect (root - above[channel]).abs() < 0.501 }
+  }
+}
+
 test "a plain swatch is the same on every level" (
   width: SmallSide,
   height: SmallSide,
