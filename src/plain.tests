@@ -36,23 +36,34 @@ pub fn Rung.at(self, x: Int, y: Int) -> Light {
   @lights[y.floor_mod(@height) * @width + x.floor_mod(@width)]
 }
 
-// The mean of the texels around a point, each weighted by a tent that reaches `wide` and `high`
-// texels from it. The point is measured in repeats.
-pub fn Rung.around(self, u: F64, v: F64, wide: F64, high: F64) -> Light {
-  (x, y) = (u * F64(@width), v * F64(@height))
-  (column, row) = (x.to_int() else panic("not finite"), y.to_int() else panic("not finite"))
-  var sum = vec3(0.0, 0.0, 0.0), total = 0.0
-  for j in row - 4..=row + 4 {
-    weight_down = high - (F64(j) + 0.5 - y).abs()
-    if weight_down <= 0.0 { continue }
-    for i in column - 4..=column + 4 {
-      weight = weight_down * max(wide - (F64(i) + 0.5 - x).abs(), 0.0)
-      sum = sum + @at(i, j).scale(weight)
-      total += weight
-    }
-  }
+// Blends the four texels around a point, which is measured in repeats.
+fn Rung.around(self, u: F64, v: F64) -> Light {
+  (x, y) = (u * F64(@width) - 0.5, v * F64(@height) - 0.5)
+  (column, row) = (floor_of(x), floor_of(y))
+  upper = @at(column, row).mix(@at(column + 1, row), x - x.floor())
+  lower = @at(column, row + 1).mix(@at(column + 1, row + 1), x - x.floor())
+  upper.mix(lower, y - y.floor())
+}
 
-  sum.scale(1.0 / total)
+fn floor_of(place: F64) -> Int { place.floor().to_int() else panic("not finite") }
+
+// Blurs each row by 1, 2, 1, and cuts it into half as many equal parts. The rows become columns.
+fn Rung.narrowed_and_turned(self) -> Rung {
+  parts = max(@width / 2, 1)
+  lights = List.filled_by(parts * @height, i => {
+    (part, y) = (i / @height, i % @height)
+
+    // With each texel cut into `parts` slices, a part has `width` whole ones.
+    var sum = vec3(0.0, 0.0, 0.0)
+    for slice in part * @width..(part + 1) * @width {
+      x = slice / parts
+      sum = sum + @at(x - 1, y) + @at(x, y).scale(2.0) + @at(x + 1, y)
+    }
+
+    sum.scale(0.25 / F64(@width))
+  })
+
+  Rung { width: @height, height: parts, lights }
 }
 
 pub fn ladder(repeat: Picture) -> List<Rung> {
@@ -60,17 +71,7 @@ pub fn ladder(repeat: Picture) -> List<Rung> {
     Rung { width: repeat.width, height: repeat.height, lights: repeat.pixels.map(light_of) },
   ]
   while rungs.last() is some(above) and above.lights.size > 1 {
-    (width, height) = (max(above.width / 2, 1), max(above.height / 2, 1))
-    lights = List.filled_by(width * height, i => {
-      above.around(
-        (F64(i % width) + 0.5) / F64(width),
-        (F64(i / width) + 0.5) / F64(height),
-        F64(above.width) / F64(width),
-        F64(above.height) / F64(height),
-      )
-    })
-
-    rungs.push(Rung { width, height, lights })
+    rungs.push(above.narrowed_and_turned().narrowed_and_turned())
   }
 
   rungs
@@ -94,8 +95,7 @@ pub fn filtered(rungs: [Rung], width_mm: F64, placement: Placement, covered: Foo
     on_cloth = covered.center.to_f64() + covered.slant.to_f64().scale(F64(i) * gap_mm)
     on_swatch = (on_cloth - placement.origin_mm.to_f64()).rotate(vec2(angle.cos(), angle.sin()))
     (u, v) = (on_swatch.x / width_mm, on_swatch.y / height_mm)
-    light =
-      fine.around(u, v, 1.0, 1.0).mix(coarse.around(u, v, 1.0, 1.0), sample_mm / level_mm - 1.0)
+    light = fine.around(u, v).mix(coarse.around(u, v), sample_mm / level_mm - 1.0)
     sum = sum + light.scale(weight)
     total += weight
   }

@@ -172,18 +172,24 @@ simd fn tents(side: Side) -> List<[Row; 5]> {
 }
 
 // Returns how much the texels from `2 * at - 1` to `2 * at + 3`, in a line of `side`, give to texel
-// `at` of the smaller copy. For an even side that's 1, 3, 3, 1 and 0 eighths. A plain mean of two
-// would let through several times as much of the weave that the copy is too small to hold.
+// `at` of the smaller copy. For an even side that's 1, 3, 3, 1 and 0 eighths.
+//
+// It's the mean of the cloth that the new texel covers, so the copy keeps the line's mean light.
+// The line is first blurred by 1, 2, 1, or several times as much of the weave that the copy is too
+// small to hold would get through.
 inline fn tent(at: Int, side: Side) -> [F32; 5] {
-  radius = F64(side) / F64(side_at(side, 1))
-  center = (F64(at) + 0.5) * radius
+  span = F64(side) / F64(side_at(side, 1))
+  (left, right) = (F64(at) * span, (F64(at) + 1.0) * span)
   var heights = [0.0; 5], weights = [F32(0); 5]
-  for tap in 0..5 {
-    heights[tap] = max(radius - (F64(2 * at + tap) - 0.5 - center).abs(), 0.0)
+  for i in 0..3 {
+    edge = F64(2 * at + i)
+    covered = max(min(right, edge + 1.0) - max(left, edge), 0.0)
+    heights[i] += covered
+    heights[i + 1] += 2.0 * covered
+    heights[i + 2] += covered
   }
 
-  total = heights.sum()
-  for tap in 0..5 { weights[tap] = F32(heights[tap] / total) }
+  for tap in 0..5 { weights[tap] = F32(heights[tap] / (4.0 * span)) }
   weights
 }
 
@@ -214,7 +220,7 @@ simd fn shrink_rows(
     source = above[2 * (first_row + y) * stride..]
     if height == 1 {
       blend_down<3>(source, stride, down, edit reds, edit greens, edit blues)
-    } else if height % 2 == 1 and down[4] > 0.0 {
+    } else if height % 2 == 1 {
       blend_down<5>(source, stride, down, edit reds, edit greens, edit blues)
     } else {
       blend_down<4>(source, stride, down, edit reds, edit greens, edit blues)
