@@ -339,6 +339,11 @@ test "stripes fade as their period falls from two pixels to one, and keep their 
   }
 }
 
+test "threads of one texel don't shimmer at full strength on cloth that's turned a little" {
+  // Facing the camera, they vary by 140.
+  expect contrast(across_stripes(five_stripes(1), 1.99, 1.3, 0.0)) <= 140
+}
+
 test "a weave that's too fine to see has its mean light" {
   checks = Picture.filled_by(2, 2, (x, y) => if x == y { 0 } else { 0xffffff })
   for color in filtered(column(9.0, 20.0), 1.0, Swatch.new(checks, 1.0)) {
