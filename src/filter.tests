@@ -344,6 +344,19 @@ test "threads of one texel don't shimmer at full strength on cloth that's turned
   expect contrast(across_stripes(five_stripes(1), 1.99, 1.3, 0.0)) <= 140
 }
 
+test "at any slant, stripes that are too fine to see are no stronger than the finest that show" (
+  seed: u32,
+) {
+  finest_that_show = contrast(across_stripes(five_stripes(1), 2.0, 1.0, 0.0))
+  var rng = random.new(seed)
+  for texels_each in 1..=4 {
+    period = 1.999 - 1.9 * rng.float().powi(3)
+    (slant, degrees) = (30.0.pow(rng.float()), 180.0 * rng.float())
+    expect contrast(across_stripes(five_stripes(texels_each), period, slant, degrees))
+      <= finest_that_show
+  }
+}
+
 test "a weave that's too fine to see has its mean light" {
   checks = Picture.filled_by(2, 2, (x, y) => if x == y { 0 } else { 0xffffff })
   for color in filtered(column(9.0, 20.0), 1.0, Swatch.new(checks, 1.0)) {
