@@ -87,9 +87,11 @@ A plain swatch in shade skips the sampler unless rounding could decide its color
 - Each pixel shows the panel that a ray through it meets first, with no pinholes between triangles.
 - Shading and shadows, on a few scenes that were worked out by hand.
 
-Stripes whose period is under two pixels are too fine to show, so ideally they'd be an even gray. This is the most that black and white ones were found to vary, in sRGB steps of 255, at any of the slants that were tried:
+Stripes whose period is under two pixels are too fine to show, so ideally they'd be an even gray. This is the most that black and white ones were found to vary, in sRGB steps of 255, at any of the slants that the tests try:
 
-| Their period, in pixels | 1.9 | 1.75 | 1.5 | 1.25 | 1 or less |
-|-|-:|-:|-:|-:|-:|
-| Each stripe is one of the swatch's pixels wide | 159 | 108 | 63 | 40 | 27 |
-| Each is wider | 83 | 66 | 42 | 22 | 16 |
+| Their period, in pixels | 1.99 | 1.9 | 1.75 | 1.5 | 1.25 | 1 or less |
+|-|-:|-:|-:|-:|-:|-:|
+| Each stripe is one of the swatch's pixels wide | 140 | 125 | 102 | 66 | 40 | 27 |
+| Each is wider | 91 | 83 | 69 | 42 | 22 | 16 |
+
+Other slants and swatches can give a few steps more, and a pinstripe falls between the rows. Drawing at twice the size and halving the picture brings the worst down to about 75.

@@ -359,8 +359,8 @@ inline fn plan_samples(pixels: Block, mapping: Mapping) -> Samples {
     samples.u[k] = x * to_u.x + y * to_u.y
     samples.v[k] = x * to_v.x + y * to_v.y
 
-    // Samples are at least a texel apart, so a coarse swatch takes fewer of them.
-    step = at_least(pixels.breadth[k], 1.0 / texels_per_mm)
+    // A sample is at least a texel wide, so a coarse swatch takes fewer, with the same overlap.
+    step = at_least(pixels.breadth[k], 1.0 / (texels_per_mm * overlap))
     samples.step_u[k] = (pixels.slant_x[k] * to_u.x + pixels.slant_y[k] * to_u.y) * step
     samples.step_v[k] = (pixels.slant_x[k] * to_v.x + pixels.slant_y[k] * to_v.y) * step
     samples.reach[k] = at_most(at_least(pixels.length[k] / step, 1.0), F32(max_reach))

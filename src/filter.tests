@@ -33,7 +33,7 @@ fn filtered(
 // One pixel at a time, with every rounding that the vector code has.
 fn scalar_color(covered: Footprint, shade: F32, cloth: Swatch, placement: Placement) -> Color {
   Mapping { origin, to_u, to_v, texels_per_mm, .. } = Mapping.of(cloth, placement)
-  step = at_least(covered.breadth, 1.0 / texels_per_mm)
+  step = at_least(covered.breadth, 1.0 / (texels_per_mm * 1.25))
   reach = at_most(at_least(covered.length / step, 1.0), 8.0)
   bits = at_least(covered.breadth * texels_per_mm * 1.25, 1.0).bits()
   (level, blend) = (Int(bits >> 23) - 127, F32(bits & 0x7f_ffff) / 8_388_608.0)
@@ -318,9 +318,10 @@ test "stripes fade as their period falls from two pixels to one, and keep their 
   // These are README.md's figures. They record what the filter does, which is short of what rule 4
   // asks: see the open questions in NOTES.md.
   (period, most_if_thin, most) = each(
-    (1.9, 159, 83),
-    (1.75, 108, 66),
-    (1.5, 63, 42),
+    (1.99, 140, 91),
+    (1.9, 125, 83),
+    (1.75, 102, 69),
+    (1.5, 66, 42),
     (1.25, 40, 22),
     (1.0, 27, 16),
     (0.75, 27, 16),
@@ -328,8 +329,8 @@ test "stripes fade as their period falls from two pixels to one, and keep their 
   )
   for texels_each in [1, 2, 3, 7, 32] {
     cloth = five_stripes(texels_each)
-    for slant in [1.0, 1.08, 1.27, 1.54, 2.03, 2.28, 3.8, 5.2, 8.0, 30.0] {
-      for degrees in [0.0, 45.0, 80.0, 90.0] {
+    for slant in [1.0, 1.08, 1.27, 1.54, 1.99, 2.03, 2.28, 3.8, 3.91, 3.99, 5.2, 8.0, 30.0] {
+      for degrees in [0.0, 45.0, 60.0, 80.0, 90.0] {
         grays = across_stripes(cloth, period, slant, degrees)
         expect contrast(grays) <= if texels_each == 1 { most_if_thin } else { most }
         mean = grays.map(gray => plain.light_of(gray).x).sum() / F64(grays.size)

@@ -81,8 +81,8 @@ pub fn ladder(repeat: Picture) -> List<Rung> {
 pub fn filtered(rungs: [Rung], width_mm: F64, placement: Placement, covered: Footprint) -> Light {
   texel_mm = width_mm / F64(rungs[0].width)
   height_mm = texel_mm * F64(rungs[0].height)
-  gap_mm = max(F64(covered.breadth), texel_mm)
   sample_mm = max(1.25 * F64(covered.breadth), texel_mm)
+  gap_mm = sample_mm / 1.25
   var level = 0, level_mm = texel_mm
   while 2.0 * level_mm <= sample_mm { (level, level_mm) = (level + 1, 2.0 * level_mm) }
   (fine, coarse) = (rungs[min(level, rungs.size - 1)], rungs[min(level + 1, rungs.size - 1)])

@@ -8,11 +8,11 @@ for flag in "" --no-avx512; do
   tmp/checksums > tmp/checksums.txt
   diff - tmp/checksums.txt <<END
 chair: 899b8210
-close-up: b29a94ea
-jumbles: 57ae3484
-32768 by 5: fda2b4d0
-4096 by 33: 63f45809
-1 by 32768: c81887de
+close-up: a95c7aca
+jumbles: 0f03fe39
+32768 by 5: 86189a59
+4096 by 33: f85d20a1
+1 by 32768: 1d055b8d
 swatch of 32768 by 35: ed81340e
 swatch of 35 by 32768: 9e80c40d
 END
