@@ -43,6 +43,18 @@ test "a shadow falls where it should" {
   })
 }
 
+test "a shadow stays sharp if its panel also lists a wide floor's vertices" {
+  // Model files often have one list of vertices, which all of their parts index.
+  floor = sheet(vec3(-30_000.0, 30_000.0, 0.0), vec3(60_000.0, 0.0, 0.0), vec3(0.0, -60_000.0, 0.0))
+  card = sheet(vec3(-30.32, 10.0, 10.0), vec3(20.0, 0.0, 0.0), vec3(0.0, -15.0, 0.0))
+  panels = [
+    Panel { ..floor, casts_shadow: false },
+    Panel { ..card, vertices: card.vertices + floor.vertices },
+  ]
+
+  expect in_white(panels, from_the_left()).pixels.count(gray => gray == quarter) == 20 * 15
+}
+
 test "the studio shows cloth that faces its key light in about its own color" {
   lighting = Lighting { ..Lighting.studio(vec3(0.0, 0.6, 0.8)), shadow_detail: 16 }
   tilted = sheet(vec3(-20.0, 16.0, -12.0), vec3(40.0, 0.0, 0.0), vec3(0.0, -32.0, 24.0))
