@@ -1,15 +1,17 @@
+import arrays
 import random
 import upholstery { Camera, Color, Lamp, Lighting, Panel, Picture, Placement, Swatch, Vertex, View }
 import vectors { Vec3, vec2, vec3 }
 import ./scenes { dressed, evenly_lit, facing, is_light, sheet, stripes, wall }
 
+fn any_point(edit rng: random.Rng) -> Vec3<F64> {
+  vec3(rng.float() - 0.5, rng.float() - 0.5, rng.float() - 0.5)
+}
+
 // Three sheets that may overlap, cross, or reach behind the eye of `facing(20.0)`.
 fn jumble(seed: u32) -> List<Panel> {
   var rng = random.new(seed)
-  points = List.filled_by(
-    9,
-    _ => vec3(rng.float() - 0.5, rng.float() - 0.5, rng.float() - 0.5).scale(50.0).to_f32(),
-  )
+  points = List.filled_by(9, _ => any_point(edit rng).scale(50.0).to_f32())
   points.chunks(3).map(three => sheet(three[0].scale(0.5), three[1], three[2]))
 }
 
@@ -68,6 +70,33 @@ test "each pixel shows the panel that a ray through it meets first" (seed: u32) 
       expect surely_hit is none
     }
   }
+}
+
+// The same triangles, with their vertices in another order and among some that they don't use.
+fn relisted(panel: Panel, edit rng: random.Rng) -> Panel {
+  strays = List.filled_by(rng.below(4), _ => Vertex {
+    position: any_point(edit rng).scale(1e6.pow(rng.float())).to_f32(),
+    normal: any_point(edit rng).to_f32(),
+    cloth_mm: any_point(edit rng).xy().to_f32(),
+  })
+
+  var vertices = panel.vertices + strays
+  rng.shuffle(edit vertices)
+  triangles = panel.triangles.map(corners => {
+    arrays.map(corners, at => u32(vertices.find(panel.vertices[at]) else panic("it's listed")))
+  })
+
+  Panel { ..panel, vertices, triangles }
+}
+
+test "a picture depends on the triangles, and not on how their vertices are listed" (seed: u32) {
+  var rng = random.new(seed)
+  lamps = List.filled_by(2, _ => Lamp { toward: any_point(edit rng).to_f32(), brightness: 0.6 })
+  lighting = Lighting { ambient: 0.1, lamps, shadow_detail: 32 }
+  panels = jumble(seed)
+  others = panels.map(panel => relisted(panel, edit rng))
+  expect dressed(View.new(others, facing(20.0), lighting), stripes(6, 5.0))
+    == dressed(View.new(panels, facing(20.0), lighting), stripes(6, 5.0))
 }
 
 test "a stripe keeps its real size, at any distance and however finely it was scanned" {
