@@ -45,6 +45,37 @@ pub fn check_count(count: Int) {
   }
 }
 
+// The same triangles, without the vertices that none of them uses.
+internal fn Panel.trimmed(self) -> Panel {
+  proved require @has_its_corners()
+  claim never panics except [check_count]
+  claim result.has_its_corners()
+
+  check_count(@vertices.size)
+  var is_used = List.filled(@vertices.size, false)
+  for number, corners in @triangles {
+    invariant every done in @triangles[..number] {
+      every corner in done { is_used[corner] }
+    }
+
+    (is_used[corners[0]], is_used[corners[1]], is_used[corners[2]]) = (true, true, true)
+  }
+
+  var vertices = List<Vertex>(), numbers = List.filled(@vertices.size, u32(0))
+  for at, vertex in @vertices {
+    invariant vertices.size <= at
+    invariant every done in 0..at { not is_used[done] or numbers[done] < vertices.size }
+
+    if not is_used[at] { continue }
+    numbers[at] = u32(vertices.size)
+    vertices.push(vertex)
+  }
+
+  triangles =
+    @triangles.map(corners => [numbers[corners[0]], numbers[corners[1]], numbers[corners[2]]])
+  Panel { vertices, triangles, casts_shadow: @casts_shadow }
+}
+
 pub fn check(panels: [Panel]) fails Problem {
   claim never panics
   claim succeeds == every panel in panels { panel.is_sound() }

@@ -52,8 +52,11 @@ internal fn Casters.of(panels: [Panel]) -> Casters {
   claim never panics except [model.check_count]
 
   var points = Cloud { x: [], y: [], z: [] }, batches = List<[[u32; batch]; 3]>(), count = 0
-  for panel in panels {
-    if not panel.casts_shadow { continue }
+  for given in panels {
+    if not given.casts_shadow { continue }
+
+    // A map spans all of these points, so a stray one would spread its detail.
+    panel = given.trimmed()
     point_count = points.x.size + panel.vertices.size
     model.check_count(point_count)
     for corners in panel.triangles {
