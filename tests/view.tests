@@ -72,6 +72,13 @@ test "each pixel shows the panel that a ray through it meets first" (seed: u32) 
   }
 }
 
+test "a cover hides what's under it, from so far away that there's no perspective" {
+  camera = Camera { ..facing(1e9), degrees: 2e-6 }
+  cover = sheet(vec3(-20.0, 20.0, 5.0), vec3(40.0, 0.0, 0.0), vec3(0.0, -40.0, 0.0))
+  expect evenly_lit([wall(), cover], camera).panel_at(20, 20) == 1
+  expect evenly_lit([cover, wall()], camera).panel_at(20, 20) == 0
+}
+
 // The same triangles, with their vertices in another order and among some that they don't use.
 fn relisted(panel: Panel, edit rng: random.Rng) -> Panel {
   strays = List.filled_by(rng.below(4), _ => Vertex {
