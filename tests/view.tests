@@ -35,39 +35,61 @@ test "each pixel shows the last fabric of its own panel" (seed: u32, changes: Ch
   })
 }
 
-// The plain version of the rasterizer: how far along a ray a sheet is, if the ray passes within
-// `margin` of it.
-fn distance_to(panel: Panel, eye: Vec3<F64>, ray: Vec3<F64>, margin: F64) -> F64? {
-  corner = panel.vertices[0].position.to_f64()
-  (right, down) =
-    (panel.vertices[1].position.to_f64() - corner, panel.vertices[3].position.to_f64() - corner)
-  normal = right.cross(down)
-  distance = (corner - eye).dot(normal) / ray.dot(normal)
-  offset = eye + ray.scale(distance) - corner
-  u = offset.cross(down).dot(normal) / normal.dot(normal)
-  v = right.cross(offset).dot(normal) / normal.dot(normal)
-  if distance > 0.0 and -margin <= u <= 1.0 + margin and -margin <= v <= 1.0 + margin {
-    distance
-  } else {
-    none
+// Looks at a jumble from any side, from inside it or from up to a billion units away.
+fn any_camera(edit rng: random.Rng) -> Camera {
+  distance = 10.0 * 1e8.pow(rng.float().powi(2))
+  Camera {
+    width: 1 + rng.below(50),
+    height: 1 + rng.below(50),
+    eye: any_point(edit rng).normalize_or_zero().scale(distance).to_f32(),
+    target: any_point(edit rng).scale(5.0).to_f32(),
+    up: any_point(edit rng).to_f32(),
+    degrees: F32(2.0 * (25.0 / distance).atan().to_degrees()),
   }
 }
 
-test "each pixel shows the panel that a ray through it meets first" (seed: u32) {
-  panels = jumble(seed)
-  view = evenly_lit(panels, facing(20.0))
-  eye = vec3(0.0, 0.0, 20.0)
-  for i in 0..1600 {
-    (x, y) = (i % 40, i / 40)
-    ray = vec3(F64(x) - 19.5, 19.5 - F64(y), -20.0)
+// The direction from the eye through a pixel's center.
+fn ray_through(camera: Camera, x: Int, y: Int) -> Vec3<F64> {
+  ahead = (camera.target.to_f64() - camera.eye.to_f64()).normalize_or_zero()
+  right = ahead.cross(camera.up.to_f64()).normalize_or_zero()
+  pixel = 2.0 * (F64(camera.degrees) / 2.0).to_radians().tan() / F64(camera.height)
+  ahead
+    + right.scale(pixel * (F64(x) + 0.5 - F64(camera.width) / 2.0))
+    + right.cross(ahead).scale(pixel * (F64(camera.height) / 2.0 - F64(y) - 0.5))
+}
 
-    // The margins are for a sheet's fourth corner, which was rounded to an F32.
-    surely_hit = panels.filter_map(panel => distance_to(panel, eye, ray, -1e-4)).min()
-    if view.panel_at(x, y) is some(shown) {
-      distance = distance_to(panels[shown], eye, ray, 1e-4) else panic("the ray misses it")
-      expect distance <= 1.001 * (surely_hit else distance)
-    } else {
-      expect surely_hit is none
+// The plain version of the rasterizer: how far along a ray a panel is, if the ray passes within
+// `margin` of one of its triangles.
+fn distance_to(panel: Panel, eye: Vec3<F64>, ray: Vec3<F64>, margin: F64) -> F64? {
+  distances = panel.triangles.filter_map(corners => {
+    [a, b, c] = arrays.map(corners, at => panel.vertices[at].position.to_f64())
+    normal = (b - a).cross(c - a)
+    distance = (a - eye).dot(normal) / ray.dot(normal)
+    offset = eye + ray.scale(distance) - a
+    u = offset.cross(c - a).dot(normal) / normal.dot(normal)
+    v = (b - a).cross(offset).dot(normal) / normal.dot(normal)
+    is_hit = distance > 0.0 and u >= -margin and v >= -margin and u + v <= 1.0 + margin
+    if is_hit { some(distance) } else { none }
+  })
+
+  distances.min()
+}
+
+test "each pixel shows the panel that a ray through it meets first" (seed: u32) {
+  var rng = random.new(~seed)
+  panels = jumble(seed)
+  for camera in [facing(20.0), any_camera(edit rng)] {
+    view = evenly_lit(panels, camera)
+    for i in 0..camera.width * camera.height {
+      (x, y) = (i % camera.width, i / camera.width)
+      (eye, ray) = (camera.eye.to_f64(), ray_through(camera, x, y))
+      surely_hit = panels.filter_map(panel => distance_to(panel, eye, ray, -1e-4)).min()
+      if view.panel_at(x, y) is some(shown) {
+        distance = distance_to(panels[shown], eye, ray, 1e-4) else panic("the ray misses it")
+        expect distance <= (1.0 + 1e-10) * (surely_hit else distance)
+      } else {
+        expect surely_hit is none
+      }
     }
   }
 }
