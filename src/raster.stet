@@ -10,6 +10,10 @@ import ./picture { Side }
 // on a shared edge or corner is never missed, and if two triangles get it, the nearer one wins.
 pub const slack = 1e-6
 
+// A triangle has to be nearer by this part of the distance to take a pixel from an earlier one.
+// Otherwise rounding would speckle two that lie in the same plane.
+const tie = 1e-11
+
 // A corner is at pixel (x / z, y / z), and is behind the eye if z is negative.
 pub type Corner = Vec3<F64>
 
@@ -80,7 +84,7 @@ pub type Depths {
   pub readonly width: Side,
   pub readonly top: Size,
   pub readonly height: Side,
-  pub readonly nearness: List<F32>,
+  pub readonly nearness: List<F64>,
   pub readonly marks: List<u32>,
 } where nearness.size == width * height and marks.size == nearness.size
 
@@ -113,8 +117,8 @@ pub simd fn Depths.draw(edit self, triangle: Triangle, corners: [F64; 3], mark: 
     edit nearest = @nearness[start..start + size]
     edit marks = @marks[start..start + size]
     for i in 0..size {
-      nearness = F32(slope.x * (F64(i32(left + i)) + 0.5) + at_zero)
-      marks[i] = if nearness > nearest[i] { mark } else { marks[i] }
+      nearness = slope.x * (F64(i32(left + i)) + 0.5) + at_zero
+      marks[i] = if nearness > nearest[i] * (1.0 + tie) { mark } else { marks[i] }
       nearest[i] = at_least(nearness, nearest[i])
     }
   }

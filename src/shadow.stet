@@ -225,7 +225,7 @@ spec fn Spans.are_in_map(self, side: Side) -> Bool {
 const span_rows = 16
 
 // A lamp's triangles cover a few pixels each, so it draws a batch of them side by side. It gets
-// just what `raster.Depths.draw` would.
+// just what `raster.Depths.draw` would, rounded to F32s.
 simd fn draw(batches: [[[u32; batch]; 3]], points: Cloud, side: Side, edit nearness: [F32]) {
   proved require nearness.size == area_of(side)
   proved require points.has_size(points.x.size) and are_corners(batches, points.x.size)

@@ -43,6 +43,6 @@ test "a map has just what the camera's rasterizer would draw, and an empty margi
   for i, found in map.nearness {
     (x, y) = (i % stride_of(side) - margin, i / stride_of(side) - margin)
     expect found
-      == if 0 <= x < side and 0 <= y < side { depths.nearness[y * side + x] } else { 0.0 }
+      == if 0 <= x < side and 0 <= y < side { F32(depths.nearness[y * side + x]) } else { 0.0 }
   }
 }

@@ -101,6 +101,17 @@ test "a cover hides what's under it, from so far away that there's no perspectiv
   expect evenly_lit([cover, wall()], camera).panel_at(20, 20) == 0
 }
 
+test "two panels in the very same plane don't speckle each other" (seed: u32) {
+  var rng = random.new(seed)
+  patch = sheet(vec3(-10.0, 10.0, 0.0), vec3(17.0, -3.0, 0.0), vec3(2.0, -19.0, 0.0))
+  view = evenly_lit([wall(), patch], Camera {
+    ..facing(20.0),
+    eye: any_point(edit rng).scale(90.0).to_f32(),
+  })
+
+  for i in 0..1600 { expect view.panel_at(i % 40, i / 40) != 1 }
+}
+
 // The same triangles, with their vertices in another order and among some that they don't use.
 fn relisted(panel: Panel, edit rng: random.Rng) -> Panel {
   strays = List.filled_by(rng.below(4), _ => Vertex {
