@@ -221,6 +221,13 @@ test "a pattern is the right way round, and can be turned and moved" {
   expect [picture.at(15, 5), picture.at(35, 5), picture.at(15, 25), picture.at(35, 25)] == expected
 }
 
+test "moving a pattern by ten million whole repeats leaves it as it was" {
+  view = evenly_lit([wall()], facing(20.0))
+  var picture = view.blank(0)
+  view.dress(edit picture, 0, stripes(64, 8.0), Placement { origin_mm: vec2(8e7, 0.0) })
+  expect picture == dressed(view, stripes(64, 8.0))
+}
+
 test "a change that's refused leaves the picture as it was" {
   view = evenly_lit([wall()], facing(20.0))
   var picture = view.blank(7), narrow = Picture.filled(20, 80, 7)
