@@ -1,7 +1,7 @@
 import arrays
 import random
 import upholstery { Camera, Color, Lamp, Lighting, Panel, Picture, Placement, Swatch, Vertex, View }
-import vectors { Vec3, vec2, vec3 }
+import vectors { Vec2, Vec3, vec2, vec3 }
 import ./scenes { dressed, evenly_lit, facing, is_light, sheet, stripes, wall }
 
 fn any_point(edit rng: random.Rng) -> Vec3<F64> {
@@ -58,21 +58,25 @@ fn ray_through(camera: Camera, x: Int, y: Int) -> Vec3<F64> {
     + right.cross(ahead).scale(pixel * (F64(camera.height) / 2.0 - F64(y) - 0.5))
 }
 
-// The plain version of the rasterizer: how far along a ray a panel is, if the ray passes within
-// `margin` of one of its triangles.
-fn distance_to(panel: Panel, eye: Vec3<F64>, ray: Vec3<F64>, margin: F64) -> F64? {
-  distances = panel.triangles.filter_map(corners => {
+data Hit { distance: F64, cloth_mm: Vec2<F64> }
+
+// The plain version of the rasterizer: where a ray meets a panel, if it passes within `margin` of
+// one of its triangles.
+fn hit_on(panel: Panel, eye: Vec3<F64>, ray: Vec3<F64>, margin: F64) -> Hit? {
+  hits = panel.triangles.filter_map(corners => {
     [a, b, c] = arrays.map(corners, at => panel.vertices[at].position.to_f64())
+    [at_a, at_b, at_c] = arrays.map(corners, at => panel.vertices[at].cloth_mm.to_f64())
     normal = (b - a).cross(c - a)
     distance = (a - eye).dot(normal) / ray.dot(normal)
     offset = eye + ray.scale(distance) - a
     u = offset.cross(c - a).dot(normal) / normal.dot(normal)
     v = (b - a).cross(offset).dot(normal) / normal.dot(normal)
     is_hit = distance > 0.0 and u >= -margin and v >= -margin and u + v <= 1.0 + margin
-    if is_hit { some(distance) } else { none }
+    cloth_mm = at_a + (at_b - at_a).scale(u) + (at_c - at_a).scale(v)
+    if is_hit { some(Hit { distance, cloth_mm }) } else { none }
   })
 
-  distances.min()
+  hits.min_by(hit => hit.distance)
 }
 
 test "each pixel shows the panel that a ray through it meets first" (seed: u32) {
@@ -83,14 +87,59 @@ test "each pixel shows the panel that a ray through it meets first" (seed: u32) 
     for i in 0..camera.width * camera.height {
       (x, y) = (i % camera.width, i / camera.width)
       (eye, ray) = (camera.eye.to_f64(), ray_through(camera, x, y))
-      surely_hit = panels.filter_map(panel => distance_to(panel, eye, ray, -1e-4)).min()
+      surely_hit = panels.filter_map(panel => hit_on(panel, eye, ray, -1e-4)?.distance).min()
       if view.panel_at(x, y) is some(shown) {
-        distance = distance_to(panels[shown], eye, ray, 1e-4) else panic("the ray misses it")
+        Hit { distance, .. } = hit_on(panels[shown], eye, ray, 1e-4) else panic("the ray misses it")
         expect distance <= (1.0 + 1e-10) * (surely_hit else distance)
       } else {
         expect surely_hit is none
       }
     }
+  }
+}
+
+test "each pixel shows the check that its ray meets, for any camera, swatch and placement" (
+  seed: u32,
+) {
+  var rng = random.new(~seed)
+  (panels, camera) = (jumble(seed), any_camera(edit rng))
+  placement = Placement {
+    degrees: F32(720.0 * rng.float() - 360.0),
+    origin_mm: any_point(edit rng).xy().scale(1e11.pow(rng.float())).to_f32(),
+  }
+
+  // A repeat has one white check and three black ones.
+  (columns, rows) = (8 + rng.below(30), 8 + rng.below(30))
+  repeat = Picture.filled_by(2 * columns, 2 * rows, (x, y) => if x < columns and y < rows {
+    0xffffff
+  } else {
+    0
+  })
+
+  width_mm = F32(20.0 + 40.0 * rng.float())
+  cloth = Swatch.new(repeat, width_mm)
+  repeat_mm = vec2(1.0, F64(rows) / F64(columns)).scale(F64(width_mm))
+  view = evenly_lit(panels, camera)
+  var picture = view.blank(0)
+  for panel in 0..3 { view.dress(edit picture, panel, cloth, placement) }
+
+  angle = -F64(placement.degrees).to_radians()
+  for i, color in picture.pixels {
+    (x, y) = (i % camera.width, i / camera.width)
+    panel = panels[view.panel_at(x, y) else continue]
+
+    // A sheet is flat, so it can be carried on past its edges.
+    [here, right, below] = [(x, y), (x + 1, y), (x, y + 1)].filter_map(((column, row)) => {
+      hit_on(panel, camera.eye.to_f64(), ray_through(camera, column, row), 1e9)?.cloth_mm
+    }) else continue
+
+    // Near the edge of a check, a pixel is a blend.
+    blur_mm = 2.0 * max((right - here).length(), (below - here).length())
+    place =
+      (here - placement.origin_mm.to_f64()).rotate(vec2(angle.cos(), angle.sin())).over(repeat_mm)
+    to_edge_mm = place.map(part => 0.25 - (part.floor_mod(0.5) - 0.25).abs()).times(repeat_mm)
+    if min(to_edge_mm.x, to_edge_mm.y) < max(blur_mm, F64(width_mm) / F64(columns)) { continue }
+    expect is_light(color) == (place.x.floor_mod(1.0) < 0.5 and place.y.floor_mod(1.0) < 0.5)
   }
 }
 
