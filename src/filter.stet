@@ -125,7 +125,8 @@ inline fn Levels.pick(self, wanted: [Level; lanes]) -> Levels {
 
 // Takes millimeters on the cloth to repeats of the swatch, and those to its texels.
 pub type Mapping {
-  origin: Vec2<F32>,
+  // Where in a repeat the cloth's zero is. Keeping whole repeats would use up an F32's digits.
+  start: Vec2<F32>,
   to_u: Vec2<F32>,
   to_v: Vec2<F32>,
   texels_per_mm: F32,
@@ -138,10 +139,13 @@ pub fn Mapping.of(cloth: Swatch, placement: Placement) -> Mapping {
 
   angle = F64(placement.degrees).to_radians()
   texels_per_mm = F64(cloth.width) / F64(cloth.width_mm)
+  to_u = vec2(angle.cos(), angle.sin()).scale(texels_per_mm / F64(cloth.width))
+  to_v = vec2(-angle.sin(), angle.cos()).scale(texels_per_mm / F64(cloth.height))
+  zero = -placement.origin_mm.to_f64()
   Mapping {
-    origin: placement.origin_mm,
-    to_u: vec2(angle.cos(), angle.sin()).scale(texels_per_mm / F64(cloth.width)).to_f32(),
-    to_v: vec2(-angle.sin(), angle.cos()).scale(texels_per_mm / F64(cloth.height)).to_f32(),
+    start: vec2(zero.dot(to_u), zero.dot(to_v)).map(repeats => repeats - repeats.floor()).to_f32(),
+    to_u: to_u.to_f32(),
+    to_v: to_v.to_f32(),
     texels_per_mm: F32(texels_per_mm),
     fine: Levels.of(cloth, 0),
     coarse: Levels.of(cloth, 1),
@@ -352,12 +356,11 @@ simd fn filter_blocks(blocks: [Block], texels: [Texel], mapping: Mapping, edit o
 }
 
 inline fn plan_samples(pixels: Block, mapping: Mapping) -> Samples {
-  Mapping { origin, to_u, to_v, texels_per_mm, .. } = mapping
+  Mapping { start, to_u, to_v, texels_per_mm, .. } = mapping
   var samples = Samples {}
   for k in 0..lanes {
-    (x, y) = (pixels.x[k] - origin.x, pixels.y[k] - origin.y)
-    samples.u[k] = x * to_u.x + y * to_u.y
-    samples.v[k] = x * to_v.x + y * to_v.y
+    samples.u[k] = pixels.x[k] * to_u.x + pixels.y[k] * to_u.y + start.x
+    samples.v[k] = pixels.x[k] * to_v.x + pixels.y[k] * to_v.y + start.y
 
     // A sample is at least a texel wide, so a coarse swatch takes fewer, with the same overlap.
     step = at_least(pixels.breadth[k], 1.0 / (texels_per_mm * overlap))

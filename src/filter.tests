@@ -32,7 +32,7 @@ fn filtered(
 
 // One pixel at a time, with every rounding that the vector code has.
 fn scalar_color(covered: Footprint, shade: F32, cloth: Swatch, placement: Placement) -> Color {
-  Mapping { origin, to_u, to_v, texels_per_mm, .. } = Mapping.of(cloth, placement)
+  Mapping { start, to_u, to_v, texels_per_mm, .. } = Mapping.of(cloth, placement)
   step = at_least(covered.breadth, 1.0 / (texels_per_mm * 1.25))
   reach = at_most(at_least(covered.length / step, 1.0), 8.0)
   bits = at_least(covered.breadth * texels_per_mm * 1.25, 1.0).bits()
@@ -40,9 +40,8 @@ fn scalar_color(covered: Footprint, shade: F32, cloth: Swatch, placement: Placem
   var light = [F32(0); 3], total = F32(0)
   for i in -7..=7 {
     weight = at_least(reach - F32(i.abs()), 0.0)
-    place = [to_u, to_v].map(axis => {
-      repeats =
-        (covered.slant.dot(axis) * step).mul_add(F32(i), (covered.center - origin).dot(axis))
+    place = [(to_u, start.x), (to_v, start.y)].map(((axis, at_zero)) => {
+      repeats = (covered.slant.dot(axis) * step).mul_add(F32(i), covered.center.dot(axis) + at_zero)
       at_least(repeats - repeats.floor(), 0.0)
     })
 

@@ -7,12 +7,12 @@ for flag in "" --no-avx512; do
   stet build bench/checksums.stet -o tmp/checksums $flag
   tmp/checksums > tmp/checksums.txt
   diff - tmp/checksums.txt <<END
-chair: 899b8210
-close-up: a95c7aca
-jumbles: 0f03fe39
-32768 by 5: 86189a59
-4096 by 33: f85d20a1
-1 by 32768: 1d055b8d
+chair: af56a9b9
+close-up: 335c08b4
+jumbles: 62210b4c
+32768 by 5: fb95e0eb
+4096 by 33: d7e94b57
+1 by 32768: 89937176
 swatch of 32768 by 35: ed81340e
 swatch of 35 by 32768: 9e80c40d
 END
