@@ -150,6 +150,17 @@ test "a cover hides what's under it, from so far away that there's no perspectiv
   expect evenly_lit([cover, wall()], camera).panel_at(20, 20) == 0
 }
 
+// A level square at y = 0, which reaches this far from the origin.
+fn floor_of(reach: F32) -> Panel {
+  sheet(vec3(-reach, 0.0, -reach), vec3(2.0 * reach, 0.0, 0.0), vec3(0.0, 0.0, 2.0 * reach))
+}
+
+test "a floor that's a billion units wide fills the picture below the horizon" {
+  camera = Camera { ..facing(3.0), eye: vec3(1.0, 1.5, 3.0), target: vec3(0.0, 1.5, 0.0) }
+  expect dressed(evenly_lit([floor_of(5e8)], camera), Swatch.plain(0xff0000))
+    == Picture.filled_by(40, 40, (_, y) => if y < 20 { 0x0000ff } else { 0xff0000 })
+}
+
 test "two panels in the very same plane don't speckle each other" (seed: u32) {
   var rng = random.new(seed)
   patch = sheet(vec3(-10.0, 10.0, 0.0), vec3(17.0, -3.0, 0.0), vec3(2.0, -19.0, 0.0))
