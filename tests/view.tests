@@ -161,6 +161,28 @@ test "a floor that's a billion units wide fills the picture below the horizon" {
     == Picture.filled_by(40, 40, (_, y) => if y < 20 { 0x0000ff } else { 0xff0000 })
 }
 
+test "a floor of any width shows wherever a ray meets it, with no pinholes" (seed: u32) {
+  var rng = random.new(seed)
+  eye = any_point(edit rng).scale(8.0)
+  camera = Camera {
+    ..any_camera(edit rng),
+    eye: eye.to_f32(),
+    degrees: F32(1.0 + 150.0 * rng.float()),
+  }
+
+  reach = eye.y.abs() * 1e12.pow(rng.float().sqrt())
+  view = evenly_lit([floor_of(F32(reach))], camera)
+  for i in 0..camera.width * camera.height {
+    (x, y) = (i % camera.width, i / camera.width)
+    ray = ray_through(camera, x, y)
+    distance = -eye.y / ray.y
+    out = (eye + ray.scale(distance)).max_abs_component() / reach
+    if (out - 1.0).abs() > 0.01 and ray.y.abs() > 1e-5 {
+      expect (view.panel_at(x, y) == 0) == (distance > 0.0 and out < 1.0)
+    }
+  }
+}
+
 test "two panels in the very same plane don't speckle each other" (seed: u32) {
   var rng = random.new(seed)
   patch = sheet(vec3(-10.0, 10.0, 0.0), vec3(17.0, -3.0, 0.0), vec3(2.0, -19.0, 0.0))
