@@ -38,3 +38,11 @@ pub fn Lens.project(self, position: Vec3<F32>) -> Corner {
   offset = position.to_f64() - @eye
   vec3(offset.dot(@to_x), offset.dot(@to_y), offset.dot(@ahead))
 }
+
+// Whether the eye is so nearly in a triangle's plane that rounding could put it on either side.
+pub fn Lens.is_level_with(self, a: Vec3<F32>, b: Vec3<F32>, c: Vec3<F32>) -> Bool {
+  (offset, to_b, to_c) = (a.to_f64() - @eye, b.to_f64() - a.to_f64(), c.to_f64() - a.to_f64())
+  normal = to_b.cross(to_c)
+  reach = offset.abs().max(to_b.abs()).max(to_c.abs()).max_abs_component()
+  offset.dot(normal).abs() <= 1e-14 * reach * normal.max_abs_component()
+}

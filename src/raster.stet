@@ -21,29 +21,33 @@ pub type Corner = Vec3<F64>
 // over the distance, and none is negative inside the triangle.
 pub type Triangle { pub readonly weights: [Vec3<F64>; 3], top: F64, bottom: F64 }
 
-// Returns none for a triangle that's behind the eye, or thinner than the slack. Its weights would
-// be mostly rounding error, and its neighbors' slack covers the gap that it leaves.
+// Returns none for a triangle that's behind the eye, or thinner than the slack.
 pub fn Triangle.of(a: Corner, b: Corner, c: Corner) -> Triangle? {
   if a.z <= 0.0 and b.z <= 0.0 and c.z <= 0.0 { return none }
 
-  // Taking differences first keeps small triangles precise.
-  (across_a, across_b, across_c) = (b.cross(c - b), c.cross(a - c), a.cross(b - a))
+  (across_a, across_b, across_c) = (edge(b, c), edge(c, a), edge(a, b))
   volume = (c - a).dot(across_c)
-  bulk = max(
-    steepness(across_a) * a.z.abs(),
-    max(steepness(across_b) * b.z.abs(), steepness(across_c) * c.z.abs()),
-  )
-  if not (volume.abs() > slack * bulk) { return none }
-
   scale = 1.0 / volume
   weights = [across_a.scale(scale), across_b.scale(scale), across_c.scale(scale)]
+
+  // One that reaches behind the eye can fill half of the picture, even if its corners are nearly in
+  // a line, as a vast floor's are on the horizon. `Lens.is_level_with` says whether it's edge on.
   if a.z <= 0.0 or b.z <= 0.0 or c.z <= 0.0 {
+    if volume == 0.0 { return none }
     return Triangle { weights, top: -F64.infinity(), bottom: F64.infinity() }
   }
+
+  // A thin one's weights would be mostly rounding error, and its neighbors' slack covers its gap.
+  bulk = max(steepness(across_a) * a.z, max(steepness(across_b) * b.z, steepness(across_c) * c.z))
+  if not (volume.abs() > slack * bulk) { return none }
 
   (ya, yb, yc) = (a.y / a.z, b.y / b.z, c.y / c.z)
   Triangle { weights, top: min(ya, min(yb, yc)), bottom: max(ya, max(yb, yc)) }
 }
+
+// This is `from.cross(to)`. Taking the difference keeps a short edge precise, and starting from the
+// middle gives two triangles that share a long one exactly the same line.
+fn edge(from: Corner, to: Corner) -> Vec3<F64> { (from + to).scale(0.5).cross(to - from) }
 
 fn steepness(weight: Vec3<F64>) -> F64 { weight.x.abs() + weight.y.abs() }
 

@@ -272,7 +272,7 @@ inline fn Triangles.of(corners: [[u32; batch]; 3], points: Cloud, side: F64) -> 
       (right, down) = (x[to][k] - x[from][k], y[to][k] - y[from][k])
       edges[i].per_x[k] = -down
       edges[i].per_y[k] = right
-      edges[i].base[k] = x[from][k] * down - y[from][k] * right
+      edges[i].base[k] = 0.5 * ((x[from][k] + x[to][k]) * down - (y[from][k] + y[to][k]) * right)
       bulk[k] = at_least(down.abs() + right.abs(), bulk[k])
     }
   }

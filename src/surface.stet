@@ -81,8 +81,9 @@ fn seen(panel: Panel, corners: [u32; 3], lens: Lens) -> Triangle? {
   proved require every corner in corners { corner < panel.vertices.size }
   claim never panics
 
-  [a, b, c] = per_corner(corners, at => lens.project(panel.vertices[at].position))
-  Triangle.of(a, b, c)
+  [a, b, c] = per_corner(corners, at => panel.vertices[at].position)
+  if lens.is_level_with(a, b, c) { return none }
+  Triangle.of(lens.project(a), lens.project(b), lens.project(c))
 }
 
 // What's nearest at each pixel of a band: its panel, and its position in `faces`.

@@ -183,6 +183,14 @@ test "a floor of any width shows wherever a ray meets it, with no pinholes" (see
   }
 }
 
+test "a floor that the eye is level with isn't seen" (seed: u32) {
+  var rng = random.new(seed)
+  eye = any_point(edit rng).times(vec3(8.0, 0.0, 8.0)).to_f32()
+  camera = Camera { ..any_camera(edit rng), eye, degrees: F32(1.0 + 150.0 * rng.float()) }
+  view = evenly_lit([floor_of(F32(1e12.pow(rng.float())))], camera)
+  expect dressed(view, Swatch.plain(0)) == view.blank(0x0000ff)
+}
+
 test "two panels in the very same plane don't speckle each other" (seed: u32) {
   var rng = random.new(seed)
   patch = sheet(vec3(-10.0, 10.0, 0.0), vec3(17.0, -3.0, 0.0), vec3(2.0, -19.0, 0.0))
