@@ -28,6 +28,7 @@ pub data Lighting {
 // No shading at all, so every pixel has the cloth's own color.
 pub fn Lighting.even() -> Lighting {
   claim never panics
+  claim result.is_even() and result.is_sound()
 
   Lighting { ambient: 1.0 }
 }

@@ -47,12 +47,17 @@ spec fn is_only_color(found: Color?, repeat: Picture) -> Bool {
   }
 }
 
+spec fn Swatch.has_size_of(self, repeat: Picture, width_mm: F32) -> Bool {
+  @width == repeat.width and @height == repeat.height and identical(@width_mm, width_mm)
+}
+
 // `repeat` is one repeat of the pattern, and `width_mm` is how wide that is on the real cloth. Its
 // pixels are taken to be square.
 pub fn Swatch.new(repeat: Picture, width_mm: F32) -> Swatch fails Problem {
   claim never panics
   claim succeeds == (width_mm.is_finite() and width_mm > 0.0)
   claim if succeeds { is_only_color(result.only_color, repeat) }
+  claim if succeeds { result.has_size_of(repeat, width_mm) }
 
   if not (width_mm.is_finite() and width_mm > 0.0) { fail :bad_repeat_width }
   build(repeat, width_mm)
@@ -71,7 +76,7 @@ pub inline fn side_at(side: Side, level: Level) -> Side { max(side >> level, 1) 
 
 fn build(repeat: Picture, width_mm: F32) -> Swatch {
   claim never panics
-  claim is_only_color(result.only_color, repeat)
+  claim is_only_color(result.only_color, repeat) and result.has_size_of(repeat, width_mm)
 
   Picture { width, height, .. } = repeat
   top = max(width, height).bit_width() - 1
