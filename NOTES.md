@@ -1,9 +1,10 @@
 # Notes
 
 ## Open questions
-- Rule 4 isn't fully met by stripes whose period is 1 to 2 pixels. They're too fine to show, but only fade gradually, so strong ones leave a moiré (README.md has the figures). Is less of that worth a softer picture? Widening each sample (`overlap` in src/filter.stet) from 1.25 to 2 pixels removes most of it on cloth that faces the camera, but takes stripes 4 pixels wide from about 195 sRGB steps of contrast to 125, and doesn't help along a slant, which would need more samples. Until that's decided the filter is as it was, and a caller can draw at twice the size and halve the picture.
+- Rule 4 isn't fully met by stripes whose period is 1 to 2 pixels. They're too fine to show, but only fade gradually, so strong ones leave a moiré (README.md has the figures). Is less of that worth a softer picture? Widening each sample (`overlap` in src/filter.stet) from 1.25 to 2 pixels takes the worst from 140 sRGB steps to about 105, but takes stripes 4 pixels wide from about 195 steps of contrast to 125. It doesn't help along a slant, which would need more samples. Until that's decided, a caller can draw at twice the size and halve the picture.
 - The spec says that a plain swatch keeps exactly its color, and also that pixels are shaded. This is read as a rule about the filter: in even, full light the color is exact, and only the lighting can change it.
 - The spec gives each pixel one panel, so a pixel on a seam or an outline is never a mix of two. For smooth outlines, a caller draws at twice the size and halves the picture.
+- Where a vertex's normal leans more than about 60 degrees from its triangle's own, as on a coarse mesh with a sharp seam, a low lamp can speckle the cloth with its own shadow. The spec says nothing of shadows. Looking them up by the triangle's own normal should stop that, but would change every shaded picture a little. Is that wanted?
 
 ## Rules that must always hold
 1. Changing one panel's fabric never alters another panel's pixels, or the background.
@@ -16,8 +17,10 @@
 ## Other rules
 - Colors are averaged and shaded as amounts of light, so a fine black and white weave looks like sRGB 188 and not 128.
 - Lamps are white and cloth is matte. Light beyond white is cut off in each channel.
-- Triangles are seen and lit from both sides. Where two panels lie in the same plane, rounding decides which one shows.
+- Triangles are seen and lit from both sides. Where two panels are equally near, to a part in 10^11, the earlier one shows.
+- A triangle is taken to be edge on, and isn't drawn, if it's over about 10^14 times as wide as the eye is high above it.
 - A pixel takes at most 15 samples. Cloth that's foreshortened more than 8 to 1 blurs across its slant, rather than shimmer.
 - A swatch repeats forever in both directions, and its pixels are square. When it's magnified, they blend smoothly.
+- Levels' sides are rounded down, so stripes fade a little sooner in a scan that's just under a power of two. A repeat of 1,000 pixels is nearly flat once it covers 2.5 of the picture's, where one of 1,024 still shows.
 - A picture or a swatch is from 1 to 32,768 pixels a side, because the filter's indexes have 32 bits.
 - Panels, triangles and vertices are numbered in 31 bits, so a model with over two billion of any of them panics.

@@ -48,7 +48,7 @@ The demo saves a club chair in twelve fabrics, and is a good program to start fr
 | `Picture.from_rgb(width, height, bytes)`, `picture.to_rgb()` | Convert from and to the bytes that image libraries use. A color is sRGB, as `0xRRGGBB`. |
 | `picture.halved()` | Smooths outlines and seams, if you drew the view at twice the size. |
 
-Each vertex says where it was on the flat cloth, in millimeters, so patterns come out at their real size. Positions can be in any unit. Give a floor `casts_shadow: false`, so that the shadows' detail is spent on the chair. Bad input fails with a `Problem`, and changes nothing.
+Each vertex says where it was on the flat cloth, in millimeters, so patterns come out at their real size. Positions can be in any unit. Give a floor `casts_shadow: false`, so that the shadows' detail is spent on the chair. Bad input fails with a `Problem`, and changes nothing, but a number that's outside its type's range or breaks a `require` panics.
 
 ## Speed
 For the demo's chair (117,000 triangles) and its floor at 2048 by 2048, in 300 fabrics that are mostly scans of 600 to 2,000 pixels a side, on a shared Xeon:
@@ -61,7 +61,7 @@ For the demo's chair (117,000 triangles) and its floor at 2048 by 2048, in 300 f
 | Redrawing one of its six upholstered panels | 1.5 ms | 5 ms | 2.2 ms |
 | Halving the picture, and taking out its bytes | 1.6 ms | 5.5 ms | 2.4 ms |
 
-A view keeps about 30 bytes for each pixel of a curved panel and 15 for each of a large flat one, and a swatch 5.3 for each of its own. Each lamp takes 1 MB more while the view is drawn. To time it yourself:
+A view keeps about 30 bytes for each pixel of a curved panel and 15 for each of a large flat one, and a swatch 5.3 for each of its own. Each lamp takes 1 MB more while the view is drawn, and four times as much for each doubling of `shadow_detail`. To time it yourself:
 
     stet build bench/main.stet -o tmp/bench && tmp/bench 2048 300
 
@@ -70,8 +70,9 @@ Apart from the two on panics, these are about calls that return. They rely on wh
 - **Dressing a panel alters no other pixel,** whether `panel_at` gives it to another panel or to the background. It's refused exactly when the panel is missing, the picture is the wrong size or the placement isn't finite, and then it alters no pixel at all.
 - **It redraws all of that panel.** Each of its pixels gets a color that the filter gave, in the new fabric, for the footprint and shade that were recorded for that very pixel. Sorting and packing the pixels loses no bit of those. That they were worked out rightly, that the filter's color is right, and that it doesn't depend on the pixels that are filtered beside it, are only tested.
 - **It only filters that panel's pixels.** It goes to the bands of up to 16 rows from the panel's top to its bottom, and no others. In each, it filters one recording, which has the panel's own pixels and under 16 of padding. That nothing else makes it slower in a larger picture is only tested (test/small_change.stet).
-- **A plain swatch keeps exactly its color** in `Lighting.even()`, on every pixel of the panel, for any model, camera, placement and size of swatch (proved.stet). In other lighting, that's so wherever a pixel's shade is 1.
+- **A plain swatch keeps exactly its color** in `Lighting.even()`, on every pixel of the panel, for any model, camera, placement and size of swatch (proved.stet), and that lighting is never refused. In other lighting, that's so wherever a pixel's shade is 1.
 - **`panel_at` only gives panels that exist.** `View.new` gives a view of the camera's size with as many panels as the model has, and only refuses a vertex that isn't finite, a triangle with a missing vertex, bad lighting, or a camera that `Lens.of` refuses. Which panel a pixel shows, and which cameras are refused, are only tested.
+- **A swatch keeps the size and real width that it was given.** That the filter goes by them is only tested.
 - **Storing a color in a swatch's form, and taking it back, loses nothing,** and the vector code's lookups on the way in give just what the table does. The rest of that vector code is only tested.
 - **No call panics** in making a view, a swatch or lighting, in `panel_at` and `blank`, or in filling a picture with one color, converting it to or from bytes, or halving it. There are three exceptions: a call that breaks its own `require` or a parameter's range, running out of memory, and a model with over two billion panels, triangles or vertices, which is checked at run time.
 - **Dressing can only panic where the filter reads its texels.** Those indexes come from the bits of floats, which the prover can't follow, so they're checked at run time. Given a row and a column in a level, the index is proved to be right. Picking the level, and getting the row and column from a place on the cloth, are only tested, though the last step of that is tried on every F32 that it can be given. This is proved band by band, and the few lines that hand out the bands only have steps for their indexes.
@@ -80,12 +81,13 @@ A plain swatch in shade skips the sampler unless rounding could decide its color
 
 ## What's only tested
 - The sampler keeps the exact color of a wide, plain ground in a pattern, for every value of each channel, at many sizes and slants.
-- A stripe keeps its real size, stripes that run away from the camera stay sharp, and a weave that's too fine to see has its mean light. It fades only gradually, as the table below shows.
+- Each pixel shows the place in the pattern that a ray through it meets, for any camera, swatch and placement. So a stripe keeps its real size.
+- Every level of a ladder keeps the swatch's mean light, stripes that run away from the camera stay sharp, and a weave that's too fine to see has its mean light. It fades only gradually, as the table below shows.
 - The ladder and the vector filter are within one sRGB step of slow, plain versions (src/plain.tests).
 - The vector code for the filter, the ladder, halving, shadow maps, footprints and shading gives exactly what a scalar version does.
 - The tests pass on an optimized build too. Optimized builds, with and without AVX-512, draw a few hundred pictures exactly as a build without vectors does (test/vector_code.sh), and as they were recorded (test/same_pictures.sh).
-- Each pixel shows the panel that a ray through it meets first, with no pinholes between triangles.
-- Shading and shadows, on a few scenes that were worked out by hand.
+- Each pixel shows the panel that a ray through it meets first, with no pinholes between triangles. That includes cameras up to a billion units away, and floors up to a trillion times as wide as the camera is high.
+- Shading and shadows, on a few scenes that were worked out by hand. The order of the vertices, and any that no triangle uses, make no difference.
 
 Stripes whose period is under two pixels are too fine to show, so ideally they'd be an even gray. This is the most that black and white ones were found to vary, in sRGB steps of 255, at any of the slants that the tests try:
 

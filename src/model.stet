@@ -5,7 +5,7 @@ import ./problem { Problem }
 pub data Vertex {
   position: Vec3<F32>,
 
-  // It needn't be a unit vector. If it's zero, the triangle is shaded flat.
+  // It needn't be a unit vector. A triangle whose three normals are zero is shaded flat.
   normal: Vec3<F32>,
 
   // Where this point was on the flat cloth, with x to the right and y down, as in a swatch.

@@ -381,7 +381,7 @@ inline fn fill(start: i32, size: i32, x: F64, per_x: F64, at_zero: F64, edit nea
 }
 
 // The four pixels that a point reads are within 1.5 of it, so lifting it by this much along its
-// normal keeps a surface from shadowing itself.
+// normal keeps a surface from shadowing itself, unless that normal leans far from the triangle's.
 const lift = 2.0
 
 // Looking at more cells than this would take longer than looking at a tile's points.
