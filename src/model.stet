@@ -63,7 +63,6 @@ internal fn Panel.trimmed(self) -> Panel {
 
   var vertices = List<Vertex>(), numbers = List.filled(@vertices.size, u32(0))
   for at, vertex in @vertices {
-    invariant vertices.size <= at
     invariant every done in 0..at { not is_used[done] or numbers[done] < vertices.size }
 
     if not is_used[at] { continue }
