@@ -1,4 +1,3 @@
-import arrays
 import random
 import upholstery { Camera, Color, Lamp, Lighting, Panel, Picture, Placement, Swatch, Vertex, View }
 import vectors { Vec2, Vec3, vec2, vec3 }
@@ -63,9 +62,11 @@ data Hit { distance: F64, cloth_mm: Vec2<F64> }
 // The plain version of the rasterizer: where a ray meets a panel, if it passes within `margin` of
 // one of its triangles.
 fn hit_on(panel: Panel, eye: Vec3<F64>, ray: Vec3<F64>, margin: F64) -> Hit? {
+  positions = panel.vertices.map(vertex => vertex.position.to_f64())
+  places = panel.vertices.map(vertex => vertex.cloth_mm.to_f64())
   hits = panel.triangles.filter_map(corners => {
-    [a, b, c] = arrays.map(corners, at => panel.vertices[at].position.to_f64())
-    [at_a, at_b, at_c] = arrays.map(corners, at => panel.vertices[at].cloth_mm.to_f64())
+    (a, b, c) = (positions[corners[0]], positions[corners[1]], positions[corners[2]])
+    (at_a, at_b, at_c) = (places[corners[0]], places[corners[1]], places[corners[2]])
     normal = (b - a).cross(c - a)
     distance = (a - eye).dot(normal) / ray.dot(normal)
     offset = eye + ray.scale(distance) - a
@@ -212,10 +213,9 @@ fn relisted(panel: Panel, edit rng: random.Rng) -> Panel {
 
   var vertices = panel.vertices + strays
   rng.shuffle(edit vertices)
-  triangles = panel.triangles.map(corners => {
-    arrays.map(corners, at => u32(vertices.find(panel.vertices[at]) else panic("it's listed")))
-  })
-
+  numbers = panel.vertices.map(vertex => u32(vertices.find(vertex) else panic("it's listed")))
+  triangles =
+    panel.triangles.map(corners => [numbers[corners[0]], numbers[corners[1]], numbers[corners[2]]])
   Panel { ..panel, vertices, triangles }
 }
 
