@@ -339,6 +339,19 @@ test "stripes fade as their period falls from two pixels to one, and keep their 
   }
 }
 
+test "at most slants, two of those figures are lower" {
+  // The limits above allow for the worst slants, so they'd miss a little more moiré at these.
+  (period, widths, most) = each((1.5, [1].list(), 64), (1.75, [2, 3, 7, 32].list(), 67))
+  for texels_each in widths {
+    cloth = five_stripes(texels_each)
+    for slant in [1.0, 1.08, 1.27, 1.54, 2.03, 2.28, 3.8, 5.2, 8.0, 30.0] {
+      for degrees in [0.0, 45.0, 80.0, 90.0] {
+        expect contrast(across_stripes(cloth, period, slant, degrees)) <= most
+      }
+    }
+  }
+}
+
 test "threads of one texel don't shimmer at full strength on cloth that's turned a little" {
   // Facing the camera, they vary by 140.
   expect contrast(across_stripes(five_stripes(1), 1.99, 1.3, 0.0)) <= 140
