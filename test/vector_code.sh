@@ -4,11 +4,8 @@
 set -e
 mkdir -p tmp
 
-# The tests compare each vector routine with its scalar version, but usually run a lane at a time.
-stet test --optimized --fresh
-
-# Those only get this processor's widest vectors. A development build uses none, so it says what
-# both optimized builds have to draw.
+# test/optimized_tests.sh only gets this processor's widest vectors. A development build uses none,
+# so it says what both optimized builds have to draw.
 stet build bench/checksums.stet -o tmp/lane_by_lane --dev
 tmp/lane_by_lane > tmp/lane_by_lane.txt
 test -s tmp/lane_by_lane.txt
