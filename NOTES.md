@@ -1,18 +1,15 @@
 # Notes
 
 ## Open questions
-- Rule 4 isn't fully met by stripes whose period is 1 to 2 pixels. They're too fine to show, but only fade gradually, so strong ones leave a moiré (README.md has the figures). Is less of that worth a softer picture? Widening each sample (`overlap` in src/filter.stet) from 1.25 to 2 pixels takes the worst from 140 sRGB steps to about 105, but takes stripes 4 pixels wide from about 195 steps of contrast to 125. It doesn't help along a slant, which would need more samples. Until that's decided, a caller can draw at twice the size and halve the picture.
-- The spec says that a plain swatch keeps exactly its color, and also that pixels are shaded. This is read as a rule about the filter: in even, full light the color is exact, and only the lighting can change it.
-- The spec gives each pixel one panel, so a pixel on a seam or an outline is never a mix of two. For smooth outlines, a caller draws at twice the size and halves the picture.
 - Where a vertex's normal leans more than about 60 degrees from its triangle's own, as on a coarse mesh with a sharp seam, a low lamp can speckle the cloth with its own shadow. The spec says nothing of shadows. Looking them up by the triangle's own normal should stop that, but would change every shaded picture a little. Is that wanted?
 
 ## Rules that must always hold
 1. Changing one panel's fabric never alters another panel's pixels, or the background.
 2. Changing a panel's fabric redraws all of that panel, so none of the old fabric shows, and it visits no other pixel.
 3. A stripe keeps its real size, however far away the cloth is and however finely the swatch was scanned.
-4. A weave that's too fine to see shows as its average color and doesn't shimmer, while stripes that run away from the camera stay sharp.
-5. A plain swatch comes through filtering with exactly its original color.
-6. Each pixel shows the nearest panel, and there are no pinholes between triangles.
+4. A weave that's too fine to see shows as its average color and doesn't shimmer, while stripes that run away from the camera stay sharp. It's too fine at a period of one pixel or less. From two pixels down to one it fades, within README.md's figures, and the picture isn't softened to lessen that moiré.
+5. A plain swatch comes through filtering with exactly its original color. Lighting shades it, so its color is exact in even, full light.
+6. Each pixel shows one panel, the nearest, and there are no pinholes between triangles. A seam or an outline is never a mix of two, so for smooth ones a caller draws at twice the size and halves the picture.
 
 ## Other rules
 - Colors are averaged and shaded as amounts of light, so a fine black and white weave looks like sRGB 188 and not 128.

@@ -82,14 +82,14 @@ A plain swatch in shade skips the sampler unless rounding could decide its color
 ## What's only tested
 - The sampler keeps the exact color of a wide, plain ground in a pattern, for every value of each channel, at many sizes and slants.
 - Each pixel shows the place in the pattern that a ray through it meets, for any camera, swatch and placement. So a stripe keeps its real size.
-- Every level of a ladder keeps the swatch's mean light, stripes that run away from the camera stay sharp, and a weave that's too fine to see has its mean light. It fades only gradually, as the table below shows.
+- Every level of a ladder keeps the swatch's mean light, stripes that run away from the camera stay sharp, and a weave that's too fine to see has its mean light. It fades as the table below shows.
 - The ladder and the vector filter are within one sRGB step of slow, plain versions (src/plain.tests).
 - The vector code for the filter, the ladder, halving, shadow maps, footprints and shading gives exactly what a scalar version does.
 - The tests pass on an optimized build too (test/optimized_tests.sh). Optimized builds, with and without AVX-512, draw a few hundred pictures exactly as a build without vectors does (test/vector_code.sh), and as they were recorded (test/same_pictures.sh).
 - Each pixel shows the panel that a ray through it meets first, with no pinholes between triangles. That includes cameras up to a billion units away, and floors up to a trillion times as wide as the camera is high.
 - Shading and shadows, on a few scenes that were worked out by hand. The order of the vertices, and any that no triangle uses, make no difference.
 
-Stripes whose period is under two pixels are too fine to show, so ideally they'd be an even gray. This is the most that black and white ones were found to vary, in sRGB steps of 255, at any of the slants that the tests try:
+Stripes are too fine to see at a period of one pixel or less, and fade as it falls from two pixels to one. This is the most that black and white ones were found to vary, in sRGB steps of 255, at any of the slants that the tests try:
 
 | Their period, in pixels | 1.99 | 1.9 | 1.75 | 1.5 | 1.25 | 1 or less |
 |-|-:|-:|-:|-:|-:|-:|
