@@ -1,6 +1,8 @@
 // Where a lamp reaches plain cloth, and where it doesn't.
+import random { Rng }
 import upholstery { Camera, Lamp, Lighting, Panel, Picture, Swatch, Vertex, View }
 import vectors { Vec2, Vec3, vec3 }
+import ./rays { any_camera, any_point }
 import ./scenes { dressed, facing, sheet }
 
 fn one_lamp(toward: Vec3<F32>, shadow_detail: upholstery.Side = 512) -> Lighting {
@@ -29,4 +31,88 @@ test "cloth isn't striped by a piece that's far behind it, as the lamp sees it" 
   near = sheet(vec3(-20.0, 20.0, 5.0), vec3(40.0, 0.0, -10.0), vec3(0.0, -40.0, 0.0))
   far = sheet(vec3(0.0, 0.0, -1e7), vec3(1.0, 0.0, 0.0), vec3(0.0, 1.0, 0.0))
   expect count_shadowed([near, far], facing(20.0), one_lamp(vec3(0.0, 0.0, 1.0))) == 0
+}
+
+fn any_direction(edit rng: Rng) -> Vec3<F64> { any_point(edit rng).normalize_or_zero() }
+
+// A model, which was made about 50 wide and then put in another unit, and how it's seen and lit.
+data Scene { panels: List<Panel>, camera: Camera, lighting: Lighting }
+
+fn Scene.in_any_unit(panels: [Panel], camera: Camera, toward: Vec3<F64>, edit rng: Rng) -> Scene {
+  // A power of two leaves flat cloth flat, and a convex piece convex.
+  unit = F32(1).ldexp(rng.below(61) - 30)
+  Scene {
+    panels: panels.map(panel => Panel {
+      ..panel,
+      vertices: panel.vertices.map(vertex => Vertex {
+        ..vertex,
+        position: vertex.position.scale(unit),
+      }),
+    }),
+    camera: Camera { ..camera, eye: camera.eye.scale(unit), target: camera.target.scale(unit) },
+    lighting: one_lamp(toward.to_f32(), 1 + rng.below(300)),
+  }
+}
+
+// A pixel, with the gray that it has, and the one that it would have if nothing cast a shadow.
+data Probe { panel: Int, gray: Int, unshadowed: Int }
+
+fn Scene.probes(self) -> List<Probe> {
+  view = View.new(@panels, @camera, @lighting)
+  (picture, unshadowed) =
+    (dressed(view, Swatch.plain(0xffffff)), in_white(casting_none(@panels), @camera, @lighting))
+  var probes = List<Probe>()
+  for i, color in picture.pixels {
+    (x, y) = (i % view.width, i / view.width)
+    panel = view.panel_at(x, y) else continue
+    probes.push(Probe {
+      panel,
+      gray: Int(color & 255),
+      unshadowed: Int(unshadowed.pixels[i] & 255),
+    })
+  }
+
+  probes
+}
+
+// A piece that's stretched around some points, with a panel for each triangle, wound either way.
+// It comes with the direction that's outward from each.
+fn hull_of(points: [Vec3<F32>], edit rng: Rng) -> (List<Panel>, List<Vec3<F64>>) {
+  vertices = points.map(position => Vertex { position, normal: Vec3.zero(), cloth_mm: Vec2.zero() })
+  at = points.map(point => point.to_f64())
+  var panels = List<Panel>(), outwards = List<Vec3<F64>>()
+  for a in 0..at.size {
+    for b in 0..a {
+      for c in 0..b {
+        across = (at[b] - at[c]).cross(at[a] - at[c])
+        others = at.filter(point => not [at[a], at[b], at[c]].has(point))
+        outward = [across, -across].first_where(
+          side => others.all(point => (point - at[c]).dot(side) < 0.0)
+        ) else continue
+        var corners = [u32(a), u32(b), u32(c)]
+        rng.shuffle(edit corners)
+        panels.push(Panel { vertices, triangles: [corners] })
+        outwards.push(outward)
+      }
+    }
+  }
+
+  (panels, outwards)
+}
+
+test "a convex piece of any shape casts no shadow on its own triangles that face the lamp" (
+  seed: u32,
+) {
+  var rng = random.new(seed)
+  (toward, camera) = (any_direction(edit rng), any_camera(edit rng))
+  var points = List.filled_by(3 + rng.below(8), _ => any_point(edit rng).scale(40.0).to_f32())
+  points.push(-toward.scale(1e9.pow(rng.float())).to_f32())
+  (panels, outwards) = hull_of(points, edit rng)
+  for probe in Scene.in_any_unit(panels, camera, toward, edit rng).probes() {
+    (panel, outward) = (panels[probe.panel], outwards[probe.panel])
+    to_eye = camera.eye.to_f64() - panel.vertices[panel.triangles[0][0]].position.to_f64()
+    if outward.dot(to_eye) > 0.0 and outward.dot(toward) > 0.0 {
+      expect probe.gray == probe.unshadowed
+    }
+  }
 }
