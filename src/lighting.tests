@@ -32,7 +32,7 @@ fn plain_exposure(map: ShadowMap, position: Vec3<F64>, normal: Vec3<F64>) -> F64
 fn lit(map: ShadowMap, x: Int, y: Int, height: F64) -> F64 {
   if not (0 <= x < map.side and 0 <= y < map.side) { return 1.0 }
   nearest = map.nearness[(y + shadow.margin) * shadow.stride_of(map.side) + x + shadow.margin]
-  if F64(nearest) > max(height, 0.0) { 0.0 } else { 1.0 }
+  if nearest > F32(max(height, 0.0)) { 0.0 } else { 1.0 }
 }
 
 fn any_point(edit rng: random.Rng) -> Vec3<F64> {

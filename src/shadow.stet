@@ -416,8 +416,8 @@ pub fn ShadowMap.exposure_of_box(self, center: Vec3<F64>, half: Vec3<F64>) -> Ex
     }
   }
 
-  if F64(high) <= at_least(at.z - reach.z, 0.0) { return :all_lit }
-  if F64(low) > at_least(at.z + reach.z, 0.0) { :all_dark } else { :unknown }
+  if high <= F32(at_least(at.z - reach.z, 0.0)) { return :all_lit }
+  if low > F32(at_least(at.z + reach.z, 0.0)) { :all_dark } else { :unknown }
 }
 
 inline fn ShadowMap.cell_at(self, place: F64) -> Size {
@@ -442,7 +442,7 @@ pub inline fn ShadowMap.exposures(self, spots: Spots) -> Wide {
   var corner = [i32(0); lanes]
   var rightward = [0.0; lanes]
   var downward = [0.0; lanes]
-  var height = [0.0; lanes]
+  var height = zeros
   for k in 0..lanes {
     invariant every done in 0..k { 0 <= corner[done] <= last_index(@side) }
 
@@ -451,7 +451,9 @@ pub inline fn ShadowMap.exposures(self, spots: Spots) -> Wide {
     (left, top) = (x.floor(), y.floor())
     corner[k] = index_of(left, top, @side)
     (rightward[k], downward[k]) = (x - left, y - top)
-    height[k] = if at[2][k] < 0.0 { 0.0 } else { at[2][k] }
+
+    // It's rounded as the map was, or a pixel that was rounded up could pass it.
+    height[k] = F32(if at[2][k] < 0.0 { 0.0 } else { at[2][k] })
   }
 
   var rows = [[0.0; lanes]; 2]
@@ -464,8 +466,8 @@ pub inline fn ShadowMap.exposures(self, spots: Spots) -> Wide {
     }
 
     for k in 0..lanes {
-      from_left = if F64(left[k]) > height[k] { 0.0 } else { 1.0 - rightward[k] }
-      from_right = if F64(right[k]) > height[k] { 0.0 } else { rightward[k] }
+      from_left = if left[k] > height[k] { 0.0 } else { 1.0 - rightward[k] }
+      from_right = if right[k] > height[k] { 0.0 } else { rightward[k] }
       rows[i][k] = from_left + from_right
     }
   }

@@ -7,9 +7,9 @@ for flag in "" --no-avx512; do
   stet build bench/checksums.stet -o tmp/checksums $flag
   tmp/checksums > tmp/checksums.txt
   diff - tmp/checksums.txt <<END
-chair: af56a9b9
+chair: ad08d78a
 close-up: 335c08b4
-jumbles: 62210b4c
+jumbles: 20e5738d
 32768 by 5: fb95e0eb
 4096 by 33: d7e94b57
 1 by 32768: 89937176
