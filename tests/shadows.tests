@@ -116,3 +116,10 @@ test "a convex piece of any shape casts no shadow on its own triangles that face
     }
   }
 }
+
+test "a fold that the lamp shines into has no dark line along it" {
+  (start, along) = (vec3(F32(-3), 30.0, 0.0), vec3(F32(6), -60.0, 0.0))
+  sides = [F32(-30), 30.0].map(x => sheet(start, vec3(x, x / 10.0, 30.0), along))
+  camera = Camera { ..facing(60.0), degrees: 5.0 }
+  expect count_shadowed(sides, camera, one_lamp(vec3(0.2, 0.2, 1.0))) == 0
+}
