@@ -2,7 +2,7 @@
 import random { Rng }
 import upholstery { Camera, Lamp, Lighting, Panel, Picture, Swatch, Vertex, View }
 import vectors { Vec2, Vec3, vec3 }
-import ./rays { any_camera, any_point }
+import ./rays { any_camera, any_point, hit_on, ray_through }
 import ./scenes { dressed, facing, sheet }
 
 fn one_lamp(toward: Vec3<F32>, shadow_detail: upholstery.Side = 512) -> Lighting {
@@ -35,38 +35,37 @@ test "cloth isn't striped by a piece that's far behind it, as the lamp sees it" 
 
 fn any_direction(edit rng: Rng) -> Vec3<F64> { any_point(edit rng).normalize_or_zero() }
 
-// A model, which was made about 50 wide and then put in another unit, and how it's seen and lit.
-data Scene { panels: List<Panel>, camera: Camera, lighting: Lighting }
-
-fn Scene.in_any_unit(panels: [Panel], camera: Camera, toward: Vec3<F64>, edit rng: Rng) -> Scene {
-  // A power of two leaves flat cloth flat, and a convex piece convex.
-  unit = F32(1).ldexp(rng.below(61) - 30)
-  Scene {
-    panels: panels.map(panel => Panel {
-      ..panel,
-      vertices: panel.vertices.map(vertex => Vertex {
-        ..vertex,
-        position: vertex.position.scale(unit),
-      }),
-    }),
-    camera: Camera { ..camera, eye: camera.eye.scale(unit), target: camera.target.scale(unit) },
-    lighting: one_lamp(toward.to_f32(), 1 + rng.below(300)),
-  }
+fn any_lighting(toward: Vec3<F64>, edit rng: Rng) -> Lighting {
+  one_lamp(toward.to_f32(), 1 + rng.below(300))
 }
 
 // A pixel, with the gray that it has, and the one that it would have if nothing cast a shadow.
-data Probe { panel: Int, gray: Int, unshadowed: Int }
+data Probe { panel: Int, position: Vec3<F64>, gray: Int, unshadowed: Int }
 
-fn Scene.probes(self) -> List<Probe> {
-  view = View.new(@panels, @camera, @lighting)
-  (picture, unshadowed) =
-    (dressed(view, Swatch.plain(0xffffff)), in_white(casting_none(@panels), @camera, @lighting))
+// Draws some flat panels in any unit. The probes' positions are in the panels' own.
+fn probes_of(panels: [Panel], camera: Camera, lighting: Lighting, edit rng: Rng) -> List<Probe> {
+  // A power of two leaves flat cloth flat, and a convex piece convex.
+  unit = F32(1).ldexp(rng.below(61) - 30)
+  model = panels.map(panel => Panel {
+    ..panel,
+    vertices: panel.vertices.map(vertex => Vertex {
+      ..vertex,
+      position: vertex.position.scale(unit),
+    }),
+  })
+
+  seen_by = Camera { ..camera, eye: camera.eye.scale(unit), target: camera.target.scale(unit) }
+  view = View.new(model, seen_by, lighting)
+  unshadowed = in_white(casting_none(model), seen_by, lighting)
   var probes = List<Probe>()
-  for i, color in picture.pixels {
+  for i, color in dressed(view, Swatch.plain(0xffffff)).pixels {
     (x, y) = (i % view.width, i / view.width)
     panel = view.panel_at(x, y) else continue
+    (eye, ray) = (camera.eye.to_f64(), ray_through(camera, x, y))
+    hit = hit_on(panels[panel], eye, ray, 1e9) else panic("the ray misses its plane")
     probes.push(Probe {
       panel,
+      position: eye + ray.scale(hit.distance),
       gray: Int(color & 255),
       unshadowed: Int(unshadowed.pixels[i] & 255),
     })
@@ -108,7 +107,7 @@ test "a convex piece of any shape casts no shadow on its own triangles that face
   var points = List.filled_by(3 + rng.below(8), _ => any_point(edit rng).scale(40.0).to_f32())
   points.push(-toward.scale(1e9.pow(rng.float())).to_f32())
   (panels, outwards) = hull_of(points, edit rng)
-  for probe in Scene.in_any_unit(panels, camera, toward, edit rng).probes() {
+  for probe in probes_of(panels, camera, any_lighting(toward, edit rng), edit rng) {
     (panel, outward) = (panels[probe.panel], outwards[probe.panel])
     to_eye = camera.eye.to_f64() - panel.vertices[panel.triangles[0][0]].position.to_f64()
     if outward.dot(to_eye) > 0.0 and outward.dot(toward) > 0.0 {
@@ -122,4 +121,37 @@ test "a fold that the lamp shines into has no dark line along it" {
   sides = [F32(-30), 30.0].map(x => sheet(start, vec3(x, x / 10.0, 30.0), along))
   camera = Camera { ..facing(60.0), degrees: 5.0 }
   expect count_shadowed(sides, camera, one_lamp(vec3(0.2, 0.2, 1.0))) == 0
+}
+
+// The most that one of README.md's shadow pixels can be, if all of the panels cast shadows.
+fn shadow_pixel(panels: [Panel], lighting: Lighting) -> F64 {
+  toward = lighting.lamps[0].toward.to_f64()
+  points = panels.flat_map(panel => panel.vertices.map(vertex => vertex.position.to_f64()))
+  widths = points.flat_map(from => points.map(to => (to - from).cross(toward).length()))
+  (widths.max() else panic("empty")) / toward.length() / F64(lighting.shadow_detail)
+}
+
+test "no fold up to a right angle is shadowed, if the lamp is 15 degrees above both sides" (
+  seed: u32,
+) {
+  var rng = random.new(seed)
+  along = any_direction(edit rng)
+  out = along.cross(any_direction(edit rng)).normalize_or_zero()
+  rise = 1.0 - rng.float().powi(3)
+  sides =
+    [-1.0, 1.0].map(sign => (out.scale(rise) + along.cross(out).scale(sign)).normalize_or_zero())
+  fronts = sides.map(side => (out - side.scale(side.dot(out))).normalize_or_zero())
+  lowest = 15.0.to_radians().sin()
+  var toward = any_direction(edit rng), camera = any_camera(edit rng)
+  while fronts.any(front => front.dot(toward) < lowest) { toward = any_direction(edit rng) }
+  while fronts.any(front => front.dot(camera.eye.to_f64()) < 1.0) { camera = any_camera(edit rng) }
+
+  reach = 100.0
+  (start, length) = (along.scale(-reach).to_f32(), along.scale(2.0 * reach).to_f32())
+  panels = sides.map(side => sheet(start, side.scale(reach).to_f32(), length))
+  lighting = any_lighting(toward, edit rng)
+  clear_of_edges = reach - 3.5 * shadow_pixel(panels, lighting) / lowest
+  for probe in probes_of(panels, camera, lighting, edit rng) {
+    if probe.position.length() < clear_of_edges { expect probe.gray == probe.unshadowed }
+  }
 }
