@@ -22,17 +22,21 @@ fn plain_exposure(map: ShadowMap, position: Vec3<F64>, normal: Vec3<F64>) -> F64
   (left, top) = ((at.x - 0.5).floor(), (at.y - 0.5).floor())
   x = left.to_int(-1, map.side) else return 1.0
   y = top.to_int(-1, map.side) else return 1.0
-  (rightward, downward) = (at.x - 0.5 - left, at.y - 0.5 - top)
-  rows = [y, y + 1].map(
-    row => lit(map, x, row, at.z) * (1.0 - rightward) + lit(map, x + 1, row, at.z) * rightward
-  )
-  rows[0] * (1.0 - downward) + rows[1] * downward
+  (rightward, downward) = (F32(at.x - 0.5 - left), F32(at.y - 0.5 - top))
+  height = F32(max(at.z, 0.0))
+  four = [(x, y), (x + 1, y), (x, y + 1), (x + 1, y + 1)].map(((i, j)) => nearness_at(map, i, j))
+  depths = four.chunks(2).map(two => two[0] - height + (two[1] - two[0]) * rightward)
+  is_slope = four.all(one => one > 0.0 and four.all(other => other - one < 8.0))
+  if is_slope and depths[0] + (depths[1] - depths[0]) * downward < 0.25 { return 1.0 }
+
+  lit = four.map(nearest => F32(if nearest > height { 0.0 } else { 1.0 }))
+  rows = lit.chunks(2).map(two => two[0] * (1.0 - rightward) + two[1] * rightward)
+  F64(rows[0] * (1.0 - downward) + rows[1] * downward)
 }
 
-fn lit(map: ShadowMap, x: Int, y: Int, height: F64) -> F64 {
-  if not (0 <= x < map.side and 0 <= y < map.side) { return 1.0 }
-  nearest = map.nearness[(y + shadow.margin) * shadow.stride_of(map.side) + x + shadow.margin]
-  if nearest > F32(max(height, 0.0)) { 0.0 } else { 1.0 }
+fn nearness_at(map: ShadowMap, x: Int, y: Int) -> F32 {
+  if not (0 <= x < map.side and 0 <= y < map.side) { return 0.0 }
+  map.nearness[(y + shadow.margin) * shadow.stride_of(map.side) + x + shadow.margin]
 }
 
 fn any_point(edit rng: random.Rng) -> Vec3<F64> {

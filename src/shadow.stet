@@ -384,6 +384,14 @@ inline fn fill(start: i32, size: i32, x: F64, per_x: F64, at_zero: F64, edit nea
 // normal keeps a surface from shadowing itself, unless that normal leans far from the triangle's.
 const lift = 2.0
 
+// Four pixels whose nearness differs by less than this are taken for one slope, and not for an
+// outline. That covers cloth that the lamp is over 10 degrees above.
+const max_rise: F32 = 8.0
+
+// A point has to be this far under a slope to be shadowed by it, because the slope between four
+// pixels cuts across the bottom of a fold.
+const slope_slack: F32 = 0.25
+
 // Looking at more cells than this would take longer than looking at a tile's points.
 const max_box_cells = 256
 
@@ -417,7 +425,9 @@ pub fn ShadowMap.exposure_of_box(self, center: Vec3<F64>, half: Vec3<F64>) -> Ex
   }
 
   if high <= F32(at_least(at.z - reach.z, 0.0)) { return :all_lit }
-  if low > F32(at_least(at.z + reach.z, 0.0)) { :all_dark } else { :unknown }
+
+  // Twice the slack leaves room for the rounding of a slope.
+  if low - F32(at_least(at.z + reach.z, 0.0)) > 2.0 * slope_slack { :all_dark } else { :unknown }
 }
 
 inline fn ShadowMap.cell_at(self, place: F64) -> Size {
@@ -440,9 +450,7 @@ pub inline fn ShadowMap.exposures(self, spots: Spots) -> Wide {
   // A point that's off the map reads its margin.
   (stride, side) = (stride_of(@side), F64(@side))
   var corner = [i32(0); lanes]
-  var rightward = [0.0; lanes]
-  var downward = [0.0; lanes]
-  var height = zeros
+  var rightward = zeros, downward = zeros, height = zeros
   for k in 0..lanes {
     invariant every done in 0..k { 0 <= corner[done] <= last_index(@side) }
 
@@ -450,13 +458,13 @@ pub inline fn ShadowMap.exposures(self, spots: Spots) -> Wide {
     y = at_most(at_least(at[1][k] - 0.5, -F64(margin)), side)
     (left, top) = (x.floor(), y.floor())
     corner[k] = index_of(left, top, @side)
-    (rightward[k], downward[k]) = (x - left, y - top)
+    (rightward[k], downward[k]) = (F32(x - left), F32(y - top))
 
     // It's rounded as the map was, or a pixel that was rounded up could pass it.
     height[k] = F32(if at[2][k] < 0.0 { 0.0 } else { at[2][k] })
   }
 
-  var rows = [[0.0; lanes]; 2]
+  var rows = [zeros; 2], depths = [zeros; 2], low = [F32.infinity(); lanes], high = zeros
   size = @nearness.size - stride - 1
   for i in 0..2 {
     (lefts, rights) = (@nearness[i * stride..][..size], @nearness[i * stride + 1..][..size])
@@ -469,12 +477,20 @@ pub inline fn ShadowMap.exposures(self, spots: Spots) -> Wide {
       from_left = if left[k] > height[k] { 0.0 } else { 1.0 - rightward[k] }
       from_right = if right[k] > height[k] { 0.0 } else { rightward[k] }
       rows[i][k] = from_left + from_right
+      depths[i][k] = left[k] - height[k] + (right[k] - left[k]) * rightward[k]
+      low[k] = at_most(at_most(left[k], right[k]), low[k])
+      high[k] = at_least(at_least(left[k], right[k]), high[k])
     }
   }
 
+  // In a fold, a point is lifted along the other side, whose pixels further up are nearer to the
+  // lamp. They don't shadow it unless it's under the slope between them.
   var exposure = [0.0; lanes]
   for k in 0..lanes {
-    exposure[k] = rows[0][k] * (1.0 - downward[k]) + rows[1][k] * downward[k]
+    share = rows[0][k] * (1.0 - downward[k]) + rows[1][k] * downward[k]
+    depth = depths[0][k] + (depths[1][k] - depths[0][k]) * downward[k]
+    is_slope = (low[k] > 0.0) & (high[k] - low[k] < max_rise)
+    exposure[k] = F64(if is_slope & (depth < slope_slack) { 1.0 } else { share })
   }
 
   exposure
