@@ -1,7 +1,7 @@
 // Where a lamp reaches plain cloth, and where it doesn't.
 import random { Rng }
 import upholstery { Camera, Lamp, Lighting, Panel, Picture, Swatch, Vertex, View }
-import vectors { Vec2, Vec3, vec3 }
+import vectors { Vec2, Vec3, vec2, vec3 }
 import ./rays { any_camera, any_point, hit_on, ray_through }
 import ./scenes { dressed, facing, sheet }
 
@@ -25,6 +25,106 @@ fn count_shadowed(panels: [Panel], camera: Camera, lighting: Lighting) -> Int {
   }
 
   count
+}
+
+// A level square, whose cloth is laid out by x and z.
+fn square(reach: F32, y: F32, normal: Vec3<F32>) -> Panel {
+  corners = [(-reach, -reach), (reach, -reach), (reach, reach), (-reach, reach)]
+  Panel {
+    vertices: corners.map(((x, z)) => Vertex {
+      position: vec3(x, y, z),
+      normal,
+      cloth_mm: vec2(x, z),
+    }),
+    triangles: [[0, 1, 2], [0, 2, 3]],
+  }
+}
+
+// Its normals lean 81 degrees.
+fn board() -> Panel { square(300.0, 0.0, vec3(6, 1, 0)) }
+
+fn seen_from(eye: Vec3<F32>) -> Camera {
+  Camera { width: 640, height: 480, eye, target: Vec3.zero() }
+}
+
+fn over_the_board() -> Camera { seen_from(vec3(0, 500, 1200)) }
+
+// The darkest and the lightest gray of the first panel, where its place on the cloth is wanted.
+fn grays_of(
+  panels: [Panel],
+  camera: Camera,
+  toward: Vec3<F32>,
+  is_wanted: fn(Vec2<F64>) -> Bool,
+) -> (Int, Int) {
+  view = View.new(panels, camera, one_lamp(toward))
+  var darkest = 255, lightest = 0
+  for i, color in dressed(view, Swatch.plain(0xffffff)).pixels {
+    (x, y) = (i % view.width, i / view.width)
+    if view.panel_at(x, y) != 0 { continue }
+    hit = hit_on(panels[0], camera.eye.to_f64(), ray_through(camera, x, y), 1e9)
+      else panic("it's seen")
+    if is_wanted(hit.cloth_mm) {
+      (darkest, lightest) = (min(darkest, Int(color & 255)), max(lightest, Int(color & 255)))
+    }
+  }
+
+  (darkest, lightest)
+}
+
+test "a board whose normals lean is lit evenly" {
+  expect grays_of([board()], over_the_board(), vec3(6, 1, 0), _ => true) == (255, 255)
+  expect grays_of([board()], over_the_board(), vec3(3, 1, 2), _ => true) == (241, 241)
+}
+
+test "so is one that's wound the other way with its normals under it, and one that's in meters" {
+  turned = Panel { ..square(300.0, 0.0, vec3(-6, -1, 0)), triangles: [[2, 1, 0], [3, 2, 0]] }
+  expect grays_of([turned], over_the_board(), vec3(6, 1, 0), _ => true) == (255, 255)
+
+  (small, camera) = (square(0.3, 0.0, vec3(6, 1, 0)), seen_from(vec3(0.0, 0.5, 1.2)))
+  expect grays_of([small], camera, vec3(6, 1, 0), _ => true) == (255, 255)
+}
+
+test "a lamp that's under the board doesn't shine through it" {
+  expect grays_of(
+    [board()],
+    over_the_board(),
+    vec3(3, -1, 1),
+    at => max(at.x.abs(), at.y.abs()) <= 250.0,
+  ) == (137, 137)
+}
+
+test "a box whose normals are averaged over its seams has no dark lines" {
+  vertices = List.filled_by(8, i => {
+    signs = vec3(F32(i / 4), F32(i / 2 % 2), F32(i % 2)).map(bit => 2.0 * bit - 1.0)
+    Vertex {
+      position: signs.times(vec3(280, 50, 280)),
+      normal: signs.times(vec3(1, 6, 1)),
+      cloth_mm: Vec2.zero(),
+    }
+  })
+
+  sides: [[u32; 4]; 6] = [
+    [0, 1, 3, 2],
+    [4, 6, 7, 5],
+    [0, 4, 5, 1],
+    [2, 3, 7, 6],
+    [0, 2, 6, 4],
+    [1, 5, 7, 3],
+  ]
+  var box = Panel { vertices, triangles: [] }
+  for [a, b, c, d] in sides { box.triangles.extend([[a, b, c], [a, c, d]]) }
+  expect count_shadowed([box], seen_from(vec3(500, 450, 1100)), one_lamp(vec3(1, 6, 1))) == 0
+}
+
+test "a card's shadow falls on the board, and the rest of it is even" {
+  (panels, toward) = ([board(), square(100.0, 20.0, vec3(0, 1, 0))], vec3(F32(1), 1, 0))
+  expect grays_of(
+    panels,
+    over_the_board(),
+    toward,
+    at => -112.0 <= at.x <= -106.0 and at.y.abs() <= 50.0,
+  ) == (137, 137)
+  expect grays_of(panels, over_the_board(), toward, at => at.x <= -130.0) == (239, 239)
 }
 
 test "cloth isn't striped by a piece that's far behind it, as the lamp sees it" {
