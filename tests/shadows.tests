@@ -139,14 +139,27 @@ fn any_lighting(toward: Vec3<F64>, edit rng: Rng) -> Lighting {
   one_lamp(toward.to_f32(), 1 + rng.below(300))
 }
 
+// The same triangles, with normals that point anywhere.
+fn with_any_normals(panels: [Panel], edit rng: Rng) -> List<Panel> {
+  panels.map(panel => Panel {
+    ..panel,
+    vertices: panel.vertices.map(vertex => Vertex {
+      ..vertex,
+      normal: any_point(edit rng).to_f32(),
+    }),
+  })
+}
+
 // A pixel, with the gray that it has, and the one that it would have if nothing cast a shadow.
 data Probe { panel: Int, position: Vec3<F64>, gray: Int, unshadowed: Int }
 
-// Draws some flat panels in any unit. The probes' positions are in the panels' own.
+// Draws some flat panels in any unit, shaded flat or by any normals. The probes' positions are in
+// the panels' own unit.
 fn probes_of(panels: [Panel], camera: Camera, lighting: Lighting, edit rng: Rng) -> List<Probe> {
   // A power of two leaves flat cloth flat, and a convex piece convex.
   unit = F32(1).ldexp(rng.below(61) - 30)
-  model = panels.map(panel => Panel {
+  shaded = if rng.below(4) == 0 { copy panels } else { with_any_normals(panels, edit rng) }
+  model = shaded.map(panel => Panel {
     ..panel,
     vertices: panel.vertices.map(vertex => Vertex {
       ..vertex,
@@ -253,5 +266,82 @@ test "no fold up to a right angle is shadowed, if the lamp is 15 degrees above b
   clear_of_edges = reach - 3.5 * shadow_pixel(panels, lighting) / lowest
   for probe in probes_of(panels, camera, lighting, edit rng) {
     if probe.position.length() < clear_of_edges { expect probe.gray == probe.unshadowed }
+  }
+}
+
+// From one sheet to three, which may cross or nearly touch.
+fn any_sheets(edit rng: Rng) -> List<Panel> {
+  List.filled_by(1 + rng.below(3), _ => {
+    (right, down) = (any_point(edit rng).scale(80.0), any_point(edit rng).scale(80.0))
+    corner = any_point(edit rng).scale(20.0) - (right + down).scale(0.5)
+    sheet(corner.to_f32(), right.to_f32(), down.to_f32())
+  })
+}
+
+// How far a point is over a sheet, on the side that a unit vector points to.
+fn height_over(panel: Panel, point: Vec3<F64>, side: Vec3<F64>) -> F64 {
+  normal = normal_of(panel)
+  (point - panel.vertices[0].position.to_f64()).dot(normal) * normal.dot(side).sign()
+}
+
+fn normal_of(panel: Panel) -> Vec3<F64> {
+  at = panel.vertices.map(vertex => vertex.position.to_f64())
+  (at[1] - at[0]).cross(at[2] - at[0]).normalize_or_zero()
+}
+
+// How far a point is inside a sheet's outline, as a lamp sees them. It's negative if it's outside.
+fn inside_by(panel: Panel, point: Vec3<F64>, toward: Vec3<F64>) -> F64 {
+  at = panel.vertices.map(vertex => vertex.position.to_f64())
+  distances = List.filled_by(4, i => {
+    inward = toward.cross(at[(i + 1) % 4] - at[i]).normalize_or_zero()
+    (point - at[i]).dot(inward) * normal_of(panel).dot(toward).sign()
+  })
+
+  distances.min() else panic("empty")
+}
+
+test "a lamp reaches just the cloth that a ray from it does, to within README.md's figures" (
+  seed: u32,
+) {
+  var rng = random.new(seed)
+  (panels, camera, toward) = (any_sheets(edit rng), any_camera(edit rng), any_direction(edit rng))
+  lighting = any_lighting(toward, edit rng)
+  pixel = shadow_pixel(panels, lighting)
+  for probe in probes_of(panels, camera, lighting, edit rng) {
+    is_lamp_behind = height_over(panels[probe.panel], camera.eye.to_f64(), toward) < 0.0
+    var is_clear = not is_lamp_behind, is_blocked = false
+    for number, panel in panels {
+      inside = inside_by(panel, probe.position, toward) / pixel
+      if number == probe.panel {
+        is_blocked = is_blocked or (is_lamp_behind and inside > 3.5)
+      } else {
+        height = height_over(panel, probe.position, toward) / pixel
+        is_blocked = is_blocked or (inside > 3.5 and height < -4.0)
+        is_clear = is_clear and (inside < -3.5 or height > 3.5)
+      }
+    }
+
+    if is_clear { expect probe.gray == probe.unshadowed }
+    if is_blocked { expect probe.gray == 137 }
+  }
+}
+
+test "normals that lean another way, but get as much light, don't move a shadow" (seed: u32) {
+  var rng = random.new(seed)
+  (panels, camera, toward) = (any_sheets(edit rng), any_camera(edit rng), any_direction(edit rng))
+  (lighting, lean) = (any_lighting(toward, edit rng), any_direction(edit rng))
+  [one, other] = [-1.0, 1.0].map(sign => {
+    leaning = panels.map(panel => {
+      // These are mirror images, in the plane that has both the lamp and the sheet's own normal.
+      aside = normal_of(panel).cross(toward).normalize_or_zero()
+      normal = (lean + aside.scale(lean.dot(aside) * (sign - 1.0))).to_f32()
+      Panel { ..panel, vertices: panel.vertices.map(vertex => Vertex { ..vertex, normal }) }
+    })
+
+    in_white(leaning, camera, lighting)
+  }) else panic("there are two")
+
+  for i, color in one.pixels {
+    expect (Int(color & 255) - Int(other.pixels[i] & 255)).abs() <= 1
   }
 }
