@@ -50,6 +50,13 @@ The demo saves a club chair in twelve fabrics, and is a good program to start fr
 
 Each vertex says where it was on the flat cloth, in millimeters, so patterns come out at their real size. Positions can be in any unit. Give a floor `casts_shadow: false`, so that the shadows' detail is spent on the chair. Bad input fails with a `Problem`, and changes nothing, but a number that's outside its type's range or breaks a `require` panics.
 
+## Shadows
+Your normals decide how brightly a lamp lights the cloth, and only the triangles decide whether it reaches it. Each lamp draws the panels that cast shadows `shadow_detail` pixels across, which is 512 unless you set it. One of those *shadow pixels* is about 2 mm for the demo's chair, and at most 1.7 mm for the board above.
+- A flat or convex piece casts no shadow on those of its own triangles whose seen side faces the lamp, however far the normals lean.
+- A shadow's edge is within 3.5 shadow pixels of its true place, as the lamp sees it. Cloth casts its full shadow on whatever is over 4 of them behind it.
+- A lamp that's behind flat cloth doesn't shine through it, except within 3.5 shadow pixels of its edge, as the lamp sees it. Along the cloth, that's divided by the sine of the lamp's angle to it. For the board, it's at most 12 mm if the lamp is 30 degrees under it, and 67 mm at 5 degrees, and within about half a degree the lamp can light all of it. That only shows where the normals lean toward the lamp.
+- A fold of up to a right angle doesn't shadow itself, if the lamp is at least 15 degrees above both sides. A sharper fold, a lower lamp or the cloth's edge can leave a dark line at the very bottom, where the other side is within 3.5 shadow pixels.
+
 ## Speed
 For the demo's chair (117,000 triangles) and its floor at 2048 by 2048, in 300 fabrics that are mostly scans of 600 to 2,000 pixels a side, on a shared Xeon:
 
@@ -87,7 +94,8 @@ A plain swatch in shade skips the sampler unless rounding could decide its color
 - The vector code for the filter, the ladder, halving, shadow maps, footprints and shading gives exactly what a scalar version does.
 - The tests pass on an optimized build too (test/optimized_tests.sh). Optimized builds, with and without AVX-512, draw a few hundred pictures exactly as a build without vectors does (test/vector_code.sh), and as they were recorded (test/same_pictures.sh).
 - Each pixel shows the panel that a ray through it meets first, with no pinholes between triangles. That includes cameras up to a billion units away, and floors up to a trillion times as wide as the camera is high.
-- Shading and shadows, on a few scenes that were worked out by hand. The order of the vertices, and any that no triangle uses, make no difference.
+- All that's said under Shadows, for generated sheets, folds and convex pieces with any normals, in any unit, and that the chair's seat shows no facets under one lamp.
+- Shading, on a few scenes that were worked out by hand. The order of the vertices, and any that no triangle uses, make no difference.
 
 Stripes are too fine to see at a period of one pixel or less, and fade as it falls from two pixels to one. This is the most that black and white ones were found to vary, in sRGB steps of 255, at any of the slants that the tests try:
 

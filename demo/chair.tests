@@ -1,7 +1,22 @@
-import upholstery { View }
+import upholstery { Picture, Swatch, View }
 
 test "every part of the chair can be seen, and the floor fills the rest of the picture" {
   view = View.new(panels(), camera(80, 80), Lighting.even())
   seen = Set.of(List.filled_by(80 * 80, i => view.panel_at(i % 80, i / 80)))
   expect seen == Set.of(Part.all.map(part => Size.of(Int(part))))
+}
+
+fn in_white(panel: Panel, lights: Lighting) -> Picture {
+  view = View.new([panel], camera(400, 400), lights)
+  var picture = view.blank(0)
+  view.dress(edit picture, 0, Swatch.plain(0xffffff))
+  picture
+}
+
+test "a cushion's own shadow shows no facets where it turns away from a lamp" {
+  // With this detail, its shadows are as fine as the whole chair's.
+  toward = each(vec3(F32(-0.55), 0.75, 0.6), vec3(F32(1), 0.15, -0.3), vec3(F32(-0.6), 0.3, -0.1))
+  lights = Lighting { ambient: 0.1, lamps: [Lamp { toward, brightness: 0.9 }], shadow_detail: 320 }
+  seat = panels()[Int(Part.seat)]
+  expect in_white(seat, lights) == in_white(Panel { ..seat, casts_shadow: false }, lights)
 }

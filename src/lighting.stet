@@ -133,7 +133,7 @@ pub simd fn Rig.shade(self, spots: [Spots], edit blocks: [Block]) {
         for y, row in spots {
           facing = shadow.along_axis(row.normal, map.frame.z)
           if masks.bitmask_x16(k => facing[k] > 0.0) == 0 { continue }
-          add_lamp(brightness, facing, map.exposures(row), edit totals[y])
+          add_lamp(brightness, facing, map.exposures(row.position, row.front), edit totals[y])
         }
       }
     }
@@ -162,7 +162,7 @@ inline fn add_lamp(brightness: F64, facing: Wide, exposure: Wide, edit total: Wi
 // which no lamp can light.
 inline fn box_around(spots: [Spots]) -> (Vec3<F64>, Vec3<F64>) {
   var lows = [[F64.infinity(); lanes]; 3], highs = [[-F64.infinity(); lanes]; 3]
-  for Spots { position, normal } in spots {
+  for Spots { position, normal, .. } in spots {
     for i in 0..3 {
       for k in 0..lanes {
         is_shown = normal[0][k].abs() + normal[1][k].abs() + normal[2][k].abs() > 0.0

@@ -5,20 +5,21 @@ import ./model { Vertex }
 type SmallSide = Int where 1 <= it <= 100
 
 // One point and one lamp at a time, with no shortcut for a tile.
-fn Rig.plain_shade(self, position: Vec3<F64>, normal: Vec3<F64>) -> F32 {
+fn Rig.plain_shade(self, position: Vec3<F64>, normal: Vec3<F64>, front: Vec3<F64>) -> F32 {
   var total = @ambient
   for (brightness, map) in @lamps {
     facing = map.frame.locate(normal)
     if facing.z > 0.0 {
-      total += brightness * facing.z * plain_exposure(map, position, facing)
+      total += brightness * facing.z * plain_exposure(map, position, front)
     }
   }
 
   F32(total)
 }
 
-fn plain_exposure(map: ShadowMap, position: Vec3<F64>, normal: Vec3<F64>) -> F64 {
-  at = (map.frame.locate(position) - map.origin).scale(map.pixels_per_unit) + normal.scale(2.0)
+fn plain_exposure(map: ShadowMap, position: Vec3<F64>, front: Vec3<F64>) -> F64 {
+  lifted = position + front.scale(2.0 / map.pixels_per_unit)
+  at = (map.frame.locate(lifted) - map.origin).scale(map.pixels_per_unit)
   (left, top) = ((at.x - 0.5).floor(), (at.y - 0.5).floor())
   x = left.to_int(-1, map.side) else return 1.0
   y = top.to_int(-1, map.side) else return 1.0
@@ -63,12 +64,14 @@ test "a tile is shaded exactly as its pixels would be one by one" (seed: u32, si
     for i in 0..2 * lanes {
       position = center + any_point(edit rng).scale(size)
       normal = if i % 7 == 0 { Vec3.zero() } else { any_point(edit rng).normalize_or_zero() }
+      front = if i % 7 == 0 { Vec3.zero() } else { any_point(edit rng).normalize_or_zero() }
       for axis in 0..3 {
         spots[i / lanes].position[axis][i % lanes] = [position.x, position.y, position.z][axis]
         spots[i / lanes].normal[axis][i % lanes] = [normal.x, normal.y, normal.z][axis]
+        spots[i / lanes].front[axis][i % lanes] = [front.x, front.y, front.z][axis]
       }
 
-      expected.push(rig.plain_shade(position, normal))
+      expected.push(rig.plain_shade(position, normal, front))
     }
 
     rig.shade(spots, edit blocks)

@@ -6,7 +6,7 @@ import ./limits { at_least, at_most }
 import ./model { Panel }
 import ./picture { Side }
 import ./raster { slack }
-import ./surface { Spots, Wide }
+import ./surface { Wide }
 import ./texel { lanes, zeros }
 
 // Unit axes, with z toward a lamp.
@@ -381,7 +381,8 @@ inline fn fill(start: i32, size: i32, x: F64, per_x: F64, at_zero: F64, edit nea
 }
 
 // The four pixels that a point reads are within 1.5 of it, so lifting it by this much along its
-// normal keeps a surface from shadowing itself, unless that normal leans far from the triangle's.
+// triangle's own normal puts all four on one side of that triangle's plane. It also lets a lamp
+// reach a little way past an outline, which is what keeps a curved piece from showing its facets.
 const lift = 2.0
 
 // Four pixels whose nearness differs by less than this are taken for one slope, and not for an
@@ -434,17 +435,20 @@ inline fn ShadowMap.cell_at(self, place: F64) -> Size {
   (place + F64(margin)).to_int_clamped(0, @side + 2 * margin - 1) / cell_side
 }
 
-// How much of the lamp each point can see, from 0 to 1.
-pub inline fn ShadowMap.exposures(self, spots: Spots) -> Wide {
+// How much of the lamp each point can see, from 0 to 1. `front` is its triangle's own unit normal.
+pub inline fn ShadowMap.exposures(self, position: [Wide; 3], front: [Wide; 3]) -> Wide {
   claim never panics
 
-  var at = [[0.0; lanes]; 3]
+  var lifted = [[0.0; lanes]; 3], at = [[0.0; lanes]; 3]
+  distance = lift / @pixels_per_unit
+  for i in 0..3 {
+    for k in 0..lanes { lifted[i][k] = position[i][k] + front[i][k] * distance }
+  }
+
   for i, axis in [@frame.x, @frame.y, @frame.z] {
-    (places, leans) = (along_axis(spots.position, axis), along_axis(spots.normal, axis))
+    places = along_axis(lifted, axis)
     origin = [@origin.x, @origin.y, @origin.z][i]
-    for k in 0..lanes {
-      at[i][k] = (places[k] - origin) * @pixels_per_unit + leans[k] * lift
-    }
+    for k in 0..lanes { at[i][k] = (places[k] - origin) * @pixels_per_unit }
   }
 
   // A point that's off the map reads its margin.

@@ -173,9 +173,14 @@ fn turned_toward(normal: Vec3<F64>, side: Vec3<F64>) -> Vec3<F64> {
 // A number for each lane.
 pub type Wide = [F64; lanes]
 
-// Where each lane's pixel is on the model. Its normal is a unit vector, on the side that the camera
-// sees, or zero if the pixel shows nothing.
-pub data Spots { position: [Wide; 3] = [[0.0; lanes]; 3], normal: [Wide; 3] = [[0.0; lanes]; 3] }
+// Where each lane's pixel is on the model. `normal` is blended from its vertices', and `front` is
+// its triangle's own. Both are unit vectors on the side that the camera sees, or zero if the pixel
+// shows nothing.
+pub data Spots {
+  position: [Wide; 3] = [[0.0; lanes]; 3],
+  normal: [Wide; 3] = [[0.0; lanes]; 3],
+  front: [Wide; 3] = [[0.0; lanes]; 3],
+}
 
 // What a face says about each lane's pixel. `right` and `down` are how far the cloth moves for a
 // step of one pixel.
@@ -242,6 +247,7 @@ internal simd fn look(
   }
 
   spots.position = position
+  spots.front = front
 }
 
 // Fills in the lanes that have this face's mark.

@@ -2,7 +2,7 @@ import random
 import ./camera { Camera }
 import ./model { Vertex }
 
-data Spot { covered: Footprint, position: Vec3<F64>, normal: Vec3<F64> }
+data Spot { covered: Footprint, position: Vec3<F64>, normal: Vec3<F64>, front: Vec3<F64> }
 
 // What `look` finds in one lane.
 fn spot_in(faces: [Face], marks: [u32], x: Int, y: Int, k: Int) -> Spot {
@@ -17,6 +17,7 @@ fn spot_in(faces: [Face], marks: [u32], x: Int, y: Int, k: Int) -> Spot {
     },
     position: vec3(spots.position[0][k], spots.position[1][k], spots.position[2][k]),
     normal: vec3(spots.normal[0][k], spots.normal[1][k], spots.normal[2][k]),
+    front: vec3(spots.front[0][k], spots.front[1][k], spots.front[2][k]),
   }
 }
 
@@ -36,6 +37,7 @@ fn Face.plain_spot(self, x: Int, y: Int) -> Spot {
     covered: Footprint.of(center, right, down),
     position: plain_blend(@positions, shares),
     normal: turned_toward(plain_blend(@normals, shares).normalize() else @front, @front),
+    front: @front,
   }
 }
 
@@ -59,7 +61,7 @@ test "each lane has just what the plain version finds on its own face" (seed: u3
   for k, mark in marks {
     found = spot_in(faces, marks, 300, 90, k)
     if mark == unmarked {
-      expect found.normal == Vec3.zero()
+      expect found.normal == Vec3.zero() and found.front == Vec3.zero()
     } else {
       expect found == faces[mark].plain_spot(300 + k, 90)
     }

@@ -7,12 +7,12 @@ for flag in "" --no-avx512; do
   stet build bench/checksums.stet -o tmp/checksums $flag
   tmp/checksums > tmp/checksums.txt
   diff - tmp/checksums.txt <<END
-chair: adb31ee4
-close-up: 01e547b2
-jumbles: bc4237c2
-32768 by 5: 6fa6a689
-4096 by 33: 5d2c0c29
-1 by 32768: 8e516279
+chair: f69233ce
+close-up: e9ebc708
+jumbles: 1f73c051
+32768 by 5: 9e7dd817
+4096 by 33: 2a553386
+1 by 32768: ccfff598
 swatch of 32768 by 35: ed81340e
 swatch of 35 by 32768: 9e80c40d
 END

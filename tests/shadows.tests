@@ -151,10 +151,16 @@ fn with_any_normals(panels: [Panel], edit rng: Rng) -> List<Panel> {
 }
 
 // A pixel, with the gray that it has, and the one that it would have if nothing cast a shadow.
-data Probe { panel: Int, position: Vec3<F64>, gray: Int, unshadowed: Int }
+data Probe { x: Int, y: Int, panel: Int, gray: Int, unshadowed: Int }
 
-// Draws some flat panels in any unit, shaded flat or by any normals. The probes' positions are in
-// the panels' own unit.
+// Where a pixel is on its panel, which has to be flat.
+fn Probe.position(self, panels: [Panel], camera: Camera) -> Vec3<F64> {
+  (eye, ray) = (camera.eye.to_f64(), ray_through(camera, @x, @y))
+  hit = hit_on(panels[@panel], eye, ray, 1e9) else panic("the ray misses its plane")
+  eye + ray.scale(hit.distance)
+}
+
+// Draws some panels in any unit, shaded flat or by any normals.
 fn probes_of(panels: [Panel], camera: Camera, lighting: Lighting, edit rng: Rng) -> List<Probe> {
   // A power of two leaves flat cloth flat, and a convex piece convex.
   unit = F32(1).ldexp(rng.below(61) - 30)
@@ -174,11 +180,10 @@ fn probes_of(panels: [Panel], camera: Camera, lighting: Lighting, edit rng: Rng)
   for i, color in dressed(view, Swatch.plain(0xffffff)).pixels {
     (x, y) = (i % view.width, i / view.width)
     panel = view.panel_at(x, y) else continue
-    (eye, ray) = (camera.eye.to_f64(), ray_through(camera, x, y))
-    hit = hit_on(panels[panel], eye, ray, 1e9) else panic("the ray misses its plane")
     probes.push(Probe {
+      x,
+      y,
       panel,
-      position: eye + ray.scale(hit.distance),
       gray: Int(color & 255),
       unshadowed: Int(unshadowed.pixels[i] & 255),
     })
@@ -265,7 +270,9 @@ test "no fold up to a right angle is shadowed, if the lamp is 15 degrees above b
   lighting = any_lighting(toward, edit rng)
   clear_of_edges = reach - 3.5 * shadow_pixel(panels, lighting) / lowest
   for probe in probes_of(panels, camera, lighting, edit rng) {
-    if probe.position.length() < clear_of_edges { expect probe.gray == probe.unshadowed }
+    if probe.position(panels, camera).length() < clear_of_edges {
+      expect probe.gray == probe.unshadowed
+    }
   }
 }
 
@@ -308,14 +315,15 @@ test "a lamp reaches just the cloth that a ray from it does, to within README.md
   lighting = any_lighting(toward, edit rng)
   pixel = shadow_pixel(panels, lighting)
   for probe in probes_of(panels, camera, lighting, edit rng) {
+    position = probe.position(panels, camera)
     is_lamp_behind = height_over(panels[probe.panel], camera.eye.to_f64(), toward) < 0.0
     var is_clear = not is_lamp_behind, is_blocked = false
     for number, panel in panels {
-      inside = inside_by(panel, probe.position, toward) / pixel
+      inside = inside_by(panel, position, toward) / pixel
       if number == probe.panel {
         is_blocked = is_blocked or (is_lamp_behind and inside > 3.5)
       } else {
-        height = height_over(panel, probe.position, toward) / pixel
+        height = height_over(panel, position, toward) / pixel
         is_blocked = is_blocked or (inside > 3.5 and height < -4.0)
         is_clear = is_clear and (inside < -3.5 or height > 3.5)
       }
