@@ -135,6 +135,21 @@ test "a floor of any width shows wherever a ray meets it, with no pinholes" (see
   }
 }
 
+fn triangle_of(positions: [Vec3<F32>]) -> Panel {
+  vertices =
+    positions.map(position => Vertex { position, normal: Vec3.zero(), cloth_mm: Vec2.zero() })
+  Panel { vertices, triangles: [[0, 1, 2]] }
+}
+
+test "a needle that passes close by the eye is the same whichever corner is first" {
+  tip = vec3(F32(-22_275_806), 95_440_696, -100_822_752).scale(F32(each(1..=10)))
+  needle = triangle_of([vec3(-3.741, 2.171, 0.592), vec3(-15.473, -0.014, -15.696), tip])
+  camera = Camera { ..facing(1.0), eye: vec3(-9.306, -0.894, -5.51) }
+  tip_first = Panel { ..needle, triangles: [[2, 0, 1]] }
+  expected = dressed(evenly_lit([needle], camera), Swatch.plain(0xffffff))
+  expect dressed(evenly_lit([tip_first], camera), Swatch.plain(0xffffff)) == expected
+}
+
 test "a floor that the eye is level with isn't seen" (seed: u32) {
   var rng = random.new(seed)
   eye = any_point(edit rng).times(vec3(8.0, 0.0, 8.0)).to_f32()
