@@ -150,6 +150,43 @@ test "a needle that passes close by the eye is the same whichever corner is firs
   expect dressed(evenly_lit([tip_first], camera), Swatch.plain(0xffffff)) == expected
 }
 
+test "a needle shows just where a ray meets it, on its lit side, whichever corner is first" (
+  seed: u32,
+) {
+  var rng = random.new(seed)
+  (a, b) = (any_point(edit rng).scale(40.0), any_point(edit rng).scale(40.0))
+  tip = any_point(edit rng).scale(1e10.pow(rng.float().sqrt()))
+  needle = triangle_of([a, b, tip].map(at => at.to_f32()))
+  up = (b - a).cross(tip - a).normalize_or_zero()
+  eye = ((a + b).scale(0.5) + up.scale(0.1 + rng.float())).to_f32()
+  camera = Camera { ..any_camera(edit rng), eye, degrees: 120.0 }
+  lamps = [Lamp { toward: up.to_f32(), brightness: 1.0 }].list()
+  pictures = [[u32(0), 1, 2], [u32(1), 2, 0], [u32(2), 0, 1]].map(corners => {
+    panel = Panel { ..needle, triangles: [corners], casts_shadow: false }
+    dressed(View.new([panel], camera, Lighting { ambient: 0.0, lamps }), Swatch.plain(0xffffff))
+  })
+
+  for i in 0..camera.width * camera.height {
+    // A ray that grazes an edge could go either way.
+    ray = ray_through(camera, i % camera.width, i / camera.width)
+    nudges = [
+      vec3(1.0, 1.0, 1.0),
+      vec3(1.0, -1.0, -1.0),
+      vec3(-1.0, 1.0, -1.0),
+      vec3(-1.0, -1.0, 1.0),
+    ]
+    hits =
+      nudges.count(nudge => hit_on(needle, eye.to_f64(), ray + nudge.scale(1e-4), 0.0) is not none)
+    if hits == 0 {
+      expect pictures.all(picture => picture.pixels[i] == 0x0000ff)
+    }
+
+    if hits == 4 {
+      expect pictures.all(picture => picture.pixels[i] == 0xffffff)
+    }
+  }
+}
+
 test "a floor that the eye is level with isn't seen" (seed: u32) {
   var rng = random.new(seed)
   eye = any_point(edit rng).times(vec3(8.0, 0.0, 8.0)).to_f32()
