@@ -93,7 +93,7 @@ A plain swatch in shade skips the sampler unless rounding could decide its color
 - The ladder and the vector filter are within one sRGB step of slow, plain versions (src/plain.tests).
 - The vector code for the filter, the ladder, halving, shadow maps, footprints and shading gives exactly what a scalar version does.
 - The tests pass on an optimized build too (test/optimized_tests.sh). Optimized builds, with and without AVX-512, draw a few hundred pictures exactly as a build without vectors does (test/vector_code.sh), and as they were recorded (test/same_pictures.sh).
-- Each pixel shows the panel that a ray through it meets first, with no pinholes between triangles. That includes cameras up to a billion units away, and floors up to a trillion times as wide as the camera is high.
+- Each pixel shows the panel that a ray through it meets first, with no pinholes between triangles. That includes cameras up to a billion units away, triangles up to a billion units long, and floors up to a trillion times as wide as the camera is high.
 - All that's said under Shadows, for generated sheets, folds and convex pieces with any normals, in any unit, and that the chair's seat shows no facets under one lamp.
 - Shading, on a few scenes that were worked out by hand. The order of the vertices, and any that no triangle uses, make no difference.
 

@@ -26,7 +26,10 @@ pub fn Triangle.of(a: Corner, b: Corner, c: Corner) -> Triangle? {
   if a.z <= 0.0 and b.z <= 0.0 and c.z <= 0.0 { return none }
 
   (across_a, across_b, across_c) = (edge(b, c), edge(c, a), edge(a, b))
-  volume = (c - a).dot(across_c)
+
+  // Either side gives the volume, but rounding would swamp it along the length of a needle.
+  is_needle = (c - a).max_abs_component() > 1e4 * (c - b).max_abs_component()
+  volume = (if is_needle { c - b } else { c - a }).dot(across_c)
   scale = 1.0 / volume
   weights = [across_a.scale(scale), across_b.scale(scale), across_c.scale(scale)]
 

@@ -155,7 +155,16 @@ internal fn Face.of(panel: Panel, number: u32, lens: Lens) -> Face {
   vertices = per_corner(panel.triangles[number], at => panel.vertices[at])
   positions = per_corner(vertices, vertex => vertex.position.to_f64())
   across = (positions[1] - positions[0]).cross(positions[2] - positions[0]).normalize_or_zero()
-  front = turned_toward(across, lens.eye - positions[0])
+
+  // From the far tip of a needle, rounding could put the eye on the wrong side.
+  var to_eye = lens.eye - positions[0]
+  for position in positions {
+    if (lens.eye - position).length_squared() < to_eye.length_squared() {
+      to_eye = lens.eye - position
+    }
+  }
+
+  front = turned_toward(across, to_eye)
   Face {
     triangle: seen(panel, panel.triangles[number], lens)
       else panic("a triangle that won a pixel can be drawn"),
