@@ -1,23 +1,31 @@
 # Notes
 
 ## Open questions
-- Rule 7 isn't met at the very bottom of a fold that's sharper than a right angle, where the other side can cast a thin, dark line though the lamp shines in. The same line marks the crevices between the chair's cushions, and the triangles don't tell the two apart, so it was kept with the chair's look. Should it go from both?
-- The light that gets past an edge (rule 8) is also what keeps the chair from showing facets. On flat cloth with leaning normals it reaches far in, if the lamp is only just behind the cloth (README.md has the figures). Is that close enough? Stopping it would mean finding each triangle's neighbors, to tell flat cloth from curved.
+None.
 
 ## Rules that must always hold
+These hold in every finish, and rules 3 and 4 hold for a sheen picture as they do for a repeat.
+
 1. Changing one panel's fabric never alters another panel's pixels, or the background.
 2. Changing a panel's fabric redraws all of that panel, so none of the old fabric shows, and it visits no other pixel.
 3. A stripe keeps its real size, however far away the cloth is and however finely the swatch was scanned.
 4. A weave that's too fine to see shows as its average color and doesn't shimmer, while stripes that run away from the camera stay sharp. It's too fine at a period of one pixel or less. From two pixels down to one it fades, within README.md's figures, and the picture isn't softened to lessen that moiré.
 5. A plain swatch comes through filtering with exactly its original color. Lighting shades it, so its color is exact in even, full light.
 6. Each pixel shows one panel, the nearest, and there are no pinholes between triangles. A seam or an outline is never a mix of two, so for smooth ones a caller draws at twice the size and halves the picture.
-7. Plain cloth never shows a shadow that nothing casts. The caller's normals decide how brightly a lamp lights the cloth, and only the triangles decide whether it reaches it. So a flat or convex piece casts no shadow on those of its own triangles whose seen side faces the lamp, with any normals, winding or unit.
-8. A real shadow falls where it should, and starts close to what casts it. A lamp that's behind flat cloth doesn't shine through it, except close to its edge. README.md says how close, for both.
+7. Plain cloth never shows a shadow that nothing casts. The caller's normals decide how brightly a lamp lights the cloth, and only the triangles decide whether it reaches it. So a flat or convex piece casts no shadow on those of its own triangles whose seen side faces the lamp, with any normals, winding or unit. The one exception is the thin line at the very bottom of a sharp fold, which stays because it reads as a crease. README.md says which folds have it.
+8. A real shadow falls where it should, and starts close to what casts it. A lamp that's behind flat cloth doesn't shine through it, except close to its edge. The light that gets past an edge is close enough if it's within README.md's figures, which also say how close a shadow starts.
 9. The demo's chair shows no facets, in the studio's light or under one lamp.
+10. A finish only adds light, and only a lamp's. No channel of any pixel is darker than in the same cloth matte. Where no lamp reaches, or the sheen is black throughout, the pixel is exactly the matte one.
+11. A panel looks the same whatever it wore before, and changing its finish alters no other pixel.
 
 ## Other rules
 - Colors are averaged and shaded as amounts of light, so a fine black and white weave looks like sRGB 188 and not 128.
-- Lamps are white and cloth is matte. Light beyond white is cut off in each channel.
+- Lamps are white. Light beyond white is cut off in each channel, after any sheen has been added.
+- A swatch is matte unless it has a finish: satin, leather or velvet. Any view takes any finish on any panel.
+- A pixel's shine is the sum, over the lamps, of the light that each gives it, shadow included, times (n·h)^8 for satin, (n·h)^64 for leather or (1 − n·e)² for velvet. Here n is the normal that shades it, e points to the eye, l to the lamp, and h along l + e, and all are unit vectors. A dot product below 0 counts as 0, and so does n·h if l + e is zero.
+- A finish adds its sheen's light times the shine to the matte light, to within one sRGB step.
+- A sheen is one color, or a picture with the repeat's width and height in pixels. Such a picture has the repeat's real size, placement and filtering, and one of any other size is refused.
+- Finishes don't slow the redrawing of matte cloth. A scan may take 1.5 times as long with a sheen of one color, and 2.5 times with a picture. For their sake, a view may take twice as long to draw and keep 12 more bytes a pixel.
 - Triangles are seen and lit from both sides. Where two panels are equally near, to a part in 10^11, the earlier one shows.
 - A panel that casts no shadow doesn't block a lamp that's behind it either, so it's lit wherever its normals lean toward that lamp.
 - If what casts shadows is over about ten million shadow pixels deep, as a lamp sees it, light can get through cloth and shadows start further from it.
