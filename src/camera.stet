@@ -16,7 +16,18 @@ pub data Camera {
 }
 
 // Takes a point in the model to a corner in the picture.
-pub type Lens { pub readonly eye: Vec3<F64>, to_x: Vec3<F64>, to_y: Vec3<F64>, ahead: Vec3<F64> }
+pub type Lens {
+  pub readonly eye: Vec3<F64>,
+  to_x: Vec3<F64>,
+  to_y: Vec3<F64>,
+  ahead: Vec3<F64>,
+
+  // A ray through the picture's top left corner, and what one pixel to the right or down adds to
+  // it.
+  corner: Vec3<F64>,
+  right: Vec3<F64>,
+  down: Vec3<F64>,
+}
 
 pub fn Lens.of(camera: Camera) -> Lens fails Problem {
   if not (0.0 < camera.degrees < 180.0) { fail :bad_camera }
@@ -26,17 +37,28 @@ pub fn Lens.of(camera: Camera) -> Lens fails Problem {
   right = sight.cross(camera.up.to_f64()).normalize() else fail :bad_camera
   (middle_x, middle_y) = (F64(camera.width) / 2.0, F64(camera.height) / 2.0)
   focal_length = middle_y / (F64(camera.degrees) / 2.0).to_radians().tan()
+  down = ahead.cross(right)
   Lens {
     eye,
     to_x: right.scale(focal_length) + ahead.scale(middle_x),
-    to_y: ahead.cross(right).scale(focal_length) + ahead.scale(middle_y),
+    to_y: down.scale(focal_length) + ahead.scale(middle_y),
     ahead,
+    corner: ahead.scale(focal_length) - right.scale(middle_x) - down.scale(middle_y),
+    right,
+    down,
   }
 }
 
 pub fn Lens.project(self, position: Vec3<F32>) -> Corner {
   offset = position.to_f64() - @eye
   vec3(offset.dot(@to_x), offset.dot(@to_y), offset.dot(@ahead))
+}
+
+// The unit vector to the eye from whatever is at this place in the picture. Starting from a point
+// on a vast triangle would lose digits.
+pub inline fn Lens.to_eye(self, x: F64, y: F64) -> Vec3<F64> {
+  ray = @corner + @right.scale(x) + @down.scale(y)
+  ray.scale(-1.0 / ray.length())
 }
 
 // Whether the eye is so nearly in a triangle's plane that rounding could put it on either side.

@@ -6,12 +6,13 @@ import cpu/simd
 import cpu/simd512
 import ./band { tile_rows }
 import ./block { Block }
+import ./finish { Gleam, Shines }
 import ./model { Panel }
 import ./picture { Side }
 import ./problem { Problem }
 import ./shadow { Casters, Frame, ShadowMap }
 import ./surface { Spots, Wide }
-import ./texel { lanes }
+import ./texel { Row, lanes, zeros }
 
 // A lamp that's far away. At a brightness of 1, it gives cloth that faces it the swatch's color.
 pub data Lamp { toward: Vec3<F32>, brightness: F32 }
@@ -102,9 +103,10 @@ fn with_shadows(lighting: Lighting, casters: Casters) -> List<(F64, ShadowMap)> 
 
 fn is_brightness(amount: F32) -> Bool { amount.is_finite() and amount >= 0.0 }
 
-// Works out the shade of a tile's pixels. Most lamps light all of a tile or none of it.
-pub simd fn Rig.shade(self, spots: [Spots], edit blocks: [Block]) {
-  require blocks.size == spots.size <= tile_rows
+// Works out the shade of a tile's pixels, and returns their shines. Most lamps light all of a tile
+// or none of it.
+pub simd fn Rig.shade(self, spots: [Spots], edit blocks: [Block]) -> [[Shines; lanes]; tile_rows] {
+  require blocks.size == spots.size, 0 < spots.size <= tile_rows
   claim never panics
   claim if @is_even() {
     every pixels in blocks { pixels.is_in_full_light() }
@@ -113,30 +115,31 @@ pub simd fn Rig.shade(self, spots: [Spots], edit blocks: [Block]) {
   simd.enable_gathers()
   simd512.enable()
   (center, half) = box_around(spots)
-  var totals = [[@ambient; lanes]; tile_rows]
+  var totals = [[@ambient; lanes]; tile_rows], gleam = Gleam.of(spots), lights = [zeros; tile_rows]
   for (brightness, map) in @lamps {
     invariant if @lamps.is_empty() { identical(totals, [[@ambient; lanes]; tile_rows]) }
 
     match map.exposure_of_box(center, half) {
-      :all_dark => {}
+      :all_dark => continue
       :all_lit => {
         for y, row in spots {
-          add_lamp(
-            brightness,
-            shadow.along_axis(row.normal, map.frame.z),
-            [1.0; lanes],
-            edit totals[y],
-          )
+          facing = shadow.along_axis(row.normal, map.frame.z)
+          lights[y] = add_lamp(brightness, facing, [1.0; lanes], edit totals[y])
         }
       }
       :unknown => {
         for y, row in spots {
           facing = shadow.along_axis(row.normal, map.frame.z)
-          if masks.bitmask_x16(k => facing[k] > 0.0) == 0 { continue }
-          add_lamp(brightness, facing, map.exposures(row.position, row.front), edit totals[y])
+          lights[y] = if masks.bitmask_x16(k => facing[k] > 0.0) == 0 {
+            zeros
+          } else {
+            add_lamp(brightness, facing, map.exposures(row.position, row.front), edit totals[y])
+          }
         }
       }
     }
+
+    gleam.add(map.frame.z, lights[..spots.size])
   }
 
   for y, edit pixels in blocks {
@@ -146,16 +149,23 @@ pub simd fn Rig.shade(self, spots: [Spots], edit blocks: [Block]) {
 
     for k in 0..lanes { pixels.shade[k] = F32(totals[y][k]) }
   }
+
+  var shines = [[Shines(0); lanes]; tile_rows]
+  for y in 0..spots.size { shines[y] = gleam.shines(y) }
+  shines
 }
 
-inline fn add_lamp(brightness: F64, facing: Wide, exposure: Wide, edit total: Wide) {
-  var sum = [0.0; lanes]
+// Returns the light that it added.
+inline fn add_lamp(brightness: F64, facing: Wide, exposure: Wide, edit total: Wide) -> Row {
+  var light = zeros, sum = [0.0; lanes]
   for k in 0..lanes {
     added = brightness * facing[k] * exposure[k]
-    sum[k] = total[k] + if facing[k] > 0.0 { added } else { 0.0 }
+    given = if facing[k] > 0.0 { added } else { 0.0 }
+    (sum[k], light[k]) = (total[k] + given, F32(given))
   }
 
   for k in 0..lanes { total[k] = sum[k] }
+  light
 }
 
 // The center of a box that holds the spots, and half its size. It leaves out those with no normal,

@@ -1,6 +1,8 @@
 import random
 import vectors { Vec2 }
+import ./finish { Finish, shine_of }
 import ./model { Vertex }
+import ./plain
 
 type SmallSide = Int where 1 <= it <= 100
 
@@ -15,6 +17,16 @@ fn Rig.plain_shade(self, position: Vec3<F64>, normal: Vec3<F64>, front: Vec3<F64
   }
 
   F32(total)
+}
+
+fn Rig.plain_shine(self, finish: Finish, spots: Spots, k: Int) -> F64 {
+  [position, normal, front, to_eye] = [spots.position, spots.normal, spots.front, spots.to_eye].map(
+    axes => vec3(axes[0][k], axes[1][k], axes[2][k])
+  ) else panic("there are four")
+  @lamps.sum(((brightness, map)) => {
+    light = brightness * max(normal.dot(map.frame.z), 0.0) * plain_exposure(map, position, front)
+    light * plain.gloss(finish, normal, to_eye, map.frame.z)
+  })
 }
 
 fn plain_exposure(map: ShadowMap, position: Vec3<F64>, front: Vec3<F64>) -> F64 {
@@ -44,7 +56,10 @@ fn any_point(edit rng: random.Rng) -> Vec3<F64> {
   vec3(rng.float() - 0.5, rng.float() - 0.5, rng.float() - 0.5)
 }
 
-test "a tile is shaded exactly as its pixels would be one by one" (seed: u32, side: SmallSide) {
+test "a tile is shaded exactly as its pixels would be one by one, and shines as they would" (
+  seed: u32,
+  side: SmallSide,
+) {
   var rng = random.new(seed)
   vertices = List.filled_by(9, _ => Vertex {
     position: any_point(edit rng).to_f32(),
@@ -60,21 +75,33 @@ test "a tile is shaded exactly as its pixels would be one by one" (seed: u32, si
   // Small tiles are often all lit or all dark, and large ones reach off the map.
   for size in [0.0, 0.001, 0.01, 0.03, 0.1, 3.0] {
     center = any_point(edit rng).scale(0.7)
+    eye = any_point(edit rng).scale(9.0)
     var spots = [Spots {}; 2], blocks = [Block {}; 2], expected = List<F32>()
     for i in 0..2 * lanes {
       position = center + any_point(edit rng).scale(size)
       normal = if i % 7 == 0 { Vec3.zero() } else { any_point(edit rng).normalize_or_zero() }
       front = if i % 7 == 0 { Vec3.zero() } else { any_point(edit rng).normalize_or_zero() }
+      to_eye = (eye - position).normalize_or_zero()
       for axis in 0..3 {
         spots[i / lanes].position[axis][i % lanes] = [position.x, position.y, position.z][axis]
         spots[i / lanes].normal[axis][i % lanes] = [normal.x, normal.y, normal.z][axis]
         spots[i / lanes].front[axis][i % lanes] = [front.x, front.y, front.z][axis]
+        spots[i / lanes].to_eye[axis][i % lanes] = [to_eye.x, to_eye.y, to_eye.z][axis]
       }
 
       expected.push(rig.plain_shade(position, normal, front))
     }
 
-    rig.shade(spots, edit blocks)
+    shines = rig.shade(spots, edit blocks)
     expect blocks[0].shade.list() + blocks[1].shade.list() == expected
+
+    // The shines are rounded, but one that should be 0 is exactly that.
+    for i in 0..2 * lanes {
+      for finish in Finish.all {
+        found = F64(shine_of(shines[i / lanes][i % lanes], finish))
+        wanted = rig.plain_shine(finish, spots[i / lanes], i % lanes)
+        expect (found - wanted).abs() <= 2e-4 * wanted + if wanted > 0.0 { 1e-8 } else { 0.0 }
+      }
+    }
   }
 }

@@ -2,6 +2,7 @@
 // works in F64 light, and calls none of the package's color or filter code.
 import random
 import vectors { Vec3, vec2, vec3 }
+import ./finish { Finish }
 import ./footprint { Footprint }
 import ./filter { Placement }
 import ./picture { Color, Picture, Side }
@@ -106,4 +107,14 @@ pub fn filtered(rungs: [Rung], width_mm: F64, placement: Placement, covered: Foo
 pub fn noise(width: Side, height: Side, seed: u32) -> Picture {
   var rng = random.new(seed)
   Picture.filled_by(width, height, (_, _) => u32(rng.below(1 << 24)))
+}
+
+// What a finish multiplies a lamp's light by. All three are unit vectors.
+pub fn gloss(finish: Finish, n: Vec3<F64>, e: Vec3<F64>, l: Vec3<F64>) -> F64 {
+  h = (l + e).normalize_or_zero()
+  match finish {
+    :satin => max(n.dot(h), 0.0).powi(8)
+    :leather => max(n.dot(h), 0.0).powi(64)
+    :velvet => (1.0 - max(n.dot(e), 0.0)).powi(2)
+  }
 }

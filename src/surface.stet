@@ -184,11 +184,12 @@ pub type Wide = [F64; lanes]
 
 // Where each lane's pixel is on the model. `normal` is blended from its vertices', and `front` is
 // its triangle's own. Both are unit vectors on the side that the camera sees, or zero if the pixel
-// shows nothing.
+// shows nothing. `to_eye` is a unit vector too.
 pub data Spots {
   position: [Wide; 3] = [[0.0; lanes]; 3],
   normal: [Wide; 3] = [[0.0; lanes]; 3],
   front: [Wide; 3] = [[0.0; lanes]; 3],
+  to_eye: [Wide; 3] = [[0.0; lanes]; 3],
 }
 
 // What a face says about each lane's pixel. `right` and `down` are how far the cloth moves for a
@@ -206,6 +207,7 @@ data Blends {
 internal simd fn look(
   faces: [Face],
   marks: [u32],
+  lens: Lens,
   x: Int,
   y: Int,
   edit pixels: Block,
@@ -255,6 +257,13 @@ internal simd fn look(
     }
   }
 
+  var to_eye = [[0.0; lanes]; 3]
+  for k in 0..lanes {
+    back = lens.to_eye(F64(x) + 0.5 + F64(k), F64(y) + 0.5)
+    (to_eye[0][k], to_eye[1][k], to_eye[2][k]) = (back.x, back.y, back.z)
+  }
+
+  spots.to_eye = to_eye
   spots.position = position
   spots.front = front
 }

@@ -2,12 +2,19 @@ import random
 import ./camera { Camera }
 import ./model { Vertex }
 
+const seen_by = Camera {
+  width: 400,
+  height: 400,
+  eye: vec3(0.0, 0.0, 3.0),
+  target: vec3(0.0, 0.0, 0.0),
+}
+
 data Spot { covered: Footprint, position: Vec3<F64>, normal: Vec3<F64>, front: Vec3<F64> }
 
 // What `look` finds in one lane.
 fn spot_in(faces: [Face], marks: [u32], x: Int, y: Int, k: Int) -> Spot {
   var pixels = Block {}, spots = Spots {}
-  look(faces, marks, x, y, edit pixels, edit spots)
+  look(faces, marks, Lens.of(seen_by), x, y, edit pixels, edit spots)
   Spot {
     covered: Footprint {
       center: vec2(pixels.x[k], pixels.y[k]),
@@ -55,7 +62,7 @@ test "each lane has just what the plain version finds on its own face" (seed: u3
   })
 
   panel = Panel { vertices, triangles: [[0, 1, 2], [3, 4, 5], [6, 7, 8]] }
-  lens = Lens.of(Camera { width: 400, height: 400, eye: vec3(0.0, 0.0, 3.0), target: Vec3.zero() })
+  lens = Lens.of(seen_by)
   faces = List.filled_by(3, number => Face.of(panel, u32(number), lens))
   marks = List.filled_by(1 + size % 16, _ => [0, 1, 2, unmarked][rng.below(4)])
   for k, mark in marks {

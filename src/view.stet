@@ -122,12 +122,12 @@ fn draw_bands(
     top = at * rows
     nearest =
       surface.find_nearest(panels, names[at], lens, Depths.new(width, top, min(rows, height - top)))
-    Band.new(nearest.owners, record(nearest, top, width, rig), width)
+    Band.new(nearest.owners, record(nearest, top, width, lens, rig), width)
   })
 }
 
 // Records the pixels of the band that starts at row `top`, tile by tile.
-fn record(nearest: Nearest, top: Int, width: Side, rig: Rig) -> List<Block> {
+fn record(nearest: Nearest, top: Int, width: Side, lens: Lens, rig: Rig) -> List<Block> {
   proved require 0 <= top <= picture.max_side and nearest.marks.size / width <= band.tile_rows
   proved require every mark in nearest.marks { mark == unmarked or mark < nearest.faces.size }
   claim never panics
@@ -155,10 +155,10 @@ fn record(nearest: Nearest, top: Int, width: Side, rig: Rig) -> List<Block> {
 
       marks = nearest.marks.chunk(y, width).chunk_up_to(tile, lanes)
       is_empty = is_empty and marks.all(mark => mark == unmarked)
-      surface.look(nearest.faces, marks, tile * lanes, top + y, edit blocks[y], edit spots[y])
+      surface.look(nearest.faces, marks, lens, tile * lanes, top + y, edit blocks[y], edit spots[y])
     }
 
-    if not is_empty { rig.shade(spots, edit blocks) }
+    if not is_empty { _ = rig.shade(spots, edit blocks) }
   }
 
   prove every pixel in 0..height * width {
