@@ -3,6 +3,7 @@ part proofs/band
 
 import ./block { Block, Lane, is_full, lane_at }
 import ./filter { Mapping }
+import ./finish { Shines }
 import ./footprint { max_reach }
 import ./layout { Layout, Owner, Run, pixels_in }
 import ./picture { Color, Side }
@@ -19,8 +20,14 @@ pub fn rows_per_band(width: Side) -> Int { min(tile_rows, layout.max_band_pixels
 const batch_blocks = 256
 
 // A strip's pixels, in the order that suits the filter. The nth pixel of its runs is lane
-// `places[n]`, counting through `blocks` and then `smooths`.
-data Recording { blocks: List<Block>, smooths: List<Smooth>, places: List<u16> }
+// `places[n]`, counting through `blocks` and then `smooths`. Its shines have the same place in
+// a list of their own, so that matte cloth never reads them.
+data Recording {
+  blocks: List<Block>,
+  smooths: List<Smooth>,
+  places: List<u16>,
+  shines: List<Shines> = [],
+}
 
 // Whether the nth pixel has a place, and this is what's stored there.
 spec fn Recording.has(self, n: Int, seen: Lane) -> Bool {
@@ -38,21 +45,26 @@ spec fn stored_at(blocks: [Block], smooths: [Smooth], place: Int) -> Lane {
 }
 
 // How many lanes the filter is given.
-spec fn Recording.lane_count(self) -> Int { (@blocks.size + @smooths.size) * lanes }
+fn Recording.lane_count(self) -> Int { (@blocks.size + @smooths.size) * lanes }
 
 pub type Band {
   pub readonly layout: Layout,
   recordings: Map<Owner, Recording>,
 
-  // Each pixel's footprint and shade, row by row.
+  // Each pixel's footprint and shade, and its shines, row by row.
   pub readonly seen: ProofOnly<List<Lane>>,
+  pub readonly shines: ProofOnly<List<Shines>>,
 }
+  claim @shines.size == @seen.size
   claim every run in @layout.runs { run.end <= @seen.size }
 
-  // Each panel that's in the band has a recording, with each of its pixels' own footprint and
-  // shade.
+  // Each panel that's in the band has a recording, with each of its pixels' own footprint,
+  // shade and shines.
   claim every panel, _ in @layout.strips { panel == layout.nobody or @recordings.has(panel) }
   claim every panel, recording in @recordings { recording.is_of(@layout.pixels_of(panel), @seen) }
+  claim every panel, recording in @recordings {
+    recording.shines_as(@layout.pixels_of(panel), @shines)
+  }
 
 pub spec fn Band.shows(self, panel: Int) -> Bool {
   0 <= panel <= Owner.max_value() and @layout.strips.has(i32(panel))
@@ -76,14 +88,19 @@ spec fn Recording.is_of(self, pixels: [Int], seen: [Lane]) -> Bool {
     and every n, pixel in pixels { 0 <= pixel < seen.size and @has(n, seen[pixel]) }
 }
 
-// `owners` has the band's pixels row by row. `rows` has them in blocks, tile by tile, so that its
-// first blocks are the left end of each row.
-internal fn Band.new(owners: [Owner], rows: [Block], width: Side) -> Band {
+// Whether each of these pixels has its own shines at its place.
+spec fn Recording.shines_as(self, pixels: [Int], shines: [Shines]) -> Bool {
+  @shines.size == @lane_count() and are_placed(@shines, @places, pixels, shines)
+}
+
+// `owners` and `shines` have the band's pixels row by row. `rows` has them in blocks, tile by tile,
+// so that its first blocks are the left end of each row.
+internal fn Band.new(owners: [Owner], rows: [Block], shines: [Shines], width: Side) -> Band {
   proved require owners.size % width == 0
     and rows.size == width.ceil_div(lanes) * (owners.size / width)
-  proved require owners.size <= layout.max_band_pixels
+  proved require shines.size == owners.size <= layout.max_band_pixels
   claim never panics
-  claim result.seen.size == owners.size
+  claim result.seen.size == owners.size and result.shines == shines
   claim every panel, _ in result.layout.strips { owners.has(panel) }
   claim every pixel, owner in owners {
     result.layout.owner_at(pixel) == owner
@@ -100,6 +117,9 @@ internal fn Band.new(owners: [Owner], rows: [Block], width: Side) -> Band {
     }
 
     invariant every done, recording in recordings { recording.is_of(drawn.pixels_of(done), seen) }
+    invariant every done, recording in recordings {
+      recording.shines_as(drawn.pixels_of(done), shines)
+    }
 
     if panel == layout.nobody { continue }
     prove every n in strip { n < drawn.runs.size }
@@ -108,10 +128,40 @@ internal fn Band.new(owners: [Owner], rows: [Block], width: Side) -> Band {
     proof layout.pixels_are_in_runs(runs)
     proof layout.strip_is_exact(drawn, panel)
     proof layout.rising_pixels_fit(pixels_in(runs), owners.size)
-    recordings[panel] = record(runs, rows, width, owners.size / width)
+    var recording = record(runs, rows, width, owners.size / width)
+    recording.shines = placed_shines(runs, shines, recording.places, recording.lane_count())
+    recordings[panel] = recording
   }
 
-  Band { layout: drawn, recordings, seen: proof_only(seen) }
+  Band { layout: drawn, recordings, seen: proof_only(seen), shines: proof_only(shines) }
+}
+
+// Puts the shines of a strip's pixels at their places.
+fn placed_shines(runs: [Run], shines: [Shines], places: [u16], lane_count: Size) -> List<Shines> {
+  proved require every run in runs { run.start < run.end <= shines.size }
+  proved require places.size == pixels_in(runs).size and are_distinct(places)
+  proved require every place in places { place < lane_count }
+  claim never panics
+  claim result.size == lane_count and are_placed(result, places, pixels_in(runs), shines)
+
+  var placed = List<Shines>.filled(lane_count, 0), used: Size = 0
+  for at, run in runs {
+    invariant used == pixels_in(runs[..at]).size
+    invariant are_placed(placed, places, pixels_in(runs[..at]), shines)
+
+    proof layout.earlier_runs_come_first(runs, at + 1)
+    prove pixels_in(runs[..at + 1]) == pixels_in(runs[..at]) + range_list(run.start, run.end)
+    for i, own in shines[run.start..run.end] {
+      invariant are_placed(placed, places, pixels_in(runs[..at]), shines)
+      invariant every done in 0..i { placed[places[used + done]] == shines[run.start + done] }
+
+      placed[places[used + i]] = own
+    }
+
+    used += run.end - run.start
+  }
+
+  placed
 }
 
 // Which lane of a band's `rows` has a pixel.
@@ -181,6 +231,7 @@ fn record(runs: [Run], rows: [Block], width: Side, height: Size) -> Recording {
   claim result.places.size == pixels_in(runs).size
   claim every n, pixel in pixels_in(runs) { result.has(n, seen_in(rows, width, height, pixel)) }
   claim result.lane_count() < pixels_in(runs).size + lanes
+  claim are_distinct(result.places)
 
   pieces = pieces_of(runs, width, height)
   spec wanted = pixels_in(runs).map(pixel => seen_in(rows, width, height, pixel))

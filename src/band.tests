@@ -31,7 +31,13 @@ test "however a band sorts and packs its pixels, each gets its own color" (
   cloth = Swatch.new(plain.noise(9, 7, seed), 20.0)
   mapping = Mapping.of(cloth, Placement {})
   unsorted = filter.colors(rows, cloth, mapping)
-  drawn = Band.new(owners, rows, width)
+  shines = owners.map(_ => Shines(rng.below(1 << 62)))
+  drawn = Band.new(owners, rows, shines, width)
+  if drawn.recordings.get(1) is some(recording) {
+    expect recording.places.map(place => recording.shines[place])
+      == List.filled_by(owners.size, i => i).filter(i => owners[i] == 1).map(i => shines[i])
+  }
+
   var found = List<Color>.filled(owners.size, 0x123456)
   drawn.dress(1, cloth, mapping, edit found)
   for pixel, owner in owners {

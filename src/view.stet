@@ -6,6 +6,7 @@ import ./band { Band }
 import ./camera { Camera, Lens }
 import ./block { Block, Lane, is_full }
 import ./filter { Mapping, Placement }
+import ./finish { Shines }
 import ./layout { Owner }
 import ./lighting { Lighting, Rig }
 import ./model { Panel }
@@ -122,26 +123,35 @@ fn draw_bands(
     top = at * rows
     nearest =
       surface.find_nearest(panels, names[at], lens, Depths.new(width, top, min(rows, height - top)))
-    Band.new(nearest.owners, record(nearest, top, width, lens, rig), width)
+    (blocks, shines) = record(nearest, top, width, lens, rig)
+    Band.new(nearest.owners, blocks, shines, width)
   })
 }
 
-// Records the pixels of the band that starts at row `top`, tile by tile.
-fn record(nearest: Nearest, top: Int, width: Side, lens: Lens, rig: Rig) -> List<Block> {
+// Records the pixels of the band that starts at row `top`, tile by tile, and their shines row by
+// row.
+fn record(
+  nearest: Nearest,
+  top: Int,
+  width: Side,
+  lens: Lens,
+  rig: Rig,
+) -> (List<Block>, List<Shines>) {
   proved require 0 <= top <= picture.max_side and nearest.marks.size / width <= band.tile_rows
   proved require every mark in nearest.marks { mark == unmarked or mark < nearest.faces.size }
   claim never panics
-  claim result.size == width.ceil_div(lanes) * (nearest.marks.size / width)
+  claim result.0.size == width.ceil_div(lanes) * (nearest.marks.size / width)
+  claim result.1.size == nearest.marks.size
   claim if rig.is_even() {
     every pixel in 0..nearest.marks.size / width * width {
       nearest.marks[pixel] == unmarked
-        or is_full(band.seen_in(result, width, nearest.marks.size / width, pixel).shade)
+        or is_full(band.seen_in(result.0, width, nearest.marks.size / width, pixel).shade)
     }
   }
 
   height = nearest.marks.size / width
   var rows = List.filled(width.ceil_div(lanes) * height, Block {})
-  var spots = List.filled(height, Spots {})
+  var spots = List.filled(height, Spots {}), shines = List<Shines>.filled(nearest.marks.size, 0)
   for tile in 0..width.ceil_div(lanes) {
     // Each tile so far was shaded, unless it shows nothing.
     invariant if rig.is_even() {
@@ -158,7 +168,12 @@ fn record(nearest: Nearest, top: Int, width: Side, lens: Lens, rig: Rig) -> List
       surface.look(nearest.faces, marks, lens, tile * lanes, top + y, edit blocks[y], edit spots[y])
     }
 
-    if not is_empty { _ = rig.shade(spots, edit blocks) }
+    if is_empty { continue }
+    found = rig.shade(spots, edit blocks)
+    for y in 0..height {
+      edit row = shines.chunk(y, width).chunk_up_to(tile, lanes)
+      row.copy_from(found[y][..row.size])
+    }
   }
 
   prove every pixel in 0..height * width {
@@ -169,7 +184,7 @@ fn record(nearest: Nearest, top: Int, width: Side, lens: Lens, rig: Rig) -> List
     pixel_is_lit(rows, nearest.marks, width, height, pixel)
   }
 
-  rows
+  (rows, shines)
 }
 
 fn extents_of(bands: [Band], panel_count: Size) -> List<Extent> {

@@ -82,3 +82,16 @@ proof fn is_counted(pieces: [Piece], steepness: [[u8; lanes]], i: Int, k: Int) {
       + count_in(steepness[i], pieces[i].start, k, steepness[i][k])
     < count_before(pieces, steepness, pieces.size, steepness[i][k])
 }
+
+spec fn are_distinct(places: [u16]) -> Bool {
+  every n, place in places {
+    every before in 0..n { places[before] != place }
+  }
+}
+
+// Whether the nth of these pixels has its shines at `places[n]`.
+spec fn are_placed(placed: [Shines], places: [u16], pixels: [Int], shines: [Shines]) -> Bool {
+  pixels.size <= places.size and every n, pixel in pixels {
+    0 <= pixel < shines.size and places[n] < placed.size and placed[places[n]] == shines[pixel]
+  }
+}
