@@ -5,6 +5,7 @@ pub module
 
 import ./src/camera
 import ./src/filter
+import ./src/finish
 import ./src/lighting
 import ./src/model
 import ./src/picture
@@ -14,6 +15,7 @@ import ./src/view
 
 pub type Camera = camera.Camera
 pub type Color = picture.Color
+pub type Finish = finish.Finish
 pub type Lamp = lighting.Lamp
 pub type Lighting = lighting.Lighting
 pub type Panel = model.Panel

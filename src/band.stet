@@ -7,6 +7,7 @@ import ./finish { Shines }
 import ./footprint { max_reach }
 import ./layout { Layout, Owner, Run, pixels_in }
 import ./picture { Color, Side }
+import ./sheen
 import ./smooth { Smooth }
 import ./swatch { Swatch }
 import ./texel { lanes }
@@ -406,9 +407,9 @@ internal fn Band.dress(self, panel: Size, cloth: Swatch, mapping: Mapping, edit 
     if @layout.owner_at(i) != panel { pixels[i] == (old pixels)[i] }
   }
 
-  // Each of the panel's pixels gets the new cloth's color for its own footprint and shade.
+  // Each of the panel's pixels gets the new cloth's color for its own footprint, shade and shines.
   claim every i in 0..pixels.size {
-    if @layout.owner_at(i) == panel { filter.gives(cloth, mapping, @seen[i], pixels[i]) }
+    if @layout.owner_at(i) == panel { sheen.gives(cloth, mapping, @seen[i], @shines[i], pixels[i]) }
   }
 
   // It visits no other pixel: it filters this panel's own once, and less than a block of padding.
@@ -418,6 +419,7 @@ internal fn Band.dress(self, panel: Size, cloth: Swatch, mapping: Mapping, edit 
   }
 
   claim never uses filter.colors except [Recording.colors]
+  claim never uses filter.lights except [Recording.colors]
 
   proof layout.strip_is_exact(@layout, i32(panel))
   recording = @recordings.get(i32(panel)) else return
@@ -426,13 +428,14 @@ internal fn Band.dress(self, panel: Size, cloth: Swatch, mapping: Mapping, edit 
 
 // Returns a color for each place.
 fn Recording.colors(self, cloth: Swatch, mapping: Mapping) -> List<Color> {
+  proved require @shines.size == @lane_count()
   claim never panics except [filter.Tap.add_light]
   claim result.size == @lane_count()
   claim every place, color in result {
-    filter.gives(cloth, mapping, stored_at(@blocks, @smooths, place), color)
+    sheen.gives(cloth, mapping, stored_at(@blocks, @smooths, place), @shines[place], color)
   }
 
-  var colors = filter.colors_for(@blocks, cloth, mapping)
+  var colors = sheen.colors_for(@blocks, @shines[..@blocks.size * lanes], cloth, mapping)
   colors.reserve_exact(@smooths.size * lanes)
   for number in 0..@smooths.size.ceil_div(batch_blocks) {
     invariant colors.size == (@blocks.size + min(number * batch_blocks, @smooths.size)) * lanes
@@ -442,7 +445,8 @@ fn Recording.colors(self, cloth: Swatch, mapping: Mapping) -> List<Color> {
       identical(lane_at(batch, place), stored_at(@blocks, @smooths, colors.size + place))
     }
 
-    colors.extend(filter.colors_for(batch, cloth, mapping))
+    shines = @shines[colors.size..][..batch.size * lanes]
+    colors.extend(sheen.colors_for(batch, shines, cloth, mapping))
   }
 
   colors

@@ -1,6 +1,7 @@
 import random
 import vectors { vec2 }
 import ./filter { Placement }
+import ./finish { Finish }
 import ./footprint { Footprint }
 import ./plain
 
@@ -12,6 +13,7 @@ test "however a band sorts and packs its pixels, each gets its own color" (
   height: SmallHeight,
   seed: u32,
   is_flat: Bool,
+  kind: Finish?,
 ) {
   var rng = random.new(seed), owners = List<Owner>()
   var rows = List.filled(width.ceil_div(lanes) * height, Block {})
@@ -28,10 +30,17 @@ test "however a band sorts and packs its pixels, each gets its own color" (
     pixels.shade[x % lanes] = F32(rng.float())
   }
 
-  cloth = Swatch.new(plain.noise(9, 7, seed), 20.0)
+  var cloth = Swatch.new(plain.noise(9, 7, seed), 20.0)
+  if kind is some(it) { cloth = cloth.with_sheen(it, 0x808080) }
   mapping = Mapping.of(cloth, Placement {})
-  unsorted = filter.colors(rows, cloth, mapping)
-  shines = owners.map(_ => Shines(rng.below(1 << 62)))
+  shines = owners.map(_ => plain.any_shines(edit rng))
+  var tiled = List<Shines>.filled(rows.size * lanes, 0)
+  for pixel, own in shines {
+    (x, y) = (pixel % width, pixel / width)
+    tiled[(x / lanes * height + y) * lanes + x % lanes] = own
+  }
+
+  unsorted = sheen.colors(rows, tiled, cloth, mapping)
   drawn = Band.new(owners, rows, shines, width)
   if drawn.recordings.get(1) is some(recording) {
     expect recording.places.map(place => recording.shines[place])

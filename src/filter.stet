@@ -9,7 +9,7 @@ import masks
 import vectors { Vec2, vec2 }
 import cpu/simd
 import cpu/simd512
-import ./block { Block, Lane, is_full, lane_at }
+import ./block { Block, is_full, lane_at }
 import ./footprint { max_reach }
 import ./limits { at_least, at_most }
 import ./picture { Color }
@@ -152,37 +152,7 @@ pub fn Mapping.of(cloth: Swatch, placement: Placement) -> Mapping {
   }
 }
 
-// Whether `colors` gives this color to a lane that has this footprint and shade. That the lanes
-// around it make no difference is only tested.
-pub spec fn gives(cloth: Swatch, mapping: Mapping, seen: Lane, color: Color) -> Bool {
-  opaque
-
-  any blocks: List<Block> {
-    colors(blocks, cloth, mapping) returns _ and any place, it in colors(blocks, cloth, mapping) {
-      it == color and identical(lane_at(blocks, place), seen)
-    }
-  }
-}
-
-// All that it gives for a plain swatch in full light is that swatch's color.
-pub proof fn plain_is_exact(cloth: Swatch, mapping: Mapping, seen: Lane, color: Color) {
-  about gives
-  claim if gives(cloth, mapping, seen, color)
-      and is_full(seen.shade)
-      and cloth.only_color is some(only) {
-    color == only
-  }
-}
-
-// The same colors, with a claim that `colors` couldn't make of itself.
-pub inline fn colors_for(blocks: [Block], cloth: Swatch, mapping: Mapping) -> List<Color> {
-  claim result.size == blocks.size * lanes
-  claim every place, color in result { gives(cloth, mapping, lane_at(blocks, place), color) }
-
-  colors(blocks, cloth, mapping)
-}
-
-// Returns a color for each lane of each block.
+// Returns a color for each lane of each block, as if the cloth were matte.
 pub fn colors(blocks: [Block], cloth: Swatch, mapping: Mapping) -> List<Color> {
   claim never panics except [Tap.add_light]
   claim result.size == blocks.size * lanes
@@ -310,13 +280,31 @@ data Samples {
 // has.
 data Tap { above: Indexes = [0; lanes], below: Indexes = [0; lanes], shares: [Row; 4] = [zeros; 4] }
 
-// Each pass aims one block's taps while it reads those of the block before. So a gather never waits
-// for its indexes, and there's arithmetic to do while it runs.
 simd fn filter_blocks(blocks: [Block], texels: [Texel], mapping: Mapping, edit out: [Color]) {
   require out.size == blocks.size * lanes, 0 < texels.size < 1 << 31
 
   simd.enable_gathers()
   simd512.enable()
+  sample_blocks(blocks, texels, mapping, (at, light) => {
+    out.chunk(at, lanes).copy_from(texel.colors_of(light, texel.unplacing))
+  })
+}
+
+// Each block's light, before it's rounded to colors or cut off at white.
+pub simd fn lights(blocks: [Block], texels: [Texel], mapping: Mapping) -> List<Lights> {
+  require 0 < texels.size < 1 << 31
+  claim result.size == blocks.size
+
+  simd.enable_gathers()
+  simd512.enable()
+  var found = List.filled(blocks.size, [zeros; 3])
+  sample_blocks(blocks, texels, mapping, (at, light) => { found[at] = light })
+  found
+}
+
+// Each pass aims one block's taps while it reads those of the block before. So a gather never waits
+// for its indexes, and there's arithmetic to do while it runs.
+inline fn sample_blocks(blocks: [Block], texels: [Texel], mapping: Mapping, put: fn(Int, Lights)) {
   if blocks.is_empty() { return }
   (lefts, rights) = (texels[..texels.size - 1], texels[1..])
   var fine_taps = [Tap {}; max_samples], coarse_taps = [Tap {}; max_samples]
@@ -347,10 +335,7 @@ simd fn filter_blocks(blocks: [Block], texels: [Texel], mapping: Mapping, edit o
       gain[k] = next.shade[k] / total[k]
     }
 
-    if at > 0 {
-      out.chunk(at - 1, lanes).copy_from(texel.colors_of(light, texel.unplacing))
-    }
-
+    if at > 0 { put(at - 1, light) }
     (ready, has_coarse_ready) = (count, has_coarse)
   }
 }

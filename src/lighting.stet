@@ -112,6 +112,12 @@ pub simd fn Rig.shade(self, spots: [Spots], edit blocks: [Block]) -> [[Shines; l
     every pixels in blocks { pixels.is_in_full_light() }
   }
 
+  claim if @is_even() {
+    every row in result {
+      every own in row { own == 0 }
+    }
+  }
+
   simd.enable_gathers()
   simd512.enable()
   (center, half) = box_around(spots)

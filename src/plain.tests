@@ -2,7 +2,7 @@
 // works in F64 light, and calls none of the package's color or filter code.
 import random
 import vectors { Vec3, vec2, vec3 }
-import ./finish { Finish }
+import ./finish { Finish, Shines }
 import ./footprint { Footprint }
 import ./filter { Placement }
 import ./picture { Color, Picture, Side }
@@ -117,4 +117,15 @@ pub fn gloss(finish: Finish, n: Vec3<F64>, e: Vec3<F64>, l: Vec3<F64>) -> F64 {
     :leather => max(n.dot(h), 0.0).powi(64)
     :velvet => (1.0 - max(n.dot(e), 0.0)).powi(2)
   }
+}
+
+// Each finish's shine is 0, or anything from a billionth to 2.
+pub fn any_shines(edit rng: random.Rng) -> Shines {
+  var shines: Shines = 0
+  for i in 0..3 {
+    shine = if rng.below(4) == 0 { 0.0 } else { 2.0 * 5e-10.pow(rng.float().powi(3)) }
+    shines |= u64(F32(shine).bits() >> 10) << (21 * i)
+  }
+
+  shines
 }

@@ -3,6 +3,7 @@ part proofs/swatch
 
 import cpu/simd
 import cpu/simd512
+import ./finish { Finish }
 import ./picture { Color, Picture, Side, max_side }
 import ./problem { Problem }
 import ./texel { Row, Texel, lanes, zeros }
@@ -14,6 +15,9 @@ pub type Level = Int where 0 <= it < max_levels
 
 // How many rows one thread builds at a time.
 const band_rows = 16
+
+// What a finish adds to a swatch.
+pub data Sheen { finish: Finish, color: Color }
 
 // Level 0 is the picture, and each later one is half as wide and high, rounded down, until `top`
 // has a single texel. Every level spans the whole repeat, so rounding never resizes the pattern.
@@ -30,6 +34,9 @@ pub type Swatch {
 
   // The color of every pixel, if it's plain.
   internal readonly only_color: Color?,
+
+  // It's matte if it has none.
+  internal readonly sheen: Sheen? = none,
 }
   claim 0 < @texels.size < 1 << 31
   claim every level in 0..=@top {
@@ -57,7 +64,9 @@ pub fn Swatch.new(repeat: Picture, width_mm: F32) -> Swatch fails Problem {
   claim never panics
   claim succeeds == (width_mm.is_finite() and width_mm > 0.0)
   claim if succeeds { is_only_color(result.only_color, repeat) }
-  claim if succeeds { result.has_size_of(repeat, width_mm) }
+  claim if succeeds {
+    result.has_size_of(repeat, width_mm) and result.sheen is none
+  }
 
   if not (width_mm.is_finite() and width_mm > 0.0) { fail :bad_repeat_width }
   build(repeat, width_mm)
@@ -66,9 +75,30 @@ pub fn Swatch.new(repeat: Picture, width_mm: F32) -> Swatch fails Problem {
 // A swatch of one color.
 pub fn Swatch.plain(color: Color) -> Swatch {
   claim never panics
-  claim result.only_color == color
+  claim result.only_color == color and result.sheen is none
 
   build(Picture.filled(1, 1, color), 1.0)
+}
+
+// The same cloth in a finish, in place of any that it had. Its sheen is one color all over, such as
+// white for polished leather.
+pub fn Swatch.with_sheen(take self, finish: Finish, color: Color) -> Swatch {
+  claim never panics
+  claim result.has_ground_of(old self)
+
+  @sheen = Sheen { finish, color }
+  self
+}
+
+// Whether the two are the same, apart from their finishes.
+spec fn Swatch.has_ground_of(self, other: Swatch) -> Bool {
+  @width == other.width
+    and @height == other.height
+    and identical(@width_mm, other.width_mm)
+    and @top == other.top
+    and @starts == other.starts
+    and @texels == other.texels
+    and @only_color == other.only_color
 }
 
 // A level's width or height, given level 0's.
@@ -77,6 +107,7 @@ pub inline fn side_at(side: Side, level: Level) -> Side { max(side >> level, 1) 
 fn build(repeat: Picture, width_mm: F32) -> Swatch {
   claim never panics
   claim is_only_color(result.only_color, repeat) and result.has_size_of(repeat, width_mm)
+  claim result.sheen is none
 
   Picture { width, height, .. } = repeat
   top = max(width, height).bit_width() - 1

@@ -42,12 +42,17 @@ fn offsets_by_quarter() -> [[u8; 64]; 4] {
   found
 }
 
+// An sRGB channel's share of white's light.
+fn decoded(channel: Int) -> F64 {
+  level = F64(channel) / 255.0
+  if level <= 0.04045 { level / 12.92 } else { ((level + 0.055) / 1.055).pow(2.4) }
+}
+
 fn roots() -> [Root; 256] {
   var found: [Root; 256] = [0; 256]
   for channel in 0..256 {
-    level = F64(channel) / 255.0
-    light = if level <= 0.04045 { level / 12.92 } else { ((level + 0.055) / 1.055).pow(2.4) }
-    found[channel] = u32((light.sqrt() * F64(max_root)).round().to_int() else panic("not finite"))
+    found[channel] =
+      u32((decoded(channel).sqrt() * F64(max_root)).round().to_int() else panic("not finite"))
   }
 
   found
@@ -106,6 +111,16 @@ pub inline fn blue(texel: Texel) -> F32 { F32(i32(texel & max_root)) }
 
 // What takes each of those roots out of its place.
 pub const unplacing: [F32; 3] = [1.0 / 1_048_576.0, 1.0 / 1024.0, 1.0]
+
+// A color's light in every lane, at those places. A root's rounding would show under a bright lamp.
+pub fn exact_light(color: Color) -> Lights {
+  var light = [zeros; 3]
+  for i, channel in picture.channels(color) {
+    light[i] = [F32(decoded(channel) * (F64(max_root) / F64(unplacing[i])).powi(2)); lanes]
+  }
+
+  light
+}
 
 // Returns the nearest texel. Light that's brighter than white is cut off there, as a screen would.
 pub inline fn of_light(red_light: F32, green_light: F32, blue_light: F32) -> Texel {

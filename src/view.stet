@@ -13,6 +13,7 @@ import ./model { Panel }
 import ./picture { Color, Picture, Side }
 import ./problem { Problem }
 import ./raster { Depths, unmarked }
+import ./sheen
 import ./surface { Name, Nearest, Spots }
 import ./swatch { Swatch }
 import ./texel { lanes }
@@ -82,6 +83,11 @@ pub fn View.new(panels: [Panel], seen_by: Camera, lit_by: Lighting = Lighting.st
     }
   }
 
+  // Ambient light gives no shine.
+  claim if succeeds and lit_by.is_even() {
+    every pixel in 0..result.width * result.height { result.shines(pixel) == 0 }
+  }
+
   claim never panics except [model.check_count]
 
   model.check(panels)
@@ -110,7 +116,9 @@ fn draw_bands(
   claim never panics
   claim result.size == names.size
   claim if rig.is_even() {
-    every drawn in result { drawn.is_in_full_light() }
+    every drawn in result {
+      drawn.is_in_full_light() and every own in drawn.shines { own == 0 }
+    }
   }
 
   claim are_stacked(result, band.rows_per_band(width) * width, width * height)
@@ -142,6 +150,10 @@ fn record(
   claim never panics
   claim result.0.size == width.ceil_div(lanes) * (nearest.marks.size / width)
   claim result.1.size == nearest.marks.size
+  claim if rig.is_even() {
+    every own in result.1 { own == 0 }
+  }
+
   claim if rig.is_even() {
     every pixel in 0..nearest.marks.size / width * width {
       nearest.marks[pixel] == unmarked
@@ -243,6 +255,18 @@ spec fn View.seen(self, pixel: Int) -> Lane {
   @bands[pixel / @band_size].seen[pixel % @band_size]
 }
 
+spec fn View.shines_at(self, x: Int, y: Int) -> Shines {
+  require 0 <= x < @width, 0 <= y < @height
+
+  @shines(y * @width + x)
+}
+
+spec fn View.shines(self, pixel: Int) -> Shines {
+  require 0 <= pixel < @width * @height
+
+  @bands[pixel / @band_size].shines[pixel % @band_size]
+}
+
 fn View.owner_at(self, pixel: Size) -> Owner {
   require pixel < @width * @height
   claim never panics
@@ -274,21 +298,28 @@ pub fn View.dress(
     }
   }
 
-  // Every pixel of this panel gets the new cloth's color for its own footprint and shade.
+  // Every pixel of this panel gets the new cloth's color for its own footprint, shade and shines.
   claim every y in 0..@height {
     every x in 0..@width {
       if succeeds and @panel_at(x, y) == panel {
-        filter.gives(cloth, Mapping.of(cloth, placement), @seen_at(x, y), canvas.at(x, y))
+        sheen.gives(
+          cloth,
+          Mapping.of(cloth, placement),
+          @seen_at(x, y),
+          @shines_at(x, y),
+          canvas.at(x, y),
+        )
       }
     }
   }
 
-  // In full light, a plain swatch keeps exactly its color.
+  // In full light, a plain swatch keeps exactly its color wherever it doesn't shine.
   claim every y in 0..@height {
     every x in 0..@width {
       if succeeds
           and @panel_at(x, y) == panel
           and is_full(@seen_at(x, y).shade)
+          and sheen.is_dull(cloth, @shines_at(x, y))
           and cloth.only_color is some(only) {
         canvas.at(x, y) == only
       }
@@ -315,7 +346,7 @@ fn View.paint(self, panel: Size, cloth: Swatch, mapping: Mapping, edit pixels: [
   }
 
   claim every i in 0..pixels.size {
-    if @owner_at(i) == panel { filter.gives(cloth, mapping, @seen(i), pixels[i]) }
+    if @owner_at(i) == panel { sheen.gives(cloth, mapping, @seen(i), @shines(i), pixels[i]) }
   }
 
   Extent { first, end } = @extents[panel]

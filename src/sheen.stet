@@ -1,0 +1,125 @@
+// Adds a finish's light to what the filter finds for matte cloth.
+import cpu/simd
+import cpu/simd512
+import ./block { Block, Lane, is_full, lane_at }
+import ./filter { Mapping }
+import ./finish { Finish, Shines, shine_of }
+import ./limits { at_least }
+import ./picture { Color }
+import ./swatch { Swatch }
+import ./texel { Lights, lanes, zeros }
+
+// Whether `colors` gives this color to a lane that has this footprint and shade, and these shines.
+// That the lanes around it make no difference is only tested.
+pub spec fn gives(cloth: Swatch, mapping: Mapping, seen: Lane, own: Shines, color: Color) -> Bool {
+  opaque
+
+  any blocks: List<Block> {
+    any shines: List<Shines> {
+      shines.size == blocks.size * lanes
+        and colors(blocks, shines, cloth, mapping) returns _
+        and any place, it in colors(blocks, shines, cloth, mapping) {
+          it == color and identical(lane_at(blocks, place), seen) and shines[place] == own
+        }
+    }
+  }
+}
+
+// Whether a pixel with these shines gets no light from this cloth's finish.
+pub spec fn is_dull(cloth: Swatch, own: Shines) -> Bool { cloth.sheen is none or own == 0 }
+
+// All that it gives for a plain swatch in full light, with no shine, is that swatch's color.
+pub proof fn plain_is_exact(
+  cloth: Swatch,
+  mapping: Mapping,
+  seen: Lane,
+  own: Shines,
+  color: Color,
+) {
+  about gives
+  claim if gives(cloth, mapping, seen, own, color)
+      and is_full(seen.shade)
+      and is_dull(cloth, own)
+      and cloth.only_color is some(only) {
+    color == only
+  }
+}
+
+// The same colors, with a claim that `colors` couldn't make of itself.
+pub inline fn colors_for(
+  blocks: [Block],
+  shines: [Shines],
+  cloth: Swatch,
+  mapping: Mapping,
+) -> List<Color> {
+  require shines.size == blocks.size * lanes
+  claim result.size == blocks.size * lanes
+  claim every place, color in result {
+    gives(cloth, mapping, lane_at(blocks, place), shines[place], color)
+  }
+
+  colors(blocks, shines, cloth, mapping)
+}
+
+// Returns a color for each lane of each block.
+pub fn colors(blocks: [Block], shines: [Shines], cloth: Swatch, mapping: Mapping) -> List<Color> {
+  require shines.size == blocks.size * lanes
+  claim never panics except [filter.Tap.add_light]
+  claim result.size == blocks.size * lanes
+  claim if cloth.only_color is some(only) {
+    every place, color in result {
+      if is_full(lane_at(blocks, place).shade) and is_dull(cloth, shines[place]) { color == only }
+    }
+  }
+
+  given = cloth.sheen else return filter.colors(blocks, cloth, mapping)
+  grounds = filter.lights(blocks, cloth.texels, mapping)
+  brightened(grounds, shines, given.finish, texel.exact_light(given.color))
+}
+
+simd fn brightened(
+  grounds: [Lights],
+  shines: [Shines],
+  kind: Finish,
+  sheen: Lights,
+) -> List<Color> {
+  require shines.size == grounds.size * lanes
+  claim never panics
+  claim result.size == shines.size
+
+  simd.enable_gathers()
+  simd512.enable()
+  var out = List<Color>.filled(shines.size, 0)
+  for at, ground in grounds {
+    out.chunk(at, lanes)
+      .copy_from(with_added(ground, added_light(sheen, shines.chunk(at, lanes), kind)))
+  }
+
+  out
+}
+
+// In light that has overflowed, black gives a NaN, which counts as no light here and below.
+inline fn added_light(sheen: Lights, shines: [Shines], kind: Finish) -> Lights {
+  require shines.size == lanes
+
+  var shine = zeros, added = [zeros; 3]
+  for k in 0..lanes { shine[k] = shine_of(shines[k], kind) }
+  for channel in 0..3 {
+    for k in 0..lanes {
+      added[channel][k] = at_least(sheen[channel][k] * shine[k], 0.0)
+    }
+  }
+
+  added
+}
+
+inline fn with_added(ground: Lights, added: Lights) -> [Color; lanes] {
+  var light = [zeros; 3]
+  for channel in 0..3 {
+    for k in 0..lanes {
+      light[channel][k] = at_least(ground[channel][k], 0.0) + added[channel][k]
+    }
+  }
+
+  texel.colors_of(light, texel.unplacing)
+}

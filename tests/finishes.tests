@@ -1,0 +1,128 @@
+// The cases that finishes were asked for with.
+import upholstery { Camera, Color, Finish, Lamp, Lighting, Panel, Picture, Swatch, Vertex, View }
+import vectors { Vec3, vec2, vec3 }
+import ./scenes { dressed }
+
+const brown: Color = 0x602818
+const white: Color = 0xffffff
+const up: Vec3<F32> = vec3(0.0, 1.0, 0.0)
+const key = Lamp { toward: vec3(0.0, 3.0, -4.0), brightness: 0.75 }
+
+const seen_by = Camera {
+  width: 641,
+  height: 481,
+  eye: vec3(0.0, 600.0, 800.0),
+  target: vec3(0.0, 0.0, 0.0),
+}
+
+fn square(center: Vec3<F32>, half: F32, normal: Vec3<F32>) -> Panel {
+  vertices = [(-half, -half), (half, -half), (half, half), (-half, half)].map(((x, z)) => Vertex {
+    position: center + vec3(x, 0.0, z),
+    normal,
+    cloth_mm: vec2(center.x + x, center.z + z),
+  })
+
+  Panel { vertices, triangles: [[0, 1, 2], [0, 2, 3]] }
+}
+
+fn board(normal: Vec3<F32> = up) -> Panel { square(Vec3.zero(), 300.0, normal) }
+
+// It shadows the middle of the board.
+fn card() -> Panel { square(vec3(0.0, 150.0, -200.0), 50.0, up) }
+
+fn lit(panels: [Panel], lamps: List<Lamp> = [key]) -> View {
+  View.new(panels, seen_by, Lighting { ambient: 0.25, lamps })
+}
+
+// The view in matte, satin, leather and velvet.
+fn in_each_finish(view: View, sheen: Color = white) -> List<Picture> {
+  [dressed(view, Swatch.plain(brown))].list()
+    + Finish.all.map(finish => dressed(view, Swatch.plain(brown).with_sheen(finish, sheen)))
+}
+
+fn steps_apart(color: Color, other: Color) -> Int {
+  steps = [16, 8, 0].map(shift => (Int((color >> shift) & 255) - Int((other >> shift) & 255)).abs())
+  max(steps[0], max(steps[1], steps[2]))
+}
+
+fn is_near(color: Color, wanted: [u32; 3]) -> Bool {
+  steps_apart(color, (wanted[0] << 16) | (wanted[1] << 8) | wanted[2]) <= 1
+}
+
+fn expect_at(pictures: [Picture], x: Int, y: Int, wanted: [[u32; 3]; 4]) {
+  for i, color in wanted { expect is_near(pictures[i].at(x, y), color) }
+}
+
+fn expect_off_center(pictures: [Picture]) {
+  expect_at(pictures, 520, 340, [[81, 33, 19], [183, 171, 170], [134, 114, 112], [101, 72, 67]])
+}
+
+test "one view shows each finish, with either winding and in any unit" {
+  (is_flipped, unit) = each((false, F32(1)), (true, F32(1)), (false, F32(1000)))
+  var panel = board(if is_flipped { -up } else { up })
+  if is_flipped { panel.triangles = [[2, 1, 0], [3, 2, 0]] }
+  for edit vertex in panel.vertices { vertex.position = vertex.position.map(part => part / unit) }
+  camera = Camera { ..seen_by, eye: seen_by.eye.map(part => part / unit) }
+  pictures = in_each_finish(View.new([panel], camera, Lighting { ambient: 0.25, lamps: [key] }))
+  expect_at(pictures, 320, 240, [[81, 33, 19], [193, 181, 180], [193, 181, 180], [109, 83, 79]])
+  expect_off_center(pictures)
+}
+
+test "two lamps' shines add up, in the sheen's color" {
+  pictures = in_each_finish(lit([board()], [key, Lamp { toward: up, brightness: 0.75 }]), 0xffc040)
+  expect_at(pictures, 320, 240, [[114, 49, 30], [247, 175, 65], [206, 141, 54], [162, 102, 42]])
+}
+
+test "normals that lean away from the eye give velvet all of the lamp's light" {
+  pictures = in_each_finish(lit([board(vec3(0.0, 1.0, -1.0))]))
+  expect_at(pictures, 320, 240, [[96, 40, 24], [112, 73, 67], [96, 40, 24], [238, 226, 225]])
+}
+
+test "nothing shines in a shadow" {
+  pictures = in_each_finish(lit([board(), card()]))
+  expect is_near(pictures[0].at(320, 240), [48, 16, 8])
+  expect pictures.all(picture => picture.at(320, 240) == pictures[0].at(320, 240))
+  expect_off_center(pictures)
+}
+
+test "nothing shines in even light" {
+  view = View.new([board(), card()], seen_by, Lighting.even())
+  expected = Picture.filled_by(641, 481, (x, y) => if view.panel_at(x, y) is none {
+    0x0000ff
+  } else {
+    brown
+  })
+
+  expect in_each_finish(view).all(picture => picture == expected)
+}
+
+test "a black sheen is exactly matte" {
+  pictures = in_each_finish(lit([board()]), 0)
+  expect pictures.all(picture => picture == pictures[0])
+}
+
+test "a lamp that's right opposite the eye gives satin and leather no shine" {
+  // The normals lean toward the lamp, and the board doesn't block it.
+  normal = vec3(each(F32(-1), 0.0, 1.0), 1.0, -1.0)
+  eye = each(vec3(F32(0), 3.0, 4.0), vec3(F32(1), 3.0, 7.0), vec3(F32(-0.3), 0.7, 1.9))
+  camera = Camera { ..seen_by, width: each(33, 41), height: 43, eye: eye.scale(256.0) }
+  lighting = Lighting { ambient: 0.25, lamps: [Lamp { toward: -eye, brightness: 5.0 }] }
+  view = View.new([Panel { ..board(normal), casts_shadow: false }], camera, lighting)
+  [matte, satin, leather, velvet] = in_each_finish(view)
+      .map(picture => picture.at(camera.width / 2, 21))
+    else panic("there are four")
+  expect satin == matte and leather == matte and velvet > matte
+}
+
+test "a dark sheen is right under a very bright lamp" {
+  // sRGB 4 is 0.001214 of white's light, and the middle pixel's shine is 600. That makes sRGB
+  // 221.7.
+  view = lit([board()], [Lamp { ..key, brightness: 1000.0 }])
+  expect dressed(view, Swatch.plain(0).with_sheen(:satin, 0x040404)).at(320, 240) == 0xdedede
+}
+
+test "light that overflows an F32 leaves black channels black, and makes the others white" {
+  view = lit([board()], List.filled(9, Lamp { ..key, brightness: F32.max_value() }))
+  cloth = Swatch.plain(0x800000).with_sheen(each(Finish.all), 0x008000)
+  expect dressed(view, cloth).at(320, 240) == 0xffff00
+}
