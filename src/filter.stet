@@ -285,26 +285,37 @@ simd fn filter_blocks(blocks: [Block], texels: [Texel], mapping: Mapping, edit o
 
   simd.enable_gathers()
   simd512.enable()
-  sample_blocks(blocks, texels, mapping, (at, light) => {
+  sample_blocks(blocks, texels, mapping, true, (at, light) => {
     out.chunk(at, lanes).copy_from(texel.colors_of(light, texel.unplacing))
   })
 }
 
-// Each block's light, before it's rounded to colors or cut off at white.
-pub simd fn lights(blocks: [Block], texels: [Texel], mapping: Mapping) -> List<Lights> {
+// Each block's light, before it's rounded to colors or cut off at white. A sheen isn't shaded.
+pub simd fn lights(
+  blocks: [Block],
+  texels: [Texel],
+  mapping: Mapping,
+  is_shaded: Bool,
+) -> List<Lights> {
   require 0 < texels.size < 1 << 31
   claim result.size == blocks.size
 
   simd.enable_gathers()
   simd512.enable()
   var found = List.filled(blocks.size, [zeros; 3])
-  sample_blocks(blocks, texels, mapping, (at, light) => { found[at] = light })
+  sample_blocks(blocks, texels, mapping, is_shaded, (at, light) => { found[at] = light })
   found
 }
 
 // Each pass aims one block's taps while it reads those of the block before. So a gather never waits
 // for its indexes, and there's arithmetic to do while it runs.
-inline fn sample_blocks(blocks: [Block], texels: [Texel], mapping: Mapping, put: fn(Int, Lights)) {
+inline fn sample_blocks(
+  blocks: [Block],
+  texels: [Texel],
+  mapping: Mapping,
+  is_shaded: Bool,
+  put: fn(Int, Lights),
+) {
   if blocks.is_empty() { return }
   (lefts, rights) = (texels[..texels.size - 1], texels[1..])
   var fine_taps = [Tap {}; max_samples], coarse_taps = [Tap {}; max_samples]
@@ -332,7 +343,7 @@ inline fn sample_blocks(blocks: [Block], texels: [Texel], mapping: Mapping, put:
 
     for k in 0..lanes {
       for channel in 0..3 { light[channel][k] *= gain[k] }
-      gain[k] = next.shade[k] / total[k]
+      gain[k] = (if is_shaded { next.shade[k] } else { 1.0 }) / total[k]
     }
 
     if at > 0 { put(at - 1, light) }

@@ -1,7 +1,7 @@
 import random
 import ./footprint { Footprint }
 import ./picture { Picture }
-import ./plain
+import ./plain { any_footprints }
 
 type SmallSide = Int where 1 <= it <= 24
 
@@ -68,17 +68,6 @@ fn add_scalar_sample(cloth: Swatch, level: Int, place: [F32], weight: F32, edit 
       }
     }
   }
-}
-
-// Pixels that cover from a hundredth of a millimeter to a hundred, at any slant.
-fn any_footprints(count: Size, seed: u32) -> List<Footprint> {
-  var rng = random.new(seed)
-  List.filled_by(count, _ => {
-    size = 10.0.pow(4.0 * rng.float() - 2.0)
-    center = vec2(rng.float() - 0.5, rng.float() - 0.5).scale(400.0)
-    right = vec2(rng.float() - 0.5, rng.float() - 0.5).scale(size)
-    Footprint.of(center, right, vec2(rng.float() - 0.5, rng.float() - 0.5).scale(size))
-  })
 }
 
 // A column of 64 pixels, each of which covers `wide` by `high` millimeters.

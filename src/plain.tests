@@ -129,3 +129,14 @@ pub fn any_shines(edit rng: random.Rng) -> Shines {
 
   shines
 }
+
+// Pixels that cover from a hundredth of a millimeter to a hundred, at any slant.
+pub fn any_footprints(count: Size, seed: u32) -> List<Footprint> {
+  var rng = random.new(seed)
+  List.filled_by(count, _ => {
+    size = 10.0.pow(4.0 * rng.float() - 2.0)
+    center = vec2(rng.float() - 0.5, rng.float() - 0.5).scale(400.0)
+    right = vec2(rng.float() - 0.5, rng.float() - 0.5).scale(size)
+    Footprint.of(center, right, vec2(rng.float() - 0.5, rng.float() - 0.5).scale(size))
+  })
+}

@@ -10,6 +10,7 @@ pub type Problem =
   | no_such_panel(Int)
   | wrong_picture_size
   | bad_placement
+  | wrong_sheen_size(width: Int, height: Int, repeat_width: Int, repeat_height: Int)
 
 pub Problem is Shown {
   fn text(self) -> Text {
@@ -28,6 +29,7 @@ pub Problem is Shown {
       :no_such_panel(panel) => "the model has no panel {panel}"
       :wrong_picture_size => "the picture isn't the size of the view"
       :bad_placement => "the pattern's angle and origin have to be finite"
+      :wrong_sheen_size(width, height, repeat_width, repeat_height) => "the sheen is {width} by {height} pixels, and its repeat is {repeat_width} by {repeat_height}"
     }
   }
 }

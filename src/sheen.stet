@@ -73,17 +73,22 @@ pub fn colors(blocks: [Block], shines: [Shines], cloth: Swatch, mapping: Mapping
   }
 
   given = cloth.sheen else return filter.colors(blocks, cloth, mapping)
-  grounds = filter.lights(blocks, cloth.texels, mapping)
-  brightened(grounds, shines, given.finish, texel.exact_light(given.color))
+  sheens = match given.tint {
+    :color(only) => [texel.exact_light(only)].list()
+    :ladder(texels) => filter.lights(blocks, texels, mapping, false)
+  }
+
+  brightened(filter.lights(blocks, cloth.texels, mapping, true), shines, given.finish, sheens)
 }
 
+// `sheens` has the sheen's light for each block, or one for them all.
 simd fn brightened(
   grounds: [Lights],
   shines: [Shines],
   kind: Finish,
-  sheen: Lights,
+  sheens: [Lights],
 ) -> List<Color> {
-  require shines.size == grounds.size * lanes
+  require shines.size == grounds.size * lanes, sheens.size == grounds.size or sheens.size == 1
   claim never panics
   claim result.size == shines.size
 
@@ -91,8 +96,12 @@ simd fn brightened(
   simd512.enable()
   var out = List<Color>.filled(shines.size, 0)
   for at, ground in grounds {
-    out.chunk(at, lanes)
-      .copy_from(with_added(ground, added_light(sheen, shines.chunk(at, lanes), kind)))
+    out.chunk(at, lanes).copy_from(
+      with_added(
+        ground,
+        added_light(sheens[min(at, sheens.size - 1)], shines.chunk(at, lanes), kind),
+      )
+    )
   }
 
   out

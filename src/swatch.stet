@@ -17,7 +17,10 @@ pub type Level = Int where 0 <= it < max_levels
 const band_rows = 16
 
 // What a finish adds to a swatch.
-pub data Sheen { finish: Finish, color: Color }
+pub data Sheen { finish: Finish, tint: Tint }
+
+// A sheen's one color, or else its picture's ladder, which is laid out just as the swatch's own is.
+pub type Tint = color(Color) | ladder(List<Texel>)
 
 // Level 0 is the picture, and each later one is half as wide and high, rounded down, until `top`
 // has a single texel. Every level spans the whole repeat, so rounding never resizes the pattern.
@@ -38,7 +41,8 @@ pub type Swatch {
   // It's matte if it has none.
   internal readonly sheen: Sheen? = none,
 }
-  claim 0 < @texels.size < 1 << 31
+  claim 0 < @texels.size < 1 << 31 and @texels.size == ladder_size(@width, @height)
+  claim if @sheen is some(it) and it.tint is :ladder(texels) { texels.size == @texels.size }
   claim every level in 0..=@top {
     0 <= @starts[level] and @starts[level] + area_at(@width, @height, level) <= @texels.size
   }
@@ -86,7 +90,24 @@ pub fn Swatch.with_sheen(take self, finish: Finish, color: Color) -> Swatch {
   claim never panics
   claim result.has_ground_of(old self)
 
-  @sheen = Sheen { finish, color }
+  @sheen = Sheen { finish, tint: :color(color) }
+  self
+}
+
+// The same, with a sheen color for each of the repeat's pixels. Black doesn't shine.
+pub fn Swatch.with_sheen_picture(take self, finish: Finish, colors: Picture) -> Swatch
+    fails Problem {
+  claim never panics
+  claim succeeds == (colors.width == old @width and colors.height == old @height)
+  claim if succeeds { result.has_ground_of(old self) }
+
+  if colors.width != @width or colors.height != @height {
+    fail :wrong_sheen_size(colors.width, colors.height, @width, @height)
+  }
+
+  built = build(colors, @width_mm)
+  if built.only_color is some(only) { return @with_sheen(finish, only) }
+  @sheen = Sheen { finish, tint: :ladder(take built.texels) }
   self
 }
 

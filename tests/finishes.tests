@@ -1,5 +1,7 @@
 // The cases that finishes were asked for with.
-import upholstery { Camera, Color, Finish, Lamp, Lighting, Panel, Picture, Swatch, Vertex, View }
+import upholstery {
+  Camera, Color, Finish, Lamp, Lighting, Panel, Picture, Placement, Swatch, Vertex, View,
+}
 import vectors { Vec3, vec2, vec3 }
 import ./scenes { dressed }
 
@@ -97,8 +99,87 @@ test "nothing shines in even light" {
 }
 
 test "a black sheen is exactly matte" {
-  pictures = in_each_finish(lit([board()]), 0)
+  view = lit([board()])
+  pictures = in_each_finish(view, 0)
   expect pictures.all(picture => picture == pictures[0])
+  for finish in Finish.all {
+    expect dressed(view, ground().with_sheen_picture(finish, Picture.filled(64, 64, 0)))
+      == pictures[0]
+  }
+}
+
+fn ground(width_mm: F32 = 40.0) -> Swatch { Swatch.new(Picture.filled(64, 64, brown), width_mm) }
+
+// The left half of each repeat shines.
+fn damask(width_mm: F32 = 40.0) -> Swatch {
+  ground(width_mm)
+    .with_sheen_picture(:satin, Picture.filled_by(64, 64, (x, _) => if x < 32 { white } else { 0 }))
+}
+
+test "a damask's pattern has its real size, and moves and turns with its placement" {
+  (placement, shiny, dull) = each(
+    (Placement {}, 329, 311),
+    (Placement { origin_mm: vec2(20.0, 0.0) }, 311, 329),
+    (Placement { degrees: 180.0 }, 311, 329),
+  )
+
+  view = lit([board()])
+  var picture = view.blank(0)
+  view.dress(edit picture, 0, damask(), placement)
+  expect is_near(picture.at(shiny, 240), [193, 181, 180])
+  expect picture.at(dull, 240) == dressed(view, ground()).at(dull, 240)
+  expect is_near(picture.at(dull, 240), [81, 33, 19])
+}
+
+test "a damask that's too fine to see has its mean sheen" {
+  view = lit([board()])
+  (fine, mean) = (dressed(view, damask(0.2)), dressed(view, ground().with_sheen(:satin, 0xbcbcbc)))
+  expect is_near(fine.at(320, 240), [150, 134, 132])
+  for i, color in fine.pixels { expect steps_apart(color, mean.pixels[i]) <= 2 }
+}
+
+test "a sheen picture of another size is refused" {
+  (width, height) = each((64, 63), (63, 64), (1, 1))
+  expect ground()
+    .with_sheen_picture(:satin, Picture.filled(width, height, white)) fails :wrong_sheen_size(
+      width,
+      height,
+      64,
+      64,
+    )
+}
+
+test "the refusal gives both sizes" {
+  _ = Swatch.new(Picture.filled(3, 4, 0), 1.0)
+      .with_sheen_picture(:velvet, Picture.filled(4, 3, 0)) catch e {
+    expect "{e}" == "the sheen is 4 by 3 pixels, and its repeat is 3 by 4"
+    return
+  }
+
+  expect false
+}
+
+test "changing a finish alters no other pixel, and leaves no trace" {
+  view = lit([board(), card()])
+  kept = dressed(view, Swatch.plain(brown))
+  var picture = copy kept
+  for cloth in [Swatch.plain(brown).with_sheen(:velvet, white), damask()] {
+    view.dress(edit picture, 0, cloth)
+    alone = dressed(view, cloth)
+    expect picture != kept
+    expect picture == Picture.filled_by(641, 481, (x, y) => {
+      if view.panel_at(x, y) == 0 { alone.at(x, y) } else { kept.at(x, y) }
+    })
+  }
+
+  view.dress(edit picture, 0, Swatch.plain(brown))
+  expect picture == kept
+}
+
+test "a swatch has only the last finish that it was given" {
+  view = lit([board()])
+  expect dressed(view, damask().with_sheen(:velvet, white))
+    == dressed(view, ground().with_sheen(:velvet, white))
 }
 
 test "a lamp that's right opposite the eye gives satin and leather no shine" {

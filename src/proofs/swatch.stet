@@ -10,6 +10,10 @@ spec fn start_of(width: Side, height: Side, level: Int) -> Int {
   start_of(width, height, level - 1) + area_at(width, height, level - 1)
 }
 
+spec fn ladder_size(width: Side, height: Side) -> Int {
+  start_of(width, height, max(width, height).bit_width())
+}
+
 // The largest swatch's texels fit the filter's indexes, and so do those of any other.
 proof fn ladder_fits(width: Side, height: Side, level: Int) {
   require 0 <= level <= max_levels
