@@ -78,6 +78,12 @@ pub fn colors(blocks: [Block], shines: [Shines], cloth: Swatch, mapping: Mapping
     :ladder(texels) => filter.lights(blocks, texels, mapping, false)
   }
 
+  if cloth.only_color is some(only) {
+    var out = filter.colors(blocks, cloth, mapping)
+    brighten_plain(blocks, only, shines, given.finish, sheens, edit out)
+    return out
+  }
+
   brightened(filter.lights(blocks, cloth.texels, mapping, true), shines, given.finish, sheens)
 }
 
@@ -105,6 +111,62 @@ simd fn brightened(
   }
 
   out
+}
+
+// A plain ground needs no samples, but without them its light may round the other way. So this
+// starts from the matte colors, and only raises the channels that the finish gives light.
+simd fn brighten_plain(
+  blocks: [Block],
+  only: Color,
+  shines: [Shines],
+  kind: Finish,
+  sheens: [Lights],
+  edit out: [Color],
+) {
+  require out.size == shines.size == blocks.size * lanes,
+    sheens.size == blocks.size or sheens.size == 1
+  claim never panics
+  claim every place, color in out {
+    is_no_darker(color, (old out)[place]) and (shines[place] != 0 or color == (old out)[place])
+  }
+
+  simd.enable_gathers()
+  simd512.enable()
+  stored = texel.of_color(only)
+  roots = [texel.red(stored), texel.green(stored), texel.blue(stored)]
+  for at, pixels in blocks {
+    var ground = [zeros; 3]
+    for channel, root in roots {
+      for k in 0..lanes { ground[channel][k] = root * root * pixels.shade[k] }
+    }
+
+    added = added_light(sheens[min(at, sheens.size - 1)], shines.chunk(at, lanes), kind)
+    edit row = out.chunk(at, lanes)
+    row.copy_from(raised(row, with_added(ground, added), added))
+  }
+}
+
+inline fn raised(matte: [Color], shining: [Color; lanes], added: Lights) -> [Color; lanes] {
+  require matte.size == lanes
+
+  var found = [Color(0); lanes]
+  for k in 0..lanes {
+    found[k] = raised_channel(matte[k], shining[k], 0xff_0000, added[0][k])
+      | raised_channel(matte[k], shining[k], 0x00_ff00, added[1][k])
+      | raised_channel(matte[k], shining[k], 0x00_00ff, added[2][k])
+  }
+
+  found
+}
+
+inline fn raised_channel(matte: Color, shining: Color, mask: Color, added: F32) -> Color {
+  if added > 0.0 { max(matte & mask, shining & mask) } else { matte & mask }
+}
+
+spec fn is_no_darker(color: Color, other: Color) -> Bool {
+  color & 0xff_0000 >= other & 0xff_0000
+    and color & 0xff00 >= other & 0xff00
+    and color & 0xff >= other & 0xff
 }
 
 // In light that has overflowed, black gives a NaN, which counts as no light here and below.
