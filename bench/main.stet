@@ -2,7 +2,7 @@
 import crc
 import io
 import random { Rng }
-import upholstery { Picture, Placement, Side, Swatch, View }
+import upholstery { Finish, Picture, Placement, Side, Swatch, View }
 import vectors { vec2 }
 import ../demo/chair { Part }
 import ../demo/fabrics
@@ -54,6 +54,8 @@ fn main() -> u8 {
     checksum = crc.crc32(checksum, shown(picture, edit watch))
   }
 
+  time_finishes(view, edit picture, count, edit rng, edit watch)
+
   var total = 0s
   for name, spent in watch.spent {
     report(name, spent)
@@ -63,6 +65,31 @@ fn main() -> u8 {
   report("total", total)
   Console.print("checksum of every picture: {checksum.hex(8)}")
   0
+}
+
+// Redraws the whole chair in scans that have each kind of sheen, and in the same ones matte.
+fn time_finishes(
+  view: View,
+  edit picture: Picture,
+  count: Int,
+  edit rng: Rng,
+  edit watch: Stopwatch,
+) {
+  for _ in 0..count {
+    scan = scans.any_scan(edit rng)
+    repeat = Picture.from_rgb(scan.width, scan.height, scan.bytes)
+    (matte, finish) = (Swatch.new(repeat, scan.width_mm), Finish.all[rng.below(Finish.all.size)])
+    for (name, cloth) in [
+      ("no sheen", matte),
+      ("sheen color", matte.with_sheen(finish, 0x808080)),
+      ("sheen picture", matte.with_sheen_picture(finish, repeat)),
+      ("plain leather", Swatch.plain(0x101010).with_sheen(:leather, 0xffffff)),
+    ] {
+      watch.time(name, () => {
+        for part in upholstered { view.dress(edit picture, Int(part), cloth) }
+      })
+    }
+  }
 }
 
 fn swatch_of(scan: Scan, edit watch: Stopwatch) -> Swatch {
