@@ -1,5 +1,6 @@
 // How much a pixel shines in each finish. That doesn't depend on the swatch, so a view works out
 // all three when it's drawn.
+import arrays
 import vectors { Vec3, vec3 }
 import ./band { tile_rows }
 import ./limits { at_least }
@@ -57,12 +58,16 @@ pub type Gleam {
 pub inline fn Gleam.of(spots: [Spots]) -> Gleam {
   require 0 < spots.size <= tile_rows
 
-  first = spots[0].to_eye
-  var gleam = Gleam { to_eye: vec3(first[0][0], first[1][0], first[2][0]) }
+  first = arrays.map(spots[0].to_eye, axis => axis[0])
+  var gleam = Gleam { to_eye: vec3(first[0], first[1], first[2]) }
   for y, row in spots {
     for i in 0..3 {
-      for k in 0..lanes { gleam.normals[y][i][k] = F32(row.normal[i][k]) }
-      for k in 0..lanes { gleam.offsets[y][i][k] = F32(row.to_eye[i][k] - first[i][0]) }
+      var normal = zeros, offset = zeros
+      for k in 0..lanes {
+        (normal[k], offset[k]) = (F32(row.normal[i][k]), F32(row.to_eye[i][k] - first[i]))
+      }
+
+      (gleam.normals[y][i], gleam.offsets[y][i]) = (normal, offset)
     }
   }
 
