@@ -1,7 +1,9 @@
 // Prints checksums of many pictures, for test/same_pictures.sh.
 import crc
 import random { Rng }
-import upholstery { Camera, Lamp, Lighting, Panel, Picture, Placement, Swatch, Vertex, View }
+import upholstery {
+  Camera, Finish, Lamp, Lighting, Panel, Picture, Placement, Swatch, Vertex, View,
+}
 import vectors { Vec3, vec3 }
 import ./scans
 import ../demo/chair
@@ -32,6 +34,8 @@ fn main() {
     cloth = Swatch.new(repeat, F32(width))
     report("swatch of {width} by {height}", dressed(view, cloth, Placement { degrees: 30.0 }, 0))
   }
+
+  report("finishes", finishes(View.new(chair.panels(), chair.camera(500, 450)), edit rng))
 }
 
 fn report(name: Str, checksum: u32) { Console.print("{name}: {checksum.hex(8)}") }
@@ -48,6 +52,26 @@ fn catalog(view: View, count: Int, edit rng: Rng) -> u32 {
     }
 
     checksum = dressed(view, cloth, placement, checksum)
+  }
+
+  checksum
+}
+
+// The checksum of the view in each finish, with each kind of ground and of sheen.
+fn finishes(view: View, edit rng: Rng) -> u32 {
+  var checksum: u32 = 0
+  sheen = Picture.filled_by(61, 47, (_, _) => u32(rng.below(1 << 24)))
+  for repeat in [
+    Picture.filled(61, 47, 0x602818),
+    Picture { ..sheen, pixels: sheen.pixels.reversed() },
+  ] {
+    var cloth = Swatch.new(repeat, 150.0)
+    for finish in Finish.all {
+      cloth = cloth.with_sheen(finish, 0xffc040)
+      checksum = dressed(view, cloth, Placement { degrees: 30.0 }, checksum)
+      cloth = cloth.with_sheen_picture(finish, sheen)
+      checksum = dressed(view, cloth, Placement { degrees: 30.0 }, checksum)
+    }
   }
 
   checksum

@@ -1,4 +1,4 @@
-import upholstery { Picture, Swatch, View }
+import upholstery { Finish, Picture, Swatch, View }
 
 test "every part of the chair can be seen, and the floor fills the rest of the picture" {
   view = View.new(panels(), camera(80, 80), Lighting.even())
@@ -6,11 +6,15 @@ test "every part of the chair can be seen, and the floor fills the rest of the p
   expect seen == Set.of(Part.all.map(part => Size.of(Int(part))))
 }
 
-fn in_white(panel: Panel, lights: Lighting) -> Picture {
+// In white matte cloth, and then in black with each finish.
+fn in_each_finish(panel: Panel, lights: Lighting) -> List<Picture> {
   view = View.new([panel], camera(400, 400), lights)
-  var picture = view.blank(0)
-  view.dress(edit picture, 0, Swatch.plain(0xffffff))
-  picture
+  shining = Finish.all.map(finish => Swatch.plain(0).with_sheen(finish, 0xffffff))
+  ([Swatch.plain(0xffffff)].list() + shining).map(cloth => {
+    var picture = view.blank(0)
+    view.dress(edit picture, 0, cloth)
+    picture
+  })
 }
 
 test "a cushion's own shadow shows no facets where it turns away from a lamp" {
@@ -18,5 +22,6 @@ test "a cushion's own shadow shows no facets where it turns away from a lamp" {
   toward = each(vec3(F32(-0.55), 0.75, 0.6), vec3(F32(1), 0.15, -0.3), vec3(F32(-0.6), 0.3, -0.1))
   lights = Lighting { ambient: 0.1, lamps: [Lamp { toward, brightness: 0.9 }], shadow_detail: 320 }
   seat = panels()[Int(Part.seat)]
-  expect in_white(seat, lights) == in_white(Panel { ..seat, casts_shadow: false }, lights)
+  expect in_each_finish(seat, lights)
+    == in_each_finish(Panel { ..seat, casts_shadow: false }, lights)
 }

@@ -1,5 +1,5 @@
 // Checks the rules on the demo's chair at a real size, where the work is spread over threads.
-import upholstery { Lighting, Picture, Swatch, View }
+import upholstery { Finish, Lighting, Picture, Swatch, View }
 import ../demo/chair { Part }
 import ../demo/fabrics
 
@@ -26,5 +26,34 @@ fn main() {
 
     view.dress(edit picture, Int(part), tartan)
     if picture != checked { panic("changing the {part.name} back gave another picture") }
+  }
+
+  check_finishes(tartan)
+}
+
+// Under lamps, a finish brightens its own panel, and darkens nothing.
+fn check_finishes(tartan: Swatch) {
+  view = View.new(chair.panels(), chair.camera(side, side), chair.lighting())
+  var matte = view.blank(0)
+  for panel in 0..view.panel_count() { view.dress(edit matte, panel, tartan) }
+
+  before = matte.to_rgb()
+  sheen = Picture.filled_by(tartan.width, tartan.height, (x, y) => if x < y { 0xffffff } else { 0 })
+  for finish in Finish.all {
+    damask = (copy tartan).with_sheen_picture(finish, sheen)
+    for part in Part.all {
+      var picture = copy matte
+      view.dress(edit picture, Int(part), damask)
+      if picture == matte { panic("the {part.name} doesn't shine in {finish.name}") }
+      for i, after in picture.to_rgb() {
+        if after < before[i]
+            or (after > before[i] and view.panel_at(i / 3 % side, i / 3 / side) != Int(part)) {
+          panic("a {finish.name} {part.name} darkened a pixel, or altered another panel")
+        }
+      }
+
+      view.dress(edit picture, Int(part), tartan)
+      if picture != matte { panic("the {part.name} kept some of its {finish.name}") }
+    }
   }
 }
