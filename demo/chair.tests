@@ -1,4 +1,5 @@
 import upholstery { Finish, Picture, Swatch, View }
+import ./fabrics
 
 test "every part of the chair can be seen, and the floor fills the rest of the picture" {
   view = View.new(panels(), camera(80, 80), Lighting.even())
@@ -24,4 +25,13 @@ test "a cushion's own shadow shows no facets where it turns away from a lamp" {
   seat = panels()[Int(Part.seat)]
   expect in_each_finish(seat, lights)
     == in_each_finish(Panel { ..seat, casts_shadow: false }, lights)
+}
+
+test "in black leather, the chair has highlights" {
+  view = View.new(panels(), camera(80, 80), Lighting { ..lighting(), shadow_detail: 64 })
+  var picture = view.blank(0)
+  view.dress(edit picture, Int(Part.back), Swatch.plain(0x101010))
+  expect picture.pixels.all(gray => gray <= 0x121212)
+  view.dress(edit picture, Int(Part.back), fabrics.leather(0x101010))
+  expect picture.pixels.any(gray => gray > 0x505050)
 }

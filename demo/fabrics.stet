@@ -1,6 +1,8 @@
 // Swatches that are woven thread by thread. A real program would decode scans instead.
+import math { tau }
 import random
 import upholstery { Color, Picture, Swatch }
+import vectors { Vec2, vec2 }
 
 // Each thread is this many texels wide.
 const thread_texels = 4
@@ -97,4 +99,52 @@ pub fn walnut() -> Swatch {
 pub fn awning(bands: [(Int, Color)]) -> Swatch {
   colors = threads(bands)
   Swatch.new(Picture { width: colors.size, height: 1, pixels: colors }, F32(colors.size))
+}
+
+// A hide's pebbles shine more than the creases between them.
+pub fn leather(color: Color) -> Swatch {
+  var rng = random.new(1)
+  grain = Picture.filled_by(64, 64, (_, _) => dimmed(0xffffff, 0.72 + 0.28 * rng.float()))
+  Swatch.new(Picture.filled(64, 64, color), 200.0).with_sheen_picture(:leather, grain)
+}
+
+pub fn velvet(color: Color, pile: Color) -> Swatch { Swatch.plain(color).with_sheen(:velvet, pile) }
+
+pub fn satin(color: Color, sheen: Color) -> Swatch { Swatch.plain(color).with_sheen(:satin, sheen) }
+
+// The cloth is all one color, and only its figure shines. Its rows of palmettes are staggered, with
+// a vine between them.
+pub fn damask(color: Color, sheen: Color) -> Swatch {
+  (width, height) = (256, 384)
+  figure = Picture.filled_by(width, height, (x, y) => {
+    at = vec2(F64(x) + 0.5 - F64(width / 2), F64(height / 2) - F64(y) - 0.5).scale(2.0 / F64(width))
+    vine = 0.5 + 0.46 * (tau * at.y / 3.0).cos()
+    from_corner = vec2(1.0 - at.x.abs(), at.y - 1.5 * at.y.sign())
+    is_figure = (at.x.abs() - vine).abs() < 0.03
+      or is_palmette(vec2(at.x.abs(), at.y))
+      or is_palmette(from_corner)
+    if is_figure { sheen } else { 0 }
+  })
+
+  Swatch.new(Picture.filled(width, height, color), 240.0).with_sheen_picture(:satin, figure)
+}
+
+// The right half of a palmette: each leaf's angle from upright, its length and how far it curls.
+const leaves: List<(F64, F64, F64)> = [
+  (0.0, 1.2, 0.0),
+  (17.0, 0.86, 22.0),
+  (42.0, 0.74, 36.0),
+  (76.0, 0.62, 44.0),
+  (125.0, 0.46, 24.0),
+  (180.0, 0.7, 0.0),
+]
+
+fn is_palmette(at: Vec2<F64>) -> Bool {
+  from_stem = at + vec2(0.0, 0.2)
+  (distance, degrees) = (from_stem.length(), from_stem.x.atan2(from_stem.y).to_degrees())
+  distance < 0.08 or leaves.any(((angle, length, curl)) => {
+    along = distance / length
+    aside = distance * (degrees - angle - curl * along * along).to_radians().abs()
+    distance > 0.12 and aside < 0.9 * length * along * along * (1.0 - along)
+  })
 }

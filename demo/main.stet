@@ -1,8 +1,10 @@
-// Draws one chair in twelve fabrics, and saves them side by side as a PNG.
+// Draws one chair in sixteen fabrics, and saves them side by side as a PNG.
 import io
 import upholstery { Picture, Swatch, View }
 import ./chair { Part }
-import ./fabrics { awning, gingham, herringbone, houndstooth, linen, tartan, ticking }
+import ./fabrics {
+  awning, damask, gingham, herringbone, houndstooth, leather, linen, satin, tartan, ticking, velvet,
+}
 import ./png
 
 const columns = 4
@@ -37,6 +39,10 @@ fn looks() -> List<Look> {
       trim: linen(0x2e3138),
     },
     all_over(tartan(0xd2b184, 0xf0e7d6, 0xb3262e), linen(0x9c2229)),
+    all_over(leather(0x101010), leather(0x7a3f1c)),
+    all_over(velvet(0x032414, 0x68c898), velvet(0x5a3404, 0xffe0a0)),
+    all_over(satin(0x2c4078, 0xc0d8ff), satin(0x7c7058, 0xfff4dc)),
+    all_over(damask(0x701020, 0xf08878), satin(0x7a5a18, 0xffe0a0)),
   ]
 }
 
