@@ -254,18 +254,19 @@ fn record(runs: [Run], rows: [Block], width: Side, height: Size) -> Recording {
     }
   }
 
+  var holders: Holders = proof_only(SpecMap<Int, Int>())
+
   // Keeping two kinds of block slows the filter a little, which only pays on a flat panel.
   if 4 * smooths.size < 3 * pieces.size {
-    return Recording {
-      blocks: sorted_blocks(pieces, rows, edit places, proof_only(wanted)),
-      smooths: [],
-      places,
-    }
+    all = sorted_blocks(pieces, rows, edit places, proof_only(wanted), edit holders)
+    prove every n, place in places { holders.get(place) == n }
+    return Recording { blocks: all, smooths: [], places }
   }
 
-  blocks = sorted_blocks(rough, rows, edit places, proof_only(wanted))
+  blocks = sorted_blocks(rough, rows, edit places, proof_only(wanted), edit holders)
   order = List.filled_by(smooths.size, i => i).sorted_by(i => smooths[i].0.row)
   packs = order.map(i => smooths[i].1)
+  spec firsts = order.map(i => smooths[i].0.first)
   prove every i in 0..smooths.size { order.has(i) }
   for at, i in order {
     invariant places.size == wanted.size
@@ -279,17 +280,32 @@ fn record(runs: [Run], rows: [Block], width: Side, height: Size) -> Recording {
       }
     }
 
+    invariant every piece in rough {
+      every n in piece.first..piece.after() {
+        holder_of(places[n], blocks.size, holders, firsts) == n
+      }
+    }
+
+    invariant every done in order[..at] {
+      every n in smooths[done].0.first..smooths[done].0.after() {
+        holder_of(places[n], blocks.size, holders, firsts) == n
+      }
+    }
+
     spec earlier = places
     number_lanes(blocks.size + at, edit places[smooths[i].0.first..][..lanes])
     prove every n in 0..places.size {
       if smooths[i].0.first <= n < smooths[i].0.after() {
         is_at(blocks, packs, places[n], wanted[n])
+          and holder_of(places[n], blocks.size, holders, firsts) == n
       } else {
         places[n] == earlier[n]
       }
     }
   }
 
+  prove every n, place in places { is_at(blocks, packs, place, wanted[n]) }
+  prove every n, place in places { holder_of(place, blocks.size, holders, firsts) == n }
   Recording { blocks, smooths: packs, places }
 }
 
@@ -305,6 +321,7 @@ fn sorted_blocks(
   rows: [Block],
   edit places: [u16],
   wanted: ProofOnly<List<Lane>>,
+  edit holders: Holders,
 ) -> List<Block> {
   proved require places.size == wanted.size
     and every piece in pieces { piece.is_part_of(wanted, rows) }
@@ -312,7 +329,9 @@ fn sorted_blocks(
   claim never panics
   claim result.size == size_of(pieces).ceil_div(lanes)
   claim every piece in pieces {
-    every n in piece.first..piece.after() { has_lane(result, places[n], wanted[n]) }
+    every n in piece.first..piece.after() {
+      has_lane(result, places[n], wanted[n]) and holders.get(places[n]) == n
+    }
   }
 
   by_tile = pieces.sorted_by(piece => piece.row)
@@ -364,7 +383,9 @@ fn sorted_blocks(
 
     invariant every done in by_tile[..i] {
       every n in done.first..done.after() {
-        has_lane(blocks, places[n], wanted[n]) and is_taken(places[n], next, starts)
+        has_lane(blocks, places[n], wanted[n])
+          and is_taken(places[n], next, starts)
+          and holders.get(places[n]) == n
       }
     }
 
@@ -378,12 +399,16 @@ fn sorted_blocks(
 
       invariant every done in by_tile[..i] {
         every n in done.first..done.after() {
-          has_lane(blocks, places[n], wanted[n]) and is_taken(places[n], next, starts)
+          has_lane(blocks, places[n], wanted[n])
+            and is_taken(places[n], next, starts)
+            and holders.get(places[n]) == n
         }
       }
 
       invariant every n in piece.first..piece.first + k - piece.start {
-        has_lane(blocks, places[n], wanted[n]) and is_taken(places[n], next, starts)
+        has_lane(blocks, places[n], wanted[n])
+          and is_taken(places[n], next, starts)
+          and holders.get(places[n]) == n
       }
 
       place = next[steepness[i][k]]
@@ -394,6 +419,7 @@ fn sorted_blocks(
       next[steepness[i][k]] += 1
       blocks[place / lanes].copy_lane(place % lanes, rows[piece.row], k)
       places[piece.first + k - piece.start] = u16(place)
+      holders = proof_only(holders.with_entry(place, piece.first + k - piece.start))
     }
   }
 

@@ -23,6 +23,7 @@ const min_eighth_power: F32 = 1e-4
 
 pub inline fn shine_of(shines: Shines, finish: Finish) -> F32 {
   claim never panics
+  claim not (result < 0.0) and (shines != 0 or result == 0.0)
 
   F32.from_bits(u32((shines >> (Int(finish) * shine_bits)) & shine_mask) << dropped_bits)
 }

@@ -72,6 +72,13 @@ pub fn colors(blocks: [Block], shines: [Shines], cloth: Swatch, mapping: Mapping
     }
   }
 
+  // On a plain ground, a finish darkens no channel, and changes no pixel that doesn't shine.
+  claim if cloth.only_color is not none and cloth.sheen is some(it) {
+    every place, color in result {
+      is_brightened(color, filter.colors(blocks, cloth, mapping)[place], shines[place], it.finish)
+    }
+  }
+
   given = cloth.sheen else return filter.colors(blocks, cloth, mapping)
   sheens = match given.tint {
     :color(only) => [texel.exact_light(only)].list()
@@ -126,15 +133,19 @@ simd fn brighten_plain(
   require out.size == shines.size == blocks.size * lanes,
     sheens.size == blocks.size or sheens.size == 1
   claim never panics
-  claim every place, color in out {
-    is_no_darker(color, (old out)[place]) and (shines[place] != 0 or color == (old out)[place])
-  }
+  claim every place, color in out { is_brightened(color, (old out)[place], shines[place], kind) }
 
   simd.enable_gathers()
   simd512.enable()
   stored = texel.of_color(only)
   roots = [texel.red(stored), texel.green(stored), texel.blue(stored)]
   for at, pixels in blocks {
+    invariant every place in 0..at * lanes {
+      is_brightened(out[place], (old out)[place], shines[place], kind)
+    }
+
+    invariant every place in at * lanes..out.size { out[place] == (old out)[place] }
+
     var ground = [zeros; 3]
     for channel, root in roots {
       for k in 0..lanes { ground[channel][k] = root * root * pixels.shade[k] }
@@ -148,19 +159,41 @@ simd fn brighten_plain(
 
 inline fn raised(matte: [Color], shining: [Color; lanes], added: Lights) -> [Color; lanes] {
   require matte.size == lanes
+  claim every k in 0..lanes {
+    is_no_darker(result[k], matte[k]) and (is_lit(added, k) or result[k] == matte[k])
+  }
 
   var found = [Color(0); lanes]
   for k in 0..lanes {
-    found[k] = raised_channel(matte[k], shining[k], 0xff_0000, added[0][k])
-      | raised_channel(matte[k], shining[k], 0x00_ff00, added[1][k])
-      | raised_channel(matte[k], shining[k], 0x00_00ff, added[2][k])
+    found[k] =
+      raised_color(matte[k], shining[k], [added[0][k] > 0.0, added[1][k] > 0.0, added[2][k] > 0.0])
   }
 
   found
 }
 
-inline fn raised_channel(matte: Color, shining: Color, mask: Color, added: F32) -> Color {
-  if added > 0.0 { max(matte & mask, shining & mask) } else { matte & mask }
+inline fn raised_color(matte: Color, shining: Color, gains: [Bool; 3]) -> Color {
+  claim is_no_darker(result, matte)
+  claim gains[0] or gains[1] or gains[2] or result == matte
+
+  raised_channel(matte, shining, 0xff_0000, gains[0])
+    | raised_channel(matte, shining, 0x00_ff00, gains[1])
+    | raised_channel(matte, shining, 0x00_00ff, gains[2])
+}
+
+inline fn raised_channel(matte: Color, shining: Color, mask: Color, gains: Bool) -> Color {
+  if gains { max(matte & mask, shining & mask) } else { matte & mask }
+}
+
+spec fn is_lit(added: Lights, k: Int) -> Bool {
+  require 0 <= k < lanes
+
+  added[0][k] > 0.0 or added[1][k] > 0.0 or added[2][k] > 0.0
+}
+
+// Whether a color is no darker than the matte one, and is just that if the pixel doesn't shine.
+spec fn is_brightened(color: Color, matte: Color, own: Shines, kind: Finish) -> Bool {
+  is_no_darker(color, matte) and (shine_of(own, kind) > 0.0 or color == matte)
 }
 
 spec fn is_no_darker(color: Color, other: Color) -> Bool {
@@ -172,6 +205,7 @@ spec fn is_no_darker(color: Color, other: Color) -> Bool {
 // In light that has overflowed, black gives a NaN, which counts as no light here and below.
 inline fn added_light(sheen: Lights, shines: [Shines], kind: Finish) -> Lights {
   require shines.size == lanes
+  claim every k in 0..lanes { shine_of(shines[k], kind) > 0.0 or not is_lit(result, k) }
 
   var shine = zeros, added = [zeros; 3]
   for k in 0..lanes { shine[k] = shine_of(shines[k], kind) }

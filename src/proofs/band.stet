@@ -83,6 +83,20 @@ proof fn is_counted(pieces: [Piece], steepness: [[u8; lanes]], i: Int, k: Int) {
     < count_before(pieces, steepness, pieces.size, steepness[i][k])
 }
 
+// Which of a strip's pixels each place was given to. It shows that no two share one.
+type Holders = ProofOnly<SpecMap<Int, Int>>
+
+// The same, with smooth blocks after the others. `firsts` has the first pixel of each of those.
+spec fn holder_of(
+  place: Int,
+  block_count: Int,
+  holders: SpecMap<Int, Int>,
+  firsts: [Size],
+) -> Int? {
+  first = firsts.get(place.floor_div(lanes) - block_count) else return holders.get(place)
+  first + place.floor_mod(lanes)
+}
+
 spec fn are_distinct(places: [u16]) -> Bool {
   every n, place in places {
     every before in 0..n { places[before] != place }
