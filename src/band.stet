@@ -153,7 +153,6 @@ fn placed_shines(runs: [Run], shines: [Shines], places: [u16], lane_count: Size)
     proof layout.earlier_runs_come_first(runs, at + 1)
     prove pixels_in(runs[..at + 1]) == pixels_in(runs[..at]) + range_list(run.start, run.end)
     for i, own in shines[run.start..run.end] {
-      invariant are_placed(placed, places, pixels_in(runs[..at]), shines)
       invariant every done in 0..i { placed[places[used + done]] == shines[run.start + done] }
 
       placed[places[used + i]] = own

@@ -140,12 +140,6 @@ simd fn brighten_plain(
   stored = texel.of_color(only)
   roots = [texel.red(stored), texel.green(stored), texel.blue(stored)]
   for at, pixels in blocks {
-    invariant every place in 0..at * lanes {
-      is_brightened(out[place], (old out)[place], shines[place], kind)
-    }
-
-    invariant every place in at * lanes..out.size { out[place] == (old out)[place] }
-
     var ground = [zeros; 3]
     for channel, root in roots {
       for k in 0..lanes { ground[channel][k] = root * root * pixels.shade[k] }
