@@ -1,7 +1,8 @@
 # Notes
 
 ## Open questions
-None.
+- A sheen picture is stored in 10 bits a channel, as a repeat is, and very bright lamps magnify that rounding. Where the shine is over 10, a dark one can be more than a step from the formula: about 1.6 at a shine of 100. The studio's lamps add up to 1.45, and a sheen of one color isn't affected. Is that close enough? Finer storage would slow the filter.
+- Finishes make the chair's view take 1.15 times as long to draw, but a model that casts no shadows at all takes 1.9 times as long under the studio's 64 lamps, and 2.2 times under 256. Is the limit of twice as long meant for such a scene too?
 
 ## Rules that must always hold
 These hold in every finish, and rules 3 and 4 hold for a sheen picture as they do for a repeat.

@@ -1,5 +1,5 @@
 # upholstery
-A package for seeing one chair in hundreds of fabrics. It draws the model once, and records each pixel's panel, place on the cloth, shading and stretch. After that, changing a panel's fabric only filters that panel's pixels, in a way that keeps fine weaves from shimmering.
+A package for seeing one chair in hundreds of fabrics. It draws the model once, and records each pixel's panel, place on the cloth, shading, shine and stretch. After that, changing a panel's fabric only filters that panel's pixels, in a way that keeps fine weaves from shimmering.
 
 Add it to a project with `stet add PATH/TO/THIS/FOLDER local/upholstery`. This program covers a slanting board in blue and white stripes:
 
@@ -32,7 +32,7 @@ fn main() {
 }
 ```
 
-The demo saves a club chair in twelve fabrics, and is a good program to start from:
+The demo saves a club chair in sixteen fabrics, with leather, velvet, satin and damask in the last row, and is a good program to start from:
 
     stet build demo/main.stet -o tmp/demo && tmp/demo tmp/chairs.png
 
@@ -41,6 +41,7 @@ The demo saves a club chair in twelve fabrics, and is a good program to start fr
 |-|-|
 | `View.new(panels, camera, lighting)` | Draws the model. A panel is known by its position in the list. The lighting is `Lighting.studio()` if it's left out. |
 | `Swatch.new(repeat, width_mm)`, `Swatch.plain(color)` | Builds a fabric's ladder of smaller copies. The repeat can be any shape, and needn't be a power of two. |
+| `swatch.with_sheen(finish, color)`, `swatch.with_sheen_picture(finish, picture)` | Give the same cloth a `Finish`, in place of any that it had. See Finishes, below. |
 | `view.blank(color)` | Makes a picture to draw in. Any picture of the view's size will do, such as a photo of a room. |
 | `view.dress(edit picture, panel, swatch, placement)` | Redraws one panel. The optional `Placement { degrees, origin_mm }` turns and moves the pattern. |
 | `view.panel_at(x, y)`, `view.panel_count()` | Say which panel a pixel shows, as for a click, and how many there are. |
@@ -49,6 +50,33 @@ The demo saves a club chair in twelve fabrics, and is a good program to start fr
 | `picture.halved()` | Smooths outlines and seams, if you drew the view at twice the size. |
 
 Each vertex says where it was on the flat cloth, in millimeters, so patterns come out at their real size. Positions can be in any unit. Give a floor `casts_shadow: false`, so that the shadows' detail is spent on the chair. Bad input fails with a `Problem`, and changes nothing, but a number that's outside its type's range or breaks a `require` panics.
+
+## Finishes
+A swatch is matte unless you give it a finish, which is `:satin`, `:leather` or `:velvet`. Any view takes any finish on any panel. A finish has a *sheen*, which is the color that it shines in:
+
+```stet
+fn black_leather() -> Swatch { Swatch.plain(0x101010).with_sheen(:leather, 0xffffff) }
+
+// A damask is all one color, and its pattern is in the sheen. Black doesn't shine.
+fn damask(figure: Picture) -> Swatch {
+  ground = Picture.filled(figure.width, figure.height, 0x701020)
+  Swatch.new(ground, 240.0).with_sheen_picture(:satin, figure)
+}
+```
+
+A sheen picture has to have the repeat's width and height in pixels, or it's refused with `:wrong_sheen_size`. `Swatch.plain`'s repeat is one pixel, so make a damask's ground with `Swatch.new`. The picture has the repeat's real size, and is placed and filtered with it.
+
+A sheen only adds light, so start with a ground that's darker than the cloth should look:
+
+| Cloth | Finish | Ground | Sheen |
+|-|-|-|-|
+| Polished black leather | `:leather` | `0x101010` | White, or `0xa0a0a0` for a duller hide. Noise in a picture makes a grain. |
+| Tan leather | `:leather` | `0x7a3f1c` | White |
+| Green velvet | `:velvet` | `0x032414` | `0x68c898`, a pale tint of the ground |
+| Blue satin | `:satin` | `0x2c4078` | `0xc0d8ff`, a tint that's nearly white |
+| Red damask | `:satin` | `0x701020` | A figure of `0xf08878` on black |
+
+Each lamp's light at a pixel, shadow included, is multiplied by (n·h)^8 for satin, (n·h)^64 for leather or (1 − n·e)² for velvet. Here n is the normal, e points to the eye, and h is halfway between e and the lamp. The sum is the pixel's *shine*, and the sheen's light times that is added to the matte light. Ambient light gives none, so no finish shows in `Lighting.even()`.
 
 ## Shadows
 Your normals decide how brightly a lamp lights the cloth, and only the triangles decide whether it reaches it. Each lamp draws the panels that cast shadows `shadow_detail` pixels across, which is 512 unless you set it. One of those *shadow pixels* is about 2 mm for the demo's chair, and at most 1.7 mm for the board above.
@@ -62,24 +90,28 @@ For the demo's chair (117,000 triangles) and its floor at 2048 by 2048, in 300 f
 
 | | Four cores | One core | Four, without AVX-512 |
 |-|-:|-:|-:|
-| Drawing the view, once, with 64 lamps' shadows | 0.4 s | 1.4 s | 0.45 s |
+| Drawing the view, once, with 64 lamps' shadows | 0.45 s | 1.65 s | 0.55 s |
 | Making a swatch from bytes | 1.7 ms | 5 ms | 2 ms |
-| Redrawing the whole chair | 9 ms | 32 ms | 12 ms |
+| Redrawing the whole chair | 9 ms | 33 ms | 13 ms |
+| The same, with a sheen of one color | 10 ms | 36 ms | 14 ms |
+| The same, with a sheen picture | 18 ms | 66 ms | 26 ms |
+| The same, in plain leather | 3 ms | 12 ms | 3.6 ms |
 | Redrawing one of its six upholstered panels | 1.5 ms | 5 ms | 2.2 ms |
 | Halving the picture, and taking out its bytes | 1.6 ms | 5.5 ms | 2.4 ms |
 
-A view keeps about 30 bytes for each pixel of a curved panel and 15 for each of a large flat one, and a swatch 5.3 for each of its own. Each lamp takes 1 MB more while the view is drawn, and four times as much for each doubling of `shadow_detail`. To time it yourself:
+A view keeps about 38 bytes for each pixel of a curved panel and 23 for each of a large flat one, of which 8 are for finishes. A swatch keeps 5.3 for each of its own, and a sheen picture doubles that and the time to make it. Each lamp takes 1 MB more while the view is drawn, and four times as much for each doubling of `shadow_detail`. To time it yourself:
 
     stet build bench/main.stet -o tmp/bench && tmp/bench 2048 300
 
 ## What's proved
 Apart from the two on panics, these are about calls that return. They rely on what Stet's own library claims.
 - **Dressing a panel alters no other pixel,** whether `panel_at` gives it to another panel or to the background. It's refused exactly when the panel is missing, the picture is the wrong size or the placement isn't finite, and then it alters no pixel at all.
-- **It redraws all of that panel.** Each of its pixels gets a color that the filter gave, in the new fabric, for the footprint and shade that were recorded for that very pixel. Sorting and packing the pixels loses no bit of those. That they were worked out rightly, that the filter's color is right, and that it doesn't depend on the pixels that are filtered beside it, are only tested.
+- **It redraws all of that panel.** Each of its pixels gets a color that the filter gave, in the new fabric and finish, for the footprint, shade and shine that were recorded for that very pixel. Sorting and packing the pixels loses no bit of those. That they were worked out rightly, that the filter's color is right, and that it doesn't depend on the pixels that are filtered beside it, are only tested.
 - **It only filters that panel's pixels.** It goes to the bands of up to 16 rows from the panel's top to its bottom, and no others. In each, it filters one recording, which has the panel's own pixels and under 16 of padding. That nothing else makes it slower in a larger picture is only tested (test/small_change.stet).
-- **A plain swatch keeps exactly its color** in `Lighting.even()`, on every pixel of the panel, for any model, camera, placement and size of swatch (proved.stet), and that lighting is never refused. In other lighting, that's so wherever a pixel's shade is 1.
+- **A plain swatch keeps exactly its color** in `Lighting.even()`, on every pixel of the panel, for any model, camera, placement, finish and size of swatch (proved.stet), and that lighting is never refused. In other lighting, that's so wherever a pixel's shade is 1, if the cloth is matte or the pixel has no shine in any finish.
+- **On a plain ground, a finish darkens no channel,** and a pixel with no shine gets exactly the matte color. That's proved of the function that colors the pixels (`sheen.colors`). The same for a patterned ground or a black sheen, and that there's no shine in a shadow, are only tested.
 - **`panel_at` only gives panels that exist.** `View.new` gives a view of the camera's size with as many panels as the model has, and only refuses a vertex that isn't finite, a triangle with a missing vertex, bad lighting, or a camera that `Lens.of` refuses. Which panel a pixel shows, and which cameras are refused, are only tested.
-- **A swatch keeps the size and real width that it was given.** That the filter goes by them is only tested.
+- **A swatch keeps the size and real width that it was given.** That the filter goes by them is only tested. Giving it a finish changes nothing else about it, and a sheen picture is refused exactly when it isn't the repeat's size.
 - **Storing a color in a swatch's form, and taking it back, loses nothing,** and the vector code's lookups on the way in give just what the table does. The rest of that vector code is only tested.
 - **No call panics** in making a view, a swatch or lighting, in `panel_at` and `blank`, or in filling a picture with one color, converting it to or from bytes, or halving it. There are three exceptions: a call that breaks its own `require` or a parameter's range, running out of memory, and a model with over two billion panels, triangles or vertices, which is checked at run time.
 - **Dressing can only panic where the filter reads its texels.** Those indexes come from the bits of floats, which the prover can't follow, so they're checked at run time. Given a row and a column in a level, the index is proved to be right. Picking the level, and getting the row and column from a place on the cloth, are only tested, though the last step of that is tried on every F32 that it can be given. This is proved band by band, and the few lines that hand out the bands only have steps for their indexes.
@@ -91,10 +123,12 @@ A plain swatch in shade skips the sampler unless rounding could decide its color
 - Each pixel shows the place in the pattern that a ray through it meets, for any camera, swatch and placement. So a stripe keeps its real size.
 - Every level of a ladder keeps the swatch's mean light, stripes that run away from the camera stay sharp, and a weave that's too fine to see has its mean light. It fades as the table below shows.
 - The ladder and the vector filter are within one sRGB step of slow, plain versions (src/plain.tests).
-- The vector code for the filter, the ladder, halving, shadow maps, footprints and shading gives exactly what a scalar version does.
+- Each finish is within one sRGB step of its formula, against rays for any camera, lamps and normals, and against the plain filter for any sheen picture, with shines up to 2. A dark sheen picture can be further off where the shine is over 10, and one color isn't.
+- A finish only adds light, and none where no lamp reaches or the sheen is black. A panel looks the same whatever it wore before.
+- The vector code for the filter, the ladder, halving, shadow maps, footprints and matte shading gives exactly what a scalar version does.
 - The tests pass on an optimized build too (test/optimized_tests.sh). Optimized builds, with and without AVX-512, draw a few hundred pictures exactly as a build without vectors does (test/vector_code.sh), and as they were recorded (test/same_pictures.sh).
 - Each pixel shows the panel that a ray through it meets first, with no pinholes between triangles. That includes cameras up to a billion units away, triangles up to a billion units long, and floors up to a trillion times as wide as the camera is high.
-- All that's said under Shadows, for generated sheets, folds and convex pieces with any normals, in any unit, and that the chair's seat shows no facets under one lamp.
+- All that's said under Shadows, for generated sheets, folds and convex pieces with any normals, in any unit, and that the chair's seat shows no facets from its own shadow under one lamp, in any finish.
 - Shading, on a few scenes that were worked out by hand. The order of the vertices, and any that no triangle uses, make no difference.
 
 Stripes are too fine to see at a period of one pixel or less, and fade as it falls from two pixels to one. This is the most that black and white ones were found to vary, in sRGB steps of 255, at any of the slants that the tests try:
