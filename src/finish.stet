@@ -1,6 +1,5 @@
 // How much a pixel shines in each finish. That doesn't depend on the swatch, so a view works out
 // all three when it's drawn.
-import arrays
 import vectors { Vec3, vec3 }
 import ./band { tile_rows }
 import ./limits { at_least }
@@ -59,7 +58,7 @@ pub type Gleam {
 pub inline fn Gleam.of(spots: [Spots]) -> Gleam {
   require 0 < spots.size <= tile_rows
 
-  first = arrays.map(spots[0].to_eye, axis => axis[0])
+  first = [spots[0].to_eye[0][0], spots[0].to_eye[1][0], spots[0].to_eye[2][0]]
   var gleam = Gleam { to_eye: vec3(first[0], first[1], first[2]) }
   for y, row in spots {
     for i in 0..3 {
