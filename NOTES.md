@@ -1,11 +1,7 @@
 # Notes
 
-## Open questions
-- A sheen picture is stored in 10 bits a channel, as a repeat is, and very bright lamps magnify that rounding. Where the shine is over 10, a dark one can be more than a step from the formula: about 1.6 at a shine of 100. The studio's lamps add up to 1.45, and a sheen of one color isn't affected. Is that close enough? Finer storage would slow the filter.
-- Finishes make the chair's view take 1.15 times as long to draw, but a model that casts no shadows at all takes 1.9 times as long under the studio's 64 lamps, and 2.2 times under 256. Is the limit of twice as long meant for such a scene too?
-
 ## Rules that must always hold
-These hold in every finish, and rules 3 and 4 hold for a sheen picture as they do for a repeat.
+These hold in every finish, and whatever shape a swatch's pixels are. Rules 3, 4 and 12 hold for a sheen picture as they do for a repeat.
 
 1. Changing one panel's fabric never alters another panel's pixels, or the background.
 2. Changing a panel's fabric redraws all of that panel, so none of the old fabric shows, and it visits no other pixel.
@@ -18,21 +14,25 @@ These hold in every finish, and rules 3 and 4 hold for a sheen picture as they d
 9. The demo's chair shows no facets, in the studio's light or under one lamp.
 10. A finish only adds light, and only a lamp's. No channel of any pixel is darker than in the same cloth matte. Where no lamp reaches, or the sheen is black throughout, the pixel is exactly the matte one.
 11. A panel looks the same whatever it wore before, and changing its finish alters no other pixel.
+12. A motif has the real width and height that were given, however it's turned.
 
 ## Other rules
 - Colors are averaged and shaded as amounts of light, so a fine black and white weave looks like sRGB 188 and not 128.
 - Lamps are white. Light beyond white is cut off in each channel, after any sheen has been added.
 - A swatch is matte unless it has a finish: satin, leather or velvet. Any view takes any finish on any panel.
 - A pixel's shine is the sum, over the lamps, of the light that each gives it, shadow included, times (n·h)^8 for satin, (n·h)^64 for leather or (1 − n·e)² for velvet. Here n is the normal that shades it, e points to the eye, l to the lamp, and h along l + e, and all are unit vectors. A dot product below 0 counts as 0, and so does n·h if l + e is zero.
-- A finish adds its sheen's light times the shine to the matte light, to within one sRGB step.
+- A finish adds its sheen's light times the shine to the matte light, to within one sRGB step. A dark sheen picture may be over one step off where the shine is over 10.
 - A sheen is one color, or a picture with the repeat's width and height in pixels. Such a picture has the repeat's real size, placement and filtering, and one of any other size is refused.
-- Finishes don't slow the redrawing of matte cloth. A scan may take 1.5 times as long with a sheen of one color, and 2.5 times with a picture. For their sake, a view may take twice as long to draw and keep 12 more bytes a pixel.
+- Finishes don't slow the redrawing of matte cloth. A scan may take 1.5 times as long with a sheen of one color, and 2.5 times with a picture. For their sake, a view may keep 12 more bytes a pixel, and take twice as long to draw. That limit on its time is only for models that cast shadows.
 - Triangles are seen and lit from both sides. Where two panels are equally near, to a part in 10^11, the earlier one shows.
 - A panel that casts no shadow doesn't block a lamp that's behind it either, so it's lit wherever its normals lean toward that lamp.
 - If what casts shadows is over about ten million shadow pixels deep, as a lamp sees it, light can get through cloth and shadows start further from it.
 - A triangle is taken to be edge on, and isn't drawn, if it's over about 10^14 times as wide as the eye is high above it.
 - A pixel takes at most 15 samples. Cloth that's foreshortened more than 8 to 1 blurs across its slant, rather than shimmer.
-- A swatch repeats forever in both directions, and its pixels are square. When it's magnified, they blend smoothly.
+- A swatch repeats forever in both directions. When it's magnified, its pixels blend smoothly.
+- A repeat fills the rectangle of its real width and height, and without a height its pixels are square. It's sized first, and then turned and moved, so its width and height turn with it.
+- Any swatch's real height can be read back, and its size in pixels reads back as it was given.
+- A height is refused, with a problem of its own, if it isn't a finite number above 0, or if it would make a pixel over 8 times as high as wide, or as wide as high. If the width is bad too, the problem is the width's.
 - Levels' sides are rounded down, so stripes fade a little sooner in a scan that's just under a power of two. A repeat of 1,000 pixels is nearly flat once it covers 2.5 of the picture's, where one of 1,024 still shows.
 - A picture or a swatch is from 1 to 32,768 pixels a side, because the filter's indexes have 32 bits.
 - Panels, triangles and vertices are numbered in 31 bits, so a model with over two billion of any of them panics.
