@@ -44,8 +44,8 @@ const max_root_error: F32 = 80.0 / 16_777_216.0
 // How many blocks ahead the filter asks for its input.
 const prefetch_blocks = 3
 
-// How a pattern is laid on a panel: first turned clockwise about its top left corner, and then
-// moved so that the corner is at `origin_mm` on the cloth.
+// How a pattern is laid on a panel, at its real size: first turned clockwise about its top left
+// corner, and then moved so that the corner is at `origin_mm` on the cloth.
 pub data Placement { degrees: F32 = 0.0, origin_mm: Vec2<F32> = vec2(0.0, 0.0) }
 
 type Level = u32 where it < max_levels
@@ -138,9 +138,9 @@ pub fn Mapping.of(cloth: Swatch, placement: Placement) -> Mapping {
   claim never panics
 
   angle = F64(placement.degrees).to_radians()
-  texels_per_mm = F64(cloth.width) / F64(cloth.width_mm)
+  texels_per_mm = cloth.columns_per_mm()
   to_u = vec2(angle.cos(), angle.sin()).scale(texels_per_mm / F64(cloth.width))
-  to_v = vec2(-angle.sin(), angle.cos()).scale(texels_per_mm / F64(cloth.height))
+  to_v = vec2(-angle.sin(), angle.cos()).scale(cloth.rows_per_mm() / F64(cloth.height))
   zero = -placement.origin_mm.to_f64()
   Mapping {
     start: vec2(zero.dot(to_u), zero.dot(to_v)).map(repeats => repeats - repeats.floor()).to_f32(),

@@ -11,6 +11,7 @@ pub type Problem =
   | wrong_picture_size
   | bad_placement
   | wrong_sheen_size(width: Int, height: Int, repeat_width: Int, repeat_height: Int)
+  | bad_repeat_height
 
 pub Problem is Shown {
   fn text(self) -> Text {
@@ -30,6 +31,7 @@ pub Problem is Shown {
       :wrong_picture_size => "the picture isn't the size of the view"
       :bad_placement => "the pattern's angle and origin have to be finite"
       :wrong_sheen_size(width, height, repeat_width, repeat_height) => "the sheen is {width} by {height} pixels, and its repeat is {repeat_width} by {repeat_height}"
+      :bad_repeat_height => "a swatch's real height has to be a finite number above 0, and can't make a pixel over 8 times as high as wide, or as wide as high"
     }
   }
 }

@@ -13,6 +13,9 @@ pub const max_levels = 16
 
 pub type Level = Int where 0 <= it < max_levels
 
+// How many times as high as wide a repeat's pixel can be, or as wide as high.
+pub const max_aspect = 8
+
 // How many rows one thread builds at a time.
 const band_rows = 16
 
@@ -31,6 +34,7 @@ pub type Swatch {
   pub readonly width: Side,
   pub readonly height: Side,
   pub readonly width_mm: F32,
+  pub readonly height_mm: F32,
   internal readonly top: Level,
   internal readonly starts: [i32; max_levels],
   internal readonly texels: List<Texel>,
@@ -58,30 +62,76 @@ spec fn is_only_color(found: Color?, repeat: Picture) -> Bool {
   }
 }
 
-spec fn Swatch.has_size_of(self, repeat: Picture, width_mm: F32) -> Bool {
-  @width == repeat.width and @height == repeat.height and identical(@width_mm, width_mm)
+spec fn Swatch.has_size_of(self, repeat: Picture, width_mm: F32, height_mm: F32) -> Bool {
+  @width == repeat.width
+    and @height == repeat.height
+    and identical(@width_mm, width_mm)
+    and identical(@height_mm, height_mm)
 }
 
-// `repeat` is one repeat of the pattern, and `width_mm` is how wide that is on the real cloth. Its
-// pixels are taken to be square.
-pub fn Swatch.new(repeat: Picture, width_mm: F32) -> Swatch fails Problem {
+// Whether a repeat can have this real size, going by the sides of one of its pixels. Both are
+// multiplied by the number of pixels, so that nothing is rounded.
+spec fn is_sound_size(repeat: Picture, width_mm: F32, height_mm: F32) -> Bool {
+  (wide, high) = (F64(width_mm) * F64(repeat.height), F64(height_mm) * F64(repeat.width))
+  height_mm.is_finite() and height_mm > 0.0 and not (high > 8.0 * wide or wide > 8.0 * high)
+}
+
+// `repeat` is one repeat of the pattern, which is `width_mm` by `height_mm` on the real cloth.
+// Without a height, its pixels are taken to be square.
+pub fn Swatch.new(repeat: Picture, width_mm: F32, height_mm: F32? = none) -> Swatch fails Problem {
   claim never panics
-  claim succeeds == (width_mm.is_finite() and width_mm > 0.0)
+  claim succeeds
+    == (width_mm.is_finite()
+      and width_mm > 0.0
+      and (height_mm.map(given => is_sound_size(repeat, width_mm, given)) else true))
+
   claim if succeeds { is_only_color(result.only_color, repeat) }
   claim if succeeds {
-    result.has_size_of(repeat, width_mm) and result.sheen is none
+    result.has_size_of(
+      repeat,
+      width_mm,
+      height_mm else square_height(repeat.width, repeat.height, width_mm),
+    ) and result.sheen is none
   }
 
   if not (width_mm.is_finite() and width_mm > 0.0) { fail :bad_repeat_width }
-  build(repeat, width_mm)
+  if height_mm is some(given) and not can_be_height(repeat, width_mm, given) {
+    fail :bad_repeat_height
+  }
+
+  build(repeat, width_mm, height_mm else square_height(repeat.width, repeat.height, width_mm))
 }
+
+fn can_be_height(repeat: Picture, width_mm: F32, height_mm: F32) -> Bool {
+  // These are in the ratio of a pixel's sides, and are exact, so a pixel that's at the limit is
+  // taken.
+  (wide, high) = (F64(width_mm) * F64(repeat.height), F64(height_mm) * F64(repeat.width))
+  height_mm.is_finite()
+    and height_mm > 0.0
+    and high <= F64(max_aspect) * wide
+    and wide <= F64(max_aspect) * high
+}
+
+// The real height of a repeat whose pixels are square, to the nearest F32.
+fn square_height(width: Side, height: Side, width_mm: F32) -> F32 {
+  F32(F64(width_mm) * F64(height) / F64(width))
+}
+
+// How many of its rows there are in a millimeter. Square pixels go by the width alone, since their
+// height has been rounded, and may even have overflowed.
+internal fn Swatch.rows_per_mm(self) -> F64 {
+  if @height_mm == square_height(@width, @height, @width_mm) { return @columns_per_mm() }
+  F64(@height) / F64(@height_mm)
+}
+
+internal fn Swatch.columns_per_mm(self) -> F64 { F64(@width) / F64(@width_mm) }
 
 // A swatch of one color.
 pub fn Swatch.plain(color: Color) -> Swatch {
   claim never panics
   claim result.only_color == color and result.sheen is none
 
-  build(Picture.filled(1, 1, color), 1.0)
+  build(Picture.filled(1, 1, color), 1.0, 1.0)
 }
 
 // The same cloth in a finish, in place of any that it had. Its sheen is one color all over, such as
@@ -105,7 +155,7 @@ pub fn Swatch.with_sheen_picture(take self, finish: Finish, colors: Picture) -> 
     fail :wrong_sheen_size(colors.width, colors.height, @width, @height)
   }
 
-  built = build(colors, @width_mm)
+  built = build(colors, @width_mm, @height_mm)
   if built.only_color is some(only) { return @with_sheen(finish, only) }
   @sheen = Sheen { finish, tint: :ladder(take built.texels) }
   self
@@ -116,6 +166,7 @@ spec fn Swatch.has_ground_of(self, other: Swatch) -> Bool {
   @width == other.width
     and @height == other.height
     and identical(@width_mm, other.width_mm)
+    and identical(@height_mm, other.height_mm)
     and @top == other.top
     and @starts == other.starts
     and @texels == other.texels
@@ -125,9 +176,9 @@ spec fn Swatch.has_ground_of(self, other: Swatch) -> Bool {
 // A level's width or height, given level 0's.
 pub inline fn side_at(side: Side, level: Level) -> Side { max(side >> level, 1) }
 
-fn build(repeat: Picture, width_mm: F32) -> Swatch {
+fn build(repeat: Picture, width_mm: F32, height_mm: F32) -> Swatch {
   claim never panics
-  claim is_only_color(result.only_color, repeat) and result.has_size_of(repeat, width_mm)
+  claim is_only_color(result.only_color, repeat) and result.has_size_of(repeat, width_mm, height_mm)
   claim result.sheen is none
 
   Picture { width, height, .. } = repeat
@@ -161,7 +212,7 @@ fn build(repeat: Picture, width_mm: F32) -> Swatch {
 
   first = repeat.pixels[0]
   only_color = if repeat.pixels.all(color => color == first) { some(first) } else { none }
-  Swatch { width, height, width_mm, top, starts, texels, only_color }
+  Swatch { width, height, width_mm, height_mm, top, starts, texels, only_color }
 }
 
 // Builds the level at the start of `level`. `fill` writes each band of rows, and this adds the

@@ -136,6 +136,7 @@ test "each pixel shows the panel that a ray through it meets first" (seed: u32) 
 
 test "each pixel shows the check that its ray meets, for any camera, swatch and placement" (
   seed: u32,
+  has_height: Bool,
 ) {
   var rng = random.new(~seed)
   (panels, camera) = (jumble(seed), any_camera(edit rng))
@@ -153,8 +154,13 @@ test "each pixel shows the check that its ray meets, for any camera, swatch and 
   })
 
   width_mm = F32(20.0 + 40.0 * rng.float())
-  cloth = Swatch.new(repeat, width_mm)
-  repeat_mm = vec2(1.0, F64(rows) / F64(columns)).scale(F64(width_mm))
+  var cloth = Swatch.new(repeat, width_mm)
+  var repeat_mm = vec2(1.0, F64(rows) / F64(columns)).scale(F64(width_mm))
+  if has_height {
+    height_mm = F32(repeat_mm.y * 7.99.pow(2.0 * rng.float() - 1.0))
+    (cloth, repeat_mm.y) = (Swatch.new(repeat, width_mm, height_mm), F64(height_mm))
+  }
+
   view = evenly_lit(panels, camera)
   var picture = view.blank(0)
   for panel in 0..3 { view.dress(edit picture, panel, cloth, placement) }
@@ -174,7 +180,8 @@ test "each pixel shows the check that its ray meets, for any camera, swatch and 
     place =
       (here - placement.origin_mm.to_f64()).rotate(vec2(angle.cos(), angle.sin())).over(repeat_mm)
     to_edge_mm = place.map(part => 0.25 - (part.floor_mod(0.5) - 0.25).abs()).times(repeat_mm)
-    if min(to_edge_mm.x, to_edge_mm.y) < max(blur_mm, F64(width_mm) / F64(columns)) { continue }
+    if to_edge_mm.x < max(blur_mm, repeat_mm.x / F64(columns)) { continue }
+    if to_edge_mm.y < max(blur_mm, repeat_mm.y / F64(rows)) { continue }
     expect is_light(color) == (place.x.floor_mod(1.0) < 0.5 and place.y.floor_mod(1.0) < 0.5)
   }
 }
