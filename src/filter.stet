@@ -20,16 +20,16 @@ import ./texel { Lights, Row, Texel, lanes, zeros }
 // to that gap would beat against the samples.
 const overlap = 1.25
 
-const middle = max_reach - 1
-const max_samples = 2 * middle + 1
+// The most samples that any pixel takes on each side of its middle one.
+const farthest = max_reach - 1
 
 // Each sample's offset from the middle one, and its distance. Reading these as floats saves the
 // vector units some work. The table runs on past the last sample, where there's no weight.
-const positions: [(F32, F32); max_samples + middle] = sample_positions()
+const positions: [(F32, F32); 3 * farthest + 1] = sample_positions()
 
-fn sample_positions() -> [(F32, F32); max_samples + middle] {
-  var found = [(F32(0), F32(0)); max_samples + middle]
-  for i, edit position in found { position = (F32(i - middle), F32(i - middle).abs()) }
+fn sample_positions() -> [(F32, F32); 3 * farthest + 1] {
+  var found = [(F32(0), F32(0)); 3 * farthest + 1]
+  for i, edit position in found { position = (F32(i - farthest), F32(i - farthest).abs()) }
   found
 }
 
@@ -168,14 +168,19 @@ pub fn colors(blocks: [Block], cloth: Swatch, mapping: Mapping) -> List<Color> {
   if cloth.only_color is some(only) {
     doubtful = shade_plain(blocks, only, edit out)
     var redone = List<Color>.filled(doubtful.size * lanes, 0)
-    filter_blocks(doubtful.map(doubt => blocks[doubt.at]), cloth.texels, mapping, edit redone)
+    filter_blocks<max_reach>(
+      doubtful.map(doubt => blocks[doubt.at]),
+      cloth.texels,
+      mapping,
+      edit redone,
+    )
     for i, doubt in doubtful {
       for k in 0..lanes {
         if doubt.has(k) { out[doubt.at * lanes + k] = redone[i * lanes + k] }
       }
     }
   } else {
-    filter_blocks(blocks, cloth.texels, mapping, edit out)
+    filter_blocks<max_reach>(blocks, cloth.texels, mapping, edit out)
   }
 
   out
@@ -280,18 +285,31 @@ data Samples {
 // has.
 data Tap { above: Indexes = [0; lanes], below: Indexes = [0; lanes], shares: [Row; 4] = [zeros; 4] }
 
-simd fn filter_blocks(blocks: [Block], texels: [Texel], mapping: Mapping, edit out: [Color]) {
+// `reach` is how many times as long as it's broad a footprint can be.
+simd fn filter_blocks<reach>(
+  blocks: [Block],
+  texels: [Texel],
+  mapping: Mapping,
+  edit out: [Color],
+) {
   require out.size == blocks.size * lanes, 0 < texels.size < 1 << 31
 
   simd.enable_gathers()
   simd512.enable()
-  sample_blocks(blocks, texels, mapping, true, (at, light) => {
+  sample_blocks<reach>(blocks, texels, mapping, true, (at, light) => {
     out.chunk(at, lanes).copy_from(texel.colors_of(light, texel.unplacing))
   })
 }
 
 // Each block's light, before it's rounded to colors or cut off at white. A sheen isn't shaded.
-pub simd fn lights(
+pub fn lights(blocks: [Block], texels: [Texel], mapping: Mapping, is_shaded: Bool) -> List<Lights> {
+  require 0 < texels.size < 1 << 31
+  claim result.size == blocks.size
+
+  light_blocks<max_reach>(blocks, texels, mapping, is_shaded)
+}
+
+simd fn light_blocks<reach>(
   blocks: [Block],
   texels: [Texel],
   mapping: Mapping,
@@ -303,13 +321,13 @@ pub simd fn lights(
   simd.enable_gathers()
   simd512.enable()
   var found = List.filled(blocks.size, [zeros; 3])
-  sample_blocks(blocks, texels, mapping, is_shaded, (at, light) => { found[at] = light })
+  sample_blocks<reach>(blocks, texels, mapping, is_shaded, (at, light) => { found[at] = light })
   found
 }
 
 // Each pass aims one block's taps while it reads those of the block before. So a gather never waits
 // for its indexes, and there's arithmetic to do while it runs.
-inline fn sample_blocks(
+inline fn sample_blocks<reach>(
   blocks: [Block],
   texels: [Texel],
   mapping: Mapping,
@@ -318,15 +336,15 @@ inline fn sample_blocks(
 ) {
   if blocks.is_empty() { return }
   (lefts, rights) = (texels[..texels.size - 1], texels[1..])
-  var fine_taps = [Tap {}; max_samples], coarse_taps = [Tap {}; max_samples]
+  var fine_taps = [Tap {}; 2 * reach - 1], coarse_taps = [Tap {}; 2 * reach - 1]
   var ready = 0, has_coarse_ready = false, gain = zeros
   for at in 0..=blocks.size {
     if at + prefetch_blocks < blocks.size { blocks[at + prefetch_blocks].prefetch() }
     next = blocks[min(at, blocks.size - 1)]
-    samples = plan_samples(next, mapping)
+    samples = plan_samples<reach>(next, mapping)
     (fine, coarse) = (mapping.fine.pick(samples.level), mapping.coarse.pick(samples.level))
-    first = samples.first()
-    count = max_samples - 2 * first
+    each_side = samples.each_side<reach>()
+    count = 2 * each_side + 1
 
     // A swatch that's magnified has nothing to add from the coarser level.
     has_coarse = masks.bitmask_x16(k => samples.blend[k] > 0.0) != 0
@@ -334,7 +352,7 @@ inline fn sample_blocks(
     var light = [zeros; 3], total = zeros
     for n in 0..max(count, ready) {
       if n < ready { fine_taps[n].add_light(lefts, rights, edit light) }
-      point = samples.point(first + n)
+      point = samples.point(n - each_side)
       for k in 0..lanes { total[k] += point.weight[k] }
       fine_taps[n].aim(fine, point, point.fine_weight)
       if n < ready and has_coarse_ready { coarse_taps[n].add_light(lefts, rights, edit light) }
@@ -351,7 +369,7 @@ inline fn sample_blocks(
   }
 }
 
-inline fn plan_samples(pixels: Block, mapping: Mapping) -> Samples {
+inline fn plan_samples<reach>(pixels: Block, mapping: Mapping) -> Samples {
   Mapping { start, to_u, to_v, texels_per_mm, .. } = mapping
   var samples = Samples {}
   for k in 0..lanes {
@@ -362,7 +380,7 @@ inline fn plan_samples(pixels: Block, mapping: Mapping) -> Samples {
     step = at_least(pixels.breadth[k], 1.0 / (texels_per_mm * overlap))
     samples.step_u[k] = (pixels.slant_x[k] * to_u.x + pixels.slant_y[k] * to_u.y) * step
     samples.step_v[k] = (pixels.slant_x[k] * to_v.x + pixels.slant_y[k] * to_v.y) * step
-    samples.reach[k] = at_most(at_least(pixels.length[k] / step, 1.0), F32(max_reach))
+    samples.reach[k] = at_most(at_least(pixels.length[k] / step, 1.0), F32(reach))
 
     // The float's own exponent and fraction say that texels_wide is 2^level * (1 + blend).
     texels_wide = at_least(pixels.breadth[k] * texels_per_mm * overlap, 1.0)
@@ -374,11 +392,15 @@ inline fn plan_samples(pixels: Block, mapping: Mapping) -> Samples {
   samples
 }
 
-// The first sample that has any weight in any lane.
-inline fn Samples.first(self) -> Int {
-  var first = middle
-  while first > 0 and masks.bitmask_x16(k => @reach[k] > positions[first - 1].1) != 0 { first -= 1 }
-  first
+// How many samples on each side of the middle one have any weight in any lane.
+inline fn Samples.each_side<reach>(self) -> Int {
+  var count = 0
+  while count < reach - 1
+      and masks.bitmask_x16(k => @reach[k] > positions[farthest + count + 1].1) != 0 {
+    count += 1
+  }
+
+  count
 }
 
 // One sample for each lane. Its place within a repeat is from 0 to 1, or a NaN if it overflowed.
@@ -391,7 +413,7 @@ data Point {
 }
 
 inline fn Samples.point(self, sample: Int) -> Point {
-  (offset, distance) = positions[sample]
+  (offset, distance) = positions[farthest + sample]
   var point = Point {}
   for k in 0..lanes {
     (u, v) = (@step_u[k].mul_add(offset, @u[k]), @step_v[k].mul_add(offset, @v[k]))

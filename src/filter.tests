@@ -23,7 +23,7 @@ fn filtered(
   // A plain swatch skips the filter where it can, so put it through that too.
   if cloth.only_color is not none {
     var unskipped = List<Color>.filled(found.size, 0)
-    filter_blocks(blocks, cloth.texels, mapping, edit unskipped)
+    filter_blocks<max_reach>(blocks, cloth.texels, mapping, edit unskipped)
     expect found == unskipped
   }
 
@@ -154,7 +154,7 @@ test "so does a plain swatch, even in a shade that's on the edge between two col
 fn shares_of(covered: Footprint, mapping: Mapping) -> [Shares; max_samples] {
   var pixels = Block {}
   pixels.set(0, covered)
-  samples = plan_samples(pixels, mapping)
+  samples = plan_samples<max_reach>(pixels, mapping)
   (fine, coarse) = (mapping.fine.pick(samples.level), mapping.coarse.pick(samples.level))
   var found = [Shares {
     weight: 0,
@@ -164,7 +164,7 @@ fn shares_of(covered: Footprint, mapping: Mapping) -> [Shares; max_samples] {
   }; max_samples]
 
   for n, edit shares in found {
-    point = samples.point(n)
+    point = samples.point(n - middle)
     shares.weight = point.weight[0]
     for i, levels in [fine, coarse] {
       shares.rightward[i] = split(point.u[0].mul_add(levels.width[0], 0.5)).1
@@ -392,7 +392,7 @@ test "a sample at either end of a repeat, or one that overflowed, reads inside i
   levels = Levels.of(cloth, 0)
   for place in [F32(0), -1e-30, 0.999_999_94, 3e38, -F32.infinity(), F32.nan()] {
     var tap = Tap {}
-    tap.aim(levels, Samples { u: [place; lanes], v: [place; lanes] }.point(middle), zeros)
+    tap.aim(levels, Samples { u: [place; lanes], v: [place; lanes] }.point(0), zeros)
     for level in 0..=cloth.top {
       end = if level < cloth.top { Int(cloth.starts[level + 1]) } else { cloth.texels.size }
       expect cloth.starts[level] <= tap.above[level] and tap.below[level] + 1 < end

@@ -5,6 +5,9 @@
 // fractions. Tests tie it to the vector code.
 part of filter
 
+const middle = max_reach - 1
+const max_samples = 2 * middle + 1
+
 // One rounding of an F32, with a little to spare.
 const rounding = 1.01 / 16_777_216.0
 
