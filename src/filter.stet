@@ -13,6 +13,7 @@ import ./block { Block, is_full, lane_at }
 import ./footprint { max_reach }
 import ./limits { at_least, at_most }
 import ./picture { Color }
+import ./stretch { Stretch, max_stretched_reach }
 import ./swatch { Swatch, max_levels }
 import ./texel { Lights, Row, Texel, lanes, zeros }
 
@@ -21,7 +22,7 @@ import ./texel { Lights, Row, Texel, lanes, zeros }
 const overlap = 1.25
 
 // The most samples that any pixel takes on each side of its middle one.
-const farthest = max_reach - 1
+const farthest = max_stretched_reach - 1
 
 // Each sample's offset from the middle one, and its distance. Reading these as floats saves the
 // vector units some work. The table runs on past the last sample, where there's no weight.
@@ -132,16 +133,21 @@ pub type Mapping {
   texels_per_mm: F32,
   fine: Levels,
   coarse: Levels,
+
+  // What makes the texels as high as they're wide, unless they are already.
+  stretch: Stretch?,
 }
 
 pub fn Mapping.of(cloth: Swatch, placement: Placement) -> Mapping {
   claim never panics
 
   angle = F64(placement.degrees).to_radians()
-  texels_per_mm = cloth.columns_per_mm()
+  (texels_per_mm, rows_per_mm) = (cloth.columns_per_mm(), cloth.rows_per_mm())
+  down = vec2(-angle.sin(), angle.cos())
   to_u = vec2(angle.cos(), angle.sin()).scale(texels_per_mm / F64(cloth.width))
-  to_v = vec2(-angle.sin(), angle.cos()).scale(cloth.rows_per_mm() / F64(cloth.height))
+  to_v = down.scale(rows_per_mm / F64(cloth.height))
   zero = -placement.origin_mm.to_f64()
+  factor = rows_per_mm / texels_per_mm
   Mapping {
     start: vec2(zero.dot(to_u), zero.dot(to_v)).map(repeats => repeats - repeats.floor()).to_f32(),
     to_u: to_u.to_f32(),
@@ -149,6 +155,7 @@ pub fn Mapping.of(cloth: Swatch, placement: Placement) -> Mapping {
     texels_per_mm: F32(texels_per_mm),
     fine: Levels.of(cloth, 0),
     coarse: Levels.of(cloth, 1),
+    stretch: if factor == 1.0 { none } else { Stretch { down, factor } },
   }
 }
 
@@ -167,6 +174,8 @@ pub fn colors(blocks: [Block], cloth: Swatch, mapping: Mapping) -> List<Color> {
   var out = List<Color>.filled(blocks.size * lanes, 0)
   if cloth.only_color is some(only) {
     doubtful = shade_plain(blocks, only, edit out)
+
+    // One color needs no stretching, and `max_root_error` only allows for `max_reach`.
     var redone = List<Color>.filled(doubtful.size * lanes, 0)
     filter_blocks<max_reach>(
       doubtful.map(doubt => blocks[doubt.at]),
@@ -179,6 +188,8 @@ pub fn colors(blocks: [Block], cloth: Swatch, mapping: Mapping) -> List<Color> {
         if doubt.has(k) { out[doubt.at * lanes + k] = redone[i * lanes + k] }
       }
     }
+  } else if mapping.stretch is some(it) {
+    filter_blocks<max_stretched_reach>(it.remeasure(blocks), cloth.texels, mapping, edit out)
   } else {
     filter_blocks<max_reach>(blocks, cloth.texels, mapping, edit out)
   }
@@ -306,7 +317,11 @@ pub fn lights(blocks: [Block], texels: [Texel], mapping: Mapping, is_shaded: Boo
   require 0 < texels.size < 1 << 31
   claim result.size == blocks.size
 
-  light_blocks<max_reach>(blocks, texels, mapping, is_shaded)
+  if mapping.stretch is some(it) {
+    light_blocks<max_stretched_reach>(it.remeasure(blocks), texels, mapping, is_shaded)
+  } else {
+    light_blocks<max_reach>(blocks, texels, mapping, is_shaded)
+  }
 }
 
 simd fn light_blocks<reach>(

@@ -31,14 +31,15 @@ fn filtered(
 }
 
 // One pixel at a time, with every rounding that the vector code has.
-fn scalar_color(covered: Footprint, shade: F32, cloth: Swatch, placement: Placement) -> Color {
-  Mapping { start, to_u, to_v, texels_per_mm, .. } = Mapping.of(cloth, placement)
+fn scalar_color(seen: Footprint, shade: F32, cloth: Swatch, placement: Placement) -> Color {
+  Mapping { start, to_u, to_v, texels_per_mm, stretch, .. } = Mapping.of(cloth, placement)
+  (covered, most) = if stretch is some(it) { (scalar_remeasured(seen, it), 64) } else { (seen, 8) }
   step = at_least(covered.breadth, 1.0 / (texels_per_mm * 1.25))
-  reach = at_most(at_least(covered.length / step, 1.0), 8.0)
+  reach = at_most(at_least(covered.length / step, 1.0), F32(most))
   bits = at_least(covered.breadth * texels_per_mm * 1.25, 1.0).bits()
   (level, blend) = (Int(bits >> 23) - 127, F32(bits & 0x7f_ffff) / 8_388_608.0)
   var light = [F32(0); 3], total = F32(0)
-  for i in -7..=7 {
+  for i in 1 - most..most {
     weight = at_least(reach - F32(i.abs()), 0.0)
     place = [(to_u, start.x), (to_v, start.y)].map(((axis, at_zero)) => {
       repeats = (covered.slant.dot(axis) * step).mul_add(F32(i), covered.center.dot(axis) + at_zero)
@@ -52,6 +53,20 @@ fn scalar_color(covered: Footprint, shade: F32, cloth: Swatch, placement: Placem
 
   gain = shade / total
   texel.to_color(texel.of_light(light[0] * gain, light[1] * gain, light[2] * gain))
+}
+
+fn scalar_remeasured(seen: Footprint, by: Stretch) -> Footprint {
+  along = seen.slant.to_f64()
+  across = along.perpendicular().scale(F64(at_least(seen.breadth / seen.length, 0.125)))
+  steps = [along, across].map(step => step + by.down.scale(step.dot(by.down) * (by.factor - 1.0)))
+  shape = Footprint.of(Vec2.zero(), steps[0], steps[1], 64)
+  slant = shape.slant.to_f64()
+  Footprint {
+    center: seen.center,
+    slant: (slant + by.down.scale(slant.dot(by.down) * (1.0 / by.factor - 1.0))).to_f32(),
+    length: shape.length * seen.length,
+    breadth: shape.breadth * seen.length,
+  }
 }
 
 fn add_scalar_sample(cloth: Swatch, level: Int, place: [F32], weight: F32, edit light: [F32; 3]) {
@@ -95,14 +110,16 @@ test "the filter matches the plain one" (
   turn: i16,
   shift: i8,
   dimming: u8,
+  aspect: plain.Aspect,
 ) {
   repeat = plain.noise(width, height, seed)
+  height_mm = plain.height_for(repeat, 30.0, aspect)
   rungs = plain.ladder(repeat)
   placement = Placement { degrees: F32(turn), origin_mm: vec2(F32(shift), 3.0) }
   shade = 1.25 - F32(dimming) / 256.0
   footprints = any_footprints(50, seed)
-  for i, color in filtered(footprints, shade, Swatch.new(repeat, 30.0), placement) {
-    light = plain.filtered(rungs, 30.0, placement, footprints[i])
+  for i, color in filtered(footprints, shade, Swatch.new(repeat, 30.0, height_mm), placement) {
+    light = plain.filtered(rungs, plain.size_of(repeat, 30.0, height_mm), placement, footprints[i])
     expect plain.steps_apart(color, light.scale(F64(shade))) < 1.0
   }
 }
@@ -113,8 +130,10 @@ test "the filter gives exactly the scalar version's colors" (
   seed: u32,
   turn: i16,
   dimming: u8,
+  aspect: plain.Aspect,
 ) {
-  cloth = Swatch.new(plain.noise(width, height, seed), 30.0)
+  repeat = plain.noise(width, height, seed)
+  cloth = Swatch.new(repeat, 30.0, plain.height_for(repeat, 30.0, aspect))
   placement = Placement { degrees: F32(turn), origin_mm: vec2(-7.0, 3.0) }
   shade = 1.25 - F32(dimming) / 256.0
 
@@ -204,7 +223,7 @@ test "the sampler rounds just as the model that its error is proved on" (seed: u
 }
 
 test "a pixel's color doesn't depend on the block that it's in" {
-  cloth = Swatch.new(plain.noise(16, 16, 1), 30.0)
+  cloth = Swatch.new(plain.noise(16, 16, 1), 30.0, each(F32(30), 4.0, 200.0))
   footprints = any_footprints(2069, 2)
   expect filtered(footprints.reversed(), 0.8, cloth) == filtered(footprints, 0.8, cloth).reversed()
 }
@@ -238,13 +257,14 @@ test "a plain swatch is exact at the ends of F32's range" {
 
 test "the sampler keeps the exact color of a wide, plain ground in a pattern" {
   // The swatch is 200 mm wide, and its one spot is at least 60 mm from every footprint's center.
+  aspect: plain.Aspect = each(none, some(i8(-20)), some(i8(127)))
   for value in 0..256 {
     color = picture.rgb(u8(value), u8(255 - value), u8((value + 100) % 256))
     repeat = Picture.filled_by(90 + value % 13, 90 + value % 7, (x, y) => {
       if x < 2 and y < 2 { color ^ 0xff_ffff } else { color }
     })
 
-    cloth = Swatch.new(repeat, 200.0)
+    cloth = Swatch.new(repeat, 200.0, plain.height_for(repeat, 200.0, aspect))
     expect cloth.only_color is none
     footprints = any_footprints(160, u32(value))
       .filter(covered => covered.length < 30.0 and covered.breadth < 8.0)
@@ -282,7 +302,13 @@ test "stripes that are too fine to see don't shimmer" {
 
 // The grays of pixels all across stripes whose period is 1 mm, and `period` pixels on the screen.
 // The cloth is foreshortened by `slant`, in a direction that's `degrees` from across the stripes.
-fn across_stripes(cloth: Swatch, period: F64, slant: F64, degrees: F64) -> List<Color> {
+fn across_stripes(
+  cloth: Swatch,
+  period: F64,
+  slant: F64,
+  degrees: F64,
+  placement: Placement = Placement {},
+) -> List<Color> {
   (sine, cosine) = (degrees.to_radians().sin(), degrees.to_radians().cos())
   (right, down) = (vec2(cosine, sine).scale(1.0 / slant), vec2(-sine, cosine))
   size = 1.0 / period / right.y.hypot(down.y)
@@ -290,7 +316,7 @@ fn across_stripes(cloth: Swatch, period: F64, slant: F64, degrees: F64) -> List<
     240,
     i => Footprint.of(vec2(0.3, F64(i) / 48.0), right.scale(size), down.scale(size)),
   )
-  filtered(footprints, 1.0, cloth)
+  filtered(footprints, 1.0, cloth, placement)
 }
 
 // Five black stripes and five white ones, so that the ladder's texels don't line up with them.
@@ -370,6 +396,72 @@ test "stripes that run away from the camera stay sharp" {
   footprints =
     List.filled_by(64, i => Footprint.of(vec2(0.3, F64(i)), vec2(8.0, 0.0), vec2(0.0, 1.0)))
   expect contrast(filtered(footprints, 1.0, stripes(64, 8.0))) >= 170
+}
+
+// The stripes of `five_stripes`, in texels that are `aspect` times as long along them as across.
+// Turned, they run down the repeat, and a placement of 90 degrees lays them the same way.
+fn stretched_stripes(texels_each: Int, aspect: F32, is_turned: Bool) -> (Swatch, Placement) {
+  side = 10 * texels_each
+  repeat = Picture.filled_by(side, side, (x, y) => {
+    if (if is_turned { x } else { y }) / texels_each % 2 == 0 { 0 } else { 0xffffff }
+  })
+
+  if is_turned {
+    return (Swatch.new(repeat, 5.0, 5.0 * aspect), Placement { degrees: 90.0 })
+  }
+
+  (Swatch.new(repeat, 5.0 * aspect, 5.0), Placement {})
+}
+
+test "stripes fade as much in texels of any shape, and keep their mean light" {
+  // These are README.md's figures. Stretching changes a slant, and square texels reach the three
+  // that are higher here at slants that the tests above don't try.
+  (period, most_if_thin, most) = each(
+    (1.99, 140, 95),
+    (1.9, 125, 86),
+    (1.75, 102, 70),
+    (1.5, 66, 42),
+    (1.25, 40, 22),
+    (1.0, 27, 16),
+    (0.4, 27, 16),
+  )
+
+  aspect = each(F32(0.125), 0.6, 1.3, 2.5, 8.0)
+  for (texels_each, is_turned) in [(1, false), (1, true), (2, true), (7, false)] {
+    (cloth, placement) = stretched_stripes(texels_each, aspect, is_turned)
+    for slant in [1.0, 1.54, 3.91, 8.0, 30.0] {
+      for degrees in [0.0, 45.0, 90.0] {
+        grays = across_stripes(cloth, period, slant, degrees, placement)
+        expect contrast(grays) <= if texels_each == 1 { most_if_thin } else { most }
+        mean = grays.map(gray => plain.light_of(gray).x).sum() / F64(grays.size)
+        expect mean.is_near(0.5, 0.01)
+      }
+    }
+  }
+}
+
+test "stripes that run away from the camera are as sharp in texels of any shape" {
+  // With only `max_reach`, long texels at a steep slant would turn them gray.
+  aspect = each(F32(0.125), 0.3, 0.7, 1.01, 1.5, 2.5, 8.0)
+  (cloth, placement) = stretched_stripes(7, aspect, each(false, true))
+  for slant in [1.0, 1.54, 3.8, 8.0] {
+    square = contrast(across_stripes(five_stripes(7), 8.0, slant, 90.0))
+    expect contrast(across_stripes(cloth, 8.0, slant, 90.0, placement)) >= square - 12
+  }
+}
+
+test "texels that aren't square have their mean light under a footprint that has overflowed" {
+  checks = Picture.filled_by(2, 2, (x, y) => if x == y { 0 } else { 0xffffff })
+  cloth = Swatch.new(checks, 8.0, each(F32(1), 64.0))
+  (wide, high) = each((3e38, 3e38), (1e60, 1.0), (1.0, 1e60), (1e60, 1e60))
+  covered = Footprint.of(vec2(2.0, 0.25), vec2(wide, 0.0), vec2(0.0, high))
+  expect plain.steps_apart(filtered([covered], 1.0, cloth)[0], vectors.vec3(0.5, 0.5, 0.5)) < 1.0
+}
+
+test "and a pixel that covers no cloth shows the texel that it's on" {
+  repeat = plain.noise(4, 4, 1)
+  covered = Footprint.of(vec2(1.5, 20.0), vec2(0.0, 0.0), vec2(0.0, 0.0))
+  expect filtered([covered], 1.0, Swatch.new(repeat, 4.0, 32.0)) == [repeat.at(1, 2)]
 }
 
 // With `taps_are_in_ladder`, this is why the filter never reads outside a level.

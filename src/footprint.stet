@@ -1,8 +1,8 @@
 // The piece of cloth that one pixel covers, and where the filter should sample it.
 import vectors { Vec2, vec2 }
 
-// A pixel takes fewer than twice this many samples. Cloth that slants away more steeply gets wider
-// samples instead, so it blurs a little and never shimmers.
+// A pixel takes fewer than twice this many samples of square texels. Cloth that slants away more
+// steeply gets wider samples instead, so it blurs a little and never shimmers.
 pub const max_reach = 8
 
 // Lengths are in millimeters of cloth. None of this depends on the swatch.
@@ -16,7 +16,12 @@ pub data Footprint {
 // `right` and `down` are how far the cloth moves for a step of one pixel. They stretch a round
 // pixel into an ellipse, and this finds its axes. Its longest isn't always either step, since the
 // cloth may slant away diagonally.
-pub inline fn Footprint.of(center: Vec2<F64>, right: Vec2<F64>, down: Vec2<F64>) -> Footprint {
+pub inline fn Footprint.of(
+  center: Vec2<F64>,
+  right: Vec2<F64>,
+  down: Vec2<F64>,
+  reach: Int = max_reach,
+) -> Footprint {
   // The axes are the eigenvectors of this symmetric matrix.
   xx = right.x * right.x + down.x * down.x
   yy = right.y * right.y + down.y * down.y
@@ -39,6 +44,6 @@ pub inline fn Footprint.of(center: Vec2<F64>, right: Vec2<F64>, down: Vec2<F64>)
     center: center.to_f32(),
     slant: vec2(slant_x, slant_y).to_f32(),
     length: F32(length),
-    breadth: F32(max(breadth, length / F64(max_reach))),
+    breadth: F32(max(breadth, length / F64(reach))),
   }
 }

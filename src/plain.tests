@@ -1,7 +1,7 @@
 // The slow, obvious version of the ladder and the filter, which the fast one is tested against. It
 // works in F64 light, and calls none of the package's color or filter code.
 import random
-import vectors { Vec3, vec2, vec3 }
+import vectors { Vec2, Vec3, vec2, vec3 }
 import ./finish { Finish, Shines }
 import ./footprint { Footprint }
 import ./filter { Placement }
@@ -78,30 +78,59 @@ pub fn ladder(repeat: Picture) -> List<Rung> {
   rungs
 }
 
-// The light from the cloth under one pixel, before it's shaded.
-pub fn filtered(rungs: [Rung], width_mm: F64, placement: Placement, covered: Footprint) -> Light {
-  texel_mm = width_mm / F64(rungs[0].width)
-  height_mm = texel_mm * F64(rungs[0].height)
-  sample_mm = max(1.25 * F64(covered.breadth), texel_mm)
-  gap_mm = sample_mm / 1.25
-  var level = 0, level_mm = texel_mm
-  while 2.0 * level_mm <= sample_mm { (level, level_mm) = (level + 1, 2.0 * level_mm) }
+// The light from the cloth under one pixel, before it's shaded. `size_mm` is the repeat's.
+pub fn filtered(
+  rungs: [Rung],
+  size_mm: Vec2<F64>,
+  placement: Placement,
+  covered: Footprint,
+) -> Light {
+  // From here on, everything is measured in the repeat's own pixels.
+  angle = -F64(placement.degrees).to_radians()
+  (back, sides) = (vec2(angle.cos(), angle.sin()), vec2(F64(rungs[0].width), F64(rungs[0].height)))
+  slant = covered.slant.to_f64()
+  [center, along, across] = [
+    covered.center.to_f64() - placement.origin_mm.to_f64(),
+    slant.scale(F64(covered.length)),
+    slant.perpendicular().scale(F64(covered.breadth)),
+  ].map(mm => mm.rotate(back).over(size_mm).times(sides)) else panic("there are three")
+
+  // The pixel covers an ellipse, whose radius at t is `along * cos t + across * sin t`.
+  t = (2.0 * along.dot(across)).atan2(along.length_squared() - across.length_squared()) / 2.0
+  longest = along.scale(t.cos()) + across.scale(t.sin())
+  shortest = across.scale(t.cos()) - along.scale(t.sin())
+
+  sample = max(1.25 * shortest.length(), 1.0)
+  gap = sample / 1.25
+  var level = 0, texel = 1.0
+  while 2.0 * texel <= sample { (level, texel) = (level + 1, 2.0 * texel) }
   (fine, coarse) = (rungs[min(level, rungs.size - 1)], rungs[min(level + 1, rungs.size - 1)])
 
-  angle = -F64(placement.degrees).to_radians()
   var sum = vec3(0.0, 0.0, 0.0), total = 0.0
-  for i in -10..=10 {
-    weight = max(F64(covered.length), gap_mm) - F64(i.abs()) * gap_mm
+  for i in -70..=70 {
+    weight = max(longest.length(), gap) - F64(i.abs()) * gap
     if weight <= 0.0 { continue }
-    on_cloth = covered.center.to_f64() + covered.slant.to_f64().scale(F64(i) * gap_mm)
-    on_swatch = (on_cloth - placement.origin_mm.to_f64()).rotate(vec2(angle.cos(), angle.sin()))
-    (u, v) = (on_swatch.x / width_mm, on_swatch.y / height_mm)
-    light = fine.around(u, v).mix(coarse.around(u, v), sample_mm / level_mm - 1.0)
+    at = (center + longest.normalize_or_zero().scale(F64(i) * gap)).over(sides)
+    light = fine.around(at.x, at.y).mix(coarse.around(at.x, at.y), sample / texel - 1.0)
     sum = sum + light.scale(weight)
     total += weight
   }
 
   sum.scale(1.0 / total)
+}
+
+// A shape of pixel, from nearly 8 times as wide as high to nearly 8 times as high as wide. It's
+// none for a repeat that's given no height.
+pub type Aspect = i8?
+
+// The height to give a repeat whose pixels have this shape.
+pub fn height_for(repeat: Picture, width_mm: F32, aspect: Aspect) -> F32? {
+  F32(size_of(repeat, width_mm, none).y * 7.99.pow(F64(try aspect) / 128.0))
+}
+
+pub fn size_of(repeat: Picture, width_mm: F32, height_mm: F32?) -> Vec2<F64> {
+  if height_mm is some(given) { return vec2(width_mm, given).to_f64() }
+  vec2(1.0, F64(repeat.height) / F64(repeat.width)).scale(F64(width_mm))
 }
 
 pub fn noise(width: Side, height: Side, seed: u32) -> Picture {

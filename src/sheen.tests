@@ -29,11 +29,14 @@ test "a finish adds its filtered sheen times the shine, as the plain filter has 
   kind: Finish,
   is_plain: [Bool; 2],
   turn: i16,
+  aspect: plain.Aspect,
 ) {
   var rng = random.new(seed)
   repeat = any_repeat(width, height, seed, is_plain[0])
   tints = any_repeat(width, height, ~seed, is_plain[1])
-  cloth = Swatch.new(repeat, 30.0).with_sheen_picture(kind, tints)
+  height_mm = plain.height_for(repeat, 30.0, aspect)
+  size_mm = plain.size_of(repeat, 30.0, height_mm)
+  cloth = Swatch.new(repeat, 30.0, height_mm).with_sheen_picture(kind, tints)
   placement = Placement { degrees: F32(turn), origin_mm: vec2(-7.0, 3.0) }
   footprints = plain.any_footprints(3 * lanes, seed)
   shades = footprints.map(_ => F32(1.25 * rng.float()))
@@ -45,8 +48,9 @@ test "a finish adds its filtered sheen times the shine, as the plain filter has 
     cloth,
     Mapping.of(cloth, placement),
   ) {
-    light = plain.filtered(grounds, 30.0, placement, footprints[i]).scale(F64(shades[i]))
-      + plain.filtered(sheens, 30.0, placement, footprints[i]).scale(F64(shine_of(shines[i], kind)))
+    light = plain.filtered(grounds, size_mm, placement, footprints[i]).scale(F64(shades[i]))
+      + plain.filtered(sheens, size_mm, placement, footprints[i])
+        .scale(F64(shine_of(shines[i], kind)))
     expect plain.steps_apart(color, light) < 1.0
   }
 }
@@ -57,10 +61,11 @@ test "a finish never darkens a channel, nor changes one that it gives no light" 
   is_plain: [Bool; 2],
   odd_shade: F32,
   odd_shines: Shines,
+  aspect: plain.Aspect,
 ) {
   var rng = random.new(seed)
   repeat = any_repeat(5, 3, seed, is_plain[0])
-  matte = Swatch.new(repeat, 7.0)
+  matte = Swatch.new(repeat, 7.0, plain.height_for(repeat, 7.0, aspect))
   no_green = any_repeat(5, 3, ~seed, is_plain[1]).pixels.map(color => Color(color & 0xff00ff))
   cloth = matte.with_sheen_picture(kind, Picture { width: 5, height: 3, pixels: no_green })
 
