@@ -36,6 +36,7 @@ fn main() {
   }
 
   report("finishes", finishes(View.new(chair.panels(), chair.camera(500, 450)), edit rng))
+  report("heights", heights(View.new(chair.panels(), chair.camera(300, 270)), edit rng))
 }
 
 fn report(name: Str, checksum: u32) { Console.print("{name}: {checksum.hex(8)}") }
@@ -70,6 +71,28 @@ fn finishes(view: View, edit rng: Rng) -> u32 {
       cloth = cloth.with_sheen(finish, 0xffc040)
       checksum = dressed(view, cloth, Placement { degrees: 30.0 }, checksum)
       cloth = cloth.with_sheen_picture(finish, sheen)
+      checksum = dressed(view, cloth, Placement { degrees: 30.0 }, checksum)
+    }
+  }
+
+  checksum
+}
+
+// The checksum of the view in pixels of several shapes, matte and with a sheen picture. The last
+// two repeats are as long as any can be.
+fn heights(view: View, edit rng: Rng) -> u32 {
+  var checksum: u32 = 0
+  for (width, height, aspect) in [
+    (61, 47, F32(1.25)),
+    (610, 470, 0.3),
+    (35, longest, 8.0),
+    (longest, 35, 0.125),
+  ] {
+    repeat = Picture.filled_by(width, height, (_, _) => u32(rng.below(1 << 24)))
+    matte = Swatch.new(repeat, F32(width), F32(height) * aspect)
+    damask =
+      matte.with_sheen_picture(:satin, Picture { ..repeat, pixels: repeat.pixels.reversed() })
+    for cloth in [matte, damask] {
       checksum = dressed(view, cloth, Placement { degrees: 30.0 }, checksum)
     }
   }

@@ -55,6 +55,7 @@ fn main() -> u8 {
   }
 
   time_finishes(view, edit picture, count, edit rng, edit watch)
+  time_heights(view, edit picture, count, edit rng, edit watch)
 
   var total = 0s
   for name, spent in watch.spent {
@@ -86,6 +87,31 @@ fn time_finishes(
       ("plain leather", Swatch.plain(0x101010).with_sheen(:leather, 0xffffff)),
     ] {
       watch.time(name, () => {
+        for part in upholstered { view.dress(edit picture, Int(part), cloth) }
+      })
+    }
+  }
+}
+
+// Redraws the whole chair in scans whose pixels are higher than they're wide, or as much wider.
+fn time_heights(
+  view: View,
+  edit picture: Picture,
+  count: Int,
+  edit rng: Rng,
+  edit watch: Stopwatch,
+) {
+  for i in 0..count {
+    scan = scans.any_scan(edit rng)
+    repeat = Picture.from_rgb(scan.width, scan.height, scan.bytes)
+    square_mm = scan.width_mm * F32(scan.height) / F32(scan.width)
+    for aspect in [F32(1.25), 2.0, 7.99] {
+      cloth = Swatch.new(
+        repeat,
+        scan.width_mm,
+        if i % 2 == 0 { square_mm * aspect } else { square_mm / aspect },
+      )
+      watch.time("pixels {aspect}:1", () => {
         for part in upholstered { view.dress(edit picture, Int(part), cloth) }
       })
     }

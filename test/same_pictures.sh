@@ -16,5 +16,6 @@ jumbles: 1f73c051
 swatch of 32768 by 35: ed81340e
 swatch of 35 by 32768: 9e80c40d
 finishes: 2e22221b
+heights: 0db2f5d0
 END
 done
