@@ -10,6 +10,7 @@ pub fn plain_swatch_is_exact(
   panel: Int,
   repeat: Picture,
   width_mm: F32,
+  height_mm: F32?,
   placement: Placement,
   color: Color,
   finished: (Finish, Picture)?,
@@ -18,7 +19,7 @@ pub fn plain_swatch_is_exact(
   claim if succeeds { result }
 
   view = View.new(panels, camera, Lighting.even())
-  var cloth = Swatch.new(repeat, width_mm)
+  var cloth = Swatch.new(repeat, width_mm, height_mm)
   if finished is some((finish, sheen)) { cloth = cloth.with_sheen_picture(finish, sheen) }
   view.dress(edit canvas, panel, cloth, placement)
   proof_only(

@@ -85,6 +85,8 @@ pub fn Swatch.new(repeat: Picture, width_mm: F32, height_mm: F32? = none) -> Swa
       and width_mm > 0.0
       and (height_mm.map(given => is_sound_size(repeat, width_mm, given)) else true))
 
+  claim (fails :bad_repeat_width) == not (width_mm.is_finite() and width_mm > 0.0)
+  claim succeeds or fails :bad_repeat_width or fails :bad_repeat_height
   claim if succeeds { is_only_color(result.only_color, repeat) }
   claim if succeeds {
     result.has_size_of(
