@@ -40,7 +40,8 @@ The demo saves a club chair in sixteen fabrics, with leather, velvet, satin and 
 | Call | What it does |
 |-|-|
 | `View.new(panels, camera, lighting)` | Draws the model. A panel is known by its position in the list. The lighting is `Lighting.studio()` if it's left out. |
-| `Swatch.new(repeat, width_mm)`, `Swatch.plain(color)` | Builds a fabric's ladder of smaller copies. The repeat can be any shape, and needn't be a power of two. |
+| `Swatch.new(repeat, width_mm, height_mm)`, `Swatch.plain(color)` | Builds a fabric's ladder of smaller copies. The repeat can be any shape, and needn't be a power of two. Its pixels are square if the height is left out. |
+| `swatch.width_mm`, `swatch.height_mm`, `swatch.width`, `swatch.height` | Any swatch's real size, and its size in pixels. |
 | `swatch.with_sheen(finish, color)`, `swatch.with_sheen_picture(finish, picture)` | Give the same cloth a `Finish`, in place of any that it had. See Finishes, below. |
 | `view.blank(color)` | Makes a picture to draw in. Any picture of the view's size will do, such as a photo of a room. |
 | `view.dress(edit picture, panel, swatch, placement)` | Redraws one panel. The optional `Placement { degrees, origin_mm }` turns and moves the pattern. |
@@ -50,6 +51,18 @@ The demo saves a club chair in sixteen fabrics, with leather, velvet, satin and 
 | `picture.halved()` | Smooths outlines and seams, if you drew the view at twice the size. |
 
 Each vertex says where it was on the flat cloth, in millimeters, so patterns come out at their real size. Positions can be in any unit. Give a floor `casts_shadow: false`, so that the shadows' detail is spent on the chair. Bad input fails with a `Problem`, and changes nothing, but a number that's outside its type's range or breaks a `require` panics.
+
+## A repeat's real height
+A loom's design file has a pixel for each crossing of warp and weft, and those are seldom spaced alike. Give the height that the mill quotes, after the width, and a round medallion comes out round:
+
+```stet
+// The mill quotes a repeat of 320 mm across and 450 mm down.
+fn jacquard(design: Picture) -> Swatch { Swatch.new(design, 320.0, 450.0) }
+```
+
+The repeat fills that rectangle of cloth, and so does a sheen picture. It's sized first, and then turned and moved by its placement, so its width and height turn with it.
+
+A height is refused with `:bad_repeat_height` if it isn't a finite number above 0, or if it would make a pixel over 8 times as high as wide, or as wide as high. If the width is bad too, the problem is `:bad_repeat_width`.
 
 ## Finishes
 A swatch is matte unless you give it a finish, which is `:satin`, `:leather` or `:velvet`. Any view takes any finish on any panel. A finish has a *sheen*, which is the color that it shines in:
@@ -99,6 +112,8 @@ For the demo's chair (117,000 triangles) and its floor at 2048 by 2048, in 300 f
 | Redrawing one of its six upholstered panels | 1.5 ms | 5 ms | 2.2 ms |
 | Halving the picture, and taking out its bytes | 1.6 ms | 5.5 ms | 2.4 ms |
 
+Those are for square pixels. A redraw takes about 1.5 times as long if a swatch's pixels are 1.25 times as high as wide or as wide as high, 1.7 times at 2, and 3 times at 8.
+
 A view keeps about 38 bytes for each pixel of a curved panel and 23 for each of a large flat one, of which 8 are for finishes. A swatch keeps 5.3 for each of its own, and a sheen picture doubles that and the time to make it. Each lamp takes 1 MB more while the view is drawn, and four times as much for each doubling of `shadow_detail`. To time it yourself:
 
     stet build bench/main.stet -o tmp/bench && tmp/bench 2048 300
@@ -111,7 +126,7 @@ Apart from the two on panics, these are about calls that return. They rely on wh
 - **A plain swatch keeps exactly its color** in `Lighting.even()`, on every pixel of the panel, for any model, camera, placement, finish and size of swatch (proved.stet), and that lighting is never refused. In other lighting, that's so wherever a pixel's shade is 1, if the cloth is matte or the pixel has no shine in any finish.
 - **On a plain ground, a finish darkens no channel,** and a pixel with no shine gets exactly the matte color. That's proved of the function that colors the pixels (`sheen.colors`). The same for a patterned ground or a black sheen, and that there's no shine in a shadow, are only tested.
 - **`panel_at` only gives panels that exist.** `View.new` gives a view of the camera's size with as many panels as the model has, and only refuses a vertex that isn't finite, a triangle with a missing vertex, bad lighting, or a camera that `Lens.of` refuses. Which panel a pixel shows, and which cameras are refused, are only tested.
-- **A swatch keeps the size and real width that it was given.** That the filter goes by them is only tested. Giving it a finish changes nothing else about it, and a sheen picture is refused exactly when it isn't the repeat's size.
+- **A swatch keeps the size in pixels, real width and real height that it was given.** It's refused exactly when its width or height is bad, with the width's problem if the width is, and otherwise the height's. The height that's worked out when none is given, and that the filter goes by these sizes, are only tested. Giving it a finish changes nothing else about it, and a sheen picture is refused exactly when it isn't the repeat's size.
 - **Storing a color in a swatch's form, and taking it back, loses nothing,** and the vector code's lookups on the way in give just what the table does. The rest of that vector code is only tested.
 - **No call panics** in making a view, a swatch or lighting, in `panel_at` and `blank`, or in filling a picture with one color, converting it to or from bytes, or halving it. There are three exceptions: a call that breaks its own `require` or a parameter's range, running out of memory, and a model with over two billion panels, triangles or vertices, which is checked at run time.
 - **Dressing can only panic where the filter reads its texels.** Those indexes come from the bits of floats, which the prover can't follow, so they're checked at run time. Given a row and a column in a level, the index is proved to be right. Picking the level, and getting the row and column from a place on the cloth, are only tested, though the last step of that is tried on every F32 that it can be given. This is proved band by band, and the few lines that hand out the bands only have steps for their indexes.
@@ -120,8 +135,8 @@ A plain swatch in shade skips the sampler unless rounding could decide its color
 
 ## What's only tested
 - The sampler keeps the exact color of a wide, plain ground in a pattern, for every value of each channel, at many sizes and slants.
-- Each pixel shows the place in the pattern that a ray through it meets, for any camera, swatch and placement. So a stripe keeps its real size.
-- Every level of a ladder keeps the swatch's mean light, stripes that run away from the camera stay sharp, and a weave that's too fine to see has its mean light. It fades as the table below shows.
+- Each pixel shows the place in the pattern that a ray through it meets, for any camera, swatch and placement, with or without a height. So a stripe keeps its real size, and a motif its real width and height.
+- Every level of a ladder keeps the swatch's mean light, stripes that run away from the camera stay sharp, and a weave that's too fine to see has its mean light. It fades as the table below shows. Stripes are about as sharp, and fade as much, in pixels that aren't square.
 - The ladder and the vector filter are within one sRGB step of slow, plain versions (src/plain.tests).
 - Each finish is within one sRGB step of its formula, against rays for any camera, lamps and normals, and against the plain filter for any sheen picture, with shines up to 2. A dark sheen picture can be further off where the shine is over 10, and one color isn't.
 - A finish only adds light, and none where no lamp reaches or the sheen is black. A panel looks the same whatever it wore before.
@@ -138,4 +153,4 @@ Stripes are too fine to see at a period of one pixel or less, and fade as it fal
 | Each stripe is one of the swatch's pixels wide | 140 | 125 | 102 | 66 | 40 | 27 |
 | Each is wider | 91 | 83 | 69 | 42 | 22 | 16 |
 
-Other slants and swatches can give a few steps more, and a pinstripe falls between the rows. Drawing at twice the size and halving the picture brings the worst down to about 75.
+Other slants and swatches can give a few steps more, and a pinstripe falls between the rows. The most that was found at any slant was the same for pixels of any shape as for square ones, and the tests hold other shapes to it: the second row then starts 95, 86 and 70. Drawing at twice the size and halving the picture brings the worst down to about 75.
