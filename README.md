@@ -119,19 +119,20 @@ A view keeps about 38 bytes for each pixel of a curved panel and 23 for each of 
     stet build bench/main.stet -o tmp/bench && tmp/bench 2048 300
 
 ## What's proved
-Apart from the two on panics, these are about calls that return. They rely on what Stet's own library claims.
-- **Dressing a panel alters no other pixel,** whether `panel_at` gives it to another panel or to the background. It's refused exactly when the panel is missing, the picture is the wrong size or the placement isn't finite, and then it alters no pixel at all.
-- **It redraws all of that panel.** Each of its pixels gets a color that the filter gave, in the new fabric and finish, for the footprint, shade and shine that were recorded for that very pixel. Sorting and packing the pixels loses no bit of those. That they were worked out rightly, that the filter's color is right, and that it doesn't depend on the pixels that are filtered beside it, are only tested.
-- **It only filters that panel's pixels.** It goes to the bands of up to 16 rows from the panel's top to its bottom, and no others. In each, it filters one recording, which has the panel's own pixels and under 16 of padding. That nothing else makes it slower in a larger picture is only tested (test/small_change.stet).
-- **A plain swatch keeps exactly its color** in `Lighting.even()`, on every pixel of the panel, for any model, camera, placement, finish and size of swatch (proved.stet), and that lighting is never refused. In other lighting, that's so wherever a pixel's shade is 1, if the cloth is matte or the pixel has no shine in any finish.
+A panel's pixels are those that `panel_at` gives to it. That it picks the right panel, and that each pixel's place on the cloth, shade and shine are worked out rightly, are only tested. The proofs rely on what Stet's own library claims, and only the last two below say anything about panics.
+- **Dressing a panel alters no other pixel,** in another panel or in the background. It's refused exactly when the panel is missing, the picture is the wrong size or the placement isn't finite, and then it alters no pixel at all.
+- **It redraws all of that panel.** Each of its pixels gets a color that the filter gave for the new swatch, from exactly what the view recorded for that pixel. That this color is right, and doesn't depend on the pixels beside it, is only tested.
+- **It only filters that panel's pixels,** and fewer than 16 spare ones in each band of rows. It visits only the bands from the panel's top to its bottom. That a larger picture doesn't slow it in some other way is only tested (test/small_change.stet).
+- **A plain swatch keeps exactly its color** in `Lighting.even()`, on every pixel of the panel, for any model, camera, placement, finish and size of swatch (proved.stet). In other lighting, it does so on each pixel that gets exactly full light, if the cloth is matte or no finish would shine there.
 - **On a plain ground, a finish darkens no channel,** and a pixel with no shine gets exactly the matte color. That's proved of the function that colors the pixels (`sheen.colors`). The same for a patterned ground or a black sheen, and that there's no shine in a shadow, are only tested.
-- **`panel_at` only gives panels that exist.** `View.new` gives a view of the camera's size with as many panels as the model has, and only refuses a vertex that isn't finite, a triangle with a missing vertex, bad lighting, or a camera that `Lens.of` refuses. Which panel a pixel shows, and which cameras are refused, are only tested.
-- **A swatch keeps the size in pixels, real width and real height that it was given.** It's refused exactly when its width or height is bad, with the width's problem if the width is, and otherwise the height's. The height that's worked out when none is given, and that the filter goes by these sizes, are only tested. Giving it a finish changes nothing else about it, and a sheen picture is refused exactly when it isn't the repeat's size.
-- **Storing a color in a swatch's form, and taking it back, loses nothing,** and the vector code's lookups on the way in give just what the table does. The rest of that vector code is only tested.
-- **No call panics** in making a view, a swatch or lighting, in `panel_at` and `blank`, or in filling a picture with one color, converting it to or from bytes, or halving it. There are three exceptions: a call that breaks its own `require` or a parameter's range, running out of memory, and a model with over two billion panels, triangles or vertices, which is checked at run time.
-- **Dressing can only panic where the filter reads its texels.** Those indexes come from the bits of floats, which the prover can't follow, so they're checked at run time. Given a row and a column in a level, the index is proved to be right. Picking the level, and getting the row and column from a place on the cloth, are only tested, though the last step of that is tried on every F32 that it can be given. This is proved band by band, and the few lines that hand out the bands only have steps for their indexes.
+- **A view has the camera's size and the model's number of panels,** and `panel_at` only gives panels that exist. `View.new` only refuses a vertex that isn't finite, a triangle with a missing vertex, a brightness that's negative or isn't finite, a lamp with no direction, or a bad camera. It never refuses `Lighting.even()`. Which cameras are bad, and which lamps have no direction, are only tested.
+- **A swatch keeps the size in pixels, real width and real height that it was given.** It's refused exactly when its width or height is bad, with the width's problem if the width is, and otherwise the height's. The height that's worked out when none is given, and that a pattern is drawn at these sizes, are only tested.
+- **Giving a swatch a finish changes nothing else about it,** and a sheen picture is refused exactly when it isn't the repeat's size in pixels. That the swatch keeps the finish and sheen that it was given is only tested.
+- **The form that a swatch stores colors in loses nothing:** any color can be converted to it and back. That a swatch holds the right pattern, in the repeat and in its smaller copies, is only tested.
+- **These calls never panic:** making a view, a swatch or lighting, `panel_at`, `blank`, and filling a picture with one color, converting it to or from bytes, or halving it. There are three exceptions: a call that breaks its own `require` or a parameter's range, running out of memory, and a model with over two billion panels, triangles or vertices.
+- **That dressing never panics is only partly proved.** Within a band of rows, it could only panic by reading outside the swatch, which is checked on every read. That it never reads outside, and that the few lines that hand out the bands never panic, are only tested.
 
-A plain swatch in shade skips the sampler unless rounding could decide its color. The bound on that rounding is proved for a model of one pixel, which shares the sampler's arithmetic (src/proofs/rounding.stet). That the sampler matches the model is only tested.
+For speed, a plain swatch in shade is only filtered where rounding could decide a pixel's color. The bound on that rounding is proved for a model of the filter (src/proofs/rounding.stet). That the filter matches the model is only tested.
 
 ## What's only tested
 - The sampler keeps the exact color of a wide, plain ground in a pattern, for every value of each channel, at many sizes and slants.
