@@ -8,7 +8,7 @@ I found one bug, in how fine weaves fade.
 
 **The right answer.** Rule 4 in NOTES.md says that a weave doesn't shimmer at a period of one pixel or less, and that from two pixels down to one it fades "within README.md's figures". README.md allows other swatches "a few steps more" than its table.
 
-**What it did.** It varied by up to two and a half times as much:
+**What it did.** It varied by up to 2.6 times as much:
 
 | Width, in mm | 2.8 | 2.48 | 2.13 | 1.77 | 1.41 |
 |-|-:|-:|-:|-:|-:|
@@ -17,7 +17,7 @@ I found one bug, in how fine weaves fade.
 | The picture's grays | 8 to 255 | 28 to 254 | 84 to 245 | 125 to 230 | 167 to 205 |
 | So they vary by | 247 | 226 | 161 | 105 | 38 |
 
-It's about the same unturned, and in pixels that aren't square. A twill of 3 by 3 pixels, white where `(x + y) % 3 == 0`, is over too, on cloth that's foreshortened 1.8 to 1 across its diagonal stripes: 57 at a period of 1.25, and 83 at 1.5. The plain weave is within the figures if each crossing is 2 by 2 pixels, or if the view is drawn at twice the size and halved.
+It's about the same unturned, and in pixels that aren't square. A twill of 3 by 3 pixels, white where `(x + y) % 3 == 0`, is over too, on cloth that's foreshortened 1.8 to 1 across its diagonal stripes: 57 at a period of 1.25, and 83 at 1.5. The plain weave is within a few steps of the figures if each crossing is 2 by 2 pixels, and well within them if the view is drawn at twice the size and halved.
 
 README.md's table was measured on stripes, and rule 4 applies it to any weave. Rule 4 also says not to soften the picture, so the owner may want the figures to change, and not the filter. If a weave's period is meant to be measured along its threads, it's the width above, and rule 4 should say so.
 
