@@ -35,3 +35,34 @@ All of it was through a caller in a project of its own, in an optimized build.
 - Views of 32,768 by 1 and by 2,048, both ways round, a swatch of 32,767 square with pixels of 8 to 1, and a `shadow_detail` of 1 and of 32,768. The slowest took 14 s.
 - Bad and extreme cameras, an empty model, and 3,000 halvings against a plain version.
 - Two gaps that the owner has accepted, a lamp under a board and a dark sheen picture, are within what README.md says.
+
+## 2027-01-07, at 52c0c4f
+The last review was mostly of the filter, so I looked at shadows, shading and ties between panels. I found two small bugs, which both need unusual input. The moiré bug above is still open.
+
+### Bug: of two panels in one plane, the later one can hide the earlier
+**Input.** Panel 0 is a rug, the square from -600 to 600 in x and z at y = 0. Panel 1 is a floor, the square from -1e9 to 1e9 at y = 0. Each has its corners and triangles in the order of README.md's board. The camera is `Camera { width: 640, height: 480, eye: vec3(1500, 1380, 2350), target: vec3(0, 0, 0) }`, and the light is even.
+
+**The right answer.** The rug shows on all 56,318 pixels that it has without the floor. The two are exactly equally near, and NOTES.md says that the earlier one then shows. README.md allows floors far wider than this one.
+
+**What it did.** The floor took all of those pixels, so the rug vanished with no warning. From the demo's `chair.camera(1000, 1000)`, half of the rug vanished, along the floor's diagonal. With a floor from -1e8 to 1e8, both were right.
+
+Thin triangles go wrong too, at ordinary sizes. Use the demo's floor, from -30,000 to 30,000, and cut the rug into 2,000 strips that run along x, of two triangles each. From `chair.camera(1000, 1000)` with its eye at (1500, 150, 2350), the floor shows through 1,466 of the rug's 48,160 pixels. If the floor is listed first, the rug shows through on 1,557. A rug of 600 strips, a grid of 600 by 600 and fans of up to 1,024 triangles were right.
+
+### Bug: a box shadows its own top, under a lamp that's overhead
+**Input.** A box has its corners at (x, z) = (-300, 0), (0, -300), (300, 0) and (0, 300), and goes from y = 0 to 100. Its top and four sides are each a panel of two triangles, with normals of zero, in `Swatch.plain(0xffffff)`. The ambient light is 0.25, and there's one lamp of 0.75, toward `vec3(angle.cos(), angle.sin(), 0)` where `angle` is `F32(90).to_radians()`. That's (-4.371139e-8, 1, 0), as any caller gets who aims a lamp by its angle. The camera is 2048 by 1536, at (0, 1500, 900), and looks at the origin.
+
+**The right answer.** The whole top is 255. It faces the lamp and nothing is above it, and rule 7 says that a convex piece casts no shadow on such a triangle.
+
+**What it did.** The top has a dark line, about three pixels wide, along its edge from (0, -300) to (300, 0). It has 1,123 pixels under 255, and pixel (1186, 406) is 146, where full shadow is 137. Heights of 60, 70, 80 and 90 have a line too, and so does an octagon that's 60 high. There's none with a lamp toward exactly (0, 1, 0), or with a `shadow_detail` of 256 or 1,024.
+
+### For the owner to decide
+- **Should a fold have a dark line where one side casts no shadow?** README.md advises `casts_shadow: false` for a floor, and says that a right angle doesn't shadow itself under a lamp that's 15 degrees above both sides. Stand a wall 800 wide and 400 high in the plane z = 0 on such a floor, with the light above but the lamp toward (2, 2, 1), which is 19 degrees above the wall. The floor gets a thin line at the wall's foot, down to 163 from 225. Away from the wall's ends, there's none if the floor casts shadows. README.md's exception for "the cloth's edge" may be meant to cover this.
+- **Should plain cloth in uniform shade be one color?** README.md's board in `Swatch.plain(0xf7f7f7)` and `Lighting { ambient: 0.25 }` is speckled, with 44,427 pixels of 133 and 27,845 of 132. So are 28 of the 256 grays at that ambient light, and none at 0.5. It's only one step, and rule 5 only promises an exact color in full light.
+
+### What else I tried
+All of it was through a caller in a project of its own, in an optimized build, apart from the demo.
+- The chair against a plain ray tracer, under five lamps with a `shadow_detail` of 4,096. All 8,100 pixels showed the right panel, and at most 9 differed on whether they're in shadow. By eye, it showed no facets under low or overhead lamps.
+- The tops of prisms of 3 to 32 sides, under lamps at every 15 degrees. Of 5,184 pictures, 21 had a false shadow like the box's. All but one had the lamp overhead, and that one was two pixels, off by up to two steps.
+- A repeat against itself turned by a quarter and placed back, or moved by whole repeats and whole turns, in pixels of several shapes. They were within a step. So was one that's tiled 2 by 2, if its sides are powers of two. One of 37 by 91 differed by up to 56 steps, which looks like the gap that NOTES.md names for such sides.
+- Redrawing times at 0, 37 and 90 degrees, on the chair and on a flat wall. The angle made little difference. A sheen took up to 1.5 times as long and a sheen picture up to 2.6, which is within this machine's noise of NOTES.md's limits.
+- The demo, with no argument and with a missing folder. Each gave a plain message.
