@@ -1,7 +1,7 @@
 import random
 import ./footprint { Footprint }
 import ./picture { Picture }
-import ./plain { any_footprints }
+import ./plain { any_footprints, contrast, mean_light }
 
 type SmallSide = Int where 1 <= it <= 24
 
@@ -88,11 +88,6 @@ fn add_scalar_sample(cloth: Swatch, level: Int, place: [F32], weight: F32, edit 
 // A column of 64 pixels, each of which covers `wide` by `high` millimeters.
 fn column(wide: F64, high: F64) -> List<Footprint> {
   List.filled_by(64, i => Footprint.of(vec2(0.3, F64(i) * high), vec2(wide, 0.0), vec2(0.0, high)))
-}
-
-// The difference between the lightest and the darkest of some grays.
-fn contrast(grays: [Color]) -> Int {
-  Int((grays.max() else panic("empty")) & 255) - Int((grays.min() else panic("empty")) & 255)
 }
 
 // One black stripe and one white, which run across the cloth.
@@ -346,8 +341,7 @@ test "stripes fade as their period falls from two pixels to one, and keep their 
       for degrees in [0.0, 45.0, 60.0, 80.0, 90.0] {
         grays = across_stripes(cloth, period, slant, degrees)
         expect contrast(grays) <= if texels_each == 1 { most_if_thin } else { most }
-        mean = grays.map(gray => plain.light_of(gray).x).sum() / F64(grays.size)
-        expect mean.is_near(0.5, 0.01)
+        expect mean_light(grays).is_near(0.5, 0.01)
       }
     }
   }
@@ -433,8 +427,7 @@ test "stripes fade as much in texels of any shape, and keep their mean light" {
       for degrees in [0.0, 45.0, 90.0] {
         grays = across_stripes(cloth, period, slant, degrees, placement)
         expect contrast(grays) <= if texels_each == 1 { most_if_thin } else { most }
-        mean = grays.map(gray => plain.light_of(gray).x).sum() / F64(grays.size)
-        expect mean.is_near(0.5, 0.01)
+        expect mean_light(grays).is_near(0.5, 0.01)
       }
     }
   }

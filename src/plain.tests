@@ -30,6 +30,15 @@ pub fn steps_apart(color: Color, light: Light) -> F64 {
   (vec3(F64(color / 65_536), F64(color / 256 % 256), F64(color % 256)) - exact).max_abs_component()
 }
 
+// The difference between the lightest and the darkest of some grays.
+pub fn contrast(grays: [Color]) -> Int {
+  Int((grays.max() else panic("empty")) & 255) - Int((grays.min() else panic("empty")) & 255)
+}
+
+pub fn mean_light(grays: [Color]) -> F64 {
+  grays.map(gray => light_of(gray).x).sum() / F64(grays.size)
+}
+
 pub data Rung { width: Int, height: Int, lights: List<Light> }
 
 // The cloth repeats forever, so any x and y will do.
@@ -38,7 +47,7 @@ pub fn Rung.at(self, x: Int, y: Int) -> Light {
 }
 
 // Blends the four texels around a point, which is measured in repeats.
-fn Rung.around(self, u: F64, v: F64) -> Light {
+pub fn Rung.around(self, u: F64, v: F64) -> Light {
   (x, y) = (u * F64(@width) - 0.5, v * F64(@height) - 0.5)
   (column, row) = (floor_of(x), floor_of(y))
   upper = @at(column, row).mix(@at(column + 1, row), x - x.floor())

@@ -1,30 +1,16 @@
 // Repeats that have their own real height.
-import upholstery { Camera, Color, Lamp, Lighting, Picture, Placement, Swatch, View }
+import upholstery { Color, Lamp, Lighting, Picture, Placement, Swatch }
 import vectors { vec2, vec3 }
 import ../src/plain
-import ./scenes { dressed, facing, sheet }
+import ./scenes { dressed, on_wall, wide_wall }
 
 const red: Color = 0xff0000
 const green: Color = 0x00ff00
 const blue: Color = 0x0000ff
 const white: Color = 0xffffff
 
-// Each pixel shows one square millimeter.
-fn wall(lighting: Lighting = Lighting.even()) -> View {
-  var panel = sheet(vec3(-300.0, 300.0, 0.0), vec3(600.0, 0.0, 0.0), vec3(0.0, -600.0, 0.0))
-  for edit vertex in panel.vertices { vertex.normal = vec3(0.0, 0.0, 1.0) }
-  View.new([panel], Camera { ..facing(300.0), width: 600, height: 600 }, lighting)
-}
-
 fn quarters(rows: Int = 64) -> Picture {
   Picture.filled_by(64, rows, (x, y) => [red, green, blue, white][y / 32 * 2 + x / 32])
-}
-
-fn on_wall(cloth: Swatch, placement: Placement = Placement {}) -> Picture {
-  view = wall()
-  var picture = view.blank(0)
-  view.dress(edit picture, 0, cloth, placement)
-  picture
 }
 
 fn is_near(color: Color, wanted: Color) -> Bool {
@@ -89,7 +75,7 @@ test "a sheen picture has the repeat's size in pixels, and fills the same rectan
   ground = Swatch.new(Picture.filled(64, 64, 0x602818), 80.0, 200.0)
   figure = Picture.filled_by(64, 64, (_, y) => if y < 32 { white } else { 0 })
   damask = ground.with_sheen_picture(:satin, figure)
-  picture = dressed(wall(Lighting { ambient: 0.25, lamps }), damask)
+  picture = dressed(wide_wall(Lighting { ambient: 0.25, lamps }), damask)
   expect is_near(picture.at(300, 290), 0xefe3e2) and is_near(picture.at(300, 310), 0x602818)
   expect damask.height_mm == 200.0
   stretched = Picture.filled(64, 160, white)

@@ -1,5 +1,5 @@
 // Small models that the tests share. Their unit is the millimeter.
-import upholstery { Camera, Color, Lighting, Panel, Picture, Swatch, Vertex, View }
+import upholstery { Camera, Color, Lighting, Panel, Picture, Placement, Swatch, Vertex, View }
 import vectors { Vec2, Vec3, vec2, vec3 }
 
 // A flat piece of cloth, with its top left corner at `corner`.
@@ -28,6 +28,20 @@ pub fn facing(distance: F32) -> Camera {
     target: Vec3.zero(),
     degrees: 90.0,
   }
+}
+
+// A wall that fills a picture of 600 by 600, each of whose pixels shows one square millimeter.
+pub fn wide_wall(lighting: Lighting = Lighting.even()) -> View {
+  var panel = sheet(vec3(-300.0, 300.0, 0.0), vec3(600.0, 0.0, 0.0), vec3(0.0, -600.0, 0.0))
+  for edit vertex in panel.vertices { vertex.normal = vec3(0.0, 0.0, 1.0) }
+  View.new([panel], Camera { ..facing(300.0), width: 600, height: 600 }, lighting)
+}
+
+pub fn on_wall(cloth: Swatch, placement: Placement = Placement {}) -> Picture {
+  view = wide_wall()
+  var picture = view.blank(0)
+  view.dress(edit picture, 0, cloth, placement)
+  picture
 }
 
 // A black stripe and then a white one, which run down the cloth.

@@ -1,0 +1,45 @@
+// A loom's file of a plain weave, which has a pixel for each crossing, and stripes like it.
+import upholstery { Lamp, Lighting, Picture, Placement, Swatch }
+import vectors { vec2, vec3 }
+import ../src/plain { contrast, mean_light }
+import ./scenes { dressed, on_wall, wide_wall }
+
+fn plain_weave() -> Picture {
+  Picture.filled_by(2, 2, (x, y) => if (x + y) % 2 == 0 { 0xffffff } else { 0 })
+}
+
+test "a plain weave fades within README.md's figures, and keeps its mean light" {
+  (width_mm, most) = each((F32(2.8), 140), (2.48, 102), (2.13, 66), (1.77, 40), (1.41, 27))
+  placement = Placement { degrees: each(F32(45), 0.0) }
+  grays = on_wall(Swatch.new(plain_weave(), width_mm), placement).pixels
+  expect contrast(grays) <= most + 5 and mean_light(grays).is_near(0.5, 0.01)
+}
+
+test "so does one that's a sheen picture" {
+  // Near the middle of the wall, satin's shine is 1.
+  lamps = [Lamp { toward: vec3(0.0, 0.0, 1.0), brightness: 1.0 }].list()
+  damask = Swatch.new(Picture.filled(2, 2, 0), 2.13).with_sheen_picture(:satin, plain_weave())
+  picture = dressed(wide_wall(Lighting { ambient: 0.0, lamps }), damask)
+  grays = Picture.filled_by(20, 20, (x, y) => picture.at(290 + x, 290 + y)).pixels
+  expect contrast(grays) <= 66 + 5 and mean_light(grays).is_near(0.5, 0.01)
+}
+
+test "stripes with a period of four pixels keep their contrast" {
+  (side, wanted) = each((2, 251), (4, 177), (64, 104))
+  repeat = Picture.filled_by(side, side, (x, _) => if 2 * x < side { 0xffffff } else { 0 })
+  expect contrast(on_wall(Swatch.new(repeat, 4.01)).pixels) >= wanted - 5
+}
+
+test "so do diagonal ones, and pinstripes whose pixels only meet at their corners" {
+  (white_count, wanted) = each((2, 255), (1, 255), (3, 249))
+  repeat = Picture.filled_by(4, 4, (x, y) => if (x + y) % 4 < white_count { 0xffffff } else { 0 })
+  expect contrast(on_wall(Swatch.new(repeat, 5.67)).pixels) >= wanted - 5
+}
+
+test "a plain weave whose crossings are three pixels wide is just blended between them" {
+  weave = plain.ladder(plain_weave())[0]
+  for i, gray in on_wall(Swatch.new(plain_weave(), 6.0)).pixels {
+    place = vec2(F64(i % 600) + 0.5, F64(i / 600) + 0.5).scale(1.0 / 6.0)
+    expect plain.steps_apart(gray, weave.around(place.x, place.y)) < 1.0
+  }
+}
