@@ -16,9 +16,9 @@ pub fn light_of(color: Color) -> Light {
   })
 }
 
-// How many sRGB steps apart a color and an exact light are, in the channel where they differ most.
-pub fn steps_apart(color: Color, light: Light) -> F64 {
-  exact = light.map(amount => {
+// Each channel of a light in sRGB steps, which aren't rounded.
+pub fn srgb_of(light: Light) -> Vec3<F64> {
+  light.map(amount => {
     255.0
       * if amount <= 0.0031308 {
         amount * 12.92
@@ -26,8 +26,12 @@ pub fn steps_apart(color: Color, light: Light) -> F64 {
         1.055 * min(amount, 1.0).pow(1.0 / 2.4) - 0.055
       }
   })
+}
 
-  (vec3(F64(color / 65_536), F64(color / 256 % 256), F64(color % 256)) - exact).max_abs_component()
+// How many sRGB steps apart a color and an exact light are, in the channel where they differ most.
+pub fn steps_apart(color: Color, light: Light) -> F64 {
+  found = vec3(F64(color / 65_536), F64(color / 256 % 256), F64(color % 256))
+  (found - srgb_of(light)).max_abs_component()
 }
 
 // The difference between the lightest and the darkest of some grays.
