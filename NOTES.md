@@ -1,12 +1,15 @@
 # Notes
 
+## Open questions
+- Should a weave whose crossings are 1 by 2 pixels or longer, such as a rib, fade within README.md's first row too? Only a plain weave with a pixel for each crossing is faded on its own, so those stay up to about 50 steps over it. So do larger checks on slanted cloth, by less. README.md has the figures.
+
 ## Rules that must always hold
 These hold in every finish, and whatever shape a swatch's pixels are. Rules 3, 4 and 12 hold for a sheen picture as they do for a repeat.
 
 1. Changing one panel's fabric never alters another panel's pixels, or the background.
 2. Changing a panel's fabric redraws all of that panel, so none of the old fabric shows, and it visits no other pixel.
 3. A stripe keeps its real size, however far away the cloth is and however finely the swatch was scanned.
-4. A weave that's too fine to see shows as its average color and doesn't shimmer, while stripes that run away from the camera stay sharp. It's too fine at a period of one pixel or less. From two pixels down to one it fades, within README.md's figures, and the picture isn't softened to lessen that moiré.
+4. A weave that's too fine to see shows as its average color and doesn't shimmer, while stripes that run away from the camera stay sharp. It's too fine at a period of one pixel or less. From two pixels down to one it fades, within README.md's figures, and the picture isn't softened to lessen that moiré. A weave's period is measured across its stripes, and a plain weave's are whichever of its diagonals look wider. That fades within the first row of those figures, or five steps more, and a twill on slanted cloth may be over them.
 5. A plain swatch comes through filtering with exactly its original color. Lighting shades it, so its color is exact in even, full light.
 6. Each pixel shows one panel, the nearest, and there are no pinholes between triangles. A seam or an outline is never a mix of two, so for smooth ones a caller draws at twice the size and halves the picture.
 7. Plain cloth never shows a shadow that nothing casts. The caller's normals decide how brightly a lamp lights the cloth, and only the triangles decide whether it reaches it. So a flat or convex piece casts no shadow on those of its own triangles whose seen side faces the lamp, with any normals, winding or unit. The one exception is the thin line at the very bottom of a sharp fold, which stays because it reads as a crease. README.md says which folds have it.
@@ -29,6 +32,8 @@ These hold in every finish, and whatever shape a swatch's pixels are. Rules 3, 4
 - If what casts shadows is over about ten million shadow pixels deep, as a lamp sees it, light can get through cloth and shadows start further from it.
 - A triangle is taken to be edge on, and isn't drawn, if it's over about 10^14 times as wide as the eye is high above it.
 - A pixel takes at most 15 samples of a swatch whose pixels are square. Any other can take up to 127, and so is slower to redraw, since fewer would blur stripes that rule 4 keeps sharp. In either, cloth that's foreshortened more than 8 to 1 blurs across its slant, rather than shimmer.
+- Fading a plain weave may cost stripes with a period of 4 pixels or more five steps of contrast, unless the cloth is foreshortened more than 8 to 1. It may alter a pixel by one step where each of the swatch's covers 3 or more of the picture's both ways, and make a scan a tenth slower to redraw.
+- A plain weave starts to fade at a period of 2.5 pixels, as stripes of one pixel do. It's only found in a patch that's at least 4 of the swatch's pixels a side, counting the repeats around it.
 - A swatch repeats forever in both directions. When it's magnified, its pixels blend smoothly.
 - A repeat fills the rectangle of its real width and height, and without a height its pixels are square. It's sized first, and then turned and moved, so its width and height turn with it.
 - Any swatch's real height can be read back, and its size in pixels reads back as it was given. A height that wasn't given is rounded to an F32, so beyond that range it reads as 0 or infinity. Giving the height that square pixels read back draws exactly the same picture.

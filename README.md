@@ -137,7 +137,7 @@ For speed, a plain swatch in shade is only filtered where rounding could decide 
 ## What's only tested
 - The sampler keeps the exact color of a wide, plain ground in a pattern, for every value of each channel, at many sizes and slants.
 - Each pixel shows the place in the pattern that a ray through it meets, for any camera, swatch and placement, with or without a height. So a stripe keeps its real size, and a motif its real width and height.
-- Every level of a ladder keeps the swatch's mean light, stripes that run away from the camera stay sharp, and a weave that's too fine to see has its mean light. It fades as the table below shows. Stripes are about as sharp, and fade as much, in pixels that aren't square.
+- Every level of a ladder keeps the swatch's mean light, stripes that run away from the camera stay sharp, and a weave that's too fine to see has its mean light. It fades as the table below shows. Stripes are about as sharp, and fade as much, in pixels that aren't square. Fading a plain weave leaves stripes with a period of 4 pixels or more as sharp, in any direction.
 - The ladder and the vector filter are within one sRGB step of slow, plain versions (src/plain.tests).
 - Each finish is within one sRGB step of its formula, against rays for any camera, lamps and normals, and against the plain filter for any sheen picture, with shines up to 2. A dark sheen picture can be further off where the shine is over 10, and one color isn't.
 - A finish only adds light, and none where no lamp reaches or the sheen is black. A panel looks the same whatever it wore before.
@@ -155,3 +155,11 @@ Stripes are too fine to see at a period of one pixel or less, and fade as it fal
 | Each is wider | 91 | 83 | 69 | 42 | 22 | 16 |
 
 Other slants and swatches can give a few steps more, and a pinstripe falls between the rows. The most that was found at any slant was the same for pixels of any shape as for square ones, and the tests hold other shapes to it: the second row then starts 95, 86 and 70. Drawing at twice the size and halving the picture brings the worst down to about 75.
+
+A weave's period is measured across its stripes, which for a plain weave are whichever of its diagonals look wider. With a pixel for each crossing, as in a loom's file, a plain weave fades within the first row, however it's turned or slanted, in pixels of any shape, and as a sheen picture too. That holds inside any patch of it that's at least 4 pixels a side, even if its threads vary a little in color, and only such patches are softened for it. With 2 or 3 pixels a side for each crossing, it's within five steps more. Other weaves can go further over, and this is the most that was found:
+
+| Their period, in pixels | 1.99 | 1.9 | 1.75 | 1.5 | 1.25 | 1 or less |
+|-|-:|-:|-:|-:|-:|-:|
+| A twill, on slanted cloth | 147 | 133 | 126 | 89 | 67 | 59 |
+| So it's over the first row by | 7 | 8 | 24 | 23 | 27 | 32 |
+| Crossings of 1 by 2 pixels or longer, or of 4 by 4 or more on slanted cloth | 191 | 174 | 143 | 108 | 76 | 45 |

@@ -37,6 +37,7 @@ fn main() {
 
   report("finishes", finishes(View.new(chair.panels(), chair.camera(500, 450)), edit rng))
   report("heights", heights(View.new(chair.panels(), chair.camera(300, 270)), edit rng))
+  report("weaves", weaves(View.new(chair.panels(), chair.camera(300, 270)), edit rng))
 }
 
 fn report(name: Str, checksum: u32) { Console.print("{name}: {checksum.hex(8)}") }
@@ -94,6 +95,31 @@ fn heights(view: View, edit rng: Rng) -> u32 {
       matte.with_sheen_picture(:satin, Picture { ..repeat, pixels: repeat.pixels.reversed() })
     for cloth in [matte, damask] {
       checksum = dressed(view, cloth, Placement { degrees: 30.0 }, checksum)
+    }
+  }
+
+  checksum
+}
+
+// The checksum of the view in plain weaves that are about as fine as its pixels, with uneven
+// threads and a patch of noise. The last two repeats are as long as any can be.
+fn weaves(view: View, edit rng: Rng) -> u32 {
+  var checksum: u32 = 0
+  for (width, height, aspect) in [
+    (2, 2, F32(1)),
+    (150, 70, 1.5),
+    (longest, 6, 1.0),
+    (6, longest, 0.5),
+  ] {
+    repeat = Picture.filled_by(width, height, (x, y) => {
+      noise = u32(rng.below(1 << 24))
+      if x > 20 and y > 20 { noise } else { (noise & 0x3f3f3f) + u32((x + y) % 2) * 0xc0c0c0 }
+    })
+
+    cloth = Swatch.new(repeat, 5.0 * F32(width), 5.0 * F32(height) * aspect)
+    damask = (copy cloth).with_sheen_picture(:satin, repeat)
+    for worn in [cloth, damask] {
+      checksum = dressed(view, worn, Placement { degrees: 30.0 }, checksum)
     }
   }
 

@@ -2,7 +2,8 @@
 //
 // A pixel takes samples in a line along its slant, its own breadth apart, with weights that fall
 // off evenly to 0 at its length. So as cloth turns away, new samples fade in, and no seam shows
-// where their number changes. Each sample blends four texels on each of two levels.
+// where their number changes. Each sample blends four texels on each of two levels. Where those
+// four are in a plain weave that's too fine to see, it fades to their mean.
 part proofs/rounding
 
 import masks
@@ -131,6 +132,10 @@ pub type Mapping {
   to_u: Vec2<F32>,
   to_v: Vec2<F32>,
   texels_per_mm: F32,
+
+  // How many columns and rows a millimeter crosses.
+  to_column: Vec2<F32>,
+  to_row: Vec2<F32>,
   fine: Levels,
   coarse: Levels,
 
@@ -153,6 +158,8 @@ pub fn Mapping.of(cloth: Swatch, placement: Placement) -> Mapping {
     to_u: to_u.to_f32(),
     to_v: to_v.to_f32(),
     texels_per_mm: F32(texels_per_mm),
+    to_column: to_u.scale(F64(cloth.width)).to_f32(),
+    to_row: to_v.scale(F64(cloth.height)).to_f32(),
     fine: Levels.of(cloth, 0),
     coarse: Levels.of(cloth, 1),
     stretch: if factor == 1.0 { none } else { Stretch { down, factor } },
@@ -281,7 +288,8 @@ inline fn scaled(root: F32, gains: Row, error: F32) -> Row {
 }
 
 // Where each lane's samples are, in repeats. Sample i is at `u + i * step_u`, with a weight of
-// `reach - |i|`. Its light is mostly from `level`, and `blend` of it is from the next.
+// `reach - |i|`. Its light is mostly from `level`, and `blend` of it is from the next. A plain
+// weave loses `fade` of its contrast.
 data Samples {
   u: Row = zeros,
   v: Row = zeros,
@@ -290,6 +298,7 @@ data Samples {
   reach: Row = zeros,
   level: [Level; lanes] = [0; lanes],
   blend: Row = zeros,
+  fade: Row = zeros,
 }
 
 // One sample on one level: the left two of its four texels, and the share that each of the four
@@ -352,7 +361,7 @@ inline fn sample_blocks<reach>(
   if blocks.is_empty() { return }
   (lefts, rights) = (texels[..texels.size - 1], texels[1..])
   var fine_taps = [Tap {}; 2 * reach - 1], coarse_taps = [Tap {}; 2 * reach - 1]
-  var ready = 0, has_coarse_ready = false, gain = zeros
+  var ready = 0, has_coarse_ready = false, fade = zeros, gain = zeros
   for at in 0..=blocks.size {
     if at + prefetch_blocks < blocks.size { blocks[at + prefetch_blocks].prefetch() }
     next = blocks[min(at, blocks.size - 1)]
@@ -366,11 +375,14 @@ inline fn sample_blocks<reach>(
 
     var light = [zeros; 3], total = zeros
     for n in 0..max(count, ready) {
-      if n < ready { fine_taps[n].add_light(lefts, rights, edit light) }
+      if n < ready { fine_taps[n].add_light(lefts, rights, fade, edit light) }
       point = samples.point(n - each_side)
       for k in 0..lanes { total[k] += point.weight[k] }
       fine_taps[n].aim(fine, point, point.fine_weight)
-      if n < ready and has_coarse_ready { coarse_taps[n].add_light(lefts, rights, edit light) }
+      if n < ready and has_coarse_ready {
+        coarse_taps[n].add_light(lefts, rights, none, edit light)
+      }
+
       if has_coarse { coarse_taps[n].aim(coarse, point, point.coarse_weight) }
     }
 
@@ -380,12 +392,12 @@ inline fn sample_blocks<reach>(
     }
 
     if at > 0 { put(at - 1, light) }
-    (ready, has_coarse_ready) = (count, has_coarse)
+    (ready, has_coarse_ready, fade) = (count, has_coarse, samples.fade)
   }
 }
 
 inline fn plan_samples<reach>(pixels: Block, mapping: Mapping) -> Samples {
-  Mapping { start, to_u, to_v, texels_per_mm, .. } = mapping
+  Mapping { start, to_u, to_v, texels_per_mm, to_column, to_row, .. } = mapping
   var samples = Samples {}
   for k in 0..lanes {
     samples.u[k] = pixels.x[k] * to_u.x + pixels.y[k] * to_u.y + start.x
@@ -402,9 +414,29 @@ inline fn plan_samples<reach>(pixels: Block, mapping: Mapping) -> Samples {
     bits = texels_wide.bits()
     samples.level[k] = min((bits >> 23) -% 127, max_levels - 1)
     samples.blend[k] = F32.from_bits((bits & 0x7f_ffff) | 0x3f80_0000) - 1.0
+
+    slant = vec2(pixels.slant_x[k], pixels.slant_y[k])
+    course = vec2(slant.dot(to_column), slant.dot(to_row))
+    samples.fade[k] = weave_fade(course, pixels.length[k], pixels.breadth[k], texels_per_mm)
   }
 
   samples
+}
+
+// How much of a plain weave's contrast a footprint takes away, from 0 to 1. `course` is how many
+// columns and rows it crosses for each millimeter of its length.
+inline fn weave_fade(course: Vec2<F32>, length: F32, breadth: F32, texels_per_mm: F32) -> F32 {
+  // This is how many stripes a pixel covers, light and dark, of the diagonal that looks wider.
+  (columns, rows) = (course.x.abs(), course.y.abs())
+  (along, across) = ((columns - rows) * length, (columns + rows) * breadth)
+  stripes = (along * along + across * across).sqrt()
+
+  // A long line of samples fades the weave by itself, so it needs less. That also spares stripes
+  // that only seem fine because a steep footprint was made broader.
+  spared = at_most(at_least(0.25 * length * texels_per_mm - 0.5, 0.0), 1.25)
+
+  // Otherwise it fades just as stripes of one texel do on their way to level 1.
+  at_most(at_least(stripes * overlap - 1.0 - spared, 0.0), 1.0)
 }
 
 // How many samples on each side of the middle one have any weight in any lane.
@@ -443,7 +475,7 @@ inline fn Samples.point(self, sample: Int) -> Point {
 
 // Splits a place into the bits of `whole` plus a whole number, and the rest. That rounds down,
 // except that a whole number may give the one before it. That texel then has no share, so the light
-// is the same.
+// is the same, unless only one of the two cells is in a plain weave.
 inline fn split(place: F32) -> (u32, F32) {
   rounded = place + (whole - 0.5)
   (rounded.bits(), place - (rounded - whole))
@@ -473,9 +505,10 @@ inline fn Tap.aim(edit self, levels: Levels, point: Point, weight: Row) {
   }
 }
 
-// `rights` is one texel on from `lefts`, and as long, so one test of an index serves for both.
-inline fn Tap.add_light(self, lefts: [Texel], rights: [Texel], edit light: Lights) {
-  Tap { above, below, shares } = self
+// `rights` is one texel on from `lefts`, and as long, so one test of an index serves for both. A
+// coarser level has no weave to fade.
+inline fn Tap.add_light(self, lefts: [Texel], rights: [Texel], fade: Row?, edit light: Lights) {
+  Tap { above, below, .. } = self
   var found = [[Texel(0); lanes]; 4]
   for k in 0..lanes {
     (found[0][k], found[1][k]) = (lefts[Int(above[k])], rights[Int(above[k])])
@@ -483,6 +516,17 @@ inline fn Tap.add_light(self, lefts: [Texel], rights: [Texel], edit light: Light
 
   for k in 0..lanes {
     (found[2][k], found[3][k]) = (lefts[Int(below[k])], rights[Int(below[k])])
+  }
+
+  var shares = @shares
+  if fade is some(it) and masks.bitmask_x16(k => found[0][k] & texel.woven != 0) != 0 {
+    for k in 0..lanes {
+      part = if found[0][k] & texel.woven != 0 { it[k] } else { 0.0 }
+      even = 0.25 * (shares[0][k] + shares[1][k] + shares[2][k] + shares[3][k])
+      for corner in 0..4 {
+        shares[corner][k] = (even - shares[corner][k]).mul_add(part, shares[corner][k])
+      }
+    }
   }
 
   for corner in 0..4 {

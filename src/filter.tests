@@ -32,12 +32,15 @@ fn filtered(
 
 // One pixel at a time, with every rounding that the vector code has.
 fn scalar_color(seen: Footprint, shade: F32, cloth: Swatch, placement: Placement) -> Color {
-  Mapping { start, to_u, to_v, texels_per_mm, stretch, .. } = Mapping.of(cloth, placement)
+  Mapping { start, to_u, to_v, texels_per_mm, to_column, to_row, stretch, .. } =
+    Mapping.of(cloth, placement)
   (covered, most) = if stretch is some(it) { (scalar_remeasured(seen, it), 64) } else { (seen, 8) }
   step = at_least(covered.breadth, 1.0 / (texels_per_mm * 1.25))
   reach = at_most(at_least(covered.length / step, 1.0), F32(most))
   bits = at_least(covered.breadth * texels_per_mm * 1.25, 1.0).bits()
   (level, blend) = (Int(bits >> 23) - 127, F32(bits & 0x7f_ffff) / 8_388_608.0)
+  course = vec2(covered.slant.dot(to_column), covered.slant.dot(to_row))
+  fade = weave_fade(course, covered.length, covered.breadth, texels_per_mm)
   var light = [F32(0); 3], total = F32(0)
   for i in 1 - most..most {
     weight = at_least(reach - F32(i.abs()), 0.0)
@@ -47,8 +50,15 @@ fn scalar_color(seen: Footprint, shade: F32, cloth: Swatch, placement: Placement
     })
 
     total += weight
-    add_scalar_sample(cloth, min(level, cloth.top), place, weight - weight * blend, edit light)
-    add_scalar_sample(cloth, min(level + 1, cloth.top), place, weight * blend, edit light)
+    add_scalar_sample(
+      cloth,
+      min(level, cloth.top),
+      place,
+      weight - weight * blend,
+      fade,
+      edit light,
+    )
+    add_scalar_sample(cloth, min(level + 1, cloth.top), place, weight * blend, fade, edit light)
   }
 
   gain = shade / total
@@ -69,20 +79,39 @@ fn scalar_remeasured(seen: Footprint, by: Stretch) -> Footprint {
   }
 }
 
-fn add_scalar_sample(cloth: Swatch, level: Int, place: [F32], weight: F32, edit light: [F32; 3]) {
+fn add_scalar_sample(
+  cloth: Swatch,
+  level: Int,
+  place: [F32],
+  weight: F32,
+  fade: F32,
+  edit light: [F32; 3],
+) {
   (width, height) = (swatch.side_at(cloth.width, level), swatch.side_at(cloth.height, level))
   (x, y) = (place[0].mul_add(F32(width), 0.5), place[1].mul_add(F32(height), 0.5))
-  (column, row) = (x.to_int() else panic("not finite"), y.to_int() else panic("not finite"))
+  (column, row) = (cell_at(x), cell_at(y))
   lower = weight * (y - F32(row))
-  for down, row_share in [weight - lower, lower] {
+  shares = [weight - lower, lower].flat_map(row_share => {
     right_share = row_share * (x - F32(column))
-    for across, share in [row_share - right_share, right_share] {
-      found = cloth.texels[cloth.starts[level] + (row + down) * (width + 2) + column + across]
-      for channel, root in [texel.red(found), texel.green(found), texel.blue(found)] {
-        light[channel] = (root * share).mul_add(root, light[channel])
-      }
+    [row_share - right_share, right_share].list()
+  })
+
+  first = cloth.starts[level] + row * (width + 2) + column
+  even = 0.25 * (shares[0] + shares[1] + shares[2] + shares[3])
+  is_woven = cloth.texels[first] & texel.woven != 0
+  for corner, unfaded in shares {
+    share = if is_woven { (even - unfaded).mul_add(fade, unfaded) } else { unfaded }
+    found = cloth.texels[first + corner / 2 * (width + 2) + corner % 2]
+    for channel, root in [texel.red(found), texel.green(found), texel.blue(found)] {
+      light[channel] = (root * share).mul_add(root, light[channel])
     }
   }
+}
+
+// A place that's on the line between two cells is in the even one.
+fn cell_at(place: F32) -> Int {
+  below = place.to_int() else panic("not finite")
+  if F32(below) == place { below - below % 2 } else { below }
 }
 
 // A column of 64 pixels, each of which covers `wide` by `high` millimeters.
@@ -106,8 +135,9 @@ test "the filter matches the plain one" (
   shift: i8,
   dimming: u8,
   aspect: plain.Aspect,
+  has_weave: Bool,
 ) {
-  repeat = plain.noise(width, height, seed)
+  repeat = plain.design(width, height, seed, has_weave)
   height_mm = plain.height_for(repeat, 30.0, aspect)
   rungs = plain.ladder(repeat)
   placement = Placement { degrees: F32(turn), origin_mm: vec2(F32(shift), 3.0) }
@@ -126,8 +156,9 @@ test "the filter gives exactly the scalar version's colors" (
   turn: i16,
   dimming: u8,
   aspect: plain.Aspect,
+  has_weave: Bool,
 ) {
-  repeat = plain.noise(width, height, seed)
+  repeat = plain.design(width, height, seed, has_weave)
   cloth = Swatch.new(repeat, 30.0, plain.height_for(repeat, 30.0, aspect))
   placement = Placement { degrees: F32(turn), origin_mm: vec2(-7.0, 3.0) }
   shade = 1.25 - F32(dimming) / 256.0
@@ -140,7 +171,8 @@ test "the filter gives exactly the scalar version's colors" (
 }
 
 test "it does so on texels' centers and edges, and at the ends of F32's range" {
-  cloth = Swatch.new(plain.noise(8, 4, 1), each(F32(1e-45), 8.0, F32.max_value()))
+  repeat = each(plain.noise(8, 4, 1), plain_weave())
+  cloth = Swatch.new(repeat, each(F32(1e-45), 8.0, F32.max_value()))
   step = each(0.0, 1e-40, 1.0, 2.0, 3e38, 1e60)
   footprints = [-1e-30, 0.0, 0.5, 1.0, 1.5, 2.5, 7.5, 8.0, 1e9, 3e38].map(
     x => Footprint.of(vec2(x, x), vec2(step, 0.0), vec2(0.0, 1.0))
@@ -218,7 +250,7 @@ test "the sampler rounds just as the model that its error is proved on" (seed: u
 }
 
 test "a pixel's color doesn't depend on the block that it's in" {
-  cloth = Swatch.new(plain.noise(16, 16, 1), 30.0, each(F32(30), 4.0, 200.0))
+  cloth = Swatch.new(plain.design(16, 16, 1, each(false, true)), 30.0, each(F32(30), 4.0, 200.0))
   footprints = any_footprints(2069, 2)
   expect filtered(footprints.reversed(), 0.8, cloth) == filtered(footprints, 0.8, cloth).reversed()
 }
@@ -444,6 +476,10 @@ fn Sight.colors(self) -> List<Color> {
   filtered(@footprints(), 1.0, Swatch.new(@repeat, @size_mm.x, @size_mm.y), @placement)
 }
 
+fn plain_weave() -> Picture {
+  Picture.filled_by(2, 2, (x, y) => if x == y { 0 } else { 0xffffff })
+}
+
 const diagonals: [Vec2<F64>; 2] = [vec2(0.5, 0.5), vec2(0.5, -0.5)]
 
 test "a plain weave fades as thin stripes do, in any colors, however it's laid and seen" (
@@ -494,9 +530,43 @@ test "so does one whose crossings differ a little, in a corner of a design" (see
   }
 }
 
+test "twills and other weaves go no further over those figures than README.md says" {
+  (period, most_in_twill, most) = each(
+    (1.99, 147, 191),
+    (1.9, 133, 174),
+    (1.75, 126, 143),
+    (1.5, 89, 108),
+    (1.25, 67, 76),
+    (1.0, 59, 45),
+  )
+
+  var rng = random.new(1)
+  for (side, white_count) in [(3, 1), (3, 2), (4, 1), (4, 2), (5, 1), (7, 1)] {
+    twill = Picture.filled_by(side, side, (x, y) => if (x + y) % side < white_count {
+      0xffffff
+    } else {
+      0
+    })
+
+    wave = vec2(1.0, 1.0).scale(1.0 / F64(side))
+    for _ in 0..20 {
+      expect contrast(Sight.any(twill, [wave], period, edit rng).colors()) <= most_in_twill
+    }
+  }
+
+  for (wide, high) in [(1, 2), (1, 3), (4, 4), (16, 16)] {
+    checks = Picture.filled_by(2 * wide, 2 * high, (x, y) => plain_weave().at(x / wide, y / high))
+    waves = diagonals.map(wave => wave.over(vec2(F64(wide), F64(high))))
+    for _ in 0..20 {
+      expect contrast(Sight.any(checks, waves, period, edit rng).colors()) <= most
+    }
+  }
+}
+
 // How many steps of contrast the filter loses, beside one that knows nothing of weaves.
 fn Sight.lost_contrast(self) -> F64 {
-  (rungs, size_mm) = (plain.ladder(@repeat), @size_mm.to_f64())
+  rungs = plain.ladder(@repeat).map(rung => plain.Rung { ..rung, woven: Set() })
+  size_mm = @size_mm.to_f64()
   lights = @footprints().map(covered => plain.filtered(rungs, size_mm, @placement, covered))
   grays = lights.map(light => plain.srgb_of(light).x)
   (grays.max() else panic("empty")) - (grays.min() else panic("empty")) - F64(contrast(@colors()))
@@ -514,10 +584,6 @@ test "stripes with a period of four pixels or more stay sharp, in any direction,
 
   wave = vec2(F64(across), F64(down)).scale(1.0 / F64(side))
   expect Sight.any(repeat, [wave], 4.0 + 4.0 * rng.float().powi(4), edit rng).lost_contrast() < 1.5
-}
-
-fn plain_weave() -> Picture {
-  Picture.filled_by(2, 2, (x, y) => if x == y { 0 } else { 0xffffff })
 }
 
 test "so do a plain weave's own diagonals" (seed: u32) {

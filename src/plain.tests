@@ -43,20 +43,53 @@ pub fn mean_light(grays: [Color]) -> F64 {
   grays.map(gray => light_of(gray).x).sum() / F64(grays.size)
 }
 
-pub data Rung { width: Int, height: Int, lights: List<Light> }
+// `woven` has the top left corner of each cell that's in a plain weave.
+pub data Rung { width: Int, height: Int, lights: List<Light>, woven: Set<(Int, Int)> = Set() }
 
 // The cloth repeats forever, so any x and y will do.
 pub fn Rung.at(self, x: Int, y: Int) -> Light {
   @lights[y.floor_mod(@height) * @width + x.floor_mod(@width)]
 }
 
-// Blends the four texels around a point, which is measured in repeats.
-pub fn Rung.around(self, u: F64, v: F64) -> Light {
+// Blends the four texels around a point, which is measured in repeats. A plain weave loses `fade`
+// of its contrast.
+pub fn Rung.around(self, u: F64, v: F64, fade: F64 = 0.0) -> Light {
   (x, y) = (u * F64(@width) - 0.5, v * F64(@height) - 0.5)
   (column, row) = (floor_of(x), floor_of(y))
   upper = @at(column, row).mix(@at(column + 1, row), x - x.floor())
   lower = @at(column, row + 1).mix(@at(column + 1, row + 1), x - x.floor())
-  upper.mix(lower, y - y.floor())
+  light = upper.mix(lower, y - y.floor())
+  if not @woven.has((column.floor_mod(@width), row.floor_mod(@height))) { return light }
+  sum = @at(column, row) + @at(column + 1, row) + @at(column, row + 1) + @at(column + 1, row + 1)
+  light.mix(sum.scale(0.25), fade)
+}
+
+fn is_crossed(repeat: Picture, x: Int, y: Int) -> Bool {
+  var gap = 0, spread = 0
+  for unit in [65_536, 256, 1] {
+    [falling, rising] = [[(x, y), (x + 1, y + 1)], [(x + 1, y), (x, y + 1)]].map(ends => {
+      ends
+        .map(((i, j)) => Int(repeat.at(i % repeat.width, j % repeat.height)) / unit % 256)
+        .sorted()
+    }) else panic("there are two")
+
+    gap = max(gap, max(falling[0] - rising[1], rising[0] - falling[1]))
+    spread = max(spread, max(falling[1] - falling[0], rising[1] - rising[0]))
+  }
+
+  2 * gap > spread
+}
+
+// The cells of every patch of three by three that are all crossed.
+pub fn woven_cells(repeat: Picture) -> Set<(Int, Int)> {
+  Picture { width, height, .. } = repeat
+  var found = Set<(Int, Int)>()
+  for at in 0..width * height {
+    patch = List.filled_by(9, i => ((at % width + i % 3) % width, (at / width + i / 3) % height))
+    if patch.all(((x, y)) => is_crossed(repeat, x, y)) { found.extend(patch) }
+  }
+
+  found
 }
 
 fn floor_of(place: F64) -> Int { place.floor().to_int() else panic("not finite") }
@@ -82,7 +115,12 @@ fn Rung.narrowed_and_turned(self) -> Rung {
 
 pub fn ladder(repeat: Picture) -> List<Rung> {
   var rungs: List<Rung> = [
-    Rung { width: repeat.width, height: repeat.height, lights: repeat.pixels.map(light_of) },
+    Rung {
+      width: repeat.width,
+      height: repeat.height,
+      lights: repeat.pixels.map(light_of),
+      woven: woven_cells(repeat),
+    },
   ]
   while rungs.last() is some(above) and above.lights.size > 1 {
     rungs.push(above.narrowed_and_turned().narrowed_and_turned())
@@ -119,12 +157,19 @@ pub fn filtered(
   while 2.0 * texel <= sample { (level, texel) = (level + 1, 2.0 * texel) }
   (fine, coarse) = (rungs[min(level, rungs.size - 1)], rungs[min(level + 1, rungs.size - 1)])
 
+  // A plain weave's period is that of whichever diagonal looks wider. It fades as that falls from
+  // 2.5 pixels to 1.25, and later under a footprint that's over two texels long.
+  periods =
+    [vec2(0.5, 0.5), vec2(0.5, -0.5)].map(wave => 1.0 / wave.dot(along).hypot(wave.dot(across)))
+  delay = ((longest.length() - 2.0) / 4.0).clamp(0.0, 1.25)
+  fade = (2.5 / max(periods[0], periods[1]) - 1.0 - delay).clamp(0.0, 1.0)
+
   var sum = vec3(0.0, 0.0, 0.0), total = 0.0
   for i in -70..=70 {
     weight = max(longest.length(), gap) - F64(i.abs()) * gap
     if weight <= 0.0 { continue }
     at = (center + longest.normalize_or_zero().scale(F64(i) * gap)).over(sides)
-    light = fine.around(at.x, at.y).mix(coarse.around(at.x, at.y), sample / texel - 1.0)
+    light = fine.around(at.x, at.y, fade).mix(coarse.around(at.x, at.y), sample / texel - 1.0)
     sum = sum + light.scale(weight)
     total += weight
   }
@@ -149,6 +194,21 @@ pub fn size_of(repeat: Picture, width_mm: F32, height_mm: F32?) -> Vec2<F64> {
 pub fn noise(width: Side, height: Side, seed: u32) -> Picture {
   var rng = random.new(seed)
   Picture.filled_by(width, height, (_, _) => u32(rng.below(1 << 24)))
+}
+
+// Noise, or noise with a plain weave of uneven threads in some of it, which may wrap around.
+pub fn design(width: Side, height: Side, seed: u32, has_weave: Bool) -> Picture {
+  grain = noise(width, height, seed)
+  if not has_weave { return grain }
+  var rng = random.new(~seed)
+  (left, top) = (rng.below(width), rng.below(height))
+  (wide, high) = (1 + rng.below(width + 4), 1 + rng.below(height + 4))
+  (threads, uneven) = (noise(2, 1, ~seed), Color(((1 << rng.below(8)) - 1) * 0x01_0101))
+  Picture.filled_by(width, height, (x, y) => {
+    (column, row) = ((x + left) % width, (y + top) % height)
+    if column >= wide or row >= high { return grain.at(x, y) }
+    threads.at((column + row) % 2, 0) ^ (grain.at(x, y) & uneven)
+  })
 }
 
 // What a finish multiplies a lamp's light by. All three are unit vectors.

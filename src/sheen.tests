@@ -18,8 +18,8 @@ fn blocks_of(footprints: [Footprint], shades: [F32]) -> List<Block> {
 }
 
 fn any_repeat(width: SmallSide, height: SmallSide, seed: u32, is_plain: Bool) -> Picture {
-  noise = plain.noise(width, height, seed)
-  if is_plain { Picture.filled(width, height, noise.at(0, 0)) } else { noise }
+  design = plain.design(width, height, seed, seed % 2 == 1)
+  if is_plain { Picture.filled(width, height, design.at(0, 0)) } else { design }
 }
 
 test "a finish adds its filtered sheen times the shine, as the plain filter has it" (

@@ -7,6 +7,7 @@ import ./finish { Finish }
 import ./picture { Color, Picture, Side, max_side }
 import ./problem { Problem }
 import ./texel { Row, Texel, lanes, zeros }
+import ./weave
 
 // Enough rungs to halve the largest picture down to one texel.
 pub const max_levels = 16
@@ -201,6 +202,7 @@ fn build(repeat: Picture, width_mm: F32, height_mm: F32) -> Swatch {
   var texels = List<Texel>.filled(size, 0)
   fill_level(edit texels, width, height, (first_row, edit rows) => {
     convert_rows(repeat, first_row, edit rows)
+    weave.mark_rows(repeat, first_row, edit rows)
   })
 
   for level in 1..=top {

@@ -62,14 +62,15 @@ test "each texel is exactly what the scalar version gives" (
   width: SmallWidth,
   height: SmallSide,
   seed: u32,
+  has_weave: Bool,
 ) {
-  repeat = plain.noise(width, height, seed)
-  swatch = Swatch.new(repeat, 50.0)
+  repeat = plain.design(width, height, seed, has_weave)
+  (swatch, woven) = (Swatch.new(repeat, 50.0), plain.woven_cells(repeat))
   for level in 0..=swatch.top {
     for y in 0..side_at(height, level) {
       for x in 0..side_at(width, level) {
         expected = if level == 0 {
-          texel.of_color(repeat.at(x, y))
+          texel.of_color(repeat.at(x, y)) | (if woven.has((x, y)) { texel.woven } else { 0 })
         } else {
           swatch.scalar_below(level - 1, x, y)
         }
