@@ -14,6 +14,18 @@ pub fn sheet(corner: Vec3<F32>, right: Vec3<F32>, down: Vec3<F32>) -> Panel {
   Panel { vertices, triangles: [[0, 1, 2], [0, 2, 3]] }
 }
 
+// A flat, convex piece with these corners, as a fan of triangles.
+pub fn polygon(corners: [Vec3<F32>]) -> Panel {
+  Panel {
+    vertices: corners.map(position => Vertex {
+      position,
+      normal: Vec3.zero(),
+      cloth_mm: Vec2.zero(),
+    }),
+    triangles: List.filled_by(corners.size - 2, i => [0, u32(i + 1), u32(i + 2)]),
+  }
+}
+
 // A sheet at z = 0, whose top left corner is at the top left of `facing(20.0)`.
 pub fn wall() -> Panel {
   sheet(vec3(-20.0, 20.0, 0.0), vec3(400.0, 0.0, 0.0), vec3(0.0, -400.0, 0.0))

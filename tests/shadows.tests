@@ -3,7 +3,7 @@ import random { Rng }
 import upholstery { Camera, Lamp, Lighting, Panel, Picture, Swatch, Vertex, View }
 import vectors { Vec2, Vec3, vec2, vec3 }
 import ./rays { any_camera, any_point, hit_on, ray_through }
-import ./scenes { dressed, facing, sheet }
+import ./scenes { dressed, facing, polygon, sheet }
 
 fn one_lamp(toward: Vec3<F32>, shadow_detail: upholstery.Side = 512) -> Lighting {
   Lighting { ambient: 0.25, lamps: [Lamp { toward, brightness: 0.75 }], shadow_detail }
@@ -114,6 +114,28 @@ test "a box whose normals are averaged over its seams has no dark lines" {
   var box = Panel { vertices, triangles: [] }
   for [a, b, c, d] in sides { box.triangles.extend([[a, b, c], [a, c, d]]) }
   expect count_shadowed([box], seen_from(vec3(500, 450, 1100)), one_lamp(vec3(1, 6, 1))) == 0
+}
+
+// An upright piece, given the corners of its top. That's its first panel, and each side is another.
+fn prism(top: [Vec3<F32>], base_y: F32) -> List<Panel> {
+  sides = List.filled_by(top.size, i => {
+    (from, to) = (top[i], top[(i + 1) % top.size])
+    polygon([vec3(from.x, base_y, from.z), vec3(to.x, base_y, to.z), to, from])
+  })
+
+  [polygon(top)].list() + sides
+}
+
+test "a box's top is evenly lit by a lamp that's aimed overhead by a cosine" {
+  set_time_limit(120s)
+  (height, cosine) = each((F32(100), F32(-4.371139e-8)), (60.0, -4.371139e-8), (100.0, 4.371139e-8))
+  corners: [(F32, F32); 4] = [(-300, 0), (0, -300), (300, 0), (0, 300)]
+  box = prism(corners.map(((x, z)) => vec3(x, height, z)), 0.0)
+  camera = Camera { ..seen_from(vec3(0, 1500, 900)), width: 2048, height: 1536 }
+  view = View.new(box, camera, one_lamp(vec3(cosine, 1.0, 0.0)))
+  var picture = view.blank(0xffffff)
+  view.dress(edit picture, 0, Swatch.plain(0xffffff))
+  expect view.panel_at(1186, 406) == 0 and picture.pixels.count(gray => gray != 0xffffff) == 0
 }
 
 test "a card's shadow falls on the board, and the rest of it is even" {

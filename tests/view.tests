@@ -5,7 +5,7 @@ import upholstery {
 import vectors { Vec2, Vec3, vec2, vec3 }
 import ../src/plain
 import ./rays { Hit, any_camera, any_point, hit_on, ray_through }
-import ./scenes { dressed, evenly_lit, facing, is_light, sheet, stripes, wall }
+import ./scenes { dressed, evenly_lit, facing, is_light, polygon, sheet, stripes, wall }
 
 // Three sheets that may overlap, cross, or reach behind the eye of `facing(20.0)`.
 fn jumble(seed: u32) -> List<Panel> {
@@ -226,15 +226,9 @@ test "a floor of any width shows wherever a ray meets it, with no pinholes" (see
   }
 }
 
-fn triangle_of(positions: [Vec3<F32>]) -> Panel {
-  vertices =
-    positions.map(position => Vertex { position, normal: Vec3.zero(), cloth_mm: Vec2.zero() })
-  Panel { vertices, triangles: [[0, 1, 2]] }
-}
-
 test "a needle that passes close by the eye is the same whichever corner is first" {
   tip = vec3(F32(-22_275_806), 95_440_696, -100_822_752).scale(F32(each(1..=10)))
-  needle = triangle_of([vec3(-3.741, 2.171, 0.592), vec3(-15.473, -0.014, -15.696), tip])
+  needle = polygon([vec3(-3.741, 2.171, 0.592), vec3(-15.473, -0.014, -15.696), tip])
   camera = Camera { ..facing(1.0), eye: vec3(-9.306, -0.894, -5.51) }
   tip_first = Panel { ..needle, triangles: [[2, 0, 1]] }
   expected = dressed(evenly_lit([needle], camera), Swatch.plain(0xffffff))
@@ -247,7 +241,7 @@ test "a needle shows just where a ray meets it, on its lit side, whichever corne
   var rng = random.new(seed)
   (a, b) = (any_point(edit rng).scale(40.0), any_point(edit rng).scale(40.0))
   tip = any_point(edit rng).scale(1e10.pow(rng.float().sqrt()))
-  needle = triangle_of([a, b, tip].map(at => at.to_f32()))
+  needle = polygon([a, b, tip].map(at => at.to_f32()))
   up = (b - a).cross(tip - a).normalize_or_zero()
   eye = ((a + b).scale(0.5) + up.scale(0.1 + rng.float())).to_f32()
   camera = Camera { ..any_camera(edit rng), eye, degrees: 120.0 }
