@@ -256,6 +256,41 @@ test "a convex piece of any shape casts no shadow on its own triangles that face
   }
 }
 
+test "nor on a top of any slope, if its sides are all but edge on and lie on shadow pixels' centers" (
+  seed: u32,
+) {
+  var rng = random.new(seed)
+  for _ in 0..10 {
+    // A shadow pixel is one unit, so these edges run along rows, columns and diagonals of them.
+    detail = 12 + rng.below(30)
+    (wide, deep, cut) = (F64(detail), 6.5 + F64(rng.below(5)), 1.5 + F64(rng.below(4)))
+    outline = [
+      (0.0, 0.0),
+      (wide, 0.0),
+      (wide, deep - cut),
+      (wide - cut, deep),
+      (cut, deep),
+      (0.0, deep - cut),
+    ]
+    (turn, slope) = (
+      [vec2(1.0, 0.0), vec2(0.0, 1.0), vec2(-1.0, 0.0), vec2(0.0, -1.0)][rng.below(4)],
+      vec2(F64(rng.below(9) - 4), F64(rng.below(9) - 4)),
+    )
+    top = outline.map(((x, z)) => {
+      at = vec2(x - wide / 2.0, z - 4.0).rotate(turn)
+      vec3(at.x, at.dot(slope), at.y).to_f32()
+    })
+
+    height = 200.0 * 100.0.pow(rng.float())
+    lean = any_point(edit rng).scale(1e-4 * 0.01.pow(rng.float()) / height)
+    lighting = one_lamp(vec3(lean.x, 1.0, lean.z).to_f32(), detail)
+    camera = Camera { ..facing(1.0), eye: vec3(0, 400, 1), degrees: F32(0.16 * wide) }
+    for probe in probes_of(prism(top, F32(-height)), camera, lighting, edit rng) {
+      if probe.panel == 0 { expect probe.gray == probe.unshadowed }
+    }
+  }
+}
+
 test "a fold that the lamp shines into has no dark line along it" {
   (start, along) = (vec3(F32(-3), 30.0, 0.0), vec3(F32(6), -60.0, 0.0))
   sides = [F32(-30), 30.0].map(x => sheet(start, vec3(x, x / 10.0, 30.0), along))

@@ -193,6 +193,32 @@ test "a cover hides what's under it, from so far away that there's no perspectiv
   expect evenly_lit([cover, wall()], camera).panel_at(20, 20) == 0
 }
 
+test "a cover of any slope hides a sheet that's all but edge on, along a line of pixels' centers" (
+  seed: u32,
+) {
+  var rng = random.new(seed)
+  (slope, gap) = (F32(rng.float() - 0.5), F32(0.01 + rng.float()))
+  aside = F32(1e-4 * 0.01.pow(rng.float()))
+
+  // The sheet stands upright, or else it's level.
+  (right, up) = (vec3(F32(1), 0, 0), vec3(F32(0), 1, 0))
+  for (along, across) in [(up, right), (right, up)] {
+    edge = along + vec3(0.0, 0.0, slope)
+    cover = sheet((edge + across).scale(-200.0), edge.scale(400.0), across.scale(400.0))
+    behind = sheet(edge.scale(-9.0) - vec3(0.0, 0.0, gap), edge.scale(18.0), vec3(0.0, 0.0, -200.0))
+    camera = Camera {
+      ..facing(40.0),
+      width: 41,
+      height: 41,
+      eye: across.scale(aside) + facing(40.0).eye,
+    }
+
+    for view in [evenly_lit([cover, behind], camera), evenly_lit([behind, cover], camera)] {
+      for i in 0..41 * 41 { expect view.panel_at(i % 41, i / 41) == view.panel_at(0, 0) }
+    }
+  }
+}
+
 // A level square at y = 0, which reaches this far from the origin.
 fn floor_of(reach: F32) -> Panel {
   sheet(vec3(-reach, 0.0, -reach), vec3(2.0 * reach, 0.0, 0.0), vec3(0.0, 0.0, 2.0 * reach))
