@@ -143,8 +143,8 @@ For speed, a plain swatch in shade is only filtered where rounding could decide 
 - A finish only adds light, and none where no lamp reaches or the sheen is black. A panel looks the same whatever it wore before.
 - The vector code for the filter, the ladder, halving, shadow maps, footprints and matte shading gives exactly what a scalar version does.
 - The tests pass on an optimized build too (test/optimized_tests.sh). Optimized builds, with and without AVX-512, draw a few hundred pictures exactly as a build without vectors does (test/vector_code.sh), and as they were recorded (test/same_pictures.sh).
-- Each pixel shows the panel that a ray through it meets first, with no pinholes between triangles. That includes cameras up to a billion units away, triangles up to a billion units long, and floors up to a trillion times as wide as the camera is high.
-- All that's said under Shadows, for generated sheets, folds and convex pieces with any normals, in any unit, and that the chair's seat shows no facets from its own shadow under one lamp, in any finish.
+- Each pixel shows the panel that a ray through it meets first, with no pinholes between triangles. That includes cameras up to a billion units away, triangles up to a billion units long, floors up to a trillion times as wide as the camera is high, and sheets that are all but edge on.
+- All that's said under Shadows, for generated sheets, folds and convex pieces with any normals, in any unit, even with sides that are all but edge on to the lamp, and that the chair's seat shows no facets from its own shadow under one lamp, in any finish.
 - Shading, on a few scenes that were worked out by hand. The order of the vertices, and any that no triangle uses, make no difference.
 
 Stripes are too fine to see at a period of one pixel or less, and fade as it falls from two pixels to one. This is the most that black and white ones were found to vary, in sRGB steps of 255, at any of the slants that the tests try:

@@ -22,6 +22,11 @@ pub type Lens {
   to_y: Vec3<F64>,
   ahead: Vec3<F64>,
 
+  // How much nearer than it is a triangle may be drawn, as a part of its distance. It's a
+  // thousandth of a pixel's width there, so only one that's within 0.1 degrees of edge on has to be
+  // moved back.
+  pub readonly leeway: F64,
+
   // A ray through the picture's top left corner, and what one pixel to the right or down adds to
   // it.
   corner: Vec3<F64>,
@@ -43,6 +48,7 @@ pub fn Lens.of(camera: Camera) -> Lens fails Problem {
     to_x: right.scale(focal_length) + ahead.scale(middle_x),
     to_y: down.scale(focal_length) + ahead.scale(middle_y),
     ahead,
+    leeway: 0.001 / focal_length,
     corner: ahead.scale(focal_length) - right.scale(middle_x) - down.scale(middle_y),
     right,
     down,

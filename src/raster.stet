@@ -2,12 +2,13 @@
 //
 // It works before the division by distance (Olano and Greer, 1997), so a triangle that reaches
 // behind the eye needs no clipping, and there's no near or far limit.
-import vectors { Vec3 }
-import ./limits { at_least }
+import vectors { Vec2, Vec3, vec2 }
+import ./limits { at_least, at_most }
 import ./picture { Side }
 
 // Each edge is moved out by this many pixels, which is far more than rounding moves it. So a pixel
 // on a shared edge or corner is never missed, and if two triangles get it, the nearer one wins.
+// Its box is moved out as much, or a sharp corner would be moved much further.
 pub const slack = 1e-6
 
 // A triangle has to be nearer by this part of the distance to take a pixel from an earlier one.
@@ -18,8 +19,9 @@ const tie = 1e-11
 pub type Corner = Vec3<F64>
 
 // For each corner, its weight at a pixel is `Vec3(x, y, 1).dot(weights)`. The three add up to one
-// over the distance, and none is negative inside the triangle.
-pub type Triangle { pub readonly weights: [Vec3<F64>; 3], top: F64, bottom: F64 }
+// over the distance, and none is negative inside the triangle. `low` and `high` are the corners of
+// its box in the picture.
+pub type Triangle { pub readonly weights: [Vec3<F64>; 3], low: Vec2<F64>, high: Vec2<F64> }
 
 // Returns none for a triangle that's behind the eye, or thinner than the slack.
 pub fn Triangle.of(a: Corner, b: Corner, c: Corner) -> Triangle? {
@@ -37,16 +39,19 @@ pub fn Triangle.of(a: Corner, b: Corner, c: Corner) -> Triangle? {
   // a line, as a vast floor's are on the horizon. `Lens.is_level_with` says whether it's edge on.
   if a.z <= 0.0 or b.z <= 0.0 or c.z <= 0.0 {
     if volume == 0.0 { return none }
-    return Triangle { weights, top: -F64.infinity(), bottom: F64.infinity() }
+    endless = vec2(F64.infinity(), F64.infinity())
+    return Triangle { weights, low: -endless, high: endless }
   }
 
   // A thin one's weights would be mostly rounding error, and its neighbors' slack covers its gap.
   bulk = max(steepness(across_a) * a.z, max(steepness(across_b) * b.z, steepness(across_c) * c.z))
   if not (volume.abs() > slack * bulk) { return none }
 
-  (ya, yb, yc) = (a.y / a.z, b.y / b.z, c.y / c.z)
-  Triangle { weights, top: min(ya, min(yb, yc)), bottom: max(ya, max(yb, yc)) }
+  (at_a, at_b, at_c) = (place_of(a), place_of(b), place_of(c))
+  Triangle { weights, low: at_a.min(at_b).min(at_c), high: at_a.max(at_b).max(at_c) }
 }
+
+fn place_of(corner: Corner) -> Vec2<F64> { vec2(corner.x / corner.z, corner.y / corner.z) }
 
 // This is `from.cross(to)`. Taking the difference keeps a short edge precise, and starting from the
 // middle gives two triangles that share a long one exactly the same line.
@@ -62,7 +67,7 @@ inline fn centers_between(low: F64, high: F64, side: Side) -> (Size, Size) {
 
 // The part of a row that's inside the triangle.
 inline fn Triangle.span(self, y: F64, width: Side) -> (Size, Size) {
-  var left = 0.0, right = F64(width)
+  var left = @low.x - slack, right = @high.x + slack
   for weight in @weights {
     at_zero = weight.y * y + weight.z + slack * steepness(weight)
     if weight.x > 0.0 {
@@ -79,7 +84,7 @@ inline fn Triangle.span(self, y: F64, width: Side) -> (Size, Size) {
 
 // The rows that a triangle may have pixels in, as a start and an end.
 pub inline fn Triangle.rows(self, height: Side) -> (Size, Size) {
-  centers_between(@top - slack, @bottom + slack, height)
+  centers_between(@low.y - slack, @high.y + slack, height)
 }
 
 // The mark of a pixel that no triangle has won.
@@ -108,7 +113,10 @@ pub fn Depths.new(width: Side, top: Size, height: Side) -> Depths {
 
 // Marks each pixel at which the triangle is now the nearest. Its nearness there is the weighted sum
 // of `corners`, so with 1 for each, it's one over the distance.
-pub simd fn Depths.draw(edit self, triangle: Triangle, corners: [F64; 3], mark: u32) {
+//
+// In the slack, a triangle that's nearly edge on would be far nearer than it really is. So it's
+// moved back until it can only be too near by `leeway`, which is a part of the distance.
+pub simd fn Depths.draw(edit self, triangle: Triangle, corners: [F64; 3], leeway: F64, mark: u32) {
   claim never panics
   claim @marks.size == old @marks.size
   claim every i, it in @marks { it == mark or it == (old @marks)[i] }
@@ -120,11 +128,13 @@ pub simd fn Depths.draw(edit self, triangle: Triangle, corners: [F64; 3], mark: 
     (left, right) = triangle.span(F64(y) + 0.5, @width)
     if left >= right { continue }
     at_zero = slope.y * (F64(y) + 0.5) + slope.z
+    least_at_zero = slope.y * (F64(y) + 0.5) + (slope.z - slack * steepness(slope))
     (start, size) = ((y - @top) * @width + left, right - left)
     edit nearest = @nearness[start..start + size]
     edit marks = @marks[start..start + size]
     for i in 0..size {
-      nearness = slope.x * (F64(i32(left + i)) + 0.5) + at_zero
+      across = slope.x * (F64(i32(left + i)) + 0.5)
+      nearness = at_most((across + least_at_zero) * (1.0 + leeway), across + at_zero)
       marks[i] = if nearness > nearest[i] * (1.0 + tie) { mark } else { marks[i] }
       nearest[i] = at_least(nearness, nearest[i])
     }

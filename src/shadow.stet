@@ -200,13 +200,15 @@ data Planes {
 }
 
 // A batch of triangles, with the numbers that `raster.Triangle.of` gives for corners whose distance
-// is 1. Each covers the rows from `top` up to `bottom`.
+// is 1. Each covers the rows from `top` up to `bottom`, and is between `left` and `right`.
 data Triangles {
   weights: [Planes; 3] = [Planes {}; 3],
   slacks: [Numbers; 3] = [[0.0; batch]; 3],
   nearness: Planes = Planes {},
   top: Numbers = [0.0; batch],
   bottom: Numbers = [0.0; batch],
+  left: Numbers = [0.0; batch],
+  right: Numbers = [0.0; batch],
 }
 
 // One row of each triangle: `size` pixels from `start`, the first of which has its center at `x`.
@@ -225,7 +227,7 @@ spec fn Spans.are_in_map(self, side: Side) -> Bool {
 const span_rows = 16
 
 // A lamp's triangles cover a few pixels each, so it draws a batch of them side by side. It gets
-// just what `raster.Depths.draw` would, rounded to F32s.
+// just what `raster.Depths.draw` would with no leeway, rounded to F32s.
 simd fn draw(batches: [[[u32; batch]; 3]], points: Cloud, side: Side, edit nearness: [F32]) {
   proved require nearness.size == area_of(side)
   proved require points.has_size(points.x.size) and are_corners(batches, points.x.size)
@@ -289,6 +291,8 @@ inline fn Triangles.of(corners: [[u32; batch]; 3], points: Cloud, side: F64) -> 
     is_drawn = volume[k].abs() > slack * bulk[k]
     found.top[k] = within((top - 0.5).ceil(), side)
     found.bottom[k] = if is_drawn { within((bottom + 0.5).floor(), side) } else { 0.0 }
+    found.left[k] = at_most(x[0][k], at_most(x[1][k], x[2][k])) - slack
+    found.right[k] = at_least(x[0][k], at_least(x[1][k], x[2][k])) + slack
   }
 
   for i in 0..3 {
@@ -305,6 +309,12 @@ inline fn Triangles.of(corners: [[u32; batch]; 3], points: Cloud, side: F64) -> 
       found.nearness.per_y[k] += per_y[k] * z[i][k]
       found.nearness.base[k] += base[k] * z[i][k]
     }
+  }
+
+  // Otherwise a pixel in the slack could be far above a triangle that's nearly edge on.
+  for k in 0..batch {
+    found.nearness.base[k] -= slack
+      * (found.nearness.per_x[k].abs() + found.nearness.per_y[k].abs())
   }
 
   found
@@ -337,7 +347,8 @@ inline fn Spans.find(edit self, triangles: Triangles, row: F64, side: Side) {
 
     top = triangles.top[k] + row
     y = top + 0.5
-    var left = 0.0, right = if top < triangles.bottom[k] { width } else { -1.0 }
+    var left = triangles.left[k]
+    var right = if top < triangles.bottom[k] { at_most(triangles.right[k], width) } else { -1.0 }
     for i in 0..3 {
       Planes { per_x, per_y, base } = triangles.weights[i]
       weight = per_y[k] * y + base[k] + triangles.slacks[i][k]

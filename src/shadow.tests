@@ -36,7 +36,7 @@ test "a map has just what the camera's rasterizer would draw, and an empty margi
       (a, b, c) = (points[corners[0]], points[corners[1]], points[corners[2]])
       triangle =
         Triangle.of(vec3(a.x, a.y, 1.0), vec3(b.x, b.y, 1.0), vec3(c.x, c.y, 1.0)) else continue
-      depths.draw(triangle, [a.z, b.z, c.z], 0)
+      depths.draw(triangle, [a.z, b.z, c.z], 0.0, 0)
     }
   }
 

@@ -110,7 +110,7 @@ internal fn find_nearest(
 
     panel = panels[name.panel]
     triangle = seen(panel, panel.triangles[name.number], lens) else panic("it was seen before")
-    depths.draw(triangle, [1.0, 1.0, 1.0], u32(mark))
+    depths.draw(triangle, [1.0, 1.0, 1.0], lens.leeway, u32(mark))
   }
 
   var owners = List.filled(depths.marks.size, layout.nobody), marks = copy depths.marks

@@ -135,7 +135,7 @@ test "a box's top is evenly lit by a lamp that's aimed overhead by a cosine" {
   view = View.new(box, camera, one_lamp(vec3(cosine, 1.0, 0.0)))
   var picture = view.blank(0xffffff)
   view.dress(edit picture, 0, Swatch.plain(0xffffff))
-  expect view.panel_at(1186, 406) == 0 and picture.pixels.count(gray => gray != 0xffffff) == 0
+  expect view.panel_at(1024, 700) == 0 and picture.pixels.count(gray => gray != 0xffffff) == 0
 }
 
 test "a card's shadow falls on the board, and the rest of it is even" {
