@@ -80,3 +80,21 @@ test "lighting that makes no sense is refused" {
 
   expect View.new([wall()], facing(20.0), bad) fails :bad_lighting
 }
+
+fn soft_lamp(degrees: F32) -> Lighting {
+  var lighting = Lighting { ambient: 0.0, shadow_detail: 16 }
+  lighting.add_soft_lamp(Lamp { toward: vec3(0.0, 0.0, 1.0), brightness: 1.0 }, degrees, 40)
+  lighting
+}
+
+test "a soft lamp that's spread over 180 degrees or more shines from all around" {
+  all_around = in_white([wall()], soft_lamp(180.0))
+  expect all_around.pixels.all(gray => 0x888888 <= gray <= 0x8a8a8a)
+  expect in_white([wall()], soft_lamp(each(F32(270), 360.0, -360.0))) == all_around
+  expect in_white([wall()], soft_lamp(20.0)) == Picture.filled(40, 40, 0xfbfbfb)
+}
+
+test "one whose angle isn't finite is refused" {
+  degrees = each(F32.infinity(), -F32.infinity(), F32.nan())
+  expect View.new([wall()], facing(20.0), soft_lamp(degrees)) fails :bad_lighting
+}
