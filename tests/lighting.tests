@@ -98,3 +98,18 @@ test "one whose angle isn't finite is refused" {
   degrees = each(F32.infinity(), -F32.infinity(), F32.nan())
   expect View.new([wall()], facing(20.0), soft_lamp(degrees)) fails :bad_lighting
 }
+
+test "at any angle, its small lamps evenly fill the directions that are within it" (
+  whole: i16,
+  any_size: F32,
+) {
+  for degrees in [F32(whole), any_size].filter(it => it.is_finite()) {
+    // Each has an equal part of a sphere's cap, so their heights on it are evenly spaced.
+    depth = if degrees.abs() >= 180.0 { 2.0 } else { 1.0 - F64(degrees).to_radians().cos() }
+    for i, height in soft_lamp(degrees).lamps.map(lamp => F64(lamp.toward.z)).sorted_by(z => -z) {
+      expect (1.0 - height - depth * (F64(i) + 0.5) / 40.0).abs() < 1e-6
+    }
+
+    if degrees.abs() >= 180.0 { expect soft_lamp(degrees) == soft_lamp(180.0) }
+  }
+}
