@@ -22,6 +22,7 @@ These hold in every finish, and whatever shape a swatch's pixels are. Rules 3, 4
 ## Other rules
 - Colors are averaged and shaded as amounts of light, so a fine black and white weave looks like sRGB 188 and not 128.
 - Lamps are white. Light beyond white is cut off in each channel, after any sheen has been added.
+- A soft lamp whose angle is infinite or NaN has the view refused, as bad lighting.
 - A swatch is matte unless it has a finish: satin, leather or velvet. Any view takes any finish on any panel.
 - A pixel's shine is the sum, over the lamps, of the light that each gives it, shadow included, times (n·h)^8 for satin, (n·h)^64 for leather or (1 − n·e)² for velvet. Here n is the normal that shades it, e points to the eye, l to the lamp, and h along l + e, and all are unit vectors. A dot product below 0 counts as 0, and so does n·h if l + e is zero.
 - A finish adds its sheen's light times the shine to the matte light, to within one sRGB step. A dark sheen picture may be over one step off where the shine is over 10.

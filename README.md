@@ -46,7 +46,8 @@ The demo saves a club chair in sixteen fabrics, with leather, velvet, satin and 
 | `view.blank(color)` | Makes a picture to draw in. Any picture of the view's size will do, such as a photo of a room. |
 | `view.dress(edit picture, panel, swatch, placement)` | Redraws one panel. The optional `Placement { degrees, origin_mm }` turns and moves the pattern. |
 | `view.panel_at(x, y)`, `view.panel_count()` | Say which panel a pixel shows, as for a click, and how many there are. |
-| `Lighting.studio()`, `Lighting.even()`, `Lighting { ambient, lamps }` | Soft light with shadows, no shading at all, or your own lamps. `add_soft_lamp` adds one with soft shadows. |
+| `Lighting.studio()`, `Lighting.even()`, `Lighting { ambient, lamps }` | Soft light with shadows, no shading at all, or your own lamps. |
+| `lighting.add_soft_lamp(lamp, degrees, count)` | Adds a lamp with soft shadows, as `count` small ones. The angle is measured from the lamp's direction to the edge of its spread, so 90 is a dome and 180 is all around. Its sign makes no difference, and any finite angle beyond 180 gives just what 180 does. |
 | `Picture.from_rgb(width, height, bytes)`, `picture.to_rgb()` | Convert from and to the bytes that image libraries use. A color is sRGB, as `0xRRGGBB`. |
 | `picture.halved()` | Smooths outlines and seams, if you drew the view at twice the size. |
 
@@ -145,7 +146,7 @@ For speed, a plain swatch in shade is only filtered where rounding could decide 
 - The tests pass on an optimized build too (test/optimized_tests.sh). Optimized builds, with and without AVX-512, draw a few hundred pictures exactly as a build without vectors does (test/vector_code.sh), and as they were recorded (test/same_pictures.sh).
 - Each pixel shows the panel that a ray through it meets first, with no pinholes between triangles. That includes cameras up to a billion units away, triangles up to a billion units long, floors up to a trillion times as wide as the camera is high, and sheets that are all but edge on.
 - All that's said under Shadows, for generated sheets, folds and convex pieces with any normals, in any unit, even with sides that are all but edge on to the lamp, and that the chair's seat shows no facets from its own shadow under one lamp, in any finish.
-- Shading, on a few scenes that were worked out by hand. The order of the vertices, and any that no triangle uses, make no difference.
+- Shading, on a few scenes that were worked out by hand, and that a soft lamp evenly fills any angle. The order of the vertices, and any that no triangle uses, make no difference.
 
 Stripes are too fine to see at a period of one pixel or less, and fade as it falls from two pixels to one. This is the most that black and white ones were found to vary, in sRGB steps of 255, at any of the slants that the tests try:
 

@@ -56,15 +56,19 @@ pub fn Lighting.studio(toward_key: Vec3<F32> = vec3(-0.55, 0.75, 0.6)) -> Lighti
 }
 
 // Adds a lamp with soft shadows, as `count` small ones spread up to `degrees` from its direction.
+// So 180 is all around, and more is the same.
 pub fn Lighting.add_soft_lamp(edit self, lamp: Lamp, degrees: F32, count: Int) {
   require count > 0
   claim never panics
 
   // A lamp with no direction is kept as it is, for `View.new` to refuse.
   frame = Frame.around(lamp.toward) else return @lamps.push(lamp)
+
+  // An angle that isn't finite gives lamps with no direction, which it refuses too.
+  spread = if degrees.is_finite() { min(degrees.abs(), 180.0) } else { degrees }
   golden_angle = 137.507_764.to_radians()
   for i in 0..count {
-    height = 1.0 - (1.0 - F64(degrees).to_radians().cos()) * (F64(i) + 0.5) / F64(count)
+    height = 1.0 - (1.0 - F64(spread).to_radians().cos()) * (F64(i) + 0.5) / F64(count)
     (radius, angle) = ((1.0 - height * height).sqrt(), golden_angle * F64(i))
     toward = frame.z.scale(height)
       + frame.x.scale(radius * angle.cos())
