@@ -11,7 +11,7 @@ These hold in every finish, and whatever shape a swatch's pixels are. Rules 3, 4
 3. A stripe keeps its real size, however far away the cloth is and however finely the swatch was scanned.
 4. A weave that's too fine to see shows as its average color and doesn't shimmer, while stripes that run away from the camera stay sharp. It's too fine at a period of one pixel or less. From two pixels down to one it fades, within README.md's figures, and the picture isn't softened to lessen that moiré. A weave's period is measured across its stripes, and a plain weave's are whichever of its diagonals look wider. That fades within the first row of those figures, or five steps more, and a twill on slanted cloth may be over them.
 5. A plain swatch comes through filtering with exactly its original color. Lighting shades it, so its color is exact in even, full light.
-6. Each pixel shows one panel, the nearest, and there are no pinholes between triangles. A seam or an outline is never a mix of two, so for smooth ones a caller draws at twice the size and halves the picture.
+6. Each pixel shows one panel, the nearest, or the earlier in a tie, and there are no pinholes between triangles. A seam or an outline is never a mix of two, so for smooth ones a caller draws at twice the size and halves the picture.
 7. Plain cloth never shows a shadow that nothing casts. The caller's normals decide how brightly a lamp lights the cloth, and only the triangles decide whether it reaches it. So a flat or convex piece casts no shadow on those of its own triangles whose seen side faces the lamp, with any normals, winding or unit. The one exception is the thin line at the very bottom of a sharp fold, which stays because it reads as a crease. README.md says which folds have it.
 8. A real shadow falls where it should, and starts close to what casts it. A lamp that's behind flat cloth doesn't shine through it, except close to its edge. The light that gets past an edge is close enough if it's within README.md's figures, which also say how close a shadow starts.
 9. The demo's chair shows no facets, in the studio's light or under one lamp.
@@ -28,7 +28,7 @@ These hold in every finish, and whatever shape a swatch's pixels are. Rules 3, 4
 - A finish adds its sheen's light times the shine to the matte light, to within one sRGB step. A dark sheen picture may be over one step off where the shine is over 10.
 - A sheen is one color, or a picture with the repeat's width and height in pixels. Such a picture has the repeat's real size, placement and filtering, and one of any other size is refused.
 - Finishes don't slow the redrawing of matte cloth. A scan may take 1.5 times as long with a sheen of one color, and 2.5 times with a picture. For their sake, a view may keep 12 more bytes a pixel, and take twice as long to draw. That limit on its time is only for models that cast shadows.
-- Triangles are seen and lit from both sides. Where two panels are equally near, to a part in 10^11, the earlier one shows.
+- Triangles are seen and lit from both sides. Where two panels are equally near, to a part in 10^11, the earlier one shows. README.md says how wide or thin their triangles can be.
 - A panel that casts no shadow doesn't block a lamp that's behind it either, so it's lit wherever its normals lean toward that lamp.
 - If what casts shadows is over about ten million shadow pixels deep, as a lamp sees it, light can get through cloth and shadows start further from it.
 - A triangle is taken to be edge on, and isn't drawn, if it's over about 10^14 times as wide as the eye is high above it.

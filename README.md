@@ -53,6 +53,8 @@ The demo saves a club chair in sixteen fabrics, with leather, velvet, satin and 
 
 Each vertex says where it was on the flat cloth, in millimeters, so patterns come out at their real size. Positions can be in any unit. Give a floor `casts_shadow: false`, so that the shadows' detail is spent on the chair. Bad input fails with a `Problem`, and changes nothing, but a number that's outside its type's range or breaks a `require` panics.
 
+Of two panels that lie exactly in one plane, the earlier shows, so list a rug before its floor. That holds at any tilt, for a floor up to a trillion times as wide as the camera is high above it, and for triangles down to a millionth of a pixel thin. A thinner one isn't drawn at all. Rounding to F32s can move a corner out of a tilted plane, and then whichever panel is really nearer shows.
+
 ## A repeat's real height
 A loom's design file has a pixel for each crossing of warp and weft, and those are seldom spaced alike. Give the height that the mill quotes, after the width, and a round medallion comes out round:
 
@@ -144,7 +146,7 @@ For speed, a plain swatch in shade is only filtered where rounding could decide 
 - A finish only adds light, and none where no lamp reaches or the sheen is black. A panel looks the same whatever it wore before.
 - The vector code for the filter, the ladder, halving, shadow maps, footprints and matte shading gives exactly what a scalar version does.
 - The tests pass on an optimized build too (test/optimized_tests.sh). Optimized builds, with and without AVX-512, draw a few hundred pictures exactly as a build without vectors does (test/vector_code.sh), and as they were recorded (test/same_pictures.sh).
-- Each pixel shows the panel that a ray through it meets first, with no pinholes between triangles. That includes cameras up to a billion units away, triangles up to a billion units long, floors up to a trillion times as wide as the camera is high, and sheets that are all but edge on.
+- Each pixel shows the panel that a ray through it meets first, with no pinholes between triangles. That includes cameras up to a billion units away, triangles up to a billion units long, floors up to a trillion times as wide as the camera is high, and sheets that are all but edge on. Of two panels in one plane, of any tilt, the earlier shows.
 - All that's said under Shadows, for generated sheets, folds and convex pieces with any normals, in any unit, even with sides that are all but edge on to the lamp, and that the chair's seat shows no facets from its own shadow under one lamp, in any finish.
 - Shading, on a few scenes that were worked out by hand, and that a soft lamp evenly fills any angle. The order of the vertices, and any that no triangle uses, make no difference.
 

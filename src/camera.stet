@@ -1,5 +1,6 @@
 import vectors { Vec3, vec3 }
 import ./picture { Side }
+import ./plane
 import ./problem { Problem }
 import ./raster { Corner }
 
@@ -58,6 +59,13 @@ pub fn Lens.of(camera: Camera) -> Lens fails Problem {
 pub fn Lens.project(self, position: Vec3<F32>) -> Corner {
   offset = position.to_f64() - @eye
   vec3(offset.dot(@to_x), offset.dot(@to_y), offset.dot(@ahead))
+}
+
+// How near the plane of three corners is, as `Depths.draw` takes it. It goes as one over the
+// distance, and is the same for any three in that plane.
+pub fn Lens.nearness_of(self, corners: [Vec3<F32>; 3]) -> Vec3<F64> {
+  facing = plane.seen_from(@eye, corners)
+  vec3(facing.dot(@right), facing.dot(@down), facing.dot(@corner))
 }
 
 // The unit vector to the eye from whatever is at this place in the picture. Starting from a point

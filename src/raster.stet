@@ -111,18 +111,16 @@ pub fn Depths.new(width: Side, top: Size, height: Side) -> Depths {
   }
 }
 
-// Marks each pixel at which the triangle is now the nearest. Its nearness there is the weighted sum
-// of `corners`, so with 1 for each, it's one over the distance.
+// Marks each pixel at which the triangle is now the nearest. Its nearness there is
+// `Vec3(x, y, 1).dot(slope)`.
 //
 // In the slack, a triangle that's nearly edge on would be far nearer than it really is. So it's
 // moved back until it can only be too near by `leeway`, which is a part of the distance.
-pub simd fn Depths.draw(edit self, triangle: Triangle, corners: [F64; 3], leeway: F64, mark: u32) {
+pub simd fn Depths.draw(edit self, triangle: Triangle, slope: Vec3<F64>, leeway: F64, mark: u32) {
   claim never panics
   claim @marks.size == old @marks.size
   claim every i, it in @marks { it == mark or it == (old @marks)[i] }
 
-  [a, b, c] = triangle.weights
-  slope = a.scale(corners[0]) + b.scale(corners[1]) + c.scale(corners[2])
   (first, end) = triangle.rows(picture.max_side)
   for y in max(first, @top)..min(end, @top + @height) {
     (left, right) = triangle.span(F64(y) + 0.5, @width)

@@ -8,7 +8,8 @@ fn drawn(width: Side, height: Side, triangles: [[Corner; 3]]) -> Text {
   var depths = Depths.new(width, 0, height)
   for i, corners in triangles {
     triangle = Triangle.of(corners[0], corners[1], corners[2]) else continue
-    depths.draw(triangle, [1.0, 1.0, 1.0], 0.0, u32(i))
+    [a, b, c] = triangle.weights
+    depths.draw(triangle, a + b + c, 0.0, u32(i))
   }
 
   letters = depths.marks.map(mark => if mark == unmarked { u8('.') } else { 'a' + u8(mark % 26) })

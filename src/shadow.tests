@@ -36,7 +36,8 @@ test "a map has just what the camera's rasterizer would draw, and an empty margi
       (a, b, c) = (points[corners[0]], points[corners[1]], points[corners[2]])
       triangle =
         Triangle.of(vec3(a.x, a.y, 1.0), vec3(b.x, b.y, 1.0), vec3(c.x, c.y, 1.0)) else continue
-      depths.draw(triangle, [a.z, b.z, c.z], 0.0, 0)
+      [of_a, of_b, of_c] = triangle.weights
+      depths.draw(triangle, of_a.scale(a.z) + of_b.scale(b.z) + of_c.scale(c.z), 0.0, 0)
     }
   }
 

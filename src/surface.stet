@@ -109,8 +109,10 @@ internal fn find_nearest(
     invariant every it in depths.marks { it == unmarked or it < mark }
 
     panel = panels[name.panel]
-    triangle = seen(panel, panel.triangles[name.number], lens) else panic("it was seen before")
-    depths.draw(triangle, [1.0, 1.0, 1.0], lens.leeway, u32(mark))
+    corners = panel.triangles[name.number]
+    triangle = seen(panel, corners, lens) else panic("it was seen before")
+    slope = lens.nearness_of(per_corner(corners, at => panel.vertices[at].position))
+    depths.draw(triangle, slope, lens.leeway, u32(mark))
   }
 
   var owners = List.filled(depths.marks.size, layout.nobody), marks = copy depths.marks
