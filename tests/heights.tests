@@ -87,6 +87,11 @@ test "a pixel can be 8 times as high as wide, or as wide as high" {
   expect Swatch.new(quarters(rows), 80.0, height_mm).height_mm == height_mm
 }
 
+test "so can one whose sides are 8 to 1 in decimals, though not as F32s" {
+  expect Swatch.new(Picture.filled(300, 100, red), 24.3, 64.8).height_mm == 64.8
+  expect Swatch.new(Picture.filled(100, 300, red), 64.8, 24.3).height_mm == 24.3
+}
+
 test "a height that's beyond that, or isn't a finite number above 0, is refused" {
   height_mm = each(F32(641), 640.000_06, 9.9, 9.999_999, 0.0, -1.0, F32.infinity(), F32.nan())
   expect Swatch.new(quarters(), 80.0, height_mm) fails :bad_repeat_height
