@@ -71,10 +71,13 @@ spec fn Swatch.has_size_of(self, repeat: Picture, width_mm: F32, height_mm: F32)
 }
 
 // Whether a repeat can have this real size, going by the sides of one of its pixels. Both are
-// multiplied by the number of pixels, so that nothing is rounded.
+// multiplied by the number of pixels, so that nothing is rounded. They may be over 8 to 1 by a
+// part in a million, which is more than a size in decimals gains by becoming an F32.
 spec fn is_sound_size(repeat: Picture, width_mm: F32, height_mm: F32) -> Bool {
   (wide, high) = (F64(width_mm) * F64(repeat.height), F64(height_mm) * F64(repeat.width))
-  height_mm.is_finite() and height_mm > 0.0 and not (high > 8.0 * wide or wide > 8.0 * high)
+  height_mm.is_finite()
+    and height_mm > 0.0
+    and not (1e6 * high > 8_000_008.0 * wide or 1e6 * wide > 8_000_008.0 * high)
 }
 
 // `repeat` is one repeat of the pattern, which is `width_mm` by `height_mm` on the real cloth.

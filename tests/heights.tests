@@ -92,6 +92,18 @@ test "so can one whose sides are 8 to 1 in decimals, though not as F32s" {
   expect Swatch.new(Picture.filled(100, 300, red), 64.8, 24.3).height_mm == 24.3
 }
 
+test "whatever those decimals are, and however many pixels it has" (
+  microns: u16,
+  columns: u8,
+  rows: u8,
+) {
+  (repeat, short) = (Picture.filled(1 + Int(columns), 1 + Int(rows), red), 1 + Int(microns))
+  for (wide, high) in [(short, 8 * short), (8 * short, short)] {
+    (width_mm, height_mm) = (F64(wide * repeat.width) / 1000.0, F64(high * repeat.height) / 1000.0)
+    expect Swatch.new(repeat, F32(width_mm), F32(height_mm)).height_mm == F32(height_mm)
+  }
+}
+
 test "a height that's beyond that, or isn't a finite number above 0, is refused" {
   height_mm = each(F32(641), 640.000_06, 9.9, 9.999_999, 0.0, -1.0, F32.infinity(), F32.nan())
   expect Swatch.new(quarters(), 80.0, height_mm) fails :bad_repeat_height
