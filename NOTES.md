@@ -38,7 +38,7 @@ These hold in every finish, and whatever shape a swatch's pixels are. Rules 3, 4
 - A swatch repeats forever in both directions. When it's magnified, its pixels blend smoothly.
 - A repeat fills the rectangle of its real width and height, and without a height its pixels are square. It's sized first, and then turned and moved, so its width and height turn with it.
 - Any swatch's real height can be read back, and its size in pixels reads back as it was given. A height that wasn't given is rounded to an F32, so beyond that range it reads as 0 or infinity. Giving the height that square pixels read back draws exactly the same picture.
-- A height is refused, with a problem of its own, if it isn't a finite number above 0, or if it would make a pixel over 8 times as high as wide, or as wide as high. If the width is bad too, the problem is the width's.
+- A height is refused, with a problem of its own, if it isn't a finite number above 0, or if it would make a pixel over 8 times as high as wide, or as wide as high, by more than a part in a million. If the width is bad too, the problem is the width's.
 - Levels' sides are rounded down, so stripes fade a little sooner in a scan that's just under a power of two. A repeat of 1,000 pixels is nearly flat once it covers 2.5 of the picture's, where one of 1,024 still shows.
 - A picture or a swatch is from 1 to 32,768 pixels a side, because the filter's indexes have 32 bits.
 - Panels, triangles and vertices are numbered in 31 bits, so a model with over two billion of any of them panics.

@@ -65,7 +65,7 @@ fn jacquard(design: Picture) -> Swatch { Swatch.new(design, 320.0, 450.0) }
 
 The repeat fills that rectangle of cloth, and so does a sheen picture. It's sized first, and then turned and moved by its placement, so its width and height turn with it.
 
-A height is refused with `:bad_repeat_height` if it isn't a finite number above 0, or if it would make a pixel over 8 times as high as wide, or as wide as high. If the width is bad too, the problem is `:bad_repeat_width`.
+A height is refused with `:bad_repeat_height` if it isn't a finite number above 0, or if it would make a pixel over 8 times as high as wide, or as wide as high, by more than a part in a million. So a pixel that's exactly 8 to 1 in decimals is taken. If the width is bad too, the problem is `:bad_repeat_width`.
 
 ## Finishes
 A swatch is matte unless you give it a finish, which is `:satin`, `:leather` or `:velvet`. Any view takes any finish on any panel. A finish has a *sheen*, which is the color that it shines in:

@@ -72,7 +72,7 @@ spec fn Swatch.has_size_of(self, repeat: Picture, width_mm: F32, height_mm: F32)
 
 // Whether a repeat can have this real size, going by the sides of one of its pixels. Both are
 // multiplied by the number of pixels, so that nothing is rounded. They may be over 8 to 1 by a
-// part in a million, which is more than a size in decimals gains by becoming an F32.
+// part in a million.
 spec fn is_sound_size(repeat: Picture, width_mm: F32, height_mm: F32) -> Bool {
   (wide, high) = (F64(width_mm) * F64(repeat.height), F64(height_mm) * F64(repeat.width))
   height_mm.is_finite()
@@ -109,13 +109,14 @@ pub fn Swatch.new(repeat: Picture, width_mm: F32, height_mm: F32? = none) -> Swa
 }
 
 fn can_be_height(repeat: Picture, width_mm: F32, height_mm: F32) -> Bool {
-  // These are in the ratio of a pixel's sides, and are exact, so a pixel that's at the limit is
-  // taken.
+  // These are in the ratio of a pixel's sides. The limit is a part in a million over `max_aspect`,
+  // since a size that's just at that in decimals may be over it as F32s.
   (wide, high) = (F64(width_mm) * F64(repeat.height), F64(height_mm) * F64(repeat.width))
+  millionths = F64(max_aspect * 1_000_001)
   height_mm.is_finite()
     and height_mm > 0.0
-    and high <= F64(max_aspect) * wide
-    and wide <= F64(max_aspect) * high
+    and 1e6 * high <= millionths * wide
+    and 1e6 * wide <= millionths * high
 }
 
 // The real height of a repeat whose pixels are square, to the nearest F32.

@@ -104,8 +104,14 @@ test "whatever those decimals are, and however many pixels it has" (
   }
 }
 
+test "it can be over that by a part in a million" {
+  height_mm = each(F32(640.000_06), 640.000_6, 9.999_999, 9.999_991)
+  expect Swatch.new(quarters(), 80.0, height_mm).height_mm == height_mm
+}
+
 test "a height that's beyond that, or isn't a finite number above 0, is refused" {
-  height_mm = each(F32(641), 640.000_06, 9.9, 9.999_999, 0.0, -1.0, F32.infinity(), F32.nan())
+  height_mm =
+    each(F32(641), 640.01, 640.000_7, 9.9, 9.999, 9.999_989, 0.0, -1.0, F32.infinity(), F32.nan())
   expect Swatch.new(quarters(), 80.0, height_mm) fails :bad_repeat_height
 }
 
