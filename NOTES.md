@@ -12,7 +12,7 @@ These hold in every finish, and whatever shape a swatch's pixels are. Rules 3, 4
 4. A weave that's too fine to see shows as its average color and doesn't shimmer, while stripes that run away from the camera stay sharp. It's too fine at a period of one pixel or less. From two pixels down to one it fades, within README.md's figures, and the picture isn't softened to lessen that moiré. A weave's period is measured across its stripes, and a plain weave's are whichever of its diagonals look wider. That fades within the first row of those figures, or five steps more, and a twill on slanted cloth may be over them.
 5. A plain swatch comes through filtering with exactly its original color. Lighting shades it, so its color is exact in even, full light.
 6. Each pixel shows one panel, the nearest, or the earlier in a tie, and there are no pinholes between triangles. A seam or an outline is never a mix of two, so for smooth ones a caller draws at twice the size and halves the picture.
-7. Plain cloth never shows a shadow that nothing casts. The caller's normals decide how brightly a lamp lights the cloth, and only the triangles decide whether it reaches it. So a flat or convex piece casts no shadow on those of its own triangles whose seen side faces the lamp, with any normals, winding or unit. The one exception is the thin line at the very bottom of a sharp fold, which stays because it reads as a crease. README.md says which folds have it.
+7. Plain cloth never shows a shadow that nothing casts. The caller's normals decide how brightly a lamp lights the cloth, and only the triangles decide whether it reaches it. So a flat or convex piece casts no shadow on those of its own triangles whose seen side faces the lamp, with any normals, winding or unit. The one exception is the thin line at the very bottom of a sharp fold, which stays because it reads as a crease. Where cloth meets a panel that casts no shadow, such as a floor, the fold may have that line at any angle of the lamp. README.md says which folds have it.
 8. A real shadow falls where it should, and starts close to what casts it. A lamp that's behind flat cloth doesn't shine through it, except close to its edge. The light that gets past an edge is close enough if it's within README.md's figures, which also say how close a shadow starts.
 9. The demo's chair shows no facets, in the studio's light or under one lamp.
 10. A finish only adds light, and only a lamp's. No channel of any pixel is darker than in the same cloth matte. Where no lamp reaches, or the sheen is black throughout, the pixel is exactly the matte one.
@@ -21,6 +21,7 @@ These hold in every finish, and whatever shape a swatch's pixels are. Rules 3, 4
 
 ## Other rules
 - Colors are averaged and shaded as amounts of light, so a fine black and white weave looks like sRGB 188 and not 128.
+- Plain cloth in uniform shade may vary by one step.
 - Lamps are white. Light beyond white is cut off in each channel, after any sheen has been added.
 - A soft lamp whose angle is infinite or NaN has the view refused, as bad lighting.
 - A swatch is matte unless it has a finish: satin, leather or velvet. Any view takes any finish on any panel.

@@ -99,7 +99,7 @@ Your normals decide how brightly a lamp lights the cloth, and only the triangles
 - A flat or convex piece casts no shadow on those of its own triangles whose seen side faces the lamp, however far the normals lean.
 - A shadow's edge is within 3.5 shadow pixels of its true place, as the lamp sees it. Cloth casts its full shadow on whatever is over 4 of them behind it.
 - A lamp that's behind flat cloth doesn't shine through it, except within 3.5 shadow pixels of its edge, as the lamp sees it. Along the cloth, that's divided by the sine of the lamp's angle to it. For the board, it's at most 12 mm if the lamp is 30 degrees under it, and 67 mm at 5 degrees, and within about half a degree the lamp can light all of it. That only shows where the normals lean toward the lamp.
-- A fold of up to a right angle doesn't shadow itself, if the lamp is at least 15 degrees above both sides. A sharper fold, a lower lamp or the cloth's edge can leave a dark line at the very bottom, where the other side is within 3.5 shadow pixels.
+- A fold of up to a right angle doesn't shadow itself, if the lamp is at least 15 degrees above both sides. A sharper fold, a lower lamp or the cloth's edge can leave a dark line at the very bottom, where the other side is within 3.5 shadow pixels. Where cloth meets a panel that casts no shadow, such as a floor, the fold may have that thin line at any angle of the lamp.
 
 ## Speed
 For the demo's chair (117,000 triangles) and its floor at 2048 by 2048, in 300 fabrics that are mostly scans of 600 to 2,000 pixels a side, on a shared Xeon:
