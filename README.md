@@ -115,7 +115,7 @@ For the demo's chair (117,000 triangles) and its floor at 2048 by 2048, in 300 f
 | Redrawing one of its six upholstered panels | 1.5 ms | 5 ms | 2.2 ms |
 | Halving the picture, and taking out its bytes | 1.6 ms | 5.5 ms | 2.4 ms |
 
-Those are for square pixels. A redraw takes about 1.5 times as long if a swatch's pixels are 1.25 times as high as wide or as wide as high, 1.7 times at 2, and 3 times at 8.
+Those are for square pixels. A redraw takes about 1.5 times as long if a swatch's pixels are 1.25 times as high as wide or as wide as high, 1.7 times at 2, and 3 times at 8. The table leaves out the work for plain weaves, which was timed on another machine. Looking for them adds about a fifth to making a swatch and up to 5% to redrawing a scan, and cloth that's all plain weave takes about a fifth longer to redraw than other cloth.
 
 A view keeps about 38 bytes for each pixel of a curved panel and 23 for each of a large flat one, of which 8 are for finishes. A swatch keeps 5.3 for each of its own, and a sheen picture doubles that and the time to make it. Each lamp takes 1 MB more while the view is drawn, and four times as much for each doubling of `shadow_detail`. To time it yourself:
 
