@@ -356,7 +356,7 @@ fn five_stripes(texels_each: Int) -> Swatch {
 }
 
 test "stripes fade as their period falls from two pixels to one, and keep their mean light" {
-  // These are README.md's figures, which rule 4 in NOTES.md holds the filter to.
+  // These are README.md's figures, which rule 3 in NOTES.md holds the filter to.
   (period, most_if_thin, most) = each(
     (1.99, 140, 91),
     (1.9, 125, 83),
