@@ -141,8 +141,8 @@ For speed, a plain swatch in shade is only filtered where rounding could decide 
 - The sampler keeps the exact color of a wide, plain ground in a pattern, for every value of each channel, at many sizes and slants.
 - Each pixel shows the place in the pattern that a ray through it meets, for any camera, swatch and placement, with or without a height. So a stripe keeps its real size, and a motif its real width and height.
 - Every level of a ladder keeps the swatch's mean light, stripes that run away from the camera stay sharp, and a weave that's too fine to see has its mean light. It fades as the table below shows. Stripes are about as sharp, and fade as much, in pixels that aren't square. Fading a plain weave leaves stripes with a period of 4 pixels or more as sharp, in any direction.
-- The ladder and the vector filter are within one sRGB step of slow, plain versions (src/plain.tests).
-- Each finish is within one sRGB step of its formula, against rays for any camera, lamps and normals, and against the plain filter for any sheen picture, with shines up to 2. A dark sheen picture can be further off where the shine is over 10, and one color isn't.
+- The ladder and the vector filter are within one sRGB step of slow, obvious versions (src/slow.tests).
+- Each finish is within one sRGB step of its formula, against rays for any camera, lamps and normals, and against the slow filter for any sheen picture, with shines up to 2. A dark sheen picture can be further off where the shine is over 10, and one color isn't.
 - A finish only adds light, and none where no lamp reaches or the sheen is black. A panel looks the same whatever it wore before.
 - The vector code for the filter, the ladder, halving, shadow maps, footprints and matte shading gives exactly what a scalar version does.
 - The tests pass on an optimized build too (test/optimized_tests.sh). Optimized builds, with and without AVX-512, draw a few hundred pictures exactly as a build without vectors does (test/vector_code.sh), and as they were recorded (test/same_pictures.sh).

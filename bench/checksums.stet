@@ -101,7 +101,7 @@ fn heights(view: View, edit rng: Rng) -> u32 {
   checksum
 }
 
-// The checksum of the view in plain weaves that are about as fine as its pixels, with uneven
+// The checksum of the view in tabbies that are about as fine as its pixels, with uneven
 // threads and a patch of noise. The last two repeats are as long as any can be.
 fn weaves(view: View, edit rng: Rng) -> u32 {
   var checksum: u32 = 0

@@ -3,7 +3,7 @@
 // A pixel takes samples in a line along its slant, its own breadth apart, with weights that fall
 // off evenly to 0 at its length. So as cloth turns away, new samples fade in, and no seam shows
 // where their number changes. Each sample blends four texels on each of two levels. Where those
-// four are in a plain weave that's too fine to see, it fades to their mean.
+// four are in a tabby that's too fine to see, it fades to their mean.
 part proofs/rounding
 
 import masks
@@ -40,7 +40,7 @@ const whole: F32 = 8_388_608.0
 const whole_bits = Int(whole.bits())
 
 // A pixel's light has been rounded at most 145 times, each by a part in 2^24, and its root has half
-// of that error. This leaves room for a few more roundings. `plain_root` proves that it's enough.
+// of that error. This leaves room for a few more roundings. `sampled_root` proves that it's enough.
 const max_root_error: F32 = 80.0 / 16_777_216.0
 
 // How many blocks ahead the filter asks for its input.
@@ -288,8 +288,8 @@ inline fn scaled(root: F32, gains: Row, error: F32) -> Row {
 }
 
 // Where each lane's samples are, in repeats. Sample i is at `u + i * step_u`, with a weight of
-// `reach - |i|`. Its light is mostly from `level`, and `blend` of it is from the next. A plain
-// weave loses `fade` of its contrast.
+// `reach - |i|`. Its light is mostly from `level`, and `blend` of it is from the next. A tabby
+// loses `fade` of its contrast.
 data Samples {
   u: Row = zeros,
   v: Row = zeros,
@@ -423,7 +423,7 @@ inline fn plan_samples<reach>(pixels: Block, mapping: Mapping) -> Samples {
   samples
 }
 
-// How much of a plain weave's contrast a footprint takes away, from 0 to 1. `course` is how many
+// How much of a tabby's contrast a footprint takes away, from 0 to 1. `course` is how many
 // columns and rows it crosses for each millimeter of its length.
 inline fn weave_fade(course: Vec2<F32>, length: F32, breadth: F32, texels_per_mm: F32) -> F32 {
   // This is how many stripes a pixel covers, light and dark, of the diagonal that looks wider.
@@ -475,7 +475,7 @@ inline fn Samples.point(self, sample: Int) -> Point {
 
 // Splits a place into the bits of `whole` plus a whole number, and the rest. That rounds down,
 // except that a whole number may give the one before it. That texel then has no share, so the light
-// is the same, unless only one of the two cells is in a plain weave.
+// is the same, unless only one of the two cells is in a tabby.
 inline fn split(place: F32) -> (u32, F32) {
   rounded = place + (whole - 0.5)
   (rounded.bits(), place - (rounded - whole))

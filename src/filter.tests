@@ -1,7 +1,7 @@
 import random
 import ./footprint { Footprint }
 import ./picture { Picture }
-import ./plain { any_footprints, contrast, mean_light }
+import ./slow { any_footprints, contrast, mean_light }
 
 type SmallSide = Int where 1 <= it <= 24
 
@@ -127,25 +127,25 @@ fn stripes(texels: picture.Side, period_mm: F32) -> Swatch {
   )
 }
 
-test "the filter matches the plain one" (
+test "the filter matches the slow one" (
   width: SmallSide,
   height: SmallSide,
   seed: u32,
   turn: i16,
   shift: i8,
   dimming: u8,
-  aspect: plain.Aspect,
+  aspect: slow.Aspect,
   has_weave: Bool,
 ) {
-  repeat = plain.design(width, height, seed, has_weave)
-  height_mm = plain.height_for(repeat, 30.0, aspect)
-  rungs = plain.ladder(repeat)
+  repeat = slow.design(width, height, seed, has_weave)
+  height_mm = slow.height_for(repeat, 30.0, aspect)
+  rungs = slow.ladder(repeat)
   placement = Placement { degrees: F32(turn), origin_mm: vec2(F32(shift), 3.0) }
   shade = 1.25 - F32(dimming) / 256.0
   footprints = any_footprints(50, seed)
   for i, color in filtered(footprints, shade, Swatch.new(repeat, 30.0, height_mm), placement) {
-    light = plain.filtered(rungs, plain.size_of(repeat, 30.0, height_mm), placement, footprints[i])
-    expect plain.steps_apart(color, light.scale(F64(shade))) < 1.0
+    light = slow.filtered(rungs, slow.size_of(repeat, 30.0, height_mm), placement, footprints[i])
+    expect slow.steps_apart(color, light.scale(F64(shade))) < 1.0
   }
 }
 
@@ -155,11 +155,11 @@ test "the filter gives exactly the scalar version's colors" (
   seed: u32,
   turn: i16,
   dimming: u8,
-  aspect: plain.Aspect,
+  aspect: slow.Aspect,
   has_weave: Bool,
 ) {
-  repeat = plain.design(width, height, seed, has_weave)
-  cloth = Swatch.new(repeat, 30.0, plain.height_for(repeat, 30.0, aspect))
+  repeat = slow.design(width, height, seed, has_weave)
+  cloth = Swatch.new(repeat, 30.0, slow.height_for(repeat, 30.0, aspect))
   placement = Placement { degrees: F32(turn), origin_mm: vec2(-7.0, 3.0) }
   shade = 1.25 - F32(dimming) / 256.0
 
@@ -171,7 +171,7 @@ test "the filter gives exactly the scalar version's colors" (
 }
 
 test "it does so on texels' centers and edges, and at the ends of F32's range" {
-  repeat = each(plain.noise(8, 4, 1), plain_weave())
+  repeat = each(slow.noise(8, 4, 1), tabby())
   cloth = Swatch.new(repeat, each(F32(1e-45), 8.0, F32.max_value()))
   step = each(0.0, 1e-40, 1.0, 2.0, 3e38, 1e60)
   footprints = [-1e-30, 0.0, 0.5, 1.0, 1.5, 2.5, 7.5, 8.0, 1e9, 3e38].map(
@@ -240,7 +240,7 @@ test "the sampler rounds just as the model that its error is proved on" (seed: u
     for bits in edge - 12..=edge + 12 {
       shade = F32.from_bits(bits)
       found = filtered([covered], shade, cloth)[0]
-      expect found == if plain_root(root, shade, shares) + 0.5 < 510.0 { 136 } else { 137 }
+      expect found == if sampled_root(root, shade, shares) + 0.5 < 510.0 { 136 } else { 137 }
     }
 
     // Beyond `max_root_error`, the color is settled.
@@ -250,7 +250,7 @@ test "the sampler rounds just as the model that its error is proved on" (seed: u
 }
 
 test "a pixel's color doesn't depend on the block that it's in" {
-  cloth = Swatch.new(plain.design(16, 16, 1, each(false, true)), 30.0, each(F32(30), 4.0, 200.0))
+  cloth = Swatch.new(slow.design(16, 16, 1, each(false, true)), 30.0, each(F32(30), 4.0, 200.0))
   footprints = any_footprints(2069, 2)
   expect filtered(footprints.reversed(), 0.8, cloth) == filtered(footprints, 0.8, cloth).reversed()
 }
@@ -284,14 +284,14 @@ test "a plain swatch is exact at the ends of F32's range" {
 
 test "the sampler keeps the exact color of a wide, plain ground in a pattern" {
   // The swatch is 200 mm wide, and its one spot is at least 60 mm from every footprint's center.
-  aspect: plain.Aspect = each(none, some(i8(-20)), some(i8(127)))
+  aspect: slow.Aspect = each(none, some(i8(-20)), some(i8(127)))
   for value in 0..256 {
     color = picture.rgb(u8(value), u8(255 - value), u8((value + 100) % 256))
     repeat = Picture.filled_by(90 + value % 13, 90 + value % 7, (x, y) => {
       if x < 2 and y < 2 { color ^ 0xff_ffff } else { color }
     })
 
-    cloth = Swatch.new(repeat, 200.0, plain.height_for(repeat, 200.0, aspect))
+    cloth = Swatch.new(repeat, 200.0, slow.height_for(repeat, 200.0, aspect))
     expect cloth.only_color is none
     footprints = any_footprints(160, u32(value))
       .filter(covered => covered.length < 30.0 and covered.breadth < 8.0)
@@ -413,7 +413,7 @@ test "at any slant, stripes that are too fine to see are no stronger than the fi
 test "a weave that's too fine to see has its mean light" {
   checks = Picture.filled_by(2, 2, (x, y) => if x == y { 0 } else { 0xffffff })
   for color in filtered(column(9.0, 20.0), 1.0, Swatch.new(checks, 1.0)) {
-    expect plain.steps_apart(color, vectors.vec3(0.5, 0.5, 0.5)) < 1.0
+    expect slow.steps_apart(color, vectors.vec3(0.5, 0.5, 0.5)) < 1.0
   }
 }
 
@@ -476,15 +476,13 @@ fn Sight.colors(self) -> List<Color> {
   filtered(@footprints(), 1.0, Swatch.new(@repeat, @size_mm.x, @size_mm.y), @placement)
 }
 
-fn plain_weave() -> Picture {
+fn tabby() -> Picture {
   Picture.filled_by(2, 2, (x, y) => if x == y { 0 } else { 0xffffff })
 }
 
 const diagonals: [Vec2<F64>; 2] = [vec2(0.5, 0.5), vec2(0.5, -0.5)]
 
-test "a plain weave fades as thin stripes do, in any colors, however it's laid and seen" (
-  seed: u32,
-) {
+test "a tabby fades as thin stripes do, in any colors, however it's laid and seen" (seed: u32) {
   var rng = random.new(seed)
   for (period, most) in [
     (1.99, 140),
@@ -555,7 +553,7 @@ test "twills and other weaves go no further over those figures than README.md sa
   }
 
   for (wide, high) in [(1, 2), (1, 3), (4, 4), (16, 16)] {
-    checks = Picture.filled_by(2 * wide, 2 * high, (x, y) => plain_weave().at(x / wide, y / high))
+    checks = Picture.filled_by(2 * wide, 2 * high, (x, y) => tabby().at(x / wide, y / high))
     waves = diagonals.map(wave => wave.over(vec2(F64(wide), F64(high))))
     for _ in 0..20 {
       expect contrast(Sight.any(checks, waves, period, edit rng).colors()) <= most
@@ -565,10 +563,10 @@ test "twills and other weaves go no further over those figures than README.md sa
 
 // How many steps of contrast the filter loses, beside one that knows nothing of weaves.
 fn Sight.lost_contrast(self) -> F64 {
-  rungs = plain.ladder(@repeat).map(rung => plain.Rung { ..rung, woven: Set() })
+  rungs = slow.ladder(@repeat).map(rung => slow.Rung { ..rung, woven: Set() })
   size_mm = @size_mm.to_f64()
-  lights = @footprints().map(covered => plain.filtered(rungs, size_mm, @placement, covered))
-  grays = lights.map(light => plain.srgb_of(light).x)
+  lights = @footprints().map(covered => slow.filtered(rungs, size_mm, @placement, covered))
+  grays = lights.map(light => slow.srgb_of(light).x)
   (grays.max() else panic("empty")) - (grays.min() else panic("empty")) - F64(contrast(@colors()))
 }
 
@@ -586,17 +584,17 @@ test "stripes with a period of four pixels or more stay sharp, in any direction,
   expect Sight.any(repeat, [wave], 4.0 + 4.0 * rng.float().powi(4), edit rng).lost_contrast() < 1.5
 }
 
-test "so do a plain weave's own diagonals" (seed: u32) {
+test "so do a tabby's own diagonals" (seed: u32) {
   // Beyond 8 to 1, NOTES.md lets cloth blur.
   var rng = random.new(seed)
-  sight = Sight.any(plain_weave(), diagonals, 4.0 + 4.0 * rng.float().powi(4), edit rng, 8.0)
+  sight = Sight.any(tabby(), diagonals, 4.0 + 4.0 * rng.float().powi(4), edit rng, 8.0)
   expect sight.lost_contrast() < 1.5
 }
 
 test "in square texels, they do so even as they run steeply away from the camera" {
   breadth = 2.0.sqrt() / each(4.0, 5.0, 8.0)
   sight = Sight {
-    repeat: plain_weave(),
+    repeat: tabby(),
     size_mm: vec2(2.0, 2.0),
     placement: Placement { degrees: 45.0 },
     right: vec2(breadth, 0.0),
@@ -669,11 +667,11 @@ test "texels that aren't square have their mean light under a footprint that has
   cloth = Swatch.new(checks, 8.0, each(F32(1), 64.0))
   (wide, high) = each((3e38, 3e38), (1e60, 1.0), (1.0, 1e60), (1e60, 1e60))
   covered = Footprint.of(vec2(2.0, 0.25), vec2(wide, 0.0), vec2(0.0, high))
-  expect plain.steps_apart(filtered([covered], 1.0, cloth)[0], vectors.vec3(0.5, 0.5, 0.5)) < 1.0
+  expect slow.steps_apart(filtered([covered], 1.0, cloth)[0], vectors.vec3(0.5, 0.5, 0.5)) < 1.0
 }
 
 test "and a pixel that covers no cloth shows the texel that it's on" {
-  repeat = plain.noise(4, 4, 1)
+  repeat = slow.noise(4, 4, 1)
   covered = Footprint.of(vec2(1.5, 20.0), vec2(0.0, 0.0), vec2(0.0, 0.0))
   expect filtered([covered], 1.0, Swatch.new(repeat, 4.0, 32.0)) == [repeat.at(1, 2)]
 }

@@ -1,15 +1,15 @@
 import random
-import ./plain
+import ./slow
 
 // Up to five stretches, and three bands of rows.
 type SmallWidth = Int where 1 <= it <= 160
 type SmallHeight = Int where 1 <= it <= 70
 
 // One pixel at a time, with every rounding that the vector code has.
-fn plain_halved(picture: Picture) -> Picture {
+fn scalar_halved(picture: Picture) -> Picture {
   Picture.filled_by(picture.width.ceil_div(2), picture.height.ceil_div(2), (x, y) => {
     light = [texel.red, texel.green, texel.blue].map(root => {
-      [a, b, c, d] = List.filled_by(4, i => plain_column(picture, 2 * x - 1 + i, y, root))
+      [a, b, c, d] = List.filled_by(4, i => scalar_column(picture, 2 * x - 1 + i, y, root))
         else panic("there are four")
       (a + d + 3.0 * (b + c)) / 8.0
     })
@@ -18,7 +18,7 @@ fn plain_halved(picture: Picture) -> Picture {
   })
 }
 
-fn plain_column(picture: Picture, x: Int, y: Int, root: fn(texel.Texel) -> F32) -> F32 {
+fn scalar_column(picture: Picture, x: Int, y: Int, root: fn(texel.Texel) -> F32) -> F32 {
   var light = F32(0)
   for tap, weight in [F32(1), 3.0, 3.0, 1.0] {
     color =
@@ -29,13 +29,13 @@ fn plain_column(picture: Picture, x: Int, y: Int, root: fn(texel.Texel) -> F32) 
   light / 8.0
 }
 
-test "noise is halved exactly as the plain version does it" (
+test "noise is halved exactly as the scalar version does it" (
   width: SmallWidth,
   height: SmallHeight,
   seed: u32,
 ) {
-  picture = plain.noise(width, height, seed)
-  expect picture.halved() == plain_halved(picture)
+  picture = slow.noise(width, height, seed)
+  expect picture.halved() == scalar_halved(picture)
 }
 
 test "so is a backdrop with edges and specks" (width: SmallWidth, height: SmallHeight, seed: u32) {
@@ -46,11 +46,11 @@ test "so is a backdrop with edges and specks" (width: SmallWidth, height: SmallH
     if (x < edge_x) == (y < edge_y) { 0x0080ff } else { 0xe4e0da }
   })
 
-  expect picture.halved() == plain_halved(picture)
+  expect picture.halved() == scalar_halved(picture)
 }
 
 test "so are the widest and the tallest pictures" {
   (width, height) = each((32_768, 3), (3, 32_768))
-  picture = plain.noise(width, height, 1)
-  expect picture.halved() == plain_halved(picture)
+  picture = slow.noise(width, height, 1)
+  expect picture.halved() == scalar_halved(picture)
 }

@@ -2,34 +2,34 @@ import random
 import vectors { Vec2 }
 import ./finish { Finish, shine_of }
 import ./model { Vertex }
-import ./plain
+import ./slow
 
 type SmallSide = Int where 1 <= it <= 100
 
 // One point and one lamp at a time, with no shortcut for a tile.
-fn Rig.plain_shade(self, position: Vec3<F64>, normal: Vec3<F64>, front: Vec3<F64>) -> F32 {
+fn Rig.scalar_shade(self, position: Vec3<F64>, normal: Vec3<F64>, front: Vec3<F64>) -> F32 {
   var total = @ambient
   for (brightness, map) in @lamps {
     facing = map.frame.locate(normal)
     if facing.z > 0.0 {
-      total += brightness * facing.z * plain_exposure(map, position, front)
+      total += brightness * facing.z * scalar_exposure(map, position, front)
     }
   }
 
   F32(total)
 }
 
-fn Rig.plain_shine(self, finish: Finish, spots: Spots, k: Int) -> F64 {
+fn Rig.scalar_shine(self, finish: Finish, spots: Spots, k: Int) -> F64 {
   [position, normal, front, to_eye] = [spots.position, spots.normal, spots.front, spots.to_eye].map(
     axes => vec3(axes[0][k], axes[1][k], axes[2][k])
   ) else panic("there are four")
   @lamps.sum(((brightness, map)) => {
-    light = brightness * max(normal.dot(map.frame.z), 0.0) * plain_exposure(map, position, front)
-    light * plain.gloss(finish, normal, to_eye, map.frame.z)
+    light = brightness * max(normal.dot(map.frame.z), 0.0) * scalar_exposure(map, position, front)
+    light * slow.gloss(finish, normal, to_eye, map.frame.z)
   })
 }
 
-fn plain_exposure(map: ShadowMap, position: Vec3<F64>, front: Vec3<F64>) -> F64 {
+fn scalar_exposure(map: ShadowMap, position: Vec3<F64>, front: Vec3<F64>) -> F64 {
   lifted = position + front.scale(2.0 / map.pixels_per_unit)
   at = (map.frame.locate(lifted) - map.origin).scale(map.pixels_per_unit)
   (left, top) = ((at.x - 0.5).floor(), (at.y - 0.5).floor())
@@ -89,7 +89,7 @@ test "a tile is shaded exactly as its pixels would be one by one, and shines as 
         spots[i / lanes].to_eye[axis][i % lanes] = [to_eye.x, to_eye.y, to_eye.z][axis]
       }
 
-      expected.push(rig.plain_shade(position, normal, front))
+      expected.push(rig.scalar_shade(position, normal, front))
     }
 
     shines = rig.shade(spots, edit blocks)
@@ -99,7 +99,7 @@ test "a tile is shaded exactly as its pixels would be one by one, and shines as 
     for i in 0..2 * lanes {
       for finish in Finish.all {
         found = F64(shine_of(shines[i / lanes][i % lanes], finish))
-        wanted = rig.plain_shine(finish, spots[i / lanes], i % lanes)
+        wanted = rig.scalar_shine(finish, spots[i / lanes], i % lanes)
         expect (found - wanted).abs() <= 2e-4 * wanted + if wanted > 0.0 { 1e-8 } else { 0.0 }
       }
     }

@@ -108,7 +108,7 @@ pub fn Picture.at(self, x: Int, y: Int) -> Color {
 // An odd side is rounded up.
 //
 // Each pixel blends the light of four by four, weighted 1, 3, 3, 1 each way as in a swatch's
-// ladder. A plain mean of two by two would bring back the shimmer that the filter took out.
+// ladder. A simple mean of two by two would bring back the shimmer that the filter took out.
 pub fn Picture.halved(self) -> Picture {
   claim never panics
 

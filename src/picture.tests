@@ -1,4 +1,4 @@
-import ./plain
+import ./slow
 
 test "bytes are read as red, green and blue, row by row" {
   picture = Picture.from_rgb(2, 2, [1, 2, 3, 4, 5, 6, 7, 8, 9, 255, 0, 128])
@@ -13,7 +13,7 @@ test "a picture survives being written as bytes" (colors: [Color; 6]) {
 }
 
 test "a picture of several batches is read and written in order" {
-  picture = plain.noise(batch_pixels / 8 + 3, 17, 1)
+  picture = slow.noise(batch_pixels / 8 + 3, 17, 1)
   bytes = picture.pixels.flat_map(color => channels(color).list())
   expect picture.to_rgb() == bytes
   expect Picture.from_rgb(picture.width, picture.height, bytes) == picture
@@ -29,20 +29,20 @@ test "a size that doesn't fit the bytes is refused" {
 // Up to three bands of rows.
 type SmallSide = Int where 1 <= it <= 40
 
-test "halving matches a plain blend of the light" (width: SmallSide, height: SmallSide, seed: u32) {
-  picture = plain.noise(width, height, seed)
+test "halving matches a slow blend of the light" (width: SmallSide, height: SmallSide, seed: u32) {
+  picture = slow.noise(width, height, seed)
   small = picture.halved()
   expect small.width == (width + 1) / 2 and small.height == (height + 1) / 2
   weights = [0.125, 0.375, 0.375, 0.125]
   for i, color in small.pixels {
-    var light = plain.light_of(0)
+    var light = slow.light_of(0)
     for tap in 0..16 {
       x = (2 * (i % small.width) - 1 + tap % 4).clamp(0, width - 1)
       y = (2 * (i / small.width) - 1 + tap / 4).clamp(0, height - 1)
-      light = light + plain.light_of(picture.at(x, y)).scale(weights[tap % 4] * weights[tap / 4])
+      light = light + slow.light_of(picture.at(x, y)).scale(weights[tap % 4] * weights[tap / 4])
     }
 
-    expect plain.steps_apart(color, light) < 1.0
+    expect slow.steps_apart(color, light) < 1.0
   }
 }
 

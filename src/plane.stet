@@ -1,7 +1,8 @@
 // The plane that a triangle lies in.
 //
-// In plain F64s, a vast or a thin triangle would get a slightly different plane from another that
-// lies in it, and so could win a tie. This works with twice the digits, and rounds once at the end.
+// In ordinary F64s, a vast or a thin triangle would get a slightly different plane from another
+// that lies in it, and so could win a tie. This works with twice the digits, and rounds once at the
+// end.
 import vectors { Vec3, vec3 }
 
 // The vector whose dot product with `point - eye` is 1, for each point in the plane of three

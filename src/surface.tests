@@ -31,7 +31,7 @@ fn spot_in(faces: [Face], marks: [u32], x: Int, y: Int, k: Int) -> Spot {
 fn Face.spot(self, x: Int, y: Int) -> Spot { spot_in([self], [0], x, y, 0) }
 
 // One pixel at a time.
-fn Face.plain_spot(self, x: Int, y: Int) -> Spot {
+fn Face.scalar_spot(self, x: Int, y: Int) -> Spot {
   [a, b, c] = @triangle.weights
   pixel = vec3(F64(x) + 0.5, F64(y) + 0.5, 1.0)
   distance = 1.0 / pixel.dot(a + b + c)
@@ -42,17 +42,17 @@ fn Face.plain_spot(self, x: Int, y: Int) -> Spot {
   down = to_a.scale(a.y) + to_b.scale(b.y) + to_c.scale(c.y)
   Spot {
     covered: Footprint.of(center, right, down),
-    position: plain_blend(@positions, shares),
-    normal: turned_toward(plain_blend(@normals, shares).normalize() else @front, @front),
+    position: scalar_blend(@positions, shares),
+    normal: turned_toward(scalar_blend(@normals, shares).normalize() else @front, @front),
     front: @front,
   }
 }
 
-fn plain_blend(corners: [Vec3<F64>; 3], shares: Vec3<F64>) -> Vec3<F64> {
+fn scalar_blend(corners: [Vec3<F64>; 3], shares: Vec3<F64>) -> Vec3<F64> {
   corners[0].scale(shares.x) + corners[1].scale(shares.y) + corners[2].scale(shares.z)
 }
 
-test "each lane has just what the plain version finds on its own face" (seed: u32, size: u8) {
+test "each lane has just what the scalar version finds on its own face" (seed: u32, size: u8) {
   var rng = random.new(seed)
   points = List.filled_by(27, _ => vec3(rng.float(), rng.float(), rng.float()).to_f32())
   vertices = points.chunks(3).map(three => Vertex {
@@ -70,7 +70,7 @@ test "each lane has just what the plain version finds on its own face" (seed: u3
     if mark == unmarked {
       expect found.normal == Vec3.zero() and found.front == Vec3.zero()
     } else {
-      expect found == faces[mark].plain_spot(300 + k, 90)
+      expect found == faces[mark].scalar_spot(300 + k, 90)
     }
   }
 }

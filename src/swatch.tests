@@ -1,5 +1,5 @@
 import ./picture
-import ./plain
+import ./slow
 
 // Up to three bands of rows.
 type SmallSide = Int where 1 <= it <= 40
@@ -14,19 +14,19 @@ fn Swatch.color_at(self, level: Level, x: Int, y: Int) -> Color {
   texel.to_color(@texel_at(level, x, y))
 }
 
-test "each level and its border match the plain ladder" (
+test "each level and its border match the slow ladder" (
   width: SmallSide,
   height: SmallSide,
   seed: u32,
 ) {
-  repeat = plain.noise(width, height, seed)
+  repeat = slow.noise(width, height, seed)
   swatch = Swatch.new(repeat, 50.0)
-  rungs = plain.ladder(repeat)
+  rungs = slow.ladder(repeat)
   expect swatch.top == rungs.size - 1
   for level, rung in rungs {
     for y in -1..=rung.height {
       for x in -1..=rung.width {
-        expect plain.steps_apart(swatch.color_at(level, x, y), rung.at(x, y)) < 1.0
+        expect slow.steps_apart(swatch.color_at(level, x, y), rung.at(x, y)) < 1.0
       }
     }
   }
@@ -64,8 +64,8 @@ test "each texel is exactly what the scalar version gives" (
   seed: u32,
   has_weave: Bool,
 ) {
-  repeat = plain.design(width, height, seed, has_weave)
-  (swatch, woven) = (Swatch.new(repeat, 50.0), plain.woven_cells(repeat))
+  repeat = slow.design(width, height, seed, has_weave)
+  (swatch, woven) = (Swatch.new(repeat, 50.0), slow.woven_cells(repeat))
   for level in 0..=swatch.top {
     for y in 0..side_at(height, level) {
       for x in 0..side_at(width, level) {
@@ -96,7 +96,7 @@ test "every level has the mean light of the one above, apart from rounding to wh
   height: SmallSide,
   seed: u32,
 ) {
-  swatch = Swatch.new(plain.noise(width, height, seed), 50.0)
+  swatch = Swatch.new(slow.noise(width, height, seed), 50.0)
   for level in 1..=swatch.top {
     above = swatch.mean_roots(level - 1)
     for channel, root in swatch.mean_roots(level) { expect (root - above[channel]).abs() < 0.501 }

@@ -13,7 +13,7 @@ pub type Root = u32 where it <= max_root
 // Red's root in bits 20 to 29, green's in 10 to 19, and blue's in 0 to 9.
 pub type Texel = u32
 
-// A bit that's set in a texel of level 0 if its cell is in a plain weave. See weave.stet.
+// A bit that's set in a texel of level 0 if its cell is in a tabby. See weave.stet.
 pub const woven: Texel = 1 << 31
 
 // An sRGB channel, as wide as a gather instruction needs it to be.

@@ -1,4 +1,5 @@
-// Finds where a repeat is a plain weave, with a pixel for each crossing of its threads.
+// Finds where a repeat is a *tabby*, with a pixel for each crossing of its threads. README.md calls
+// that a plain weave, but in the code "plain" only means cloth of one color.
 //
 // Such a weave's stripes are its diagonals, which are closer together than any others that a
 // picture can hold. So they're too fine to see while the rest of level 0 has to stay sharp, and the

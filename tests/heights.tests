@@ -1,7 +1,7 @@
 // Repeats that have their own real height.
 import upholstery { Color, Lamp, Lighting, Picture, Placement, Swatch }
 import vectors { vec2, vec3 }
-import ../src/plain
+import ../src/slow
 import ./scenes { dressed, on_wall, wide_wall }
 
 const red: Color = 0xff0000
@@ -14,7 +14,7 @@ fn quarters(rows: Int = 64) -> Picture {
 }
 
 fn is_near(color: Color, wanted: Color) -> Bool {
-  plain.steps_apart(color, plain.light_of(wanted)) < 1.001
+  slow.steps_apart(color, slow.light_of(wanted)) < 1.001
 }
 
 fn expect_quarters(picture: Picture, places: [(Int, Int); 4]) {
@@ -59,7 +59,7 @@ test "a height that makes its pixels square changes nothing" {
 }
 
 test "nor does giving back a height that was rounded" {
-  repeat = plain.noise(21, 13, 1)
+  repeat = slow.noise(21, 13, 1)
   left_out = Swatch.new(repeat, 10.0)
   expect left_out.height_mm == F32(130.0 / 21.0)
   expect on_wall(Swatch.new(repeat, 10.0, left_out.height_mm)) == on_wall(left_out)

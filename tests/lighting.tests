@@ -62,7 +62,7 @@ test "the studio shows cloth that faces its key light in about its own color" {
   expect 0x7c7c7c <= picture.at(20, 20) <= 0x848484
 }
 
-test "a soft lamp is as bright as a plain one" {
+test "a soft lamp is as bright as a single one" {
   var soft = Lighting { ambient: 0.25, shadow_detail: 16 }
   soft.add_soft_lamp(from_the_left().lamps[0], 1.0, each(2, 7))
   expect in_white([wall()], soft).pixels.all(gray => 0xe0e0e0 <= gray <= 0xe2e2e2)

@@ -32,7 +32,7 @@ pub fn ray_through(camera: Camera, x: Int, y: Int) -> Vec3<F64> {
 
 pub data Hit { distance: F64, cloth_mm: Vec2<F64> }
 
-// The plain version of the rasterizer: where a ray meets a panel, if it passes within `margin` of
+// The slow version of the rasterizer: where a ray meets a panel, if it passes within `margin` of
 // one of its triangles.
 pub fn hit_on(panel: Panel, eye: Vec3<F64>, ray: Vec3<F64>, margin: F64) -> Hit? {
   positions = panel.vertices.map(vertex => vertex.position.to_f64())

@@ -3,7 +3,7 @@ import upholstery {
   Camera, Color, Finish, Lamp, Lighting, Panel, Picture, Placement, Swatch, Vertex, View,
 }
 import vectors { Vec2, Vec3, vec2, vec3 }
-import ../src/plain
+import ../src/slow
 import ./rays { Hit, any_camera, any_point, hit_on, ray_through }
 import ./scenes { dressed, evenly_lit, facing, is_light, polygon, sheet, stripes, wall }
 
@@ -108,10 +108,10 @@ test "each pixel shines as its ray says, for any camera, lamps and normals" (
     e = -ray_through(camera, x, y).normalize_or_zero()
     shine = lamps.sum(lamp => {
       l = lamp.toward.to_f64().normalize_or_zero()
-      0.8 * max(n.dot(l), 0.0) * plain.gloss(finish, n, e, l)
+      0.8 * max(n.dot(l), 0.0) * slow.gloss(finish, n, e, l)
     })
 
-    expect plain.steps_apart(gray, vec3(shine, shine, shine)) < 1.0
+    expect slow.steps_apart(gray, vec3(shine, shine, shine)) < 1.0
   }
 }
 

@@ -1,24 +1,24 @@
-// A loom's file of a plain weave, which has a pixel for each crossing, and stripes like it.
+// A loom's file of a tabby, which has a pixel for each crossing, and stripes like it.
 import upholstery { Lamp, Lighting, Picture, Placement, Swatch }
 import vectors { vec2, vec3 }
-import ../src/plain { contrast, mean_light }
+import ../src/slow { contrast, mean_light }
 import ./scenes { dressed, on_wall, wide_wall }
 
-fn plain_weave() -> Picture {
+fn tabby() -> Picture {
   Picture.filled_by(2, 2, (x, y) => if (x + y) % 2 == 0 { 0xffffff } else { 0 })
 }
 
-test "a plain weave fades within README.md's figures, and keeps its mean light" {
+test "a tabby fades within README.md's figures, and keeps its mean light" {
   (width_mm, most) = each((F32(2.8), 140), (2.48, 102), (2.13, 66), (1.77, 40), (1.41, 27))
   placement = Placement { degrees: each(F32(45), 0.0) }
-  grays = on_wall(Swatch.new(plain_weave(), width_mm), placement).pixels
+  grays = on_wall(Swatch.new(tabby(), width_mm), placement).pixels
   expect contrast(grays) <= most + 5 and mean_light(grays).is_near(0.5, 0.01)
 }
 
 test "so does one that's a sheen picture" {
   // Near the middle of the wall, satin's shine is 1.
   lamps = [Lamp { toward: vec3(0.0, 0.0, 1.0), brightness: 1.0 }].list()
-  damask = Swatch.new(Picture.filled(2, 2, 0), 2.13).with_sheen_picture(:satin, plain_weave())
+  damask = Swatch.new(Picture.filled(2, 2, 0), 2.13).with_sheen_picture(:satin, tabby())
   picture = dressed(wide_wall(Lighting { ambient: 0.0, lamps }), damask)
   grays = Picture.filled_by(20, 20, (x, y) => picture.at(290 + x, 290 + y)).pixels
   expect contrast(grays) <= 66 + 5 and mean_light(grays).is_near(0.5, 0.01)
@@ -36,10 +36,10 @@ test "so do diagonal ones, and pinstripes whose pixels only meet at their corner
   expect contrast(on_wall(Swatch.new(repeat, 5.67)).pixels) >= wanted - 5
 }
 
-test "a plain weave whose crossings are three pixels wide is just blended between them" {
-  weave = plain.ladder(plain_weave())[0]
-  for i, gray in on_wall(Swatch.new(plain_weave(), 6.0)).pixels {
+test "a tabby whose crossings are three pixels wide is just blended between them" {
+  weave = slow.ladder(tabby())[0]
+  for i, gray in on_wall(Swatch.new(tabby(), 6.0)).pixels {
     place = vec2(F64(i % 600) + 0.5, F64(i / 600) + 0.5).scale(1.0 / 6.0)
-    expect plain.steps_apart(gray, weave.around(place.x, place.y)) < 1.0
+    expect slow.steps_apart(gray, weave.around(place.x, place.y)) < 1.0
   }
 }

@@ -21,7 +21,7 @@ spec fn Shares.are_in_range(self) -> Bool {
 }
 
 // The root of a pixel's light, if every texel that it reads has this root.
-internal fn plain_root(root: F32, shade: F32, samples: [Shares; max_samples]) -> F32 {
+internal fn sampled_root(root: F32, shade: F32, samples: [Shares; max_samples]) -> F32 {
   proved require 1.0 <= root <= 2e9 and 1e-9 <= shade <= 1e9 and samples[middle].weight >= 1.0
   proved require every sample in samples { sample.are_in_range() }
 

@@ -43,7 +43,7 @@ pub fn mean_light(grays: [Color]) -> F64 {
   grays.map(gray => light_of(gray).x).sum() / F64(grays.size)
 }
 
-// `woven` has the top left corner of each cell that's in a plain weave.
+// `woven` has the top left corner of each cell that's in a tabby.
 pub data Rung { width: Int, height: Int, lights: List<Light>, woven: Set<(Int, Int)> = Set() }
 
 // The cloth repeats forever, so any x and y will do.
@@ -51,7 +51,7 @@ pub fn Rung.at(self, x: Int, y: Int) -> Light {
   @lights[y.floor_mod(@height) * @width + x.floor_mod(@width)]
 }
 
-// Blends the four texels around a point, which is measured in repeats. A plain weave loses `fade`
+// Blends the four texels around a point, which is measured in repeats. A tabby loses `fade`
 // of its contrast.
 pub fn Rung.around(self, u: F64, v: F64, fade: F64 = 0.0) -> Light {
   (x, y) = (u * F64(@width) - 0.5, v * F64(@height) - 0.5)
@@ -157,7 +157,7 @@ pub fn filtered(
   while 2.0 * texel <= sample { (level, texel) = (level + 1, 2.0 * texel) }
   (fine, coarse) = (rungs[min(level, rungs.size - 1)], rungs[min(level + 1, rungs.size - 1)])
 
-  // A plain weave's period is that of whichever diagonal looks wider. It fades as that falls from
+  // A tabby's period is that of whichever diagonal looks wider. It fades as that falls from
   // 2.5 pixels to 1.25, and later under a footprint that's over two texels long.
   periods =
     [vec2(0.5, 0.5), vec2(0.5, -0.5)].map(wave => 1.0 / wave.dot(along).hypot(wave.dot(across)))
@@ -196,7 +196,7 @@ pub fn noise(width: Side, height: Side, seed: u32) -> Picture {
   Picture.filled_by(width, height, (_, _) => u32(rng.below(1 << 24)))
 }
 
-// Noise, or noise with a plain weave of uneven threads in some of it, which may wrap around.
+// Noise, or noise with a tabby of uneven threads in some of it, which may wrap around.
 pub fn design(width: Side, height: Side, seed: u32, has_weave: Bool) -> Picture {
   grain = noise(width, height, seed)
   if not has_weave { return grain }
