@@ -3,7 +3,7 @@ import vectors { vec2 }
 import ./filter { Placement }
 import ./finish { Finish }
 import ./footprint { Footprint }
-import ./slow
+import ./inputs
 
 type SmallWidth = Int where 1 <= it <= 200
 type SmallHeight = Int where 1 <= it <= 3
@@ -30,10 +30,10 @@ test "however a band sorts and packs its pixels, each gets its own color" (
     pixels.shade[x % lanes] = F32(rng.float())
   }
 
-  var cloth = Swatch.new(slow.noise(9, 7, seed), 20.0)
+  var cloth = Swatch.new(inputs.noise(9, 7, seed), 20.0)
   if kind is some(it) { cloth = cloth.with_sheen(it, 0x808080) }
   mapping = Mapping.of(cloth, Placement {})
-  shines = owners.map(_ => slow.any_shines(edit rng))
+  shines = owners.map(_ => inputs.any_shines(edit rng))
   var tiled = List<Shines>.filled(rows.size * lanes, 0)
   for pixel, own in shines {
     (x, y) = (pixel % width, pixel / width)

@@ -1,7 +1,9 @@
 import random
 import ./footprint { Footprint }
 import ./picture { Picture }
-import ./slow { any_footprints, contrast, mean_light }
+import ./inputs { any_footprints, in_blocks, stripes_across, tabby }
+import ./measures { contrast, mean_light, steps_apart }
+import ./slow
 
 type SmallSide = Int where 1 <= it <= 24
 
@@ -11,12 +13,7 @@ fn filtered(
   cloth: Swatch,
   placement: Placement = Placement {},
 ) -> List<Color> {
-  var blocks = List.filled(footprints.size.ceil_div(lanes), Block {})
-  for i, covered in footprints {
-    blocks[i / lanes].set(i % lanes, covered)
-    blocks[i / lanes].shade[i % lanes] = shade
-  }
-
+  blocks = in_blocks(footprints, footprints.map(_ => shade))
   mapping = Mapping.of(cloth, placement)
   found = colors(blocks, cloth, mapping)
 
@@ -119,14 +116,6 @@ fn column(wide: F64, high: F64) -> List<Footprint> {
   List.filled_by(64, i => Footprint.of(vec2(0.3, F64(i) * high), vec2(wide, 0.0), vec2(0.0, high)))
 }
 
-// One black stripe and one white, which run across the cloth.
-fn stripes(texels: picture.Side, period_mm: F32) -> Swatch {
-  Swatch.new(
-    Picture.filled_by(texels, texels, (_, y) => if 2 * y < texels { 0 } else { 0xffffff }),
-    period_mm,
-  )
-}
-
 test "the filter matches the slow one" (
   width: SmallSide,
   height: SmallSide,
@@ -134,18 +123,18 @@ test "the filter matches the slow one" (
   turn: i16,
   shift: i8,
   dimming: u8,
-  aspect: slow.Aspect,
+  aspect: inputs.Aspect,
   has_weave: Bool,
 ) {
-  repeat = slow.design(width, height, seed, has_weave)
-  height_mm = slow.height_for(repeat, 30.0, aspect)
+  repeat = inputs.design(width, height, seed, has_weave)
+  height_mm = inputs.height_for(repeat, 30.0, aspect)
   rungs = slow.ladder(repeat)
   placement = Placement { degrees: F32(turn), origin_mm: vec2(F32(shift), 3.0) }
   shade = 1.25 - F32(dimming) / 256.0
   footprints = any_footprints(50, seed)
   for i, color in filtered(footprints, shade, Swatch.new(repeat, 30.0, height_mm), placement) {
     light = slow.filtered(rungs, slow.size_of(repeat, 30.0, height_mm), placement, footprints[i])
-    expect slow.steps_apart(color, light.scale(F64(shade))) < 1.0
+    expect steps_apart(color, light.scale(F64(shade))) < 1.0
   }
 }
 
@@ -155,11 +144,11 @@ test "the filter gives exactly the scalar version's colors" (
   seed: u32,
   turn: i16,
   dimming: u8,
-  aspect: slow.Aspect,
+  aspect: inputs.Aspect,
   has_weave: Bool,
 ) {
-  repeat = slow.design(width, height, seed, has_weave)
-  cloth = Swatch.new(repeat, 30.0, slow.height_for(repeat, 30.0, aspect))
+  repeat = inputs.design(width, height, seed, has_weave)
+  cloth = Swatch.new(repeat, 30.0, inputs.height_for(repeat, 30.0, aspect))
   placement = Placement { degrees: F32(turn), origin_mm: vec2(-7.0, 3.0) }
   shade = 1.25 - F32(dimming) / 256.0
 
@@ -171,7 +160,7 @@ test "the filter gives exactly the scalar version's colors" (
 }
 
 test "it does so on texels' centers and edges, and at the ends of F32's range" {
-  repeat = each(slow.noise(8, 4, 1), tabby())
+  repeat = each(inputs.noise(8, 4, 1), tabby())
   cloth = Swatch.new(repeat, each(F32(1e-45), 8.0, F32.max_value()))
   step = each(0.0, 1e-40, 1.0, 2.0, 3e38, 1e60)
   footprints = [-1e-30, 0.0, 0.5, 1.0, 1.5, 2.5, 7.5, 8.0, 1e9, 3e38].map(
@@ -250,7 +239,7 @@ test "the sampler rounds just as the model that its error is proved on" (seed: u
 }
 
 test "a pixel's color doesn't depend on the block that it's in" {
-  cloth = Swatch.new(slow.design(16, 16, 1, each(false, true)), 30.0, each(F32(30), 4.0, 200.0))
+  cloth = Swatch.new(inputs.design(16, 16, 1, each(false, true)), 30.0, each(F32(30), 4.0, 200.0))
   footprints = any_footprints(2069, 2)
   expect filtered(footprints.reversed(), 0.8, cloth) == filtered(footprints, 0.8, cloth).reversed()
 }
@@ -284,14 +273,14 @@ test "a plain swatch is exact at the ends of F32's range" {
 
 test "the sampler keeps the exact color of a wide, plain ground in a pattern" {
   // The swatch is 200 mm wide, and its one spot is at least 60 mm from every footprint's center.
-  aspect: slow.Aspect = each(none, some(i8(-20)), some(i8(127)))
+  aspect: inputs.Aspect = each(none, some(i8(-20)), some(i8(127)))
   for value in 0..256 {
     color = picture.rgb(u8(value), u8(255 - value), u8((value + 100) % 256))
     repeat = Picture.filled_by(90 + value % 13, 90 + value % 7, (x, y) => {
       if x < 2 and y < 2 { color ^ 0xff_ffff } else { color }
     })
 
-    cloth = Swatch.new(repeat, 200.0, slow.height_for(repeat, 200.0, aspect))
+    cloth = Swatch.new(repeat, 200.0, inputs.height_for(repeat, 200.0, aspect))
     expect cloth.only_color is none
     footprints = any_footprints(160, u32(value))
       .filter(covered => covered.length < 30.0 and covered.breadth < 8.0)
@@ -319,7 +308,7 @@ test "stripes that are too fine to see don't shimmer" {
   // Stripes of a single texel are the worst case, since no level has softened them, and the weights
   // alone let a ninth of them through.
   (texels, most) = each((2, 24), (6, 12), (16, 12), (50, 12))
-  cloth = stripes(texels, 1.0)
+  cloth = stripes_across(texels, 1.0)
   slant = each(1.0, 1.5, 2.0, 5.0, 30.0)
   for step in 0..30 {
     high = 1.01 * 1.1.powi(step)
@@ -411,9 +400,8 @@ test "at any slant, stripes that are too fine to see are no stronger than the fi
 }
 
 test "a weave that's too fine to see has its mean light" {
-  checks = Picture.filled_by(2, 2, (x, y) => if x == y { 0 } else { 0xffffff })
-  for color in filtered(column(9.0, 20.0), 1.0, Swatch.new(checks, 1.0)) {
-    expect slow.steps_apart(color, vectors.vec3(0.5, 0.5, 0.5)) < 1.0
+  for color in filtered(column(9.0, 20.0), 1.0, Swatch.new(tabby(), 1.0)) {
+    expect steps_apart(color, vectors.vec3(0.5, 0.5, 0.5)) < 1.0
   }
 }
 
@@ -474,10 +462,6 @@ fn Sight.footprints(self) -> List<Footprint> {
 
 fn Sight.colors(self) -> List<Color> {
   filtered(@footprints(), 1.0, Swatch.new(@repeat, @size_mm.x, @size_mm.y), @placement)
-}
-
-fn tabby() -> Picture {
-  Picture.filled_by(2, 2, (x, y) => if x == y { 0 } else { 0xffffff })
 }
 
 const diagonals: [Vec2<F64>; 2] = [vec2(0.5, 0.5), vec2(0.5, -0.5)]
@@ -608,7 +592,7 @@ test "stripes that run away from the camera stay sharp" {
   // The stripes are 4 pixels wide, and each pixel covers a whole period along them.
   footprints =
     List.filled_by(64, i => Footprint.of(vec2(0.3, F64(i)), vec2(8.0, 0.0), vec2(0.0, 1.0)))
-  expect contrast(filtered(footprints, 1.0, stripes(64, 8.0))) >= 170
+  expect contrast(filtered(footprints, 1.0, stripes_across(64, 8.0))) >= 170
 }
 
 // The stripes of `five_stripes`, in texels that are `aspect` times as long along them as across.
@@ -663,15 +647,14 @@ test "stripes that run away from the camera are as sharp in texels of any shape"
 }
 
 test "texels that aren't square have their mean light under a footprint that has overflowed" {
-  checks = Picture.filled_by(2, 2, (x, y) => if x == y { 0 } else { 0xffffff })
-  cloth = Swatch.new(checks, 8.0, each(F32(1), 64.0))
+  cloth = Swatch.new(tabby(), 8.0, each(F32(1), 64.0))
   (wide, high) = each((3e38, 3e38), (1e60, 1.0), (1.0, 1e60), (1e60, 1e60))
   covered = Footprint.of(vec2(2.0, 0.25), vec2(wide, 0.0), vec2(0.0, high))
-  expect slow.steps_apart(filtered([covered], 1.0, cloth)[0], vectors.vec3(0.5, 0.5, 0.5)) < 1.0
+  expect steps_apart(filtered([covered], 1.0, cloth)[0], vectors.vec3(0.5, 0.5, 0.5)) < 1.0
 }
 
 test "and a pixel that covers no cloth shows the texel that it's on" {
-  repeat = slow.noise(4, 4, 1)
+  repeat = inputs.noise(4, 4, 1)
   covered = Footprint.of(vec2(1.5, 20.0), vec2(0.0, 0.0), vec2(0.0, 0.0))
   expect filtered([covered], 1.0, Swatch.new(repeat, 4.0, 32.0)) == [repeat.at(1, 2)]
 }

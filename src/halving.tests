@@ -1,5 +1,5 @@
 import random
-import ./slow
+import ./inputs
 
 // Up to five stretches, and three bands of rows.
 type SmallWidth = Int where 1 <= it <= 160
@@ -34,7 +34,7 @@ test "noise is halved exactly as the scalar version does it" (
   height: SmallHeight,
   seed: u32,
 ) {
-  picture = slow.noise(width, height, seed)
+  picture = inputs.noise(width, height, seed)
   expect picture.halved() == scalar_halved(picture)
 }
 
@@ -51,6 +51,6 @@ test "so is a backdrop with edges and specks" (width: SmallWidth, height: SmallH
 
 test "so are the widest and the tallest pictures" {
   (width, height) = each((32_768, 3), (3, 32_768))
-  picture = slow.noise(width, height, 1)
+  picture = inputs.noise(width, height, 1)
   expect picture.halved() == scalar_halved(picture)
 }

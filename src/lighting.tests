@@ -1,6 +1,7 @@
 import random
 import vectors { Vec2 }
 import ./finish { Finish, shine_of }
+import ./inputs { any_point }
 import ./model { Vertex }
 import ./slow
 
@@ -50,10 +51,6 @@ fn scalar_exposure(map: ShadowMap, position: Vec3<F64>, front: Vec3<F64>) -> F64
 fn nearness_at(map: ShadowMap, x: Int, y: Int) -> F32 {
   if not (0 <= x < map.side and 0 <= y < map.side) { return 0.0 }
   map.nearness[(y + shadow.margin) * shadow.stride_of(map.side) + x + shadow.margin]
-}
-
-fn any_point(edit rng: random.Rng) -> Vec3<F64> {
-  vec3(rng.float() - 0.5, rng.float() - 0.5, rng.float() - 0.5)
 }
 
 test "a tile is shaded exactly as its pixels would be one by one, and shines as they would" (

@@ -1,3 +1,5 @@
+import ./inputs
+import ./measures { steps_apart }
 import ./slow
 
 test "bytes are read as red, green and blue, row by row" {
@@ -13,7 +15,7 @@ test "a picture survives being written as bytes" (colors: [Color; 6]) {
 }
 
 test "a picture of several batches is read and written in order" {
-  picture = slow.noise(batch_pixels / 8 + 3, 17, 1)
+  picture = inputs.noise(batch_pixels / 8 + 3, 17, 1)
   bytes = picture.pixels.flat_map(color => channels(color).list())
   expect picture.to_rgb() == bytes
   expect Picture.from_rgb(picture.width, picture.height, bytes) == picture
@@ -30,7 +32,7 @@ test "a size that doesn't fit the bytes is refused" {
 type SmallSide = Int where 1 <= it <= 40
 
 test "halving matches a slow blend of the light" (width: SmallSide, height: SmallSide, seed: u32) {
-  picture = slow.noise(width, height, seed)
+  picture = inputs.noise(width, height, seed)
   small = picture.halved()
   expect small.width == (width + 1) / 2 and small.height == (height + 1) / 2
   weights = [0.125, 0.375, 0.375, 0.125]
@@ -42,7 +44,7 @@ test "halving matches a slow blend of the light" (width: SmallSide, height: Smal
       light = light + slow.light_of(picture.at(x, y)).scale(weights[tap % 4] * weights[tap / 4])
     }
 
-    expect slow.steps_apart(color, light) < 1.0
+    expect steps_apart(color, light) < 1.0
   }
 }
 

@@ -1,11 +1,10 @@
 // The slow, obvious version of the ladder and the filter, which the fast one is tested against. It
 // works in F64 light, and calls none of the package's color or filter code.
-import random
 import vectors { Vec2, Vec3, vec2, vec3 }
-import ./finish { Finish, Shines }
+import ./finish { Finish }
 import ./footprint { Footprint }
 import ./filter { Placement }
-import ./picture { Color, Picture, Side }
+import ./picture { Color, Picture }
 
 pub type Light = Vec3<F64>
 
@@ -26,21 +25,6 @@ pub fn srgb_of(light: Light) -> Vec3<F64> {
         1.055 * min(amount, 1.0).pow(1.0 / 2.4) - 0.055
       }
   })
-}
-
-// How many sRGB steps apart a color and an exact light are, in the channel where they differ most.
-pub fn steps_apart(color: Color, light: Light) -> F64 {
-  found = vec3(F64(color / 65_536), F64(color / 256 % 256), F64(color % 256))
-  (found - srgb_of(light)).max_abs_component()
-}
-
-// The difference between the lightest and the darkest of some grays.
-pub fn contrast(grays: [Color]) -> Int {
-  Int((grays.max() else panic("empty")) & 255) - Int((grays.min() else panic("empty")) & 255)
-}
-
-pub fn mean_light(grays: [Color]) -> F64 {
-  grays.map(gray => light_of(gray).x).sum() / F64(grays.size)
 }
 
 // `woven` has the top left corner of each cell that's in a tabby.
@@ -177,38 +161,9 @@ pub fn filtered(
   sum.scale(1.0 / total)
 }
 
-// A shape of pixel, from nearly 8 times as wide as high to nearly 8 times as high as wide. It's
-// none for a repeat that's given no height.
-pub type Aspect = i8?
-
-// The height to give a repeat whose pixels have this shape.
-pub fn height_for(repeat: Picture, width_mm: F32, aspect: Aspect) -> F32? {
-  F32(size_of(repeat, width_mm, none).y * 7.99.pow(F64(try aspect) / 128.0))
-}
-
 pub fn size_of(repeat: Picture, width_mm: F32, height_mm: F32?) -> Vec2<F64> {
   if height_mm is some(given) { return vec2(width_mm, given).to_f64() }
   vec2(1.0, F64(repeat.height) / F64(repeat.width)).scale(F64(width_mm))
-}
-
-pub fn noise(width: Side, height: Side, seed: u32) -> Picture {
-  var rng = random.new(seed)
-  Picture.filled_by(width, height, (_, _) => u32(rng.below(1 << 24)))
-}
-
-// Noise, or noise with a tabby of uneven threads in some of it, which may wrap around.
-pub fn design(width: Side, height: Side, seed: u32, has_weave: Bool) -> Picture {
-  grain = noise(width, height, seed)
-  if not has_weave { return grain }
-  var rng = random.new(~seed)
-  (left, top) = (rng.below(width), rng.below(height))
-  (wide, high) = (1 + rng.below(width + 4), 1 + rng.below(height + 4))
-  (threads, uneven) = (noise(2, 1, ~seed), Color(((1 << rng.below(8)) - 1) * 0x01_0101))
-  Picture.filled_by(width, height, (x, y) => {
-    (column, row) = ((x + left) % width, (y + top) % height)
-    if column >= wide or row >= high { return grain.at(x, y) }
-    threads.at((column + row) % 2, 0) ^ (grain.at(x, y) & uneven)
-  })
 }
 
 // What a finish multiplies a lamp's light by. All three are unit vectors.
@@ -219,26 +174,4 @@ pub fn gloss(finish: Finish, n: Vec3<F64>, e: Vec3<F64>, l: Vec3<F64>) -> F64 {
     :leather => max(n.dot(h), 0.0).powi(64)
     :velvet => (1.0 - max(n.dot(e), 0.0)).powi(2)
   }
-}
-
-// Each finish's shine is 0, or anything from a billionth to 2.
-pub fn any_shines(edit rng: random.Rng) -> Shines {
-  var shines: Shines = 0
-  for i in 0..3 {
-    shine = if rng.below(4) == 0 { 0.0 } else { 2.0 * 5e-10.pow(rng.float().powi(3)) }
-    shines |= u64(F32(shine).bits() >> 10) << (21 * i)
-  }
-
-  shines
-}
-
-// Pixels that cover from a hundredth of a millimeter to a hundred, at any slant.
-pub fn any_footprints(count: Size, seed: u32) -> List<Footprint> {
-  var rng = random.new(seed)
-  List.filled_by(count, _ => {
-    size = 10.0.pow(4.0 * rng.float() - 2.0)
-    center = vec2(rng.float() - 0.5, rng.float() - 0.5).scale(400.0)
-    right = vec2(rng.float() - 0.5, rng.float() - 0.5).scale(size)
-    Footprint.of(center, right, vec2(rng.float() - 0.5, rng.float() - 0.5).scale(size))
-  })
 }

@@ -1,4 +1,6 @@
 import ./picture
+import ./inputs
+import ./measures { steps_apart }
 import ./slow
 
 // Up to three bands of rows.
@@ -19,14 +21,14 @@ test "each level and its border match the slow ladder" (
   height: SmallSide,
   seed: u32,
 ) {
-  repeat = slow.noise(width, height, seed)
+  repeat = inputs.noise(width, height, seed)
   swatch = Swatch.new(repeat, 50.0)
   rungs = slow.ladder(repeat)
   expect swatch.top == rungs.size - 1
   for level, rung in rungs {
     for y in -1..=rung.height {
       for x in -1..=rung.width {
-        expect slow.steps_apart(swatch.color_at(level, x, y), rung.at(x, y)) < 1.0
+        expect steps_apart(swatch.color_at(level, x, y), rung.at(x, y)) < 1.0
       }
     }
   }
@@ -64,7 +66,7 @@ test "each texel is exactly what the scalar version gives" (
   seed: u32,
   has_weave: Bool,
 ) {
-  repeat = slow.design(width, height, seed, has_weave)
+  repeat = inputs.design(width, height, seed, has_weave)
   (swatch, woven) = (Swatch.new(repeat, 50.0), slow.woven_cells(repeat))
   for level in 0..=swatch.top {
     for y in 0..side_at(height, level) {
@@ -96,7 +98,7 @@ test "every level has the mean light of the one above, apart from rounding to wh
   height: SmallSide,
   seed: u32,
 ) {
-  swatch = Swatch.new(slow.noise(width, height, seed), 50.0)
+  swatch = Swatch.new(inputs.noise(width, height, seed), 50.0)
   for level in 1..=swatch.top {
     above = swatch.mean_roots(level - 1)
     for channel, root in swatch.mean_roots(level) { expect (root - above[channel]).abs() < 0.501 }

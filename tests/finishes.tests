@@ -3,6 +3,7 @@ import upholstery {
   Camera, Color, Finish, Lamp, Lighting, Panel, Picture, Placement, Swatch, Vertex, View,
 }
 import vectors { Vec3, vec2, vec3 }
+import ../src/measures { is_near }
 import ./scenes { dressed }
 
 const brown: Color = 0x602818
@@ -42,21 +43,12 @@ fn in_each_finish(view: View, sheen: Color = white) -> List<Picture> {
     + Finish.all.map(finish => dressed(view, Swatch.plain(brown).with_sheen(finish, sheen)))
 }
 
-fn steps_apart(color: Color, other: Color) -> Int {
-  steps = [16, 8, 0].map(shift => (Int((color >> shift) & 255) - Int((other >> shift) & 255)).abs())
-  max(steps[0], max(steps[1], steps[2]))
-}
-
-fn is_near(color: Color, wanted: [u32; 3]) -> Bool {
-  steps_apart(color, (wanted[0] << 16) | (wanted[1] << 8) | wanted[2]) <= 1
-}
-
-fn expect_at(pictures: [Picture], x: Int, y: Int, wanted: [[u32; 3]; 4]) {
+fn expect_at(pictures: [Picture], x: Int, y: Int, wanted: [Color; 4]) {
   for i, color in wanted { expect is_near(pictures[i].at(x, y), color) }
 }
 
 fn expect_off_center(pictures: [Picture]) {
-  expect_at(pictures, 520, 340, [[81, 33, 19], [183, 171, 170], [134, 114, 112], [101, 72, 67]])
+  expect_at(pictures, 520, 340, [0x512113, 0xb7abaa, 0x867270, 0x654843])
 }
 
 test "one view shows each finish, with either winding and in any unit" {
@@ -66,23 +58,23 @@ test "one view shows each finish, with either winding and in any unit" {
   for edit vertex in panel.vertices { vertex.position = vertex.position.map(part => part / unit) }
   camera = Camera { ..seen_by, eye: seen_by.eye.map(part => part / unit) }
   pictures = in_each_finish(View.new([panel], camera, Lighting { ambient: 0.25, lamps: [key] }))
-  expect_at(pictures, 320, 240, [[81, 33, 19], [193, 181, 180], [193, 181, 180], [109, 83, 79]])
+  expect_at(pictures, 320, 240, [0x512113, 0xc1b5b4, 0xc1b5b4, 0x6d534f])
   expect_off_center(pictures)
 }
 
 test "two lamps' shines add up, in the sheen's color" {
   pictures = in_each_finish(lit([board()], [key, Lamp { toward: up, brightness: 0.75 }]), 0xffc040)
-  expect_at(pictures, 320, 240, [[114, 49, 30], [247, 175, 65], [206, 141, 54], [162, 102, 42]])
+  expect_at(pictures, 320, 240, [0x72311e, 0xf7af41, 0xce8d36, 0xa2662a])
 }
 
 test "normals that lean away from the eye give velvet all of the lamp's light" {
   pictures = in_each_finish(lit([board(vec3(0.0, 1.0, -1.0))]))
-  expect_at(pictures, 320, 240, [[96, 40, 24], [112, 73, 67], [96, 40, 24], [238, 226, 225]])
+  expect_at(pictures, 320, 240, [0x602818, 0x704943, 0x602818, 0xeee2e1])
 }
 
 test "nothing shines in a shadow" {
   pictures = in_each_finish(lit([board(), card()]))
-  expect is_near(pictures[0].at(320, 240), [48, 16, 8])
+  expect is_near(pictures[0].at(320, 240), 0x301008)
   expect pictures.all(picture => picture.at(320, 240) == pictures[0].at(320, 240))
   expect_off_center(pictures)
 }
@@ -126,16 +118,16 @@ test "a damask's pattern has its real size, and moves and turns with its placeme
   view = lit([board()])
   var picture = view.blank(0)
   view.dress(edit picture, 0, damask(), placement)
-  expect is_near(picture.at(shiny, 240), [193, 181, 180])
+  expect is_near(picture.at(shiny, 240), 0xc1b5b4)
   expect picture.at(dull, 240) == dressed(view, ground()).at(dull, 240)
-  expect is_near(picture.at(dull, 240), [81, 33, 19])
+  expect is_near(picture.at(dull, 240), 0x512113)
 }
 
 test "a damask that's too fine to see has its mean sheen" {
   view = lit([board()])
   (fine, mean) = (dressed(view, damask(0.2)), dressed(view, ground().with_sheen(:satin, 0xbcbcbc)))
-  expect is_near(fine.at(320, 240), [150, 134, 132])
-  for i, color in fine.pixels { expect steps_apart(color, mean.pixels[i]) <= 2 }
+  expect is_near(fine.at(320, 240), 0x968684)
+  for i, color in fine.pixels { expect is_near(color, mean.pixels[i], steps: 2) }
 }
 
 test "a sheen picture of another size is refused" {

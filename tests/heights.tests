@@ -1,7 +1,8 @@
 // Repeats that have their own real height.
 import upholstery { Color, Lamp, Lighting, Picture, Placement, Swatch }
 import vectors { vec2, vec3 }
-import ../src/slow
+import ../src/inputs
+import ../src/measures { is_near }
 import ./scenes { dressed, on_wall, wide_wall }
 
 const red: Color = 0xff0000
@@ -11,10 +12,6 @@ const white: Color = 0xffffff
 
 fn quarters(rows: Int = 64) -> Picture {
   Picture.filled_by(64, rows, (x, y) => [red, green, blue, white][y / 32 * 2 + x / 32])
-}
-
-fn is_near(color: Color, wanted: Color) -> Bool {
-  slow.steps_apart(color, slow.light_of(wanted)) < 1.001
 }
 
 fn expect_quarters(picture: Picture, places: [(Int, Int); 4]) {
@@ -59,7 +56,7 @@ test "a height that makes its pixels square changes nothing" {
 }
 
 test "nor does giving back a height that was rounded" {
-  repeat = slow.noise(21, 13, 1)
+  repeat = inputs.noise(21, 13, 1)
   left_out = Swatch.new(repeat, 10.0)
   expect left_out.height_mm == F32(130.0 / 21.0)
   expect on_wall(Swatch.new(repeat, 10.0, left_out.height_mm)) == on_wall(left_out)

@@ -1,11 +1,8 @@
 // Cameras that are drawn at random, and the rays that say what they should see.
 import random
 import upholstery { Camera, Panel }
-import vectors { Vec2, Vec3, vec3 }
-
-pub fn any_point(edit rng: random.Rng) -> Vec3<F64> {
-  vec3(rng.float() - 0.5, rng.float() - 0.5, rng.float() - 0.5)
-}
+import vectors { Vec2, Vec3 }
+import ../src/inputs { any_point }
 
 // Looks at a model 50 units wide from any side, from inside it or from up to a billion units away.
 pub fn any_camera(edit rng: random.Rng) -> Camera {

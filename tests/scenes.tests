@@ -56,14 +56,6 @@ pub fn on_wall(cloth: Swatch, placement: Placement = Placement {}) -> Picture {
   picture
 }
 
-// A black stripe and then a white one, which run down the cloth.
-pub fn stripes(texels: Int, period_mm: F32) -> Swatch {
-  Swatch.new(
-    Picture.filled_by(texels, 3, (x, _) => if 2 * x < texels { 0 } else { 0xffffff }),
-    period_mm,
-  )
-}
-
 pub fn evenly_lit(panels: [Panel], camera: Camera) -> View {
   View.new(panels, camera, Lighting.even())
 }

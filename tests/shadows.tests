@@ -2,7 +2,8 @@
 import random { Rng }
 import upholstery { Camera, Lamp, Lighting, Panel, Picture, Swatch, Vertex, View }
 import vectors { Vec2, Vec3, vec2, vec3 }
-import ./rays { any_camera, any_point, hit_on, ray_through }
+import ../src/inputs { any_point }
+import ./rays { any_camera, hit_on, ray_through }
 import ./scenes { dressed, facing, polygon, sheet }
 
 fn one_lamp(toward: Vec3<F32>, shadow_detail: upholstery.Side = 512) -> Lighting {

@@ -2,7 +2,7 @@
 import random
 import upholstery { Camera, Panel }
 import vectors { Vec3, vec3 }
-import ./rays { any_point }
+import ../src/inputs { any_point }
 import ./scenes { evenly_lit, polygon }
 
 fn square(reach: F32, y: F32 = 0.0) -> Panel {

@@ -3,9 +3,11 @@ import upholstery {
   Camera, Color, Finish, Lamp, Lighting, Panel, Picture, Placement, Swatch, Vertex, View,
 }
 import vectors { Vec2, Vec3, vec2, vec3 }
+import ../src/inputs { any_point, stripes_down }
+import ../src/measures { steps_apart }
 import ../src/slow
-import ./rays { Hit, any_camera, any_point, hit_on, ray_through }
-import ./scenes { dressed, evenly_lit, facing, is_light, polygon, sheet, stripes, wall }
+import ./rays { Hit, any_camera, hit_on, ray_through }
+import ./scenes { dressed, evenly_lit, facing, is_light, polygon, sheet, wall }
 
 // Three sheets that may overlap, cross, or reach behind the eye of `facing(20.0)`.
 fn jumble(seed: u32) -> List<Panel> {
@@ -20,10 +22,10 @@ type Changes = List<Change> where it.size <= 6
 
 test "each pixel shows the last fabric of its own panel" (seed: u32, changes: Changes) {
   view = evenly_lit(jumble(seed), facing(20.0))
-  all_striped = dressed(view, stripes(6, 5.0))
+  all_striped = dressed(view, stripes_down(6, 5.0))
   var picture = view.blank(0x123456), latest = Map<Int, Change>()
   for change in changes {
-    cloth = if change.is_striped { stripes(6, 5.0) } else { Swatch.plain(change.color) }
+    cloth = if change.is_striped { stripes_down(6, 5.0) } else { Swatch.plain(change.color) }
     view.dress(edit picture, change.panel, cloth)
     latest[change.panel] = change
   }
@@ -57,7 +59,7 @@ test "under lamps, each pixel shows the last fabric and finish of its own panel"
   view = with_any_lamps(jumble(seed), seed)
   var picture = view.blank(0x123456), latest = Map<Int, Picture>()
   for Refit { change, finish, is_damask } in refits {
-    var cloth = if change.is_striped { stripes(6, 5.0) } else { Swatch.plain(change.color) }
+    var cloth = if change.is_striped { stripes_down(6, 5.0) } else { Swatch.plain(change.color) }
     if finish is some(it) { cloth = finished(cloth, it, is_damask) }
     view.dress(edit picture, change.panel, cloth)
     latest[change.panel] = dressed(view, cloth)
@@ -73,7 +75,12 @@ test "a finish only adds light, and only where a lamp reaches" (
   refit: Refit,
   finish: Finish,
 ) {
-  matte = if refit.change.is_striped { stripes(6, 5.0) } else { Swatch.plain(refit.change.color) }
+  matte = if refit.change.is_striped {
+    stripes_down(6, 5.0)
+  } else {
+    Swatch.plain(refit.change.color)
+  }
+
   view = with_any_lamps(jumble(seed), seed)
   (before, after) = (dressed(view, matte), dressed(view, finished(matte, finish, refit.is_damask)))
 
@@ -111,7 +118,7 @@ test "each pixel shines as its ray says, for any camera, lamps and normals" (
       0.8 * max(n.dot(l), 0.0) * slow.gloss(finish, n, e, l)
     })
 
-    expect slow.steps_apart(gray, vec3(shine, shine, shine)) < 1.0
+    expect steps_apart(gray, vec3(shine, shine, shine)) < 1.0
   }
 }
 
@@ -339,8 +346,8 @@ test "a picture depends on the triangles, and not on how their vertices are list
   lighting = Lighting { ambient: 0.1, lamps, shadow_detail: 32 }
   panels = jumble(seed)
   others = panels.map(panel => relisted(panel, edit rng))
-  expect dressed(View.new(others, facing(20.0), lighting), stripes(6, 5.0))
-    == dressed(View.new(panels, facing(20.0), lighting), stripes(6, 5.0))
+  expect dressed(View.new(others, facing(20.0), lighting), stripes_down(6, 5.0))
+    == dressed(View.new(panels, facing(20.0), lighting), stripes_down(6, 5.0))
 }
 
 test "a stripe keeps its real size, at any distance and however finely it was scanned" {
@@ -349,7 +356,7 @@ test "a stripe keeps its real size, at any distance and however finely it was sc
     [sheet(vec3(-320.0, 320.0, 0.0), vec3(640.0, 0.0, 0.0), vec3(0.0, -640.0, 0.0))],
     facing(distance),
   )
-  picture = dressed(view, stripes(each(4, 22, 64, 1000), 32.0))
+  picture = dressed(view, stripes_down(each(4, 22, 64, 1000), 32.0))
   for x in 0..40 {
     across_mm = (F32(x) - 19.5) * distance / 20.0
     expect is_light(picture.at(x, 7)) == (across_mm.floor_mod(32.0) > 16.0)
@@ -385,7 +392,7 @@ test "checks keep their size and the nearer panel shows, in the widest and talle
 
 test "on a floor, stripes shrink with distance and then fade to their mean" {
   floor = sheet(vec3(-8000.0, -10.0, -8000.0), vec3(16_000.0, 0.0, 0.0), vec3(0.0, 0.0, 16_000.0))
-  picture = dressed(evenly_lit([floor], facing(20.0)), stripes(64, 8.0))
+  picture = dressed(evenly_lit([floor], facing(20.0)), stripes_down(64, 8.0))
   for y in 0..40 {
     pixel_mm = 10.0 / (F64(y) - 19.5)
     for x in 0..40 {
@@ -428,8 +435,8 @@ test "a pattern is the right way round, and can be turned and moved" {
 test "moving a pattern by ten million whole repeats leaves it as it was" {
   view = evenly_lit([wall()], facing(20.0))
   var picture = view.blank(0)
-  view.dress(edit picture, 0, stripes(64, 8.0), Placement { origin_mm: vec2(8e7, 0.0) })
-  expect picture == dressed(view, stripes(64, 8.0))
+  view.dress(edit picture, 0, stripes_down(64, 8.0), Placement { origin_mm: vec2(8e7, 0.0) })
+  expect picture == dressed(view, stripes_down(64, 8.0))
 }
 
 test "a change that's refused leaves the picture as it was" {

@@ -1,12 +1,10 @@
 // A loom's file of a tabby, which has a pixel for each crossing, and stripes like it.
 import upholstery { Lamp, Lighting, Picture, Placement, Swatch }
 import vectors { vec2, vec3 }
-import ../src/slow { contrast, mean_light }
+import ../src/inputs { tabby }
+import ../src/measures { contrast, mean_light, steps_apart }
+import ../src/slow
 import ./scenes { dressed, on_wall, wide_wall }
-
-fn tabby() -> Picture {
-  Picture.filled_by(2, 2, (x, y) => if (x + y) % 2 == 0 { 0xffffff } else { 0 })
-}
 
 test "a tabby fades within README.md's figures, and keeps its mean light" {
   (width_mm, most) = each((F32(2.8), 140), (2.48, 102), (2.13, 66), (1.77, 40), (1.41, 27))
@@ -40,6 +38,6 @@ test "a tabby whose crossings are three pixels wide is just blended between them
   weave = slow.ladder(tabby())[0]
   for i, gray in on_wall(Swatch.new(tabby(), 6.0)).pixels {
     place = vec2(F64(i % 600) + 0.5, F64(i / 600) + 0.5).scale(1.0 / 6.0)
-    expect slow.steps_apart(gray, weave.around(place.x, place.y)) < 1.0
+    expect steps_apart(gray, weave.around(place.x, place.y)) < 1.0
   }
 }
