@@ -4,7 +4,7 @@ import upholstery {
 }
 import vectors { Vec3, vec2, vec3 }
 import ../src/measures { is_near }
-import ./scenes { dressed }
+import ./scenes { board, dressed, level_square }
 
 const brown: Color = 0x602818
 const white: Color = 0xffffff
@@ -18,20 +18,10 @@ const seen_by = Camera {
   target: vec3(0.0, 0.0, 0.0),
 }
 
-fn square(center: Vec3<F32>, half: F32, normal: Vec3<F32>) -> Panel {
-  vertices = [(-half, -half), (half, -half), (half, half), (-half, half)].map(((x, z)) => Vertex {
-    position: center + vec3(x, 0.0, z),
-    normal,
-    cloth_mm: vec2(center.x + x, center.z + z),
-  })
-
-  Panel { vertices, triangles: [[0, 1, 2], [0, 2, 3]] }
-}
-
-fn board(normal: Vec3<F32> = up) -> Panel { square(Vec3.zero(), 300.0, normal) }
-
 // It shadows the middle of the board.
-fn card() -> Panel { square(vec3(0.0, 150.0, -200.0), 50.0, up) }
+fn card() -> Panel {
+  level_square(50.0, center: vec3(0.0, 150.0, -200.0), normal: up)
+}
 
 fn lit(panels: [Panel], lamps: List<Lamp> = [key]) -> View {
   View.new(panels, seen_by, Lighting { ambient: 0.25, lamps })

@@ -1,14 +1,12 @@
 import upholstery { Color, Lamp, Lighting, Panel, Picture, Swatch, View }
 import vectors { Vec3, vec3 }
-import ./scenes { dressed, facing, sheet, wall }
+import ./scenes { dressed, facing, in_white, sheet, wall }
+
+const camera = facing(20.0)
 
 // White cloth in a quarter and in three quarters of full light.
 const quarter: Color = 0x898989
 const three_quarters: Color = 0xe1e1e1
-
-fn in_white(panels: [Panel], lighting: Lighting) -> Picture {
-  dressed(View.new(panels, facing(20.0), lighting), Swatch.plain(0xffffff))
-}
 
 // The lamp is 60 degrees from the wall's normal, so it adds half of full light.
 fn from_the_left() -> Lighting {
@@ -25,12 +23,12 @@ fn with_normal(take panel: Panel, normal: Vec3<F32>) -> Panel {
 test "a wall is lit by its angle to the lamp from either side, and doesn't shadow itself" {
   var panel = with_normal(wall(), vec3(0.0, 0.0, each(F32(0), 1.0, -5.0)))
   if each(false, true) { panel.triangles = [[2, 1, 0], [3, 2, 0]] }
-  expect in_white([panel], from_the_left()) == Picture.filled(40, 40, three_quarters)
+  expect in_white([panel], camera, from_the_left()) == Picture.filled(40, 40, three_quarters)
 }
 
 test "cloth whose normals lean away from the lamp gets only the ambient light" {
   leaning = with_normal(wall(), vec3(1.0, 0.0, 1.0))
-  expect in_white([leaning], from_the_left()) == Picture.filled(40, 40, quarter)
+  expect in_white([leaning], camera, from_the_left()) == Picture.filled(40, 40, quarter)
 }
 
 test "a shadow falls where it should" {
@@ -38,7 +36,7 @@ test "a shadow falls where it should" {
   casts_shadow = each(true, false)
   card = sheet(vec3(-30.32, 10.0, 10.0), vec3(20.0, 0.0, 0.0), vec3(0.0, -15.0, 0.0))
   panels = [Panel { ..wall(), casts_shadow: false }, Panel { ..card, casts_shadow }]
-  expect in_white(panels, from_the_left()) == Picture.filled_by(40, 40, (x, y) => {
+  expect in_white(panels, camera, from_the_left()) == Picture.filled_by(40, 40, (x, y) => {
     if casts_shadow and 7 <= x < 27 and 10 <= y < 25 { quarter } else { three_quarters }
   })
 }
@@ -52,20 +50,20 @@ test "a shadow stays sharp if its panel also lists a wide floor's vertices" {
     Panel { ..card, vertices: card.vertices + floor.vertices },
   ]
 
-  expect in_white(panels, from_the_left()).pixels.count(gray => gray == quarter) == 20 * 15
+  expect in_white(panels, camera, from_the_left()).pixels.count(gray => gray == quarter) == 20 * 15
 }
 
 test "the studio shows cloth that faces its key light in about its own color" {
   lighting = Lighting { ..Lighting.studio(vec3(0.0, 0.6, 0.8)), shadow_detail: 16 }
   tilted = sheet(vec3(-20.0, 16.0, -12.0), vec3(40.0, 0.0, 0.0), vec3(0.0, -32.0, 24.0))
-  picture = dressed(View.new([tilted], facing(20.0), lighting), Swatch.plain(0x808080))
+  picture = dressed(View.new([tilted], camera, lighting), Swatch.plain(0x808080))
   expect 0x7c7c7c <= picture.at(20, 20) <= 0x848484
 }
 
 test "a soft lamp is as bright as a single one" {
   var soft = Lighting { ambient: 0.25, shadow_detail: 16 }
   soft.add_soft_lamp(from_the_left().lamps[0], 1.0, each(2, 7))
-  expect in_white([wall()], soft).pixels.all(gray => 0xe0e0e0 <= gray <= 0xe2e2e2)
+  expect in_white([wall()], camera, soft).pixels.all(gray => 0xe0e0e0 <= gray <= 0xe2e2e2)
 }
 
 test "lighting that makes no sense is refused" {
@@ -78,7 +76,7 @@ test "lighting that makes no sense is refused" {
     Lighting { ..Lighting.studio(Vec3.zero()), shadow_detail: 1 },
   )
 
-  expect View.new([wall()], facing(20.0), bad) fails :bad_lighting
+  expect View.new([wall()], camera, bad) fails :bad_lighting
 }
 
 fn soft_lamp(degrees: F32) -> Lighting {
@@ -88,15 +86,15 @@ fn soft_lamp(degrees: F32) -> Lighting {
 }
 
 test "a soft lamp that's spread over 180 degrees or more shines from all around" {
-  all_around = in_white([wall()], soft_lamp(180.0))
+  all_around = in_white([wall()], camera, soft_lamp(180.0))
   expect all_around.pixels.all(gray => 0x888888 <= gray <= 0x8a8a8a)
-  expect in_white([wall()], soft_lamp(each(F32(270), 360.0, -360.0))) == all_around
-  expect in_white([wall()], soft_lamp(20.0)) == Picture.filled(40, 40, 0xfbfbfb)
+  expect in_white([wall()], camera, soft_lamp(each(F32(270), 360.0, -360.0))) == all_around
+  expect in_white([wall()], camera, soft_lamp(20.0)) == Picture.filled(40, 40, 0xfbfbfb)
 }
 
 test "one whose angle isn't finite is refused" {
   degrees = each(F32.infinity(), -F32.infinity(), F32.nan())
-  expect View.new([wall()], facing(20.0), soft_lamp(degrees)) fails :bad_lighting
+  expect View.new([wall()], camera, soft_lamp(degrees)) fails :bad_lighting
 }
 
 test "at any angle, its small lamps evenly fill the directions that are within it" (

@@ -26,6 +26,32 @@ pub fn polygon(corners: [Vec3<F32>]) -> Panel {
   }
 }
 
+// A level square, which reaches this far from its center. Its cloth is laid out by x and z.
+pub fn level_square(
+  reach: F32,
+  center: Vec3<F32> = Vec3.zero(),
+  normal: Vec3<F32> = Vec3.zero(),
+) -> Panel {
+  corners = [(-reach, -reach), (reach, -reach), (reach, reach), (-reach, reach)]
+  vertices = corners.map(((x, z)) => Vertex {
+    position: center + vec3(x, 0.0, z),
+    normal,
+    cloth_mm: vec2(center.x + x, center.z + z),
+  })
+
+  Panel { vertices, triangles: [[0, 1, 2], [0, 2, 3]] }
+}
+
+// The board in README.md's program.
+pub fn board(normal: Vec3<F32> = vec3(0, 1, 0)) -> Panel { level_square(300.0, normal: normal) }
+
+// The camera in README.md's program.
+pub fn over_the_board() -> Camera { seen_from(vec3(0, 500, 1200)) }
+
+pub fn seen_from(eye: Vec3<F32>) -> Camera {
+  Camera { width: 640, height: 480, eye, target: Vec3.zero() }
+}
+
 // A sheet at z = 0, whose top left corner is at the top left of `facing(20.0)`.
 pub fn wall() -> Panel {
   sheet(vec3(-20.0, 20.0, 0.0), vec3(400.0, 0.0, 0.0), vec3(0.0, -400.0, 0.0))
@@ -65,6 +91,10 @@ pub fn dressed(view: View, cloth: Swatch) -> Picture {
   var picture = view.blank(0x0000ff)
   for panel in 0..view.panel_count() { view.dress(edit picture, panel, cloth) }
   picture
+}
+
+pub fn in_white(panels: [Panel], camera: Camera, lighting: Lighting) -> Picture {
+  dressed(View.new(panels, camera, lighting), Swatch.plain(0xffffff))
 }
 
 // Whether a gray has over half of white's light.

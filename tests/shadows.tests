@@ -4,14 +4,12 @@ import upholstery { Camera, Lamp, Lighting, Panel, Picture, Swatch, Vertex, View
 import vectors { Vec2, Vec3, vec2, vec3 }
 import ../src/inputs { any_point }
 import ./rays { any_camera, hit_on, ray_through }
-import ./scenes { dressed, facing, polygon, sheet }
+import ./scenes {
+  board, dressed, facing, in_white, level_square, over_the_board, polygon, seen_from, sheet,
+}
 
 fn one_lamp(toward: Vec3<F32>, shadow_detail: upholstery.Side = 512) -> Lighting {
   Lighting { ambient: 0.25, lamps: [Lamp { toward, brightness: 0.75 }], shadow_detail }
-}
-
-fn in_white(panels: [Panel], camera: Camera, lighting: Lighting) -> Picture {
-  dressed(View.new(panels, camera, lighting), Swatch.plain(0xffffff))
 }
 
 fn casting_none(panels: [Panel]) -> List<Panel> {
@@ -28,27 +26,8 @@ fn count_shadowed(panels: [Panel], camera: Camera, lighting: Lighting) -> Int {
   count
 }
 
-// A level square, whose cloth is laid out by x and z.
-fn square(reach: F32, y: F32, normal: Vec3<F32>) -> Panel {
-  corners = [(-reach, -reach), (reach, -reach), (reach, reach), (-reach, reach)]
-  Panel {
-    vertices: corners.map(((x, z)) => Vertex {
-      position: vec3(x, y, z),
-      normal,
-      cloth_mm: vec2(x, z),
-    }),
-    triangles: [[0, 1, 2], [0, 2, 3]],
-  }
-}
-
 // Its normals lean 81 degrees.
-fn board() -> Panel { square(300.0, 0.0, vec3(6, 1, 0)) }
-
-fn seen_from(eye: Vec3<F32>) -> Camera {
-  Camera { width: 640, height: 480, eye, target: Vec3.zero() }
-}
-
-fn over_the_board() -> Camera { seen_from(vec3(0, 500, 1200)) }
+fn leaning_board() -> Panel { board(vec3(6, 1, 0)) }
 
 // The darkest and the lightest gray of the first panel, where its place on the cloth is wanted.
 fn grays_of(
@@ -73,21 +52,21 @@ fn grays_of(
 }
 
 test "a board whose normals lean is lit evenly" {
-  expect grays_of([board()], over_the_board(), vec3(6, 1, 0), _ => true) == (255, 255)
-  expect grays_of([board()], over_the_board(), vec3(3, 1, 2), _ => true) == (241, 241)
+  expect grays_of([leaning_board()], over_the_board(), vec3(6, 1, 0), _ => true) == (255, 255)
+  expect grays_of([leaning_board()], over_the_board(), vec3(3, 1, 2), _ => true) == (241, 241)
 }
 
 test "so is one that's wound the other way with its normals under it, and one that's in meters" {
-  turned = Panel { ..square(300.0, 0.0, vec3(-6, -1, 0)), triangles: [[2, 1, 0], [3, 2, 0]] }
+  turned = Panel { ..board(vec3(-6, -1, 0)), triangles: [[2, 1, 0], [3, 2, 0]] }
   expect grays_of([turned], over_the_board(), vec3(6, 1, 0), _ => true) == (255, 255)
 
-  (small, camera) = (square(0.3, 0.0, vec3(6, 1, 0)), seen_from(vec3(0.0, 0.5, 1.2)))
+  (small, camera) = (level_square(0.3, normal: vec3(6, 1, 0)), seen_from(vec3(0.0, 0.5, 1.2)))
   expect grays_of([small], camera, vec3(6, 1, 0), _ => true) == (255, 255)
 }
 
 test "a lamp that's under the board doesn't shine through it" {
   expect grays_of(
-    [board()],
+    [leaning_board()],
     over_the_board(),
     vec3(3, -1, 1),
     at => max(at.x.abs(), at.y.abs()) <= 250.0,
@@ -140,7 +119,8 @@ test "a box's top is evenly lit by a lamp that's aimed overhead by a cosine" {
 }
 
 test "a card's shadow falls on the board, and the rest of it is even" {
-  (panels, toward) = ([board(), square(100.0, 20.0, vec3(0, 1, 0))], vec3(F32(1), 1, 0))
+  card = level_square(100.0, center: vec3(0, 20, 0), normal: vec3(0, 1, 0))
+  (panels, toward) = ([leaning_board(), card], vec3(F32(1), 1, 0))
   expect grays_of(
     panels,
     over_the_board(),

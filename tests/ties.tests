@@ -3,16 +3,7 @@ import random
 import upholstery { Camera, Panel }
 import vectors { Vec3, vec3 }
 import ../src/inputs { any_point }
-import ./scenes { evenly_lit, polygon }
-
-fn square(reach: F32, y: F32 = 0.0) -> Panel {
-  polygon([
-    vec3(-reach, y, -reach),
-    vec3(reach, y, -reach),
-    vec3(reach, y, reach),
-    vec3(-reach, y, reach),
-  ])
-}
+import ./scenes { evenly_lit, level_square, polygon }
 
 // Some convex pieces as one panel.
 fn joined(pieces: [Panel]) -> Panel {
@@ -36,11 +27,12 @@ fn pixels_of(panel: Int, panels: [Panel], camera: Camera) -> List<Int> {
 
 test "a rug shows on a very wide floor if it's listed first, or if it's raised" {
   camera = Camera { width: 640, height: 480, eye: vec3(1500, 1380, 2350), target: Vec3.zero() }
-  (rug, floor) = (square(600.0), square(1e9))
+  (rug, floor) = (level_square(600.0), level_square(1e9))
   expect pixels_of(0, [rug], camera).size == 56_318
   expect pixels_of(0, [rug, floor], camera).size == 56_318
   expect pixels_of(1, [floor, rug], camera).size == 0
-  expect pixels_of(1, [floor, square(600.0, 0.001)], camera).size == 56_318
+  expect pixels_of(1, [floor, level_square(600.0, center: vec3(0.0, 0.001, 0.0))], camera).size
+    == 56_318
 }
 
 test "a rug of thin strips shows on a floor just if it's listed first" {
@@ -62,8 +54,8 @@ test "a rug of thin strips shows on a floor just if it's listed first" {
     ])
   }))
 
-  expect pixels_of(0, [rug, square(30_000.0)], camera).size == 48_160
-  expect pixels_of(1, [square(30_000.0), rug], camera).size == 0
+  expect pixels_of(0, [rug, level_square(30_000.0)], camera).size == 48_160
+  expect pixels_of(1, [level_square(30_000.0), rug], camera).size == 0
 }
 
 test "in a plane of any tilt, the earlier panel shows, however wide or thin its triangles are" (

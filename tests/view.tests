@@ -7,7 +7,7 @@ import ../src/inputs { any_point, stripes_down }
 import ../src/measures { steps_apart }
 import ../src/slow
 import ./rays { Hit, any_camera, hit_on, ray_through }
-import ./scenes { dressed, evenly_lit, facing, is_light, polygon, sheet, wall }
+import ./scenes { dressed, evenly_lit, facing, is_light, level_square, polygon, sheet, wall }
 
 // Three sheets that may overlap, cross, or reach behind the eye of `facing(20.0)`.
 fn jumble(seed: u32) -> List<Panel> {
@@ -226,14 +226,9 @@ test "a cover of any slope hides a sheet that's all but edge on, along a line of
   }
 }
 
-// A level square at y = 0, which reaches this far from the origin.
-fn floor_of(reach: F32) -> Panel {
-  sheet(vec3(-reach, 0.0, -reach), vec3(2.0 * reach, 0.0, 0.0), vec3(0.0, 0.0, 2.0 * reach))
-}
-
 test "a floor that's a billion units wide fills the picture below the horizon" {
   camera = Camera { ..facing(3.0), eye: vec3(1.0, 1.5, 3.0), target: vec3(0.0, 1.5, 0.0) }
-  expect dressed(evenly_lit([floor_of(5e8)], camera), Swatch.plain(0xff0000))
+  expect dressed(evenly_lit([level_square(5e8)], camera), Swatch.plain(0xff0000))
     == Picture.filled_by(40, 40, (_, y) => if y < 20 { 0x0000ff } else { 0xff0000 })
 }
 
@@ -247,7 +242,7 @@ test "a floor of any width shows wherever a ray meets it, with no pinholes" (see
   }
 
   reach = eye.y.abs() * 1e12.pow(rng.float().sqrt())
-  view = evenly_lit([floor_of(F32(reach))], camera)
+  view = evenly_lit([level_square(F32(reach))], camera)
   for i in 0..camera.width * camera.height {
     (x, y) = (i % camera.width, i / camera.width)
     ray = ray_through(camera, x, y)
@@ -309,7 +304,7 @@ test "a floor that the eye is level with isn't seen" (seed: u32) {
   var rng = random.new(seed)
   eye = any_point(edit rng).times(vec3(8.0, 0.0, 8.0)).to_f32()
   camera = Camera { ..any_camera(edit rng), eye, degrees: F32(1.0 + 150.0 * rng.float()) }
-  view = evenly_lit([floor_of(F32(1e12.pow(rng.float())))], camera)
+  view = evenly_lit([level_square(F32(1e12.pow(rng.float())))], camera)
   expect dressed(view, Swatch.plain(0)) == view.blank(0x0000ff)
 }
 
