@@ -1,10 +1,14 @@
-// The cases that finishes were asked for with.
+// Satin, leather and velvet: how they shine, and that they only ever add light.
+import random
 import upholstery {
   Camera, Color, Finish, Lamp, Lighting, Panel, Picture, Placement, Swatch, Vertex, View,
 }
 import vectors { Vec3, vec2, vec3 }
-import ../src/measures { is_near }
-import ./scenes { board, dressed, level_square }
+import ../src/inputs { any_point }
+import ../src/measures { is_near, steps_apart }
+import ../src/slow
+import ./rays { any_camera, ray_through }
+import ./scenes { Change, board, dressed, facing, finished, jumble, level_square }
 
 const brown: Color = 0x602818
 const white: Color = 0xffffff
@@ -188,4 +192,79 @@ test "light that overflows an F32 leaves black channels black, and makes the oth
   view = lit([board()], List.filled(9, Lamp { ..key, brightness: F32.max_value() }))
   cloth = Swatch.plain(0x800000).with_sheen(each(Finish.all), 0x008000)
   expect dressed(view, cloth).at(320, 240) == 0xffff00
+}
+
+fn with_any_lamps(panels: [Panel], seed: u32, ambient: F32 = 0.2, brightness: F32 = 0.8) -> View {
+  var rng = random.new(~seed)
+  lamps = List.filled_by(2, _ => Lamp { toward: any_point(edit rng).to_f32(), brightness })
+  View.new(panels, facing(20.0), Lighting { ambient, lamps, shadow_detail: 32 })
+}
+
+type Refit { change: Change, finish: Finish?, is_damask: Bool }
+type Refits = List<Refit> where it.size <= 6
+
+test "under lamps, each pixel shows the last fabric and finish of its own panel" (
+  seed: u32,
+  refits: Refits,
+) {
+  view = with_any_lamps(jumble(seed), seed)
+  var picture = view.blank(0x123456), latest = Map<Int, Picture>()
+  for Refit { change, finish, is_damask } in refits {
+    var cloth = change.cloth()
+    if finish is some(it) { cloth = finished(cloth, it, is_damask) }
+    view.dress(edit picture, change.panel, cloth)
+    latest[change.panel] = dressed(view, cloth)
+  }
+
+  expect picture == Picture.filled_by(40, 40, (x, y) => {
+    (latest.get(view.panel_at(x, y) else return 0x123456) else return 0x123456).at(x, y)
+  })
+}
+
+test "a finish only adds light, and only where a lamp reaches" (
+  seed: u32,
+  refit: Refit,
+  finish: Finish,
+) {
+  matte = refit.change.cloth()
+
+  view = with_any_lamps(jumble(seed), seed)
+  (before, after) = (dressed(view, matte), dressed(view, finished(matte, finish, refit.is_damask)))
+
+  // These lamps are so bright that a pixel is only black if none of their light gets there.
+  lamplight = dressed(with_any_lamps(jumble(seed), seed, 0.0, 1e30), Swatch.plain(0xffffff))
+  for i, color in after.pixels {
+    expect color >> 16 >= before.pixels[i] >> 16 and color & 0xff >= before.pixels[i] & 0xff
+    expect color & 0xff00 == before.pixels[i] & 0xff00
+    if lamplight.pixels[i] == 0 { expect color == before.pixels[i] }
+  }
+}
+
+test "each pixel shines as its ray says, for any camera, lamps and normals" (
+  seed: u32,
+  finish: Finish,
+) {
+  var rng = random.new(~seed)
+  (camera, leaning) = (any_camera(edit rng), any_point(edit rng).to_f32())
+  var panel = Panel { ..jumble(seed)[0], casts_shadow: false }
+  for edit vertex in panel.vertices { vertex.normal = leaning }
+  lamps = List.filled_by(3, _ => Lamp { toward: any_point(edit rng).to_f32(), brightness: 0.8 })
+  view = View.new([panel], camera, Lighting { ambient: 0.5, lamps })
+
+  // The normal is turned to the side of the sheet that the eye is on.
+  corners = panel.vertices.map(vertex => vertex.position.to_f64())
+  across = (corners[1] - corners[0]).cross(corners[2] - corners[0])
+  side = across.dot(camera.eye.to_f64() - corners[0]) * across.dot(leaning.to_f64())
+  n = leaning.to_f64().normalize_or_zero().scale(side.sign())
+  for i, gray in dressed(view, Swatch.plain(0).with_sheen(finish, 0xffffff)).pixels {
+    (x, y) = (i % camera.width, i / camera.width)
+    if view.panel_at(x, y) is none { continue }
+    e = -ray_through(camera, x, y).normalize_or_zero()
+    shine = lamps.sum(lamp => {
+      l = lamp.toward.to_f64().normalize_or_zero()
+      0.8 * max(n.dot(l), 0.0) * slow.gloss(finish, n, e, l)
+    })
+
+    expect steps_apart(gray, vec3(shine, shine, shine)) < 1.0
+  }
 }

@@ -1,6 +1,10 @@
-// Small models that the tests share. Their unit is the millimeter.
-import upholstery { Camera, Color, Lighting, Panel, Picture, Placement, Swatch, Vertex, View }
+// Small models and fabrics that the tests share. Their unit is the millimeter.
+import random
+import upholstery {
+  Camera, Color, Finish, Lighting, Panel, Picture, Placement, Swatch, Vertex, View,
+}
 import vectors { Vec2, Vec3, vec2, vec3 }
+import ../src/inputs { any_point, stripes_down }
 
 // A flat piece of cloth, with its top left corner at `corner`.
 pub fn sheet(corner: Vec3<F32>, right: Vec3<F32>, down: Vec3<F32>) -> Panel {
@@ -66,6 +70,29 @@ pub fn facing(distance: F32) -> Camera {
     target: Vec3.zero(),
     degrees: 90.0,
   }
+}
+
+// Three sheets that may overlap, cross, or reach behind the eye of `facing(20.0)`.
+pub fn jumble(seed: u32) -> List<Panel> {
+  var rng = random.new(seed)
+  points = List.filled_by(9, _ => any_point(edit rng).scale(50.0).to_f32())
+  points.chunks(3).map(three => sheet(three[0].scale(0.5), three[1], three[2]))
+}
+
+pub type PanelNumber = Int where 0 <= it < 3
+
+// A new fabric for one of a jumble's panels.
+pub data Change { panel: PanelNumber, color: Color, is_striped: Bool }
+
+pub fn Change.cloth(self) -> Swatch {
+  if @is_striped { stripes_down(6, 5.0) } else { Swatch.plain(@color) }
+}
+
+// One of the sheens is a color, and the other a picture. Neither has any green.
+pub fn finished(cloth: Swatch, finish: Finish, is_damask: Bool) -> Swatch {
+  if not is_damask { return cloth.with_sheen(finish, 0xff0080) }
+  colors = Picture.filled_by(cloth.width, cloth.height, (_, y) => if y == 0 { 0x8000ff } else { 0 })
+  cloth.with_sheen_picture(finish, colors)
 }
 
 // A wall that fills a picture of 600 by 600, each of whose pixels shows one square millimeter.

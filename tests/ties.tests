@@ -3,7 +3,7 @@ import random
 import upholstery { Camera, Panel }
 import vectors { Vec3, vec3 }
 import ../src/inputs { any_point }
-import ./scenes { evenly_lit, level_square, polygon }
+import ./scenes { evenly_lit, facing, level_square, polygon, sheet, wall }
 
 // Some convex pieces as one panel.
 fn joined(pieces: [Panel]) -> Panel {
@@ -23,6 +23,17 @@ fn pixels_of(panel: Int, panels: [Panel], camera: Camera) -> List<Int> {
   List
     .filled_by(view.width * view.height, i => i)
     .filter(i => view.panel_at(i % view.width, i / view.width) == panel)
+}
+
+test "two panels in the very same plane don't speckle each other" (seed: u32) {
+  var rng = random.new(seed)
+  patch = sheet(vec3(-10.0, 10.0, 0.0), vec3(17.0, -3.0, 0.0), vec3(2.0, -19.0, 0.0))
+  view = evenly_lit([wall(), patch], Camera {
+    ..facing(20.0),
+    eye: any_point(edit rng).scale(90.0).to_f32(),
+  })
+
+  for i in 0..1600 { expect view.panel_at(i % 40, i / 40) != 1 }
 }
 
 test "a rug shows on a very wide floor if it's listed first, or if it's raised" {

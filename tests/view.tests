@@ -7,17 +7,11 @@ import ../src/inputs { any_point, stripes_down }
 import ../src/measures { steps_apart }
 import ../src/slow
 import ./rays { Hit, any_camera, hit_on, ray_through }
-import ./scenes { dressed, evenly_lit, facing, is_light, level_square, polygon, sheet, wall }
-
-// Three sheets that may overlap, cross, or reach behind the eye of `facing(20.0)`.
-fn jumble(seed: u32) -> List<Panel> {
-  var rng = random.new(seed)
-  points = List.filled_by(9, _ => any_point(edit rng).scale(50.0).to_f32())
-  points.chunks(3).map(three => sheet(three[0].scale(0.5), three[1], three[2]))
+import ./scenes {
+  Change, dressed, evenly_lit, facing, finished, is_light, jumble, level_square, polygon, sheet,
+  wall,
 }
 
-type PanelNumber = Int where 0 <= it < 3
-type Change { panel: PanelNumber, color: Color, is_striped: Bool }
 type Changes = List<Change> where it.size <= 6
 
 test "each pixel shows the last fabric of its own panel" (seed: u32, changes: Changes) {
@@ -25,8 +19,7 @@ test "each pixel shows the last fabric of its own panel" (seed: u32, changes: Ch
   all_striped = dressed(view, stripes_down(6, 5.0))
   var picture = view.blank(0x123456), latest = Map<Int, Change>()
   for change in changes {
-    cloth = if change.is_striped { stripes_down(6, 5.0) } else { Swatch.plain(change.color) }
-    view.dress(edit picture, change.panel, cloth)
+    view.dress(edit picture, change.panel, change.cloth())
     latest[change.panel] = change
   }
 
@@ -34,92 +27,6 @@ test "each pixel shows the last fabric of its own panel" (seed: u32, changes: Ch
     change = latest.get(view.panel_at(x, y) else return 0x123456) else return 0x123456
     if change.is_striped { all_striped.at(x, y) } else { change.color }
   })
-}
-
-// One of the sheens is a color, and the other a picture. Neither has any green.
-fn finished(cloth: Swatch, finish: Finish, is_damask: Bool) -> Swatch {
-  if not is_damask { return cloth.with_sheen(finish, 0xff0080) }
-  colors = Picture.filled_by(cloth.width, cloth.height, (_, y) => if y == 0 { 0x8000ff } else { 0 })
-  cloth.with_sheen_picture(finish, colors)
-}
-
-fn with_any_lamps(panels: [Panel], seed: u32, ambient: F32 = 0.2, brightness: F32 = 0.8) -> View {
-  var rng = random.new(~seed)
-  lamps = List.filled_by(2, _ => Lamp { toward: any_point(edit rng).to_f32(), brightness })
-  View.new(panels, facing(20.0), Lighting { ambient, lamps, shadow_detail: 32 })
-}
-
-type Refit { change: Change, finish: Finish?, is_damask: Bool }
-type Refits = List<Refit> where it.size <= 6
-
-test "under lamps, each pixel shows the last fabric and finish of its own panel" (
-  seed: u32,
-  refits: Refits,
-) {
-  view = with_any_lamps(jumble(seed), seed)
-  var picture = view.blank(0x123456), latest = Map<Int, Picture>()
-  for Refit { change, finish, is_damask } in refits {
-    var cloth = if change.is_striped { stripes_down(6, 5.0) } else { Swatch.plain(change.color) }
-    if finish is some(it) { cloth = finished(cloth, it, is_damask) }
-    view.dress(edit picture, change.panel, cloth)
-    latest[change.panel] = dressed(view, cloth)
-  }
-
-  expect picture == Picture.filled_by(40, 40, (x, y) => {
-    (latest.get(view.panel_at(x, y) else return 0x123456) else return 0x123456).at(x, y)
-  })
-}
-
-test "a finish only adds light, and only where a lamp reaches" (
-  seed: u32,
-  refit: Refit,
-  finish: Finish,
-) {
-  matte = if refit.change.is_striped {
-    stripes_down(6, 5.0)
-  } else {
-    Swatch.plain(refit.change.color)
-  }
-
-  view = with_any_lamps(jumble(seed), seed)
-  (before, after) = (dressed(view, matte), dressed(view, finished(matte, finish, refit.is_damask)))
-
-  // These lamps are so bright that a pixel is only black if none of their light gets there.
-  lamplight = dressed(with_any_lamps(jumble(seed), seed, 0.0, 1e30), Swatch.plain(0xffffff))
-  for i, color in after.pixels {
-    expect color >> 16 >= before.pixels[i] >> 16 and color & 0xff >= before.pixels[i] & 0xff
-    expect color & 0xff00 == before.pixels[i] & 0xff00
-    if lamplight.pixels[i] == 0 { expect color == before.pixels[i] }
-  }
-}
-
-test "each pixel shines as its ray says, for any camera, lamps and normals" (
-  seed: u32,
-  finish: Finish,
-) {
-  var rng = random.new(~seed)
-  (camera, leaning) = (any_camera(edit rng), any_point(edit rng).to_f32())
-  var panel = Panel { ..jumble(seed)[0], casts_shadow: false }
-  for edit vertex in panel.vertices { vertex.normal = leaning }
-  lamps = List.filled_by(3, _ => Lamp { toward: any_point(edit rng).to_f32(), brightness: 0.8 })
-  view = View.new([panel], camera, Lighting { ambient: 0.5, lamps })
-
-  // The normal is turned to the side of the sheet that the eye is on.
-  corners = panel.vertices.map(vertex => vertex.position.to_f64())
-  across = (corners[1] - corners[0]).cross(corners[2] - corners[0])
-  side = across.dot(camera.eye.to_f64() - corners[0]) * across.dot(leaning.to_f64())
-  n = leaning.to_f64().normalize_or_zero().scale(side.sign())
-  for i, gray in dressed(view, Swatch.plain(0).with_sheen(finish, 0xffffff)).pixels {
-    (x, y) = (i % camera.width, i / camera.width)
-    if view.panel_at(x, y) is none { continue }
-    e = -ray_through(camera, x, y).normalize_or_zero()
-    shine = lamps.sum(lamp => {
-      l = lamp.toward.to_f64().normalize_or_zero()
-      0.8 * max(n.dot(l), 0.0) * slow.gloss(finish, n, e, l)
-    })
-
-    expect steps_apart(gray, vec3(shine, shine, shine)) < 1.0
-  }
 }
 
 test "each pixel shows the panel that a ray through it meets first" (seed: u32) {
@@ -306,17 +213,6 @@ test "a floor that the eye is level with isn't seen" (seed: u32) {
   camera = Camera { ..any_camera(edit rng), eye, degrees: F32(1.0 + 150.0 * rng.float()) }
   view = evenly_lit([level_square(F32(1e12.pow(rng.float())))], camera)
   expect dressed(view, Swatch.plain(0)) == view.blank(0x0000ff)
-}
-
-test "two panels in the very same plane don't speckle each other" (seed: u32) {
-  var rng = random.new(seed)
-  patch = sheet(vec3(-10.0, 10.0, 0.0), vec3(17.0, -3.0, 0.0), vec3(2.0, -19.0, 0.0))
-  view = evenly_lit([wall(), patch], Camera {
-    ..facing(20.0),
-    eye: any_point(edit rng).scale(90.0).to_f32(),
-  })
-
-  for i in 0..1600 { expect view.panel_at(i % 40, i / 40) != 1 }
 }
 
 // The same triangles, with their vertices in another order and among some that they don't use.
