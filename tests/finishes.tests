@@ -1,8 +1,6 @@
 // Satin, leather and velvet: how they shine, and that they only ever add light.
 import random
-import upholstery {
-  Camera, Color, Finish, Lamp, Lighting, Panel, Picture, Placement, Swatch, Vertex, View,
-}
+import upholstery { Camera, Color, Finish, Lamp, Lighting, Panel, Picture, Placement, Swatch, View }
 import vectors { Vec3, vec2, vec3 }
 import ../src/inputs { any_point }
 import ../src/measures { is_near, steps_apart }

@@ -1,6 +1,6 @@
 // Where a lamp reaches plain cloth, and where it doesn't.
 import random { Rng }
-import upholstery { Camera, Lamp, Lighting, Panel, Picture, Swatch, Vertex, View }
+import upholstery { Camera, Lamp, Lighting, Panel, Swatch, Vertex, View }
 import vectors { Vec2, Vec3, vec2, vec3 }
 import ../src/inputs { any_point }
 import ./rays { any_camera, hit_on, ray_through }
