@@ -11,4 +11,4 @@ stet add "$package" local/upholstery
 rm -f src/main.tests
 sed -n '/^```stet/,/^```$/p' "$package/README.md" | grep -v '^```' > src/main.stet
 stet prove
-stet run src/main.stet | grep -x '[0-9a-f]\{6\} [0-9a-f]\{6\}'
+stet run src/main.stet | grep -x '244173 f1f1f1'

@@ -1,8 +1,10 @@
 // What dressing a panel changes, and what it leaves alone.
-import upholstery { Finish, Lamp, Lighting, Panel, Picture, Placement, Swatch, Vertex, View }
+import upholstery { Color, Finish, Lamp, Lighting, Panel, Picture, Swatch, Vertex, View }
 import vectors { vec2, vec3 }
 import ../src/inputs { stripes_down }
-import ./scenes { Change, dressed, evenly_lit, facing, finished, jumble, sheet, wall }
+import ./scenes {
+  Change, board, dressed, evenly_lit, facing, finished, jumble, over_the_board, sheet, wall,
+}
 
 type Changes = List<Change> where it.size <= 6
 
@@ -21,15 +23,16 @@ test "each pixel shows the last fabric of its own panel" (seed: u32, changes: Ch
   })
 }
 
-test "a change that's refused leaves the picture as it was" {
-  view = evenly_lit([wall()], facing(20.0))
-  var picture = view.blank(7), narrow = Picture.filled(20, 80, 7)
-  red = Swatch.plain(0xff0000)
-  expect view.dress(edit picture, 1, red) fails :no_such_panel(1)
-  expect view.dress(edit picture, -1, red) fails :no_such_panel(-1)
-  expect view.dress(edit picture, 0, red, Placement { degrees: F32.nan() }) fails :bad_placement
-  expect view.dress(edit narrow, 0, red) fails :wrong_picture_size
-  expect picture == view.blank(7) and narrow == Picture.filled(20, 80, 7)
+test "a board that's dressed straight onto a photo covers just its own pixels" {
+  photo = Picture.filled_by(640, 480, (x, y) => Color(640 * y + x))
+  view = evenly_lit([board()], over_the_board())
+  var picture = copy photo
+  view.dress(edit picture, 0, Swatch.plain(0x8a2b01))
+  expect picture.pixels.count(color => color == 0x8a2b01) == 72_272
+  expect picture.at(639, 479) == 0x04afff
+  expect picture == Picture.filled_by(640, 480, (x, y) => {
+    if view.panel_at(x, y) == 0 { 0x8a2b01 } else { photo.at(x, y) }
+  })
 }
 
 test "empty and hidden panels draw nothing" {

@@ -6,7 +6,7 @@ import ../src/inputs { any_point }
 import ../src/measures { is_near, steps_apart }
 import ../src/slow
 import ./rays { any_camera, ray_through }
-import ./scenes { Change, board, dressed, facing, finished, jumble, level_square }
+import ./scenes { Change, board, dressed, facing, finished, jumble, level_square, over_the_board }
 
 const brown: Color = 0x602818
 const white: Color = 0xffffff
@@ -89,6 +89,17 @@ test "a black sheen is exactly matte" {
   for finish in Finish.all {
     expect dressed(view, ground().with_sheen_picture(finish, Picture.filled(64, 64, 0)))
       == pictures[0]
+  }
+}
+
+test "a sheen picture of one color gives exactly what that sheen color does" {
+  view = View.new([board()], over_the_board(), Lighting.studio())
+  repeat = Picture.filled_by(64, 64, (x, _) => if x < 32 { 0x27457a } else { white })
+  stripes = Swatch.new(repeat, 40.0, 100.0)
+  for finish in Finish.all {
+    found = dressed(view, stripes.with_sheen_picture(finish, Picture.filled(64, 64, 0xffc040)))
+    expect found == dressed(view, stripes.with_sheen(finish, 0xffc040))
+    expect found != dressed(view, stripes)
   }
 }
 

@@ -1,6 +1,7 @@
 import upholstery { Color, Lamp, Lighting, Panel, Picture, Swatch, View }
 import vectors { Vec3, vec3 }
-import ./scenes { dressed, facing, in_white, sheet, wall }
+import ../src/measures { is_near }
+import ./scenes { dressed, facing, in_white, sheet, wall, wide_wall }
 
 const camera = facing(20.0)
 
@@ -29,6 +30,11 @@ test "a wall is lit by its angle to the lamp from either side, and doesn't shado
 test "cloth whose normals lean away from the lamp gets only the ambient light" {
   leaning = with_normal(wall(), vec3(1.0, 0.0, 1.0))
   expect in_white([leaning], camera, from_the_left()) == Picture.filled(40, 40, quarter)
+}
+
+test "light beyond white is cut off in each channel by itself" {
+  picture = dressed(wide_wall(Lighting { ambient: 5.0 }), Swatch.plain(0x804020))
+  expect picture.pixels.all(color => is_near(color, 0xff8b4c))
 }
 
 test "a shadow falls where it should" {

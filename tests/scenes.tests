@@ -1,7 +1,7 @@
 // Small models and fabrics that the tests share. Their unit is the millimeter.
 import random
 import upholstery {
-  Camera, Color, Finish, Lighting, Panel, Picture, Placement, Swatch, Vertex, View,
+  Camera, Color, Finish, Lamp, Lighting, Panel, Picture, Placement, Side, Swatch, Vertex, View,
 }
 import vectors { Vec2, Vec3, vec2, vec3 }
 import ../src/inputs { any_point, stripes_down }
@@ -111,6 +111,11 @@ pub fn on_wall(cloth: Swatch, placement: Placement = Placement {}) -> Picture {
 
 pub fn evenly_lit(panels: [Panel], camera: Camera) -> View {
   View.new(panels, camera, Lighting.even())
+}
+
+// A quarter of full light everywhere, and the rest from one lamp.
+pub fn one_lamp(toward: Vec3<F32>, shadow_detail: Side = 512) -> Lighting {
+  Lighting { ambient: 0.25, lamps: [Lamp { toward, brightness: 0.75 }], shadow_detail }
 }
 
 // Every panel in one fabric, on blue.

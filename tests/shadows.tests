@@ -1,15 +1,12 @@
 // Where a lamp reaches plain cloth, and where it doesn't.
 import random { Rng }
-import upholstery { Camera, Lamp, Lighting, Panel, Swatch, Vertex, View }
+import upholstery { Camera, Lighting, Panel, Swatch, Vertex, View }
 import vectors { Vec2, Vec3, vec2, vec3 }
 import ../src/inputs { any_point }
 import ./rays { any_camera, hit_on, ray_through }
 import ./scenes {
-  board, dressed, facing, in_white, level_square, over_the_board, polygon, seen_from, sheet,
-}
-
-fn one_lamp(toward: Vec3<F32>, shadow_detail: upholstery.Side = 512) -> Lighting {
-  Lighting { ambient: 0.25, lamps: [Lamp { toward, brightness: 0.75 }], shadow_detail }
+  board, dressed, facing, in_white, level_square, one_lamp, over_the_board, polygon, seen_from,
+  sheet,
 }
 
 fn casting_none(panels: [Panel]) -> List<Panel> {
@@ -71,6 +68,12 @@ test "a lamp that's under the board doesn't shine through it" {
     vec3(3, -1, 1),
     at => max(at.x.abs(), at.y.abs()) <= 250.0,
   ) == (137, 137)
+}
+
+test "a lamp that's under the board lights all of it, but only if the board casts no shadow" {
+  under = vec3(F32(3), -1, 1)
+  expect grays_of(casting_none([leaning_board()]), over_the_board(), under, _ => true) == (241, 241)
+  expect in_white([leaning_board()], over_the_board(), one_lamp(under)).at(320, 240) == 0x898989
 }
 
 test "a box whose normals are averaged over its seams has no dark lines" {

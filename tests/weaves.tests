@@ -2,7 +2,7 @@
 import upholstery { Lamp, Lighting, Picture, Placement, Swatch }
 import vectors { vec2, vec3 }
 import ../src/inputs { tabby }
-import ../src/measures { contrast, mean_light, steps_apart }
+import ../src/measures { contrast, is_near, mean_light, steps_apart }
 import ../src/slow
 import ./scenes { dressed, on_wall, wide_wall }
 
@@ -20,6 +20,18 @@ test "so does one that's a sheen picture" {
   picture = dressed(wide_wall(Lighting { ambient: 0.0, lamps }), damask)
   grays = Picture.filled_by(20, 20, (x, y) => picture.at(290 + x, 290 + y)).pixels
   expect contrast(grays) <= 66 + 5 and mean_light(grays).is_near(0.5, 0.01)
+}
+
+test "in a striped tabby, the weave fades and the stripes stay" {
+  repeat = Picture.filled_by(32, 2, (x, y) => {
+    if (x + y) % 2 == 0 { 0x808080 } else if x < 16 { 0 } else { 0xffffff }
+  })
+
+  picture = on_wall(Swatch.new(repeat, 28.0))
+  for y in 0..600 {
+    for x in 2..=11 { expect is_near(picture.at(x, y), 92 * 0x01_0101) }
+    for x in 16..=25 { expect is_near(picture.at(x, y), 205 * 0x01_0101) }
+  }
 }
 
 test "stripes with a period of four pixels keep their contrast" {
