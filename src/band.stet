@@ -7,13 +7,10 @@ import ./finish { Shines }
 import ./footprint { max_reach }
 import ./layout { Layout, Owner, Run, pixels_in }
 import ./picture { Color, Side }
+import ./row { lanes, tile_rows }
 import ./sheen
 import ./smooth { Smooth }
 import ./swatch { Swatch }
-import ./texel { lanes }
-
-// A band is recorded in tiles of `lanes` columns, and of this many rows if it has room.
-pub const tile_rows = 16
 
 pub fn rows_per_band(width: Side) -> Int { min(tile_rows, layout.max_band_pixels / width) }
 

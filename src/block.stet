@@ -1,6 +1,6 @@
 // How a View stores its pixels.
 import ./footprint { Footprint, max_reach }
-import ./texel { Row, lanes, zeros }
+import ./row { Row, lanes, zeros }
 
 // Sixteen pixels, stored field by field so that each field is a vector. Lanes that aren't set are
 // black points.

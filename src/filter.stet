@@ -14,9 +14,10 @@ import ./block { Block, is_full, lane_at }
 import ./footprint { max_reach }
 import ./limits { at_least, at_most }
 import ./picture { Color }
+import ./row { Row, lanes, zeros }
 import ./stretch { Stretch, max_stretched_reach }
 import ./swatch { Swatch, max_levels }
-import ./texel { Lights, Row, Texel, lanes, zeros }
+import ./texel { Lights, Texel }
 
 // Each sample is this much wider than the gap between them. With no overlap, a weave that's close
 // to that gap would beat against the samples.

@@ -1,10 +1,9 @@
 // How much a pixel shines in each finish. That doesn't depend on the swatch, so a view works out
 // all three when it's drawn.
 import vectors { Vec3, vec3 }
-import ./band { tile_rows }
 import ./limits { at_least }
+import ./row { Row, lanes, tile_rows, zeros }
 import ./surface { Spots }
-import ./texel { Row, lanes, zeros }
 
 pub type Finish = satin | leather | velvet
 

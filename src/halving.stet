@@ -6,7 +6,8 @@ import masks
 import cpu/simd
 import cpu/simd512
 import ./picture { Color, Picture }
-import ./texel { Lights, Row, lanes, zeros }
+import ./row { Row, lanes, zeros }
+import ./texel { Lights }
 
 // A stretch is the 32 columns that one step reads. It starts at an odd column, since small pixel x
 // blends columns 2x - 1 to 2x + 2, and the first two of those then come from the lane before.

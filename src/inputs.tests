@@ -5,9 +5,9 @@ import ./block { Block }
 import ./finish { Shines }
 import ./footprint { Footprint }
 import ./picture { Color, Picture, Side }
+import ./row { lanes }
 import ./slow
 import ./swatch { Swatch }
-import ./texel { lanes }
 
 // A black stripe and then a white one, which run down the cloth.
 pub fn stripes_down(texels: Side, period_mm: F32) -> Swatch {

@@ -4,7 +4,7 @@ part proofs/layout
 import cpu/simd
 import cpu/simd512
 import ./picture { Color }
-import ./texel { lanes }
+import ./row { lanes }
 
 // A panel's position in the model, or `nobody` for the background.
 pub type Owner = i32

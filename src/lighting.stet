@@ -4,15 +4,14 @@ import parallel
 import vectors { Vec3, vec3 }
 import cpu/simd
 import cpu/simd512
-import ./band { tile_rows }
 import ./block { Block }
 import ./finish { Gleam, Shines }
 import ./model { Panel }
 import ./picture { Side }
 import ./problem { Problem }
+import ./row { Row, lanes, tile_rows, zeros }
 import ./shadow { Casters, Frame, ShadowMap }
 import ./surface { Spots, Wide }
-import ./texel { Row, lanes, zeros }
 
 // A lamp that's far away. At a brightness of 1, it gives cloth that faces it the swatch's color.
 pub data Lamp { toward: Vec3<F32>, brightness: F32 }

@@ -6,8 +6,8 @@ import ./limits { at_least, at_most }
 import ./model { Panel }
 import ./picture { Side }
 import ./raster { slack }
+import ./row { lanes, zeros }
 import ./surface { Wide }
-import ./texel { lanes, zeros }
 
 // Unit axes, with z toward a lamp.
 pub data Frame { x: Vec3<F64>, y: Vec3<F64>, z: Vec3<F64> }

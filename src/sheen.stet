@@ -6,8 +6,9 @@ import ./filter { Mapping }
 import ./finish { Finish, Shines, shine_of }
 import ./limits { at_least }
 import ./picture { Color }
+import ./row { lanes, zeros }
 import ./swatch { Swatch }
-import ./texel { Lights, lanes, zeros }
+import ./texel { Lights }
 
 // Whether `colors` gives this color to a lane that has this footprint and shade, and these shines.
 // That the lanes around it make no difference is only tested.

@@ -4,7 +4,7 @@
 import masks
 import cpu/simd512
 import ./block { Block, Lane }
-import ./texel { Row, lanes, zeros }
+import ./row { Row, lanes, zeros }
 
 const parts = 6
 

@@ -5,8 +5,8 @@ import cpu/simd512
 import ./block { Block }
 import ./footprint { Footprint, max_reach }
 import ./limits { at_least }
+import ./row { lanes }
 import ./swatch { max_aspect }
-import ./texel { lanes }
 
 // Stretching can make a footprint this many times as long as it's broad. Fewer samples than that
 // calls for would blur stripes that stay sharp in square texels.

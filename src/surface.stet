@@ -10,7 +10,7 @@ import ./layout { Owner }
 import ./model { Panel, check_count, max_count }
 import ./picture { Side }
 import ./raster { Depths, Triangle, unmarked }
-import ./texel { lanes }
+import ./row { lanes }
 
 // A triangle, by its panel's position in the model and its own in the panel.
 pub data Name { panel: u32, number: u32 }

@@ -6,7 +6,8 @@ import cpu/simd512
 import ./finish { Finish }
 import ./picture { Color, Picture, Side, max_side }
 import ./problem { Problem }
-import ./texel { Row, Texel, lanes, zeros }
+import ./row { Row, lanes, zeros }
+import ./texel { Texel }
 import ./weave
 
 // Enough rungs to halve the largest picture down to one texel.

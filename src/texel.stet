@@ -4,6 +4,7 @@
 // too dark. Amounts of light need 12 bits each to tell the dark sRGB values apart, but their square
 // roots need only 10. So a texel holds three roots in one word, and a multiply turns each to light.
 import ./picture { Color }
+import ./row { Row, lanes, zeros }
 
 pub const max_root = 1023
 
@@ -18,13 +19,6 @@ pub const woven: Texel = 1 << 31
 
 // An sRGB channel, as wide as a gather instruction needs it to be.
 type Channel = u32 where it <= 255
-
-// The vector code works on this many pixels at a time.
-pub const lanes = 16
-
-pub type Row = [F32; lanes]
-
-pub const zeros: Row = [0.0; lanes]
 
 // Red, green and blue for each lane.
 pub type Lights = [Row; 3]

@@ -3,8 +3,8 @@ part proofs/view
 
 import parallel
 import ./band { Band }
-import ./camera { Camera, Lens }
 import ./block { Block, Lane, is_full }
+import ./camera { Camera, Lens }
 import ./filter { Mapping, Placement }
 import ./finish { Shines }
 import ./layout { Owner }
@@ -13,10 +13,10 @@ import ./model { Panel }
 import ./picture { Color, Picture, Side }
 import ./problem { Problem }
 import ./raster { Depths, unmarked }
+import ./row { lanes, tile_rows }
 import ./sheen
 import ./surface { Name, Nearest, Spots }
 import ./swatch { Swatch }
-import ./texel { lanes }
 
 // The bands from `first` up to `end`, outside which a panel has no pixels.
 data Extent { first: Size = 0, end: Size = 0 }
@@ -145,7 +145,7 @@ fn record(
   lens: Lens,
   rig: Rig,
 ) -> (List<Block>, List<Shines>) {
-  proved require 0 <= top <= picture.max_side and nearest.marks.size / width <= band.tile_rows
+  proved require 0 <= top <= picture.max_side and nearest.marks.size / width <= tile_rows
   proved require every mark in nearest.marks { mark == unmarked or mark < nearest.faces.size }
   claim never panics
   claim result.0.size == width.ceil_div(lanes) * (nearest.marks.size / width)
