@@ -51,7 +51,8 @@ const prefetch_blocks = 3
 // corner, and then moved so that the corner is at `origin_mm` on the cloth.
 pub data Placement { degrees: F32 = 0.0, origin_mm: Vec2<F32> = vec2(0.0, 0.0) }
 
-type Level = u32 where it < max_levels
+// A level's number, as wide as a vector's lane.
+type LaneLevel = u32 where it < max_levels
 type Indexes = [i32; lanes]
 
 // One level of the ladder for each lane. Its texel at a row and a column is at `origin + row *
@@ -114,7 +115,7 @@ pub proof fn taps_are_in_ladder(cloth: Swatch, lowest: Int, k: Int, row: Int, co
   claim cloth.starts[level] + (row + 1) * stride + column + 1 < cloth.texels.size
 }
 
-inline fn Levels.pick(self, wanted: [Level; lanes]) -> Levels {
+inline fn Levels.pick(self, wanted: [LaneLevel; lanes]) -> Levels {
   var levels = Levels {}
   for k in 0..lanes {
     levels.origin[k] = @origin[Int(wanted[k])]
@@ -297,7 +298,7 @@ data Samples {
   step_u: Row = zeros,
   step_v: Row = zeros,
   reach: Row = zeros,
-  level: [Level; lanes] = [0; lanes],
+  level: [LaneLevel; lanes] = [0; lanes],
   blend: Row = zeros,
   fade: Row = zeros,
 }

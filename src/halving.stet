@@ -9,13 +9,13 @@ import ./picture { Color, Picture }
 import ./row { Row, lanes, zeros }
 import ./texel { Lights }
 
-// A stretch is the 32 columns that one step reads. It starts at an odd column, since small pixel x
+// A span is the 32 columns that one step reads. It starts at an odd column, since small pixel x
 // blends columns 2x - 1 to 2x + 2, and the first two of those then come from the lane before.
-const stretch_columns = 2 * lanes
+const span_columns = 2 * lanes
 
-type Stretch = [Color; stretch_columns]
+type Span = [Color; span_columns]
 
-// The light in a stretch's odd and even columns.
+// The light in a span's odd and even columns.
 data Columns { odd: Lights = [zeros; 3], even: Lights = [zeros; 3] }
 
 // Stands for pixels that aren't all one color.
@@ -27,8 +27,8 @@ pub simd fn halve_rows(picture: Picture, top: Int, edit band: [Color]) {
   simd512.enable()
   width = picture.width.ceil_div(2)
 
-  // For each stretch, what its last two rows give to the next row of the band, and their color if
-  // they had just one. Stretch 0 ends at column 0.
+  // For each span, what its last two rows give to the next row of the band, and their color if
+  // they had just one. Span 0 ends at column 0.
   count = width.ceil_div(lanes) + 1
   var carried = List.filled(count, Columns {}), last_colors = List.filled(count, mixed)
   var line = List<Color>.filled(count * lanes, 0)
@@ -36,13 +36,13 @@ pub simd fn halve_rows(picture: Picture, top: Int, edit band: [Color]) {
     upper = row_of(picture, 2 * (top + y) + 1)
     lower = row_of(picture, 2 * (top + y) + 2)
     var left = Columns {}, left_color = mixed
-    for stretch in 0..count {
-      start = (stretch - 1) * stretch_columns + 1
-      edit out = line.chunk(stretch, lanes)
+    for span in 0..count {
+      start = (span - 1) * span_columns + 1
+      edit out = line.chunk(span, lanes)
       (upper_colors, lower_colors) = (colors_at(upper, start), colors_at(lower, start))
       first = upper[start.clamp(0, upper.size - 1)]
       color = if are_all(first, upper_colors, lower_colors) { first } else { mixed }
-      lasting_color = if replace(edit last_colors[stretch], color) == color { color } else { mixed }
+      lasting_color = if replace(edit last_colors[span], color) == color { color } else { mixed }
 
       // A backdrop is often one color. That comes through as it is, and what's carried down and
       // across is the same as before.
@@ -53,8 +53,8 @@ pub simd fn halve_rows(picture: Picture, top: Int, edit band: [Color]) {
 
       (above, below) = (light_in(upper_colors), light_in(lower_colors))
       var sums = Columns {}
-      blend_down(above.odd, below.odd, edit carried[stretch].odd, edit sums.odd)
-      blend_down(above.even, below.even, edit carried[stretch].even, edit sums.even)
+      blend_down(above.odd, below.odd, edit carried[span].odd, edit sums.odd)
+      blend_down(above.even, below.even, edit carried[span].even, edit sums.even)
       if y >= 0 { out.copy_from(blend_across(left, sums)) }
       left = sums
     }
@@ -63,7 +63,7 @@ pub simd fn halve_rows(picture: Picture, top: Int, edit band: [Color]) {
   }
 }
 
-inline fn are_all(color: Color, upper: Stretch, lower: Stretch) -> Bool {
+inline fn are_all(color: Color, upper: Span, lower: Span) -> Bool {
   var differences = [u32(0); lanes]
   for k in 0..lanes {
     differences[k] = (upper[k] ^ color)
@@ -80,19 +80,19 @@ inline fn row_of(picture: Picture, y: Int) -> [Color] {
   picture.pixels.chunk(y.clamp(0, picture.height - 1), picture.width)
 }
 
-inline fn colors_at(row: [Color], start: Int) -> Stretch {
-  var colors = [Color(0); stretch_columns]
-  if 0 <= start <= row.size - stretch_columns {
-    for k in 0..stretch_columns { colors[k] = row[start + k] }
+inline fn colors_at(row: [Color], start: Int) -> Span {
+  var colors = [Color(0); span_columns]
+  if 0 <= start <= row.size - span_columns {
+    for k in 0..span_columns { colors[k] = row[start + k] }
   } else {
     (first, last) = (i32(start), i32(row.size - 1))
-    for k in 0..stretch_columns { colors[k] = row[Int(min(max(first + i32(k), 0), last))] }
+    for k in 0..span_columns { colors[k] = row[Int(min(max(first + i32(k), 0), last))] }
   }
 
   colors
 }
 
-inline fn light_in(colors: Stretch) -> Columns {
+inline fn light_in(colors: Span) -> Columns {
   var odd = [Color(0); lanes], even = [Color(0); lanes]
   for k in 0..lanes { (odd[k], even[k]) = (colors[2 * k], colors[2 * k + 1]) }
   Columns { odd: texel.light_of(odd), even: texel.light_of(even) }

@@ -1,7 +1,7 @@
 import random
 import ./inputs
 
-// Up to five stretches, and three bands of rows.
+// Up to five spans, and three bands of rows.
 type SmallWidth = Int where 1 <= it <= 160
 type SmallHeight = Int where 1 <= it <= 70
 

@@ -155,7 +155,7 @@ simd fn brighten_plain(
 inline fn raised(matte: [Color], shining: [Color; lanes], added: Lights) -> [Color; lanes] {
   require matte.size == lanes
   claim every k in 0..lanes {
-    is_no_darker(result[k], matte[k]) and (is_lit(added, k) or result[k] == matte[k])
+    is_no_darker(result[k], matte[k]) and (gains_light(added, k) or result[k] == matte[k])
   }
 
   var found = [Color(0); lanes]
@@ -180,7 +180,7 @@ inline fn raised_channel(matte: Color, shining: Color, mask: Color, gains: Bool)
   if gains { max(matte & mask, shining & mask) } else { matte & mask }
 }
 
-spec fn is_lit(added: Lights, k: Int) -> Bool {
+spec fn gains_light(added: Lights, k: Int) -> Bool {
   require 0 <= k < lanes
 
   added[0][k] > 0.0 or added[1][k] > 0.0 or added[2][k] > 0.0
@@ -200,7 +200,9 @@ spec fn is_no_darker(color: Color, other: Color) -> Bool {
 // In light that has overflowed, black gives a NaN, which counts as no light here and below.
 inline fn added_light(sheen: Lights, shines: [Shines], kind: Finish) -> Lights {
   require shines.size == lanes
-  claim every k in 0..lanes { shine_of(shines[k], kind) > 0.0 or not is_lit(result, k) }
+  claim every k in 0..lanes {
+    shine_of(shines[k], kind) > 0.0 or not gains_light(result, k)
+  }
 
   var shine = zeros, added = [zeros; 3]
   for k in 0..lanes { shine[k] = shine_of(shines[k], kind) }

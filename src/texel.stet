@@ -23,8 +23,8 @@ type Channel = u32 where it <= 255
 // Red, green and blue for each lane.
 pub type Lights = [Row; 3]
 
-const root_of_channel: [Root; 256] = roots()
-const channel_of_root: [Channel; 1024] = channels()
+const root_of_channel: [Root; 256] = roots_by_channel()
+const channel_of_root: [Channel; 1024] = channels_by_root()
 
 // A root is close to four times its channel, so the difference fits in a byte. A vector can look up
 // all of its bytes at once in a table of up to 64, so this one is in quarters.
@@ -32,7 +32,7 @@ const offsets: [[u8; 64]; 4] = offsets_by_quarter()
 
 fn offsets_by_quarter() -> [[u8; 64]; 4] {
   var found = [[u8(0); 64]; 4]
-  for channel, root in roots() {
+  for channel, root in roots_by_channel() {
     found[channel / 64][channel % 64] = u8.wrap(i8(Int(root) - 4 * channel))
   }
 
@@ -45,7 +45,7 @@ fn decoded(channel: Int) -> F64 {
   if level <= 0.04045 { level / 12.92 } else { ((level + 0.055) / 1.055).pow(2.4) }
 }
 
-fn roots() -> [Root; 256] {
+fn roots_by_channel() -> [Root; 256] {
   var found: [Root; 256] = [0; 256]
   for channel in 0..256 {
     found[channel] =
@@ -55,7 +55,7 @@ fn roots() -> [Root; 256] {
   found
 }
 
-fn channels() -> [Channel; 1024] {
+fn channels_by_root() -> [Channel; 1024] {
   var found: [Channel; 1024] = [0; 1024]
   for root in 0..=max_root {
     light = (F64(root) / F64(max_root)).powi(2)

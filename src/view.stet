@@ -131,14 +131,14 @@ fn draw_bands(
     top = at * rows
     nearest =
       surface.find_nearest(panels, names[at], lens, Depths.new(width, top, min(rows, height - top)))
-    (blocks, shines) = record(nearest, top, width, lens, rig)
+    (blocks, shines) = shade_tiles(nearest, top, width, lens, rig)
     Band.new(nearest.owners, blocks, shines, width)
   })
 }
 
-// Records the pixels of the band that starts at row `top`, tile by tile, and their shines row by
-// row.
-fn record(
+// Finds the footprints and shades of the band that starts at row `top`, tile by tile, and its
+// shines row by row.
+fn shade_tiles(
   nearest: Nearest,
   top: Int,
   width: Side,

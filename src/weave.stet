@@ -50,14 +50,15 @@ internal simd fn mark_rows(repeat: Picture, first_row: Int, edit rows: [Texel]) 
 // pixels early, and ends three late.
 inline fn split_row(colors: [Color], edit reds: [u8], edit greens: [u8], edit blues: [u8]) {
   width = colors.size
-  for x, color in colors { (reds[x + 2], greens[x + 2], blues[x + 2]) = bytes_of(color) }
-  for x in [0, 1, width + 2, width + 3, width + 4] {
-    (reds[x], greens[x], blues[x]) = bytes_of(colors[(x - 2).floor_mod(width)])
+  for x, color in colors {
+    [red, green, blue] = picture.channels(color)
+    (reds[x + 2], greens[x + 2], blues[x + 2]) = (red, green, blue)
   }
-}
 
-inline fn bytes_of(color: Color) -> (u8, u8, u8) {
-  (u8(color >> 16), u8((color >> 8) & 255), u8(color & 255))
+  for x in [0, 1, width + 2, width + 3, width + 4] {
+    [red, green, blue] = picture.channels(colors[(x - 2).floor_mod(width)])
+    (reds[x], greens[x], blues[x]) = (red, green, blue)
+  }
 }
 
 // Gives more than 0 for each cell that's *crossed*: the gap between its two diagonals is over half
