@@ -12,6 +12,7 @@ import cpu/simd
 import cpu/simd512
 import ./block { Block, is_full, lane_at }
 import ./footprint { max_reach }
+import ./levels { Indexes, LaneLevel, Levels, split }
 import ./limits { at_least, at_most }
 import ./picture { Color }
 import ./row { Row, lanes, zeros }
@@ -36,10 +37,6 @@ fn sample_positions() -> [(F32, F32); 3 * farthest + 1] {
   found
 }
 
-// From here up to twice this, an F32 is a whole number, which its low bits count.
-const whole: F32 = 8_388_608.0
-const whole_bits = Int(whole.bits())
-
 // A pixel's light has been rounded at most 145 times, each by a part in 2^24, and its root has half
 // of that error. This leaves room for a few more roundings. `sampled_root` proves that it's enough.
 const max_root_error: F32 = 80.0 / 16_777_216.0
@@ -50,82 +47,6 @@ const prefetch_blocks = 3
 // How a pattern is laid on a panel, at its real size: first turned clockwise about its top left
 // corner, and then moved so that the corner is at `origin_mm` on the cloth.
 pub data Placement { degrees: F32 = 0.0, origin_mm: Vec2<F32> = vec2(0.0, 0.0) }
-
-// A level's number, as wide as a vector's lane.
-type LaneLevel = u32 where it < max_levels
-type Indexes = [i32; lanes]
-
-// One level of the ladder for each lane. Its texel at a row and a column is at `origin + row *
-// stride + column`, where those two are the bits of `whole` plus their numbers. The sum wraps
-// around to the true index, because a whole ladder has fewer than 2^31 texels.
-data Levels {
-  origin: Indexes = [0; lanes],
-  stride: Indexes = [0; lanes],
-  width: Row = zeros,
-  height: Row = zeros,
-}
-
-// Every level from `lowest` up. Above the ladder's top, a sample covers whole repeats, and the
-// top's one texel is their mean.
-fn Levels.of(cloth: Swatch, lowest: Int) -> Levels {
-  require 0 <= lowest <= 1
-  claim never panics
-  claim every k in 0..max_levels { result.has(k, cloth, min(lowest + k, cloth.top)) }
-
-  var levels = Levels {}
-  for k in 0..max_levels {
-    level = min(lowest + k, cloth.top)
-    width = swatch.side_at(cloth.width, level)
-    levels.stride[k] = i32(width + 2)
-    levels.origin[k] = i32.wrap(cloth.starts[level] - whole_bits * (width + 3))
-    levels.width[k] = F32(width)
-    levels.height[k] = F32(swatch.side_at(cloth.height, level))
-  }
-
-  levels
-}
-
-// Whether lane k has this level of a swatch.
-spec fn Levels.has(self, k: Int, cloth: Swatch, level: swatch.Level) -> Bool {
-  require 0 <= k < lanes
-
-  (width, height) = (swatch.side_at(cloth.width, level), swatch.side_at(cloth.height, level))
-  @stride[k] == width + 2
-    and (@origin[k] + whole_bits * (width + 3) - cloth.starts[level]) % (1 << 32) == 0
-    and identical(@width[k], F32(width))
-    and identical(@height[k], F32(height))
-}
-
-// Where a texel is in the ladder, given its row and column as the bits of `whole` plus each.
-inline fn Levels.index(self, k: Int, row_bits: u32, column_bits: u32) -> i32 {
-  @origin[k] +% i32.wrap(row_bits) *% @stride[k] +% i32.wrap(column_bits)
-}
-
-// Though the sum wraps around, it finds the right texel, and the three that are read with that one
-// are in the ladder too. That `split` gives such a row and column is only tested.
-pub proof fn taps_are_in_ladder(cloth: Swatch, lowest: Int, k: Int, row: Int, column: Int) {
-  spec level = min(lowest + k, cloth.top)
-  spec stride = swatch.side_at(cloth.width, level) + 2
-
-  require 0 <= lowest <= 1 and 0 <= k < max_levels
-  require 0 <= row <= swatch.side_at(cloth.height, level) and 0 <= column < stride - 1
-
-  claim Levels.of(cloth, lowest).index(k, u32(whole_bits + row), u32(whole_bits + column))
-    == cloth.starts[level] + row * stride + column
-  claim cloth.starts[level] + (row + 1) * stride + column + 1 < cloth.texels.size
-}
-
-inline fn Levels.pick(self, wanted: [LaneLevel; lanes]) -> Levels {
-  var levels = Levels {}
-  for k in 0..lanes {
-    levels.origin[k] = @origin[Int(wanted[k])]
-    levels.stride[k] = @stride[Int(wanted[k])]
-    levels.width[k] = @width[Int(wanted[k])]
-    levels.height[k] = @height[Int(wanted[k])]
-  }
-
-  levels
-}
 
 // Takes millimeters on the cloth to repeats of the swatch, and those to its texels.
 pub type Mapping {
@@ -473,14 +394,6 @@ inline fn Samples.point(self, sample: Int) -> Point {
   }
 
   point
-}
-
-// Splits a place into the bits of `whole` plus a whole number, and the rest. That rounds down,
-// except that a whole number may give the one before it. That texel then has no share, so the light
-// is the same, unless only one of the two cells is in a tabby.
-inline fn split(place: F32) -> (u32, F32) {
-  rounded = place + (whole - 0.5)
-  (rounded.bits(), place - (rounded - whole))
 }
 
 inline fn Tap.aim(edit self, levels: Levels, point: Point, weight: Row) {
