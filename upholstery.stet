@@ -4,11 +4,11 @@
 pub module
 
 import ./src/camera
-import ./src/filter
 import ./src/finish
 import ./src/lighting
 import ./src/model
 import ./src/picture
+import ./src/placement
 import ./src/problem
 import ./src/swatch
 import ./src/view
@@ -20,7 +20,7 @@ pub type Lamp = lighting.Lamp
 pub type Lighting = lighting.Lighting
 pub type Panel = model.Panel
 pub type Picture = picture.Picture
-pub type Placement = filter.Placement
+pub type Placement = placement.Placement
 pub type Problem = problem.Problem
 pub type Side = picture.Side
 pub type Swatch = swatch.Swatch

@@ -2,11 +2,12 @@
 part proofs/band
 
 import ./block { Block, Lane, is_full, lane_at }
-import ./filter { Mapping }
+import ./filter
 import ./finish { Shines }
 import ./footprint { max_reach }
 import ./layout { Layout, Owner, Run, pixels_in }
 import ./picture { Color, Side }
+import ./placement { Mapping }
 import ./row { lanes, tile_rows }
 import ./sheen
 import ./smooth { Smooth }

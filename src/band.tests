@@ -1,9 +1,9 @@
 import random
 import vectors { vec2 }
-import ./filter { Placement }
 import ./finish { Finish }
 import ./footprint { Footprint }
 import ./inputs
+import ./placement { Placement }
 
 type SmallWidth = Int where 1 <= it <= 200
 type SmallHeight = Int where 1 <= it <= 3

@@ -1,9 +1,11 @@
 import random
 import ./footprint { Footprint }
-import ./picture { Picture }
 import ./inputs { any_footprints, in_blocks, stripes_across, tabby }
 import ./measures { contrast, mean_light, steps_apart }
+import ./picture { Picture }
+import ./placement { Placement }
 import ./slow
+import ./stretch { Stretch }
 
 type SmallSide = Int where 1 <= it <= 24
 

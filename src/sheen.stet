@@ -2,10 +2,11 @@
 import cpu/simd
 import cpu/simd512
 import ./block { Block, Lane, is_full, lane_at }
-import ./filter { Mapping }
+import ./filter
 import ./finish { Finish, Shines, shine_of }
 import ./limits { at_least }
 import ./picture { Color }
+import ./placement { Mapping }
 import ./row { lanes, zeros }
 import ./swatch { Swatch }
 import ./texel { Lights }

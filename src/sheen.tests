@@ -1,9 +1,9 @@
 import random
 import vectors { vec2 }
-import ./filter { Placement }
-import ./picture { Picture }
 import ./inputs
 import ./measures { steps_apart }
+import ./picture { Picture }
+import ./placement { Placement }
 import ./slow
 
 type SmallSide = Int where 1 <= it <= 24

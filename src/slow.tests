@@ -3,8 +3,8 @@
 import vectors { Vec2, Vec3, vec2, vec3 }
 import ./finish { Finish }
 import ./footprint { Footprint }
-import ./filter { Placement }
 import ./picture { Color, Picture }
+import ./placement { Placement }
 
 pub type Light = Vec3<F64>
 

@@ -5,12 +5,13 @@ import parallel
 import ./band { Band }
 import ./block { Block, Lane, is_full }
 import ./camera { Camera, Lens }
-import ./filter { Mapping, Placement }
+import ./filter
 import ./finish { Shines }
 import ./layout { Owner }
 import ./lighting { Lighting, Rig }
 import ./model { Panel }
 import ./picture { Color, Picture, Side }
+import ./placement { Mapping, Placement }
 import ./problem { Problem }
 import ./raster { Depths, unmarked }
 import ./row { lanes, tile_rows }
