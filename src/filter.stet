@@ -11,7 +11,8 @@ import vectors { Vec2, vec2 }
 import cpu/simd
 import cpu/simd512
 import ./block { Block, is_full, lane_at }
-import ./footprint { max_reach }
+import ./fading
+import ./footprint { max_reach, overlap }
 import ./levels { Indexes, LaneLevel, Levels, split }
 import ./limits { at_least, at_most }
 import ./picture { Color }
@@ -20,10 +21,6 @@ import ./row { Row, lanes, zeros }
 import ./stretch { max_stretched_reach }
 import ./swatch { Swatch, max_levels }
 import ./texel { Lights, Texel }
-
-// Each sample is this much wider than the gap between them. With no overlap, a weave that's close
-// to that gap would beat against the samples.
-const overlap = 1.25
 
 // The most samples that any pixel takes on each side of its middle one.
 const farthest = max_stretched_reach - 1
@@ -296,26 +293,10 @@ inline fn plan_samples<reach>(pixels: Block, mapping: Mapping) -> Samples {
 
     slant = vec2(pixels.slant_x[k], pixels.slant_y[k])
     course = vec2(slant.dot(to_column), slant.dot(to_row))
-    samples.fade[k] = weave_fade(course, pixels.length[k], pixels.breadth[k], texels_per_mm)
+    samples.fade[k] = fading.fade_for(course, pixels.length[k], pixels.breadth[k], texels_per_mm)
   }
 
   samples
-}
-
-// How much of a tabby's contrast a footprint takes away, from 0 to 1. `course` is how many
-// columns and rows it crosses for each millimeter of its length.
-inline fn weave_fade(course: Vec2<F32>, length: F32, breadth: F32, texels_per_mm: F32) -> F32 {
-  // This is how many stripes a pixel covers, light and dark, of the diagonal that looks wider.
-  (columns, rows) = (course.x.abs(), course.y.abs())
-  (along, across) = ((columns - rows) * length, (columns + rows) * breadth)
-  stripes = (along * along + across * across).sqrt()
-
-  // A long line of samples fades the weave by itself, so it needs less. That also spares stripes
-  // that only seem fine because a steep footprint was made broader.
-  spared = at_most(at_least(0.25 * length * texels_per_mm - 0.5, 0.0), 1.25)
-
-  // Otherwise it fades just as stripes of one texel do on their way to level 1.
-  at_most(at_least(stripes * overlap - 1.0 - spared, 0.0), 1.0)
 }
 
 // How many samples on each side of the middle one have any weight in any lane.
@@ -390,16 +371,7 @@ inline fn Tap.add_light(self, lefts: [Texel], rights: [Texel], fade: Row?, edit 
   }
 
   var shares = @shares
-  if fade is some(it) and masks.bitmask_x16(k => found[0][k] & texel.woven != 0) != 0 {
-    for k in 0..lanes {
-      part = if found[0][k] & texel.woven != 0 { it[k] } else { 0.0 }
-      even = 0.25 * (shares[0][k] + shares[1][k] + shares[2][k] + shares[3][k])
-      for corner in 0..4 {
-        shares[corner][k] = (even - shares[corner][k]).mul_add(part, shares[corner][k])
-      }
-    }
-  }
-
+  if fade is some(it) { fading.even_out(found[0], it, edit shares) }
   for corner in 0..4 {
     for k in 0..lanes {
       (one, share) = (found[corner][k], shares[corner][k])

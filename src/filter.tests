@@ -39,7 +39,7 @@ fn scalar_color(seen: Footprint, shade: F32, cloth: Swatch, placement: Placement
   bits = at_least(covered.breadth * texels_per_mm * 1.25, 1.0).bits()
   (level, blend) = (Int(bits >> 23) - 127, F32(bits & 0x7f_ffff) / 8_388_608.0)
   course = vec2(covered.slant.dot(to_column), covered.slant.dot(to_row))
-  fade = weave_fade(course, covered.length, covered.breadth, texels_per_mm)
+  fade = fading.fade_for(course, covered.length, covered.breadth, texels_per_mm)
   var light = [F32(0); 3], total = F32(0)
   for i in 1 - most..most {
     weight = at_least(reach - F32(i.abs()), 0.0)

@@ -5,6 +5,10 @@ import vectors { Vec2, vec2 }
 // steeply gets wider samples instead, so it blurs a little and never shimmers.
 pub const max_reach = 8
 
+// Each sample is this much wider than the gap between them. With no overlap, a weave that's close
+// to that gap would beat against the samples.
+pub const overlap = 1.25
+
 // Lengths are in millimeters of cloth. None of this depends on the swatch.
 pub data Footprint {
   center: Vec2<F32>,

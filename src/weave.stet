@@ -2,9 +2,9 @@
 // that a plain weave, but in the code "plain" only means cloth of one color.
 //
 // Such a weave's stripes are its diagonals, which are closer together than any others that a
-// picture can hold. So they're too fine to see while the rest of level 0 has to stay sharp, and the
-// filter fades them on their own. It does that by the *cell*, which is a texel, the next one to the
-// right, and the two below them.
+// picture can hold. So they're too fine to see while the rest of level 0 has to stay sharp, and
+// fading.stet fades them on their own. It does that by the *cell*, which is a texel, the next one
+// to the right, and the two below them.
 import cpu/simd512
 import ./picture { Color, Picture }
 import ./texel { Texel }
