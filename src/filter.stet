@@ -54,27 +54,17 @@ pub fn colors(blocks: [Block], cloth: Swatch, mapping: Mapping) -> List<Color> {
     }
   }
 
+  only = cloth.only_color else return sampled_colors(blocks, cloth.texels, mapping)
   var out = List<Color>.filled(blocks.size * lanes, 0)
-  if cloth.only_color is some(only) {
-    doubtful = shade_plain(blocks, only, edit out)
+  doubtful = shade_plain(blocks, only, edit out)
 
-    // One color needs no stretching, and `max_root_error` only allows for `max_reach`.
-    var redone = List<Color>.filled(doubtful.size * lanes, 0)
-    filter_blocks<max_reach>(
-      doubtful.map(doubt => blocks[doubt.at]),
-      cloth.texels,
-      mapping,
-      edit redone,
-    )
-    for i, doubt in doubtful {
-      for k in 0..lanes {
-        if doubt.has(k) { out[doubt.at * lanes + k] = redone[i * lanes + k] }
-      }
+  // One color needs no stretching, and `max_root_error` only allows for `max_reach`.
+  redone =
+    sampled_colors(doubtful.map(doubt => blocks[doubt.at]), cloth.texels, mapping.unstretched())
+  for i, doubt in doubtful {
+    for k in 0..lanes {
+      if doubt.has(k) { out[doubt.at * lanes + k] = redone[i * lanes + k] }
     }
-  } else if mapping.stretch is some(it) {
-    filter_blocks<max_stretched_reach>(it.remeasure(blocks), cloth.texels, mapping, edit out)
-  } else {
-    filter_blocks<max_reach>(blocks, cloth.texels, mapping, edit out)
   }
 
   out
@@ -181,59 +171,67 @@ data Samples {
 // has.
 data Tap { above: Indexes = [0; lanes], below: Indexes = [0; lanes], shares: [Row; 4] = [zeros; 4] }
 
-// `reach` is how many times as long as it's broad a footprint can be.
-simd fn filter_blocks<reach>(
-  blocks: [Block],
-  texels: [Texel],
-  mapping: Mapping,
-  edit out: [Color],
-) {
-  require out.size == blocks.size * lanes, 0 < texels.size < 1 << 31
+// Whether a pixel's light is multiplied by its shade. A ground's is, and a sheen's isn't.
+pub type Shading = shaded | unshaded
 
-  simd.enable_gathers()
-  simd512.enable()
-  sample_blocks<reach>(blocks, texels, mapping, true, (at, light) => {
+// Returns a shaded color for each lane of each block.
+fn sampled_colors(blocks: [Block], texels: [Texel], mapping: Mapping) -> List<Color> {
+  require 0 < texels.size < 1 << 31
+  claim result.size == blocks.size * lanes
+
+  var out = List<Color>.filled(blocks.size * lanes, 0)
+  sample(blocks, texels, mapping, :shaded, (at, light) => {
     out.chunk(at, lanes).copy_from(texel.colors_of(light, texel.unplacing))
   })
+
+  out
 }
 
-// Each block's light, before it's rounded to colors or cut off at white. A sheen isn't shaded.
-pub fn lights(blocks: [Block], texels: [Texel], mapping: Mapping, is_shaded: Bool) -> List<Lights> {
-  require 0 < texels.size < 1 << 31
-  claim result.size == blocks.size
-
-  if mapping.stretch is some(it) {
-    light_blocks<max_stretched_reach>(it.remeasure(blocks), texels, mapping, is_shaded)
-  } else {
-    light_blocks<max_reach>(blocks, texels, mapping, is_shaded)
-  }
-}
-
-simd fn light_blocks<reach>(
+// Returns each block's light, before it's rounded to colors or cut off at white.
+pub fn lights(
   blocks: [Block],
   texels: [Texel],
   mapping: Mapping,
-  is_shaded: Bool,
+  shading: Shading,
 ) -> List<Lights> {
   require 0 < texels.size < 1 << 31
   claim result.size == blocks.size
 
-  simd.enable_gathers()
-  simd512.enable()
   var found = List.filled(blocks.size, [zeros; 3])
-  sample_blocks<reach>(blocks, texels, mapping, is_shaded, (at, light) => { found[at] = light })
+  sample(blocks, texels, mapping, shading, (at, light) => { found[at] = light })
   found
 }
 
-// Each pass aims one block's taps while it reads those of the block before. So a gather never waits
-// for its indexes, and there's arithmetic to do while it runs.
-inline fn sample_blocks<reach>(
+// Gives `put` each block's position and its light.
+inline fn sample(
   blocks: [Block],
   texels: [Texel],
   mapping: Mapping,
-  is_shaded: Bool,
+  shading: Shading,
   put: fn(Int, Lights),
 ) {
+  if mapping.stretch is some(it) {
+    sample_blocks<max_stretched_reach>(it.remeasure(blocks), texels, mapping, shading, put)
+  } else {
+    sample_blocks<max_reach>(blocks, texels, mapping, shading, put)
+  }
+}
+
+// `reach` is how many times as long as it's broad a footprint can be.
+//
+// Each pass aims one block's taps while it reads those of the block before. So a gather never waits
+// for its indexes, and there's arithmetic to do while it runs.
+simd fn sample_blocks<reach>(
+  blocks: [Block],
+  texels: [Texel],
+  mapping: Mapping,
+  shading: Shading,
+  put: fn(Int, Lights),
+) {
+  require 0 < texels.size < 1 << 31
+
+  simd.enable_gathers()
+  simd512.enable()
   if blocks.is_empty() { return }
   (lefts, rights) = (texels[..texels.size - 1], texels[1..])
   var fine_taps = [Tap {}; 2 * reach - 1], coarse_taps = [Tap {}; 2 * reach - 1]
@@ -264,7 +262,7 @@ inline fn sample_blocks<reach>(
 
     for k in 0..lanes {
       for channel in 0..3 { light[channel][k] *= gain[k] }
-      gain[k] = (if is_shaded { next.shade[k] } else { 1.0 }) / total[k]
+      gain[k] = (if shading is :shaded { next.shade[k] } else { 1.0 }) / total[k]
     }
 
     if at > 0 { put(at - 1, light) }
@@ -319,8 +317,8 @@ data Point {
   coarse_weight: Row = zeros,
 }
 
-inline fn Samples.point(self, sample: Int) -> Point {
-  (offset, distance) = positions[farthest + sample]
+inline fn Samples.point(self, number: Int) -> Point {
+  (offset, distance) = positions[farthest + number]
   var point = Point {}
   for k in 0..lanes {
     (u, v) = (@step_u[k].mul_add(offset, @u[k]), @step_v[k].mul_add(offset, @v[k]))

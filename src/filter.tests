@@ -21,9 +21,7 @@ fn filtered(
 
   // A plain swatch skips the filter where it can, so put it through that too.
   if cloth.only_color is not none {
-    var unskipped = List<Color>.filled(found.size, 0)
-    filter_blocks<max_reach>(blocks, cloth.texels, mapping, edit unskipped)
-    expect found == unskipped
+    expect found == sampled_colors(blocks, cloth.texels, mapping.unstretched())
   }
 
   copy found[..footprints.size]

@@ -48,3 +48,6 @@ pub fn Mapping.of(cloth: Swatch, placement: Placement) -> Mapping {
     stretch: if factor == 1.0 { none } else { Stretch { down, factor } },
   }
 }
+
+// The same mapping, for cloth that needs no stretching whatever shape its texels are.
+pub fn Mapping.unstretched(self) -> Mapping { Mapping { ..self, stretch: none } }

@@ -84,7 +84,7 @@ pub fn colors(blocks: [Block], shines: [Shines], cloth: Swatch, mapping: Mapping
   given = cloth.sheen else return filter.colors(blocks, cloth, mapping)
   sheens = match given.tint {
     :color(only) => [texel.exact_light(only)].list()
-    :ladder(texels) => filter.lights(blocks, texels, mapping, false)
+    :ladder(texels) => filter.lights(blocks, texels, mapping, :unshaded)
   }
 
   if cloth.only_color is some(only) {
@@ -93,7 +93,7 @@ pub fn colors(blocks: [Block], shines: [Shines], cloth: Swatch, mapping: Mapping
     return out
   }
 
-  brightened(filter.lights(blocks, cloth.texels, mapping, true), shines, given.finish, sheens)
+  brightened(filter.lights(blocks, cloth.texels, mapping, :shaded), shines, given.finish, sheens)
 }
 
 // `sheens` has the sheen's light for each block, or one for them all.
