@@ -8,7 +8,9 @@ import ./footprint { max_reach }
 import ./layout { Layout, Owner, Run, pixels_in }
 import ./picture { Color, Side }
 import ./placement { Mapping }
+import ./plain
 import ./row { lanes, tile_rows }
+import ./sampler
 import ./sheen
 import ./smooth { Smooth }
 import ./swatch { Swatch }
@@ -425,7 +427,7 @@ fn sorted_blocks(
 
 internal fn Band.dress(self, panel: Size, cloth: Swatch, mapping: Mapping, edit pixels: [Color]) {
   proved require pixels.size == @seen.size and panel <= Owner.max_value()
-  claim never panics except [filter.Tap.add_light]
+  claim never panics except [sampler.Tap.add_light]
   claim every i in 0..pixels.size {
     if @layout.owner_at(i) != panel { pixels[i] == (old pixels)[i] }
   }
@@ -442,7 +444,9 @@ internal fn Band.dress(self, panel: Size, cloth: Swatch, mapping: Mapping, edit 
   }
 
   claim never uses filter.colors except [Recording.colors]
-  claim never uses filter.lights except [Recording.colors]
+  claim never uses plain.colors except [Recording.colors]
+  claim never uses sampler.colors except [Recording.colors]
+  claim never uses sampler.lights except [Recording.colors]
 
   proof layout.strip_is_exact(@layout, i32(panel))
   recording = @recordings.get(i32(panel)) else return
@@ -452,7 +456,7 @@ internal fn Band.dress(self, panel: Size, cloth: Swatch, mapping: Mapping, edit 
 // Returns a color for each place.
 fn Recording.colors(self, cloth: Swatch, mapping: Mapping) -> List<Color> {
   proved require @shines.size == @lane_count()
-  claim never panics except [filter.Tap.add_light]
+  claim never panics except [sampler.Tap.add_light]
   claim result.size == @lane_count()
   claim every place, color in result {
     sheen.gives(cloth, mapping, stored_at(@blocks, @smooths, place), @shines[place], color)

@@ -1,31 +1,19 @@
 import random
+import vectors { Vec2, vec2 }
+import ./fading
 import ./footprint { Footprint }
-import ./inputs { any_footprints, in_blocks, stripes_across, tabby }
+import ./inputs { any_footprints, stripes_across, tabby }
+import ./limits { at_least, at_most }
 import ./measures { contrast, mean_light, steps_apart }
-import ./picture { Picture }
-import ./placement { Placement }
+import ./picture { Color, Picture }
+import ./placement { Mapping, Placement }
+import ./probes { filtered }
 import ./slow
 import ./stretch { Stretch }
+import ./swatch { Swatch }
+import ./texel
 
 type SmallSide = Int where 1 <= it <= 24
-
-fn filtered(
-  footprints: [Footprint],
-  shade: F32,
-  cloth: Swatch,
-  placement: Placement = Placement {},
-) -> List<Color> {
-  blocks = in_blocks(footprints, footprints.map(_ => shade))
-  mapping = Mapping.of(cloth, placement)
-  found = colors(blocks, cloth, mapping)
-
-  // A plain swatch skips the filter where it can, so put it through that too.
-  if cloth.only_color is not none {
-    expect found == sampled_colors(blocks, cloth.texels, mapping.unstretched())
-  }
-
-  copy found[..footprints.size]
-}
 
 // One pixel at a time, with every rounding that the vector code has.
 fn scalar_color(seen: Footprint, shade: F32, cloth: Swatch, placement: Placement) -> Color {
@@ -185,90 +173,10 @@ test "so does a plain swatch, even in a shade that's on the edge between two col
   }
 }
 
-// How the sampler shares out the weight of each of a pixel's samples.
-fn shares_of(covered: Footprint, mapping: Mapping) -> [Shares; max_samples] {
-  var pixels = Block {}
-  pixels.set(0, covered)
-  samples = plan_samples<max_reach>(pixels, mapping)
-  (fine, coarse) = (mapping.fine.pick(samples.level), mapping.coarse.pick(samples.level))
-  var found = [Shares {
-    weight: 0,
-    blend: samples.blend[0],
-    downward: [0; 2],
-    rightward: [0; 2],
-  }; max_samples]
-
-  for n, edit shares in found {
-    point = samples.point(n - middle)
-    shares.weight = point.weight[0]
-    for i, levels in [fine, coarse] {
-      shares.rightward[i] = split(point.u[0].mul_add(levels.width[0], 0.5)).1
-      shares.downward[i] = split(point.v[0].mul_add(levels.height[0], 0.5)).1
-    }
-  }
-
-  found
-}
-
-test "the sampler rounds just as the model that its error is proved on" (seed: u32, blue: u8) {
-  color = Color(max(blue, 1))
-  cloth = Swatch.new(Picture.filled(50, 30, color), 7.0)
-  root = texel.blue(texel.of_color(color))
-  for covered in any_footprints(8, seed) {
-    shares = shares_of(covered, Mapping.of(cloth, Placement {}))
-    expect shares[middle].weight >= 1.0
-    for one in shares {
-      expect 0.0 <= one.weight <= F32(max_reach)
-      expect ([one.blend] + one.downward.list() + one.rightward.list()).all(
-        part => 0.0 <= part <= 1.0
-      )
-    }
-
-    // Roots of 509 and 510 have different colors, so these shades show the last bit of the light.
-    edge = (509.5 / root).powi(2).bits()
-    for bits in edge - 12..=edge + 12 {
-      shade = F32.from_bits(bits)
-      found = filtered([covered], shade, cloth)[0]
-      expect found == if sampled_root(root, shade, shares) + 0.5 < 510.0 { 136 } else { 137 }
-    }
-
-    // Beyond `max_root_error`, the color is settled.
-    expect filtered([covered], F32.from_bits(edge - 170), cloth) == [136]
-    expect filtered([covered], F32.from_bits(edge + 170), cloth) == [137]
-  }
-}
-
 test "a pixel's color doesn't depend on the block that it's in" {
   cloth = Swatch.new(inputs.design(16, 16, 1, each(false, true)), 30.0, each(F32(30), 4.0, 200.0))
   footprints = any_footprints(2069, 2)
   expect filtered(footprints.reversed(), 0.8, cloth) == filtered(footprints, 0.8, cloth).reversed()
-}
-
-test "every value of every channel comes through a plain swatch exactly" {
-  for value in 0..256 {
-    color = picture.rgb(u8(value), u8(255 - value), u8((value + 100) % 256))
-    cloth = Swatch.new(Picture.filled(1 + value % 13, 1 + value % 7, color), 20.0)
-    expect filtered(any_footprints(48, u32(value)), 1.0, cloth).all(found => found == color)
-  }
-}
-
-test "a plain swatch is exact at any size, in any place" (
-  color: Color,
-  x: F32,
-  right: F32,
-  down: F32,
-  width_mm: F32,
-) {
-  cloth = Swatch.new(Picture.filled(5, 3, color), width_mm) catch _ { return }
-  covered = Footprint.of(vec2(F64(x), -1e-9), vec2(F64(right), 0.0), vec2(F64(right), F64(down)))
-  expect filtered([covered], 1.0, cloth) == [color]
-}
-
-test "a plain swatch is exact at the ends of F32's range" {
-  cloth = Swatch.new(Picture.filled(5, 3, 0x01fe80), each(F32(1e-45), 1.0, F32.max_value()))
-  (x, step) = (each(0.0, -1e-30, 3e38), each(0.0, 1e-40, 3e38, 1e60))
-  expect filtered([Footprint.of(vec2(x, x), vec2(step, 0.0), vec2(0.0, 1.0))], 1.0, cloth)
-    == [0x01fe80]
 }
 
 test "the sampler keeps the exact color of a wide, plain ground in a pattern" {
@@ -291,16 +199,6 @@ test "the sampler keeps the exact color of a wide, plain ground in a pattern" {
 
     expect footprints.size > 100 and filtered(footprints, 1.0, cloth).all(found => found == color)
   }
-}
-
-test "a plain color's neighbors in a block don't change it, even if their shades are doubtful" {
-  cloth = Swatch.plain(0x80_80ff)
-  var pixels = Block { shade: [1.0; lanes] }
-  pixels.shade[3] = (509.5 / F32(1023)).powi(2)
-  var shortcut = List<Color>.filled(lanes, 0)
-  expect shade_plain([pixels], 0x80_80ff, edit shortcut) == [Doubt { at: 0, lane_bits: 1 << 3 }]
-  found = colors([pixels], cloth, Mapping.of(cloth, Placement {}))
-  expect found.count(color => color == 0x80_80ff) == lanes - 1 and found[3] & 255 < 140
 }
 
 test "stripes that are too fine to see don't shimmer" {
@@ -657,18 +555,4 @@ test "and a pixel that covers no cloth shows the texel that it's on" {
   repeat = inputs.noise(4, 4, 1)
   covered = Footprint.of(vec2(1.5, 20.0), vec2(0.0, 0.0), vec2(0.0, 0.0))
   expect filtered([covered], 1.0, Swatch.new(repeat, 4.0, 32.0)) == [repeat.at(1, 2)]
-}
-
-test "a sample at either end of a repeat, or one that overflowed, reads inside its level" {
-  (width, height) = each((1, 1), (5, 3), (picture.max_side, 2), (2, picture.max_side))
-  cloth = Swatch.new(Picture.filled(width, height, 0), 1.0)
-  levels = Levels.of(cloth, 0)
-  for place in [F32(0), -1e-30, 0.999_999_94, 3e38, -F32.infinity(), F32.nan()] {
-    var tap = Tap {}
-    tap.aim(levels, Samples { u: [place; lanes], v: [place; lanes] }.point(0), zeros)
-    for level in 0..=cloth.top {
-      end = if level < cloth.top { Int(cloth.starts[level + 1]) } else { cloth.texels.size }
-      expect cloth.starts[level] <= tap.above[level] and tap.below[level] + 1 < end
-    }
-  }
 }

@@ -8,6 +8,7 @@ import ./limits { at_least }
 import ./picture { Color }
 import ./placement { Mapping }
 import ./row { lanes, zeros }
+import ./sampler
 import ./swatch { Swatch }
 import ./texel { Lights }
 
@@ -66,7 +67,7 @@ pub inline fn colors_for(
 // Returns a color for each lane of each block.
 pub fn colors(blocks: [Block], shines: [Shines], cloth: Swatch, mapping: Mapping) -> List<Color> {
   require shines.size == blocks.size * lanes
-  claim never panics except [filter.Tap.add_light]
+  claim never panics except [sampler.Tap.add_light]
   claim result.size == blocks.size * lanes
   claim if cloth.only_color is some(only) {
     every place, color in result {
@@ -84,7 +85,7 @@ pub fn colors(blocks: [Block], shines: [Shines], cloth: Swatch, mapping: Mapping
   given = cloth.sheen else return filter.colors(blocks, cloth, mapping)
   sheens = match given.tint {
     :color(only) => [texel.exact_light(only)].list()
-    :ladder(texels) => filter.lights(blocks, texels, mapping, :unshaded)
+    :ladder(texels) => sampler.lights(blocks, texels, mapping, :unshaded)
   }
 
   if cloth.only_color is some(only) {
@@ -93,7 +94,7 @@ pub fn colors(blocks: [Block], shines: [Shines], cloth: Swatch, mapping: Mapping
     return out
   }
 
-  brightened(filter.lights(blocks, cloth.texels, mapping, :shaded), shines, given.finish, sheens)
+  brightened(sampler.lights(blocks, cloth.texels, mapping, :shaded), shines, given.finish, sheens)
 }
 
 // `sheens` has the sheen's light for each block, or one for them all.

@@ -5,7 +5,6 @@ import parallel
 import ./band { Band }
 import ./block { Block, Lane, is_full }
 import ./camera { Camera, Lens }
-import ./filter
 import ./finish { Shines }
 import ./layout { Owner }
 import ./lighting { Lighting, Rig }
@@ -15,6 +14,7 @@ import ./placement { Mapping, Placement }
 import ./problem { Problem }
 import ./raster { Depths, unmarked }
 import ./row { lanes, tile_rows }
+import ./sampler
 import ./sheen
 import ./surface { Name, Nearest, Spots }
 import ./swatch { Swatch }
@@ -374,7 +374,7 @@ inline fn View.paint_band(
   proved require at < @bands.size
     and pixels.size == @bands[at].seen.size
     and panel <= Owner.max_value()
-  claim never panics except [filter.Tap.add_light]
+  claim never panics except [sampler.Tap.add_light]
 
   @bands[at].dress(panel, cloth, mapping, edit pixels)
 }

@@ -3,7 +3,7 @@
 // The prover can't follow the floats that the sampler makes from bits, so this is a model of one
 // channel of one lane. It does the sampler's arithmetic in the sampler's order, on any weights and
 // fractions. Tests tie it to the vector code.
-part of filter
+part of sampler
 
 const middle = max_reach - 1
 const max_samples = 2 * middle + 1
@@ -25,7 +25,7 @@ internal fn sampled_root(root: F32, shade: F32, samples: [Shares; max_samples]) 
   proved require 1.0 <= root <= 2e9 and 1e-9 <= shade <= 1e9 and samples[middle].weight >= 1.0
   proved require every sample in samples { sample.are_in_range() }
 
-  // These are the two roots that `shade_plain` tries.
+  // These are the two roots that `plain.shade_plain` tries.
   claim shade.sqrt() * (root * (1.0 - max_root_error)) <= result
   claim result <= shade.sqrt() * (root * (1.0 + max_root_error))
 
