@@ -1,6 +1,7 @@
 import random
 import vectors { Vec2, vec2 }
 import ./fading
+import ./figures
 import ./footprint { Footprint }
 import ./inputs { any_footprints, stripes_across, tabby }
 import ./limits { at_least, at_most }
@@ -243,23 +244,14 @@ fn five_stripes(texels_each: Int) -> Swatch {
 }
 
 test "stripes fade as their period falls from two pixels to one, and keep their mean light" {
-  // These are README.md's figures, which rule 3 in NOTES.md holds the filter to.
-  (period, most_if_thin, most) = each(
-    (1.99, 140, 91),
-    (1.9, 125, 83),
-    (1.75, 102, 69),
-    (1.5, 66, 42),
-    (1.25, 40, 22),
-    (1.0, 27, 16),
-    (0.75, 27, 16),
-    (0.4, 27, 16),
-  )
+  period = each(figures.periods + [0.75, 0.4])
+  most = figures.at(period)
   for texels_each in [1, 2, 3, 7, 32] {
     cloth = five_stripes(texels_each)
     for slant in [1.0, 1.08, 1.27, 1.54, 1.99, 2.03, 2.28, 3.8, 3.91, 3.99, 5.2, 8.0, 30.0] {
       for degrees in [0.0, 45.0, 60.0, 80.0, 90.0] {
         grays = across_stripes(cloth, period, slant, degrees)
-        expect contrast(grays) <= if texels_each == 1 { most_if_thin } else { most }
+        expect contrast(grays) <= if texels_each == 1 { most.thin } else { most.wide }
         expect mean_light(grays).is_near(0.5, 0.01)
       }
     }
@@ -280,8 +272,8 @@ test "at most slants, two of those figures are lower" {
 }
 
 test "threads of one texel don't shimmer at full strength on cloth that's turned a little" {
-  // Facing the camera, they vary by 140.
-  expect contrast(across_stripes(five_stripes(1), 1.99, 1.3, 0.0)) <= 140
+  // The limit is what they vary by when they face the camera.
+  expect contrast(across_stripes(five_stripes(1), 1.99, 1.3, 0.0)) <= figures.at(1.99).thin
 }
 
 test "at any slant, stripes that are too fine to see are no stronger than the finest that show" (
@@ -366,15 +358,7 @@ const diagonals: [Vec2<F64>; 2] = [vec2(0.5, 0.5), vec2(0.5, -0.5)]
 
 test "a tabby fades as thin stripes do, in any colors, however it's laid and seen" (seed: u32) {
   var rng = random.new(seed)
-  for (period, most) in [
-    (1.99, 140),
-    (1.9, 125),
-    (1.75, 102),
-    (1.5, 66),
-    (1.25, 40),
-    (1.0, 27),
-    (0.6, 27),
-  ] {
+  for period in figures.periods + [0.6] {
     // Each channel is full in one set of threads and black in the other, or else the same in both.
     [warp, weft] = [0, 1].map(
       _ => picture.rgb(u8(255 * rng.below(2)), u8(255 * rng.below(2)), u8(255 * rng.below(2)))
@@ -387,7 +371,7 @@ test "a tabby fades as thin stripes do, in any colors, however it's laid and see
     waves = diagonals.map(wave => wave.scale(1.0 / F64(side)))
     found = Sight.any(repeat, waves, period, edit rng).colors()
     for shift in [0, 8, 16] {
-      expect contrast(found.map(color => (color >> shift) & 255)) <= most + 5
+      expect contrast(found.map(color => (color >> shift) & 255)) <= figures.at(period).tabby()
     }
   }
 }
@@ -399,27 +383,21 @@ test "so does one whose crossings differ a little, in a corner of a design" (see
     Color(gray * 0x01_0101)
   })
 
-  for (period, most) in [(1.99, 140), (1.5, 66), (1.25, 40)] {
+  for period in [1.99, 1.5, 1.25] {
     right = heading(any_degrees(edit rng)).scale(2.0.sqrt() / period)
     footprints = List.filled_by(200, _ => {
       center = vec2(rng.float(), rng.float()).scale(8.0) + vec2(3.0, 3.0)
       Footprint.of(center, right, right.perpendicular())
     })
 
-    expect contrast(filtered(footprints, 1.0, Swatch.new(repeat, 21.0))) <= most + 5
+    expect contrast(filtered(footprints, 1.0, Swatch.new(repeat, 21.0)))
+      <= figures.at(period).tabby()
   }
 }
 
 test "twills and other weaves go no further over those figures than README.md says" {
-  (period, most_in_twill, most) = each(
-    (1.99, 147, 191),
-    (1.9, 133, 174),
-    (1.75, 126, 143),
-    (1.5, 89, 108),
-    (1.25, 67, 76),
-    (1.0, 59, 45),
-  )
-
+  period = each(figures.periods)
+  most = figures.at(period)
   var rng = random.new(1)
   for (side, white_count) in [(3, 1), (3, 2), (4, 1), (4, 2), (5, 1), (7, 1)] {
     twill = Picture.filled_by(side, side, (x, y) => if (x + y) % side < white_count {
@@ -430,7 +408,7 @@ test "twills and other weaves go no further over those figures than README.md sa
 
     wave = vec2(1.0, 1.0).scale(1.0 / F64(side))
     for _ in 0..20 {
-      expect contrast(Sight.any(twill, [wave], period, edit rng).colors()) <= most_in_twill
+      expect contrast(Sight.any(twill, [wave], period, edit rng).colors()) <= most.twill
     }
   }
 
@@ -438,7 +416,7 @@ test "twills and other weaves go no further over those figures than README.md sa
     checks = Picture.filled_by(2 * wide, 2 * high, (x, y) => tabby().at(x / wide, y / high))
     waves = diagonals.map(wave => wave.over(vec2(F64(wide), F64(high))))
     for _ in 0..20 {
-      expect contrast(Sight.any(checks, waves, period, edit rng).colors()) <= most
+      expect contrast(Sight.any(checks, waves, period, edit rng).colors()) <= most.rib
     }
   }
 }
@@ -509,25 +487,15 @@ fn stretched_stripes(texels_each: Int, aspect: F32, is_turned: Bool) -> (Swatch,
 }
 
 test "stripes fade as much in texels of any shape, and keep their mean light" {
-  // These are README.md's figures. Stretching changes a slant, and square texels reach the three
-  // that are higher here at slants that the tests above don't try.
-  (period, most_if_thin, most) = each(
-    (1.99, 140, 95),
-    (1.9, 125, 86),
-    (1.75, 102, 70),
-    (1.5, 66, 42),
-    (1.25, 40, 22),
-    (1.0, 27, 16),
-    (0.4, 27, 16),
-  )
-
+  period = each(figures.periods + [0.4])
+  most = figures.at(period)
   aspect = each(F32(0.125), 0.6, 1.3, 2.5, 8.0)
   for (texels_each, is_turned) in [(1, false), (1, true), (2, true), (7, false)] {
     (cloth, placement) = stretched_stripes(texels_each, aspect, is_turned)
     for slant in [1.0, 1.54, 3.91, 8.0, 30.0] {
       for degrees in [0.0, 45.0, 90.0] {
         grays = across_stripes(cloth, period, slant, degrees, placement)
-        expect contrast(grays) <= if texels_each == 1 { most_if_thin } else { most }
+        expect contrast(grays) <= if texels_each == 1 { most.thin } else { most.wide_stretched }
         expect mean_light(grays).is_near(0.5, 0.01)
       }
     }

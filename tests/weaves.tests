@@ -1,16 +1,18 @@
 // A loom's file of a tabby, which has a pixel for each crossing, and stripes like it.
 import upholstery { Lamp, Lighting, Picture, Placement, Swatch }
 import vectors { vec2, vec3 }
+import ../src/figures
 import ../src/inputs { tabby }
 import ../src/measures { contrast, is_near, mean_light, steps_apart }
 import ../src/slow
 import ./scenes { dressed, on_wall, wide_wall }
 
 test "a tabby fades within README.md's figures, and keeps its mean light" {
-  (width_mm, most) = each((F32(2.8), 140), (2.48, 102), (2.13, 66), (1.77, 40), (1.41, 27))
+  // At each width, the weave's diagonals have about this period.
+  (width_mm, period) = each((F32(2.8), 1.99), (2.48, 1.75), (2.13, 1.5), (1.77, 1.25), (1.41, 1.0))
   placement = Placement { degrees: each(F32(45), 0.0) }
   grays = on_wall(Swatch.new(tabby(), width_mm), placement).pixels
-  expect contrast(grays) <= most + 5 and mean_light(grays).is_near(0.5, 0.01)
+  expect contrast(grays) <= figures.at(period).tabby() and mean_light(grays).is_near(0.5, 0.01)
 }
 
 test "so does one that's a sheen picture" {
@@ -19,7 +21,7 @@ test "so does one that's a sheen picture" {
   damask = Swatch.new(Picture.filled(2, 2, 0), 2.13).with_sheen_picture(:satin, tabby())
   picture = dressed(wide_wall(Lighting { ambient: 0.0, lamps }), damask)
   grays = Picture.filled_by(20, 20, (x, y) => picture.at(290 + x, 290 + y)).pixels
-  expect contrast(grays) <= 66 + 5 and mean_light(grays).is_near(0.5, 0.01)
+  expect contrast(grays) <= figures.at(1.5).tabby() and mean_light(grays).is_near(0.5, 0.01)
 }
 
 test "in a striped tabby, the weave fades and the stripes stay" {
