@@ -23,6 +23,15 @@ fn stripe_at(texel: Int, period: Side) -> Color {
   if 2 * texel < period { 0 } else { 0xffffff }
 }
 
+// Five black stripes and five white ones, so that the ladder's texels don't line up with them.
+pub fn five_stripes(texels_each: Int) -> Swatch {
+  side = 10 * texels_each
+  Swatch.new(
+    Picture.filled_by(side, side, (_, y) => if y / texels_each % 2 == 0 { 0 } else { 0xffffff }),
+    5.0,
+  )
+}
+
 // The smallest repeat of a black and white tabby, with a pixel for each crossing.
 pub fn tabby() -> Picture {
   Picture.filled_by(2, 2, (x, y) => if x == y { 0 } else { 0xffffff })

@@ -1,4 +1,5 @@
 // Puts single pixels through the filter, with no model or camera. The filter's tests share these.
+import vectors { vec2 }
 import ./filter
 import ./footprint { Footprint }
 import ./inputs { in_blocks }
@@ -24,4 +25,23 @@ pub fn filtered(
   }
 
   copy found[..footprints.size]
+}
+
+// The grays of pixels all across stripes whose period is 1 mm, and `period` pixels on the screen.
+// The cloth is foreshortened by `slant`, in a direction that's `degrees` from across the stripes.
+pub fn across_stripes(
+  cloth: Swatch,
+  period: F64,
+  slant: F64,
+  degrees: F64,
+  placement: Placement = Placement {},
+) -> List<Color> {
+  (sine, cosine) = (degrees.to_radians().sin(), degrees.to_radians().cos())
+  (right, down) = (vec2(cosine, sine).scale(1.0 / slant), vec2(-sine, cosine))
+  size = 1.0 / period / right.y.hypot(down.y)
+  footprints = List.filled_by(
+    240,
+    i => Footprint.of(vec2(0.3, F64(i) / 48.0), right.scale(size), down.scale(size)),
+  )
+  filtered(footprints, 1.0, cloth, placement)
 }
