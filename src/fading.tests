@@ -92,7 +92,7 @@ test "a tabby fades as thin stripes do, in any colors, however it's laid and see
   }
 }
 
-test "so does one whose crossings differ a little, in a corner of a design" (seed: u32) {
+test "a tabby whose crossings differ a little fades, even in a corner of a design" (seed: u32) {
   var rng = random.new(seed)
   repeat = Picture.filled_by(21, 17, (x, y) => {
     gray = if x >= 14 or y >= 14 { 90 } else { 240 * ((x + y) % 2) + rng.below(16) }
@@ -111,7 +111,7 @@ test "so does one whose crossings differ a little, in a corner of a design" (see
   }
 }
 
-test "twills and other weaves go no further over those figures than README.md says" {
+test "twills, ribs and larger checks fade within README.md's figures for them" {
   period = each(figures.periods)
   most = figures.at(period)
   var rng = random.new(1)
@@ -160,14 +160,14 @@ test "stripes with a period of four pixels or more stay sharp, in any direction,
   expect Sight.any(repeat, [wave], 4.0 + 4.0 * rng.float().powi(4), edit rng).lost_contrast() < 1.5
 }
 
-test "so do a tabby's own diagonals" (seed: u32) {
-  // Beyond 8 to 1, NOTES.md lets cloth blur.
+test "a tabby's own diagonals stay sharp at a period of four pixels or more" (seed: u32) {
+  // NOTES.md lets cloth blur if it's foreshortened more than 8 to 1.
   var rng = random.new(seed)
   sight = Sight.any(tabby(), diagonals, 4.0 + 4.0 * rng.float().powi(4), edit rng, 8.0)
   expect sight.lost_contrast() < 1.5
 }
 
-test "in square texels, they do so even as they run steeply away from the camera" {
+test "in square texels, a tabby's wide diagonal stays sharp as it runs steeply away" {
   breadth = 2.0.sqrt() / each(4.0, 5.0, 8.0)
   sight = Sight {
     repeat: tabby(),

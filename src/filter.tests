@@ -142,7 +142,7 @@ test "the filter gives exactly the scalar version's colors" (
     == footprints.map(covered => scalar_color(covered, shade, cloth, placement))
 }
 
-test "it does so on texels' centers and edges, and at the ends of F32's range" {
+test "the filter matches the scalar version on texels' centers and edges, and at F32's limits" {
   repeat = each(inputs.noise(8, 4, 1), tabby())
   cloth = Swatch.new(repeat, each(F32(1e-45), 8.0, F32.max_value()))
   step = each(0.0, 1e-40, 1.0, 2.0, 3e38, 1e60)
@@ -153,7 +153,7 @@ test "it does so on texels' centers and edges, and at the ends of F32's range" {
     == footprints.map(covered => scalar_color(covered, 0.9, cloth, Placement {}))
 }
 
-test "so does a plain swatch, even in a shade that's on the edge between two colors" (
+test "a plain swatch has the scalar version's color, even in a shade that's between two" (
   color: Color,
   seed: u32,
   edge: u8,

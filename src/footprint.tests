@@ -2,7 +2,7 @@ fn turned(x: F64, y: F64, degrees: F64) -> Vec2<F64> {
   vec2(x, y).rotate(vec2(degrees.to_radians().cos(), degrees.to_radians().sin()))
 }
 
-test "the axes are found however the cloth and the screen are turned" {
+test "a footprint's axes are found however the cloth and the screen are turned" {
   cloth_turn = each(0.0, 30.0, 90.0, 135.0)
   screen_turn = each(0.0, 45.0, 90.0, 200.0)
 

@@ -38,7 +38,11 @@ test "noise is halved exactly as the scalar version does it" (
   expect picture.halved() == scalar_halved(picture)
 }
 
-test "so is a backdrop with edges and specks" (width: SmallWidth, height: SmallHeight, seed: u32) {
+test "a backdrop with edges and specks is halved exactly as the scalar version does it" (
+  width: SmallWidth,
+  height: SmallHeight,
+  seed: u32,
+) {
   var rng = random.new(seed)
   (edge_x, edge_y) = (rng.below(width), rng.below(height))
   picture = Picture.filled_by(width, height, (x, y) => {
@@ -49,7 +53,7 @@ test "so is a backdrop with edges and specks" (width: SmallWidth, height: SmallH
   expect picture.halved() == scalar_halved(picture)
 }
 
-test "so are the widest and the tallest pictures" {
+test "the widest and the tallest pictures are halved exactly as the scalar version does it" {
   (width, height) = each((32_768, 3), (3, 32_768))
   picture = inputs.noise(width, height, 1)
   expect picture.halved() == scalar_halved(picture)

@@ -41,8 +41,8 @@ test "stripes fade as their period falls from two pixels to one, and keep their 
   }
 }
 
-test "at most slants, two of those figures are lower" {
-  // The limits above allow for the worst slants, so they'd miss a little more moiré at these.
+test "at most slants, stripes at periods of 1.5 and 1.75 stay under README.md's figures" {
+  // Those figures allow for the worst slants, so they'd miss a little more moiré at these.
   (period, widths, most) = each((1.5, [1].list(), 64), (1.75, [2, 3, 7, 32].list(), 67))
   for texels_each in widths {
     cloth = five_stripes(texels_each)

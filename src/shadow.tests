@@ -19,7 +19,7 @@ fn any_panel(seed: u32, is_on_grid: Bool) -> Panel {
   Panel { vertices, triangles }
 }
 
-test "a map has just what the camera's rasterizer would draw, and an empty margin" (
+test "a shadow map has just what the camera's rasterizer would draw, and an empty margin" (
   seed: u32,
   side: SmallSide,
   is_on_grid: Bool,

@@ -36,7 +36,7 @@ test "a block that's been disturbed is refused, or else comes back as it was" (
   if Smooth.of(pixels) is some(packed) { expect blocks_of([packed]) == [pixels] }
 }
 
-test "a number that's out of all proportion is refused" {
+test "a block with a number that's out of all proportion isn't smooth" {
   var pixels = on_a_floor(0.0)
   pixels.length[each(0..lanes)] = each(F32(0), -1.0, F32.infinity(), F32.max_value())
   expect Smooth.of(pixels) is none

@@ -22,7 +22,7 @@ fn stretched_stripes(texels_each: Int, aspect: F32, is_turned: Bool) -> (Swatch,
   (Swatch.new(repeat, 5.0 * aspect, 5.0), Placement {})
 }
 
-test "stripes fade as much in texels of any shape, and keep their mean light" {
+test "stripes fade within README.md's figures in texels of any shape, and keep their mean light" {
   period = each(figures.periods + [0.4])
   most = figures.at(period)
   aspect = each(F32(0.125), 0.6, 1.3, 2.5, 8.0)
@@ -38,7 +38,7 @@ test "stripes fade as much in texels of any shape, and keep their mean light" {
   }
 }
 
-test "stripes that run away from the camera are as sharp in texels of any shape" {
+test "stripes that run away from the camera are as sharp in stretched texels as in square ones" {
   // With only `max_reach`, long texels at a steep slant would turn them gray.
   aspect = each(F32(0.125), 0.3, 0.7, 1.01, 1.5, 2.5, 8.0)
   (cloth, placement) = stretched_stripes(7, aspect, each(false, true))
@@ -55,7 +55,7 @@ test "texels that aren't square have their mean light under a footprint that has
   expect steps_apart(filtered([covered], 1.0, cloth)[0], vectors.vec3(0.5, 0.5, 0.5)) < 1.0
 }
 
-test "and a pixel that covers no cloth shows the texel that it's on" {
+test "in texels that aren't square, a pixel that covers no cloth shows the one that it's on" {
   repeat = inputs.noise(4, 4, 1)
   covered = Footprint.of(vec2(1.5, 20.0), vec2(0.0, 0.0), vec2(0.0, 0.0))
   expect filtered([covered], 1.0, Swatch.new(repeat, 4.0, 32.0)) == [repeat.at(1, 2)]

@@ -6,7 +6,7 @@ fn scaled(color: Color, by: F32) -> Color {
   to_color(of_light(r * r * by, g * g * by, b * b * by))
 }
 
-test "every value of every channel survives, even with far more error than the filter makes" {
+test "every value of every channel survives in a texel, with far more error than the filter makes" {
   for value in 0..256 {
     color = picture.rgb(u8(value), u8(255 - value), u8((value + 100) % 256))
     for error in [F32(0.9995), 1.0, 1.0005] { expect scaled(color, error) == color }

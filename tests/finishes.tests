@@ -144,7 +144,7 @@ test "a sheen picture of another size is refused" {
     )
 }
 
-test "the refusal gives both sizes" {
+test "the refusal of a sheen picture gives its size and the repeat's" {
   _ = Swatch.new(Picture.filled(3, 4, 0), 1.0)
       .with_sheen_picture(:velvet, Picture.filled(4, 3, 0)) catch e {
     expect "{e}" == "the sheen is 4 by 3 pixels, and its repeat is 3 by 4"

@@ -28,7 +28,7 @@ test "a repeat fills a tall rectangle" {
   expect (cloth.width, cloth.height, cloth.width_mm, cloth.height_mm) == (64, 64, 80.0, 200.0)
 }
 
-test "without a height, its pixels are square" {
+test "a repeat that's given no height has square pixels" {
   cloth = Swatch.new(quarters(), 80.0)
   expect is_near(on_wall(cloth).at(20, 50), blue) and cloth.height_mm == 80.0
   expect Swatch.plain(red).height_mm == Swatch.plain(red).width_mm
@@ -39,7 +39,7 @@ test "a repeat fills a wide rectangle" {
   expect_quarters(picture, [(50, 20), (150, 20), (50, 60), (150, 60)])
 }
 
-test "its width and height turn with it" {
+test "a repeat's width and height turn with it" {
   (degrees, places) = each(
     (F32(90), [(250, 120), (250, 160), (150, 120), (150, 160)]),
     (F32(30), [(292, 153), (327, 173), (242, 240), (277, 260)]),
@@ -49,13 +49,13 @@ test "its width and height turn with it" {
   expect_quarters(on_wall(Swatch.new(quarters(), 80.0, 200.0), placement), places)
 }
 
-test "a height that makes its pixels square changes nothing" {
+test "a height that makes a repeat's pixels square changes nothing" {
   (given, left_out) = (Swatch.new(quarters(32), 80.0, 40.0), Swatch.new(quarters(32), 80.0))
   expect on_wall(given) == on_wall(left_out)
   expect given.height_mm == 40.0 and left_out.height_mm == 40.0
 }
 
-test "nor does giving back a height that was rounded" {
+test "giving a repeat the rounded height that it reads back changes nothing" {
   repeat = inputs.noise(21, 13, 1)
   left_out = Swatch.new(repeat, 10.0)
   expect left_out.height_mm == F32(130.0 / 21.0)
@@ -84,12 +84,12 @@ test "a pixel can be 8 times as high as wide, or as wide as high" {
   expect Swatch.new(quarters(rows), 80.0, height_mm).height_mm == height_mm
 }
 
-test "so can one whose sides are 8 to 1 in decimals, though not as F32s" {
+test "a pixel's sides can be 8 to 1 in decimals, though they're over that as F32s" {
   expect Swatch.new(Picture.filled(300, 100, red), 24.3, 64.8).height_mm == 64.8
   expect Swatch.new(Picture.filled(100, 300, red), 64.8, 24.3).height_mm == 24.3
 }
 
-test "whatever those decimals are, and however many pixels it has" (
+test "a pixel's sides can be 8 to 1 in any decimals, however many pixels the repeat has" (
   microns: u16,
   columns: u8,
   rows: u8,
@@ -101,22 +101,22 @@ test "whatever those decimals are, and however many pixels it has" (
   }
 }
 
-test "it can be over that by a part in a million" {
+test "a pixel's sides can be over 8 to 1 by a part in a million" {
   height_mm = each(F32(640.000_06), 640.000_6, 9.999_999, 9.999_991)
   expect Swatch.new(quarters(), 80.0, height_mm).height_mm == height_mm
 }
 
-test "a height that's beyond that, or isn't a finite number above 0, is refused" {
+test "a height is refused if a pixel would be too far over 8 to 1, or it isn't finite and above 0" {
   height_mm =
     each(F32(641), 640.01, 640.000_7, 9.9, 9.999, 9.999_989, 0.0, -1.0, F32.infinity(), F32.nan())
   expect Swatch.new(quarters(), 80.0, height_mm) fails :bad_repeat_height
 }
 
-test "the limit is on a pixel's shape, and not the repeat's" {
+test "the limit of 8 to 1 is on a pixel's shape, and not the repeat's" {
   expect Swatch.new(quarters(3), 80.0, each(F32(80), 30.1, 0.46)) fails :bad_repeat_height
 }
 
-test "if the width is bad too, the problem is the width's" {
+test "if a repeat's width and height are both bad, the problem is the width's" {
   width_mm = each(F32(0), -1.0, F32.infinity(), F32.nan())
   expect Swatch.new(quarters(), width_mm, each(F32(0), 80.0, F32.nan())) fails :bad_repeat_width
 }

@@ -98,12 +98,12 @@ test "a soft lamp that's spread over 180 degrees or more shines from all around"
   expect in_white([wall()], camera, soft_lamp(20.0)) == Picture.filled(40, 40, 0xfbfbfb)
 }
 
-test "one whose angle isn't finite is refused" {
+test "a soft lamp whose angle isn't finite is refused" {
   degrees = each(F32.infinity(), -F32.infinity(), F32.nan())
   expect View.new([wall()], camera, soft_lamp(degrees)) fails :bad_lighting
 }
 
-test "at any angle, its small lamps evenly fill the directions that are within it" (
+test "at any angle, a soft lamp's small lamps evenly fill the directions that are within it" (
   whole: i16,
   any_size: F32,
 ) {

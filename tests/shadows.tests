@@ -53,7 +53,7 @@ test "a board whose normals lean is lit evenly" {
   expect grays_of([leaning_board()], over_the_board(), vec3(3, 1, 2), _ => true) == (241, 241)
 }
 
-test "so is one that's wound the other way with its normals under it, and one that's in meters" {
+test "a board is lit evenly if it's wound the other way with its normals under it, or is in meters" {
   turned = Panel { ..board(vec3(-6, -1, 0)), triangles: [[2, 1, 0], [3, 2, 0]] }
   expect grays_of([turned], over_the_board(), vec3(6, 1, 0), _ => true) == (255, 255)
 
@@ -240,7 +240,7 @@ test "a convex piece of any shape casts no shadow on its own triangles that face
   }
 }
 
-test "nor on a top of any slope, if its sides are all but edge on and lie on shadow pixels' centers" (
+test "a prism's top of any slope has no shadow from sides that are all but edge on to the lamp" (
   seed: u32,
 ) {
   var rng = random.new(seed)

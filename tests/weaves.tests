@@ -15,7 +15,7 @@ test "a tabby fades within README.md's figures, and keeps its mean light" {
   expect contrast(grays) <= figures.at(period).tabby() and mean_light(grays).is_near(0.5, 0.01)
 }
 
-test "so does one that's a sheen picture" {
+test "a tabby that's a sheen picture fades within README.md's figures, and keeps its mean light" {
   // Near the middle of the wall, satin's shine is 1.
   lamps = [Lamp { toward: vec3(0.0, 0.0, 1.0), brightness: 1.0 }].list()
   damask = Swatch.new(Picture.filled(2, 2, 0), 2.13).with_sheen_picture(:satin, tabby())
@@ -42,7 +42,7 @@ test "stripes with a period of four pixels keep their contrast" {
   expect contrast(on_wall(Swatch.new(repeat, 4.01)).pixels) >= wanted - 5
 }
 
-test "so do diagonal ones, and pinstripes whose pixels only meet at their corners" {
+test "diagonal stripes and pinstripes with a period of four pixels keep their contrast" {
   (white_count, wanted) = each((2, 255), (1, 255), (3, 249))
   repeat = Picture.filled_by(4, 4, (x, y) => if (x + y) % 4 < white_count { 0xffffff } else { 0 })
   expect contrast(on_wall(Swatch.new(repeat, 5.67)).pixels) >= wanted - 5
