@@ -27,7 +27,7 @@ data Recording {
   blocks: List<Block>,
   smooths: List<Smooth>,
   places: List<u16>,
-  shines: List<Shines> = [],
+  shines: List<Shines>,
 }
 
 // Whether the nth pixel has a place, and this is what's stored there.
@@ -112,7 +112,7 @@ internal fn Band.new(owners: [Owner], rows: [Block], shines: [Shines], width: Si
     range_list(0, owners.size).map(pixel => seen_in(rows, width, owners.size / width, pixel))
   drawn = Layout.new(owners)
   var recordings = Map<Owner, Recording>()
-  for panel, strip in drawn.strips {
+  for panel, _ in drawn.strips {
     invariant every done, _ in drawn.strips {
       done == layout.nobody or _rest.has(done) or recordings.has(done)
     }
@@ -123,15 +123,11 @@ internal fn Band.new(owners: [Owner], rows: [Block], shines: [Shines], width: Si
     }
 
     if panel == layout.nobody { continue }
-    prove every n in strip { n < drawn.runs.size }
-    runs = strip.map(n => drawn.runs[n])
-    prove runs == drawn.runs_in_strip(panel)
+    runs = drawn.runs_for(panel)
     proof layout.pixels_are_in_runs(runs)
     proof layout.strip_is_exact(drawn, panel)
     proof layout.rising_pixels_fit(pixels_in(runs), owners.size)
-    var recording = record(runs, rows, width, owners.size / width)
-    recording.shines = placed_shines(runs, shines, recording.places, recording.lane_count())
-    recordings[panel] = recording
+    recordings[panel] = Recording.new(runs, rows, shines, width, owners.size / width)
   }
 
   Band { layout: drawn, recordings, seen: proof_only(seen), shines: proof_only(shines) }
@@ -220,10 +216,15 @@ fn pieces_of(runs: [Run], width: Side, height: Size) -> List<Piece> {
   pieces
 }
 
-// A block takes as many samples as its steepest pixel needs, so pixels are sorted by that. Then
-// they go tile by tile, since neighbors share the texels that are in the cache.
-fn record(runs: [Run], rows: [Block], width: Side, height: Size) -> Recording {
-  proved require rows.size == width.ceil_div(lanes) * height
+// Records the pixels in a strip's runs. `rows` and `shines` are the whole band's.
+fn Recording.new(
+  runs: [Run],
+  rows: [Block],
+  shines: [Shines],
+  width: Side,
+  height: Size,
+) -> Recording {
+  proved require rows.size == width.ceil_div(lanes) * height and shines.size == width * height
   proved require every run in runs { run.start < run.end <= width * height }
   proved require width * height <= layout.max_band_pixels
     and pixels_in(runs).size <= layout.max_band_pixels
@@ -231,198 +232,186 @@ fn record(runs: [Run], rows: [Block], width: Side, height: Size) -> Recording {
   claim result.places.size == pixels_in(runs).size
   claim every n, pixel in pixels_in(runs) { result.has(n, seen_in(rows, width, height, pixel)) }
   claim result.lane_count() < pixels_in(runs).size + lanes
-  claim are_distinct(result.places)
+  claim are_distinct(result.places) and result.shines_as(pixels_in(runs), shines)
 
-  pieces = pieces_of(runs, width, height)
   spec wanted = pixels_in(runs).map(pixel => seen_in(rows, width, height, pixel))
+  pieces = pieces_of(runs, width, height)
   prove every piece in pieces { piece.is_part_of(wanted, rows) }
-  var places = List<u16>.filled(pieces.sum(piece => piece.end - piece.start), 0)
-  var rough = List<Piece>(), smooths = List<(Piece, Smooth)>()
+  var draft = Draft.new(pieces.sum(piece => piece.end - piece.start), proof_only(wanted))
+  form = best_form(pieces, rows, proof_only(wanted))
+  draft.sort_into_blocks(form.rough, rows)
+  draft.add_smooths(form.smooth)
+
+  prove draft.has_all(pieces)
+  prove draft.has_range(0, wanted.size)
+  Draft { blocks, smooths, places, .. } = take draft
+  placed = placed_shines(runs, shines, places, (blocks.size + smooths.size) * lanes)
+  Recording { blocks, smooths, places, shines: placed }
+}
+
+// Which of a strip's pieces are sorted into blocks, and which are kept packed.
+data Form { rough: List<Piece> = [], smooth: List<(Piece, Smooth)> = [] }
+
+fn best_form(pieces: [Piece], rows: [Block], wanted: ProofOnly<List<Lane>>) -> Form {
+  proved require are_parts_of(pieces, wanted, rows)
+  claim never panics
+  claim result.is_of(pieces, wanted, rows)
+
+  var form = Form {}
   for i, piece in pieces {
-    invariant size_of(rough) + lanes * smooths.size == size_of(pieces[..i])
-    invariant every one in rough { one.is_part_of(wanted, rows) }
-    invariant every one in smooths { is_packed(one.0, one.1, wanted) }
-    invariant every done in pieces[..i] {
-      rough.has(done) or any one in smooths { one.0 == done }
-    }
+    invariant form.is_of(pieces[..i], wanted, rows)
 
     if piece.end - piece.start == lanes and Smooth.of(rows[piece.row]) is some(packed) {
-      smooths.push((piece, packed))
+      form.smooth.push((piece, packed))
     } else {
-      rough.push(piece)
+      form.rough.push(piece)
     }
   }
-
-  var holders: Holders = proof_only(SpecMap<Int, Int>())
 
   // Keeping two kinds of block slows the filter a little, which only pays on a flat panel.
-  if 4 * smooths.size < 3 * pieces.size {
-    all = sorted_blocks(pieces, rows, edit places, proof_only(wanted), edit holders)
-    prove every n, place in places { holders.get(place) == n }
-    return Recording { blocks: all, smooths: [], places }
-  }
-
-  blocks = sorted_blocks(rough, rows, edit places, proof_only(wanted), edit holders)
-  order = List.filled_by(smooths.size, i => i).sorted_by(i => smooths[i].0.row)
-  packs = order.map(i => smooths[i].1)
-  spec firsts = order.map(i => smooths[i].0.first)
-  prove every i in 0..smooths.size { order.has(i) }
-  for at, i in order {
-    invariant places.size == wanted.size
-    invariant every piece in rough {
-      every n in piece.first..piece.after() { is_at(blocks, packs, places[n], wanted[n]) }
-    }
-
-    invariant every done in order[..at] {
-      every n in smooths[done].0.first..smooths[done].0.after() {
-        is_at(blocks, packs, places[n], wanted[n])
-      }
-    }
-
-    invariant every piece in rough {
-      every n in piece.first..piece.after() {
-        holder_of(places[n], blocks.size, holders, firsts) == n
-      }
-    }
-
-    invariant every done in order[..at] {
-      every n in smooths[done].0.first..smooths[done].0.after() {
-        holder_of(places[n], blocks.size, holders, firsts) == n
-      }
-    }
-
-    spec earlier = places
-    number_lanes(blocks.size + at, edit places[smooths[i].0.first..][..lanes])
-    prove every n in 0..places.size {
-      if smooths[i].0.first <= n < smooths[i].0.after() {
-        is_at(blocks, packs, places[n], wanted[n])
-          and holder_of(places[n], blocks.size, holders, firsts) == n
-      } else {
-        places[n] == earlier[n]
-      }
-    }
-  }
-
-  prove every n, place in places { is_at(blocks, packs, place, wanted[n]) }
-  prove every n, place in places { holder_of(place, blocks.size, holders, firsts) == n }
-  Recording { blocks, smooths: packs, places }
+  if 4 * form.smooth.size < 3 * pieces.size { Form { rough: copy pieces } } else { form }
 }
 
-inline fn number_lanes(block_number: Int, edit places: [u16]) {
-  claim every k, place in places { place == block_number * lanes + k }
+// A recording whose pixels are still being given their places.
+type Draft {
+  blocks: List<Block> = [],
+  smooths: List<Smooth> = [],
+  places: List<u16>,
 
-  for k, edit place in places { place = u16(block_number * lanes + k) }
-}
-
-// Sorts the pieces' pixels into blocks, and notes where each went.
-fn sorted_blocks(
-  pieces: [Piece],
-  rows: [Block],
-  edit places: [u16],
+  // What each of the strip's pixels should have at its place.
   wanted: ProofOnly<List<Lane>>,
-  edit holders: Holders,
-) -> List<Block> {
-  proved require places.size == wanted.size
-    and every piece in pieces { piece.is_part_of(wanted, rows) }
+
+  // Which pixel each place was given to. It shows that no two share one.
+  holders: ProofOnly<SpecMap<Int, Int>>,
+}
+
+fn Draft.new(pixel_count: Size, wanted: ProofOnly<List<Lane>>) -> Draft {
+  Draft { places: List.filled(pixel_count, 0), wanted, holders: proof_only(SpecMap<Int, Int>()) }
+}
+
+// A block takes as many samples as its steepest pixel needs, so this is a counting sort by
+// steepness. Pixels that are as steep go tile by tile, since neighbors share the texels that are in
+// the cache.
+fn Draft.sort_into_blocks(edit self, pieces: [Piece], rows: [Block]) {
+  proved require @is_empty() and are_parts_of(pieces, @wanted, rows)
   proved require size_of(pieces) <= layout.max_band_pixels
   claim never panics
-  claim result.size == size_of(pieces).ceil_div(lanes)
-  claim every piece in pieces {
-    every n in piece.first..piece.after() {
-      has_lane(result, places[n], wanted[n]) and holders.get(places[n]) == n
-    }
-  }
+  claim @blocks.size == size_of(pieces).ceil_div(lanes) and @has_all(pieces)
 
   by_tile = pieces.sorted_by(piece => piece.row)
-  prove every piece in by_tile { piece.is_part_of(wanted, rows) }
-  prove size_of(by_tile) == size_of(pieces)
+  prove are_parts_of(by_tile, @wanted, rows) and size_of(by_tile) == size_of(pieces)
   steepness = by_tile.map(piece => rows[piece.row].steepness())
-  var next = [0; max_reach + 1]
+  starts = running_totals(counted(by_tile, steepness))
+  var next = copy starts
+  @blocks = List.filled(starts[max_reach].ceil_div(lanes), Block {})
   for i, piece in by_tile {
-    invariant next[0] == 0 and next.sum() == size_of(by_tile[..i])
-    invariant every s in 0..max_reach { next[s + 1] == count_before(by_tile, steepness, i, s) }
+    invariant are_advanced(next, starts, by_tile, steepness, i, 0)
+    invariant @has_room(next, starts) and @has_all(by_tile[..i])
 
     for k in piece.start..piece.end {
-      invariant next[0] == 0 and next.sum() == size_of(by_tile[..i]) + k - piece.start
-      invariant every s in 0..max_reach {
-        next[s + 1]
-          == count_before(by_tile, steepness, i, s) + count_in(steepness[i], piece.start, k, s)
-      }
+      invariant are_advanced(next, starts, by_tile, steepness, i, k)
+      invariant @has_room(next, starts) and @has_all(by_tile[..i])
+      invariant @has_range(piece.first, piece.first + k - piece.start)
 
-      prove every count in next { count >= 0 }
-      prove size_of(by_tile[..i + 1]) <= size_of(by_tile)
-      next[steepness[i][k] + 1] += 1
+      steep = steepness[i][k]
+      prove is_only_in(steep, next[steep], next, starts) by { is_counted(by_tile, steepness, i, k) }
+      @put(piece.first + k - piece.start, next[steep], rows[piece.row], k)
+      next[steep] += 1
     }
   }
+}
 
-  spec counts = next
-  for samples in 1..next.size {
-    invariant next[0] == 0 and next[samples - 1] == counts[..samples].sum()
-    invariant every s in 1..samples { next[s] == next[s - 1] + counts[s] }
-    invariant every s in samples..next.size { next[s] == counts[s] }
-
-    next[samples] += next[samples - 1]
+// How many of the pieces' pixels have each steepness.
+fn counted(pieces: [Piece], steepness: [[u8; lanes]]) -> [Int; max_reach] {
+  proved require pieces.size == steepness.size and size_of(pieces) <= layout.max_band_pixels
+  proved require every piece in pieces { piece.start < piece.end <= lanes }
+  proved require every row in steepness {
+    every s in row { s < max_reach }
   }
 
-  spec starts = next
-  prove starts[max_reach] == size_of(pieces)
-  prove every s in 0..max_reach {
-    starts[s + 1] == starts[s] + count_before(by_tile, steepness, by_tile.size, s)
-  }
+  claim never panics
+  claim result.sum() == size_of(pieces) and are_counts(result, pieces, steepness, pieces.size, 0)
 
-  prove every t in 0..=max_reach {
-    every s in 0..=t { 0 <= starts[s] <= starts[t] }
-  }
+  var counts = [0; max_reach]
+  for i, piece in pieces {
+    invariant counts.sum() == size_of(pieces[..i]) and are_counts(counts, pieces, steepness, i, 0)
 
-  var blocks = List.filled(next[max_reach].ceil_div(lanes), Block {})
-  for i, piece in by_tile {
-    invariant every s in 0..max_reach {
-      next[s] == starts[s] + count_before(by_tile, steepness, i, s)
-    }
-
-    invariant every done in by_tile[..i] {
-      every n in done.first..done.after() {
-        has_lane(blocks, places[n], wanted[n])
-          and is_taken(places[n], next, starts)
-          and holders.get(places[n]) == n
-      }
-    }
-
+    prove size_of(pieces[..i + 1]) <= size_of(pieces)
     for k in piece.start..piece.end {
-      invariant every s in 0..max_reach {
-        next[s]
-          == starts[s]
-            + count_before(by_tile, steepness, i, s)
-            + count_in(steepness[i], piece.start, k, s)
-      }
+      invariant counts.sum() == size_of(pieces[..i]) + k - piece.start
+      invariant are_counts(counts, pieces, steepness, i, k)
 
-      invariant every done in by_tile[..i] {
-        every n in done.first..done.after() {
-          has_lane(blocks, places[n], wanted[n])
-            and is_taken(places[n], next, starts)
-            and holders.get(places[n]) == n
-        }
-      }
-
-      invariant every n in piece.first..piece.first + k - piece.start {
-        has_lane(blocks, places[n], wanted[n])
-          and is_taken(places[n], next, starts)
-          and holders.get(places[n]) == n
-      }
-
-      place = next[steepness[i][k]]
-      prove starts[steepness[i][k]] <= place < starts[steepness[i][k] + 1] by {
-        is_counted(by_tile, steepness, i, k)
-      }
-
-      next[steepness[i][k]] += 1
-      blocks[place / lanes].copy_lane(place % lanes, rows[piece.row], k)
-      places[piece.first + k - piece.start] = u16(place)
-      holders = proof_only(holders.with_entry(place, piece.first + k - piece.start))
+      counts[steepness[i][k]] += 1
     }
   }
 
-  blocks
+  counts
+}
+
+// Where the pixels of each steepness start, and then where the last of them end.
+fn running_totals(counts: [Int; max_reach]) -> [Int; max_reach + 1] {
+  proved require (every count in counts { count >= 0 }) and counts.sum() <= layout.max_band_pixels
+  claim never panics
+  claim result[max_reach] == counts.sum()
+  claim every s in 0..max_reach { result[s + 1] == result[s] + counts[s] }
+  claim every t in 0..=max_reach {
+    every s in 0..=t { 0 <= result[s] <= result[t] }
+  }
+
+  var starts = [0; max_reach + 1]
+  for s, count in counts { starts[s + 1] = starts[s] + count }
+  starts
+}
+
+// Gives the strip's nth pixel, which is lane k of `from`, a place in the blocks.
+inline fn Draft.put(edit self, n: Int, place: Int, from: Block, k: Int) {
+  proved require 0 <= n < @places.size == @wanted.size and 0 <= k < lanes
+  proved require 0 <= place < min(@blocks.size * lanes, layout.max_band_pixels)
+  proved require not @holders.has(place) and identical(from.lane(k), @wanted[n])
+  claim @has(n) and @keeps_all_of(old self)
+
+  @blocks[place / lanes].copy_lane(place % lanes, from, k)
+  @places[n] = u16(place)
+  @holders = proof_only(@holders.with_entry(place, n))
+}
+
+// Puts the smooth pieces after the blocks, tile by tile.
+fn Draft.add_smooths(edit self, smooth: [(Piece, Smooth)]) {
+  proved require @places.size == @wanted.size and @smooths.is_empty()
+  proved require every one in smooth { is_packed(one.0, one.1, @wanted) }
+  proved require (@blocks.size + smooth.size) * lanes <= layout.max_band_pixels
+  claim never panics
+  claim @smooths.size == smooth.size and @keeps_all_of(old self)
+  claim every one in smooth { @has_piece(one.0) }
+
+  // This sorts their numbers, since they're large to move.
+  order = List.filled_by(smooth.size, i => i).sorted_by(i => smooth[i].0.row)
+  prove every i in 0..smooth.size { order.has(i) }
+  @smooths.reserve_exact(smooth.size)
+  for at, i in order {
+    invariant @smooths.size == at and @keeps_all_of(old self)
+    invariant every done in order[..at] { @has_piece(smooth[done].0) }
+
+    @add_smooth(smooth[i].0, smooth[i].1)
+  }
+}
+
+inline fn Draft.add_smooth(edit self, piece: Piece, packed: Smooth) {
+  proved require @places.size == @wanted.size and is_packed(piece, packed, @wanted)
+  proved require (@blocks.size + @smooths.size + 1) * lanes <= layout.max_band_pixels
+  claim @has_piece(piece) and @keeps_all_of(old self)
+
+  first_place = (@blocks.size + @smooths.size) * lanes
+  @smooths.push(packed)
+  for k in 0..lanes {
+    invariant @has_range(piece.first, piece.first + k) and @keeps_all_of(old self)
+    invariant every n in 0..@places.size {
+      if (old self).has(n) or piece.first <= n < piece.first + k { @places[n] < first_place + k }
+    }
+
+    @places[piece.first + k] = u16(first_place + k)
+    @holders = proof_only(@holders.with_entry(first_place + k, piece.first + k))
+  }
 }
 
 internal fn Band.dress(self, panel: Size, cloth: Swatch, mapping: Mapping, edit pixels: [Color]) {

@@ -130,6 +130,15 @@ fn strips_of(runs: [Run]) -> Map<Owner, List<u32>> {
   strips
 }
 
+// A panel's runs, in order.
+pub fn Layout.runs_for(self, panel: Owner) -> List<Run> {
+  claim never panics
+  claim result == @runs_in_strip(panel)
+
+  strip = @strips.get(panel) else return []
+  strip.map(n => @runs[n])
+}
+
 pub fn Layout.owner_at(self, pixel: Int) -> Owner {
   claim every run in @runs {
     if run.start <= pixel < run.end { result == run.owner }

@@ -2,14 +2,10 @@ type FewOwners = Owner where -1 <= it <= 2
 
 test "neighbors of one panel share a run" {
   layout = Layout.new([nobody, 3, 3, 0, nobody, 3])
-  expect layout.runs_of(0) == [Run { start: 3, end: 4, owner: 0 }]
-  expect layout.runs_of(3)
+  expect layout.runs_for(0) == [Run { start: 3, end: 4, owner: 0 }]
+  expect layout.runs_for(3)
     == [Run { start: 1, end: 3, owner: 3 }, Run { start: 5, end: 6, owner: 3 }]
   expect not layout.strips.has(2)
-}
-
-fn Layout.runs_of(self, panel: Owner) -> List<Run> {
-  (@strips.get(panel) else panic("it has no strip")).map(n => @runs[n])
 }
 
 type RunSize = Int where 1 <= it <= 40

@@ -44,8 +44,48 @@ spec fn Piece.is_part_of(self, wanted: [Lane], rows: [Block]) -> Bool {
     and every k in @start..@end { identical(rows[@row].lane(k), wanted[@first + k - @start]) }
 }
 
-spec fn has_lane(blocks: [Block], place: Int, wanted: Lane) -> Bool {
-  0 <= place < blocks.size * lanes and identical(lane_at(blocks, place), wanted)
+spec fn are_parts_of(pieces: [Piece], wanted: [Lane], rows: [Block]) -> Bool {
+  every piece in pieces { piece.is_part_of(wanted, rows) }
+}
+
+// Whether a form has just these pieces, and each has what's wanted of it.
+spec fn Form.is_of(self, pieces: [Piece], wanted: [Lane], rows: [Block]) -> Bool {
+  size_of(@rough) + lanes * @smooth.size == size_of(pieces)
+    and are_parts_of(@rough, wanted, rows)
+    and (every one in @smooth { is_packed(one.0, one.1, wanted) })
+    and every piece in pieces {
+      @rough.has(piece) or any one in @smooth { one.0 == piece }
+    }
+}
+
+spec fn Draft.is_empty(self) -> Bool {
+  @places.size == @wanted.size
+    and @smooths.is_empty()
+    and every place: Int { not @holders.has(place) }
+}
+
+// Whether the nth pixel has a place of its own, with what's wanted there.
+spec fn Draft.has(self, n: Int) -> Bool {
+  0 <= n < @places.size == @wanted.size
+    and is_at(@blocks, @smooths, @places[n], @wanted[n])
+    and @holders.get(@places[n]) == n
+}
+
+spec fn Draft.has_range(self, first: Int, end: Int) -> Bool {
+  every n in first..end { @has(n) }
+}
+
+spec fn Draft.has_piece(self, piece: Piece) -> Bool { @has_range(piece.first, piece.after()) }
+
+spec fn Draft.has_all(self, pieces: [Piece]) -> Bool {
+  every piece in pieces { @has_piece(piece) }
+}
+
+// Whether it still has each pixel that an earlier draft had.
+spec fn Draft.keeps_all_of(self, earlier: Draft) -> Bool {
+  every n in 0..earlier.places.size {
+    if earlier.has(n) { @has(n) }
+  }
 }
 
 // How many of the lanes from `start` up to `end` take this many samples.
@@ -68,33 +108,68 @@ spec fn count_before(pieces: [Piece], steepness: [[u8; lanes]], count: Int, samp
     + count_in(steepness[count - 1], start, end, samples)
 }
 
-// Whether the sort will never give out this place again. Those that are still free for pixels of
-// steepness s are from `next[s]` up to `starts[s + 1]`.
-spec fn is_taken(place: Int, next: [Int; max_reach + 1], starts: [Int; max_reach + 1]) -> Bool {
-  every s in 0..max_reach { not (next[s] <= place < starts[s + 1]) }
+// How many pixels of a steepness come before lane k of piece i.
+spec fn count_up_to(
+  pieces: [Piece],
+  steepness: [[u8; lanes]],
+  i: Int,
+  k: Int,
+  samples: Int,
+) -> Int {
+  before = count_before(pieces, steepness, i, samples)
+  if not (0 <= i < min(pieces.size, steepness.size)) { return before }
+  before + count_in(steepness[i], pieces[i].start, k, samples)
+}
+
+// Whether these count the pixels that come before lane k of piece i.
+spec fn are_counts(
+  counts: [Int; max_reach],
+  pieces: [Piece],
+  steepness: [[u8; lanes]],
+  i: Int,
+  k: Int,
+) -> Bool {
+  every s in 0..max_reach { counts[s] == count_up_to(pieces, steepness, i, k, s) }
+}
+
+// Whether each steepness's next place has moved on from its start by that count.
+spec fn are_advanced(
+  next: [Int; max_reach + 1],
+  starts: [Int; max_reach + 1],
+  pieces: [Piece],
+  steepness: [[u8; lanes]],
+  i: Int,
+  k: Int,
+) -> Bool {
+  every s in 0..max_reach {
+    next[s] == starts[s] + count_up_to(pieces, steepness, i, k, s)
+  }
+}
+
+// Whether the places that the sort has yet to give out are free. Those for pixels of steepness s
+// are from `next[s]` up to `starts[s + 1]`.
+spec fn Draft.has_room(self, next: [Int; max_reach + 1], starts: [Int; max_reach + 1]) -> Bool {
+  every s in 0..max_reach {
+    every place in next[s]..starts[s + 1] { not @holders.has(place) }
+  }
+}
+
+// Whether a place is among those that are left for this steepness, and for no other.
+spec fn is_only_in(
+  steep: Int,
+  place: Int,
+  next: [Int; max_reach + 1],
+  starts: [Int; max_reach + 1],
+) -> Bool {
+  every s in 0..max_reach { (next[s] <= place < starts[s + 1]) == (s == steep) }
 }
 
 // Fewer pixels of its steepness come before a pixel than there are in all, so it has a place.
 proof fn is_counted(pieces: [Piece], steepness: [[u8; lanes]], i: Int, k: Int) {
   require 0 <= i < pieces.size and pieces.size == steepness.size
   require pieces[i].start <= k < pieces[i].end <= lanes
-  claim count_before(pieces, steepness, i, steepness[i][k])
-      + count_in(steepness[i], pieces[i].start, k, steepness[i][k])
+  claim count_up_to(pieces, steepness, i, k, steepness[i][k])
     < count_before(pieces, steepness, pieces.size, steepness[i][k])
-}
-
-// Which of a strip's pixels each place was given to. It shows that no two share one.
-type Holders = ProofOnly<SpecMap<Int, Int>>
-
-// The same, with smooth blocks after the others. `firsts` has the first pixel of each of those.
-spec fn holder_of(
-  place: Int,
-  block_count: Int,
-  holders: SpecMap<Int, Int>,
-  firsts: [Size],
-) -> Int? {
-  first = firsts.get(place.floor_div(lanes) - block_count) else return holders.get(place)
-  first + place.floor_mod(lanes)
 }
 
 spec fn are_distinct(places: [u16]) -> Bool {
