@@ -13,6 +13,7 @@ import ./picture { Color, Picture, Side }
 import ./placement { Mapping, Placement }
 import ./problem { Problem }
 import ./raster { Depths, unmarked }
+import ./recording
 import ./row { lanes, tile_rows }
 import ./sampler
 import ./sheen
@@ -158,7 +159,7 @@ fn shade_tiles(
   claim if rig.is_even() {
     every pixel in 0..nearest.marks.size / width * width {
       nearest.marks[pixel] == unmarked
-        or is_full(band.seen_in(result.0, width, nearest.marks.size / width, pixel).shade)
+        or is_full(recording.seen_in(result.0, width, nearest.marks.size / width, pixel).shade)
     }
   }
 
@@ -191,7 +192,8 @@ fn shade_tiles(
 
   prove every pixel in 0..height * width {
     if rig.is_even() {
-      nearest.marks[pixel] == unmarked or is_full(band.seen_in(rows, width, height, pixel).shade)
+      nearest.marks[pixel] == unmarked
+        or is_full(recording.seen_in(rows, width, height, pixel).shade)
     }
   } by {
     pixel_is_lit(rows, nearest.marks, width, height, pixel)

@@ -23,7 +23,7 @@ spec fn is_lit(rows: [Block], marks: [u32], width: Side, height: Int, tile: Int)
 proof fn pixel_is_lit(rows: [Block], marks: [u32], width: Side, height: Int, pixel: Int) {
   require 0 <= pixel < height * width and height * width <= marks.size
   require every tile in 0..width.ceil_div(lanes) { is_lit(rows, marks, width, height, tile) }
-  claim marks[pixel] == unmarked or is_full(band.seen_in(rows, width, height, pixel).shade)
+  claim marks[pixel] == unmarked or is_full(recording.seen_in(rows, width, height, pixel).shade)
 
   (x, y) = (pixel % width, pixel / width)
   prove if is_blank(marks, width, height, x / lanes) { is_unmarked(marks, width, x, y) }

@@ -1,5 +1,5 @@
-// Terms and lemmas for the proof that a band's recordings lose no pixel and mix none up.
-part of band
+// Terms and lemmas for the proof that a recording loses no pixel and mixes none up.
+part of recording
 
 // The position in the strip that follows a piece's last pixel.
 spec fn Piece.after(self) -> Int { @first + @end - @start }
