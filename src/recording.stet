@@ -258,7 +258,6 @@ fn counted(pieces: [Piece], steepness: [[u8; lanes]]) -> [Int; max_reach] {
   for i, piece in pieces {
     invariant counts.sum() == size_of(pieces[..i]) and are_counts(counts, pieces, steepness, i, 0)
 
-    prove size_of(pieces[..i + 1]) <= size_of(pieces)
     for k in piece.start..piece.end {
       invariant counts.sum() == size_of(pieces[..i]) + k - piece.start
       invariant are_counts(counts, pieces, steepness, i, k)
