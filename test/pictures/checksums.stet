@@ -1,12 +1,13 @@
-// Prints checksums of many pictures, for test/same_pictures.sh.
+// Prints checksums of many pictures. test/same_pictures.sh compares them with those that were
+// recorded, and test/vector_code.sh with those of a build that uses no vectors.
 import crc
 import random { Rng }
 import upholstery {
-  Camera, Finish, Lamp, Lighting, Panel, Picture, Placement, Swatch, Vertex, View,
+  Camera, Finish, Lamp, Lighting, Panel, Picture, Placement, Side, Swatch, Vertex, View,
 }
 import vectors { Vec3, vec3 }
-import ./scans
-import ../demo/chair
+import ../../bench/scans
+import ../../demo/chair
 
 const longest = 32_768
 
@@ -28,21 +29,21 @@ fn main() {
     report("{width} by {height}", catalog(View.new(chair.panels(), camera), 3, edit rng))
   }
 
-  view = View.new(chair.panels(), chair.camera(300, 300), Lighting.even())
+  evenly_lit = View.new(chair.panels(), chair.camera(300, 300), Lighting.even())
   for (width, height) in [(longest, 35), (35, longest)] {
-    repeat = Picture.filled_by(width, height, (_, _) => u32(rng.below(1 << 24)))
-    cloth = Swatch.new(repeat, F32(width))
-    report("swatch of {width} by {height}", dressed(view, cloth, Placement { degrees: 30.0 }, 0))
+    cloth = Swatch.new(noise(width, height, edit rng), F32(width))
+    report("swatch of {width} by {height}", in_each(evenly_lit, [cloth]))
   }
 
-  report("finishes", finishes(View.new(chair.panels(), chair.camera(500, 450)), edit rng))
-  report("heights", heights(View.new(chair.panels(), chair.camera(300, 270)), edit rng))
-  report("weaves", weaves(View.new(chair.panels(), chair.camera(300, 270)), edit rng))
+  report("finishes", in_each(View.new(chair.panels(), chair.camera(500, 450)), finishes(edit rng)))
+  small = View.new(chair.panels(), chair.camera(300, 270))
+  report("heights", in_each(small, heights(edit rng)))
+  report("weaves", in_each(small, weaves(edit rng)))
 }
 
 fn report(name: Str, checksum: u32) { Console.print("{name}: {checksum.hex(8)}") }
 
-// The checksum of the view in several fabrics.
+// The checksum of the view in so many made-up scans.
 fn catalog(view: View, count: Int, edit rng: Rng) -> u32 {
   var checksum: u32 = 0
   for _ in 0..count {
@@ -59,71 +60,62 @@ fn catalog(view: View, count: Int, edit rng: Rng) -> u32 {
   checksum
 }
 
-// The checksum of the view in each finish, with each kind of ground and of sheen.
-fn finishes(view: View, edit rng: Rng) -> u32 {
+// The checksum of the view in each of these fabrics, turned a little.
+fn in_each(view: View, cloths: [Swatch]) -> u32 {
   var checksum: u32 = 0
-  sheen = Picture.filled_by(61, 47, (_, _) => u32(rng.below(1 << 24)))
-  for repeat in [
-    Picture.filled(61, 47, 0x602818),
-    Picture { ..sheen, pixels: sheen.pixels.reversed() },
-  ] {
-    var cloth = Swatch.new(repeat, 150.0)
-    for finish in Finish.all {
-      cloth = cloth.with_sheen(finish, 0xffc040)
-      checksum = dressed(view, cloth, Placement { degrees: 30.0 }, checksum)
-      cloth = cloth.with_sheen_picture(finish, sheen)
-      checksum = dressed(view, cloth, Placement { degrees: 30.0 }, checksum)
-    }
+  for cloth in cloths {
+    checksum = dressed(view, cloth, Placement { degrees: 30.0 }, checksum)
   }
 
   checksum
 }
 
-// The checksum of the view in pixels of several shapes, matte and with a sheen picture. The last
-// two repeats are as long as any can be.
-fn heights(view: View, edit rng: Rng) -> u32 {
-  var checksum: u32 = 0
-  for (width, height, aspect) in [
-    (61, 47, F32(1.25)),
-    (610, 470, 0.3),
-    (35, longest, 8.0),
-    (longest, 35, 0.125),
-  ] {
-    repeat = Picture.filled_by(width, height, (_, _) => u32(rng.below(1 << 24)))
-    matte = Swatch.new(repeat, F32(width), F32(height) * aspect)
-    damask =
-      matte.with_sheen_picture(:satin, Picture { ..repeat, pixels: repeat.pixels.reversed() })
-    for cloth in [matte, damask] {
-      checksum = dressed(view, cloth, Placement { degrees: 30.0 }, checksum)
-    }
-  }
-
-  checksum
+// Each finish, with each kind of ground and of sheen.
+fn finishes(edit rng: Rng) -> List<Swatch> {
+  sheen = noise(61, 47, edit rng)
+  [Picture.filled(61, 47, 0x602818), upside_down(sheen)].flat_map(repeat => {
+    matte = Swatch.new(repeat, 150.0)
+    Finish.all.flat_map(finish => {
+      tinted = (copy matte).with_sheen(finish, 0xffc040)
+      [copy tinted, tinted.with_sheen_picture(finish, sheen)].list()
+    })
+  })
 }
 
-// The checksum of the view in tabbies that are about as fine as its pixels, with uneven
-// threads and a patch of noise. The last two repeats are as long as any can be.
-fn weaves(view: View, edit rng: Rng) -> u32 {
-  var checksum: u32 = 0
-  for (width, height, aspect) in [
-    (2, 2, F32(1)),
-    (150, 70, 1.5),
-    (longest, 6, 1.0),
-    (6, longest, 0.5),
-  ] {
+// Pixels of several shapes. The last two repeats are as long as any can be.
+fn heights(edit rng: Rng) -> List<Swatch> {
+  shapes = [(61, 47, F32(1.25)), (610, 470, 0.3), (35, longest, 8.0), (longest, 35, 0.125)]
+  shapes.flat_map(((width, height, aspect)) => {
+    repeat = noise(width, height, edit rng)
+    matte_and_damask(Swatch.new(repeat, F32(width), F32(height) * aspect), upside_down(repeat))
+  })
+}
+
+// Tabbies that are about as fine as a view's pixels, with uneven threads and a patch of noise. The
+// last two repeats are as long as any can be.
+fn weaves(edit rng: Rng) -> List<Swatch> {
+  shapes = [(2, 2, F32(1)), (150, 70, 1.5), (longest, 6, 1.0), (6, longest, 0.5)]
+  shapes.flat_map(((width, height, aspect)) => {
+    grain = noise(width, height, edit rng)
     repeat = Picture.filled_by(width, height, (x, y) => {
-      noise = u32(rng.below(1 << 24))
-      if x > 20 and y > 20 { noise } else { (noise & 0x3f3f3f) + u32((x + y) % 2) * 0xc0c0c0 }
+      if x > 20 and y > 20 { return grain.at(x, y) }
+      (grain.at(x, y) & 0x3f3f3f) + u32((x + y) % 2) * 0xc0c0c0
     })
 
-    cloth = Swatch.new(repeat, 5.0 * F32(width), 5.0 * F32(height) * aspect)
-    damask = (copy cloth).with_sheen_picture(:satin, repeat)
-    for worn in [cloth, damask] {
-      checksum = dressed(view, worn, Placement { degrees: 30.0 }, checksum)
-    }
-  }
+    matte_and_damask(Swatch.new(repeat, 5.0 * F32(width), 5.0 * F32(height) * aspect), repeat)
+  })
+}
 
-  checksum
+fn matte_and_damask(matte: Swatch, sheen: Picture) -> List<Swatch> {
+  [matte, matte.with_sheen_picture(:satin, sheen)]
+}
+
+fn noise(width: Side, height: Side, edit rng: Rng) -> Picture {
+  Picture.filled_by(width, height, (_, _) => u32(rng.below(1 << 24)))
+}
+
+fn upside_down(picture: Picture) -> Picture {
+  Picture { ..picture, pixels: picture.pixels.reversed() }
 }
 
 // Adds the picture to a checksum, at its full size and halved.
