@@ -6,79 +6,73 @@ import upholstery { Finish, Picture, Placement, Side, Swatch, View }
 import vectors { vec2 }
 import ../demo/chair { Part }
 import ../demo/fabrics
-import ./scans { Scan }
+import ./scans
 
 const upholstered = [Part.frame, :arms, :seat, :back, :pillow, :piping]
 
 // How many swatches the designer chooses among.
 const shortlist_size = 12
 
-// The time spent in each of the package's calls. Making up the fabrics isn't counted.
-type Stopwatch { spent: Map<Text, Duration> = Map() }
-
-fn Stopwatch.time<T, E>(edit self, name: Str, call: fn() -> T fails E) -> T fails E {
-  start = Clock.monotonic()
-  answer = call()
-  @spent.get_or_insert(name, 0s) += Clock.monotonic() - start
-  answer
-}
-
 fn main() -> u8 {
   numbers = Env.args().map(arg => Side.of(try arg.to_int()))
   [some(side), some(count)] = numbers else return io.report(2, "usage: bench PICTURE_SIDE FABRICS")
 
-  var watch = Stopwatch {}, rng = random.new(1)
-  panels = chair.panels()
-  view = watch.time("view", () => View.new(panels, chair.camera(side, side)))
-  var picture = watch.time("floor and legs", () => view.blank(0xffffff))
-  watch.time("floor and legs", () => {
-    view.dress(edit picture, Int(Part.floor), Swatch.plain(0xe4e0da))
-    view.dress(edit picture, Int(Part.legs), fabrics.walnut())
-  })
-
-  var shortlist = List<Swatch>(), checksum: u32 = 0
-  for _ in 0..count {
-    cloth = swatch_of(scans.any_scan(edit rng), edit watch)
-    placement = any_placement(edit rng)
-    watch.time("whole chairs", () => {
-      for part in upholstered { view.dress(edit picture, Int(part), cloth, placement) }
-    })
-
-    checksum = crc.crc32(checksum, shown(picture, edit watch))
-    if shortlist.size < shortlist_size { shortlist.push(cloth) }
-  }
-
-  for _ in 0..count {
-    (part, choice) = (upholstered[rng.below(upholstered.size)], rng.below(shortlist.size))
-    watch.time("single panels", () => view.dress(edit picture, Int(part), shortlist[choice]))
-    checksum = crc.crc32(checksum, shown(picture, edit watch))
-  }
-
-  time_finishes(view, edit picture, count, edit rng, edit watch)
-  time_heights(view, edit picture, count, edit rng, edit watch)
-
-  var total = 0s
-  for name, spent in watch.spent {
-    report(name, spent)
-    total += spent
-  }
-
-  report("total", total)
-  Console.print("checksum of every picture: {checksum.hex(8)}")
+  var bench = Bench.new(side), rng = random.new(1)
+  shortlist = bench.time_catalog(count, edit rng)
+  bench.time_changes(shortlist, count, edit rng)
+  bench.time_finishes(count, edit rng)
+  bench.time_heights(count, edit rng)
+  bench.watch.report()
+  Console.print("checksum of every picture: {bench.checksum.hex(8)}")
   0
 }
 
-// Redraws the whole chair in scans that have each kind of sheen, and in the same ones matte.
-fn time_finishes(
-  view: View,
-  edit picture: Picture,
-  count: Int,
-  edit rng: Rng,
-  edit watch: Stopwatch,
-) {
+// The chair as it's dressed now. `checksum` is of each picture that has been shown.
+type Bench { view: View, picture: Picture, watch: Stopwatch, checksum: u32 = 0 }
+
+fn Bench.new(side: Side) -> Bench {
+  var watch = Stopwatch {}
+  panels = chair.panels()
+  view = watch.time("view", () => View.new(panels, chair.camera(side, side)))
+  picture = watch.time("floor and legs", () => {
+    var bare = view.blank(0xffffff)
+    view.dress(edit bare, Int(Part.floor), Swatch.plain(0xe4e0da))
+    view.dress(edit bare, Int(Part.legs), fabrics.walnut())
+    bare
+  })
+
+  Bench { view, picture, watch }
+}
+
+// Makes a swatch of each scan, and shows the whole chair in it. Returns the first few swatches.
+fn Bench.time_catalog(edit self, count: Int, edit rng: Rng) -> List<Swatch> {
+  var shortlist = List<Swatch>()
   for _ in 0..count {
     scan = scans.any_scan(edit rng)
-    repeat = Picture.from_rgb(scan.width, scan.height, scan.bytes)
+    repeat = @watch.time("from_rgb", () => scan.repeat())
+    cloth = @watch.time("ladders", () => Swatch.new(repeat, scan.width_mm))
+    @time_chair("whole chairs", cloth, any_placement(edit rng))
+    @show()
+    if shortlist.size < shortlist_size { shortlist.push(cloth) }
+  }
+
+  shortlist
+}
+
+// Changes one panel at a time, and shows the chair after each.
+fn Bench.time_changes(edit self, shortlist: [Swatch], count: Int, edit rng: Rng) {
+  for _ in 0..count {
+    (part, choice) = (upholstered[rng.below(upholstered.size)], rng.below(shortlist.size))
+    @watch.time("single panels", () => @view.dress(edit @picture, Int(part), shortlist[choice]))
+    @show()
+  }
+}
+
+// Redraws the whole chair in scans that have each kind of sheen, and in the same ones matte.
+fn Bench.time_finishes(edit self, count: Int, edit rng: Rng) {
+  for _ in 0..count {
+    scan = scans.any_scan(edit rng)
+    repeat = scan.repeat()
     (matte, finish) = (Swatch.new(repeat, scan.width_mm), Finish.all[rng.below(Finish.all.size)])
     for (name, cloth) in [
       ("no sheen", matte),
@@ -86,46 +80,35 @@ fn time_finishes(
       ("sheen picture", matte.with_sheen_picture(finish, repeat)),
       ("plain leather", Swatch.plain(0x101010).with_sheen(:leather, 0xffffff)),
     ] {
-      watch.time(name, () => {
-        for part in upholstered { view.dress(edit picture, Int(part), cloth) }
-      })
+      @time_chair(name, cloth)
     }
   }
 }
 
 // Redraws the whole chair in scans whose pixels are higher than they're wide, or as much wider.
-fn time_heights(
-  view: View,
-  edit picture: Picture,
-  count: Int,
-  edit rng: Rng,
-  edit watch: Stopwatch,
-) {
+fn Bench.time_heights(edit self, count: Int, edit rng: Rng) {
   for i in 0..count {
     scan = scans.any_scan(edit rng)
-    repeat = Picture.from_rgb(scan.width, scan.height, scan.bytes)
+    repeat = scan.repeat()
     square_mm = scan.width_mm * F32(scan.height) / F32(scan.width)
     for aspect in [F32(1.25), 2.0, 7.99] {
-      cloth = Swatch.new(
-        repeat,
-        scan.width_mm,
-        if i % 2 == 0 { square_mm * aspect } else { square_mm / aspect },
-      )
-      watch.time("pixels {aspect}:1", () => {
-        for part in upholstered { view.dress(edit picture, Int(part), cloth) }
-      })
+      height_mm = if i % 2 == 0 { square_mm * aspect } else { square_mm / aspect }
+      @time_chair("pixels {aspect}:1", Swatch.new(repeat, scan.width_mm, height_mm))
     }
   }
 }
 
-fn swatch_of(scan: Scan, edit watch: Stopwatch) -> Swatch {
-  repeat = watch.time("from_rgb", () => Picture.from_rgb(scan.width, scan.height, scan.bytes))
-  watch.time("ladders", () => Swatch.new(repeat, scan.width_mm))
+// Redraws the whole chair in one fabric.
+fn Bench.time_chair(edit self, name: Str, cloth: Swatch, placement: Placement = Placement {}) {
+  @watch.time(name, () => {
+    for part in upholstered { @view.dress(edit @picture, Int(part), cloth, placement) }
+  })
 }
 
-fn shown(picture: Picture, edit watch: Stopwatch) -> List<u8> {
-  small = watch.time("halved", () => picture.halved())
-  watch.time("to_rgb", () => small.to_rgb())
+// Halves the picture and takes out its bytes, as a program would to show it.
+fn Bench.show(edit self) {
+  small = @watch.time("halved", () => @picture.halved())
+  @checksum = crc.crc32(@checksum, @watch.time("to_rgb", () => small.to_rgb()))
 }
 
 // A quarter of the fabrics are turned or moved.
@@ -137,6 +120,26 @@ fn any_placement(edit rng: Rng) -> Placement {
   }
 }
 
-fn report(name: Str, spent: Duration) {
+// The time spent in each of the package's calls. Making up the fabrics isn't counted.
+type Stopwatch { spent: Map<Text, Duration> = Map() }
+
+fn Stopwatch.time<T, E>(edit self, name: Str, call: fn() -> T fails E) -> T fails E {
+  start = Clock.monotonic()
+  answer = call()
+  @spent.get_or_insert(name, 0s) += Clock.monotonic() - start
+  answer
+}
+
+fn Stopwatch.report(self) {
+  var total = 0s
+  for name, spent in @spent {
+    print_time(name, spent)
+    total += spent
+  }
+
+  print_time("total", total)
+}
+
+fn print_time(name: Str, spent: Duration) {
   Console.print("{name.pad_end(16)}{(1000.0 * spent.float_seconds()).to_fixed(1).pad_start(9)} ms")
 }

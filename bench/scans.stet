@@ -1,7 +1,10 @@
 // Made-up fabrics, as an image decoder would hand them over.
 import random { Rng }
+import upholstery { Picture }
 
 pub data Scan { width: Int, height: Int, width_mm: F32, bytes: List<u8> }
+
+pub fn Scan.repeat(self) -> Picture { Picture.from_rgb(@width, @height, @bytes) }
 
 // Most are large scans. One in five is a small woven repeat or a plain color.
 pub fn any_scan(edit rng: Rng) -> Scan {

@@ -48,7 +48,7 @@ fn catalog(view: View, count: Int, edit rng: Rng) -> u32 {
   var checksum: u32 = 0
   for _ in 0..count {
     scan = scans.any_scan(edit rng)
-    cloth = Swatch.new(Picture.from_rgb(scan.width, scan.height, scan.bytes), scan.width_mm)
+    cloth = Swatch.new(scan.repeat(), scan.width_mm)
     placement = Placement {
       degrees: F32(rng.below(360)),
       origin_mm: any_point(edit rng, 900.0).xy(),
