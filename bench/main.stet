@@ -22,6 +22,7 @@ fn main() -> u8 {
   bench.time_changes(shortlist, count, edit rng)
   bench.time_finishes(count, edit rng)
   bench.time_heights(count, edit rng)
+  bench.time_weaves(count, edit rng)
   bench.watch.report()
   Console.print("checksum of every picture: {bench.checksum.hex(8)}")
   0
@@ -85,15 +86,30 @@ fn Bench.time_finishes(edit self, count: Int, edit rng: Rng) {
   }
 }
 
-// Redraws the whole chair in scans whose pixels are higher than they're wide, or as much wider.
+// Redraws the whole chair in scans whose pixels are square, and then higher or as much wider.
 fn Bench.time_heights(edit self, count: Int, edit rng: Rng) {
   for i in 0..count {
     scan = scans.any_scan(edit rng)
     repeat = scan.repeat()
     square_mm = scan.width_mm * F32(scan.height) / F32(scan.width)
-    for aspect in [F32(1.25), 2.0, 7.99] {
+    for aspect in [F32(1), 1.004, 1.25, 2.0, 7.99] {
       height_mm = if i % 2 == 0 { square_mm * aspect } else { square_mm / aspect }
       @time_chair("pixels {aspect}:1", Swatch.new(repeat, scan.width_mm, height_mm))
+    }
+  }
+}
+
+// Redraws the whole chair in tabbies, and in twills of the same sizes, which aren't faded. Their
+// threads are a millimeter wide, since the filter only fades what it reads from level 0.
+fn Bench.time_weaves(edit self, count: Int, edit rng: Rng) {
+  for _ in 0..count {
+    threads = 4 * (1 + rng.below(100))
+    for (name, period) in [("tabby", 2), ("twill", 4)] {
+      repeat = Picture.filled_by(threads, threads, (x, y) => {
+        if (x + y) % period < period / 2 { 0xffffff } else { 0 }
+      })
+
+      @time_chair(name, Swatch.new(repeat, F32(threads)))
     }
   }
 }
@@ -120,26 +136,21 @@ fn any_placement(edit rng: Rng) -> Placement {
   }
 }
 
-// The time spent in each of the package's calls. Making up the fabrics isn't counted.
-type Stopwatch { spent: Map<Text, Duration> = Map() }
+// How long each of the package's calls took. Making up the fabrics isn't counted.
+type Stopwatch { laps: Map<Text, List<Duration>> = Map() }
 
 fn Stopwatch.time<T, E>(edit self, name: Str, call: fn() -> T fails E) -> T fails E {
   start = Clock.monotonic()
   answer = call()
-  @spent.get_or_insert(name, 0s) += Clock.monotonic() - start
+  lap = Clock.monotonic() - start
+  @laps.get_or_insert(name, []).push(lap)
   answer
 }
 
+// Prints the mean time of each call.
 fn Stopwatch.report(self) {
-  var total = 0s
-  for name, spent in @spent {
-    print_time(name, spent)
-    total += spent
+  for name, laps in @laps {
+    mean_ms = 1000.0 * laps.sum(lap => lap.float_seconds()) / F64(laps.size)
+    Console.print("{name.pad_end(16)}{mean_ms.to_fixed(2).pad_start(9)} ms")
   }
-
-  print_time("total", total)
-}
-
-fn print_time(name: Str, spent: Duration) {
-  Console.print("{name.pad_end(16)}{(1000.0 * spent.float_seconds()).to_fixed(1).pad_start(9)} ms")
 }
