@@ -139,7 +139,7 @@ For speed, a plain swatch in shade is only filtered where rounding could decide 
 - The vector code for the filter, the ladder, halving, shadow maps, footprints and matte shading gives exactly what a scalar version does.
 - The tests pass on an optimized build too (test/optimized_tests.sh). Optimized builds, with and without AVX-512, draw a few hundred pictures exactly as a build without vectors does (test/vector_code.sh), and as they were recorded (test/same_pictures.sh).
 
-To check all of this, run `stet prove --thorough` and then `stet test --thorough --scripts`. The tests in tests/ use the package as a caller does, those in src/ try its parts, and the scripts in test/ run built programs.
+To check all of this, run `stet prove --thorough` and then `stet test --thorough --scripts`. The tests in tests/ use the package as a caller does, those in src/ try its parts, and the scripts in test/ run built programs, such as checksums/main.stet.
 
 ## Speed
 These times are for the demo's chair (117,000 triangles) and its floor at 2048 by 2048, in 300 fabrics that are mostly scans of 600 to 2,000 pixels a side. Each is the median of five runs of this, all on one AMD EPYC:

@@ -4,7 +4,7 @@
 set -e
 mkdir -p tmp
 for flag in "" --no-avx512; do
-  stet build test/pictures/checksums.stet -o tmp/checksums $flag
+  stet build checksums/main.stet -o tmp/checksums $flag
   tmp/checksums > tmp/checksums.txt
   diff - tmp/checksums.txt <<END
 chair: 6f7ee07d

@@ -6,8 +6,8 @@ import upholstery {
   Camera, Finish, Lamp, Lighting, Panel, Picture, Placement, Side, Swatch, Vertex, View,
 }
 import vectors { Vec3, vec3 }
-import ../../bench/scans
-import ../../demo/chair
+import ../bench/scans
+import ../demo/chair
 
 const longest = 32_768
 
